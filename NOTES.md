@@ -1,0 +1,28 @@
+# Notes
+
+## Open questions
+- **Who may join?** The brief doesn't say, and publishers often want their prices kept quiet. For now, anyone who confirms an email address joins as a faculty member, and can see the prices.
+- **What does a reading count measure?** We take it to be the reads in twelve months, split by the year in which the article was published, as a publisher's usage report gives them. With one total for each journal, losing 1975 would look as bad as losing last year.
+- **Do permanent rights grow by themselves?** We assume not. A librarian moves their last year on when an invoice is paid, so the planner never promises a year that nobody has bought.
+
+## Rules that always hold
+Who may see and do what:
+- A visitor sees nothing but the sign-in form.
+- A faculty member can read the journals and contracts, try any cancellation, and save proposals.
+- A librarian can also change the journals, the reading counts, the contracts and the savings target, and nobody of a lower role can. Librarians invite and disable faculty members.
+- An admin is a librarian who also gives out roles.
+- Only its author can edit, share or delete a proposal. Not even an admin can, and nobody can save one in another person's name.
+- Only its author can read a proposal until they share it. Then everyone who is signed in can.
+
+What the planner says:
+- Trying or saving a proposal never changes the real contracts, the journals or the target.
+- A journal's year counts as lost only if no remaining contract or permanent right covers it.
+- Every year that's kept names a contract that really covers it.
+- A year that the library can't read today is neither kept nor lost. So canceling nothing loses nothing.
+- Canceling one more contract never brings a year back.
+- Lost reading is the reads of the lost years, and savings are the yearly cost of the contracts that are canceled. Nothing is counted twice.
+- Nobody can record permanent rights to a year that hasn't begun.
+- A contract only covers journals that are on the list.
+
+## Other rules
+- Money is in whole dollars a year, and the current year is the one in UTC.
