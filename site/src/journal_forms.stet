@@ -1,0 +1,42 @@
+// The forms that add a journal and edit one.
+import editing { Draft }
+import widgets/dialog
+import ../../src/catalog { Masthead }
+import ../../src/journals
+import ./layout { Field }
+
+pub view NewJournalDialog(on.close) {
+  var draft = Draft<Masthead>.blank()
+
+  <dialog.Dialog aria-label="Add a journal" on.close={on.close()}>
+    <form
+      edits={edit @draft}
+      key={1}
+      on.submit={
+        _ = await Server.journals.add(form)
+        await on.close()
+      }
+    >
+      <h2>"Add a journal"</h2>
+      <MastheadFields masthead={edit @draft}/>
+      <footer>
+        <button type="button" on.click={on.close()}>"Cancel"</button>
+        <button class="primary">"Add"</button>
+      </footer>
+    </form>
+  </dialog.Dialog>
+}
+
+view MastheadFields(edit masthead: Draft<Masthead>) {
+  <Field label="Title" value={edit @masthead.title} required autofocus/>
+  <Field label="Subject" value={edit @masthead.subject}/>
+  <div class="pair">
+    <Field label="First year" inputmode="numeric" value={edit @masthead.first_year} required/>
+    <Field
+      label="Last year"
+      hint="Blank if it's still published."
+      inputmode="numeric"
+      value={edit @masthead.last_year}
+    />
+  </div>
+}

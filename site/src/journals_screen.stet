@@ -1,0 +1,71 @@
+// The list of journals.
+import icons { Icon }
+import extra/data_table { Query }
+import ../../share/years
+import ../../src/account
+import ../../src/journals
+import ./journal_forms { NewJournalDialog }
+import ./layout { Shell }
+
+view JournalsScreen(
+  edit search: Text = "",
+  edit filter: Text = "",
+  edit sort: Text = "",
+  edit page: Int = 1,
+  edit page_size: Int = 25,
+) at "/" in Shell {
+  live query = Query {
+    search: @search,
+    filter: @filter,
+    sort: @sort,
+    page: @page,
+    page_size: @page_size,
+  }
+
+  live found = await Server.journals.list(Query {
+    search: @search,
+    filter: @filter,
+    sort: @sort,
+    page: @page,
+    page_size: @page_size,
+  })
+
+  live is_librarian = await Server.account.is_librarian()
+  live columns = [
+    data_table.column("title", "Journal", cell_class: "wrap"),
+    data_table.column("subject", "Subject"),
+    data_table.column("first_year", "Published"),
+  ]
+  live table = data_table.table(
+    @found.rows,
+    journal => "{journal.id}",
+    @columns,
+    @query,
+    default_sort: "title",
+    server_total: @found.total,
+    is_loading: @found.query != @query,
+    on.query: (@search, @filter, @sort, @page, @page_size) = value.parts(),
+  )
+  var is_adding = false
+
+  <title>"Journals"</title>
+  <main class="flow">
+    <header>
+      <hgroup><h1>"Journals"</h1><p>"The titles that the library follows."</p></hgroup>
+      if @is_librarian {
+        <button class="primary" on.click={@is_adding = true}>
+          <Icon name={icons.plus}/>"Add a journal"
+        </button>
+      }
+    </header>
+    <data_table.DataTable table={@table} label="Journals" empty="No journals are listed yet.">
+      view cell(journal, field) {
+        match field {
+          "first_year" => "{years.describe(journal.first_year, journal.last_year)}"
+          else => "{@table.cell_text(journal, field)}"
+        }
+      }
+    </data_table.DataTable>
+    if @is_adding { <NewJournalDialog on.close={@is_adding = false}/> }
+  </main>
+}

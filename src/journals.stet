@@ -1,0 +1,70 @@
+// The list of journals.
+import calls
+import fields
+import text_search
+import time
+import unicode
+import extra/data_table { Query, ServerPage }
+import extra/text_order
+import server/backend { Now, Staff, User }
+import ./catalog { Journal, JournalId, Masthead }
+import ./state { State }
+
+pub data ListedJournal {
+  id: JournalId,
+  title: Text,
+  subject: Text,
+  first_year: Int,
+  last_year: Int?,
+}
+
+pub ListedJournal is fields.Fields
+
+export query list(_: User, db: State, query: Query) -> ServerPage<ListedJournal> {
+  var found = db.journals.all().map(row => listed(row.key(), row.value()))
+  words = query.search_words()
+  found.retain(it => words.all(word => text_search.contains("{it.title} {it.subject}", word)))
+
+  text_order.sort_by(edit found, it => it.title)
+  order = query.order("title")
+  match order.field {
+    "subject" => text_order.sort_by(edit found, it => it.subject)
+    "first_year" => found.sort_by(it => it.first_year)
+    else => {}
+  }
+
+  if order.is_descending { found.reverse() }
+  query.page_of(found)
+}
+
+fn listed(id: JournalId, journal: Journal) -> ListedJournal {
+  Masthead { title, subject, first_year, last_year } = journal.masthead
+  ListedJournal { id, title, subject, first_year, last_year }
+}
+
+export mutation add(_: Staff, edit db: State, now: Now, masthead: Masthead) -> JournalId {
+  id = JournalId(db.next_id())
+  save(edit db, id, Journal { masthead }, time.date(now).year)
+  id
+}
+
+fn save(edit db: State, id: JournalId, journal: Journal, this_year: Int) {
+  Masthead { title, first_year, last_year, .. } = journal.masthead
+  if with_title(db, title) is some(other) and other != id {
+    fail calls.invalid("A journal with that title is already listed.", field: "title")
+  }
+
+  if first_year > this_year {
+    fail calls.invalid("{first_year} hasn't begun yet.", field: "first_year")
+  }
+
+  if last_year is some(last) and last < first_year {
+    fail calls.invalid("The last year can't come before the first.", field: "last_year")
+  }
+
+  db.journals.put(id, journal)
+}
+
+pub fn with_title(db: State, title: Str) -> JournalId? {
+  db.journals.find(it => it.title, unicode.name_key(title))?.0
+}
