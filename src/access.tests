@@ -13,7 +13,7 @@ test "each route keeps users apart" with scenarios {
   access_test.run(play, set_up_users, [
     :shared("/_calls/account/join"),
     :shared("/_calls/reset/*"),
-    :shared("/_calls/journals/*"),
+    :shared("/_calls/journals/* /_calls/readings/*"),
   ])
 }
 
@@ -34,6 +34,11 @@ test "only librarians can tell what a member's email address is" with scenarios 
 }
 
 // List what a lower role may use after `except`, so that a route that's added later is refused too.
+const only_for_librarians = """
+  /_calls/people/* /_calls/journals/* /_calls/readings/*
+  except /_calls/journals/list /_calls/journals/one
+  """
+
 const only_for_admins = """
   /_calls/people/* except /_calls/people/list /_calls/people/invite /_calls/people/withdraw
   /_calls/people/set_disabled
@@ -49,7 +54,7 @@ fn set_up_users(name: Str) -> Customer {
   Customer {
     people: [user],
     staff: [copy admin, copy clerk],  // They may see every user's data.
-    staff_only: ["/_calls/people/* /_calls/journals/* except /_calls/journals/list"],
+    staff_only: [only_for_librarians],
     refused: [(signed_out, "/_calls/account/my_name"), (clerk, only_for_admins)],
     leavers: [(leaver, admin.new_call(Server.people.set_disabled(leaver_id, true)))],
   }

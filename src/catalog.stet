@@ -13,7 +13,14 @@ pub type Label = Text where it.char_count() <= 100, "Keep this to 100 characters
 // A journal with no `last_year` is still being published.
 pub data Masthead { title: Name, subject: Label = "", first_year: Year, last_year: Year? = none }
 
-pub data Journal { masthead: Masthead }
+pub fn Masthead.newest_year(self, this_year: Int) -> Int {
+  min(@last_year else this_year, this_year)
+}
+
+pub type ReadCount = Int where 0 <= it <= 1_000_000_000, "Enter a whole number from 0 to a billion."
+
+// `reads` is how often the articles from each year were read in twelve months.
+pub data Journal { masthead: Masthead, reads: Map<Int, ReadCount> = Map() }
 
 pub data JournalIndexes { title: store.Index<Text> }
 

@@ -1,5 +1,5 @@
 // The list of journals.
-import calls
+import calls { Edit, Seen }
 import fields
 import text_search
 import time
@@ -7,7 +7,9 @@ import unicode
 import extra/data_table { Query, ServerPage }
 import extra/text_order
 import server/backend { Now, Staff, User }
+import ./access
 import ./catalog { Journal, JournalId, Masthead }
+import ./readings { YearReads }
 import ./state { State }
 
 pub data ListedJournal {
@@ -16,6 +18,7 @@ pub data ListedJournal {
   subject: Text,
   first_year: Int,
   last_year: Int?,
+  reads: Int,
 }
 
 pub ListedJournal is fields.Fields
@@ -30,6 +33,7 @@ export query list(_: User, db: State, query: Query) -> ServerPage<ListedJournal>
   match order.field {
     "subject" => text_order.sort_by(edit found, it => it.subject)
     "first_year" => found.sort_by(it => it.first_year)
+    "reads" => found.sort_by(it => it.reads)
     else => {}
   }
 
@@ -39,13 +43,44 @@ export query list(_: User, db: State, query: Query) -> ServerPage<ListedJournal>
 
 fn listed(id: JournalId, journal: Journal) -> ListedJournal {
   Masthead { title, subject, first_year, last_year } = journal.masthead
-  ListedJournal { id, title, subject, first_year, last_year }
+  ListedJournal { id, title, subject, first_year, last_year, reads: journal.reads.values().sum() }
+}
+
+pub data JournalDetails { id: JournalId, masthead: Masthead, reads: List<YearReads> }
+
+export query one(_: User, db: State, now: Now, id: JournalId) -> JournalDetails {
+  details(db, id, time.date(now).year)
+}
+
+fn details(db: State, id: JournalId, this_year: Int) -> JournalDetails {
+  journal = access.journal(db, id)
+  JournalDetails { id, masthead: journal.masthead, reads: readings.by_year(journal, this_year) }
 }
 
 export mutation add(_: Staff, edit db: State, now: Now, masthead: Masthead) -> JournalId {
   id = JournalId(db.next_id())
   save(edit db, id, Journal { masthead }, time.date(now).year)
   id
+}
+
+export mutation update(
+  _: Staff,
+  edit db: State,
+  now: Now,
+  id: JournalId,
+  change: Edit<Masthead>,
+) -> Masthead {
+  var journal = access.journal(db, id)
+  journal.masthead = change.over(journal.masthead)
+  save(edit db, id, journal, time.date(now).year)
+  journal.masthead
+}
+
+export mutation delete(_: Staff, edit db: State, now: Now, seen: Seen<JournalDetails>) {
+  id = seen.value.id
+  if not db.journals.has(id) { return }
+  seen.check_unchanged(details(db, id, time.date(now).year))
+  db.journals.remove(id)
 }
 
 fn save(edit db: State, id: JournalId, journal: Journal, this_year: Int) {
@@ -62,6 +97,7 @@ fn save(edit db: State, id: JournalId, journal: Journal, this_year: Int) {
     fail calls.invalid("The last year can't come before the first.", field: "last_year")
   }
 
+  readings.check_years(journal, this_year)
   db.journals.put(id, journal)
 }
 

@@ -15,11 +15,12 @@ test "a librarian adds journals, and everyone can search the list" with test_tab
       desk.type("First year", "1990")
       desk.type("Last year", last_year)
       desk.click("Add")
+      desk.click("Journals")
     }
 
     tab = joined("ann").open_tab("/")
     expect tab.texts(css("tbody td"))
-      == ["Acta Botanica", "", "1990–2001", "Zoology Today", "", "1990–present"]
+      == ["Acta Botanica", "", "1990–2001", "0", "Zoology Today", "", "1990–present", "0"]
     expect not tab.is_visible("Add a journal")
     tab.type("Search", "zoo")
     expect tab.texts(css("tbody td:first-child")) == ["Zoology Today"]
@@ -49,5 +50,22 @@ test "faculty can't add a journal, and a visitor can't see them" {
     adding = Server.journals.add(Masthead { title: "Acta", first_year: 1990 })
     expect joined("ann").send(adding) fails e and e.kind is :forbidden
     expect anonymous().send(Server.journals.list(Query {})) fails e and e.kind is :signed_out
+  })
+}
+
+test "a librarian renames a journal, and deletes it" with test_tabs {
+  play(() => {
+    librarian = signed_in("admin")
+    id = librarian.send(Server.journals.add(Masthead { title: "Acta", first_year: 1990 }))
+    desk = librarian.open_tab("/journals/{id}")
+    desk.click("Edit")
+    desk.type("Title", "Acta Nova")
+    desk.click("Save")
+    expect desk.texts(css("h1")) == ["Acta Nova"]
+    desk.click("Delete journal")
+    desk.click("Delete")
+    expect desk.is_visible("No journals are listed yet.")
+    desk.back()
+    expect desk.is_visible("That journal isn't on the list any more.")
   })
 }

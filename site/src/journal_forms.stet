@@ -1,7 +1,8 @@
 // The forms that add a journal and edit one.
 import editing { Draft }
+import router
 import widgets/dialog
-import ../../src/catalog { Masthead }
+import ../../src/catalog { JournalId, Masthead }
 import ../../src/journals
 import ./layout { Field }
 
@@ -13,8 +14,8 @@ pub view NewJournalDialog(on.close) {
       edits={edit @draft}
       key={1}
       on.submit={
-        _ = await Server.journals.add(form)
-        await on.close()
+        id = await Server.journals.add(form)
+        router.push("/journals/{Int(id)}")
       }
     >
       <h2>"Add a journal"</h2>
@@ -22,6 +23,28 @@ pub view NewJournalDialog(on.close) {
       <footer>
         <button type="button" on.click={on.close()}>"Cancel"</button>
         <button class="primary">"Add"</button>
+      </footer>
+    </form>
+  </dialog.Dialog>
+}
+
+pub view EditJournalDialog(id: JournalId, masthead: Masthead, on.close) {
+  var draft = Draft.of(masthead)
+
+  <dialog.Dialog aria-label="Edit the journal" on.close={on.close()}>
+    <form
+      edits={edit @draft}
+      key={Int(id)}
+      on.submit={
+        await Server.journals.update(id, form)
+        await on.close()
+      }
+    >
+      <h2>"Edit the journal"</h2>
+      <MastheadFields masthead={edit @draft}/>
+      <footer>
+        <button type="button" on.click={on.close()}>"Cancel"</button>
+        <button class="primary">"Save"</button>
       </footer>
     </form>
   </dialog.Dialog>

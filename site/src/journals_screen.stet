@@ -35,6 +35,7 @@ view JournalsScreen(
     data_table.column("title", "Journal", cell_class: "wrap"),
     data_table.column("subject", "Subject"),
     data_table.column("first_year", "Published"),
+    data_table.column("reads", "Reads a year"),
   ]
   live table = data_table.table(
     @found.rows,
@@ -61,6 +62,7 @@ view JournalsScreen(
     <data_table.DataTable table={@table} label="Journals" empty="No journals are listed yet.">
       view cell(journal, field) {
         match field {
+          "title" => <a class="row-link" href="/journals/{Int(journal.id)}">{journal.title}</a>
           "first_year" => "{years.describe(journal.first_year, journal.last_year)}"
           else => "{@table.cell_text(journal, field)}"
         }
