@@ -13,7 +13,7 @@ test "each route keeps users apart" with scenarios {
   access_test.run(play, set_up_users, [
     :shared("/_calls/account/join"),
     :shared("/_calls/reset/*"),
-    :shared("/_calls/journals/* /_calls/readings/*"),
+    :shared("/_calls/journals/* /_calls/readings/* /_calls/contracts/* /_calls/target/*"),
   ])
 }
 
@@ -35,8 +35,9 @@ test "only librarians can tell what a member's email address is" with scenarios 
 
 // List what a lower role may use after `except`, so that a route that's added later is refused too.
 const only_for_librarians = """
-  /_calls/people/* /_calls/journals/* /_calls/readings/*
-  except /_calls/journals/list /_calls/journals/one
+  /_calls/people/* /_calls/journals/* /_calls/readings/* /_calls/contracts/* /_calls/target/*
+  except /_calls/journals/list /_calls/journals/one /_calls/contracts/list /_calls/contracts/one
+  /_calls/target/get
   """
 
 const only_for_admins = """

@@ -1,14 +1,20 @@
 // What the librarians record. A form shows the message that follows each `where`.
+import json { Json }
 import unicode
 import server/store
 import ../share/years { Year }
 
 pub type JournalId = distinct Int
+pub type ContractId = distinct Int
 
 pub type Name = Text
   where not it.is_blank() and it.char_count() <= 300, "Fill this in, with up to 300 characters."
 
 pub type Label = Text where it.char_count() <= 100, "Keep this to 100 characters."
+
+pub type Note = Text where it.char_count() <= 4_000, "Keep this to 4,000 characters."
+
+// ## Journals
 
 // A journal with no `last_year` is still being published.
 pub data Masthead { title: Name, subject: Label = "", first_year: Year, last_year: Year? = none }
@@ -27,5 +33,33 @@ pub data JournalIndexes { title: store.Index<Text> }
 pub JournalIndexes is store.Indexes<JournalId, Journal> {
   fn add_keys(edit self, _id: JournalId, journal: Journal) {
     @title.add_unique(unicode.name_key(journal.masthead.title))
+  }
+}
+
+// ## Contracts
+
+pub type Dollars = Int where 0 <= it <= 1_000_000_000, "Enter whole dollars, from 0 to a billion."
+
+pub data PaidYears { first: Year, last: Year }
+
+// `cost` is for one year. A contract that has ended costs nothing, and stays on record for the sake
+// of its permanent rights.
+pub data Contract {
+  name: Name,
+  vendor: Label = "",
+  cost: Dollars,
+  permanent: PaidYears? = none,
+  has_ended: Bool = false,
+  note: Note = "",
+}
+
+// Everyone may read all of a contract, and a librarian may set all of it.
+pub Contract is Json
+
+pub data ContractIndexes { name: store.Index<Text> }
+
+pub ContractIndexes is store.Indexes<ContractId, Contract> {
+  fn add_keys(edit self, _id: ContractId, contract: Contract) {
+    @name.add_unique(unicode.name_key(contract.name))
   }
 }

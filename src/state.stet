@@ -1,9 +1,12 @@
 // What the server saves, and the rules that it follows. Rows are held in memory, and each change is
 // synced to a log on disk before the reply is sent.
+import time
 import server/members
 import server/saved_state
 import server/store
-import ./catalog { Journal, JournalId, JournalIndexes }
+import ./catalog {
+  Contract, ContractId, ContractIndexes, Dollars, Journal, JournalId, JournalIndexes,
+}
 import ./roles { Role }
 
 // A form shows the message that follows each `where`.
@@ -14,6 +17,8 @@ pub type State {
   // By user id. Show these to others, and not email addresses.
   pub names: store.Table<Text, UserName> = store.Table(),
   pub journals: store.Table<JournalId, Journal, store.InMemory, JournalIndexes> = store.Table(),
+  pub contracts: store.Table<ContractId, Contract, store.InMemory, ContractIndexes> = store.Table(),
+  pub target: Dollars = 0,  // The savings that are asked for, or 0 if none are.
   last_id: Int = 0,
 }
 
@@ -46,15 +51,26 @@ pub State is saved_state.Stored {
   // This runs after every change, whichever mutation made it. If a rule is broken, nothing is
   // saved. `stet prove` shows that no mutation breaks one that has a `proved require`.
   fn rules(before: State, after: State, edit tx: saved_state.Tx) {
-    State { names, journals, last_id: _ } = after
+    State { names, journals, contracts, target, last_id: _ } = after
     is_librarian = tx.role >= Role.librarian.rank()
 
     only_own_name = names.all_changes(before.names, (member_id, _, _) => member_id == tx.user_id)
     tx.guard_rule("only a librarian can set someone else's name", only_own_name or is_librarian)
 
     is_catalog_unchanged = journals.all_changes(before.journals, (_, _, _) => false)
+      and contracts.all_changes(before.contracts, (_, _, _) => false)
+      and target == before.target
     kept_catalog =
       tx.keeps_rule("only a librarian can change the catalog", is_librarian or is_catalog_unchanged)
     proved require kept_catalog
+
+    this_year = time.date(tx.now).year
+    rights_are_paid = contracts.all_new_values(
+      before.contracts,
+      contract => contract.permanent,
+      permanent => permanent is not some(paid) or paid.first <= paid.last <= this_year,
+    )
+    kept_rights = tx.keeps_rule("permanent rights are to years that have begun", rights_are_paid)
+    proved require kept_rights
   }
 }

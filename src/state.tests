@@ -1,14 +1,16 @@
 // These tests break each rule in `State.rules` on purpose. The mutations never do, so nothing else
 // would notice if a rule were weakened or removed.
-import ./catalog { Masthead }
+import ./catalog { Masthead, PaidYears }
 
 const acta = JournalId(1)
+const bundle = ContractId(2)
 
 fn journal(title: Str) -> Journal { Journal { masthead: Masthead { title, first_year: 1990 } } }
 
 fn sample_state() -> State {
   var sample = State {}
   sample.journals.insert(acta, journal("Acta"))
+  sample.contracts.insert(bundle, Contract { name: "Bundle", cost: 100 })
   sample
 }
 
@@ -33,4 +35,18 @@ test "only a librarian can set someone else's name" {
 test "only a librarian can change the journals" {
   expect is_for_librarians(db => db.journals.put(each(acta, JournalId(9)), journal("Annals")))
   expect is_for_librarians(db => db.journals.remove(acta))
+}
+
+test "only a librarian can change the contracts and the target" {
+  ended = Contract { name: "Bundle", cost: 100, has_ended: true }
+  expect is_for_librarians(db => db.contracts.put(bundle, ended))
+  expect is_for_librarians(db => db.contracts.remove(bundle))
+  expect is_for_librarians(db => { db.target = 5 })
+}
+
+test "permanent rights are to years that have begun" {
+  last = each(1959, 1960, 1970, 1971)  // These changes are made in 1970.
+  contract = Contract { name: "Bundle", cost: 100, permanent: PaidYears { first: 1960, last } }
+  expect is_allowed("lee", :librarian, db => db.contracts.put(bundle, contract))
+    == (last is 1960 | 1970)
 }

@@ -4,6 +4,8 @@ import calls { CallError }
 import site
 import ./layout { Layout }
 import ./account_screen
+import ./contract_screen
+import ./contracts_screen
 import ./journal_screen
 import ./journals_screen
 import ./people_screen

@@ -4,7 +4,7 @@ import router
 import widgets/dialog
 import ../../src/catalog { JournalId, Masthead }
 import ../../src/journals
-import ./layout { Field }
+import ./layout { Field, FormButtons }
 
 pub view NewJournalDialog(on.close) {
   var draft = Draft<Masthead>.blank()
@@ -20,10 +20,7 @@ pub view NewJournalDialog(on.close) {
     >
       <h2>"Add a journal"</h2>
       <MastheadFields masthead={edit @draft}/>
-      <footer>
-        <button type="button" on.click={on.close()}>"Cancel"</button>
-        <button class="primary">"Add"</button>
-      </footer>
+      <FormButtons accept="Add" on.cancel={on.close()}/>
     </form>
   </dialog.Dialog>
 }
@@ -42,10 +39,7 @@ pub view EditJournalDialog(id: JournalId, masthead: Masthead, on.close) {
     >
       <h2>"Edit the journal"</h2>
       <MastheadFields masthead={edit @draft}/>
-      <footer>
-        <button type="button" on.click={on.close()}>"Cancel"</button>
-        <button class="primary">"Save"</button>
-      </footer>
+      <FormButtons accept="Save" on.cancel={on.close()}/>
     </form>
   </dialog.Dialog>
 }

@@ -4,7 +4,7 @@ import editing { Draft }
 import ../../share/years { Year }
 import ../../src/catalog { JournalId, ReadCount }
 import ../../src/readings { YearReads }
-import ./layout { Field }
+import ./layout { Field, FormButtons }
 
 pub view ReadingTable(reads: List<YearReads>) {
   live most = reads.map(it => it.count else 0).max() else 0
@@ -64,9 +64,6 @@ pub view ReadingEditor(id: JournalId, reads: List<YearReads>, on.close) {
         </div>
       }
     </div>
-    <footer>
-      <button type="button" on.click={on.close()}>"Cancel"</button>
-      <button class="primary">"Save the counts"</button>
-    </footer>
+    <FormButtons accept="Save the counts" on.cancel={on.close()}/>
   </form>
 }

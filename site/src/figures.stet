@@ -1,0 +1,3 @@
+// How figures are written.
+
+pub fn dollars(amount: Int) -> Text { "${amount.with_commas()}" }
