@@ -7,6 +7,7 @@
 .brand { font-family: var(--font-heading) }
 .me { display: flex; align-items: center; gap: .5rem; color: inherit; text-decoration: none }
 .prose { max-width: 46rem; white-space: pre-line; overflow-wrap: anywhere }
+.tight { --gap: .375rem }
 .pair { display: grid; grid-template-columns: 1fr 1fr; gap: 1rem; align-items: start }
 
 .sign-in { width: 100%; max-width: 24rem; margin-inline: auto }

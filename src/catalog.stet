@@ -6,6 +6,7 @@ import ../share/years { Year }
 
 pub type JournalId = distinct Int
 pub type ContractId = distinct Int
+pub type CoverageId = distinct Int
 
 pub type Name = Text
   where not it.is_blank() and it.char_count() <= 300, "Fill this in, with up to 300 characters."
@@ -61,5 +62,23 @@ pub data ContractIndexes { name: store.Index<Text> }
 pub ContractIndexes is store.Indexes<ContractId, Contract> {
   fn add_keys(edit self, _id: ContractId, contract: Contract) {
     @name.add_unique(unicode.name_key(contract.name))
+  }
+}
+
+// ## What a contract covers
+
+// With no `last_year`, new issues are covered as they come out. `has_rights` is false for years
+// that the contract's permanent rights leave out, as they do a title that's only rented.
+pub data Extent { first_year: Year, last_year: Year? = none, has_rights: Bool = true }
+
+// A contract has several of these for one journal if there's a gap in its years.
+pub data Coverage { contract_id: ContractId, journal_id: JournalId, extent: Extent }
+
+pub data CoverageIndexes { contract: store.Index<ContractId>, journal: store.Index<JournalId> }
+
+pub CoverageIndexes is store.Indexes<CoverageId, Coverage> {
+  fn add_keys(edit self, _id: CoverageId, line: Coverage) {
+    @contract.add(line.contract_id)
+    @journal.add(line.journal_id)
   }
 }

@@ -7,16 +7,17 @@ import ./access
 import ./catalog { Contract, ContractId }
 import ./state { State }
 
-pub data ListedContract { key id: ContractId, contract: Contract }
+pub data ListedContract { key id: ContractId, contract: Contract, title_count: Int }
 
 export query list(_: User, db: State) -> List<ListedContract> {
-  db.contracts.all().map(row => ListedContract { id: row.key(), contract: row.value() })
+  db.contracts.all().keys().map(id => listed(db, id))
 }
 
 export query one(_: User, db: State, id: ContractId) -> ListedContract { listed(db, id) }
 
 fn listed(db: State, id: ContractId) -> ListedContract {
-  ListedContract { id, contract: access.contract(db, id) }
+  journal_ids = db.coverage.all_with_key(it => it.contract, id).map(row => row.value().journal_id)
+  ListedContract { id, contract: access.contract(db, id), title_count: Set.of(journal_ids).size }
 }
 
 // allow(mass-assignment): A librarian may set every field of a contract.
@@ -44,6 +45,7 @@ export mutation delete(_: Staff, edit db: State, seen: Seen<ListedContract>) {
   id = seen.value.id
   if not db.contracts.has(id) { return }
   seen.check_unchanged(listed(db, id))
+  for key in db.coverage.all_with_key(it => it.contract, id).keys() { db.coverage.remove(key) }
   db.contracts.remove(id)
 }
 

@@ -23,12 +23,12 @@ test "a librarian records a contract, and can't give it rights to next year" wit
     expect desk.is_visible("Permanent rights are to years already paid for, and 2028 hasn't begun.")
     desk.type("Last year paid for", "2027")
     desk.click("Add")
-    expect desk.texts(css(".stats dt + dd")) == ["$9,000", "2010–2027"]
+    expect desk.texts(css(".stats dt + dd")) == ["$9,000", "2010–2027", "0"]
 
     desk.click("Edit")
     desk.click("It has already ended")
     desk.click("Save")
-    expect desk.texts(css(".stats dt + dd")) == ["Ended", "2010–2027"]
+    expect desk.texts(css(".stats dt + dd")) == ["Ended", "2010–2027", "0"]
     desk.click("Delete contract")
     desk.click("Delete")
     expect desk.is_visible("No contracts are recorded yet.")

@@ -80,6 +80,11 @@ export mutation delete(_: Staff, edit db: State, now: Now, seen: Seen<JournalDet
   id = seen.value.id
   if not db.journals.has(id) { return }
   seen.check_unchanged(details(db, id, time.date(now).year))
+  if db.coverage.all_with_key(it => it.journal, id).values().first() is some(line) {
+    name = access.contract(db, line.contract_id).name
+    fail calls.invalid("{name} covers this journal. Remove it from that contract first.")
+  }
+
   db.journals.remove(id)
 }
 

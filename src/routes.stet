@@ -4,6 +4,7 @@ import server/http
 import ./account
 import ./account_mail
 import ./contracts
+import ./coverage
 import ./journals
 import ./people
 import ./readings
@@ -22,6 +23,7 @@ pub fn config() -> http.Config {
 pub fn add(edit router: backend.Router) {
   account.add_routes(edit router)
   contracts.add_routes(edit router)
+  coverage.add_routes(edit router)
   journals.add_routes(edit router)
   people.add_routes(edit router)
   readings.add_routes(edit router)

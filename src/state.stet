@@ -5,7 +5,8 @@ import server/members
 import server/saved_state
 import server/store
 import ./catalog {
-  Contract, ContractId, ContractIndexes, Dollars, Journal, JournalId, JournalIndexes,
+  Contract, ContractId, ContractIndexes, Coverage, CoverageId, CoverageIndexes, Dollars, Journal,
+  JournalId, JournalIndexes,
 }
 import ./roles { Role }
 
@@ -18,6 +19,7 @@ pub type State {
   pub names: store.Table<Text, UserName> = store.Table(),
   pub journals: store.Table<JournalId, Journal, store.InMemory, JournalIndexes> = store.Table(),
   pub contracts: store.Table<ContractId, Contract, store.InMemory, ContractIndexes> = store.Table(),
+  pub coverage: store.Table<CoverageId, Coverage, store.InMemory, CoverageIndexes> = store.Table(),
   pub target: Dollars = 0,  // The savings that are asked for, or 0 if none are.
   last_id: Int = 0,
 }
@@ -51,7 +53,7 @@ pub State is saved_state.Stored {
   // This runs after every change, whichever mutation made it. If a rule is broken, nothing is
   // saved. `stet prove` shows that no mutation breaks one that has a `proved require`.
   fn rules(before: State, after: State, edit tx: saved_state.Tx) {
-    State { names, journals, contracts, target, last_id: _ } = after
+    State { names, journals, contracts, coverage, target, last_id: _ } = after
     is_librarian = tx.role >= Role.librarian.rank()
 
     only_own_name = names.all_changes(before.names, (member_id, _, _) => member_id == tx.user_id)
@@ -59,6 +61,7 @@ pub State is saved_state.Stored {
 
     is_catalog_unchanged = journals.all_changes(before.journals, (_, _, _) => false)
       and contracts.all_changes(before.contracts, (_, _, _) => false)
+      and coverage.all_changes(before.coverage, (_, _, _) => false)
       and target == before.target
     kept_catalog =
       tx.keeps_rule("only a librarian can change the catalog", is_librarian or is_catalog_unchanged)
@@ -72,5 +75,32 @@ pub State is saved_state.Stored {
     )
     kept_rights = tx.keeps_rule("permanent rights are to years that have begun", rights_are_paid)
     proved require kept_rights
+  }
+
+  // A reference can be broken by saving the row that has it, or by removing the row that it names.
+  fn invariants(before: State, after: State, edit checks: saved_state.Checks) {
+    State { journals, contracts, coverage, .. } = after
+
+    are_listed = coverage.all_new_values(
+      before.coverage,
+      it => it.journal_id,
+      id => journals.has(id),
+    )
+      and journals.all_changes(before.journals, (id, _, _) => {
+        journals.has(id) or coverage.count_by(it => it.journal, id) == 0
+      })
+
+    checks.guard_rule("a covered journal is on the list", are_listed)
+
+    are_on_record = coverage.all_new_values(
+      before.coverage,
+      it => it.contract_id,
+      id => contracts.has(id),
+    )
+      and contracts.all_changes(before.contracts, (id, _, _) => {
+        contracts.has(id) or coverage.count_by(it => it.contract, id) == 0
+      })
+
+    checks.guard_rule("only a contract that's on record covers anything", are_on_record)
   }
 }

@@ -1,6 +1,6 @@
 // These tests break each rule in `State.rules` on purpose. The mutations never do, so nothing else
 // would notice if a rule were weakened or removed.
-import ./catalog { Masthead, PaidYears }
+import ./catalog { Extent, Masthead, PaidYears }
 
 const acta = JournalId(1)
 const bundle = ContractId(2)
@@ -49,4 +49,18 @@ test "permanent rights are to years that have begun" {
   contract = Contract { name: "Bundle", cost: 100, permanent: PaidYears { first: 1960, last } }
   expect is_allowed("lee", :librarian, db => db.contracts.put(bundle, contract))
     == (last is 1960 | 1970)
+}
+
+fn cover(edit db: State, contract_id: ContractId, journal_id: JournalId) {
+  line = Coverage { contract_id, journal_id, extent: Extent { first_year: 2000 } }
+  db.coverage.put(CoverageId(3), line)
+}
+
+test "only a librarian can change what a contract covers" {
+  expect is_for_librarians(db => cover(edit db, bundle, acta))
+}
+
+test "coverage names a journal and a contract that exist" {
+  expect not is_allowed("lee", :librarian, db => cover(edit db, bundle, JournalId(9)))
+  expect not is_allowed("lee", :librarian, db => cover(edit db, ContractId(9), acta))
 }

@@ -7,12 +7,15 @@ import ../../share/years
 import ../../src/account
 import ../../src/catalog { Contract, ContractId }
 import ../../src/contracts
+import ../../src/coverage
 import ./contract_forms { EditContractDialog }
+import ./covered_titles { CoveredTitles }
 import ./figures { dollars }
 import ./layout { Shell }
 
 view ContractScreen(id: Int) at "/contracts/{id}" in Shell {
   live listed = await Server.contracts.one(ContractId(id))
+  live titles = await Server.coverage.list(ContractId(id))
   live is_librarian = await Server.account.is_librarian()
   live contract = @listed.contract
   live decision = calls.deciding_on(@listed)
@@ -22,7 +25,7 @@ view ContractScreen(id: Int) at "/contracts/{id}" in Shell {
     skip if running
 
     question = "Delete {@contract.name}?"
-    detail = "The planner will forget it and its permanent rights. If it has been canceled, edit it and mark it as ended instead."
+    detail = "The planner will forget it, its titles and its permanent rights. If it has been canceled, edit it and mark it as ended instead."
     if await dialog.confirm(question, detail: detail, accept: "Delete", is_destructive: true) {
       await Server.contracts.delete(@decision.seen)
       router.push("/contracts")
@@ -40,14 +43,20 @@ view ContractScreen(id: Int) at "/contracts/{id}" in Shell {
         </button>
       }
     </header>
-    <Terms contract={@contract}/>
+    <Terms contract={@contract} title_count={@listed.title_count}/>
+    <CoveredTitles
+      contract_id={@listed.id}
+      titles={@titles}
+      has_rights={@contract.permanent is not none}
+      may_edit={@is_librarian}
+    />
     if @is_editing {
       <EditContractDialog id={@listed.id} contract={@contract} on.close={@is_editing = false}/>
     }
   </main>
 }
 
-view Terms(contract: Contract) {
+view Terms(contract: Contract, title_count: Int) {
   <dl class="stats">
     <div>
       <dt>"Cost a year"</dt>
@@ -68,6 +77,7 @@ view Terms(contract: Contract) {
         <dd>"All access ends with the contract"</dd>
       }
     </div>
+    <div><dt>"Titles"</dt><dd>{title_count.with_commas()}</dd></div>
   </dl>
   if not contract.note.is_blank() { <p class="prose">{contract.note}</p> }
 }

@@ -10,7 +10,16 @@ import ./contract_forms { NewContractDialog, TargetDialog }
 import ./figures { dollars }
 import ./layout { Shell }
 
-data Row { id: Int, name: Text, vendor: Text, has_ended: Bool, rights: Text, cost: Int }
+data Row {
+  id: Int,
+  name: Text,
+  vendor: Text,
+  has_ended: Bool,
+  title_count: Int,
+  rights: Text,
+  cost: Int,
+}
+
 Row is fields.Fields
 
 fn row_of(listed: ListedContract) -> Row {
@@ -20,6 +29,7 @@ fn row_of(listed: ListedContract) -> Row {
     name: contract.name,
     vendor: contract.vendor,
     has_ended: contract.has_ended,
+    title_count: listed.title_count,
     rights: contract.permanent.map(paid => years.describe(paid.first, paid.last)) else "None",
     cost: if contract.has_ended { 0 } else { contract.cost },
   }
@@ -71,6 +81,7 @@ view ContractTable(rows: List<Row>) {
   live columns = [
     data_table.column("name", "Contract", cell_class: "wrap"),
     data_table.column("vendor", "Vendor"),
+    data_table.column("title_count", "Titles"),
     data_table.column("rights", "Permanent rights"),
     data_table.column("cost", "Cost a year"),
   ]

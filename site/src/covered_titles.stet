@@ -1,0 +1,152 @@
+// The titles that a contract covers, and the forms that change them.
+import calls
+import editing { Draft }
+import icons { Icon }
+import extra/data_table { Query }
+import widgets/combobox
+import widgets/dialog
+import ../../share/years
+import ../../src/catalog { ContractId, Extent }
+import ../../src/coverage { CoveredTitle }
+import ../../src/journals
+import ./layout { Field, FormButtons }
+
+pub view CoveredTitles(
+  contract_id: ContractId,
+  titles: List<CoveredTitle>,
+  has_rights: Bool,
+  may_edit: Bool,
+) {
+  live columns = [
+    data_table.column("title", "Journal", cell_class: "wrap"),
+    data_table.column("extent.first_year", "Years covered"),
+    data_table.column("extent.has_rights", "Permanent rights", hidden: not has_rights),
+    data_table.actions_column("Changes", width: 104),
+  ]
+  live table =
+    data_table.table(titles, line => "{line.id}", @columns, default_sort: "title,extent.first_year")
+  var is_adding = false
+
+  <section>
+    <header>
+      <h2>"Titles covered"</h2>
+      if may_edit {
+        <button class="primary" on.click={@is_adding = true}>
+          <Icon name={icons.plus}/>"Add a title"
+        </button>
+      }
+    </header>
+    <data_table.DataTable table={@table} label="Titles" empty="It doesn't cover any titles yet.">
+      view cell(line, field) {
+        match field {
+          "title" => <a href="/journals/{Int(line.journal_id)}">{line.title}</a>
+          "extent.first_year" => "{years.describe(line.extent.first_year, line.extent.last_year)}"
+          "extent.has_rights" => if line.extent.has_rights { "Apply" } else { "Don't apply" }
+          else => if may_edit { <LineButtons line={line} has_rights={has_rights}/> }
+        }
+      }
+    </data_table.DataTable>
+    if @is_adding {
+      <NewTitleDialog
+        contract_id={contract_id}
+        has_rights={has_rights}
+        on.close={@is_adding = false}
+      />
+    }
+  </section>
+}
+
+view LineButtons(line: CoveredTitle, has_rights: Bool) {
+  live decision = calls.deciding_on(line)
+  live name = "{line.title}, {years.describe(line.extent.first_year, line.extent.last_year)}"
+  var is_editing = false
+
+  <button class="ghost icon small" aria-label="Edit {@name}" on.click={@is_editing = true}>
+    <Icon name={icons.pencil}/>
+  </button>
+  <button
+    class="ghost icon small"
+    aria-label="Remove {@name}"
+    on.click={
+      question = "Remove {@name} from this contract?"
+      if await dialog.confirm(question, accept: "Remove", is_destructive: true) {
+        await Server.coverage.remove(@decision.seen)
+      }
+    }
+  >
+    <Icon name={icons.x}/>
+  </button>
+  if @is_editing {
+    <EditTitleDialog line={line} has_rights={has_rights} on.close={@is_editing = false}/>
+  }
+}
+
+view NewTitleDialog(contract_id: ContractId, has_rights: Bool, on.close) {
+  var draft = Draft<Extent>.blank()
+  var search = ""
+  live found = Server.journals.list(Query { search: @search })
+  live options = @found?.rows.map(it => combobox.Option { value: "{Int(it.id)}", label: it.title })
+
+  <dialog.Dialog aria-label="Add a title" on.close={on.close()}>
+    <form
+      edits={edit @draft}
+      key={1}
+      on.submit={
+        await Server.coverage.add(contract_id, form)
+        await on.close()
+      }
+    >
+      <h2>"Add a title"</h2>
+      <div class="stack tight">
+        <label for="journal">"Journal"</label>
+        <combobox.SearchableSelect
+          id="journal"
+          name="journal_id"
+          options={@options}
+          no_options="No such journal. Add it under Journals first."
+          on.search={@search = value}
+          required
+        />
+      </div>
+      <ExtentFields extent={edit @draft} has_rights={has_rights}/>
+      <FormButtons accept="Add" on.cancel={on.close()}/>
+    </form>
+  </dialog.Dialog>
+}
+
+view EditTitleDialog(line: CoveredTitle, has_rights: Bool, on.close) {
+  var draft = Draft.of(line.extent)
+
+  <dialog.Dialog aria-label="Edit the years" on.close={on.close()}>
+    <form
+      edits={edit @draft}
+      key={Int(line.id)}
+      on.submit={
+        await Server.coverage.update(line.id, form)
+        await on.close()
+      }
+    >
+      <h2>{line.title}</h2>
+      <ExtentFields extent={edit @draft} has_rights={has_rights}/>
+      <FormButtons accept="Save" on.cancel={on.close()}/>
+    </form>
+  </dialog.Dialog>
+}
+
+view ExtentFields(edit extent: Draft<Extent>, has_rights: Bool) {
+  <div class="pair">
+    <Field label="First year" inputmode="numeric" value={edit @extent.first_year} required/>
+    <Field
+      label="Last year"
+      hint="Blank if new issues are included."
+      inputmode="numeric"
+      value={edit @extent.last_year}
+    />
+  </div>
+  if has_rights {
+    <label>
+      <input type="checkbox" checked={edit @extent.has_rights}/>
+      "The contract's permanent rights apply to these years"
+    </label>
+  }
+}
