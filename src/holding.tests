@@ -1,0 +1,83 @@
+import ./catalog { Extent, PaidYears }
+
+const bundle = ContractId(1)
+const archive = ContractId(2)
+const old_deal = ContractId(3)
+
+fn source(contract_id: ContractId, first_year: Year, last_year: Year?) -> Source {
+  Source {
+    contract_id,
+    has_ended: false,
+    permanent: none,
+    extent: Extent { first_year, last_year },
+  }
+}
+
+fn paid(first: Year, last: Year) -> PaidYears { PaidYears { first, last } }
+
+// It's published from 1990 to 2027, and each year has been read as often as its last two digits.
+fn acta(sources: List<Source>) -> Holding {
+  var reads = Map<Int, ReadCount>()
+  for year in 1990..=2027 { reads[year] = year % 100 }
+  Holding { first_year: 1990, last_year: 2027, is_still_published: true, reads, sources }
+}
+
+fn overlapping() -> Holding {
+  acta([
+    Source { ..source(bundle, 1995, none), permanent: paid(2010, 2025) },
+    source(archive, 1992, 2005),
+  ])
+}
+
+test "a year survives by another contract, or by a permanent right" {
+  canceled = Set.of([bundle])
+  expect overlapping().runs(canceled) == [
+    Run { first: 1990, last: 1991, fate: :not_held },
+    Run { first: 1992, last: 2005, fate: :subscribed(archive) },
+    Run { first: 2006, last: 2009, fate: :lost(bundle) },
+    Run { first: 2010, last: 2025, fate: :owned(bundle) },
+    Run { first: 2026, last: 2027, fate: :lost(bundle) },
+  ]
+  expect overlapping().loss(canceled) == Loss { years: 6, reads: 6 + 7 + 8 + 9 + 26 + 27 }
+  expect overlapping().new_issues(canceled) == :lost(bundle)
+}
+
+test "two contracts can lose more together than each does alone" {
+  expect overlapping().loss(Set.of([archive])).years == 3
+  expect overlapping().loss(Set.of([bundle, archive])).years == 6 + 3 + 11
+}
+
+test "canceling nothing loses nothing, and nor can a journal with no contract" {
+  expect overlapping().loss(Set()) == Loss {}
+  expect acta([]).loss(Set.of([bundle])) == Loss {}
+}
+
+test "permanent rights reach only the covered years that they apply to" {
+  recent = Source { ..source(bundle, 2020, none), permanent: paid(2000, 2027) }
+  expect acta([recent]).runs(Set.of([bundle])).map(run => (run.first, run.fate))
+    == [(1990, Fate.not_held), (2020, Fate.owned(bundle))]
+  expect acta([recent]).new_issues(Set.of([bundle])) == :lost(bundle)
+
+  rented = Source { ..recent, extent: Extent { first_year: 2020, has_rights: false } }
+  expect acta([rented]).loss(Set.of([bundle])).years == 8
+}
+
+test "a contract that has ended keeps only what was paid for" {
+  ended = Source { ..source(old_deal, 1990, none), has_ended: true, permanent: paid(2000, 2024) }
+  expect acta([ended, source(bundle, 2020, none)]).runs(Set.of([bundle])) == [
+    Run { first: 1990, last: 1999, fate: :not_held },
+    Run { first: 2000, last: 2024, fate: :owned(old_deal) },
+    Run { first: 2025, last: 2027, fate: :lost(bundle) },
+  ]
+}
+
+test "a journal that has ceased has no new issues to lose" {
+  ceased = Holding {
+    ..acta([source(bundle, 1900, none)]),
+    last_year: 1991,
+    is_still_published: false,
+  }
+
+  expect ceased.loss(Set.of([bundle])) == Loss { years: 2, reads: 90 + 91 }
+  expect ceased.new_issues(Set.of([bundle])) == :not_held
+}

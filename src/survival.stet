@@ -1,0 +1,88 @@
+// What becomes of one year of one journal if some contracts are canceled. The claims are written in
+// the terms of the `spec` functions at the end, which share no code with what they judge.
+import ./catalog { ContractId, Extent, PaidYears }
+
+// One contract's coverage of the journal, with the terms of that contract that matter here.
+pub data Source { contract_id: ContractId, has_ended: Bool, permanent: PaidYears?, extent: Extent }
+
+// A year that's kept names the contract behind it, and one that's lost names a contract that it
+// goes with. One that's `not_held` can't be read today either, so there's nothing to lose.
+pub type Fate = subscribed(ContractId) | owned(ContractId) | lost(ContractId) | not_held
+
+pub fn fate_of(sources: [Source], canceled: Set<ContractId>, year: Int) -> Fate {
+  claim (result is :lost(_)) == is_lost(sources, canceled, year)
+  claim (result is :not_held) == not is_held(sources, year)
+  claim if result is :subscribed(id) {
+    not canceled.has(id) and any it in sources { it.contract_id == id and is_running(it, year) }
+  }
+  claim if result is :owned(id) { any it in sources { it.contract_id == id and is_owned(it, year) } }
+  claim if result is :lost(id) {
+    canceled.has(id) and any it in sources { it.contract_id == id and is_running(it, year) }
+  }
+
+  remaining = sources.first_where(it => it.supplies(year) and not canceled.has(it.contract_id))
+  if remaining is some(source) { return :subscribed(source.contract_id) }
+  if sources.first_where(it => it.grants(year)) is some(source) { return :owned(source.contract_id) }
+  if sources.first_where(it => it.supplies(year)) is some(source) { return :lost(source.contract_id) }
+  :not_held
+}
+
+fn Source.spans(self, year: Int) -> Bool {
+  @extent.first_year <= year <= (@extent.last_year else year)
+}
+
+fn Source.supplies(self, year: Int) -> Bool { not @has_ended and @spans(year) }
+
+fn Source.grants(self, year: Int) -> Bool {
+  paid = @permanent else return false
+  @extent.has_rights and @spans(year) and paid.first <= year <= paid.last
+}
+
+// ## What must never happen
+
+// Nobody is told that they'd lose a year by a cancellation that has nothing to do with it. In
+// particular, canceling nothing loses nothing.
+pub proof fn only_cancellation_loses(sources: [Source], canceled: Set<ContractId>, year: Int) {
+  claim if every it in sources { not canceled.has(it.contract_id) } {
+    fate_of(sources, canceled, year) is not :lost(_)
+  }
+}
+
+// Nobody can make a proposal look gentler by canceling more.
+pub proof fn more_never_restores(
+  sources: [Source],
+  fewer: Set<ContractId>,
+  more: Set<ContractId>,
+  year: Int,
+) {
+  require every id in fewer { more.has(id) }
+  claim if fate_of(sources, fewer, year) is :lost(_) { fate_of(sources, more, year) is :lost(_) }
+}
+
+// ## The brief's rule
+
+spec fn covers(source: Source, year: Int) -> Bool {
+  year >= source.extent.first_year and (source.extent.last_year is not some(last) or year <= last)
+}
+
+spec fn is_running(source: Source, year: Int) -> Bool { covers(source, year) and not source.has_ended }
+
+spec fn is_owned(source: Source, year: Int) -> Bool {
+  covers(source, year)
+    and source.extent.has_rights
+    and source.permanent is some(paid)
+    and year >= paid.first
+    and year <= paid.last
+}
+
+pub spec fn is_held(sources: [Source], year: Int) -> Bool {
+  any it in sources { is_running(it, year) or is_owned(it, year) }
+}
+
+// It can be read today, and no remaining contract or permanent right covers it.
+pub spec fn is_lost(sources: [Source], canceled: Set<ContractId>, year: Int) -> Bool {
+  is_held(sources, year)
+    and every it in sources {
+      not is_owned(it, year) and (not is_running(it, year) or canceled.has(it.contract_id))
+    }
+}
