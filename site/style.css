@@ -10,6 +10,14 @@
 .tight { --gap: .375rem }
 .pair { display: grid; grid-template-columns: 1fr 1fr; gap: 1rem; align-items: start }
 
+main.roomy { max-width: 96rem }
+.workbench { display: grid; grid-template-columns: 20rem minmax(0, 1fr); gap: 2rem; align-items: start }
+.stale { opacity: .55; transition: opacity .2s .2s }
+
+@media (width < 64rem) {
+  .workbench { grid-template-columns: minmax(0, 1fr) }
+}
+
 .sign-in { width: 100%; max-width: 24rem; margin-inline: auto }
 .signed-out { visibility: hidden }
 .sign-in-again { width: 26rem; border: 0; background: none; box-shadow: none }

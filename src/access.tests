@@ -14,7 +14,7 @@ test "each route keeps users apart" with scenarios {
     :shared("/_calls/account/join"),
     :shared("/_calls/reset/*"),
     :shared("/_calls/journals/* /_calls/readings/* /_calls/contracts/* /_calls/target/*"),
-    :shared("/_calls/coverage/*"),
+    :shared("/_calls/coverage/* /_calls/forecasts/*"),
   ])
 }
 

@@ -35,6 +35,15 @@ spec fn Holding.lost_before(self, canceled: Set<ContractId>, end: Int) -> [Int] 
 
 pub fn Holding.reads_in(self, year: Int) -> Int { @reads.get(year) else 0 }
 
+pub fn Holding.held_reads(self) -> Int {
+  var reads = 0
+  for year in @first_year..=@last_year {
+    if fate_of(@sources, Set(), year) is not :not_held { reads += @reads_in(year) }
+  }
+
+  reads
+}
+
 // Whether next year's issues would arrive. They have no readers yet, so they aren't in a Loss.
 pub fn Holding.new_issues(self, canceled: Set<ContractId>) -> Fate {
   if @is_still_published { fate_of(@sources, canceled, @last_year + 1) } else { :not_held }

@@ -7,7 +7,7 @@ with scenarios
 
 test "a librarian adds journals, and everyone can search the list" with test_tabs {
   play(() => {
-    desk = signed_in("admin").open_tab("/")
+    desk = signed_in("admin").open_tab("/journals")
     expect desk.is_visible("No journals are listed yet.")
     for (title, last_year) in [("Zoology Today", ""), ("Acta Botanica", "2001")] {
       desk.click("Add a journal")
@@ -18,7 +18,7 @@ test "a librarian adds journals, and everyone can search the list" with test_tab
       desk.click("Journals")
     }
 
-    tab = joined("ann").open_tab("/")
+    tab = joined("ann").open_tab("/journals")
     expect tab.texts(css("tbody td"))
       == ["Acta Botanica", "", "1990–2001", "0", "Zoology Today", "", "1990–present", "0"]
     expect not tab.is_visible("Add a journal")

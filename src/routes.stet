@@ -5,6 +5,7 @@ import ./account
 import ./account_mail
 import ./contracts
 import ./coverage
+import ./forecasts
 import ./journals
 import ./people
 import ./readings
@@ -24,6 +25,7 @@ pub fn add(edit router: backend.Router) {
   account.add_routes(edit router)
   contracts.add_routes(edit router)
   coverage.add_routes(edit router)
+  forecasts.add_routes(edit router)
   journals.add_routes(edit router)
   people.add_routes(edit router)
   readings.add_routes(edit router)

@@ -15,15 +15,25 @@ pub fn fate_of(sources: [Source], canceled: Set<ContractId>, year: Int) -> Fate 
   claim if result is :subscribed(id) {
     not canceled.has(id) and any it in sources { it.contract_id == id and is_running(it, year) }
   }
-  claim if result is :owned(id) { any it in sources { it.contract_id == id and is_owned(it, year) } }
+
+  claim if result is :owned(id) {
+    any it in sources { it.contract_id == id and is_owned(it, year) }
+  }
+
   claim if result is :lost(id) {
     canceled.has(id) and any it in sources { it.contract_id == id and is_running(it, year) }
   }
 
   remaining = sources.first_where(it => it.supplies(year) and not canceled.has(it.contract_id))
   if remaining is some(source) { return :subscribed(source.contract_id) }
-  if sources.first_where(it => it.grants(year)) is some(source) { return :owned(source.contract_id) }
-  if sources.first_where(it => it.supplies(year)) is some(source) { return :lost(source.contract_id) }
+  if sources.first_where(it => it.grants(year)) is some(source) {
+    return :owned(source.contract_id)
+  }
+
+  if sources.first_where(it => it.supplies(year)) is some(source) {
+    return :lost(source.contract_id)
+  }
+
   :not_held
 }
 
@@ -65,7 +75,9 @@ spec fn covers(source: Source, year: Int) -> Bool {
   year >= source.extent.first_year and (source.extent.last_year is not some(last) or year <= last)
 }
 
-spec fn is_running(source: Source, year: Int) -> Bool { covers(source, year) and not source.has_ended }
+spec fn is_running(source: Source, year: Int) -> Bool {
+  covers(source, year) and not source.has_ended
+}
 
 spec fn is_owned(source: Source, year: Int) -> Bool {
   covers(source, year)
@@ -81,8 +93,7 @@ pub spec fn is_held(sources: [Source], year: Int) -> Bool {
 
 // It can be read today, and no remaining contract or permanent right covers it.
 pub spec fn is_lost(sources: [Source], canceled: Set<ContractId>, year: Int) -> Bool {
-  is_held(sources, year)
-    and every it in sources {
-      not is_owned(it, year) and (not is_running(it, year) or canceled.has(it.contract_id))
-    }
+  is_held(sources, year) and every it in sources {
+    not is_owned(it, year) and (not is_running(it, year) or canceled.has(it.contract_id))
+  }
 }

@@ -9,6 +9,7 @@ import ./contracts_screen
 import ./journal_screen
 import ./journals_screen
 import ./people_screen
+import ./planner_screen
 import ./reset_screens
 import ./sign_in { SignInForm }
 

@@ -1,3 +1,17 @@
 // How figures are written.
 
 pub fn dollars(amount: Int) -> Text { "${amount.with_commas()}" }
+
+pub fn counted(count: Int, noun: Str) -> Text {
+  "{count.with_commas()} {noun}{if count == 1 { "" } else { "s" }}"
+}
+
+// A small loss is never rounded down to nothing.
+pub fn percent(part: Int, whole: Int) -> Text {
+  if part == 0 or whole == 0 { return "0%" }
+  share = 100.0 * F64(part) / F64(whole)
+  if share < 0.1 { "Under 0.1%" } else { "{share.to_fixed(1)}%" }
+}
+
+expect counted(1, "read") == "1 read" and counted(1_200, "read") == "1,200 reads"
+expect percent(0, 0) == "0%" and percent(1, 3) == "33.3%" and percent(1, 9_000) == "Under 0.1%"

@@ -26,7 +26,7 @@ view JournalScreen(id: Int) at "/journals/{id}" in Shell {
     detail = "Its reading counts go with it."
     if await dialog.confirm(question, detail: detail, accept: "Delete", is_destructive: true) {
       await Server.journals.delete(@decision.seen)
-      router.push("/")
+      router.push("/journals")
     }
   }
 

@@ -13,7 +13,7 @@ view JournalsScreen(
   edit sort: Text = "",
   edit page: Int = 1,
   edit page_size: Int = 25,
-) at "/" in Shell {
+) at "/journals" in Shell {
   live query = Query {
     search: @search,
     filter: @filter,

@@ -32,6 +32,9 @@ pub view Shell(children: view()) in Layout {
       <a class="brand" href="/"><Icon name={icons.library_big}/>"What Survives"</a>
       <nav>
         <a href="/" aria-current={if @section == "" { "page" }}>
+          <Icon name={icons.scissors}/>"Planner"
+        </a>
+        <a href="/journals" aria-current={if @section == "journals" { "page" }}>
           <Icon name={icons.book_open}/>"Journals"
         </a>
         <a href="/contracts" aria-current={if @section == "contracts" { "page" }}>

@@ -1,0 +1,23 @@
+.ticks { display: grid; gap: .375rem; min-width: 0; margin: 0; padding: 0; border: 0 }
+legend { margin-bottom: .5rem; font-weight: 600 }
+
+.ticks label {
+  display: grid;
+  grid-template-columns: auto minmax(0, 1fr) auto;
+  gap: 0 .625rem;
+  align-items: baseline;
+  padding: .5rem .75rem;
+  border: 1px solid var(--border);
+  border-radius: var(--radius);
+  background: var(--card);
+}
+
+.ticks label:has(:enabled):hover { border-color: var(--input); cursor: pointer }
+.ticks label.ticked { border-color: var(--destructive); background: var(--destructive-soft) }
+.ticks input { align-self: start; margin-top: .2rem }
+.ticks small { grid-column: 2 / -1; color: var(--muted-foreground) }
+.name { font-weight: 500; overflow-wrap: anywhere }
+.ticked .name { text-decoration: line-through }
+.cost { font-variant-numeric: tabular-nums }
+
+progress { display: block; width: 100%; height: .375rem; margin-block: .25rem }

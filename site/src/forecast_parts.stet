@@ -1,0 +1,76 @@
+// The contracts to tick, and the figures that sum up a forecast.
+import ../../src/catalog { ContractId }
+import ../../src/forecasts { Choice, Forecast }
+import ./figures { counted, dollars, percent }
+
+pub view ContractTicks(
+  choices: List<Choice>,
+  ticked: List<ContractId>,
+  is_locked: Bool = false,
+  on.tick: (ContractId, Bool),
+) {
+  <fieldset class="ticks">
+    <legend>"Contracts to cancel"</legend>
+    for choice in choices {
+      is_ticked = ticked.has(choice.id)
+      <label class.ticked={is_ticked}>
+        <input
+          type="checkbox"
+          aria-label="Cancel {choice.name}"
+          checked={is_ticked}
+          disabled={is_locked}
+          on.change={on.tick((choice.id, checked))}
+        />
+        <span class="name">{choice.name}</span>
+        <span class="cost">{dollars(choice.cost)}</span>
+        <small>{stake(choice.reads_at_stake, is_ticked)}</small>
+      </label>
+    }
+  </fieldset>
+}
+
+fn stake(reads: Int, is_ticked: Bool) -> Text {
+  if reads == 0 { return "No reads depend on it alone" }
+  "{if is_ticked { "Keeping it saves" } else { "Canceling it loses" }} {counted(reads, "read")}"
+}
+
+pub view Headline(forecast: Forecast) {
+  live totals = forecast.totals
+
+  <dl class="stats headline" aria-live="polite">
+    <div>
+      <dt>"Saved each year"</dt>
+      <dd>{dollars(@totals.savings)}</dd>
+      if forecast.target > 0 {
+        <dd class.success={@totals.savings >= forecast.target}>
+          <progress
+            aria-label="Share of the target"
+            value={@totals.savings}
+            max={forecast.target}
+          ></progress>
+          {against_target(@totals.savings, forecast.target)}
+        </dd>
+      }
+    </div>
+    <div>
+      <dt>"Reads lost each year"</dt>
+      <dd class.danger={@totals.reads_lost > 0}>{@totals.reads_lost.with_commas()}</dd>
+      <dd>"{percent(@totals.reads_lost, forecast.held_reads)} of today's reading"</dd>
+    </div>
+    <div>
+      <dt>"Journal years lost"</dt>
+      <dd>{@totals.years_lost.with_commas()}</dd>
+      <dd>"In {counted(@totals.journals_hit, "journal")}"</dd>
+    </div>
+    <div>
+      <dt>"New issues stop for"</dt>
+      <dd>{counted(@totals.journals_stopped, "journal")}</dd>
+      <dd>"So the loss grows each year"</dd>
+    </div>
+  </dl>
+}
+
+fn against_target(savings: Int, target: Int) -> Text {
+  if savings >= target { return "Meets the {dollars(target)} target" }
+  "{dollars(target - savings)} short of the target"
+}

@@ -1,0 +1,34 @@
+// The first screen, where anyone can try a cancellation. The ticks are only in the address.
+import ../../share/ticks
+import ../../src/catalog { ContractId }
+import ../../src/forecasts
+import ./forecast_parts { ContractTicks, Headline }
+import ./layout { Shell }
+
+view PlannerScreen(edit cancel: Text = "") at "/" in Shell {
+  live forecast = await Server.forecasts.trial(ticks.read(@cancel).map(id => ContractId(id)))
+  live ticked = ticks.read(@cancel).map(id => ContractId(id))
+
+  <title>"What survives a cancellation?"</title>
+  <main class="flow roomy">
+    <header>
+      <hgroup>
+        <h1>"What survives a cancellation?"</h1>
+        <p>"Tick contracts to see what readers would lose. The real contracts don't change."</p>
+      </hgroup>
+      if not @ticked.is_empty() {
+        <button class="ghost" on.click={@cancel = ""}>"Clear the ticks"</button>
+      }
+    </header>
+    <div class="workbench">
+      <ContractTicks
+        choices={@forecast.choices}
+        ticked={@ticked}
+        on.tick={@cancel = ticks.set(@cancel, Int(value.0), value.1)}
+      />
+      <div class="stack results" class.stale={@forecast.canceled != @ticked}>
+        <Headline forecast={@forecast}/>
+      </div>
+    </div>
+  </main>
+}

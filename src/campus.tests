@@ -1,0 +1,106 @@
+// A library that's small enough to work out by hand. Scenes begin in 2027.
+//
+//                                          2021  2022  2023  2024  2025  2026  2027
+//   Acta (Botany), reads                      5    10    20    40    80   160   320
+//     Bundle, $9,000, rights to 2024–2025           x     x     x     x     x     x
+//     Archive, $1,000                               x     x
+//   Annals (History), reads                   1     2     4     (ceased)
+//     Archive                                 x     x     x
+//     Old deal, ended, rights to 2021         x     x     x
+//   Zoology (Biology), reads                                            1,000 2,000
+//     Single, $500                                                          x     x
+import calls { Edit }
+import server/scenarios { TestClient }
+import ./account { signed_in }
+import ./catalog { Contract, ContractId, Extent, JournalId, Masthead, PaidYears, ReadCount }
+import ./contracts
+import ./coverage
+import ./journals
+import ./readings { YearReads }
+import ./target
+
+pub data Campus {
+  librarian: TestClient,
+  bundle: ContractId,
+  archive: ContractId,
+  single: ContractId,
+  acta: JournalId,
+}
+
+// The savings target is $9,500.
+pub fn small_campus() -> Campus {
+  librarian = signed_in("admin")
+  acta = add_journal(librarian, "Acta", "Botany", 2021, [5, 10, 20, 40, 80, 160, 320])
+  annals = add_journal(librarian, "Annals", "History", 2021, [1, 2, 4])
+  zoology = add_journal(librarian, "Zoology", "Biology", 2026, [1_000, 2_000])
+
+  bundle = add_contract(
+    librarian,
+    Contract { name: "Bundle", cost: 9_000, permanent: PaidYears { first: 2024, last: 2025 } },
+    Extent { first_year: 2022 },
+    [acta],
+  )
+  archive = add_contract(
+    librarian,
+    Contract { name: "Archive", cost: 1_000 },
+    Extent { first_year: 2021, last_year: 2023 },
+    [annals],
+  )
+  librarian.send(Server.coverage.add(archive, Int(acta), Extent {
+    first_year: 2022,
+    last_year: 2023,
+  }))
+
+  everything = Extent { first_year: 1900 }
+  single = add_contract(librarian, Contract { name: "Single", cost: 500 }, everything, [zoology])
+  paid = PaidYears { first: 2021, last: 2021 }
+  old_deal = Contract { name: "Old deal", cost: 70_000, permanent: paid, has_ended: true }
+  _ = add_contract(librarian, old_deal, everything, [annals])
+
+  _ = librarian.send(Server.target.set(Edit.of(0, 9_500)))
+  Campus { librarian, bundle, archive, single, acta }
+}
+
+// It's published for as many years as it has counts.
+fn add_journal(
+  librarian: TestClient,
+  title: Str,
+  subject: Str,
+  first_year: Int,
+  counts: [ReadCount],
+) -> JournalId {
+  last = first_year + counts.size - 1
+  masthead = Masthead {
+    title,
+    subject,
+    first_year,
+    last_year: if last < 2027 { last } else { none },
+  }
+
+  id = librarian.send(Server.journals.add(masthead))
+  blank = librarian.send(Server.journals.one(id)).reads
+  typed = List.filled_by(counts.size, i => YearReads { year: first_year + i, count: counts[i] })
+  _ = librarian.send(Server.readings.save(id, Edit.of(blank, typed)))
+  id
+}
+
+fn add_contract(
+  librarian: TestClient,
+  contract: Contract,
+  extent: Extent,
+  covered: [JournalId],
+) -> ContractId {
+  id = librarian.send(Server.contracts.add(contract))
+  for journal in covered {
+    librarian.send(Server.coverage.add(id, Int(journal), extent))
+  }
+
+  id
+}
+
+pub fn Campus.change(self, id: ContractId, make_change: fn(edit Contract)) {
+  saved = @librarian.send(Server.contracts.one(id)).contract
+  var changed = copy saved
+  make_change(edit changed)
+  _ = @librarian.send(Server.contracts.update(id, Edit.of(saved, changed)))
+}

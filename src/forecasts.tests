@@ -1,0 +1,84 @@
+// The figures here are worked out from the table in campus.tests.
+import test_tabs { BrowserTab, css }
+import server/scenarios { becomes_true }
+import ./account { joined }
+import ./campus { small_campus }
+import ./main { play }
+
+with scenarios
+
+pub fn headline(tab: BrowserTab) -> List<Text> { tab.texts(css(".headline dd")) }
+
+test "the figures follow the ticks, and survive a reload" with test_tabs {
+  play(() => {
+    _ = small_campus()
+    tab = joined("ann").open_tab("/")
+    expect tab.texts(css(".ticks .name")) == ["Bundle", "Archive", "Single"]
+    expect tab.texts(css(".headline dt + dd")) == ["$0", "0", "0", "0 journals"]
+
+    tab.click("Cancel Bundle")
+    expect headline(tab) == [
+      "$9,000",
+      "$500 short of the target",
+      "480",
+      "13.2% of today's reading",
+      "2",
+      "In 1 journal",
+      "1 journal",
+      "So the loss grows each year",
+    ]
+
+    tab.click("Cancel Archive")
+    tab.reload()
+    expect headline(tab)[..6] == [
+      "$10,000",
+      "Meets the $9,500 target",
+      "516",
+      "14.2% of today's reading",
+      "6",
+      "In 2 journals",
+    ]
+
+    tab.click("Cancel Archive")
+    tab.click("Cancel Single")
+    expect headline(tab)[..3] == ["$9,500", "Meets the $9,500 target", "3,480"]
+    tab.click("Clear the ticks")
+    expect headline(tab)[0] == "$0" and not tab.is_checked("Cancel Bundle")
+  })
+}
+
+test "each contract says what hangs on it, given the other ticks" with test_tabs {
+  play(() => {
+    tab = small_campus().librarian.open_tab("/")
+    expect tab.texts(css(".ticks small")) == [
+      "Canceling it loses 480 reads",
+      "Canceling it loses 6 reads",
+      "Canceling it loses 3,000 reads",
+    ]
+    tab.click("Cancel Bundle")
+    expect tab.texts(css(".ticks small"))[..2]
+      == ["Keeping it saves 480 reads", "Canceling it loses 36 reads"]
+  })
+}
+
+test "an open planner follows a librarian's changes" with test_tabs {
+  play(() => {
+    campus = small_campus()
+    tab = joined("ann").open_tab("/?cancel={campus.bundle}-{campus.single}")
+    campus.change(campus.single, contract => { contract.has_ended = true })
+    expect becomes_true(
+      5s,
+      () => headline(tab)[..3] == ["$9,000", "$500 short of the target", "480"],
+    )
+    expect not tab.is_visible("Cancel Single")
+  })
+}
+
+test "a contract that's ticked twice saves once, and an unknown one saves nothing" {
+  play(() => {
+    campus = small_campus()
+    ticks = [campus.archive, campus.archive, ContractId(999)]
+    expect campus.librarian.send(Server.forecasts.trial(ticks)).totals
+      == Totals { savings: 1_000, reads_lost: 6, years_lost: 2, journals_hit: 1 }
+  })
+}
