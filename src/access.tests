@@ -14,7 +14,7 @@ test "each route keeps users apart" with scenarios {
     :shared("/_calls/account/join"),
     :shared("/_calls/reset/*"),
     :shared("/_calls/journals/* /_calls/readings/* /_calls/contracts/* /_calls/target/*"),
-    :shared("/_calls/coverage/* /_calls/forecasts/*"),
+    :shared("/_calls/coverage/* /_calls/forecasts/* /_calls/sample/*"),
   ])
 }
 
@@ -37,9 +37,9 @@ test "only librarians can tell what a member's email address is" with scenarios 
 // List what a lower role may use after `except`, so that a route that's added later is refused too.
 const only_for_librarians = """
   /_calls/people/* /_calls/journals/* /_calls/readings/* /_calls/contracts/* /_calls/target/*
-  /_calls/coverage/*
+  /_calls/coverage/* /_calls/sample/*
   except /_calls/journals/list /_calls/journals/one /_calls/contracts/list /_calls/contracts/one
-  /_calls/target/get /_calls/coverage/list
+  /_calls/target/get /_calls/coverage/list /_calls/sample/contents
   """
 
 const only_for_admins = """

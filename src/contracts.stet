@@ -22,9 +22,7 @@ fn listed(db: State, id: ContractId) -> ListedContract {
 
 // allow(mass-assignment): A librarian may set every field of a contract.
 export mutation add(_: Staff, edit db: State, now: Now, contract: Contract) -> ContractId {
-  id = ContractId(db.next_id())
-  save(edit db, id, contract, time.date(now).year)
-  id
+  insert(edit db, contract, time.date(now).year)
 }
 
 // allow(mass-assignment): A librarian may set every field of a contract.
@@ -45,6 +43,16 @@ export mutation delete(_: Staff, edit db: State, seen: Seen<ListedContract>) {
   id = seen.value.id
   if not db.contracts.has(id) { return }
   seen.check_unchanged(listed(db, id))
+  remove(edit db, id)
+}
+
+pub fn insert(edit db: State, contract: Contract, this_year: Int) -> ContractId {
+  id = ContractId(db.next_id())
+  save(edit db, id, contract, this_year)
+  id
+}
+
+pub fn remove(edit db: State, id: ContractId) {
   for key in db.coverage.all_with_key(it => it.contract, id).keys() { db.coverage.remove(key) }
   db.contracts.remove(id)
 }

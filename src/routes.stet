@@ -10,6 +10,7 @@ import ./journals
 import ./people
 import ./readings
 import ./reset
+import ./sample
 import ./state { database }
 import ./target
 
@@ -30,6 +31,7 @@ pub fn add(edit router: backend.Router) {
   people.add_routes(edit router)
   readings.add_routes(edit router)
   reset.add_routes(edit router)
+  sample.add_routes(edit router)
   target.add_routes(edit router)
   backend.add_sign_out(edit router, database)
   router.background(() => account_mail.send_codes(database))

@@ -1,12 +1,17 @@
 // The first screen, where anyone can try a cancellation. The ticks are only in the address.
 import ../../share/ticks
+import ../../src/account
 import ../../src/catalog { ContractId }
 import ../../src/forecasts
+import ../../src/sample
 import ./forecast_parts { ContractTicks, Headline }
+import ./getting_started { GettingStarted, SampleNotice }
 import ./layout { Shell }
 
 view PlannerScreen(edit cancel: Text = "") at "/" in Shell {
   live forecast = await Server.forecasts.trial(ticks.read(@cancel).map(id => ContractId(id)))
+  live contents = await Server.sample.contents()
+  live is_librarian = await Server.account.is_librarian()
   live ticked = ticks.read(@cancel).map(id => ContractId(id))
 
   <title>"What survives a cancellation?"</title>
@@ -20,15 +25,20 @@ view PlannerScreen(edit cancel: Text = "") at "/" in Shell {
         <button class="ghost" on.click={@cancel = ""}>"Clear the ticks"</button>
       }
     </header>
-    <div class="workbench">
-      <ContractTicks
-        choices={@forecast.choices}
-        ticked={@ticked}
-        on.tick={@cancel = ticks.set(@cancel, Int(value.0), value.1)}
-      />
-      <div class="stack results" class.stale={@forecast.canceled != @ticked}>
-        <Headline forecast={@forecast}/>
+    if @contents is :empty {
+      <GettingStarted is_librarian={@is_librarian}/>
+    } else {
+      <div class="workbench">
+        <ContractTicks
+          choices={@forecast.choices}
+          ticked={@ticked}
+          on.tick={@cancel = ticks.set(@cancel, Int(value.0), value.1)}
+        />
+        <div class="stack results" class.stale={@forecast.canceled != @ticked}>
+          <Headline forecast={@forecast}/>
+        </div>
       </div>
-    </div>
+    }
+    if @contents is :sample { <SampleNotice is_librarian={@is_librarian}/> }
   </main>
 }

@@ -1,0 +1,70 @@
+// Lets a librarian try the planner on made-up data, and then clear that away.
+import calls
+import time
+import server/backend { Now, Staff, User }
+import ./catalog { ContractId, Coverage, Journal, JournalId }
+import ./contracts
+import ./coverage
+import ./sample_data { Deal }
+import ./state { State }
+
+pub type Contents = empty | sample | real
+
+export query contents(_: User, db: State) -> Contents { contents_of(db) }
+
+fn contents_of(db: State) -> Contents {
+  if db.journals.size() == 0 and db.contracts.size() == 0 { return :empty }
+  has_sample = db.journals.all().limit(1).keys().any(id => Int(id) < db.last_sample_id)
+  if has_sample { :sample } else { :real }
+}
+
+export mutation load(_: Staff, edit db: State, now: Now) {
+  if contents_of(db) is not :empty {
+    fail calls.invalid("The sample can only be loaded while there are no journals or contracts.")
+  }
+
+  this_year = time.date(now).year
+  var contract_ids = List<ContractId>()
+  for deal in Deal.all {
+    contract_ids.push(contracts.insert(edit db, deal.contract(this_year), this_year))
+  }
+
+  for entry in sample_data.entries() {
+    var journal = Journal { masthead: entry.masthead }
+    for year in entry.masthead.first_year..=this_year {
+      journal.reads[year] = entry.reads_at(this_year - year)
+    }
+
+    journal_id = JournalId(db.next_id())
+    db.journals.insert(journal_id, journal)
+    for deal in entry.deals {
+      var extent = deal.extent(this_year)
+      extent.first_year = max(extent.first_year, entry.masthead.first_year)
+      coverage.insert(edit db, Coverage {
+        contract_id: contract_ids[Int(deal)],
+        journal_id,
+        extent,
+      })
+    }
+  }
+
+  db.last_sample_id = db.next_id()
+  if db.target == 0 { db.target = sample_data.target }
+}
+
+// What a librarian has added since stays, and so does a sample journal that their contract covers.
+export mutation remove(_: Staff, edit db: State) {
+  if db.last_sample_id == 0 { return }
+  for id in db.contracts.all().keys() {
+    if Int(id) < db.last_sample_id { contracts.remove(edit db, id) }
+  }
+
+  for id in db.journals.all().keys() {
+    if Int(id) < db.last_sample_id and db.coverage.count_by(it => it.journal, id) == 0 {
+      db.journals.remove(id)
+    }
+  }
+
+  db.last_sample_id = 0
+  if db.target == sample_data.target { db.target = 0 }
+}

@@ -1,0 +1,48 @@
+import test_tabs { css }
+import extra/data_table { Query }
+import server/scenarios
+import ./account { joined, signed_in }
+import ./campus { small_campus }
+import ./catalog { Contract, Extent }
+import ./journals
+import ./main { play }
+import ./forecasts
+
+with scenarios
+
+test "a librarian loads the sample into an empty library, and removes it" with test_tabs {
+  play(() => {
+    tab = joined("ann").open_tab("/")
+    expect tab.is_visible("The shelves are empty") and not tab.is_visible("Load a sample library")
+
+    desk = signed_in("admin").open_tab("/")
+    desk.click("Load a sample library")
+    expect desk.count(css(".ticks label")) == 8
+    desk.click("Remove the sample")
+    desk.click("Remove")
+    expect desk.is_visible("The shelves are empty")
+  })
+}
+
+test "the sample is never loaded over real data, and removing it leaves that alone" {
+  play(() => {
+    librarian = small_campus().librarian
+    before = librarian.send(Server.forecasts.trial([]))
+    expect librarian.send(Server.sample.load()) fails e and e.message.contains("only be loaded")
+    librarian.send(Server.sample.remove())
+    expect librarian.send(Server.forecasts.trial([])) == before
+  })
+}
+
+test "a contract that's added to the sample outlasts it, with the journal that it covers" {
+  play(() => {
+    librarian = signed_in("admin")
+    librarian.send(Server.sample.load())
+    ours = librarian.send(Server.contracts.add(Contract { name: "Ours", cost: 5 }))
+    covered = librarian.send(Server.journals.list(Query {})).rows[0].id
+    librarian.send(Server.coverage.add(ours, Int(covered), Extent { first_year: 2000 }))
+    librarian.send(Server.sample.remove())
+    expect librarian.send(Server.contracts.list()).map(it => it.id) == [ours]
+    expect librarian.send(Server.journals.list(Query {})).rows.map(it => it.id) == [covered]
+  })
+}
