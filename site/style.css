@@ -10,9 +10,24 @@
 .tight { --gap: .375rem }
 .pair { display: grid; grid-template-columns: 1fr 1fr; gap: 1rem; align-items: start }
 
-main.roomy { max-width: 96rem }
+/* The chart needs more width than the look gives a page, and the header lines up with it. */
+main.flow:not(.narrow) { max-width: 90rem }
+.shell > header { padding-inline: max(clamp(1rem, 3vw, 2.5rem), 50% - 42.5rem) }
+
 .workbench { display: grid; grid-template-columns: 20rem minmax(0, 1fr); gap: 2rem; align-items: start }
 .stale { opacity: .55; transition: opacity .2s .2s }
+
+.chart .years-cell { width: 100%; min-width: 18rem; padding-block: .375rem }
+.chart .journal-cell { min-width: 12rem; white-space: normal }
+.chart .journal-cell button { color: inherit; font-weight: 500; text-decoration-color: var(--border); text-align: start; white-space: normal }
+.chart .journal-cell small { display: block; color: var(--muted-foreground) }
+
+.chart td.years-cell::before { display: none }
+.phone-axis { position: sticky; top: 0; z-index: 2; background: var(--background) }
+
+@media screen and (width >= 64rem) {
+  .workbench > .ticks { position: sticky; top: 4.5rem; max-height: calc(100dvh - 5.5rem); overflow-y: auto }
+}
 
 @media (width < 64rem) {
   .workbench { grid-template-columns: minmax(0, 1fr) }

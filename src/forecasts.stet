@@ -1,9 +1,12 @@
 // What would happen if some contracts were canceled. These are queries, so they can't change
 // anything.
 import time
+import extra/data_table { Query, ServerPage }
+import extra/text_order
 import server/backend { Now, User }
 import ./catalog { ContractId }
 import ./library { Library, Totals }
+import ./outlooks { Outlook }
 import ./state { State }
 
 // A running contract, which can be ticked.
@@ -11,24 +14,37 @@ pub data Choice { key id: ContractId, name: Text, cost: Int, reads_at_stake: Int
 
 pub data Forecast {
   canceled: List<ContractId>,
+  this_year: Int,
   totals: Totals,
   target: Int,
   held_reads: Int,
   choices: List<Choice>,
+  subjects: List<Text>,
+  journals: ServerPage<Outlook>,
 }
 
-export query trial(_: User, db: State, now: Now, canceled: List<ContractId>) -> Forecast {
-  forecast(db, time.date(now).year, canceled)
+export query trial(
+  _: User,
+  db: State,
+  now: Now,
+  canceled: List<ContractId>,
+  query: Query = Query {},
+) -> Forecast {
+  forecast(db, time.date(now).year, canceled, query)
 }
 
-pub fn forecast(db: State, this_year: Int, canceled: List<ContractId>) -> Forecast {
+// `query` chooses the chart's rows. The totals are for the whole library, whatever it says.
+pub fn forecast(db: State, this_year: Int, canceled: List<ContractId>, query: Query) -> Forecast {
   (shelves, ticks) = (library.load(db, this_year), Set.of(canceled))
   Forecast {
     canceled,
+    this_year,
     totals: shelves.totals(ticks),
     target: db.target,
     held_reads: shelves.held_reads(),
     choices: choices(shelves, ticks),
+    subjects: subjects(shelves),
+    journals: outlooks.page(shelves, ticks, query),
   }
 }
 
@@ -43,4 +59,14 @@ fn choices(shelves: Library, canceled: Set<ContractId>) -> List<Choice> {
   }
 
   found.sorted_by(choice => -choice.cost)
+}
+
+fn subjects(shelves: Library) -> List<Text> {
+  var found = List<Text>()
+  for subject in Set.of(shelves.titles.map(title => title.masthead.subject)) {
+    if not subject.is_blank() { found.push(subject) }
+  }
+
+  text_order.sort_by(edit found, subject => subject)
+  found
 }

@@ -25,7 +25,7 @@ test "the figures follow the ticks, and survive a reload" with test_tabs {
       "2",
       "In 1 journal",
       "1 journal",
-      "So the loss grows each year",
+      "On top of the years lost",
     ]
 
     tab.click("Cancel Archive")
@@ -57,7 +57,7 @@ test "each contract says what hangs on it, given the other ticks" with test_tabs
     ]
     tab.click("Cancel Bundle")
     expect tab.texts(css(".ticks small"))[..2]
-      == ["Keeping it saves 480 reads", "Canceling it loses 36 reads"]
+      == ["Keeping it restores 480 reads", "Canceling it loses 36 reads"]
   })
 }
 

@@ -43,6 +43,10 @@ fn title_of(
   Title { id, masthead, holding }
 }
 
+pub fn Library.contract_name(self, id: ContractId) -> Text {
+  @contracts.get(id)?.name else panic("every source comes from one of these contracts")
+}
+
 // `journals_hit` lose a year, and `journals_stopped` get no new issues.
 pub data Totals {
   savings: Int,

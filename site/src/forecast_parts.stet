@@ -31,7 +31,7 @@ pub view ContractTicks(
 
 fn stake(reads: Int, is_ticked: Bool) -> Text {
   if reads == 0 { return "No reads depend on it alone" }
-  "{if is_ticked { "Keeping it saves" } else { "Canceling it loses" }} {counted(reads, "read")}"
+  "{if is_ticked { "Keeping it restores" } else { "Canceling it loses" }} {counted(reads, "read")}"
 }
 
 pub view Headline(forecast: Forecast) {
@@ -65,7 +65,7 @@ pub view Headline(forecast: Forecast) {
     <div>
       <dt>"New issues stop for"</dt>
       <dd>{counted(@totals.journals_stopped, "journal")}</dd>
-      <dd>"So the loss grows each year"</dd>
+      <dd>"On top of the years lost"</dd>
     </div>
   </dl>
 }

@@ -64,6 +64,7 @@ view JournalsScreen(
         match field {
           "title" => <a class="row-link" href="/journals/{Int(journal.id)}">{journal.title}</a>
           "first_year" => "{years.describe(journal.first_year, journal.last_year)}"
+          "reads" => "{journal.reads.with_commas()}"
           else => "{@table.cell_text(journal, field)}"
         }
       }

@@ -1,4 +1,5 @@
 // The first screen, where anyone can try a cancellation. The ticks are only in the address.
+import extra/data_table { Query }
 import ../../share/ticks
 import ../../src/account
 import ../../src/catalog { ContractId }
@@ -6,16 +7,35 @@ import ../../src/forecasts
 import ../../src/sample
 import ./forecast_parts { ContractTicks, Headline }
 import ./getting_started { GettingStarted, SampleNotice }
+import ./journal_chart { JournalChart }
 import ./layout { Shell }
 
-view PlannerScreen(edit cancel: Text = "") at "/" in Shell {
-  live forecast = await Server.forecasts.trial(ticks.read(@cancel).map(id => ContractId(id)))
+view PlannerScreen(
+  edit cancel: Text = "",
+  edit search: Text = "",
+  edit filter: Text = "",
+  edit sort: Text = "",
+  edit page: Int = 1,
+  edit page_size: Int = 25,
+) at "/" in Shell {
+  live forecast = await Server.forecasts.trial(
+    ticks.read(@cancel).map(id => ContractId(id)),
+    Query { search: @search, filter: @filter, sort: @sort, page: @page, page_size: @page_size },
+  )
+  live query = Query {
+    search: @search,
+    filter: @filter,
+    sort: @sort,
+    page: @page,
+    page_size: @page_size,
+  }
+
   live contents = await Server.sample.contents()
   live is_librarian = await Server.account.is_librarian()
   live ticked = ticks.read(@cancel).map(id => ContractId(id))
 
   <title>"What survives a cancellation?"</title>
-  <main class="flow roomy">
+  <main class="flow">
     <header>
       <hgroup>
         <h1>"What survives a cancellation?"</h1>
@@ -36,6 +56,11 @@ view PlannerScreen(edit cancel: Text = "") at "/" in Shell {
         />
         <div class="stack results" class.stale={@forecast.canceled != @ticked}>
           <Headline forecast={@forecast}/>
+          <JournalChart
+            forecast={@forecast}
+            query={@query}
+            on.query={(@search, @filter, @sort, @page, @page_size) = value.parts()}
+          />
         </div>
       </div>
     }

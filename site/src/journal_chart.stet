@@ -1,0 +1,112 @@
+// The chart of years kept and lost, with a row for each journal.
+import extra/data_table { FilterOption, Query }
+import widgets/dialog
+import ../../src/catalog { JournalId }
+import ../../src/forecasts { Forecast }
+import ../../src/outlooks { Outlook }
+import ./year_strip { Axis, AxisLabels, Legend, StretchList, YearStrip }
+
+table Zoom | label: Str  | year_count: Int? {
+  whole    | "All years" | none
+  thirty   | "Last 30"   | 30
+  ten      | "Last 10"   | 10
+}
+
+pub view JournalChart(forecast: Forecast, query: Query, on.query: Query) {
+  var zoom = Zoom.whole
+  var open_id: JournalId? = none
+  live rows = forecast.journals.rows
+  live axis = axis_for(@rows, forecast.this_year, @zoom)
+  live subjects = forecast.subjects.map(it => FilterOption { value: it, label: it })
+  live columns = [
+    data_table.column("title", "Journal", cell_class: "journal-cell"),
+    data_table.column("subject", "Subject", options: @subjects, hidden: true),
+    data_table.column("years", "Years", cell_class: "years-cell", has_data: false),
+    data_table.column("years_lost", "Years lost"),
+    data_table.column("reads_lost", "Reads lost"),
+  ]
+  live table = data_table.table(
+    @rows,
+    row => "{row.id}",
+    @columns,
+    query,
+    default_sort: "-reads_lost",
+    server_total: forecast.journals.total,
+    is_loading: forecast.journals.query != query,
+    own_filters: ["affected"],
+    on.query: on.query(value),
+  )
+
+  <div class="row">
+    <data_table.Search table={@table}/>
+    <data_table.Filter table={@table} field="subject"/>
+    <label>
+      <input
+        type="checkbox"
+        checked={query.filter_value("affected") != ""}
+        on.change={@table.show(
+          query.with_filter_value("affected", if checked { "yes" } else { "" })
+        )}
+      />
+      "Only those affected"
+    </label>
+    <div class="segmented end" role="group" aria-label="Years shown">
+      for choice in Zoom.all {
+        <button aria-pressed={choice == @zoom} on.click={@zoom = choice}>{choice.label}</button>
+      }
+    </div>
+  </div>
+  <Legend/>
+  <div class="narrow-only phone-axis"><AxisLabels axis={@axis}/></div>
+  <data_table.Table
+    table={@table}
+    label="Years kept and lost"
+    class="chart"
+    empty="No journals are listed yet."
+  >
+    view header(index, column) {
+      if column.field == "years" {
+        <th scope="col" class="years-cell" aria-label="Years"><AxisLabels axis={@axis}/></th>
+      } else {
+        <data_table.Header table={@table} index={index} column={column}/>
+      }
+    }
+    view cell(row, field) {
+      match field {
+        "title" => {
+          <button class="link" on.click={@open_id = row.id}>{row.title}</button>
+          <small>{row.subject}</small>
+        }
+        "years" => <YearStrip outlook={row} axis={@axis}/>
+        "years_lost" => "{row.years_lost.with_commas()}"
+        else => "{row.reads_lost.with_commas()}"
+      }
+    }
+  </data_table.Table>
+  <data_table.Footer table={@table}/>
+  if @rows.first_where(row => row.id == @open_id) is some(row) {
+    <OutlookDialog outlook={row} on.close={@open_id = none}/>
+  }
+}
+
+fn axis_for(rows: [Outlook], this_year: Int, zoom: Zoom) -> Axis {
+  if zoom.year_count is some(count) {
+    return Axis { first: this_year - count + 1, last: this_year }
+  }
+
+  earliest = rows.filter_map(row => row.stretches.first()?.first).min() else this_year
+  Axis { first: earliest - earliest % 10, last: this_year }
+}
+
+view OutlookDialog(outlook: Outlook, on.close) {
+  <dialog.Dialog aria-label={outlook.title} on.close={on.close()}>
+    <div class="stack">
+      <h2>{outlook.title}</h2>
+      <StretchList outlook={outlook}/>
+      <div class="row">
+        <a href="/journals/{Int(outlook.id)}">"Its contracts and reading counts"</a>
+        <button class="end" autofocus on.click={on.close()}>"Close"</button>
+      </div>
+    </div>
+  </dialog.Dialog>
+}
