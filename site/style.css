@@ -8,6 +8,9 @@
 .me { display: flex; align-items: center; gap: .5rem; color: inherit; text-decoration: none }
 .prose { max-width: 46rem; white-space: pre-line; overflow-wrap: anywhere }
 .tight { --gap: .375rem }
+.tight input { width: 100% }
+main > .stats { margin-bottom: 1rem }
+.providers { max-width: 46rem }
 .pair { display: grid; grid-template-columns: 1fr 1fr; gap: 1rem; align-items: start }
 
 /* The chart needs more width than the look gives a page, and the header lines up with it. */

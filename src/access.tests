@@ -38,7 +38,8 @@ test "only librarians can tell what a member's email address is" with scenarios 
 const only_for_librarians = """
   /_calls/people/* /_calls/journals/* /_calls/readings/* /_calls/contracts/* /_calls/target/*
   /_calls/coverage/* /_calls/sample/*
-  except /_calls/journals/list /_calls/journals/one /_calls/contracts/list /_calls/contracts/one
+  except /_calls/journals/list /_calls/journals/one /_calls/journals/providers
+  /_calls/contracts/list /_calls/contracts/one
   /_calls/target/get /_calls/coverage/list /_calls/sample/contents
   """
 

@@ -1,6 +1,7 @@
 import test_tabs { css, role }
 import server/scenarios
 import ./account { joined, signed_in }
+import ./campus { small_campus }
 import ./catalog { Contract, Masthead, PaidYears }
 import ./contracts
 import ./journals
@@ -75,5 +76,16 @@ test "a contract isn't deleted if it has gained a title since it was seen" {
     seen = Seen.of(librarian.send(Server.contracts.one(contract)))
     librarian.send(Server.coverage.add(contract, Int(journal), since_2000))
     expect librarian.send(Server.contracts.delete(seen)) fails e and e.code == "changed_elsewhere"
+  })
+}
+
+test "a journal's screen lists the contracts that cover it" with test_tabs {
+  play(() => {
+    tab = small_campus().librarian.open_tab("/journals")
+    expect tab.texts(css("tbody td:last-child")) == ["635", "7", "3,000"]
+    tab.click("Annals")
+    expect tab.texts(css(".providers a")) == ["Archive", "Old deal"]
+    expect tab.texts(css(".providers li > span")) == ["2021–2023", "1900–present"]
+    expect tab.count(css(".providers small")) == 1
   })
 }

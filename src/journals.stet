@@ -8,7 +8,9 @@ import extra/data_table { Query, ServerPage }
 import extra/text_order
 import server/backend { Now, Staff, User }
 import ./access
-import ./catalog { Journal, JournalId, Masthead }
+import ./catalog {
+  Contract, ContractId, Coverage, CoverageId, Extent, Journal, JournalId, Masthead,
+}
 import ./readings { YearReads }
 import ./state { State }
 
@@ -55,6 +57,24 @@ export query one(_: User, db: State, now: Now, id: JournalId) -> JournalDetails 
 fn details(db: State, id: JournalId, this_year: Int) -> JournalDetails {
   journal = access.journal(db, id)
   JournalDetails { id, masthead: journal.masthead, reads: readings.by_year(journal, this_year) }
+}
+
+// A contract that covers the journal.
+pub data Provider {
+  key id: CoverageId,
+  contract_id: ContractId,
+  name: Text,
+  has_ended: Bool,
+  extent: Extent,
+}
+
+export query providers(_: User, db: State, id: JournalId) -> List<Provider> {
+  db.coverage.all_with_key(it => it.journal, id).map(row => {
+    Coverage { contract_id, extent, .. } = row.value()
+    Contract { name, has_ended, .. } =
+      db.contracts.get(contract_id) else panic("a contract's coverage is deleted with it")
+    Provider { id: row.key(), contract_id, name, has_ended, extent }
+  })
 }
 
 export mutation add(_: Staff, edit db: State, now: Now, masthead: Masthead) -> JournalId {

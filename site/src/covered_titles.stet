@@ -24,7 +24,7 @@ pub view CoveredTitles(
     data_table.actions_column("Changes", width: 104),
   ]
   live table =
-    data_table.table(titles, line => "{line.id}", @columns, default_sort: "title,extent.first_year")
+    data_table.table(titles, line => "{line.id}", @columns, default_sort: "title")
   var is_adding = false
 
   <section>
@@ -102,6 +102,7 @@ view NewTitleDialog(contract_id: ContractId, has_rights: Bool, on.close) {
         <combobox.SearchableSelect
           id="journal"
           name="journal_id"
+          placeholder="Search by title"
           options={@options}
           no_options="No such journal. Add it under Journals first."
           on.search={@search = value}
@@ -138,7 +139,7 @@ view ExtentFields(edit extent: Draft<Extent>, has_rights: Bool) {
     <Field label="First year" inputmode="numeric" value={edit @extent.first_year} required/>
     <Field
       label="Last year"
-      hint="Blank if new issues are included."
+      hint="Blank if it gets new issues."
       inputmode="numeric"
       value={edit @extent.last_year}
     />

@@ -6,13 +6,14 @@ import widgets/dialog
 import ../../share/years
 import ../../src/account
 import ../../src/catalog { JournalId }
-import ../../src/journals
+import ../../src/journals { Provider }
 import ./journal_forms { EditJournalDialog }
 import ./layout { Shell }
 import ./reading_counts { ReadingEditor, ReadingTable }
 
 view JournalScreen(id: Int) at "/journals/{id}" in Shell {
   live journal = await Server.journals.one(JournalId(id))
+  live providers = await Server.journals.providers(JournalId(id))
   live is_librarian = await Server.account.is_librarian()
   live masthead = @journal.masthead
   live decision = calls.deciding_on(@journal)
@@ -47,6 +48,7 @@ view JournalScreen(id: Int) at "/journals/{id}" in Shell {
         </button>
       }
     </header>
+    <Providers providers={@providers}/>
     <section>
       <header>
         <hgroup>
@@ -67,4 +69,26 @@ view JournalScreen(id: Int) at "/journals/{id}" in Shell {
       <EditJournalDialog id={@journal.id} masthead={@masthead} on.close={@is_editing = false}/>
     }
   </main>
+}
+
+view Providers(providers: List<Provider>) {
+  <section>
+    <h2>"Covered by"</h2>
+    if providers.is_empty() {
+      <p class="muted">
+        "No contract covers it yet. A librarian adds titles on a contract's page."
+      </p>
+    }
+    <ul class="list providers">
+      for provider in providers {
+        <li>
+          <div>
+            <a href="/contracts/{Int(provider.contract_id)}">{provider.name}</a>
+            if provider.has_ended { <small>"Ended, so only its permanent rights count"</small> }
+          </div>
+          <span>{years.describe(provider.extent.first_year, provider.extent.last_year)}</span>
+        </li>
+      }
+    </ul>
+  </section>
 }

@@ -4,16 +4,18 @@
 dl.decades > div {
   padding: .375rem .5rem;
   border-radius: 4px;
-  background: color-mix(in oklab, var(--chart-1) var(--heat), var(--muted));
+  background: color-mix(in oklab, #6b9bc9 var(--heat), var(--muted));
 }
 
-dt, label { font-size: .75rem; font-weight: normal }
+dt, label { gap: .125rem; color: inherit; font-size: .75rem; font-weight: normal }
 dd { margin: 0; font-weight: 600; font-variant-numeric: tabular-nums; text-align: end }
-input { min-width: 0; text-align: end }
-.total { font-weight: 600; text-align: end }
+input { min-width: 0; font-size: var(--font-size); text-align: end }
+.counts .decades { row-gap: .625rem }
+.total { max-width: none; font-weight: 600; text-align: end }
 .counts { max-width: none }
 .spread { display: flex; flex-flow: row wrap; align-items: end; gap: .5rem; max-width: none }
-.spread > p { width: 100% }
+.spread > p { width: 100%; max-width: none }
+.spread > button { align-self: end }
 .spread > :global(div) { width: 7rem }
 
 @media (width < 48rem) {

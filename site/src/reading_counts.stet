@@ -13,7 +13,7 @@ pub view ReadingTable(reads: List<YearReads>) {
     for entry in reads {
       <div
         style.--column={entry.year % 10 + 1}
-        style.--heat="{(entry.count else 0) * 40 / max(@most, 1)}%"
+        style.--heat="{(entry.count else 0) * 55 / max(@most, 1)}%"
       >
         <dt>"{entry.year}"</dt>
         <dd>{entry.count?.with_commas() else "–"}</dd>

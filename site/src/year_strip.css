@@ -34,8 +34,7 @@
 }
 
 /* A band that's too narrow for its words has them only in its tooltip. */
-.stretch { container-type: inline-size }
-@container (width < 1.75rem) { .band span { visibility: hidden } }
+.slim .band span { visibility: hidden }
 
 .stretches small { white-space: normal }
 .bars, .band, .swatch { print-color-adjust: exact }

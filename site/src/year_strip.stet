@@ -72,15 +72,17 @@ pub view YearStrip(outlook: Outlook, axis: Axis) {
 
 view Band(stretch: Stretch, axis: Axis, most: Int) {
   live first = max(stretch.first, axis.first)
+  live width = axis.share(stretch.last - @first + 1)
   live summary = "{years.describe(stretch.first, stretch.last)}: {explain(stretch.verdict)}"
 
   <div
     class="stretch"
+    class.slim={@width < 5.5}
     role="img"
     aria-label={@summary}
     data-tip="{@summary} ({counted(stretch.reads.sum(), "read")})"
     style.left="{axis.share(@first - axis.first)}%"
-    style.width="{axis.share(stretch.last - @first + 1)}%"
+    style.width="{@width}%"
   >
     <div class="bars {stretch.verdict.outcome.name}">
       for i, reads in stretch.reads if stretch.first + i >= axis.first key i {
