@@ -1,9 +1,16 @@
+import calls { Edit }
 import server/access_test { Customer }
 import server/scenarios { anonymous }
 import server/two_worlds
 import ./account { joined, signed_in }
+import ./campus { small_campus }
+import ./catalog { Contract, PaidYears }
+import ./contracts
 import ./main { play }
 import ./people { invited }
+import ./proposals
+import ./state { Pitch }
+import ./target
 
 // This fails if a user can see or change what's another's, or use what's only for staff. It finds
 // each export by itself, so keep it when you replace the example. If the app is meant to share
@@ -15,6 +22,10 @@ test "each route keeps users apart" with scenarios {
     :shared("/_calls/reset/*"),
     :shared("/_calls/journals/* /_calls/readings/* /_calls/contracts/* /_calls/target/*"),
     :shared("/_calls/coverage/* /_calls/forecasts/* /_calls/sample/*"),
+    :shared_input("/_calls/proposals/create", "canceled"),
+    :shared_input("/_calls/proposals/set_canceled", "contract_id"),
+    // This shows the catalog and any shared proposal. The last test is about those that aren't.
+    :shared_reply("/_calls/proposals/one"),
   ])
 }
 
@@ -30,6 +41,19 @@ test "only librarians can tell what a member's email address is" with scenarios 
       outsiders: [bo, anonymous()],
       () => admin.post_call(Server.people.invite("Ann", "ann@example.com", :faculty)),
       () => admin.post_call(Server.people.invite("Ann", "amy@example.com", :faculty)),
+    )
+  })
+}
+
+test "nobody else can tell what's in a draft, not even an admin" with scenarios {
+  set_time_limit(5m)
+  two_worlds.run(play, worlds => {
+    (campus, ann, bo) = (small_campus(), joined("ann"), joined("bo"))
+    _ = worlds.secretly_either(
+      owner: ann,
+      outsiders: [bo, copy campus.librarian, anonymous()],
+      () => ann.post_call(Server.proposals.create([campus.bundle], Pitch { title: "Bold" }, false)),
+      () => ann.post_call(Server.proposals.create([campus.single], Pitch { title: "Mild" }, false)),
     )
   })
 }
@@ -55,6 +79,19 @@ fn set_up_users(name: Str) -> Customer {
   expect signed_out.post("/_calls/sign_out", "").status() == 204
   ((clerk, _), (leaver, leaver_id)) =
     (invited("clerk-{name}", :librarian), invited("left-{name}", :librarian))
+
+  // Contracts are for everyone to see, so this one mustn't look like part of a user's data.
+  contract = Contract {
+    name: "Deal {name.size}",
+    cost: 100,
+    permanent: PaidYears { first: 2000, last: 2020 },
+  }
+
+  contract_id = admin.send(Server.contracts.add(contract))
+  id = user.send(Server.proposals.create([contract_id], Pitch { title: "Plan {name}" }, false))
+  user.send(Server.proposals.set_canceled(id, contract_id, true))
+  asked_for = admin.send(Server.target.get())
+  _ = admin.send(Server.target.set(Edit.of(asked_for, asked_for + 100)))
   Customer {
     people: [user],
     staff: [copy admin, copy clerk],  // They may see every user's data.

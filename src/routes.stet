@@ -8,6 +8,7 @@ import ./coverage
 import ./forecasts
 import ./journals
 import ./people
+import ./proposals
 import ./readings
 import ./reset
 import ./sample
@@ -29,6 +30,7 @@ pub fn add(edit router: backend.Router) {
   forecasts.add_routes(edit router)
   journals.add_routes(edit router)
   people.add_routes(edit router)
+  proposals.add_routes(edit router)
   readings.add_routes(edit router)
   reset.add_routes(edit router)
   sample.add_routes(edit router)

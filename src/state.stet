@@ -2,11 +2,12 @@
 // synced to a log on disk before the reply is sent.
 import time
 import server/members
+import server/private_rows { Private }
 import server/saved_state
 import server/store
 import ./catalog {
   Contract, ContractId, ContractIndexes, Coverage, CoverageId, CoverageIndexes, Dollars, Journal,
-  JournalId, JournalIndexes,
+  JournalId, JournalIndexes, Name, Note,
 }
 import ./roles { Role }
 
@@ -14,12 +15,31 @@ import ./roles { Role }
 pub type UserName = Text
   where not it.is_blank() and it.char_count() <= 100, "Enter a name of up to 100 characters."
 
+pub data Pitch { title: Name, reasons: Note = "" }
+
+// Its author is the owner of the Private that it's saved in. `canceled` may name contracts that
+// have since ended or been deleted, since only the author can take them out.
+pub data Proposal {
+  pitch: Pitch,
+  canceled: List<ContractId> = [],
+  is_shared: Bool,
+  changed_at: Moment,
+}
+
+pub data ProposalIndexes { author: store.Index<Text> }
+
+pub ProposalIndexes is store.Indexes<Text, Private<Proposal>> {
+  fn add_keys(edit self, _id: Text, stored: Private<Proposal>) { @author.add(stored.owner) }
+}
+
 pub type State {
   // By user id. Show these to others, and not email addresses.
   pub names: store.Table<Text, UserName> = store.Table(),
   pub journals: store.Table<JournalId, Journal, store.InMemory, JournalIndexes> = store.Table(),
   pub contracts: store.Table<ContractId, Contract, store.InMemory, ContractIndexes> = store.Table(),
   pub coverage: store.Table<CoverageId, Coverage, store.InMemory, CoverageIndexes> = store.Table(),
+  pub proposals: store.Table<Text, Private<Proposal>, store.InMemory, ProposalIndexes> =
+    store.Table(),
   pub target: Dollars = 0,      // The savings that are asked for, or 0 if none are.
   pub last_sample_id: Int = 0,  // Rows with lower ids came with the sample library.
   last_id: Int = 0,
@@ -54,7 +74,8 @@ pub State is saved_state.Stored {
   // This runs after every change, whichever mutation made it. If a rule is broken, nothing is
   // saved. `stet prove` shows that no mutation breaks one that has a `proved require`.
   fn rules(before: State, after: State, edit tx: saved_state.Tx) {
-    State { names, journals, contracts, coverage, target, last_sample_id, last_id: _ } = after
+    State { names, journals, contracts, coverage, proposals, target, last_sample_id, last_id: _ } =
+      after
     is_librarian = tx.role >= Role.librarian.rank()
 
     only_own_name = names.all_changes(before.names, (member_id, _, _) => member_id == tx.user_id)
@@ -68,6 +89,19 @@ pub State is saved_state.Stored {
     kept_catalog =
       tx.keeps_rule("only a librarian can change the catalog", is_librarian or is_catalog_unchanged)
     proved require kept_catalog
+
+    only_own_proposals = proposals.all_old_rows(before.proposals, it => it.owner == tx.user_id)
+      and proposals.all_new_values(before.proposals, it => it.owner, id => id == tx.user_id)
+    kept_authors =
+      tx.keeps_rule("only its author can save, edit or delete a proposal", only_own_proposals)
+    proved require kept_authors
+
+    are_proposals_unchanged = proposals.all_changes(before.proposals, (_, _, _) => false)
+    kept_apart = tx.keeps_rule(
+      "a proposal never changes the catalog",
+      are_proposals_unchanged or is_catalog_unchanged,
+    )
+    proved require kept_apart
 
     this_year = time.date(tx.now).year
     rights_are_paid = contracts.all_new_values(

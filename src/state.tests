@@ -7,10 +7,19 @@ const bundle = ContractId(2)
 
 fn journal(title: Str) -> Journal { Journal { masthead: Masthead { title, first_year: 1990 } } }
 
+fn proposal_by(author_id: Str, title: Str) -> Private<Proposal> {
+  Private(author_id, Proposal {
+    pitch: Pitch { title },
+    is_shared: true,
+    changed_at: Moment.epoch(),
+  })
+}
+
 fn sample_state() -> State {
   var sample = State {}
   sample.journals.insert(acta, journal("Acta"))
   sample.contracts.insert(bundle, Contract { name: "Bundle", cost: 100 })
+  sample.proposals.insert("anns", proposal_by("ann", "Plan"))
   sample
 }
 
@@ -63,4 +72,20 @@ test "only a librarian can change what a contract covers" {
 test "coverage names a journal and a contract that exist" {
   expect not is_allowed("lee", :librarian, db => cover(edit db, bundle, JournalId(9)))
   expect not is_allowed("lee", :librarian, db => cover(edit db, ContractId(9), acta))
+}
+
+test "only its author can save, edit or delete a proposal" {
+  (id, role) = (each("anns", "new"), each(Role.faculty, Role.admin))
+  expect is_allowed("ann", role, db => db.proposals.put(id, proposal_by("ann", "Other")))
+  expect not is_allowed("bo", role, db => db.proposals.put(id, proposal_by("ann", "Other")))
+  expect not is_allowed("bo", role, db => db.proposals.put("anns", proposal_by("bo", "Plan")))
+  expect is_allowed("ann", role, db => db.proposals.remove("anns"))
+  expect not is_allowed("bo", role, db => db.proposals.remove("anns"))
+}
+
+test "not even a librarian's proposal can change a contract" {
+  expect not is_allowed("lee", :librarian, db => {
+    db.proposals.put("new", proposal_by("lee", "Plan"))
+    db.contracts.remove(bundle)
+  })
 }

@@ -23,8 +23,7 @@ pub view CoveredTitles(
     data_table.column("extent.has_rights", "Permanent rights", hidden: not has_rights),
     data_table.actions_column("Changes", width: 104),
   ]
-  live table =
-    data_table.table(titles, line => "{line.id}", @columns, default_sort: "title")
+  live table = data_table.table(titles, line => "{line.id}", @columns, default_sort: "title")
   var is_adding = false
 
   <section>

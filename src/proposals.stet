@@ -1,0 +1,115 @@
+// Saved proposals. Each is only a list of ticks, so its figures always come from today's catalog.
+import calls { Edit, Seen }
+import time
+import extra/data_table { Query }
+import server/backend { Now, Tx, User }
+import server/private_rows { Private }
+import ./access
+import ./account
+import ./catalog { ContractId }
+import ./forecasts { Forecast }
+import ./state { Pitch, Proposal, State }
+
+// Every proposal is worked out afresh for the comparison, so one person mustn't be able to swamp
+// it.
+pub const max_per_author = 30
+
+// What its author decides on when they delete it.
+pub data Saved { id: Text, pitch: Pitch, canceled: List<ContractId>, is_shared: Bool }
+
+pub data ProposalDetails {
+  saved: Saved,
+  author: Text,
+  changed_at: Moment,
+  may_edit: Bool,
+  forecast: Forecast,
+}
+
+export query one(
+  user: User,
+  db: State,
+  now: Now,
+  id: Text,
+  query: Query = Query {},
+) -> ProposalDetails {
+  (author_id, proposal) = access.proposal(db, user, id)
+  ProposalDetails {
+    saved: saved(id, proposal),
+    author: account.name_of(db, author_id),
+    changed_at: proposal.changed_at,
+    may_edit: access.may_edit(user, author_id),
+    forecast: forecasts.forecast(db, time.date(now).year, proposal.canceled, query),
+  }
+}
+
+fn saved(id: Str, proposal: Proposal) -> Saved {
+  Saved { id, pitch: proposal.pitch, canceled: proposal.canceled, is_shared: proposal.is_shared }
+}
+
+export mutation create(
+  user: User,
+  edit db: State,
+  edit tx: Tx,
+  canceled: List<ContractId>,
+  pitch: Pitch,
+  is_shared: Bool,
+) -> Text {
+  if db.proposals.count_by(it => it.author, user.id) >= max_per_author {
+    fail calls.invalid("You have {max_per_author} proposals already. Delete one to make room.")
+  }
+
+  var proposal = Proposal { pitch, is_shared, changed_at: tx.now }
+  for contract_id in canceled { tick(db, edit proposal, contract_id) }
+  id = tx.new_id()
+  db.proposals.insert(id, Private(user.id, proposal))
+  id
+}
+
+// This sets one tick, so it can't undo another that was made meanwhile on a different device.
+export mutation set_canceled(
+  user: User,
+  edit db: State,
+  now: Now,
+  id: Text,
+  contract_id: ContractId,
+  is_canceled: Bool,
+) {
+  var proposal = access.own_proposal(db, user, id)
+  proposal.canceled.retain(other => other != contract_id)
+  if is_canceled { tick(db, edit proposal, contract_id) }
+  save(edit db, user, id, proposal, now)
+}
+
+export mutation set_shared(user: User, edit db: State, now: Now, id: Text, is_shared: Bool) {
+  proposal = access.own_proposal(db, user, id)
+  save(edit db, user, id, Proposal { ..proposal, is_shared }, now)
+}
+
+export mutation reword(
+  user: User,
+  edit db: State,
+  now: Now,
+  id: Text,
+  change: Edit<Pitch>,
+) -> Pitch {
+  var proposal = access.own_proposal(db, user, id)
+  proposal.pitch = change.over(proposal.pitch)
+  save(edit db, user, id, proposal, now)
+  proposal.pitch
+}
+
+export mutation delete(user: User, edit db: State, seen: Seen<Saved>) {
+  id = seen.value.id
+  seen.check_unchanged(saved(id, access.own_proposal(db, user, id)))
+  db.proposals.remove(id)
+}
+
+fn tick(db: State, edit proposal: Proposal, id: ContractId) {
+  contract = access.contract(db, id)
+  if contract.has_ended { fail calls.invalid("{contract.name} has already ended.") }
+  if not proposal.canceled.has(id) { proposal.canceled.push(id) }
+}
+
+fn save(edit db: State, author: User, id: Str, proposal: Proposal, now: Moment) {
+  db.proposals.put(id, Private(author.id, Proposal { ..proposal, changed_at: now }))
+}
