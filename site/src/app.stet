@@ -10,6 +10,7 @@ import ./journal_screen
 import ./journals_screen
 import ./people_screen
 import ./planner_screen
+import ./proposal_screen
 import ./reset_screens
 import ./sign_in { SignInForm }
 

@@ -5,10 +5,10 @@ import ../../src/account
 import ../../src/catalog { ContractId }
 import ../../src/forecasts
 import ../../src/sample
-import ./forecast_parts { ContractTicks, Headline }
 import ./getting_started { GettingStarted, SampleNotice }
-import ./journal_chart { JournalChart }
 import ./layout { Shell }
+import ./proposal_forms { NewProposalDialog }
+import ./workbench { Workbench, running }
 
 view PlannerScreen(
   edit cancel: Text = "",
@@ -33,6 +33,8 @@ view PlannerScreen(
   live contents = await Server.sample.contents()
   live is_librarian = await Server.account.is_librarian()
   live ticked = ticks.read(@cancel).map(id => ContractId(id))
+  live counting = running(@forecast, @ticked)
+  var is_saving = false
 
   <title>"What survives a cancellation?"</title>
   <main class="flow">
@@ -44,26 +46,22 @@ view PlannerScreen(
       if not @ticked.is_empty() {
         <button class="ghost" on.click={@cancel = ""}>"Clear the ticks"</button>
       }
+      if @contents is not :empty {
+        <button class="primary" disabled={@counting.is_empty()} on.click={@is_saving = true}>"Save as a proposal"</button>
+      }
     </header>
     if @contents is :empty {
       <GettingStarted is_librarian={@is_librarian}/>
     } else {
-      <div class="workbench">
-        <ContractTicks
-          choices={@forecast.choices}
-          ticked={@ticked}
-          on.tick={@cancel = ticks.set(@cancel, Int(value.0), value.1)}
-        />
-        <div class="stack results" class.stale={@forecast.canceled != @ticked}>
-          <Headline forecast={@forecast}/>
-          <JournalChart
-            forecast={@forecast}
-            query={@query}
-            on.query={(@search, @filter, @sort, @page, @page_size) = value.parts()}
-          />
-        </div>
-      </div>
+      <Workbench
+        forecast={@forecast}
+        ticked={@ticked}
+        query={@query}
+        on.tick={@cancel = ticks.set(@cancel, Int(value.0), value.1)}
+        on.query={(@search, @filter, @sort, @page, @page_size) = value.parts()}
+      />
     }
     if @contents is :sample { <SampleNotice is_librarian={@is_librarian}/> }
+    if @is_saving { <NewProposalDialog canceled={@counting} on.close={@is_saving = false}/> }
   </main>
 }

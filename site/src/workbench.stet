@@ -1,0 +1,29 @@
+// The ticks beside their forecast, as the planner and a proposal both show them.
+import extra/data_table { Query }
+import ../../src/catalog { ContractId }
+import ../../src/forecasts { Forecast }
+import ./forecast_parts { ContractTicks, Headline }
+import ./journal_chart { JournalChart }
+
+// `ticked` runs ahead of the forecast while the server works out a new one.
+pub view Workbench(
+  forecast: Forecast,
+  ticked: List<ContractId>,
+  query: Query,
+  is_locked: Bool = false,
+  on.tick: (ContractId, Bool),
+  on.query: Query,
+) {
+  <div class="workbench">
+    <ContractTicks choices={forecast.choices} ticked={ticked} is_locked={is_locked} on.tick={on.tick(value)}/>
+    <div class="stack" class.stale={forecast.canceled != ticked}>
+      <Headline forecast={forecast}/>
+      <JournalChart forecast={forecast} query={query} on.query={on.query(value)}/>
+    </div>
+  </div>
+}
+
+// The ticks that count. A contract may have ended or been deleted since it was ticked.
+pub fn running(forecast: Forecast, ticked: [ContractId]) -> List<ContractId> {
+  ticked.filter(id => forecast.choices.any(choice => choice.id == id))
+}
