@@ -28,6 +28,11 @@ main.flow:not(.narrow) { max-width: 90rem }
 .chart td.years-cell::before { display: none }
 .phone-axis { position: sticky; top: 0; z-index: 2; background: var(--background) }
 
+.proposal-cell { display: flex; gap: .625rem; align-items: start; min-width: 14rem }
+.proposal-cell a { margin-inline-end: .5rem; font-weight: 500; overflow-wrap: anywhere }
+.proposal-cell small { display: block; color: var(--muted-foreground) }
+td .badge + .badge { margin-inline-start: .25rem }
+
 @media screen and (width >= 64rem) {
   .workbench > .ticks { position: sticky; top: 4.5rem; max-height: calc(100dvh - 5.5rem); overflow-y: auto }
 }

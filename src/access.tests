@@ -24,8 +24,8 @@ test "each route keeps users apart" with scenarios {
     :shared("/_calls/coverage/* /_calls/forecasts/* /_calls/sample/*"),
     :shared_input("/_calls/proposals/create", "canceled"),
     :shared_input("/_calls/proposals/set_canceled", "contract_id"),
-    // This shows the catalog and any shared proposal. The last test is about those that aren't.
-    :shared_reply("/_calls/proposals/one"),
+    // These show the catalog and any shared proposal. The last test is about those that aren't.
+    :shared_reply("/_calls/proposals/one /_calls/comparison/*"),
   ])
 }
 

@@ -3,6 +3,7 @@ import server/backend
 import server/http
 import ./account
 import ./account_mail
+import ./comparison
 import ./contracts
 import ./coverage
 import ./forecasts
@@ -25,6 +26,7 @@ pub fn config() -> http.Config {
 // A file's add_routes serves its queries and mutations.
 pub fn add(edit router: backend.Router) {
   account.add_routes(edit router)
+  comparison.add_routes(edit router)
   contracts.add_routes(edit router)
   coverage.add_routes(edit router)
   forecasts.add_routes(edit router)

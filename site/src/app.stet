@@ -11,6 +11,7 @@ import ./journals_screen
 import ./people_screen
 import ./planner_screen
 import ./proposal_screen
+import ./proposals_screen
 import ./reset_screens
 import ./sign_in { SignInForm }
 

@@ -35,6 +35,9 @@ pub view Shell(children: view()) in Layout {
         <a href="/" aria-current={if @section == "" { "page" }}>
           <Icon name={icons.scissors}/>"Planner"
         </a>
+        <a href="/proposals" aria-current={if @section == "proposals" { "page" }}>
+          <Icon name={icons.scale}/>"Proposals"
+        </a>
         <a href="/journals" aria-current={if @section == "journals" { "page" }}>
           <Icon name={icons.book_open}/>"Journals"
         </a>

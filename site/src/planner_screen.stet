@@ -47,7 +47,9 @@ view PlannerScreen(
         <button class="ghost" on.click={@cancel = ""}>"Clear the ticks"</button>
       }
       if @contents is not :empty {
-        <button class="primary" disabled={@counting.is_empty()} on.click={@is_saving = true}>"Save as a proposal"</button>
+        <button class="primary" disabled={@counting.is_empty()} on.click={@is_saving = true}>
+          "Save as a proposal"
+        </button>
       }
     </header>
     if @contents is :empty {
@@ -62,6 +64,8 @@ view PlannerScreen(
       />
     }
     if @contents is :sample { <SampleNotice is_librarian={@is_librarian}/> }
-    if @is_saving { <NewProposalDialog canceled={@counting} on.close={@is_saving = false}/> }
+    if @is_saving {
+      <NewProposalDialog canceled={@counting} on.close={@is_saving = false}/>
+    }
   </main>
 }

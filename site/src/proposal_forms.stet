@@ -22,7 +22,9 @@ pub view NewProposalDialog(canceled: List<ContractId>, on.close) {
       <h2>"Save as a proposal"</h2>
       <PitchFields pitch={edit @draft}/>
       <label><input type="checkbox" name="is_shared" checked/> "Share it with colleagues"</label>
-      <p class="muted">"If you don't, it's a draft that only you can see. Either way, only you can change it."</p>
+      <p class="muted">
+        "If you don't, it's a draft that only you can see. Either way, only you can change it."
+      </p>
       <FormButtons accept="Save" on.cancel={on.close()}/>
     </form>
   </dialog.Dialog>

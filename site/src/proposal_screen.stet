@@ -1,12 +1,11 @@
 // One proposal. Its author's ticks are saved as they're made, and anyone can try a variation.
 import calls
-import extra/data_table { Query }
 import icons { Icon }
 import router
+import extra/data_table { Query }
 import widgets/dialog
 import widgets/relative_time { RelativeTime }
 import ../../share/ticks
-import ../../src/catalog { ContractId }
 import ../../src/proposals { ProposalDetails, Saved }
 import ./figures { counted }
 import ./layout { Shell }
@@ -21,8 +20,22 @@ view ProposalScreen(
   edit page: Int = 1,
   edit page_size: Int = 25,
 ) at "/proposals/{id}" in Shell {
-  live details = await Server.proposals.one(id, Query { search: @search, filter: @filter, sort: @sort, page: @page, page_size: @page_size })
-  live query = Query { search: @search, filter: @filter, sort: @sort, page: @page, page_size: @page_size }
+  live details = await Server.proposals.one(id, Query {
+    search: @search,
+    filter: @filter,
+    sort: @sort,
+    page: @page,
+    page_size: @page_size,
+  })
+
+  live query = Query {
+    search: @search,
+    filter: @filter,
+    sort: @sort,
+    page: @page,
+    page_size: @page_size,
+  }
+
   live saved = @details.saved
 
   // A tick shows at once, and goes back if the server refuses it.
@@ -61,7 +74,9 @@ view Heading(details: ProposalDetails) {
     <hgroup>
       <h1>{@saved.pitch.title}</h1>
       <p class="byline">
-        <span class="badge" class.success={@saved.is_shared}>{if @saved.is_shared { "Shared" } else { "Draft" }}</span>
+        <span class="badge" class.success={@saved.is_shared}>
+          {if @saved.is_shared { "Shared" } else { "Draft" }}
+        </span>
         " By {details.author}, changed "
         <RelativeTime at={details.changed_at} is_past={true}/>
         if details.may_edit { ". Your ticks are saved as you make them." }
@@ -85,7 +100,7 @@ view AuthorButtons(saved: Saved) {
 
     if await dialog.confirm("Delete {saved.pitch.title}?", accept: "Delete", is_destructive: true) {
       await Server.proposals.delete(@decision.seen)
-      router.push("/")
+      router.push("/proposals")
     }
   }
 
@@ -102,7 +117,9 @@ view AuthorButtons(saved: Saved) {
   <button class="ghost icon" aria-label="Delete proposal" data-tip="Delete" on.click={delete()}>
     <Icon name={icons.trash}/>
   </button>
-  if @is_rewording { <RewordDialog id={saved.id} pitch={saved.pitch} on.close={@is_rewording = false}/> }
+  if @is_rewording {
+    <RewordDialog id={saved.id} pitch={saved.pitch} on.close={@is_rewording = false}/>
+  }
 }
 
 view LapsedNotice(details: ProposalDetails) {
@@ -111,11 +128,15 @@ view LapsedNotice(details: ProposalDetails) {
 
   if not @lapsed.is_empty() {
     <div class="alert warning row">
-      <p>"These figures leave out {counted(@lapsed.size, "ticked contract")} that the library no longer pays for."</p>
+      <p>
+        "These figures leave out {counted(@lapsed.size, "ticked contract")} that the library no longer pays for."
+      </p>
       if details.may_edit {
         <button
           class="small end"
-          on.click={for id in @lapsed { Server.proposals.set_canceled(details.saved.id, id, false) }}
+          on.click={
+            for id in @lapsed { Server.proposals.set_canceled(details.saved.id, id, false) }
+          }
         >
           "Untick"
         </button>

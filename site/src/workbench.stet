@@ -15,7 +15,12 @@ pub view Workbench(
   on.query: Query,
 ) {
   <div class="workbench">
-    <ContractTicks choices={forecast.choices} ticked={ticked} is_locked={is_locked} on.tick={on.tick(value)}/>
+    <ContractTicks
+      choices={forecast.choices}
+      ticked={ticked}
+      is_locked={is_locked}
+      on.tick={on.tick(value)}
+    />
     <div class="stack" class.stale={forecast.canceled != ticked}>
       <Headline forecast={forecast}/>
       <JournalChart forecast={forecast} query={query} on.query={on.query(value)}/>

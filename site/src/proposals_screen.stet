@@ -1,0 +1,113 @@
+// All the proposals that someone may see, compared by savings and lost reading.
+import icons { Icon }
+import extra/data_table
+import ../../src/comparison { Overview, Ranked }
+import ./figures { dollars }
+import ./layout { Shell }
+import ./trade_off_chart { Marker, TradeOffChart }
+
+view ProposalsScreen() at "/proposals" in Shell {
+  live overview = await Server.comparison.overview()
+
+  <title>"Proposals"</title>
+  <main class="flow">
+    <header>
+      <hgroup>
+        <h1>"Proposals"</h1>
+        <p>
+          "Everything that's been shared, and your own drafts, worked out on today's contracts."
+        </p>
+      </hgroup>
+      <a class="button primary" href="/"><Icon name={icons.plus}/>"Start a proposal"</a>
+    </header>
+    if @overview.proposals.is_empty() {
+      <div class="empty">
+        <Icon name={icons.scale}/>
+        <h2>"No proposals yet"</h2>
+        <p>"Tick some contracts in the planner, and save them as the first."</p>
+      </div>
+    } else {
+      <TradeOffChart proposals={@overview.proposals} target={@overview.target}/>
+      <ProposalTable overview={@overview}/>
+    }
+  </main>
+}
+
+view ProposalTable(overview: Overview) {
+  var is_only_mine = false
+  live rows = overview.proposals.filter(it => it.summary.is_mine or not @is_only_mine)
+  live columns = [
+    data_table.column("summary.title", "Proposal", cell_class: "wrap", also_shows: [
+      "summary.cancels",
+    ]),
+    data_table.column("summary.author", "Author"),
+    data_table.column("summary.totals.savings", "Saved"),
+    data_table.column("summary.totals.reads_lost", "Reads lost"),
+    data_table.column("summary.totals.years_lost", "Years lost"),
+    data_table.column("summary.totals.journals_stopped", "Journals stopped"),
+    data_table.column("standing", "Standing"),
+  ]
+  live table = data_table.table(
+    @rows,
+    row => row.summary.id,
+    @columns,
+    default_sort: "-summary.totals.savings",
+  )
+
+  <data_table.DataTable table={@table} label="Proposals" empty="You haven't saved a proposal yet.">
+    view filters() {
+      <label><input type="checkbox" checked={edit @is_only_mine}/>"Only mine"</label>
+    }
+    view cell(row, field) {
+      totals = row.summary.totals
+      match field {
+        "summary.title" => <TitleCell row={row} number={number_of(overview, row)}/>
+        "summary.totals.savings" => "{dollars(totals.savings)}"
+        "summary.totals.reads_lost" => "{totals.reads_lost.with_commas()}"
+        "summary.totals.years_lost" => "{totals.years_lost.with_commas()}"
+        "standing" => <StandingBadge row={row} target={overview.target}/>
+        else => "{@table.cell_text(row, field)}"
+      }
+    }
+  </data_table.DataTable>
+}
+
+// The number that it has in the chart.
+fn number_of(overview: Overview, row: Ranked) -> Int {
+  1
+    + (overview.proposals.find_where(it => it.summary.id == row.summary.id)
+      else overview.proposals.size)
+}
+
+view TitleCell(row: Ranked, number: Int) {
+  <div class="proposal-cell">
+    <Marker standing={row.standing} label="{number}"/>
+    <div>
+      <a href="/proposals/{row.summary.id}">{row.summary.title}</a>
+      if not row.summary.is_shared { <span class="badge">"Draft"</span> }
+      <small>
+        {if row.summary.cancels.is_empty() { "Cancels nothing" } else { row.summary.cancels }}
+      </small>
+    </div>
+  </div>
+}
+
+view StandingBadge(row: Ranked, target: Int) {
+  live shortfall = target - row.summary.totals.savings
+
+  if row.standing is :gentlest {
+    <span class="badge success">"Meets the target with least loss"</span>
+  } else if @shortfall > 0 {
+    <span class="badge warning">"{dollars(@shortfall)} short"</span>
+  } else if target > 0 {
+    <span class="badge">"Meets the target"</span>
+  }
+  if row.standing is :outdone {
+    <span
+      class="badge"
+      data-tip="Another proposal is better on savings or reads, and no worse on the other."
+    >
+      "Outdone"
+    </span>
+  }
+}

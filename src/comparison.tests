@@ -1,0 +1,74 @@
+// The figures here are worked out from the table in campus.tests.
+import test_tabs { BrowserTab, css }
+import server/scenarios { TestClient, becomes_true }
+import ./account { joined }
+import ./campus { Campus, small_campus }
+import ./main { play }
+import ./proposals { propose }
+
+with scenarios, test_tabs
+
+// Returns Bo, who can see four proposals. Ann's draft would be the gentlest to save $9,000.
+fn with_proposals(campus: Campus) -> TestClient {
+  (ann, bo) = (joined("ann"), joined("bo"))
+  _ = propose(ann, "Secret", [campus.bundle], is_shared: false)
+  _ = propose(ann, "Big two", [campus.bundle, campus.archive])
+  _ = propose(ann, "Spare the archive", [campus.single, campus.bundle])
+  _ = propose(bo, "Small", [campus.archive], is_shared: false)
+  _ = propose(bo, "Everything", [campus.bundle, campus.archive, campus.single])
+  bo
+}
+
+fn column(tab: BrowserTab, number: Int) -> List<Text> {
+  tab.texts(css("tbody td:nth-last-child({8 - number})"))
+}
+
+test "proposals are compared by savings and lost reading, without anyone else's drafts" {
+  play(() => {
+    tab = with_proposals(small_campus()).open_tab("/proposals")
+    expect tab.texts(css(".proposal-cell a"))
+      == ["Everything", "Big two", "Spare the archive", "Small"]
+    expect tab.texts(css(".proposal-cell small"))
+      == ["Archive, Bundle, Single", "Archive, Bundle", "Bundle, Single", "Archive"]
+    expect column(tab, 2) == ["bo", "ann", "ann", "bo"]
+    expect column(tab, 3) == ["$10,500", "$10,000", "$9,500", "$1,000"]
+    expect column(tab, 4) == ["3,516", "516", "3,480", "6"]
+    expect column(tab, 5) == ["8", "6", "4", "2"]
+    expect column(tab, 6) == ["2", "1", "2", "0"]
+    expect tab.texts(css("td:last-child .badge")) == [
+      "Meets the target",
+      "Meets the target with least loss",
+      "Meets the target",
+      "Outdone",
+      "$8,500 short",
+    ]
+
+    tab.click("Only mine")
+    expect tab.texts(css(".proposal-cell a")) == ["Everything", "Small"]
+    expect tab.texts(css(".proposal-cell .marker")) == ["1", "4"]
+  })
+}
+
+test "each proposal is plotted at its own figures" {
+  play(() => {
+    tab = with_proposals(small_campus()).open_tab("/proposals")
+    expect tab.texts(css(".amount")) == ["$0", "$5,000", "$10,000", "$15,000"]
+    expect tab.texts(css(".level")) == ["0", "1,000", "2,000", "3,000", "4,000"]
+    point = "Everything: saves $10,500, loses 3,516 reads"
+    expect tab.attribute(point, "style") == "left: 70%; bottom: 87.9%; --shift: 0;"
+    expect tab.texts(css(".point .gentlest")) == ["2"]
+      and tab.texts(css(".point .outdone")) == ["3"]
+    expect tab.attribute(css(".target"), "style")?.starts_with("left: 63.3") == true
+  })
+}
+
+test "the comparison starts empty, and follows new proposals and prices" {
+  play(() => {
+    (campus, ann) = (small_campus(), joined("ann"))
+    tab = joined("bo").open_tab("/proposals")
+    expect tab.is_visible("No proposals yet")
+    _ = propose(ann, "Plan", [campus.single])
+    campus.change(campus.single, contract => { contract.cost = 750 })
+    expect becomes_true(5s, () => column(tab, 3) == ["$750"])
+  })
+}
