@@ -26,6 +26,7 @@ main.flow:not(.narrow) { max-width: 90rem }
 .chart .journal-cell small { display: block; color: var(--muted-foreground) }
 
 .chart td.years-cell::before { display: none }
+.lettered { display: grid; grid-template-columns: 1.25rem minmax(0, 1fr); gap: .25rem 0; align-items: end }
 .phone-axis { position: sticky; top: 0; z-index: 2; background: var(--background) }
 
 .proposal-cell { display: flex; gap: .625rem; align-items: start; min-width: 14rem }

@@ -4,11 +4,14 @@ import server/scenarios { anonymous }
 import server/two_worlds
 import ./account { joined, signed_in }
 import ./campus { small_campus }
-import ./catalog { Contract, PaidYears }
+import ./catalog { Contract, Extent, Masthead, PaidYears }
 import ./contracts
+import ./coverage
+import ./journals
 import ./main { play }
 import ./people { invited }
 import ./proposals
+import ./side_by_side
 import ./state { Pitch }
 import ./target
 
@@ -25,7 +28,7 @@ test "each route keeps users apart" with scenarios {
     :shared_input("/_calls/proposals/create", "canceled"),
     :shared_input("/_calls/proposals/set_canceled", "contract_id"),
     // These show the catalog and any shared proposal. The last test is about those that aren't.
-    :shared_reply("/_calls/proposals/one /_calls/comparison/*"),
+    :shared_reply("/_calls/proposals/one /_calls/comparison/* /_calls/side_by_side/*"),
   ])
 }
 
@@ -80,7 +83,7 @@ fn set_up_users(name: Str) -> Customer {
   ((clerk, _), (leaver, leaver_id)) =
     (invited("clerk-{name}", :librarian), invited("left-{name}", :librarian))
 
-  // Contracts are for everyone to see, so this one mustn't look like part of a user's data.
+  // The catalog is for everyone to see, so it mustn't look like part of a user's data.
   contract = Contract {
     name: "Deal {name.size}",
     cost: 100,
@@ -88,8 +91,16 @@ fn set_up_users(name: Str) -> Customer {
   }
 
   contract_id = admin.send(Server.contracts.add(contract))
+  journal = Masthead { title: "Journal {name.size}", first_year: 1990, last_year: 2020 }
+  journal_id = Int(admin.send(Server.journals.add(journal)))
+  admin.send(Server.coverage.add(contract_id, journal_id, Extent {
+    first_year: 1990,
+    last_year: 2010,
+  }))
+
   id = user.send(Server.proposals.create([contract_id], Pitch { title: "Plan {name}" }, false))
   user.send(Server.proposals.set_canceled(id, contract_id, true))
+  _ = user.send(Server.side_by_side.pair(id, id))
   asked_for = admin.send(Server.target.get())
   _ = admin.send(Server.target.set(Edit.of(asked_for, asked_for + 100)))
   Customer {

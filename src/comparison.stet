@@ -48,7 +48,7 @@ fn score(summary: Summary) -> Score {
   Score { savings: summary.totals.savings, reads_lost: summary.totals.reads_lost }
 }
 
-fn summarize(
+pub fn summarize(
   db: State,
   user: User,
   shelves: Library,

@@ -49,6 +49,17 @@ pub fn Holding.new_issues(self, canceled: Set<ContractId>) -> Fate {
   if @is_still_published { fate_of(@sources, canceled, @last_year + 1) } else { :not_held }
 }
 
+// Two cancellations are alike if they lose the same years, even if other contracts keep the rest.
+pub fn Holding.loses_differently(self, first: Set<ContractId>, second: Set<ContractId>) -> Bool {
+  for year in @first_year..=@last_year {
+    if fate_of(@sources, first, year).is_loss() != fate_of(@sources, second, year).is_loss() {
+      return true
+    }
+  }
+
+  @new_issues(first).is_loss() != @new_issues(second).is_loss()
+}
+
 // Years in a row that share a fate.
 pub data Run { key first: Int, last: Int, fate: Fate }
 

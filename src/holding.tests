@@ -81,3 +81,12 @@ test "a journal that has ceased has no new issues to lose" {
   expect ceased.loss(Set.of([bundle])) == Loss { years: 2, reads: 90 + 91 }
   expect ceased.new_issues(Set.of([bundle])) == :not_held
 }
+
+test "two cancellations differ by the years that they lose, and not by what keeps the rest" {
+  twins = acta([source(bundle, 1990, 2027), source(archive, 1990, 2027)])
+  expect not twins.loses_differently(Set.of([bundle]), Set.of([archive]))
+  expect twins.loses_differently(Set.of([bundle]), Set.of([archive, bundle]))
+
+  all_owned = acta([Source { ..source(bundle, 1990, none), permanent: paid(1990, 2027) }])
+  expect all_owned.loses_differently(Set(), Set.of([bundle]))  // Only new issues stop.
+}

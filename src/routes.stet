@@ -13,6 +13,7 @@ import ./proposals
 import ./readings
 import ./reset
 import ./sample
+import ./side_by_side
 import ./state { database }
 import ./target
 
@@ -36,6 +37,7 @@ pub fn add(edit router: backend.Router) {
   readings.add_routes(edit router)
   reset.add_routes(edit router)
   sample.add_routes(edit router)
+  side_by_side.add_routes(edit router)
   target.add_routes(edit router)
   backend.add_sign_out(edit router, database)
   router.background(() => account_mail.send_codes(database))

@@ -9,6 +9,8 @@ pub data Source { contract_id: ContractId, has_ended: Bool, permanent: PaidYears
 // goes with. One that's `not_held` can't be read today either, so there's nothing to lose.
 pub type Fate = subscribed(ContractId) | owned(ContractId) | lost(ContractId) | not_held
 
+pub fn Fate.is_loss(self) -> Bool { self is :lost(_) }
+
 pub fn fate_of(sources: [Source], canceled: Set<ContractId>, year: Int) -> Fate {
   claim (result is :lost(_)) == is_lost(sources, canceled, year)
   claim (result is :not_held) == not is_held(sources, year)

@@ -13,6 +13,7 @@ import ./planner_screen
 import ./proposal_screen
 import ./proposals_screen
 import ./reset_screens
+import ./side_by_side_screen
 import ./sign_in { SignInForm }
 
 // The page's settings, which an ordinary app leaves as they are.

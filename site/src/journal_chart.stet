@@ -90,12 +90,8 @@ pub view JournalChart(forecast: Forecast, query: Query, on.query: Query) {
 }
 
 fn axis_for(rows: [Outlook], this_year: Int, zoom: Zoom) -> Axis {
-  if zoom.year_count is some(count) {
-    return Axis { first: this_year - count + 1, last: this_year }
-  }
-
-  earliest = rows.filter_map(row => row.stretches.first()?.first).min() else this_year
-  Axis { first: earliest - earliest % 10, last: this_year }
+  count = zoom.year_count else return Axis.covering(rows, this_year)
+  Axis { first: this_year - count + 1, last: this_year }
 }
 
 view OutlookDialog(outlook: Outlook, on.close) {

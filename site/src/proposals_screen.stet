@@ -1,5 +1,6 @@
 // All the proposals that someone may see, compared by savings and lost reading.
 import icons { Icon }
+import router
 import extra/data_table
 import ../../src/comparison { Overview, Ranked }
 import ./figures { dollars }
@@ -52,11 +53,17 @@ view ProposalTable(overview: Overview) {
     row => row.summary.id,
     @columns,
     default_sort: "-summary.totals.savings",
+    selectable: true,
   )
 
   <data_table.DataTable table={@table} label="Proposals" empty="You haven't saved a proposal yet.">
     view filters() {
       <label><input type="checkbox" checked={edit @is_only_mine}/>"Only mine"</label>
+    }
+    view buttons() {
+      <button disabled={@table.selected.size != 2} on.click={compare(@table.selected_rows())}>
+        <Icon name={icons.columns_2}/>"Compare two"
+      </button>
     }
     view cell(row, field) {
       totals = row.summary.totals
@@ -70,6 +77,11 @@ view ProposalTable(overview: Overview) {
       }
     }
   </data_table.DataTable>
+}
+
+fn compare(selected: [Ranked]) {
+  [first, second] = selected else return
+  router.push("/proposals/{first.summary.id}/against/{second.summary.id}")
 }
 
 // The number that it has in the chart.

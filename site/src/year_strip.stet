@@ -6,6 +6,12 @@ import ./figures { counted }
 // The years that a chart shows, from its left edge to its right.
 pub data Axis { first: Int, last: Int }
 
+// It starts at the beginning of a decade.
+pub fn Axis.covering(rows: [Outlook], this_year: Int) -> Axis {
+  earliest = rows.filter_map(row => row.stretches.first()?.first).min() else this_year
+  Axis { first: earliest - earliest % 10, last: this_year }
+}
+
 fn Axis.share(self, year_count: Int) -> F64 {
   100.0 * F64(year_count) / F64(max(@last - @first + 1, 1))
 }

@@ -1,0 +1,112 @@
+// Two proposals next to each other, journal by journal.
+import extra/data_table { Query }
+import ../../src/comparison { Summary }
+import ../../src/side_by_side { Pair }
+import ./figures { dollars }
+import ./layout { Shell }
+import ./year_strip { Axis, AxisLabels, Legend, YearStrip }
+
+view SideBySideScreen(
+  first: Text,
+  second: Text,
+  edit search: Text = "",
+  edit page: Int = 1,
+  edit page_size: Int = 25,
+) at "/proposals/{first}/against/{second}" in Shell {
+  live pair = await Server.side_by_side.pair(first, second, Query {
+    search: @search,
+    page: @page,
+    page_size: @page_size,
+  })
+
+  live query = Query { search: @search, page: @page, page_size: @page_size }
+
+  <title>"Side by side"</title>
+  <main class="flow">
+    <h1>"Side by side"</h1>
+    <div class="columns">
+      <SummaryCard letter="A" summary={@pair.first}/>
+      <SummaryCard letter="B" summary={@pair.second}/>
+    </div>
+    <section>
+      <h2>"Where they differ"</h2>
+      <Differences
+        pair={@pair}
+        query={@query}
+        on.query={(@search, @page, @page_size) = (value.search, value.page, value.page_size)}
+      />
+    </section>
+  </main>
+}
+
+view SummaryCard(letter: Str, summary: Summary) {
+  <article class="card stack">
+    <hgroup>
+      <h2>"{letter}: " <a href="/proposals/{summary.id}">{summary.title}</a></h2>
+      <p>
+        "By {summary.author}. Cancels {if summary.cancels.is_empty() { "nothing" } else { summary.cancels }}."
+      </p>
+    </hgroup>
+    <dl class="stats">
+      <div><dt>"Saved"</dt><dd>{dollars(summary.totals.savings)}</dd></div>
+      <div><dt>"Reads lost"</dt><dd>{summary.totals.reads_lost.with_commas()}</dd></div>
+      <div><dt>"Years lost"</dt><dd>{summary.totals.years_lost.with_commas()}</dd></div>
+      <div><dt>"Journals stopped"</dt><dd>{summary.totals.journals_stopped.with_commas()}</dd></div>
+    </dl>
+  </article>
+}
+
+view Differences(pair: Pair, query: Query, on.query: Query) {
+  live rows = pair.journals.rows
+  live axis = Axis.covering(@rows.map(row => copy row.first), pair.this_year)
+  live columns = [
+    data_table.column("title", "Journal", sortable: false, cell_class: "journal-cell"),
+    data_table.column("years", "Years", cell_class: "years-cell", has_data: false),
+    data_table.column("first.reads_lost", "Reads lost by A", sortable: false),
+    data_table.column("second.reads_lost", "Reads lost by B", sortable: false),
+  ]
+  live table = data_table.table(
+    @rows,
+    row => row.title,
+    @columns,
+    query,
+    server_total: pair.journals.total,
+    is_loading: pair.journals.query != query,
+    on.query: on.query(value),
+  )
+
+  <div class="row"><data_table.Search table={@table}/><Legend/></div>
+  <div class="narrow-only phone-axis">
+    <div class="lettered"><span></span><AxisLabels axis={@axis}/></div>
+  </div>
+  <data_table.Table
+    table={@table}
+    label="Differences"
+    class="chart"
+    empty="They lose exactly the same years."
+  >
+    view header(index, column) {
+      if column.field == "years" {
+        <th scope="col" class="years-cell" aria-label="Years">
+          <div class="lettered"><span></span><AxisLabels axis={@axis}/></div>
+        </th>
+      } else {
+        <data_table.Header table={@table} index={index} column={column}/>
+      }
+    }
+    view cell(row, field) {
+      match field {
+        "title" => <a href="/journals/{Int(row.first.id)}">{row.title}</a>
+        "years" => {
+          <div class="lettered">
+            <b>"A"</b><YearStrip outlook={row.first} axis={@axis}/>
+            <b>"B"</b><YearStrip outlook={row.second} axis={@axis}/>
+          </div>
+        }
+        "first.reads_lost" => "{row.first.reads_lost.with_commas()}"
+        else => "{row.second.reads_lost.with_commas()}"
+      }
+    }
+  </data_table.Table>
+  <data_table.Footer table={@table}/>
+}
