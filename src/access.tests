@@ -7,6 +7,7 @@ import ./campus { small_campus }
 import ./catalog { Contract, Extent, Masthead, PaidYears }
 import ./contracts
 import ./coverage
+import ./journal_sheet { csv_file }
 import ./journals
 import ./main { play }
 import ./people { invited }
@@ -23,7 +24,9 @@ test "each route keeps users apart" with scenarios {
   access_test.run(play, set_up_users, [
     :shared("/_calls/account/join"),
     :shared("/_calls/reset/*"),
-    :shared("/_calls/journals/* /_calls/readings/* /_calls/contracts/* /_calls/target/*"),
+    :shared(
+      "/_calls/journals/* /_calls/journal_sheet/* /journals.csv /_calls/readings/* /_calls/contracts/* /_calls/target/*"
+    ),
     :shared("/_calls/coverage/* /_calls/forecasts/* /_calls/sample/*"),
     :shared_input("/_calls/proposals/create", "canceled"),
     :shared_input("/_calls/proposals/set_canceled", "contract_id"),
@@ -64,7 +67,7 @@ test "nobody else can tell what's in a draft, not even an admin" with scenarios 
 // List what a lower role may use after `except`, so that a route that's added later is refused too.
 const only_for_librarians = """
   /_calls/people/* /_calls/journals/* /_calls/readings/* /_calls/contracts/* /_calls/target/*
-  /_calls/coverage/* /_calls/sample/*
+  /_calls/coverage/* /_calls/sample/* /_calls/journal_sheet/*
   except /_calls/journals/list /_calls/journals/one /_calls/journals/providers
   /_calls/contracts/list /_calls/contracts/one
   /_calls/target/get /_calls/coverage/list /_calls/sample/contents
@@ -98,6 +101,7 @@ fn set_up_users(name: Str) -> Customer {
     last_year: 2010,
   }))
 
+  _ = admin.send(Server.journal_sheet.upload(csv_file("Title,2000\n{journal.title},5")))
   id = user.send(Server.proposals.create([contract_id], Pitch { title: "Plan {name}" }, false))
   user.send(Server.proposals.set_canceled(id, contract_id, true))
   _ = user.send(Server.side_by_side.pair(id, id))

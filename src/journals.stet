@@ -108,7 +108,7 @@ export mutation delete(_: Staff, edit db: State, now: Now, seen: Seen<JournalDet
   db.journals.remove(id)
 }
 
-fn save(edit db: State, id: JournalId, journal: Journal, this_year: Int) {
+pub fn save(edit db: State, id: JournalId, journal: Journal, this_year: Int) {
   Masthead { title, first_year, last_year, .. } = journal.masthead
   if with_title(db, title) is some(other) and other != id {
     fail calls.invalid("A journal with that title is already listed.", field: "title")

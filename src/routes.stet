@@ -1,12 +1,14 @@
 // The server's routes.
 import server/backend
 import server/http
+import server/verbs { Verbs }
 import ./account
 import ./account_mail
 import ./comparison
 import ./contracts
 import ./coverage
 import ./forecasts
+import ./journal_sheet
 import ./journals
 import ./people
 import ./proposals
@@ -31,6 +33,7 @@ pub fn add(edit router: backend.Router) {
   contracts.add_routes(edit router)
   coverage.add_routes(edit router)
   forecasts.add_routes(edit router)
+  journal_sheet.add_routes(edit router)
   journals.add_routes(edit router)
   people.add_routes(edit router)
   proposals.add_routes(edit router)
@@ -39,6 +42,7 @@ pub fn add(edit router: backend.Router) {
   sample.add_routes(edit router)
   side_by_side.add_routes(edit router)
   target.add_routes(edit router)
+  router.read("GET /journals.csv", journal_sheet.download)
   backend.add_sign_out(edit router, database)
   router.background(() => account_mail.send_codes(database))
   router.background(() => account_mail.send_links(database))

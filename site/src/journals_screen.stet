@@ -4,6 +4,7 @@ import extra/data_table { Query }
 import ../../share/years
 import ../../src/account
 import ../../src/journals
+import ./import_dialogs { ImportJournalsDialog }
 import ./journal_forms { NewJournalDialog }
 import ./layout { Shell }
 
@@ -48,12 +49,16 @@ view JournalsScreen(
     on.query: (@search, @filter, @sort, @page, @page_size) = value.parts(),
   )
   var is_adding = false
+  var is_importing = false
 
   <title>"Journals"</title>
   <main class="flow">
     <header>
       <hgroup><h1>"Journals"</h1><p>"The titles that the library follows."</p></hgroup>
       if @is_librarian {
+        <button on.click={@is_importing = true}>
+          <Icon name={icons.upload}/>"Import a spreadsheet"
+        </button>
         <button class="primary" on.click={@is_adding = true}>
           <Icon name={icons.plus}/>"Add a journal"
         </button>
@@ -70,5 +75,6 @@ view JournalsScreen(
       }
     </data_table.DataTable>
     if @is_adding { <NewJournalDialog on.close={@is_adding = false}/> }
+    if @is_importing { <ImportJournalsDialog on.close={@is_importing = false}/> }
   </main>
 }

@@ -1,0 +1,122 @@
+// The journals and their reading counts as a spreadsheet, which has a column for each year.
+import calls
+import csv
+import time
+import extra/text_order
+import server/backend { Now, Request, Staff }
+import server/http
+import server/sheets
+import ../share/years { Year }
+import ./catalog { Journal, JournalId, Label, Masthead, Name, ReadCount }
+import ./journals
+import ./sheet { Row }
+import ./state { State, database }
+
+pub data Imported { added: Int = 0, updated: Int = 0 }
+
+// A journal that's already listed keeps whatever the sheet has no column for.
+export mutation upload(_: Staff, edit db: State, now: Now, file: sheet.Upload) -> Imported {
+  uploaded = sheet.read(file.bytes, heading => {
+    heading is "title" | "subject" | "first year" | "last year" or year_of(heading) is not none
+  })
+
+  var imported = Imported {}, seen = Set<JournalId>()
+  for row in uploaded.rows {
+    known_id = journals.with_title(db, row.cell("title"))
+    id = known_id else JournalId(db.next_id())
+    if seen.has(id) {
+      fail row.blame(calls.invalid("That title is in an earlier row too."))
+    }
+
+    seen.add(id)
+    journals.save(
+      edit db,
+      id,
+      journal_of(row, db.journals.get(id)),
+      time.date(now).year,
+    ) catch error {
+      fail row.blame(error)
+    }
+
+    if known_id is none { imported.added += 1 } else { imported.updated += 1 }
+  }
+
+  imported
+}
+
+fn year_of(heading: Str) -> Year? { Year.of(try heading.to_int()) }
+
+fn journal_of(row: Row, saved: Journal?) -> Journal {
+  var journal = Journal {
+    masthead: masthead_of(row, saved?.masthead),
+    reads: saved?.reads else Map(),
+  }
+
+  for heading, cell in row.cells {
+    year = year_of(heading) else continue
+    count = count_of(cell)
+
+    // Usage reports have a 0 for the years before a journal began.
+    if count == 0 { journal.reads.swap_remove(year) } else { journal.reads[year] = count }
+  }
+
+  journal
+}
+
+fn masthead_of(row: Row, saved: Masthead?) -> Masthead {
+  subject = row.cells.get("subject") else saved?.subject else ""
+  Masthead {
+    title: Name.of(row.cell("title"))
+      else fail calls.invalid("It needs a title of up to 300 characters."),
+    subject: Label.of(subject) else fail calls.invalid("Its subject is over 100 characters."),
+    first_year: row.year("first year")
+      else saved?.first_year
+      else fail calls.invalid("A new journal needs its first year."),
+    last_year: if row.cells.has("last year") { row.year("last year") } else { saved?.last_year },
+  }
+}
+
+// A comma is only taken as a separator of thousands, so that 1,5 isn't read as 15.
+fn count_of(cell: Str) -> ReadCount {
+  if cell.is_empty() { return 0 }
+  if cell.replace(",", "").to_int() is some(number)
+      and (not cell.has(',') or number.with_commas() == cell)
+      and ReadCount.of(number) is some(count) {
+    return count
+  }
+
+  fail calls.invalid("“{cell}” isn't a number of reads.")
+}
+
+// What's downloaded can be edited, and uploaded again.
+pub fn download(_: http.SignedIn<Text>, request: Request) -> http.Response {
+  this_year = time.date(Clock.now()).year
+  database.read(
+    request,
+    db => sheets.download("journals.csv", write(db.journals.all().values(), this_year)),
+  )
+}
+
+fn write(take all: List<Journal>, this_year: Int) -> csv.Writer {
+  text_order.sort_by(edit all, journal => journal.masthead.title)
+  first = all.map(journal => Int(journal.masthead.first_year)).min() else this_year
+  var out = csv.Writer.for_people(',', [:words, :words])
+  for heading in ["Title", "Subject", "First year", "Last year"] { out.write_cell(heading) }
+  for year in reverse first..=this_year { out.write_cell("{year}") }
+  out.end_row()
+
+  for journal in all {
+    Masthead { title, subject, first_year, last_year } = journal.masthead
+    for cell in [copy title, copy subject, "{first_year}", sheet.number_or_blank(last_year)] {
+      out.write_cell(cell)
+    }
+
+    for year in reverse first..=this_year {
+      out.write_cell(sheet.number_or_blank(journal.reads.get(year)))
+    }
+
+    out.end_row()
+  }
+
+  out
+}

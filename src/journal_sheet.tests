@@ -1,0 +1,90 @@
+import test_tabs { css }
+import extra/data_table { Query }
+import server/scenarios { TestClient, anonymous }
+import ./account { joined, signed_in }
+import ./campus { small_campus }
+import ./main { play }
+
+with scenarios
+
+pub fn csv_file(bytes: [u8]) -> sheet.Upload {
+  calls.Upload { client_file_name: "a.csv", client_content_type: "text/csv", bytes }
+}
+
+fn listed(client: TestClient) -> List<(Text, Text, Int?, Int)> {
+  client.send(Server.journals.list(Query {})).rows
+    .map(it => (it.title, it.subject, it.last_year, it.reads))
+}
+
+test "a librarian imports journals, and is told of a mistake by its row" with test_tabs {
+  play(() => {
+    desk = signed_in("admin").open_tab("/journals")
+    desk.add_file("bad.csv", "text/csv", "Title,First year\nActa,2020\n\nAnnals,soon\n")
+    desk.add_file(
+      "good.csv",
+      "text/csv",
+      "\u{feff}Title; First Year;2026;2019\nActa;2020;1,200;0\n;;;\nAnnals;2000;3;4\n",
+    )
+    desk.click("Import a spreadsheet")
+    desk.type("CSV file", "bad.csv")
+    desk.click("Import")
+    expect desk.is_visible("Row 4: “soon” isn't a year. Nothing was imported.")
+    desk.type("CSV file", "good.csv")
+    desk.click("Import")
+    expect desk.is_visible("Added 2 journals, and updated 0.")
+    expect desk.texts(css("tbody td:last-child")) == ["1,200", "7"]
+  })
+}
+
+test "an import changes only what it has a column for" {
+  play(() => {
+    librarian = small_campus().librarian
+    imported =
+      librarian.send(Server.journal_sheet.upload(csv_file("Title,2022,2023\nAnnals,100,\n")))
+    expect imported == Imported { updated: 1 }
+    expect listed(librarian)[1] == ("Annals", "History", some(2023), 101)
+  })
+}
+
+test "a file with any mistake changes nothing" {
+  play(() => {
+    librarian = small_campus().librarian
+    before = listed(librarian)
+    for (text, reason) in [
+      ("", "needs a column called Title"),
+      ("Title\n", "nothing under the headings"),
+      ("Title,Last yr\nActa,2000\n", "“last yr” isn't one of those"),
+      ("Title,2026\nActa,9\n\"Zoology,1\n", "can't be read"),
+      ("Title,2026\nActa,9\nACTA,8\n", "Row 3: That title is in an earlier row"),
+      ("Title,2026\nActa,9\nNew,8\n", "Row 3: A new journal needs its first year"),
+      ("Title,2026\nActa,9\n,8\n", "Row 3: It needs a title"),
+      ("Title;2026\nActa;9\nZoology;1,5\n", "Row 3: “1,5” isn't a number of reads"),
+      ("Title,2026\nActa,-9\n", "Row 2: “-9” isn't a number of reads"),
+      ("Title,2026\nActa,9\nAnnals,8\n", "Row 3: There's a reading count for 2026"),
+    ] {
+      expect librarian.send(Server.journal_sheet.upload(csv_file(text))) fails e
+        and e.message.contains(reason)
+    }
+
+    expect librarian.send(Server.journal_sheet.upload(csv_file([0xff, 0xfe]))) fails e
+      and e.message.contains("UTF-8")
+    expect joined("ann").send(Server.journal_sheet.upload(csv_file("Title,2026\nActa,9\n"))) fails e
+      and e.kind is :forbidden
+    expect listed(librarian) == before
+  })
+}
+
+test "the list that's downloaded can be uploaded again, and no title runs as a formula" {
+  play(() => {
+    librarian = small_campus().librarian
+    _ = librarian.send(Server.journals.add(Masthead { title: "=Sums, \"etc\"", first_year: 2027 }))
+    before = listed(librarian)
+    downloaded = librarian.get("/journals.csv")
+    expect downloaded.contains("Annals,History,2021,2023,,,,,4,2,1")
+      and downloaded.contains("'=Sums")
+    expect librarian.send(Server.journal_sheet.upload(csv_file(downloaded.body)))
+      == Imported { updated: 4 }
+    expect listed(librarian) == before
+    expect anonymous().get("/journals.csv").status() == 401
+  })
+}
