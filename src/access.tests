@@ -15,6 +15,7 @@ import ./proposals
 import ./side_by_side
 import ./state { Pitch }
 import ./target
+import ./title_sheet
 
 // This fails if a user can see or change what's another's, or use what's only for staff. It finds
 // each export by itself, so keep it when you replace the example. If the app is meant to share
@@ -28,6 +29,7 @@ test "each route keeps users apart" with scenarios {
       "/_calls/journals/* /_calls/journal_sheet/* /journals.csv /_calls/readings/* /_calls/contracts/* /_calls/target/*"
     ),
     :shared("/_calls/coverage/* /_calls/forecasts/* /_calls/sample/*"),
+    :shared("/_calls/title_sheet/* /contracts/*"),
     :shared_input("/_calls/proposals/create", "canceled"),
     :shared_input("/_calls/proposals/set_canceled", "contract_id"),
     // These show the catalog and any shared proposal. The last test is about those that aren't.
@@ -67,7 +69,7 @@ test "nobody else can tell what's in a draft, not even an admin" with scenarios 
 // List what a lower role may use after `except`, so that a route that's added later is refused too.
 const only_for_librarians = """
   /_calls/people/* /_calls/journals/* /_calls/readings/* /_calls/contracts/* /_calls/target/*
-  /_calls/coverage/* /_calls/sample/* /_calls/journal_sheet/*
+  /_calls/coverage/* /_calls/sample/* /_calls/journal_sheet/* /_calls/title_sheet/*
   except /_calls/journals/list /_calls/journals/one /_calls/journals/providers
   /_calls/contracts/list /_calls/contracts/one
   /_calls/target/get /_calls/coverage/list /_calls/sample/contents
@@ -102,6 +104,8 @@ fn set_up_users(name: Str) -> Customer {
   }))
 
   _ = admin.send(Server.journal_sheet.upload(csv_file("Title,2000\n{journal.title},5")))
+  titles = csv_file("Title,First year\n{journal.title},1995")
+  _ = admin.send(Server.title_sheet.upload(contract_id, titles))
   id = user.send(Server.proposals.create([contract_id], Pitch { title: "Plan {name}" }, false))
   user.send(Server.proposals.set_canceled(id, contract_id, true))
   _ = user.send(Server.side_by_side.pair(id, id))

@@ -10,6 +10,10 @@ pub data CoveredTitle { key id: CoverageId, journal_id: JournalId, title: Text, 
 pub CoveredTitle is fields.Fields
 
 export query list(_: User, db: State, contract_id: ContractId) -> List<CoveredTitle> {
+  titles_of(db, contract_id)
+}
+
+pub fn titles_of(db: State, contract_id: ContractId) -> List<CoveredTitle> {
   db.coverage
     .all_with_key(it => it.contract, contract_id)
     .map(row => covered_title(db, row.key(), row.value()))

@@ -18,6 +18,7 @@ import ./sample
 import ./side_by_side
 import ./state { database }
 import ./target
+import ./title_sheet
 
 // To keep one user from filling the server, add `calls_per_tenant` (`stet doc OVERLOAD`).
 pub fn config() -> http.Config {
@@ -42,6 +43,8 @@ pub fn add(edit router: backend.Router) {
   sample.add_routes(edit router)
   side_by_side.add_routes(edit router)
   target.add_routes(edit router)
+  title_sheet.add_routes(edit router)
+  router.read("GET /contracts/:id/titles.csv", title_sheet.download)
   router.read("GET /journals.csv", journal_sheet.download)
   backend.add_sign_out(edit router, database)
   router.background(() => account_mail.send_codes(database))

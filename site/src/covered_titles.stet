@@ -9,6 +9,7 @@ import ../../share/years
 import ../../src/catalog { ContractId, Extent }
 import ../../src/coverage { CoveredTitle }
 import ../../src/journals
+import ./import_dialogs { ImportTitlesDialog }
 import ./layout { Field, FormButtons }
 
 pub view CoveredTitles(
@@ -25,11 +26,13 @@ pub view CoveredTitles(
   ]
   live table = data_table.table(titles, line => "{line.id}", @columns, default_sort: "title")
   var is_adding = false
+  var is_importing = false
 
   <section>
     <header>
       <h2>"Titles covered"</h2>
       if may_edit {
+        <button on.click={@is_importing = true}><Icon name={icons.upload}/>"Import a title list"</button>
         <button class="primary" on.click={@is_adding = true}>
           <Icon name={icons.plus}/>"Add a title"
         </button>
@@ -52,6 +55,7 @@ pub view CoveredTitles(
         on.close={@is_adding = false}
       />
     }
+    if @is_importing { <ImportTitlesDialog contract_id={contract_id} on.close={@is_importing = false}/> }
   </section>
 }
 

@@ -1,7 +1,9 @@
 // The dialogs that upload a spreadsheet.
 import widgets/dialog
 import widgets/toasts
+import ../../src/catalog { ContractId }
 import ../../src/journal_sheet
+import ../../src/title_sheet
 import ./figures { counted }
 import ./layout { Field, FormButtons }
 
@@ -25,6 +27,28 @@ pub view ImportJournalsDialog(on.close) {
       <p>
         <a href="/journals.csv" download>"Download the current list"</a> " to use as a template."
       </p>
+      <Field label="CSV file" name="file" type="file" accept=".csv,.tsv,.txt" required/>
+      <FormButtons accept="Import" on.cancel={on.close()}/>
+    </form>
+  </dialog.Dialog>
+}
+
+pub view ImportTitlesDialog(contract_id: ContractId, on.close) {
+  <dialog.Dialog aria-label="Import a title list" on.close={on.close()}>
+    <form
+      on.submit={
+        count = await Server.title_sheet.upload(contract_id, form)
+        toasts.show("Imported the years of {counted(count, "title")}.", kind: :success)
+        await on.close()
+      }
+    >
+      <h2>"Import a title list"</h2>
+      <p>
+        "The columns are " <b>"Title, First year, Last year, Permanent rights"</b>
+        ". Leave the last year blank for a title that gets new issues, and write “no” where the contract's permanent rights don't apply."
+      </p>
+      <p>"A title in the file gets the file's years. The contract's other titles stay as they are."</p>
+      <p><a href="/contracts/{Int(contract_id)}/titles.csv" download>"Download the current list"</a> " to use as a template."</p>
       <Field label="CSV file" name="file" type="file" accept=".csv,.tsv,.txt" required/>
       <FormButtons accept="Import" on.cancel={on.close()}/>
     </form>

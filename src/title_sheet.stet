@@ -1,0 +1,82 @@
+// A contract's titles as a spreadsheet, since a large one has thousands.
+import calls
+import csv
+import unicode
+import extra/text_order
+import server/backend { Request, Staff }
+import server/http
+import server/sheets
+import ./access
+import ./catalog { ContractId, Coverage, Extent, JournalId }
+import ./coverage
+import ./journals
+import ./sheet { Row }
+import ./state { State, database }
+
+// The sheet's rows for a title replace the years that the contract had for it, and its other titles
+// stay. Returns how many titles the sheet had.
+export mutation upload(
+  _: Staff,
+  edit db: State,
+  contract_id: ContractId,
+  file: sheet.Upload,
+) -> Int {
+  _ = access.contract(db, contract_id)
+  uploaded = sheet.read(
+    file.bytes,
+    heading => heading is "title" | "first year" | "last year" | "permanent rights",
+  )
+
+  var seen = Set<JournalId>()
+  for row in uploaded.rows {
+    line = line_of(db, contract_id, row) catch error { fail row.blame(error) }
+    if not seen.has(line.journal_id) { uncover(edit db, contract_id, line.journal_id) }
+    seen.add(line.journal_id)
+    coverage.insert(edit db, line) catch error { fail row.blame(error) }
+  }
+
+  seen.size
+}
+
+fn line_of(db: State, contract_id: ContractId, row: Row) -> Coverage {
+  title = row.cell("title")
+  journal_id = journals.with_title(db, title)
+    else fail calls.invalid("“{title}” isn't on the list of journals.")
+  extent = Extent {
+    first_year: row.year("first year") else fail calls.invalid("It needs a first year."),
+    last_year: row.year("last year"),
+    has_rights: match unicode.lower(row.cell("permanent rights")) {
+      "" | "yes" => true
+      "no" => false
+      else => fail calls.invalid("Under Permanent rights, write yes or no.")
+    },
+  }
+
+  Coverage { contract_id, journal_id, extent }
+}
+
+fn uncover(edit db: State, contract_id: ContractId, journal_id: JournalId) {
+  for key in db.coverage.all_with_key(it => it.journal, journal_id).keys() {
+    if db.coverage.get(key)?.contract_id == contract_id { db.coverage.remove(key) }
+  }
+}
+
+pub fn download(_: http.SignedIn<Text>, request: Request, id: Int) -> http.Response {
+  database.read(request, db => {
+    var titles = coverage.titles_of(db, ContractId(id))
+    text_order.sort_by(edit titles, line => line.title)
+    var out = csv.Writer.for_people(',', [:words])
+    out.write_row(["Title", "First year", "Last year", "Permanent rights"])
+    for line in titles {
+      Extent { first_year, last_year, has_rights } = line.extent
+      out.write_row([
+        copy line.title,
+        "{first_year}",
+        sheet.number_or_blank(last_year),
+        if has_rights { "yes" } else { "no" },
+      ])
+    }
+
+    sheets.download("titles.csv", out)
+  })
+}
