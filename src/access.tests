@@ -29,7 +29,7 @@ test "each route keeps users apart" with scenarios {
       "/_calls/journals/* /_calls/journal_sheet/* /journals.csv /_calls/readings/* /_calls/contracts/* /_calls/target/*"
     ),
     :shared("/_calls/coverage/* /_calls/forecasts/* /_calls/sample/*"),
-    :shared("/_calls/title_sheet/* /contracts/*"),
+    :shared("/_calls/title_sheet/* /contracts/* /forecast.csv"),
     :shared_input("/_calls/proposals/create", "canceled"),
     :shared_input("/_calls/proposals/set_canceled", "contract_id"),
     // These show the catalog and any shared proposal. The last test is about those that aren't.

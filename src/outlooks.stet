@@ -7,7 +7,12 @@ import ./catalog { ContractId, JournalId }
 import ./library { Library, Title }
 import ./survival { Fate }
 
-pub type Outcome = subscribed | owned | lost | not_held
+pub table Outcome | label: Str {
+  subscribed | "Kept by a contract"
+  owned | "Kept by permanent rights"
+  lost | "Lost"
+  not_held | "Not held today"
+}
 
 // A Fate, with its contract's name. That's "" for years that aren't held.
 pub data Verdict { outcome: Outcome, contract: Text }

@@ -7,6 +7,7 @@ import ./account_mail
 import ./comparison
 import ./contracts
 import ./coverage
+import ./forecast_sheet
 import ./forecasts
 import ./journal_sheet
 import ./journals
@@ -45,6 +46,7 @@ pub fn add(edit router: backend.Router) {
   target.add_routes(edit router)
   title_sheet.add_routes(edit router)
   router.read("GET /contracts/:id/titles.csv", title_sheet.download)
+  router.read("GET /forecast.csv", forecast_sheet.download)
   router.read("GET /journals.csv", journal_sheet.download)
   backend.add_sign_out(edit router, database)
   router.background(() => account_mail.send_codes(database))

@@ -1,6 +1,8 @@
 // The chart of years kept and lost, with a row for each journal.
 import extra/data_table { FilterOption, Query }
+import icons { Icon }
 import widgets/dialog
+import ../../share/ticks
 import ../../src/catalog { JournalId }
 import ../../src/forecasts { Forecast }
 import ../../src/outlooks { Outlook }
@@ -84,6 +86,11 @@ pub view JournalChart(forecast: Forecast, query: Query, on.query: Query) {
     }
   </data_table.Table>
   <data_table.Footer table={@table}/>
+  <p>
+    <a class="button" href="/forecast.csv?cancel={ticks.write(forecast.canceled.map(id => Int(id)))}" download>
+      <Icon name={icons.download}/>"Download every journal"
+    </a>
+  </p>
   if @rows.first_where(row => row.id == @open_id) is some(row) {
     <OutlookDialog outlook={row} on.close={@open_id = none}/>
   }

@@ -16,13 +16,6 @@ fn Axis.share(self, year_count: Int) -> F64 {
   100.0 * F64(year_count) / F64(max(@last - @first + 1, 1))
 }
 
-table label_of(outcome: Outcome) -> Str {
-  :subscribed => "Kept by a contract"
-  :owned      => "Kept by permanent rights"
-  :lost       => "Lost"
-  :not_held   => "Not held today"
-}
-
 pub fn explain(verdict: Verdict) -> Text {
   match verdict.outcome {
     :subscribed => "Kept by {verdict.contract}"
@@ -35,7 +28,7 @@ pub fn explain(verdict: Verdict) -> Text {
 pub view Legend() {
   <ul class="legend" aria-label="Key">
     for outcome in Outcome.all {
-      <li><span class="swatch {outcome.name}"></span>{label_of(outcome)}</li>
+      <li><span class="swatch {outcome.name}"></span>{outcome.label}</li>
     }
     <li>"Bars show how much each year is read"</li>
   </ul>
