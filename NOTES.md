@@ -1,7 +1,7 @@
 # Notes
 
 ## Open questions
-- **Who may join?** The brief doesn't say, and publishers often want their prices kept quiet. For now, anyone who confirms an email address joins as a faculty member, and can see the prices.
+- **Who may join?** The brief doesn't say, and publishers often want their prices kept quiet. For now, anyone who confirms an email address joins as a faculty member, and can see the prices, unless the setting JOIN_DOMAIN limits that to the university's addresses.
 - **What does a reading count measure?** We take it to be the reads in twelve months, split by the year in which the article was published, as a publisher's usage report gives them. With one total for each journal, losing 1975 would look as bad as losing last year.
 - **Do permanent rights grow by themselves?** We assume not. A librarian moves their last year on when an invoice is paid, so the planner never promises a year that nobody has bought.
 
