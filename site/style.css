@@ -11,11 +11,13 @@
 .tight input { width: 100% }
 main > .stats { margin-bottom: 1rem }
 .providers { max-width: 46rem }
+dialog form > p { margin: 0 }
+.empty > .row { margin-top: 1rem }
 .pair { display: grid; grid-template-columns: 1fr 1fr; gap: 1rem; align-items: start }
 
 /* The chart needs more width than the look gives a page, and the header lines up with it. */
 main.flow:not(.narrow) { max-width: 90rem }
-.shell > header { padding-inline: max(clamp(1rem, 3vw, 2.5rem), 50% - 42.5rem) }
+@media (width >= 64rem) { .shell > header { padding-inline: max(2.5rem, 50% - 42.5rem) } }
 
 .workbench { display: grid; grid-template-columns: 20rem minmax(0, 1fr); gap: 2rem; align-items: start }
 .stale { opacity: .55; transition: opacity .2s .2s }
@@ -34,12 +36,16 @@ main.flow:not(.narrow) { max-width: 90rem }
 .proposal-cell small { display: block; color: var(--muted-foreground) }
 td .badge + .badge { margin-inline-start: .25rem }
 
-@media screen and (width >= 64rem) {
+@media screen and (width >= 76rem) {
   .workbench > .ticks { position: sticky; top: 4.5rem; max-height: calc(100dvh - 5.5rem); overflow-y: auto }
 }
 
-@media (width < 64rem) {
+@media (width < 76rem) {
   .workbench { grid-template-columns: minmax(0, 1fr) }
+}
+
+@media screen and (width < 76rem) {
+  .workbench > .ticks { max-height: 60dvh; overflow-y: auto }
 }
 
 .sign-in { width: 100%; max-width: 24rem; margin-inline: auto }

@@ -8,10 +8,10 @@ import ./library { Library, Title }
 import ./survival { Fate }
 
 pub table Outcome | label: Str {
-  subscribed | "Kept by a contract"
-  owned | "Kept by permanent rights"
-  lost | "Lost"
-  not_held | "Not held today"
+  subscribed      | "Kept by a contract"
+  owned           | "Kept by permanent rights"
+  lost            | "Lost"
+  not_held        | "Not held today"
 }
 
 // A Fate, with its contract's name. That's "" for years that aren't held.

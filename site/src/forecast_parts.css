@@ -1,4 +1,13 @@
-.ticks { display: grid; gap: .375rem; min-width: 0; margin: 0; padding: 0; border: 0 }
+.ticks {
+  display: grid;
+  grid-template-columns: repeat(auto-fill, minmax(17rem, 1fr));
+  gap: .375rem;
+  min-width: 0;
+  margin: 0;
+  padding: 0;
+  border: 0;
+}
+
 legend { margin-bottom: .5rem; font-weight: 600 }
 
 .ticks label {
@@ -10,6 +19,7 @@ legend { margin-bottom: .5rem; font-weight: 600 }
   border: 1px solid var(--border);
   border-radius: var(--radius);
   background: var(--card);
+  color: var(--foreground);
 }
 
 .ticks label:has(:enabled):hover { border-color: var(--input); cursor: pointer }
@@ -20,4 +30,6 @@ legend { margin-bottom: .5rem; font-weight: 600 }
 .ticked .name { text-decoration: line-through }
 .cost { font-variant-numeric: tabular-nums }
 
+.headline { grid-template-columns: repeat(2, minmax(0, 1fr)) }
+@media (width >= 48rem) { .headline { grid-template-columns: repeat(4, minmax(0, 1fr)) } }
 progress { display: block; width: 100%; height: .375rem; margin-block: .25rem }

@@ -36,7 +36,7 @@ pub view SampleNotice(is_librarian: Bool) {
     }
   }
 
-  <p class="muted">
+  <p class="alert">
     "This library has made-up sample data in it. "
     if is_librarian {
       <button class="link" on.click={remove()}>"Remove the sample"</button>

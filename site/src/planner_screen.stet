@@ -52,6 +52,7 @@ view PlannerScreen(
         </button>
       }
     </header>
+    if @contents is :sample { <SampleNotice is_librarian={@is_librarian}/> }
     if @contents is :empty {
       <GettingStarted is_librarian={@is_librarian}/>
     } else {
@@ -63,7 +64,6 @@ view PlannerScreen(
         on.query={(@search, @filter, @sort, @page, @page_size) = value.parts()}
       />
     }
-    if @contents is :sample { <SampleNotice is_librarian={@is_librarian}/> }
     if @is_saving {
       <NewProposalDialog canceled={@counting} on.close={@is_saving = false}/>
     }

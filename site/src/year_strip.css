@@ -34,7 +34,7 @@
 }
 
 /* A band that's too narrow for its words has them only in its tooltip. */
-.slim .band span { visibility: hidden }
+.slim .band { color: transparent }
 
 .stretches small { white-space: normal }
 .bars, .band, .swatch { print-color-adjust: exact }
