@@ -18,6 +18,9 @@ pub fn Holding.loss(self, canceled: Set<ContractId>) -> Loss {
   claim result.years == @lost_before(canceled, @last_year + 1).size
   claim result.reads == @lost_before(canceled, @last_year + 1).sum(year => @reads.get(year) else 0)
 
+  // Most journals have nothing to do with a given cancellation.
+  if not @sources.any(source => canceled.has(source.contract_id)) { return Loss {} }
+
   var loss = Loss {}
   for year in @first_year..=@last_year {
     if fate_of(@sources, canceled, year) is :lost(_) {
