@@ -1,9 +1,13 @@
 // The figures here are worked out from the table in campus.tests.
 import test_tabs { BrowserTab, css }
-import server/scenarios { becomes_true }
-import ./account { joined }
+import server/scenarios { becomes_true, wait }
+import ./account { joined, signed_in }
 import ./campus { small_campus }
+import ./catalog { Extent, Masthead }
+import ./coverage
+import ./journals
 import ./main { play }
+import ./proposals { propose }
 
 with scenarios
 
@@ -80,5 +84,37 @@ test "a contract that's ticked twice saves once, and an unknown one saves nothin
     ticks = [campus.archive, campus.archive, ContractId(999)]
     expect campus.librarian.send(Server.forecasts.trial(ticks)).totals
       == Totals { savings: 1_000, reads_lost: 6, years_lost: 2, journals_hit: 1 }
+  })
+}
+
+test "losing a journal that has no reading counts isn't passed off as harmless" with test_tabs {
+  play(() => {
+    campus = small_campus()
+    librarian = campus.librarian
+    id = librarian.send(Server.journals.add(Masthead { title: "Uncounted", first_year: 2020 }))
+    librarian.send(Server.coverage.add(campus.single, Int(id), Extent { first_year: 2020 }))
+    tab = librarian.open_tab("/?cancel={campus.bundle}")
+    expect tab.count(css(".alert")) == 0
+    tab.click("Cancel Single")
+    expect tab.has_text(
+      css(".alert"),
+      "No reads are recorded for 1 of the journals that lose years.",
+    )
+
+    _ = propose(librarian, "Plan", [campus.single])
+    tab.click("Proposals")
+    expect tab.is_visible("Counts missing")
+  })
+}
+
+test "a new year is covered by a running contract, but not by its permanent rights" {
+  play(() => {
+    campus = small_campus()
+    wait(24h * 306)  // It's now January 1, 2028.
+    librarian = signed_in("admin")
+    expect librarian.send(Server.forecasts.trial([])).totals.years_lost == 0
+    acta = copy librarian.send(Server.forecasts.trial([campus.bundle])).journals.rows[0]
+    expect acta.stretches[2..].map(it => (it.first, it.last, it.verdict.outcome.name))
+      == [(2024, 2025, "owned"), (2026, 2028, "lost")]
   })
 }

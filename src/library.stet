@@ -47,13 +47,15 @@ pub fn Library.contract_name(self, id: ContractId) -> Text {
   @contracts.get(id)?.name else panic("every source comes from one of these contracts")
 }
 
-// `journals_hit` lose a year, and `journals_stopped` get no new issues.
+// `journals_hit` lose a year, and `journals_stopped` get no new issues. `journals_uncounted` lose a
+// year but have no reading counts, so `reads_lost` may be too low.
 pub data Totals {
   savings: Int,
   reads_lost: Int = 0,
   years_lost: Int = 0,
   journals_hit: Int = 0,
   journals_stopped: Int = 0,
+  journals_uncounted: Int = 0,
 }
 
 pub fn Library.totals(self, canceled: Set<ContractId>) -> Totals {
@@ -67,6 +69,7 @@ pub fn Library.totals(self, canceled: Set<ContractId>) -> Totals {
     totals.reads_lost += loss.reads
     totals.years_lost += loss.years
     if loss.years > 0 { totals.journals_hit += 1 }
+    if loss.years > 0 and title.holding.reads.is_empty() { totals.journals_uncounted += 1 }
     if title.holding.new_issues(canceled) is :lost(_) { totals.journals_stopped += 1 }
   }
 

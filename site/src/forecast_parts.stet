@@ -68,6 +68,11 @@ pub view Headline(forecast: Forecast) {
       <dd>"On top of the years lost"</dd>
     </div>
   </dl>
+  if @totals.journals_uncounted > 0 {
+    <p class="alert warning">
+      "More reading may be lost than this shows. No reads are recorded for {@totals.journals_uncounted.with_commas()} of the journals that lose years."
+    </p>
+  }
 }
 
 fn against_target(savings: Int, target: Int) -> Text {

@@ -114,6 +114,9 @@ view StandingBadge(row: Ranked, target: Int) {
   } else if target > 0 {
     <span class="badge">"Meets the target"</span>
   }
+  if row.summary.totals.journals_uncounted > 0 {
+    <span class="badge warning" data-tip="It loses years of journals that have no reads recorded.">"Counts missing"</span>
+  }
   if row.standing is :outdone {
     <span
       class="badge"
