@@ -104,7 +104,7 @@ fn set_up_users(name: Str) -> Customer {
   }))
 
   _ = admin.send(Server.journal_sheet.upload(csv_file("Title,2000\n{journal.title},5")))
-  titles = csv_file("Title,First year\n{journal.title},1995")
+  titles = csv_file("Title,First year,Last year,Permanent rights\n{journal.title},1995,,")
   _ = admin.send(Server.title_sheet.upload(contract_id, titles))
   id = user.send(Server.proposals.create([contract_id], Pitch { title: "Plan {name}" }, false))
   user.send(Server.proposals.set_canceled(id, contract_id, true))

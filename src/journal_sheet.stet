@@ -16,7 +16,7 @@ pub data Imported { added: Int = 0, updated: Int = 0 }
 
 // A journal that's already listed keeps whatever the sheet has no column for.
 export mutation upload(_: Staff, edit db: State, now: Now, file: sheet.Upload) -> Imported {
-  uploaded = sheet.read(file.bytes, heading => {
+  uploaded = sheet.read(file.bytes, ["Title"], heading => {
     heading is "title" | "subject" | "first year" | "last year" or year_of(heading) is not none
   })
 

@@ -13,14 +13,17 @@ pub data Sheet { headings: List<Text>, rows: List<Row> }
 pub data Row { number: Int, cells: Map<Text, Text> }
 
 // A heading that isn't known is refused. If it were ignored, a misspelled "Last year" would quietly
-// cover every title up to the present.
-pub fn read(bytes: [u8], is_known: fn(Str) -> Bool) -> Sheet {
+// keep every journal going up to the present.
+pub fn read(bytes: [u8], required: [Text], is_known: fn(Str) -> Bool) -> Sheet {
   text = bytes.utf8() else fail refusal("That file can't be read. Save it as “CSV UTF-8”.")
   sheet = parse(text) catch e {
     fail refusal("Line {e.line} can't be read: {e.kind.message()}.")
   }
 
-  if not sheet.headings.has("title") { fail refusal("The first row needs a column called Title.") }
+  if required.first_where(it => not sheet.headings.has(it.lower_ascii())) is some(heading) {
+    fail refusal("The first row needs a column called {heading}.")
+  }
+
   if sheet.headings.first_where(it => not is_known(it)) is some(heading) {
     fail refusal("The column “{heading}” isn't one of those listed here. Rename it or remove it.")
   }

@@ -13,6 +13,9 @@ import ./journals
 import ./sheet { Row }
 import ./state { State, database }
 
+// An upload needs them all, since a missing one would give its titles more years than they have.
+const headings: List<Text> = ["Title", "First year", "Last year", "Permanent rights"]
+
 // The sheet's rows for a title replace the years that the contract had for it, and its other titles
 // stay. Returns how many titles the sheet had.
 export mutation upload(
@@ -22,10 +25,8 @@ export mutation upload(
   file: sheet.Upload,
 ) -> Int {
   _ = access.contract(db, contract_id)
-  uploaded = sheet.read(
-    file.bytes,
-    heading => heading is "title" | "first year" | "last year" | "permanent rights",
-  )
+  uploaded =
+    sheet.read(file.bytes, headings, heading => headings.any(it => it.lower_ascii() == heading))
 
   var seen = Set<JournalId>()
   for row in uploaded.rows {
@@ -66,7 +67,7 @@ pub fn download(_: http.SignedIn<Text>, request: Request, id: Int) -> http.Respo
     var titles = coverage.titles_of(db, ContractId(id))
     text_order.sort_by(edit titles, line => line.title)
     var out = csv.Writer.for_people(',', [:words])
-    out.write_row(["Title", "First year", "Last year", "Permanent rights"])
+    out.write_row(headings)
     for line in titles {
       Extent { first_year, last_year, has_rights } = line.extent
       out.write_row([

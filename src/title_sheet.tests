@@ -47,6 +47,9 @@ test "a title list with any mistake changes nothing" {
         and e.message == "{reason} Nothing was imported."
     }
 
+    short = csv_file("Title,First year,Last year\nActa,2021,\n")
+    expect campus.librarian.send(Server.title_sheet.upload(campus.archive, short)) fails e
+      and e.message.contains("needs a column called Permanent rights")
     expect joined("ann").send(Server.title_sheet.upload(campus.archive, csv_file(good))) fails e
       and e.kind is :forbidden
     expect campus.librarian.send(Server.coverage.list(campus.archive)) == before
