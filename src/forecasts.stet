@@ -63,7 +63,7 @@ fn choices(shelves: Library, canceled: Set<ContractId>) -> List<Choice> {
 
 fn subjects(shelves: Library) -> List<Text> {
   var found = List<Text>()
-  for subject in Set.of(shelves.titles.map(title => title.masthead.subject)) {
+  for subject in Set.of(shelves.titles.map(title => title.subject())) {
     if not subject.is_blank() { found.push(subject) }
   }
 

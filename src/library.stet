@@ -1,4 +1,5 @@
 // A copy of the catalog to try cancellations on. Nothing that's done with it can reach the store.
+import unicode
 import ../share/years { Year }
 import ./catalog { Contract, ContractId, Coverage, Journal, JournalId, Masthead }
 import ./holding { Holding }
@@ -6,6 +7,9 @@ import ./state { State }
 import ./survival { Source }
 
 pub data Title { id: JournalId, masthead: Masthead, holding: Holding }
+
+// A stray space mustn't make two subjects out of one.
+pub fn Title.subject(self) -> Text { unicode.trim(@masthead.subject) }
 
 pub data Library { this_year: Int, contracts: Map<ContractId, Contract>, titles: List<Title> }
 

@@ -39,7 +39,7 @@ pub fn outlook(shelves: Library, title: Title, canceled: Set<ContractId>) -> Out
   Outlook {
     id: title.id,
     title: title.masthead.title,
-    subject: title.masthead.subject,
+    subject: title.subject(),
     stretches: holding.runs(canceled).map(run => Stretch {
       first: run.first,
       last: run.last,

@@ -2,6 +2,9 @@
 import test_tabs { BrowserTab, css }
 import server/scenarios
 import ./campus { small_campus }
+import ./catalog { Masthead }
+import ./forecasts
+import ./journals
 import ./main { play }
 
 with scenarios
@@ -67,5 +70,20 @@ test "the chart can be searched, filtered and sorted, which leaves the totals al
     expect tab.texts(css(".headline dt + dd"))[1] == "516"
     tab.visit("/?filter=subject:Biology")
     expect titles(tab) == ["Zoology"]
+  })
+}
+
+test "a subject that's typed with a stray space is the same subject" {
+  play(() => {
+    librarian = small_campus().librarian
+    _ = librarian.send(Server.journals.add(Masthead {
+      title: "Ferns",
+      subject: "Botany ",
+      first_year: 2000,
+    }))
+
+    forecast = librarian.send(Server.forecasts.trial([], Query { filter: "subject:Botany" }))
+    expect forecast.subjects == ["Biology", "Botany", "History"]
+    expect forecast.journals.rows.map(it => copy it.title) == ["Acta", "Ferns"]
   })
 }
