@@ -46,3 +46,11 @@ test "a contract that's added to the sample outlasts it, with the journal that i
     expect librarian.send(Server.journals.list(Query {})).rows.map(it => it.id) == [covered]
   })
 }
+
+test "a librarian who presses things at random breaks no screen" with test_tabs {
+  play(() => {
+    librarian = signed_in("admin")
+    librarian.send(Server.sample.load())
+    librarian.open_tab(each("/?cancel=1-4", "/contracts/1", "/journals/10")).run_random_steps(40)
+  })
+}

@@ -32,7 +32,9 @@ pub view CoveredTitles(
     <header>
       <h2>"Titles covered"</h2>
       if may_edit {
-        <button on.click={@is_importing = true}><Icon name={icons.upload}/>"Import a title list"</button>
+        <button on.click={@is_importing = true}>
+          <Icon name={icons.upload}/>"Import a title list"
+        </button>
         <button class="primary" on.click={@is_adding = true}>
           <Icon name={icons.plus}/>"Add a title"
         </button>
@@ -55,7 +57,9 @@ pub view CoveredTitles(
         on.close={@is_adding = false}
       />
     }
-    if @is_importing { <ImportTitlesDialog contract_id={contract_id} on.close={@is_importing = false}/> }
+    if @is_importing {
+      <ImportTitlesDialog contract_id={contract_id} on.close={@is_importing = false}/>
+    }
   </section>
 }
 

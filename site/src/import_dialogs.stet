@@ -47,8 +47,13 @@ pub view ImportTitlesDialog(contract_id: ContractId, on.close) {
         "The columns are " <b>"Title, First year, Last year, Permanent rights"</b>
         ". Leave the last year blank for a title that gets new issues, and write “no” where the contract's permanent rights don't apply."
       </p>
-      <p>"A title in the file gets the file's years. The contract's other titles stay as they are."</p>
-      <p><a href="/contracts/{Int(contract_id)}/titles.csv" download>"Download the current list"</a> " to use as a template."</p>
+      <p>
+        "A title in the file gets the file's years. The contract's other titles stay as they are."
+      </p>
+      <p>
+        <a href="/contracts/{Int(contract_id)}/titles.csv" download>"Download the current list"</a>
+        " to use as a template."
+      </p>
       <Field label="CSV file" name="file" type="file" accept=".csv,.tsv,.txt" required/>
       <FormButtons accept="Import" on.cancel={on.close()}/>
     </form>

@@ -1,6 +1,6 @@
 // The chart of years kept and lost, with a row for each journal.
-import extra/data_table { FilterOption, Query }
 import icons { Icon }
+import extra/data_table { FilterOption, Query }
 import widgets/dialog
 import ../../share/ticks
 import ../../src/catalog { JournalId }
@@ -87,7 +87,11 @@ pub view JournalChart(forecast: Forecast, query: Query, on.query: Query) {
   </data_table.Table>
   <data_table.Footer table={@table}/>
   <p>
-    <a class="button" href="/forecast.csv?cancel={ticks.write(forecast.canceled.map(id => Int(id)))}" download>
+    <a
+      class="button"
+      href="/forecast.csv?cancel={ticks.write(forecast.canceled.map(id => Int(id)))}"
+      download
+    >
       <Icon name={icons.download}/>"Download every journal"
     </a>
   </p>

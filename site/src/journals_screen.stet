@@ -54,7 +54,9 @@ view JournalsScreen(
   <title>"Journals"</title>
   <main class="flow">
     <header>
-      <hgroup><h1>"Journals"</h1><p>"The titles that the library follows, and how much each is read."</p></hgroup>
+      <hgroup>
+        <h1>"Journals"</h1><p>"The titles that the library follows, and how much each is read."</p>
+      </hgroup>
       if @is_librarian {
         <button on.click={@is_importing = true}>
           <Icon name={icons.upload}/>"Import a spreadsheet"

@@ -8,7 +8,9 @@ pub view SignInForm() {
   var is_joining = false
 
   <div class="card stack sign-in">
-    <h2>{if @is_joining { "Join the planner" } else { "Welcome" }}</h2>
+    <h2>
+      {if @is_joining { "Join the planner" } else { "Welcome" }}
+    </h2>
     if @is_joining {
       <JoinForm/>
     } else {

@@ -17,7 +17,11 @@ fn example() -> Outlook {
     id: JournalId(0),
     title: "An example",
     subject: "",
-    stretches: [stretch(1985, 2000, :subscribed, "Archive"), copy lost, stretch(2012, 2025, :owned, "Big deal")],
+    stretches: [
+      stretch(1985, 2000, :subscribed, "Archive"),
+      copy lost,
+      stretch(2012, 2025, :owned, "Big deal"),
+    ],
     new_issues: lost.verdict,
     years_lost: lost.reads.size,
     reads_lost: lost.reads.sum(),
@@ -31,7 +35,11 @@ pub view Welcome() {
       <p>
         "The library has to cut its journal subscriptions. See which years of which journals readers would lose, and propose a gentler way to save the money."
       </p>
-      <div class="card stack" role="img" aria-label="An example of a journal's years, kept and lost">
+      <div
+        class="card stack"
+        role="img"
+        aria-label="An example of a journal's years, kept and lost"
+      >
         <AxisLabels axis={axis}/>
         <YearStrip outlook={example()} axis={axis}/>
         <Legend/>
