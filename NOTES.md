@@ -26,3 +26,15 @@ What the planner says:
 
 ## Other rules
 - Money is in whole dollars a year, and the current year is the one in UTC.
+- A journal's years run from its first to its last or the current one. "New issues" is next year's fate, which is shown beside them, and isn't in the years or reads lost.
+- If a year is covered in several ways, a remaining contract is named before a permanent right.
+- Permanent rights reach only the years that the contract covers of a title, and a librarian can leave a title out of them.
+- A contract that has ended costs nothing, can't be ticked, and keeps only its permanent rights. Deleting one forgets those too.
+- A proposal's figures always come from today's catalog. If a contract that it ticks has ended or been deleted, it says so, and leaves that out.
+- An author's ticks on a proposal are saved as they're made. Each person can have 30 proposals, and their shared ones stay if their account is disabled.
+- A proposal is outdone if another that the reader can see is better on savings or lost reads, and no worse on the other. Savings that equal the target meet it.
+- A year with no reading count has no reads. A forecast warns if it loses years of a journal that has no counts at all.
+- No two journals have the same title, and no two contracts the same name, whatever their case.
+- A journal can't be deleted while a contract covers it, or have a count for a year when it wasn't published.
+- An import is a UTF-8 CSV of up to 10 MB, and matches journals by title. One mistake or unknown column refuses the whole file. In a year's column, a blank or a 0 clears that count.
+- The sample can only be loaded into an empty library. Removing it leaves what has been added since, and any sample journal that an added contract covers.
