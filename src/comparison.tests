@@ -70,5 +70,7 @@ test "the comparison starts empty, and follows new proposals and prices" {
     _ = propose(ann, "Plan", [campus.single])
     campus.change(campus.single, contract => { contract.cost = 750 })
     expect becomes_true(5s, () => column(tab, 3) == ["$750"])
+    campus.change(campus.single, contract => { contract.has_ended = true })
+    expect becomes_true(5s, () => column(tab, 3) == ["$0"] and tab.is_visible("Cancels nothing"))
   })
 }

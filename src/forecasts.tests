@@ -118,3 +118,9 @@ test "a new year is covered by a running contract, but not by its permanent righ
       == [(2024, 2025, "owned"), (2026, 2028, "lost")]
   })
 }
+
+test "the reads of a year that isn't held aren't part of today's reading" {
+  play(() => {
+    expect small_campus().librarian.send(Server.forecasts.trial([])).held_reads == 630 + 7 + 3_000
+  })
+}

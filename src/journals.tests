@@ -1,6 +1,7 @@
 import test_tabs { css }
 import server/scenarios { anonymous }
 import ./account { joined, signed_in }
+import ./campus { small_campus }
 import ./main { play }
 
 with scenarios
@@ -67,5 +68,21 @@ test "a librarian renames a journal, and deletes it" with test_tabs {
     expect desk.is_visible("No journals are listed yet.")
     desk.back()
     expect desk.is_visible("That journal isn't on the list any more.")
+  })
+}
+
+test "the list can be sorted by each of its columns" {
+  play(() => {
+    librarian = small_campus().librarian
+    for (sort, titles) in [
+      ("-reads", "Zoology Acta Annals"),
+      ("subject", "Zoology Acta Annals"),
+      ("-first_year", "Zoology Annals Acta"),
+    ] {
+      expect librarian.send(Server.journals.list(Query { sort })).rows
+          .map(it => copy it.title)
+          .join(" ")
+        == titles
+    }
   })
 }

@@ -1,8 +1,9 @@
 // The figures here are worked out from the table in campus.tests.
+import calls { Edit }
 import test_tabs { BrowserTab, css }
 import server/scenarios
 import ./campus { small_campus }
-import ./catalog { Masthead }
+import ./catalog { Masthead, PaidYears }
 import ./forecasts
 import ./journals
 import ./main { play }
@@ -85,5 +86,21 @@ test "a subject that's typed with a stray space is the same subject" {
     forecast = librarian.send(Server.forecasts.trial([], Query { filter: "subject:Botany" }))
     expect forecast.subjects == ["Biology", "Botany", "History"]
     expect forecast.journals.rows.map(it => copy it.title) == ["Acta", "Ferns"]
+  })
+}
+
+test "a journal whose past is all owned is still affected, unless it ceases this year" {
+  play(() => {
+    campus = small_campus()
+    librarian = campus.librarian
+    campus.change(campus.bundle, it => { it.permanent = PaidYears { first: 2022, last: 2027 } })
+    affected = Server.forecasts.trial([campus.bundle], Query { filter: "affected:yes" })
+    expect librarian.send(affected).journals.rows.map(it => (it.title, it.years_lost))
+      == [("Acta", 0)]
+
+    acta = librarian.send(Server.journals.one(campus.acta)).masthead
+    ceasing = Edit.of(acta, Masthead { ..acta, last_year: 2027 })
+    _ = librarian.send(Server.journals.update(campus.acta, ceasing))
+    expect librarian.send(affected).journals.total == 0
   })
 }

@@ -36,3 +36,13 @@ test "someone else's draft can't be read by comparing it" {
     expect ann.send(Server.side_by_side.pair(own, draft)).journals.total == 0
   })
 }
+
+test "the widest gap comes first, whichever proposal it favors" {
+  play(() => {
+    (campus, ann) = (small_campus(), joined("ann"))
+    (first, second) =
+      (propose(ann, "A", [campus.bundle]), propose(ann, "B", [campus.archive, campus.single]))
+    expect ann.send(Server.side_by_side.pair(first, second)).journals.rows.map(it => copy it.title)
+      == ["Zoology", "Acta", "Annals"]
+  })
+}
