@@ -11,6 +11,11 @@
 .tight input { width: 100% }
 main > .stats { margin-bottom: 1rem }
 .providers { max-width: 46rem }
+main .alert { max-width: none }
+main > .alert { margin-bottom: 1rem }
+.line-buttons { display: flex; gap: .25rem; justify-content: end }
+.line-buttons > button { margin: 0 }
+td dialog { text-align: start; white-space: normal }
 dialog form > p { margin: 0 }
 .empty > .row { margin-top: 1rem }
 .pair { display: grid; grid-template-columns: 1fr 1fr; gap: 1rem; align-items: start }

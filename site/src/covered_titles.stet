@@ -68,21 +68,23 @@ view LineButtons(line: CoveredTitle, has_rights: Bool) {
   live name = "{line.title}, {years.describe(line.extent.first_year, line.extent.last_year)}"
   var is_editing = false
 
-  <button class="ghost icon small" aria-label="Edit {@name}" on.click={@is_editing = true}>
-    <Icon name={icons.pencil}/>
-  </button>
-  <button
-    class="ghost icon small"
-    aria-label="Remove {@name}"
-    on.click={
-      question = "Remove {@name} from this contract?"
-      if await dialog.confirm(question, accept: "Remove", is_destructive: true) {
-        await Server.coverage.remove(@decision.seen)
+  <div class="line-buttons">
+    <button class="ghost icon small" aria-label="Edit {@name}" on.click={@is_editing = true}>
+      <Icon name={icons.pencil}/>
+    </button>
+    <button
+      class="ghost icon small"
+      aria-label="Remove {@name}"
+      on.click={
+        question = "Remove {@name} from this contract?"
+        if await dialog.confirm(question, accept: "Remove", is_destructive: true) {
+          await Server.coverage.remove(@decision.seen)
+        }
       }
-    }
-  >
-    <Icon name={icons.x}/>
-  </button>
+    >
+      <Icon name={icons.x}/>
+    </button>
+  </div>
   if @is_editing {
     <EditTitleDialog line={line} has_rights={has_rights} on.close={@is_editing = false}/>
   }
