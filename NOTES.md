@@ -1,17 +1,17 @@
 # Notes
 
 ## Open questions
-- **Who may join?** The brief doesn't say, and publishers often want their prices kept quiet. For now, anyone who confirms an email address joins as a faculty member, and can see the prices, unless the setting JOIN_DOMAIN limits that to the university's addresses.
-- **What does a reading count measure?** We take it to be the reads in twelve months, split by the year in which the article was published, as a publisher's usage report gives them. With one total for each journal, losing 1975 would look as bad as losing last year.
-- **Do permanent rights grow by themselves?** We assume not. A librarian moves their last year on when an invoice is paid, so the planner never promises a year that nobody has bought.
+There are none.
 
 ## Rules that always hold
 Who may see and do what:
 - A visitor sees nothing but the sign-in form.
+- Anyone with a confirmed email address may join, as a faculty member, unless the university limits that to its own addresses with the setting JOIN_DOMAIN.
 - A faculty member can read the journals and contracts, try any cancellation, and save proposals.
 - A librarian can also change the journals, the reading counts, the contracts and the savings target, and nobody of a lower role can. Librarians invite and disable faculty members.
 - An admin is a librarian who also gives out roles.
 - Only its author can edit, share or delete a proposal. Not even an admin can, and nobody can save one in another person's name.
+- Nobody takes down another person's proposal, even one that's shared.
 - Only its author can read a proposal until they share it. Then everyone who is signed in can.
 
 What the planner says:
@@ -20,7 +20,9 @@ What the planner says:
 - Every year that's kept names a contract that really covers it.
 - A year that the library can't read today is neither kept nor lost. So canceling nothing loses nothing.
 - Canceling one more contract never brings a year back.
+- A reading count is twelve months' reads of one year of publication.
 - Lost reading is the reads of the lost years, and savings are the yearly cost of the contracts that are canceled. Nothing is counted twice.
+- Permanent rights grow only when a librarian extends them.
 - Nobody can record permanent rights to a year that hasn't begun.
 - A contract only covers journals that are on the list.
 
