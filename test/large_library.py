@@ -4,51 +4,14 @@
 The expected figures come from a plain model here, which works on sets of years and shares no code
 with the server.
 """
-import datetime
-import json
-import os
 import random
-import subprocess
-import time
-import urllib.request
+
+from built_server import THIS_YEAR, call, download, fresh_server, sheet, timed, upload
 
 JOURNALS, CONTRACTS, PROPOSALS = 10_000, 40, 30
-URL = os.environ["URL"]
-THIS_YEAR = datetime.datetime.now(datetime.timezone.utc).year
 YEARS = range(1950, THIS_YEAR + 1)
 
 chance = random.Random(1)
-browser = urllib.request.build_opener(
-    urllib.request.ProxyHandler({}), urllib.request.HTTPCookieProcessor()
-)
-
-
-def post(export, body, content_type):
-    headers = {"Content-Type": content_type, "Origin": URL}
-    request = urllib.request.Request(f"{URL}/_calls/{export}", body.encode(), headers)
-    with browser.open(request, timeout=60) as reply:
-        return json.load(reply)
-
-
-def call(export, **arguments):
-    return post(export, json.dumps(arguments), "application/json")
-
-
-def upload(export, rows, **arguments):
-    sheet = "\n".join(",".join(str(cell) for cell in row) for row in rows)
-    part = "--cut\r\nContent-Disposition: form-data; name="
-    body = (
-        f'{part}"arguments"\r\n\r\n{json.dumps({**arguments, "file": 1})}\r\n'
-        f'{part}"file"; filename="a.csv"\r\nContent-Type: text/csv\r\n\r\n{sheet}\r\n--cut--\r\n'
-    )
-    return post(export, body, "multipart/form-data; boundary=cut")
-
-
-def timed(name, work):
-    start = time.monotonic()
-    result = work()
-    print(f"{name}: {time.monotonic() - start:.2f} s")
-    return result
 
 
 def add_journals():
@@ -58,7 +21,8 @@ def add_journals():
         first = chance.choice(YEARS)
         reads[f"Journal {number}"] = {y: chance.randrange(500) for y in YEARS if y >= first}
     rows = [[title, min(by), *(by.get(y, "") for y in YEARS)] for title, by in reads.items()]
-    timed("import", lambda: upload("journal_sheet/upload", [["Title", "First year", *YEARS], *rows]))
+    file = sheet([["Title", "First year", *YEARS], *rows])
+    timed("import", lambda: upload("journal_sheet/upload", file))
     return reads
 
 
@@ -78,7 +42,7 @@ def add_contract(number, reads):
         years = set(range(first, (last or THIS_YEAR) + 1)) & reads[title].keys()
         supplied[title] = set() if terms["has_ended"] else years
         owned[title] = years & set(paid) if has_rights and "permanent" in terms else set()
-    upload("title_sheet/upload", rows, contract_id=contract_id)
+    upload("title_sheet/upload", sheet(rows), contract_id=contract_id)
     cost = None if terms["has_ended"] else terms["cost"]
     return {"id": contract_id, "cost": cost, "supplied": supplied, "owned": owned}
 
@@ -103,7 +67,6 @@ def expected_totals(reads, contracts, canceled):
 
 
 def check():
-    call("account/sign_in", email="admin@example.com", password="a-long-password")
     reads = add_journals()
     contracts = [add_contract(number, reads) for number in range(CONTRACTS)]
     running = [it["id"] for it in contracts if it["cost"] is not None]
@@ -122,23 +85,8 @@ def check():
     for summary in (it["summary"] for it in ranked):
         assert expected[summary["id"]].items() <= summary["totals"].items(), summary
     timed("journal list", lambda: call("journals/list", query={}))
-    timed("download", lambda: browser.open(f"{URL}/forecast.csv?cancel={running[0]}").read())
+    timed("download", lambda: download(f"/forecast.csv?cancel={running[0]}"))
 
 
-def wait_until_up():
-    for _ in range(300):
-        try:
-            return browser.open(f"{URL}/healthz")
-        except OSError:
-            time.sleep(0.1)
-    raise TimeoutError("the server didn't start")
-
-
-settings = {"ADMIN_EMAIL": "admin@example.com", "ADMIN_PASSWORD": "a-long-password"}
-server = subprocess.Popen([os.environ["PROGRAM"]], env={**os.environ, **settings})
-try:
-    wait_until_up()
+with fresh_server():
     check()
-finally:
-    server.terminate()
-    server.wait()

@@ -1,0 +1,99 @@
+"""Starts the built server for a script, and calls it as its admin."""
+import contextlib
+import datetime
+import json
+import os
+import subprocess
+import tempfile
+import time
+import urllib.error
+import urllib.request
+
+URL = os.environ["URL"]
+THIS_YEAR = datetime.datetime.now(datetime.timezone.utc).year
+MAX_FILE_BYTES = 10_000_000
+TITLE_HEADINGS = ["Title", "First year", "Last year", "Permanent rights"]
+
+browser = urllib.request.build_opener(
+    urllib.request.ProxyHandler({}), urllib.request.HTTPCookieProcessor()
+)
+
+
+class Refused(Exception):
+    """Its text is the reply's status and body."""
+
+
+def fetch(path, body=None, headers={}):
+    request = urllib.request.Request(f"{URL}{path}", body, {"Origin": URL, **headers})
+    try:
+        return browser.open(request, timeout=120)
+    except urllib.error.HTTPError as error:
+        raise Refused(f"{error.code} {error.read().decode()}") from None
+
+
+def post(export, body, content_type):
+    with fetch(f"/_calls/{export}", body, {"Content-Type": content_type}) as reply:
+        return json.load(reply)
+
+
+def call(export, **arguments):
+    return post(export, json.dumps(arguments).encode(), "application/json")
+
+
+def sheet(rows):
+    return "\n".join(",".join(map(str, row)) for row in rows).encode()
+
+
+def upload(export, file, **arguments):
+    part = "--cut\r\nContent-Disposition: form-data; name="
+    start = (
+        f'{part}"arguments"\r\n\r\n{json.dumps({**arguments, "file": 1})}\r\n'
+        f'{part}"file"; filename="a.csv"\r\nContent-Type: text/csv\r\n\r\n'
+    )
+    body = start.encode() + file + b"\r\n--cut--\r\n"
+    return post(export, body, "multipart/form-data; boundary=cut")
+
+
+def download(path):
+    with fetch(path) as reply:
+        return reply.read()
+
+
+def refusal(work):
+    try:
+        work()
+    except Refused as refused:
+        return str(refused)
+    raise AssertionError("it was accepted")
+
+
+def timed(name, work):
+    start = time.monotonic()
+    result = work()
+    print(f"{name}: {time.monotonic() - start:.2f} s", flush=True)
+    return result
+
+
+def wait_until_up():
+    for _ in range(1_200):
+        try:
+            return browser.open(f"{URL}/healthz")
+        except OSError:
+            time.sleep(0.1)
+    raise TimeoutError("the server didn't start")
+
+
+@contextlib.contextmanager
+def fresh_server():
+    """Its library is empty, and the admin is signed in."""
+    email, password = "admin@example.com", "a-long-password"
+    with tempfile.TemporaryDirectory(dir=".") as folder:
+        settings = {"ADMIN_EMAIL": email, "ADMIN_PASSWORD": password, "DATA": f"{folder}/data"}
+        server = subprocess.Popen([os.environ["PROGRAM"]], env={**os.environ, **settings})
+        try:
+            wait_until_up()
+            call("account/sign_in", email=email, password=password)
+            yield
+        finally:
+            server.terminate()
+            server.wait()
