@@ -16,32 +16,21 @@ pub data Imported { added: Int = 0, updated: Int = 0 }
 
 // A journal that's already listed keeps whatever the sheet has no column for.
 export mutation upload(_: Staff, edit db: State, now: Now, file: sheet.Upload) -> Imported {
-  uploaded = sheet.read(file.bytes, ["Title"], heading => {
-    heading is "title" | "subject" | "first year" | "last year" or year_of(heading) is not none
-  })
-
   var imported = Imported {}, seen = Set<JournalId>()
-  for row in uploaded.rows {
+  sheet.each_row(file.bytes, ["Title"], is_known_heading, row => {
     known_id = journals.with_title(db, row.cell("title"))
     id = known_id else JournalId(db.next_id())
-    if seen.has(id) {
-      fail row.blame(calls.invalid("That title is in an earlier row too."))
-    }
-
+    if seen.has(id) { fail calls.invalid("That title is in an earlier row too.") }
     seen.add(id)
-    journals.save(
-      edit db,
-      id,
-      journal_of(row, db.journals.get(id)),
-      time.date(now).year,
-    ) catch error {
-      fail row.blame(error)
-    }
-
+    journals.save(edit db, id, journal_of(row, db.journals.get(id)), time.date(now).year)
     if known_id is none { imported.added += 1 } else { imported.updated += 1 }
-  }
+  })
 
   imported
+}
+
+fn is_known_heading(heading: Str) -> Bool {
+  heading is "title" | "subject" | "first year" | "last year" or year_of(heading) is not none
 }
 
 fn year_of(heading: Str) -> Year? { Year.of(try heading.to_int()) }

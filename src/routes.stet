@@ -1,4 +1,5 @@
 // The server's routes.
+import system
 import server/backend
 import server/http
 import server/verbs { Verbs }
@@ -28,6 +29,10 @@ pub fn config() -> http.Config {
   }
 }
 
+// An import holds every row that it changes until it's saved. Even a small file can change every
+// journal, so it may need as much memory as the whole library takes.
+const import_options = http.Options { memory: system.no_limit, cpu: 60s, time_limit: 5m }
+
 // A file's add_routes serves its queries and mutations.
 pub fn add(edit router: backend.Router) {
   account.add_routes(edit router)
@@ -35,7 +40,6 @@ pub fn add(edit router: backend.Router) {
   contracts.add_routes(edit router)
   coverage.add_routes(edit router)
   forecasts.add_routes(edit router)
-  journal_sheet.add_routes(edit router)
   journals.add_routes(edit router)
   people.add_routes(edit router)
   proposals.add_routes(edit router)
@@ -44,7 +48,11 @@ pub fn add(edit router: backend.Router) {
   sample.add_routes(edit router)
   side_by_side.add_routes(edit router)
   target.add_routes(edit router)
-  title_sheet.add_routes(edit router)
+  router.with(import_options, group => {
+    journal_sheet.add_routes(edit group)
+    title_sheet.add_routes(edit group)
+  })
+
   router.read("GET /contracts/:id/titles.csv", title_sheet.download)
   router.read("GET /forecast.csv", forecast_sheet.download)
   router.read("GET /journals.csv", journal_sheet.download)

@@ -1,5 +1,6 @@
 // What the server saves, and the rules that it follows. Rows are held in memory, and each change is
 // synced to a log on disk before the reply is sent.
+import system
 import time
 import server/members
 import server/private_rows { Private }
@@ -64,6 +65,7 @@ pub const store_options: saved_state.Options = saved_state.Options {
     // the rest.
     top_role: Role.admin.rank(),
   },
+  max_change_bytes: system.no_limit,  // An import is one change, and may rewrite every journal.
 }
 
 pub State is saved_state.Stored {

@@ -25,19 +25,18 @@ export mutation upload(
   file: sheet.Upload,
 ) -> Int {
   _ = access.contract(db, contract_id)
-  uploaded =
-    sheet.read(file.bytes, headings, heading => headings.any(it => it.lower_ascii() == heading))
-
   var seen = Set<JournalId>()
-  for row in uploaded.rows {
-    line = line_of(db, contract_id, row) catch error { fail row.blame(error) }
+  sheet.each_row(file.bytes, headings, is_known_heading, row => {
+    line = line_of(db, contract_id, row)
     if not seen.has(line.journal_id) { uncover(edit db, contract_id, line.journal_id) }
     seen.add(line.journal_id)
-    coverage.insert(edit db, line) catch error { fail row.blame(error) }
-  }
+    coverage.insert(edit db, line)
+  })
 
   seen.size
 }
+
+fn is_known_heading(heading: Str) -> Bool { headings.any(it => it.lower_ascii() == heading) }
 
 fn line_of(db: State, contract_id: ContractId, row: Row) -> Coverage {
   title = row.cell("title")
