@@ -1,0 +1,169 @@
+"""Libraries that are as large as the app allows, each in another way, and what must work on them.
+
+The expected figures come from a plain model, in which a set of years is a number with a bit for
+each.
+"""
+import csv
+import io
+import random
+from collections import defaultdict
+from dataclasses import dataclass
+
+from built_server import (
+    MAX_FILE_BYTES, THIS_YEAR, TITLE_HEADINGS, call, fetch, fresh_server, refusal, sheet, timed,
+    upload,
+)
+
+MAX_ENTRIES, CONTRACT_ENTRIES, PROPOSALS = 250_000, 100, 30
+OLDEST = 1665
+
+chance = random.Random(1)
+
+
+@dataclass
+class Shape:
+    """The room that's left after the journals and contracts goes to rows of title lists."""
+
+    name: str
+    journals: int
+    contracts: int = 1
+    first_year: int = OLDEST
+    reads: int = 0  # of each year of each journal
+    has_longest_text: bool = False
+
+    def text(self, start, max_chars):
+        """Each of the letters that it's padded with takes four bytes."""
+        return start.ljust(max_chars, "𝔸") if self.has_longest_text else start
+
+    def title(self, number):
+        return self.text(f"Journal {number}.", 300)
+
+
+def upload_in_parts(export, headings, rows, **arguments):
+    file = bytearray(sheet([headings]))
+    for row in rows:
+        line = b"\n" + sheet([row])
+        if len(file) + len(line) > MAX_FILE_BYTES:
+            upload(export, file, **arguments)
+            file = bytearray(sheet([headings]))
+        file += line
+    upload(export, file, **arguments)
+
+
+def add_journals(shape):
+    years = range(shape.first_year, THIS_YEAR + 1) if shape.reads else []
+    counts = [",".join(str(shape.reads) for _ in years)] if years else []
+    rows = (
+        [shape.title(n), shape.text(f"Subject {n}.", 100), shape.first_year, *counts]
+        for n in range(shape.journals)
+    )
+    upload_in_parts("journal_sheet/upload", ["Title", "Subject", "First year", *years], rows)
+
+
+def add_contract(shape, number, journal_numbers):
+    """Returns its id, and the years of each journal that it supplies."""
+    terms = {"name": shape.text(f"Deal {number}.", 300), "note": shape.text("", 4_000), "cost": 1}
+    contract_id = call("contracts/add", contract=terms)
+    rows, supplied = [], defaultdict(int)
+    for journal in journal_numbers:
+        first, last = sorted(chance.choices(range(shape.first_year, THIS_YEAR + 1), k=2))
+        rows.append([shape.title(journal), first, last, "no"])
+        supplied[journal] |= ((1 << last - first + 1) - 1) << first - OLDEST
+    if rows:
+        upload_in_parts("title_sheet/upload", TITLE_HEADINGS, rows, contract_id=contract_id)
+    return contract_id, supplied
+
+
+def fill(shape):
+    """Returns what each contract supplies, by its id, and how many rows the first one has."""
+    add_journals(shape)
+    room = MAX_ENTRIES - shape.journals - shape.contracts * CONTRACT_ENTRIES
+    each = room // shape.contracts
+    assert each * shape.contracts == room
+    covered = [row % shape.journals for row in range(each)]
+    return dict(add_contract(shape, number, covered) for number in range(shape.contracts)), each
+
+
+def expected_totals(shape, contracts, canceled):
+    held, kept = defaultdict(int), defaultdict(int)
+    for contract_id, supplied in contracts.items():
+        for journal, years in supplied.items():
+            held[journal] |= years
+            kept[journal] |= 0 if contract_id in canceled else years
+    lost = sum((years & ~kept[journal]).bit_count() for journal, years in held.items())
+    return {"savings": len(canceled), "years_lost": lost, "reads_lost": lost * shape.reads}
+
+
+def ask(export, **arguments):
+    return timed(f"  {export}", lambda: call(export, **arguments))
+
+
+def sum_over_rows(path, amount):
+    with fetch(path) as reply:
+        rows = csv.reader(io.TextIOWrapper(reply, "utf-8-sig", newline=""))
+        next(rows)
+        return timed(f"  {path.split('?')[0]}", lambda: sum(map(amount, rows)))
+
+
+def check_catalog(shape, first_contract, row_count):
+    for query in [{}, {"sort": "-subject"}, {"sort": "reads", "search": "journal", "page": 9**9}]:
+        listed = ask("journals/list", query={"page_size": 1_000, **query})
+        assert listed["total"] == shape.journals
+    first_journal = call("journals/list", query={})["rows"][0]["id"]
+    ask("journals/one", id=first_journal)
+    ask("journals/providers", id=first_journal)
+    assert len(ask("contracts/list")) == shape.contracts
+    ask("contracts/one", id=first_contract)
+    ask("coverage/list", contract_id=first_contract)
+    assert sum_over_rows("/journals.csv", lambda _: 1) == shape.journals
+    assert sum_over_rows(f"/contracts/{first_contract}/titles.csv", lambda _: 1) == row_count
+
+
+def check_plans(shape, contracts):
+    every = list(contracts)
+    choices = [every, [], every[1:], chance.sample(every, len(every) // 2)]
+    totals = [expected_totals(shape, contracts, set(canceled)) for canceled in choices]
+    expected = {}
+    for number in range(PROPOSALS):
+        choice = number if number < len(choices) else 0
+        pitch = {"title": f"Plan {number}"}
+        saved = call("proposals/create", canceled=choices[choice], pitch=pitch, is_shared=True)
+        expected[saved] = totals[choice].items()
+
+    for query in [{}, {"sort": "-title", "search": "subject", "page_size": 1_000}]:
+        forecast = ask("forecasts/trial", canceled=every, query=query)
+        assert totals[0].items() <= forecast["totals"].items(), forecast["totals"]
+        assert forecast["journals"]["total"] == shape.journals
+
+    first, second, *_ = expected
+    assert expected[first] <= ask("proposals/one", id=first)["forecast"]["totals"].items()
+    ranked = [it["summary"] for it in ask("comparison/overview")["proposals"]]
+    pair = ask("side_by_side/pair", first_id=first, second_id=second, query={"page_size": 1_000})
+    assert len(ranked) == PROPOSALS
+    for summary in [*ranked, pair["first"], pair["second"]]:
+        assert expected[summary["id"]] <= summary["totals"].items(), summary["totals"]
+
+    def years_lost(row):
+        return int(row[3]) - int(row[2]) + 1 if row[4] == "Lost" else 0
+
+    address = f"/forecast.csv?cancel={'-'.join(map(str, every))}"
+    assert sum_over_rows(address, years_lost) == totals[0]["years_lost"]
+
+
+def check_changes(shape, first_contract):
+    one_more = {"title": "One more", "first_year": THIS_YEAR}
+    reason = refusal(lambda: call("journals/add", masthead=one_more))
+    assert f"{MAX_ENTRIES:,} entries" in reason, reason
+
+    rows = ([shape.title(n), 7] for n in range(shape.journals))
+    timed("  import", lambda: upload_in_parts("journal_sheet/upload", ["Title", THIS_YEAR], rows))
+    ask("contracts/delete", seen={"value": call("contracts/one", id=first_contract)})
+    call("journals/add", masthead=one_more)
+
+
+def check(shape):
+    with fresh_server():
+        contracts, row_count = timed(shape.name, lambda: fill(shape))
+        check_catalog(shape, min(contracts), row_count)
+        check_plans(shape, contracts)
+        check_changes(shape, min(contracts))
