@@ -26,6 +26,11 @@ What the planner says:
 - Nobody can record permanent rights to a year that hasn't begun.
 - A contract only covers journals that are on the list.
 
+How large a library can be:
+- No change takes a library past the limit in README.md. One that would is refused whole, in words that give the limit.
+- A valid spreadsheet of up to 10 MB that keeps within that limit is imported whole, and a refused one changes nothing.
+- Any library that the app has accepted can be planned with, compared and downloaded.
+
 ## Other rules
 - Money is in whole dollars a year, and the current year is the one in UTC.
 - A journal's years run from its first to its last or the current one. "New issues" is next year's fate, which is shown beside them, and isn't in the years or reads lost.
@@ -39,4 +44,5 @@ What the planner says:
 - No two journals have the same title, and no two contracts the same name, whatever their case.
 - A journal can't be deleted while a contract covers it, or have a count for a year when it wasn't published.
 - An import is a UTF-8 CSV of up to 10 MB, and matches journals by title. One mistake or unknown column refuses the whole file. In a year's column, a blank or a 0 clears that count.
+- A library that was over the limit before there was one still opens. It can be corrected and cut down, but can't grow.
 - The sample can only be loaded into an empty library. Removing it leaves what has been added since, and any sample journal that an added contract covers.

@@ -8,6 +8,9 @@ A university library's planner. It shows which years of which journals would be 
 
 [NOTES.md](NOTES.md) has the rules and the open questions.
 
+## How large a library can be
+**A library has room for 250,000 entries.** A journal takes 1, each row of a contract's titles takes 1, and a contract takes 100. So 55,000 journals that are all in one contract take 110,100. A change that would pass the limit is refused whole.
+
 ## Starting it
 It's written in Stet, and `stet run` needs Node 22.15 or later.
 

@@ -54,6 +54,15 @@ pub fn State.next_id(edit self) -> Int {
   @last_id
 }
 
+// Every screen and download has to work on a library of this size (test/full_libraries.py). A
+// contract takes more entries than a journal does, since the planner lists them all at once.
+const max_entries = 250_000
+const entries_per_contract = 100
+
+fn State.entry_count(self) -> Int {
+  @journals.size() + @coverage.size() + @contracts.size() * entries_per_contract
+}
+
 pub const database = saved_state.Database<State>.new()
 
 // Users sign in with an email address that they've shown is theirs. Their session is in a cookie.
@@ -113,6 +122,13 @@ pub State is saved_state.Stored {
     )
     kept_rights = tx.keeps_rule("permanent rights are to years that have begun", rights_are_paid)
     proved require kept_rights
+
+    // A library that was larger before there was a limit can still be corrected and cut down.
+    tx.guard_rule(
+      "the library doesn't grow past its limit",
+      after.entry_count() <= max(max_entries, before.entry_count()),
+      message: "A library has room for 250,000 entries, and this would pass that. A journal takes 1, each row of a contract's titles takes 1, and a contract takes 100. Nothing was saved.",
+    )
   }
 
   // A reference can be broken by saving the row that has it, or by removing the row that it names.

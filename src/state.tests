@@ -25,7 +25,10 @@ fn sample_state() -> State {
 
 // Returns whether the rules let someone make this edit to the sample.
 fn is_allowed(user_id: Str, role: Role, make_edit: fn(edit State)) -> Bool {
-  before = sample_state()
+  is_allowed_from(sample_state(), user_id, role, make_edit)
+}
+
+fn is_allowed_from(before: State, user_id: Str, role: Role, make_edit: fn(edit State)) -> Bool {
   var after = copy before, tx = saved_state.fake_tx(user_id, Moment.epoch(), role.rank())
   make_edit(edit after)
   saved_state.run_rules(before, after, edit tx)
@@ -88,4 +91,48 @@ test "not even a librarian's proposal can change a contract" {
     db.proposals.put("new", proposal_by("lee", "Plan"))
     db.contracts.remove(bundle)
   })
+}
+
+// The sample has 101 entries to begin with.
+fn library_of(entry_count: Int) -> State {
+  var db = sample_state()
+  for id in 10..10 + (entry_count - 101) / 100 {
+    db.contracts.insert(ContractId(id), Contract { name: "Deal {id}", cost: 1 })
+  }
+
+  for id in 10..10 + (entry_count - 101) % 100 {
+    db.journals.insert(JournalId(id), journal("{id}"))
+  }
+
+  db
+}
+
+test "a journal, a row of titles or a contract is added only if there's room for it" {
+  room = each(0, 1, 99, 100)
+  before = library_of(250_000 - room)
+  expect is_allowed_from(
+    before,
+    "lee",
+    :librarian,
+    db => db.journals.put(JournalId(9), journal("New")),
+  ) == (room >= 1)
+  expect is_allowed_from(before, "lee", :librarian, db => cover(edit db, bundle, acta))
+    == (room >= 1)
+  expect is_allowed_from(before, "lee", :librarian, db => db.contracts.put(ContractId(9), Contract {
+    name: "New",
+    cost: 1,
+  })) == (room >= 100)
+}
+
+test "a library that's already over the limit can be changed, but can't grow" {
+  before = library_of(250_050)
+  expect is_allowed_from(before, "lee", :librarian, db => db.journals.put(acta, journal("Annals")))
+  expect is_allowed_from(before, "lee", :librarian, db => db.journals.remove(acta))
+  expect is_allowed_from(
+    before,
+    "bo",
+    :faculty,
+    db => db.proposals.put("new", proposal_by("bo", "Plan")),
+  )
+  expect not is_allowed_from(before, "lee", :librarian, db => cover(edit db, bundle, acta))
 }

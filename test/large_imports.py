@@ -1,6 +1,8 @@
 #!/usr/bin/env python3
 """Imports spreadsheets of up to 10 MB into the built server."""
-from built_server import MAX_FILE_BYTES, call, download, fresh_server, refusal, timed, upload
+from built_server import (
+    MAX_FILE_BYTES, TITLE_HEADINGS, call, download, fresh_server, refusal, sheet, timed, upload,
+)
 from old_journals import read_once_a_year, year
 
 
@@ -37,9 +39,35 @@ def a_full_file_is_imported_whole_or_not_at_all():
     assert journal_count() == 55_000
 
 
+def a_file_that_would_pass_the_limit_is_refused_whole():
+    limit = "A library has room for 250,000 entries"
+    shortest_rows = sheet([["Title", "First year"], *([f"{n:x}", 2000] for n in range(900_000))])
+    assert limit in refusal(lambda: import_journals(shortest_rows))
+    assert journal_count() == 0
+
+    import_journals(sheet([["Title", "First year"], ["A", 2000], ["B", 2000]]))
+    deal = call("contracts/add", contract={"name": "Deal", "cost": 1})
+
+    def import_titles(titles):
+        file = sheet([TITLE_HEADINGS, *([title, 2000, "", ""] for title in titles)])
+        return timed("import titles", lambda: upload("title_sheet/upload", file, contract_id=deal))
+
+    room = 250_000 - 2 - 100
+    for row_count in [room + 1, 1_100_000]:
+        assert limit in refusal(lambda: import_titles("A" * row_count))
+        assert call("contracts/one", id=deal)["title_count"] == 0
+    assert import_titles("A" * room) == 1
+
+    # B's rows only fit once A's have been replaced, by the file's last row.
+    assert import_titles("B" * (room - 1) + "A") == 2
+
+
 for count in [6_000, 24_000]:
     with fresh_server():
         the_download_can_be_imported(count)
 
 with fresh_server():
     a_full_file_is_imported_whole_or_not_at_all()
+
+with fresh_server():
+    a_file_that_would_pass_the_limit_is_refused_whole()
