@@ -1,6 +1,7 @@
 // What the librarians record. A form shows the message that follows each `where`.
 import json { Json }
 import unicode
+import extra/text_order
 import server/store
 import ../share/years { Year }
 
@@ -29,11 +30,20 @@ pub type ReadCount = Int where 0 <= it <= 1_000_000_000, "Enter a whole number f
 // `reads` is how often the articles from each year were read in twelve months.
 pub data Journal { masthead: Masthead, reads: Map<Int, ReadCount> = Map() }
 
-pub data JournalIndexes { title: store.Index<Text> }
+// The orders are kept here so that no request has to hold every title to sort them.
+pub data JournalIndexes {
+  title: store.Index<Text>,
+  title_order: store.Index<Text>,
+  subject_order: store.Index<(Text, Text)>,
+}
 
 pub JournalIndexes is store.Indexes<JournalId, Journal> {
   fn add_keys(edit self, _id: JournalId, journal: Journal) {
-    @title.add_unique(unicode.name_key(journal.masthead.title))
+    Masthead { title, subject, .. } = journal.masthead
+    title_key = text_order.sort_key(title)
+    @title.add_unique(unicode.name_key(title))
+    @title_order.add(title_key)
+    @subject_order.add((text_order.sort_key(subject), title_key))
   }
 }
 

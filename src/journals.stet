@@ -5,12 +5,12 @@ import text_search
 import time
 import unicode
 import extra/data_table { Query, ServerPage }
-import extra/text_order
 import server/backend { Now, Staff, User }
 import ./access
 import ./catalog {
   Contract, ContractId, Coverage, CoverageId, Extent, Journal, JournalId, Masthead,
 }
+import ./paging
 import ./readings { YearReads }
 import ./state { State }
 
@@ -26,24 +26,45 @@ pub data ListedJournal {
 pub ListedJournal is fields.Fields
 
 export query list(_: User, db: State, query: Query) -> ServerPage<ListedJournal> {
-  var found = db.journals.all().map(row => listed(row.key(), row.value()))
-  words = query.search_words()
-  found.retain(it => words.all(word => text_search.contains("{it.title} {it.subject}", word)))
-
-  text_order.sort_by(edit found, it => it.title)
   order = query.order("title")
+  var found = if order.field == "subject" {
+    db.journals.all_by(it => it.subject_order).keys()
+  } else {
+    in_title_order(db)
+  }
+
+  words = query.search_words()
+  found.retain(id => words.is_empty() or has_words(masthead_of(db, id), words))
   match order.field {
-    "subject" => text_order.sort_by(edit found, it => it.subject)
-    "first_year" => found.sort_by(it => it.first_year)
-    "reads" => found.sort_by(it => it.reads)
+    "first_year" => found = sorted_by(found, id => masthead_of(db, id).first_year)
+    "reads" => found = sorted_by(found, id => listed(db, id).reads)
     else => {}
   }
 
   if order.is_descending { found.reverse() }
-  query.page_of(found)
+  paging.page_of(query, found, id => listed(db, id))
 }
 
-fn listed(id: JournalId, journal: Journal) -> ListedJournal {
+pub fn in_title_order(db: State) -> List<JournalId> {
+  db.journals.all_by(it => it.title_order).keys()
+}
+
+// This saves copying the journal's counts.
+pub fn masthead_of(db: State, id: JournalId) -> Masthead {
+  db.journals.read(id, journal => copy journal.masthead) else panic("the id is a listed journal's")
+}
+
+pub fn has_words(masthead: Masthead, words: [Text]) -> Bool {
+  words.all(word => text_search.contains("{masthead.title} {masthead.subject}", word))
+}
+
+// It looks up each journal once, and not for each comparison.
+fn sorted_by(ids: [JournalId], figure: fn(JournalId) -> Int) -> List<JournalId> {
+  ids.map(id => (figure(id), id)).sorted_by(it => it.0).map(it => it.1)
+}
+
+fn listed(db: State, id: JournalId) -> ListedJournal {
+  journal = db.journals.get(id) else panic("the id is a listed journal's")
   Masthead { title, subject, first_year, last_year } = journal.masthead
   ListedJournal { id, title, subject, first_year, last_year, reads: journal.reads.values().sum() }
 }

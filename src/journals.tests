@@ -86,3 +86,23 @@ test "the list can be sorted by each of its columns" {
     }
   })
 }
+
+test "the list is sorted as people would sort it, and ties go by title" {
+  play(() => {
+    librarian = small_campus().librarian
+    for (title, subject) in [("acta 10", "botany"), ("Ápex", ""), ("Acta 9", "Botany")] {
+      _ = librarian.send(Server.journals.add(Masthead { title, subject, first_year: 2021 }))
+    }
+
+    for (query, titles) in [
+      (Query {}, "Acta, Acta 9, acta 10, Annals, Ápex, Zoology"),
+      (Query { sort: "subject" }, "Ápex, Zoology, Acta, Acta 9, acta 10, Annals"),
+      (Query { sort: "-first_year" }, "Zoology, Ápex, Annals, acta 10, Acta 9, Acta"),
+      (Query { sort: "reads" }, "Acta 9, acta 10, Ápex, Annals, Acta, Zoology"),
+      (Query { search: "BOT act", page: 2, page_size: 2 }, "acta 10"),
+    ] {
+      expect librarian.send(Server.journals.list(query)).rows.map(it => copy it.title).join(", ")
+        == titles
+    }
+  })
+}
