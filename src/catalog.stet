@@ -21,6 +21,9 @@ pub type Note = Text where it.char_count() <= 4_000, "Keep this to 4,000 charact
 // A journal with no `last_year` is still being published.
 pub data Masthead { title: Name, subject: Label = "", first_year: Year, last_year: Year? = none }
 
+// A stray space mustn't make two subjects out of one.
+pub fn Masthead.trimmed_subject(self) -> Text { unicode.trim(@subject) }
+
 pub fn Masthead.newest_year(self, this_year: Int) -> Int {
   min(@last_year else this_year, this_year)
 }

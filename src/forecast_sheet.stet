@@ -18,7 +18,11 @@ pub fn download(_: http.SignedIn<Text>, request: Request, wanted: Wanted) -> htt
   database.read(request, db => {
     var out = csv.Writer.for_people(',', [:words, :words, :general, :general, :words, :words])
     out.write_row(["Title", "Subject", "From", "To", "Outcome", "Contract", "Reads a year"])
-    for outlook in outlooks.all(library.load(db, this_year), canceled) { write(edit out, outlook) }
+    shelves = library.load(db, this_year)
+    for title in shelves.titles {
+      write(edit out, outlooks.outlook(db, shelves, title, canceled))
+    }
+
     sheets.download("what-survives.csv", out)
   })
 }

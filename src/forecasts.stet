@@ -43,8 +43,8 @@ pub fn forecast(db: State, this_year: Int, canceled: List<ContractId>, query: Qu
     target: db.target,
     held_reads: shelves.held_reads(),
     choices: choices(shelves, ticks),
-    subjects: subjects(shelves),
-    journals: outlooks.page(shelves, ticks, query),
+    subjects: subjects(db),
+    journals: outlooks.page(db, shelves, ticks, query),
   }
 }
 
@@ -61,9 +61,12 @@ fn choices(shelves: Library, canceled: Set<ContractId>) -> List<Choice> {
   found.sorted_by(choice => -choice.cost)
 }
 
-fn subjects(shelves: Library) -> List<Text> {
+fn subjects(db: State) -> List<Text> {
+  var distinct = Set<Text>()
+  for row in db.journals.all() { distinct.add(row.read(it => it.masthead.trimmed_subject())) }
+
   var found = List<Text>()
-  for subject in Set.of(shelves.titles.map(title => title.subject())) {
+  for subject in take distinct {
     if not subject.is_blank() { found.push(subject) }
   }
 

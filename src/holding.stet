@@ -1,50 +1,100 @@
 // What a cancellation does to a whole journal.
 import ../share/years { Year }
 import ./catalog { ContractId, ReadCount }
-import ./survival { Fate, Source, fate_of, is_lost }
+import ./survival { Fate, Source, fate_of, is_at_risk, is_lost }
 
-// A journal as the library has it. `last_year` is the newest that has been published.
-pub data Holding {
+// A journal as the library has it. `last_year` is the newest that has been published. Its reading
+// counts are added up by era, so that a request can hold the whole library, and try many
+// cancellations on it.
+pub type Holding {
+  pub readonly first_year: Year,
+  pub readonly last_year: Year,
+  pub readonly is_still_published: Bool,
+  pub readonly has_counts: Bool,
+  pub readonly sources: List<Source>,
+  eras: List<Era>,
+}
+
+// Years in a row that are covered in just the same ways, so they share a fate whatever is canceled.
+data Era { first: Int, is_at_risk: Bool, years: Int = 0, reads: Int = 0 }
+
+pub fn Holding.new(
   first_year: Year,
   last_year: Year,
   is_still_published: Bool,
   reads: Map<Int, ReadCount>,
-  sources: List<Source>,
+  take sources: List<Source>,
+) -> Holding {
+  claim every canceled: Set<ContractId> {
+    result.loss(canceled).years == lost_years(sources, canceled, first_year, last_year + 1).size
+  }
+
+  claim every canceled: Set<ContractId> {
+    result.loss(canceled).reads == lost_years(sources, canceled, first_year, last_year + 1)
+      .sum(year => reads.get(year) else 0)
+  }
+
+  var eras = List<Era>()
+  for year in first_year..=last_year {
+    if year == first_year or sources.any(source => source.turns_in(year)) {
+      eras.push(Era { first: year, is_at_risk: is_at_risk(sources, year) })
+    }
+
+    edit era = eras[eras.size - 1]
+    era.years += 1
+    era.reads += reads.get(year) else 0
+  }
+
+  has_counts = not reads.is_empty()
+  Holding { first_year, last_year, is_still_published, has_counts, sources, eras }
+}
+
+spec fn lost_years(sources: [Source], canceled: Set<ContractId>, first: Int, end: Int) -> [Int] {
+  range_list(first, end).filter(year => is_lost(sources, canceled, year))
 }
 
 pub data Loss { years: Int = 0, reads: Int = 0 }
 
 pub fn Holding.loss(self, canceled: Set<ContractId>) -> Loss {
-  claim result.years == @lost_before(canceled, @last_year + 1).size
-  claim result.reads == @lost_before(canceled, @last_year + 1).sum(year => @reads.get(year) else 0)
-
   // Most journals have nothing to do with a given cancellation.
   if not @sources.any(source => canceled.has(source.contract_id)) { return Loss {} }
 
+  remaining = @remaining(canceled)
   var loss = Loss {}
-  for year in @first_year..=@last_year {
-    if fate_of(@sources, canceled, year) is :lost(_) {
-      loss.years += 1
-      loss.reads += @reads_in(year)
+  for era in @eras {
+    if era.is_lost(remaining) {
+      loss.years += era.years
+      loss.reads += era.reads
     }
   }
 
   loss
 }
 
-spec fn Holding.lost_before(self, canceled: Set<ContractId>, end: Int) -> [Int] {
-  range_list(@first_year, end).filter(year => is_lost(@sources, canceled, year))
+fn Holding.remaining(self, canceled: Set<ContractId>) -> List<Source> {
+  @sources.filter(source => not canceled.has(source.contract_id))
 }
 
-pub fn Holding.reads_in(self, year: Int) -> Int { @reads.get(year) else 0 }
+fn Era.is_lost(self, remaining: [Source]) -> Bool {
+  @is_at_risk and not remaining.any(source => source.supplies(@first))
+}
 
 pub fn Holding.held_reads(self) -> Int {
-  var reads = 0
-  for year in @first_year..=@last_year {
-    if fate_of(@sources, Set(), year) is not :not_held { reads += @reads_in(year) }
-  }
+  @eras.sum(era => if fate_of(@sources, Set(), era.first) is :not_held { 0 } else { era.reads })
+}
 
-  reads
+// Adds each era's reads to the contracts that they hang on. They hang on one that supplies them if
+// every other that does is canceled.
+pub fn Holding.add_stakes(self, canceled: Set<ContractId>, edit at_stake: Map<ContractId, Int>) {
+  for era in @eras {
+    if not era.is_at_risk { continue }
+    suppliers = Set.of(@sources.filter(it => it.supplies(era.first)).map(it => it.contract_id))
+    remaining = suppliers.count(id => not canceled.has(id))
+    for id in suppliers {
+      others = if canceled.has(id) { remaining } else { remaining - 1 }
+      if others == 0 { at_stake.get_or_insert(id, 0) += era.reads }
+    }
+  }
 }
 
 // Whether next year's issues would arrive. They have no readers yet, so they aren't in a Loss.
@@ -54,13 +104,9 @@ pub fn Holding.new_issues(self, canceled: Set<ContractId>) -> Fate {
 
 // Two cancellations are alike if they lose the same years, even if other contracts keep the rest.
 pub fn Holding.loses_differently(self, first: Set<ContractId>, second: Set<ContractId>) -> Bool {
-  for year in @first_year..=@last_year {
-    if fate_of(@sources, first, year).is_loss() != fate_of(@sources, second, year).is_loss() {
-      return true
-    }
-  }
-
-  @new_issues(first).is_loss() != @new_issues(second).is_loss()
+  (after_first, after_second) = (@remaining(first), @remaining(second))
+  @eras.any(era => era.is_lost(after_first) != era.is_lost(after_second))
+    or @new_issues(first).is_loss() != @new_issues(second).is_loss()
 }
 
 // Years in a row that share a fate.

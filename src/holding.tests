@@ -15,12 +15,14 @@ fn source(contract_id: ContractId, first_year: Year, last_year: Year?) -> Source
 
 fn paid(first: Year, last: Year) -> PaidYears { PaidYears { first, last } }
 
-// It's published from 1990 to 2027, and each year has been read as often as its last two digits.
-fn acta(sources: List<Source>) -> Holding {
+// Each year has been read as often as its last two digits.
+fn reads_since_1990() -> Map<Int, ReadCount> {
   var reads = Map<Int, ReadCount>()
   for year in 1990..=2027 { reads[year] = year % 100 }
-  Holding { first_year: 1990, last_year: 2027, is_still_published: true, reads, sources }
+  reads
 }
+
+fn acta(sources: List<Source>) -> Holding { Holding(1990, 2027, true, reads_since_1990(), sources) }
 
 fn overlapping() -> Holding {
   acta([
@@ -72,12 +74,7 @@ test "a contract that has ended keeps only what was paid for" {
 }
 
 test "a journal that has ceased has no new issues to lose" {
-  ceased = Holding {
-    ..acta([source(bundle, 1900, none)]),
-    last_year: 1991,
-    is_still_published: false,
-  }
-
+  ceased = Holding(1990, 1991, false, reads_since_1990(), [source(bundle, 1900, none)])
   expect ceased.loss(Set.of([bundle])) == Loss { years: 2, reads: 90 + 91 }
   expect ceased.new_issues(Set.of([bundle])) == :not_held
 }
@@ -89,4 +86,67 @@ test "two cancellations differ by the years that they lose, and not by what keep
 
   all_owned = acta([Source { ..source(bundle, 1990, none), permanent: paid(1990, 2027) }])
   expect all_owned.loses_differently(Set(), Set.of([bundle]))  // Only new issues stop.
+}
+
+// The years are drawn close together, so that they often meet or just miss.
+type Near = Int where 1988 <= it <= 1999
+type Few = Int where 0 <= it <= 3
+
+data Drawn {
+  contract: Few,
+  has_ended: Bool,
+  has_rights: Bool,
+  first: Near,
+  last: Near?,
+  paid: (Near, Near)?,
+}
+
+fn source_from(drawn: Drawn) -> Source {
+  Source {
+    contract_id: ContractId(drawn.contract),
+    has_ended: drawn.has_ended,
+    permanent: drawn.paid.map(((first, last)) => paid(first, last)),
+    extent: Extent {
+      first_year: drawn.first,
+      last_year: drawn.last.map(year => Year(year)),
+      has_rights: drawn.has_rights,
+    },
+  }
+}
+
+fn fates_by_year(sources: [Source], ticks: [Few]) -> List<Fate> {
+  canceled = Set.of(ticks.map(id => ContractId(id)))
+  List.filled_by(2029 - 1990, i => fate_of(sources, canceled, 1990 + i))
+}
+
+fn reads_where(fates: [Fate], is_counted: fn(Fate) -> Bool) -> Int {
+  var reads = 0
+  for year in 1990..=2027 {
+    if is_counted(fates[year - 1990]) { reads += year % 100 }
+  }
+
+  reads
+}
+
+test "going by eras gives the same figures as going year by year" (
+  drawn: List<Drawn>,
+  ticks: List<Few>,
+  other_ticks: List<Few>,
+) {
+  sources = drawn.map(source_from)
+  (holding, fates) = (acta(sources), fates_by_year(sources, ticks))
+  canceled = Set.of(ticks.map(id => ContractId(id)))
+  expect holding.loss(canceled).reads == reads_where(fates, it => it.is_loss())
+  expect holding.held_reads() == reads_where(fates, it => it is not :not_held)
+  expect holding.loses_differently(canceled, Set.of(other_ticks.map(id => ContractId(id))))
+    == (fates.map(it => it.is_loss())
+      != fates_by_year(sources, other_ticks).map(it => it.is_loss()))
+
+  var at_stake = Map<ContractId, Int>()
+  holding.add_stakes(canceled, edit at_stake)
+  for id in 0..=3 {
+    if_canceled = reads_where(fates_by_year(sources, ticks + [Few(id)]), it => it.is_loss())
+    if_kept = reads_where(fates_by_year(sources, ticks.filter(it => it != id)), it => it.is_loss())
+    expect (at_stake.get(ContractId(id)) else 0) == if_canceled - if_kept
+  }
 }

@@ -1,23 +1,22 @@
 // A copy of the catalog to try cancellations on. Nothing that's done with it can reach the store.
-import unicode
 import ../share/years { Year }
-import ./catalog { Contract, ContractId, Coverage, Journal, JournalId, Masthead }
+import ./catalog { Contract, ContractId, Coverage, Journal, JournalId }
 import ./holding { Holding }
 import ./state { State }
 import ./survival { Source }
 
-pub data Title { id: JournalId, masthead: Masthead, holding: Holding }
+// Its name and its count for each year stay in the store, since a large library's wouldn't fit.
+pub data Title { id: JournalId, holding: Holding }
 
-// A stray space mustn't make two subjects out of one.
-pub fn Title.subject(self) -> Text { unicode.trim(@masthead.subject) }
-
+// `titles` are in the order of their names.
 pub data Library { this_year: Int, contracts: Map<ContractId, Contract>, titles: List<Title> }
 
 pub fn load(db: State, this_year: Int) -> Library {
   contracts = db.contracts.all().to_map()
-  titles = db.journals.all().map(row => {
-    lines = db.coverage.all_with_key(it => it.journal, row.key()).values()
-    title_of(row.key(), row.value(), lines.map(line => source_of(line, contracts)), this_year)
+  titles = db.journals.all_by(it => it.title_order).map(row => {
+    lines = db.coverage.all_with_key(it => it.journal, row.key())
+    sources = lines.map(line => source_of(line.value(), contracts))
+    Title { id: row.key(), holding: row.read(journal => holding_of(journal, sources, this_year)) }
   })
 
   Library { this_year, contracts, titles }
@@ -29,22 +28,11 @@ fn source_of(line: Coverage, contracts: Map<ContractId, Contract>) -> Source {
   Source { contract_id, has_ended: contract.has_ended, permanent: contract.permanent, extent }
 }
 
-fn title_of(
-  id: JournalId,
-  take journal: Journal,
-  take sources: List<Source>,
-  this_year: Int,
-) -> Title {
-  Journal { masthead, reads } = take journal
-  holding = Holding {
-    first_year: masthead.first_year,
-    last_year: Year.of(masthead.newest_year(this_year)) else panic("the clock is centuries out"),
-    is_still_published: masthead.last_year is not some(last) or last > this_year,
-    reads,
-    sources,
-  }
-
-  Title { id, masthead, holding }
+fn holding_of(journal: Journal, take sources: List<Source>, this_year: Int) -> Holding {
+  masthead = journal.masthead
+  last_year = Year.of(masthead.newest_year(this_year)) else panic("the clock is centuries out")
+  is_still_published = masthead.last_year is not some(last) or last > this_year
+  Holding(masthead.first_year, last_year, is_still_published, journal.reads, sources)
 }
 
 pub fn Library.contract_name(self, id: ContractId) -> Text {
@@ -73,7 +61,7 @@ pub fn Library.totals(self, canceled: Set<ContractId>) -> Totals {
     totals.reads_lost += loss.reads
     totals.years_lost += loss.years
     if loss.years > 0 { totals.journals_hit += 1 }
-    if loss.years > 0 and title.holding.reads.is_empty() { totals.journals_uncounted += 1 }
+    if loss.years > 0 and not title.holding.has_counts { totals.journals_uncounted += 1 }
     if title.holding.new_issues(canceled) is :lost(_) { totals.journals_stopped += 1 }
   }
 
@@ -107,16 +95,6 @@ pub fn Library.held_reads(self) -> Int { @titles.sum(title => title.holding.held
 // contracts overlap, these don't add up to the reads that are lost.
 pub fn Library.reads_at_stake(self, canceled: Set<ContractId>) -> Map<ContractId, Int> {
   var at_stake = Map<ContractId, Int>()
-  for title in @titles {
-    holding = title.holding
-    for id in Set.of(holding.sources.map(source => source.contract_id)) {
-      var ticks = Set.of(holding.sources.map(it => it.contract_id).filter(it => canceled.has(it)))
-      ticks.add(id)
-      if_canceled = holding.loss(ticks).reads
-      ticks.swap_remove(id)
-      at_stake.get_or_insert(id, 0) += if_canceled - holding.loss(ticks).reads
-    }
-  }
-
+  for title in @titles { title.holding.add_stakes(canceled, edit at_stake) }
   at_stake
 }

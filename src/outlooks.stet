@@ -1,10 +1,12 @@
 // The rows of the chart: each journal's years, with what becomes of them and why.
 import fields
-import text_search
 import extra/data_table { Query, ServerPage }
-import extra/text_order
 import ./catalog { ContractId, JournalId }
+import ./holding { Loss }
+import ./journals
 import ./library { Library, Title }
+import ./paging
+import ./state { State }
 import ./survival { Fate }
 
 pub table Outcome | label: Str {
@@ -33,18 +35,19 @@ pub data Outlook {
 
 pub Outlook is fields.Fields
 
-pub fn outlook(shelves: Library, title: Title, canceled: Set<ContractId>) -> Outlook {
+pub fn outlook(db: State, shelves: Library, title: Title, canceled: Set<ContractId>) -> Outlook {
+  journal = db.journals.get(title.id) else panic("the library was loaded from this store")
   holding = title.holding
   loss = holding.loss(canceled)
   Outlook {
     id: title.id,
-    title: title.masthead.title,
-    subject: title.subject(),
+    title: journal.masthead.title,
+    subject: journal.masthead.trimmed_subject(),
     stretches: holding.runs(canceled).map(run => Stretch {
       first: run.first,
       last: run.last,
       verdict: verdict(shelves, run.fate),
-      reads: List.filled_by(run.last - run.first + 1, i => holding.reads_in(run.first + i)),
+      reads: List.filled_by(run.last - run.first + 1, i => journal.reads.get(run.first + i) else 0),
     }),
     new_issues: if holding.is_still_published {
       verdict(shelves, holding.new_issues(canceled))
@@ -65,32 +68,37 @@ fn verdict(shelves: Library, fate: Fate) -> Verdict {
   }
 }
 
-pub fn Outlook.is_affected(self) -> Bool { @years_lost > 0 or @new_issues?.outcome == :lost }
-
-pub fn all(shelves: Library, canceled: Set<ContractId>) -> List<Outlook> {
-  var found = shelves.titles.map(title => outlook(shelves, title, canceled))
-  text_order.sort_by(edit found, it => it.title)
-  found
-}
+// `place` is the journal's among the library's titles.
+data Match { place: Int, loss: Loss }
 
 // Journals that tie stay in the order of their titles.
-pub fn page(shelves: Library, canceled: Set<ContractId>, query: Query) -> ServerPage<Outlook> {
-  var found = all(shelves, canceled)
+pub fn page(
+  db: State,
+  shelves: Library,
+  canceled: Set<ContractId>,
+  query: Query,
+) -> ServerPage<Outlook> {
   (words, subjects) = (query.search_words(), query.filter_values("subject"))
   only_affected = query.filter_value("affected") != ""
-  found.retain(it => {
-    words.all(word => text_search.contains("{it.title} {it.subject}", word))
-      and (subjects.is_empty() or subjects.has(it.subject))
-      and (not only_affected or it.is_affected())
-  })
+  var found = List<Match>()
+  for place, title in shelves.titles {
+    loss = title.holding.loss(canceled)
+    is_affected = loss.years > 0 or title.holding.new_issues(canceled).is_loss()
+    masthead = journals.masthead_of(db, title.id)
+    if journals.has_words(masthead, words)
+        and (subjects.is_empty() or subjects.has(masthead.trimmed_subject()))
+        and (not only_affected or is_affected) {
+      found.push(Match { place, loss })
+    }
+  }
 
   order = query.order("-reads_lost")
   sign = if order.is_descending { -1 } else { 1 }
   match order.field {
     "title" => if order.is_descending { found.reverse() }
-    "years_lost" => found.sort_by(it => sign * it.years_lost)
-    else => found.sort_by(it => (sign * it.reads_lost, sign * it.years_lost))
+    "years_lost" => found.sort_by(it => sign * it.loss.years)
+    else => found.sort_by(it => (sign * it.loss.reads, sign * it.loss.years))
   }
 
-  query.page_of(found)
+  paging.page_of(query, found, it => outlook(db, shelves, shelves.titles[it.place], canceled))
 }

@@ -39,11 +39,23 @@ pub fn fate_of(sources: [Source], canceled: Set<ContractId>, year: Int) -> Fate 
   :not_held
 }
 
+// Whether canceling enough contracts would lose the year.
+pub fn is_at_risk(sources: [Source], year: Int) -> Bool {
+  sources.any(it => it.supplies(year)) and not sources.any(it => it.grants(year))
+}
+
+// Whether it may treat this year differently from the one before.
+pub fn Source.turns_in(self, year: Int) -> Bool {
+  year == @extent.first_year
+    or @extent.last_year is some(last) and year == last + 1
+    or @permanent is some(paid) and (year == paid.first or year == paid.last + 1)
+}
+
 fn Source.spans(self, year: Int) -> Bool {
   @extent.first_year <= year <= (@extent.last_year else year)
 }
 
-fn Source.supplies(self, year: Int) -> Bool { not @has_ended and @spans(year) }
+pub fn Source.supplies(self, year: Int) -> Bool { not @has_ended and @spans(year) }
 
 fn Source.grants(self, year: Int) -> Bool {
   paid = @permanent else return false

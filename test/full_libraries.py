@@ -157,7 +157,7 @@ def check_changes(shape, first_contract):
 
     rows = ([shape.title(n), 7] for n in range(shape.journals))
     timed("  import", lambda: upload_in_parts("journal_sheet/upload", ["Title", THIS_YEAR], rows))
-    ask("contracts/delete", seen={"value": call("contracts/one", id=first_contract)})
+    ask("contracts/delete", seen=call("contracts/one", id=first_contract))
     call("journals/add", masthead=one_more)
 
 
