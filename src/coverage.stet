@@ -4,27 +4,31 @@ import fields
 import server/backend { Staff, User }
 import ./access
 import ./catalog { ContractId, Coverage, CoverageId, Extent, JournalId }
+import ./journals
 import ./state { State }
 
 pub data CoveredTitle { key id: CoverageId, journal_id: JournalId, title: Text, extent: Extent }
 pub CoveredTitle is fields.Fields
 
 export query list(_: User, db: State, contract_id: ContractId) -> List<CoveredTitle> {
-  titles_of(db, contract_id)
+  in_title_order(db, contract_id).map(id => covered_title(db, id))
 }
 
-pub fn titles_of(db: State, contract_id: ContractId) -> List<CoveredTitle> {
-  db.coverage
-    .all_with_key(it => it.contract, contract_id)
-    .map(row => covered_title(db, row.key(), row.value()))
+pub fn in_title_order(db: State, contract_id: ContractId) -> List<CoverageId> {
+  var by_journal = Map<JournalId, List<CoverageId>>()
+  for row in db.coverage.all_with_key(it => it.contract, contract_id) {
+    by_journal.get_or_insert(row.value().journal_id, []).push(row.key())
+  }
+
+  journals.in_title_order(db).flat_map(id => by_journal.get(id) else [])
 }
 
-fn covered_title(db: State, id: CoverageId, line: Coverage) -> CoveredTitle {
-  journal = db.journals.get(line.journal_id) else panic("a covered journal can't be deleted")
+pub fn covered_title(db: State, id: CoverageId) -> CoveredTitle {
+  line = db.coverage.get(id) else panic("the id is a saved row's")
   CoveredTitle {
     id,
     journal_id: line.journal_id,
-    title: journal.masthead.title,
+    title: journals.masthead_of(db, line.journal_id).title,
     extent: line.extent,
   }
 }
@@ -54,8 +58,8 @@ export mutation update(_: Staff, edit db: State, id: CoverageId, change: Edit<Ex
 
 export mutation remove(_: Staff, edit db: State, seen: Seen<CoveredTitle>) {
   id = seen.value.id
-  line = db.coverage.get(id) else return
-  seen.check_unchanged(covered_title(db, id, line))
+  if not db.coverage.has(id) { return }
+  seen.check_unchanged(covered_title(db, id))
   db.coverage.remove(id)
 }
 

@@ -3,28 +3,31 @@ import csv
 import time
 import server/backend { Request }
 import server/http
-import server/sheets
 import ../share/ticks
 import ./catalog { ContractId }
 import ./library
 import ./outlooks { Outcome, Outlook }
+import ./sheet_download
 import ./state { database }
 
 pub data Wanted is http.Query { cancel: Text = "" }
 
-pub fn download(_: http.SignedIn<Text>, request: Request, wanted: Wanted) -> http.Response {
-  this_year = time.date(Clock.now()).year
+pub fn download(_: http.SignedIn<Text>, edit out: http.Stream, request: Request, wanted: Wanted) {
+  (db, this_year) = (database.state(), time.date(Clock.now()).year)
   canceled = Set.of(ticks.read(wanted.cancel).map(id => ContractId(id)))
-  database.read(request, db => {
-    var out = csv.Writer.for_people(',', [:words, :words, :general, :general, :words, :words])
-    out.write_row(["Title", "Subject", "From", "To", "Outcome", "Contract", "Reads a year"])
-    shelves = library.load(db, this_year)
-    for title in shelves.titles {
-      write(edit out, outlooks.outlook(db, shelves, title, canceled))
-    }
-
-    sheets.download("what-survives.csv", out)
-  })
+  shelves = request.compute(() => library.load(db, this_year))
+  var headings = csv.Writer.for_people(',', [:words, :words, :general, :general, :words, :words])
+  headings.write_row(["Title", "Subject", "From", "To", "Outcome", "Contract", "Reads a year"])
+  sheet_download.send(
+    request,
+    edit out,
+    "what-survives.csv",
+    headings,
+    shelves.titles,
+    (rows, title) => {
+      write(edit rows, outlooks.outlook(db, shelves, title, canceled))
+    },
+  )
 }
 
 fn write(edit out: csv.Writer, outlook: Outlook) {

@@ -2,14 +2,13 @@
 import calls
 import csv
 import time
-import extra/text_order
 import server/backend { Now, Request, Staff }
 import server/http
-import server/sheets
 import ../share/years { Year }
 import ./catalog { Journal, JournalId, Label, Masthead, Name, ReadCount }
 import ./journals
 import ./sheet { Row }
+import ./sheet_download
 import ./state { State, database }
 
 pub data Imported { added: Int = 0, updated: Int = 0 }
@@ -78,34 +77,35 @@ fn count_of(cell: Str) -> ReadCount {
 }
 
 // What's downloaded can be edited, and uploaded again.
-pub fn download(_: http.SignedIn<Text>, request: Request) -> http.Response {
-  this_year = time.date(Clock.now()).year
-  database.read(
-    request,
-    db => sheets.download("journals.csv", write(db.journals.all().values(), this_year)),
+pub fn download(_: http.SignedIn<Text>, edit out: http.Stream, request: Request) {
+  (db, this_year) = (database.state(), time.date(Clock.now()).year)
+  (ids, first) = request.compute(
+    () => (
+      journals.in_title_order(db),
+      db.journals.all().map(row => row.read(it => Int(it.masthead.first_year))).min()
+        else this_year,
+    )
   )
+
+  var headings = csv.Writer.for_people(',', [:words, :words])
+  for heading in ["Title", "Subject", "First year", "Last year"] { headings.write_cell(heading) }
+  for year in reverse first..=this_year { headings.write_cell("{year}") }
+  headings.end_row()
+
+  sheet_download.send(request, edit out, "journals.csv", headings, ids, (rows, id) => {
+    write(edit rows, journals.get(db, id), first, this_year)
+  })
 }
 
-fn write(take all: List<Journal>, this_year: Int) -> csv.Writer {
-  text_order.sort_by(edit all, journal => journal.masthead.title)
-  first = all.map(journal => Int(journal.masthead.first_year)).min() else this_year
-  var out = csv.Writer.for_people(',', [:words, :words])
-  for heading in ["Title", "Subject", "First year", "Last year"] { out.write_cell(heading) }
-  for year in reverse first..=this_year { out.write_cell("{year}") }
-  out.end_row()
-
-  for journal in all {
-    Masthead { title, subject, first_year, last_year } = journal.masthead
-    for cell in [copy title, copy subject, "{first_year}", sheet.number_or_blank(last_year)] {
-      out.write_cell(cell)
-    }
-
-    for year in reverse first..=this_year {
-      out.write_cell(sheet.number_or_blank(journal.reads.get(year)))
-    }
-
-    out.end_row()
+fn write(edit out: csv.Writer, journal: Journal, first: Int, this_year: Int) {
+  Masthead { title, subject, first_year, last_year } = journal.masthead
+  for cell in [copy title, copy subject, "{first_year}", sheet.number_or_blank(last_year)] {
+    out.write_cell(cell)
   }
 
-  out
+  for year in reverse first..=this_year {
+    out.write_cell(sheet.number_or_blank(journal.reads.get(year)))
+  }
+
+  out.end_row()
 }

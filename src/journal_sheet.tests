@@ -80,6 +80,7 @@ test "the list that's downloaded can be uploaded again, and no title runs as a f
     _ = librarian.send(Server.journals.add(Masthead { title: "=Sums, \"etc\"", first_year: 2027 }))
     before = listed(librarian)
     downloaded = librarian.get("/journals.csv")
+    expect downloaded.body.starts_with("\u{feff}Title,Subject,First year,Last year,2027,2026,")
     expect downloaded.contains("Annals,History,2021,2023,,,,,4,2,1")
       and downloaded.contains("'=Sums")
     expect librarian.send(Server.journal_sheet.upload(csv_file(downloaded.body)))

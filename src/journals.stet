@@ -49,6 +49,11 @@ pub fn in_title_order(db: State) -> List<JournalId> {
   db.journals.all_by(it => it.title_order).keys()
 }
 
+// These two are for an id that came from the store. For one from a caller, use access.journal.
+pub fn get(db: State, id: JournalId) -> Journal {
+  db.journals.get(id) else panic("the id is a listed journal's")
+}
+
 // This saves copying the journal's counts.
 pub fn masthead_of(db: State, id: JournalId) -> Masthead {
   db.journals.read(id, journal => copy journal.masthead) else panic("the id is a listed journal's")
@@ -64,7 +69,7 @@ fn sorted_by(ids: [JournalId], figure: fn(JournalId) -> Int) -> List<JournalId> 
 }
 
 fn listed(db: State, id: JournalId) -> ListedJournal {
-  journal = db.journals.get(id) else panic("the id is a listed journal's")
+  journal = get(db, id)
   Masthead { title, subject, first_year, last_year } = journal.masthead
   ListedJournal { id, title, subject, first_year, last_year, reads: journal.reads.values().sum() }
 }

@@ -36,7 +36,7 @@ pub data Outlook {
 pub Outlook is fields.Fields
 
 pub fn outlook(db: State, shelves: Library, title: Title, canceled: Set<ContractId>) -> Outlook {
-  journal = db.journals.get(title.id) else panic("the library was loaded from this store")
+  journal = journals.get(db, title.id)
   holding = title.holding
   loss = holding.loss(canceled)
   Outlook {

@@ -17,6 +17,7 @@ import ./proposals
 import ./readings
 import ./reset
 import ./sample
+import ./sheet_download
 import ./side_by_side
 import ./state { database }
 import ./target
@@ -53,9 +54,12 @@ pub fn add(edit router: backend.Router) {
     title_sheet.add_routes(edit group)
   })
 
-  router.read("GET /contracts/:id/titles.csv", title_sheet.download)
-  router.read("GET /forecast.csv", forecast_sheet.download)
-  router.read("GET /journals.csv", journal_sheet.download)
+  router.with(sheet_download.options, group => {
+    group.stream("GET /contracts/:id/titles.csv", title_sheet.download)
+    group.stream("GET /forecast.csv", forecast_sheet.download)
+    group.stream("GET /journals.csv", journal_sheet.download)
+  })
+
   backend.add_sign_out(edit router, database)
   router.background(() => account_mail.send_codes(database))
   router.background(() => account_mail.send_links(database))

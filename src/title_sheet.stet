@@ -2,15 +2,14 @@
 import calls
 import csv
 import unicode
-import extra/text_order
 import server/backend { Request, Staff }
 import server/http
-import server/sheets
 import ./access
 import ./catalog { ContractId, Coverage, Extent, JournalId }
 import ./coverage
 import ./journals
 import ./sheet { Row }
+import ./sheet_download
 import ./state { State, database }
 
 // An upload needs them all, since a missing one would give its titles more years than they have.
@@ -61,22 +60,19 @@ fn uncover(edit db: State, contract_id: ContractId, journal_id: JournalId) {
   }
 }
 
-pub fn download(_: http.SignedIn<Text>, request: Request, id: Int) -> http.Response {
-  database.read(request, db => {
-    var titles = coverage.titles_of(db, ContractId(id))
-    text_order.sort_by(edit titles, line => line.title)
-    var out = csv.Writer.for_people(',', [:words])
-    out.write_row(headings)
-    for line in titles {
-      Extent { first_year, last_year, has_rights } = line.extent
-      out.write_row([
-        copy line.title,
-        "{first_year}",
-        sheet.number_or_blank(last_year),
-        if has_rights { "yes" } else { "no" },
-      ])
-    }
-
-    sheets.download("titles.csv", out)
+pub fn download(_: http.SignedIn<Text>, edit out: http.Stream, request: Request, id: Int) {
+  db = database.state()
+  line_ids = request.compute(() => coverage.in_title_order(db, ContractId(id)))
+  var first_row = csv.Writer.for_people(',', [:words])
+  first_row.write_row(headings)
+  sheet_download.send(request, edit out, "titles.csv", first_row, line_ids, (rows, line_id) => {
+    line = coverage.covered_title(db, line_id)
+    Extent { first_year, last_year, has_rights } = line.extent
+    rows.write_row([
+      copy line.title,
+      "{first_year}",
+      sheet.number_or_blank(last_year),
+      if has_rights { "yes" } else { "no" },
+    ])
   })
 }
