@@ -1,17 +1,44 @@
 // Which titles and years each contract covers.
 import calls { Edit, Seen }
 import fields
+import text_search
+import extra/data_table { Query, ServerPage }
 import server/backend { Staff, User }
 import ./access
 import ./catalog { ContractId, Coverage, CoverageId, Extent, JournalId }
 import ./journals
+import ./paging
 import ./state { State }
 
 pub data CoveredTitle { key id: CoverageId, journal_id: JournalId, title: Text, extent: Extent }
 pub CoveredTitle is fields.Fields
 
-export query list(_: User, db: State, contract_id: ContractId) -> List<CoveredTitle> {
-  in_title_order(db, contract_id).map(id => covered_title(db, id))
+// Rows that tie stay in the order of their titles.
+export query list(
+  _: User,
+  db: State,
+  contract_id: ContractId,
+  query: Query = Query {},
+) -> ServerPage<CoveredTitle> {
+  var found = in_title_order(db, contract_id)
+  words = query.search_words()
+  found.retain(id => words.is_empty() or has_words(covered_title(db, id), words))
+
+  order = query.order("title")
+  sign = if order.is_descending { -1 } else { 1 }
+  match order.field {
+    "extent.first_year" =>
+      found = paging.sorted_by(found, id => sign * get(db, id).extent.first_year)
+    "extent.has_rights" =>
+      found = paging.sorted_by(found, id => if get(db, id).extent.has_rights { sign } else { 0 })
+    else => if order.is_descending { found.reverse() }
+  }
+
+  paging.page_of(query, found, id => covered_title(db, id))
+}
+
+fn has_words(line: CoveredTitle, words: [Text]) -> Bool {
+  words.all(word => text_search.contains("{line.title} {line.extent.first_year}", word))
 }
 
 pub fn in_title_order(db: State, contract_id: ContractId) -> List<CoverageId> {
@@ -23,8 +50,13 @@ pub fn in_title_order(db: State, contract_id: ContractId) -> List<CoverageId> {
   journals.in_title_order(db).flat_map(id => by_journal.get(id) else [])
 }
 
+// This is for an id that came from the store. For one from a caller, use access.coverage.
+pub fn get(db: State, id: CoverageId) -> Coverage {
+  db.coverage.get(id) else panic("the id is a saved row's")
+}
+
 pub fn covered_title(db: State, id: CoverageId) -> CoveredTitle {
-  line = db.coverage.get(id) else panic("the id is a saved row's")
+  line = get(db, id)
   CoveredTitle {
     id,
     journal_id: line.journal_id,

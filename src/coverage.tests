@@ -4,8 +4,10 @@ import ./account { joined, signed_in }
 import ./campus { small_campus }
 import ./catalog { Contract, Masthead, PaidYears }
 import ./contracts
+import ./journal_sheet { csv_file }
 import ./journals
 import ./main { play }
+import ./title_sheet
 
 with scenarios
 
@@ -87,5 +89,33 @@ test "a journal's screen lists the contracts that cover it" with test_tabs {
     expect tab.texts(css(".providers a")) == ["Archive", "Old deal"]
     expect tab.texts(css(".providers li > span")) == ["2021–2023", "1900–present"]
     expect tab.count(css(".providers small")) == 1
+  })
+}
+
+test "a contract's titles and a journal's contracts come a page at a time" with test_tabs {
+  play(() => {
+    campus = small_campus()
+    var list = "Title,First year,Last year,Permanent rights\nZoology,1990,,no\n"
+    for year in 2001..=2030 { list.add("Acta,{year},{year},\n") }
+    _ = campus.librarian.send(Server.title_sheet.upload(campus.bundle, csv_file(list)))
+
+    tab = campus.librarian.open_tab("/contracts/{campus.bundle}")
+    years = css("tbody td:nth-child(2)")
+    expect tab.texts(years) == List.filled_by(25, i => "{2001 + i}")
+    tab.click("Next page")
+    expect tab.texts(years) == ["2026", "2027", "2028", "2029", "2030", "1990–present"]
+    tab.click("Years covered")
+    expect tab.texts(years)[..2] == ["1990–present", "2001"]
+    tab.click("Years covered")
+    expect tab.texts(years)[..2] == ["2030", "2029"]
+    tab.click("Permanent rights")
+    expect tab.texts(years)[..2] == ["1990–present", "2001"]
+    tab.type("Search", "ACTA 2028")
+    expect tab.texts(years) == ["2028"]
+
+    tab.visit("/journals/{campus.acta}")
+    expect tab.count(css(".providers li")) == 25
+    tab.click("Next page")
+    expect tab.texts(css(".providers li > span")) == List.filled_by(6, i => "{2025 + i}")
   })
 }

@@ -10,6 +10,7 @@ import ./access
 import ./catalog {
   Contract, ContractId, Coverage, CoverageId, Extent, Journal, JournalId, Masthead,
 }
+import ./coverage
 import ./paging
 import ./readings { YearReads }
 import ./state { State }
@@ -36,8 +37,8 @@ export query list(_: User, db: State, query: Query) -> ServerPage<ListedJournal>
   words = query.search_words()
   found.retain(id => words.is_empty() or has_words(masthead_of(db, id), words))
   match order.field {
-    "first_year" => found = sorted_by(found, id => masthead_of(db, id).first_year)
-    "reads" => found = sorted_by(found, id => listed(db, id).reads)
+    "first_year" => found = paging.sorted_by(found, id => masthead_of(db, id).first_year)
+    "reads" => found = paging.sorted_by(found, id => listed(db, id).reads)
     else => {}
   }
 
@@ -61,11 +62,6 @@ pub fn masthead_of(db: State, id: JournalId) -> Masthead {
 
 pub fn has_words(masthead: Masthead, words: [Text]) -> Bool {
   words.all(word => text_search.contains("{masthead.title} {masthead.subject}", word))
-}
-
-// It looks up each journal once, and not for each comparison.
-fn sorted_by(ids: [JournalId], figure: fn(JournalId) -> Int) -> List<JournalId> {
-  ids.map(id => (figure(id), id)).sorted_by(it => it.0).map(it => it.1)
 }
 
 fn listed(db: State, id: JournalId) -> ListedJournal {
@@ -94,12 +90,17 @@ pub data Provider {
   extent: Extent,
 }
 
-export query providers(_: User, db: State, id: JournalId) -> List<Provider> {
-  db.coverage.all_with_key(it => it.journal, id).map(row => {
-    Coverage { contract_id, extent, .. } = row.value()
+export query providers(
+  _: User,
+  db: State,
+  id: JournalId,
+  query: Query = Query {},
+) -> ServerPage<Provider> {
+  paging.page_of(query, db.coverage.all_with_key(it => it.journal, id).keys(), line_id => {
+    Coverage { contract_id, extent, .. } = coverage.get(db, line_id)
     Contract { name, has_ended, .. } =
       db.contracts.get(contract_id) else panic("a contract's coverage is deleted with it")
-    Provider { id: row.key(), contract_id, name, has_ended, extent }
+    Provider { id: line_id, contract_id, name, has_ended, extent }
   })
 }
 

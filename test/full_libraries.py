@@ -111,10 +111,12 @@ def check_catalog(shape, first_contract, row_count):
         assert listed["total"] == shape.journals
     first_journal = call("journals/list", query={})["rows"][0]["id"]
     ask("journals/one", id=first_journal)
-    ask("journals/providers", id=first_journal)
+    assert len(ask("journals/providers", id=first_journal)["rows"]) <= 25
     assert len(ask("contracts/list")) == shape.contracts
     ask("contracts/one", id=first_contract)
-    ask("coverage/list", contract_id=first_contract)
+    for query in [{}, {"sort": "-extent.first_year", "search": "journal"}]:
+        covered = ask("coverage/list", contract_id=first_contract, query=query)
+        assert (covered["total"], len(covered["rows"])) == (row_count, min(row_count, 25))
     assert sum_over_rows("/journals.csv", lambda _: 1) == shape.journals
     assert sum_over_rows(f"/contracts/{first_contract}/titles.csv", lambda _: 1) == row_count
 

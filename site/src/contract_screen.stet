@@ -2,6 +2,7 @@
 import calls
 import icons { Icon }
 import router
+import extra/data_table { Query }
 import widgets/dialog
 import ../../share/years
 import ../../src/account
@@ -13,9 +14,17 @@ import ./covered_titles { CoveredTitles }
 import ./figures { dollars }
 import ./layout { Shell }
 
-view ContractScreen(id: Int) at "/contracts/{id}" in Shell {
+view ContractScreen(
+  id: Int,
+  edit search: Text = "",
+  edit filter: Text = "",
+  edit sort: Text = "",
+  edit page: Int = 1,
+  edit page_size: Int = 25,
+) at "/contracts/{id}" in Shell {
   live listed = await Server.contracts.one(ContractId(id))
-  live titles = await Server.coverage.list(ContractId(id))
+  live titles = await Server.coverage.list(ContractId(id), Query { search: @search, filter: @filter, sort: @sort, page: @page, page_size: @page_size })
+  live query = Query { search: @search, filter: @filter, sort: @sort, page: @page, page_size: @page_size }
   live is_librarian = await Server.account.is_librarian()
   live contract = @listed.contract
   live decision = calls.deciding_on(@listed)
@@ -47,8 +56,10 @@ view ContractScreen(id: Int) at "/contracts/{id}" in Shell {
     <CoveredTitles
       contract_id={@listed.id}
       titles={@titles}
+      query={@query}
       has_rights={@contract.permanent is not none}
       may_edit={@is_librarian}
+      on.query={(@search, @filter, @sort, @page, @page_size) = value.parts()}
     />
     if @is_editing {
       <EditContractDialog id={@listed.id} contract={@contract} on.close={@is_editing = false}/>

@@ -2,7 +2,7 @@
 import calls
 import editing { Draft }
 import icons { Icon }
-import extra/data_table { Query }
+import extra/data_table { Query, ServerPage }
 import widgets/combobox
 import widgets/dialog
 import ../../share/years
@@ -14,9 +14,11 @@ import ./layout { Field, FormButtons }
 
 pub view CoveredTitles(
   contract_id: ContractId,
-  titles: List<CoveredTitle>,
+  titles: ServerPage<CoveredTitle>,
+  query: Query,
   has_rights: Bool,
   may_edit: Bool,
+  on.query: Query,
 ) {
   live columns = [
     data_table.column("title", "Journal", cell_class: "wrap"),
@@ -24,7 +26,7 @@ pub view CoveredTitles(
     data_table.column("extent.has_rights", "Permanent rights", hidden: not has_rights),
     data_table.actions_column("Changes", width: 104),
   ]
-  live table = data_table.table(titles, line => "{line.id}", @columns, default_sort: "title")
+  live table = data_table.table(titles.rows, line => "{line.id}", @columns, query, default_sort: "title", server_total: titles.total, is_loading: titles.query != query, on.query: on.query(value))
   var is_adding = false
   var is_importing = false
 

@@ -2,6 +2,8 @@
 import calls
 import icons { Icon }
 import router
+import extra/data_table { Query, ServerPage }
+import extra/data_table/pagination { Pagination }
 import widgets/dialog
 import ../../share/years
 import ../../src/account
@@ -11,9 +13,9 @@ import ./journal_forms { EditJournalDialog }
 import ./layout { Shell }
 import ./reading_counts { ReadingEditor, ReadingTable }
 
-view JournalScreen(id: Int) at "/journals/{id}" in Shell {
+view JournalScreen(id: Int, edit page: Int = 1) at "/journals/{id}" in Shell {
   live journal = await Server.journals.one(JournalId(id))
-  live providers = await Server.journals.providers(JournalId(id))
+  live providers = await Server.journals.providers(JournalId(id), Query { page: @page })
   live is_librarian = await Server.account.is_librarian()
   live masthead = @journal.masthead
   live decision = calls.deciding_on(@journal)
@@ -48,7 +50,7 @@ view JournalScreen(id: Int) at "/journals/{id}" in Shell {
         </button>
       }
     </header>
-    <Providers providers={@providers}/>
+    <Providers providers={@providers} on.page={@page = value}/>
     <section>
       <header>
         <hgroup>
@@ -71,16 +73,18 @@ view JournalScreen(id: Int) at "/journals/{id}" in Shell {
   </main>
 }
 
-view Providers(providers: List<Provider>) {
+view Providers(providers: ServerPage<Provider>, on.page: Int) {
+  live page_count = providers.total.ceil_div(providers.query.limit())
+
   <section>
     <h2>"Covered by"</h2>
-    if providers.is_empty() {
+    if providers.total == 0 {
       <p class="muted">
         "No contract covers it yet. A librarian adds titles on a contract's page."
       </p>
     }
     <ul class="list providers">
-      for provider in providers {
+      for provider in providers.rows {
         <li>
           <div>
             <a href="/contracts/{Int(provider.contract_id)}">{provider.name}</a>
@@ -90,5 +94,8 @@ view Providers(providers: List<Provider>) {
         </li>
       }
     </ul>
+    if @page_count > 1 {
+      <Pagination page={providers.query.page.clamp(1, @page_count)} page_count={@page_count} on.change={on.page(value)}/>
+    }
   </section>
 }
