@@ -11,6 +11,8 @@ A university library's planner. It shows which years of which journals would be 
 ## How large a library can be
 **A library has room for 250,000 entries.** A journal takes 1, each row of a contract's titles takes 1, and a contract takes 100. So 55,000 journals that are all in one contract take 110,100. A change that would pass the limit is refused whole.
 
+The server keeps the library in memory. 55,000 journals with a count for every year since 1950 need 1 GB, and their planner answers in about 0.15 s. The heaviest library that's allowed has 249,900 journals with every count since 1665. It needs 16 GB, and takes about 2 s.
+
 ## Starting it
 It's written in Stet, and `stet run` needs Node 22.15 or later.
 

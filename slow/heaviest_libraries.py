@@ -13,6 +13,7 @@ SHAPES = [
     Shape("the longest titles and subjects", journals=249_900, has_longest_text=True),
     Shape("every long title covered", journals=124_950, has_longest_text=True),
     Shape("the most contracts", journals=100, contracts=2_450, has_longest_text=True),
+    Shape("the most stretches", journals=1_000, contracts=100, has_longest_text=True, is_patchy=True),
     Shape("the most overlap", journals=1_000, contracts=1_000, reads=1),
     Shape("every old journal covered", journals=124_950, reads=1_000_000_000),
     Shape("the most counts", journals=249_900, reads=1),

@@ -34,21 +34,28 @@ pub fn config() -> http.Config {
 // journal, so it may need as much memory as the whole library takes.
 const import_options = http.Options { memory: system.no_limit, cpu: 60s, time_limit: 5m }
 
+// Working out a forecast takes little memory, but its reply lists every subject, and names a
+// contract for each stretch of years. With the longest names, that's hundreds of megabytes.
+const planning_options = http.Options { memory: 4 << 30 }
+
 // A file's add_routes serves its queries and mutations.
 pub fn add(edit router: backend.Router) {
   account.add_routes(edit router)
-  comparison.add_routes(edit router)
   contracts.add_routes(edit router)
   coverage.add_routes(edit router)
-  forecasts.add_routes(edit router)
   journals.add_routes(edit router)
   people.add_routes(edit router)
-  proposals.add_routes(edit router)
   readings.add_routes(edit router)
   reset.add_routes(edit router)
   sample.add_routes(edit router)
-  side_by_side.add_routes(edit router)
   target.add_routes(edit router)
+  router.with(planning_options, group => {
+    comparison.add_routes(edit group)
+    forecasts.add_routes(edit group)
+    proposals.add_routes(edit group)
+    side_by_side.add_routes(edit group)
+  })
+
   router.with(import_options, group => {
     journal_sheet.add_routes(edit group)
     title_sheet.add_routes(edit group)

@@ -20,7 +20,8 @@ pub fn send<T>(
 ) {
   headers = sheets.download(name, csv.Writer.for_programs(','))  // This has no body.
 
-  // Compression gives nothing away, since every member may read these, and only librarians write them.
+  // Compression gives nothing away, since every member may read these, and only librarians write
+  // them.
   compression.send_gzipped(request, edit out, headers, add => {
     add("\u{feff}")  // Without this mark, Excel misreads letters outside ASCII.
     for item in items {

@@ -84,11 +84,12 @@ def wait_until_up():
 
 
 @contextlib.contextmanager
-def fresh_server():
+def fresh_server(**more_settings):
     """Its library is empty, and the admin is signed in."""
     email, password = "admin@example.com", "a-long-password"
     with tempfile.TemporaryDirectory(dir=".") as folder:
         settings = {"ADMIN_EMAIL": email, "ADMIN_PASSWORD": password, "DATA": f"{folder}/data"}
+        settings.update(more_settings)
         server = subprocess.Popen([os.environ["PROGRAM"]], env={**os.environ, **settings})
         try:
             wait_until_up()

@@ -30,6 +30,7 @@ class Shape:
     first_year: int = OLDEST
     reads: int = 0  # of each year of each journal
     has_longest_text: bool = False
+    is_patchy: bool = False  # Each row of a title list is for just one year.
 
     def text(self, start, max_chars):
         """Each of the letters that it's padded with takes four bytes."""
@@ -67,6 +68,7 @@ def add_contract(shape, number, journal_numbers):
     rows, supplied = [], defaultdict(int)
     for journal in journal_numbers:
         first, last = sorted(chance.choices(range(shape.first_year, THIS_YEAR + 1), k=2))
+        last = first if shape.is_patchy else last
         rows.append([shape.title(journal), first, last, "no"])
         supplied[journal] |= ((1 << last - first + 1) - 1) << first - OLDEST
     if rows:

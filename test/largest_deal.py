@@ -37,7 +37,7 @@ def propose(title, canceled):
     return call("proposals/create", canceled=canceled, pitch={"title": title}, is_shared=True)
 
 
-with fresh_server():
+with fresh_server(STET_MEMORY="1G"):  # as README.md says
     upload("journal_sheet/upload", read_once_a_year(JOURNALS, since=year(1950)))
     assert rows_of("/journals.csv") == [f"{title},,{year(1950)},{',1' * 78}" for title in TITLES]
     assert ask("forecasts/trial", canceled=[])["totals"] == NOTHING_LOST

@@ -23,8 +23,22 @@ view ContractScreen(
   edit page_size: Int = 25,
 ) at "/contracts/{id}" in Shell {
   live listed = await Server.contracts.one(ContractId(id))
-  live titles = await Server.coverage.list(ContractId(id), Query { search: @search, filter: @filter, sort: @sort, page: @page, page_size: @page_size })
-  live query = Query { search: @search, filter: @filter, sort: @sort, page: @page, page_size: @page_size }
+  live titles = await Server.coverage.list(ContractId(id), Query {
+    search: @search,
+    filter: @filter,
+    sort: @sort,
+    page: @page,
+    page_size: @page_size,
+  })
+
+  live query = Query {
+    search: @search,
+    filter: @filter,
+    sort: @sort,
+    page: @page,
+    page_size: @page_size,
+  }
+
   live is_librarian = await Server.account.is_librarian()
   live contract = @listed.contract
   live decision = calls.deciding_on(@listed)

@@ -26,7 +26,16 @@ pub view CoveredTitles(
     data_table.column("extent.has_rights", "Permanent rights", hidden: not has_rights),
     data_table.actions_column("Changes", width: 104),
   ]
-  live table = data_table.table(titles.rows, line => "{line.id}", @columns, query, default_sort: "title", server_total: titles.total, is_loading: titles.query != query, on.query: on.query(value))
+  live table = data_table.table(
+    titles.rows,
+    line => "{line.id}",
+    @columns,
+    query,
+    default_sort: "title",
+    server_total: titles.total,
+    is_loading: titles.query != query,
+    on.query: on.query(value),
+  )
   var is_adding = false
   var is_importing = false
 

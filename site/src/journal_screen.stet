@@ -95,7 +95,11 @@ view Providers(providers: ServerPage<Provider>, on.page: Int) {
       }
     </ul>
     if @page_count > 1 {
-      <Pagination page={providers.query.page.clamp(1, @page_count)} page_count={@page_count} on.change={on.page(value)}/>
+      <Pagination
+        page={providers.query.page.clamp(1, @page_count)}
+        page_count={@page_count}
+        on.change={on.page(value)}
+      />
     }
   </section>
 }
