@@ -1,0 +1,37 @@
+// Where things are on the screen, which only a real browser can tell. The figures are the sample's.
+import test_tabs { BoundingBox, BrowserTab, css }
+import server/scenarios { TestClient }
+import ./account { signed_in }
+import ./main { play }
+import ./sample
+
+with scenarios, test_tabs
+
+fn sample_librarian() -> TestClient {
+  librarian = signed_in("admin")
+  librarian.send(Server.sample.load())
+  librarian
+}
+
+// Whether a figure is wholly in a window of this height, and clear of the page's own bars. A
+// contract's price doesn't count.
+fn is_in_view(tab: BrowserTab, height: Int, figure: Str) -> Bool {
+  bars = tab.bounding_boxes(css(".shell > header, .shell > header nav"))
+  tab.bounding_boxes(css("dd", text: figure)).any(box => {
+    box.y >= 0.0 and box.y + box.height <= F64(height) and not bars.any(bar => bar.overlaps(box))
+  })
+}
+
+test "on a phone, a tick's savings and lost reads are in view, down to the last contract" {
+  play(() => {
+    tab = sample_librarian().open_tab("/")
+    tab.resize(390, 800)
+    tab.click("Cancel Meridian Complete")
+    expect is_in_view(tab, 800, "$312,000") and is_in_view(tab, 800, "2,351")
+
+    tab.hover(css(".ticks label:last-child"))
+    expect is_in_view(tab, 800, "$312,000") and is_in_view(tab, 800, "2,351")
+    tab.click(css(".ticks label:last-child"))
+    expect tab.is_checked(css(".ticks label:last-child input"))
+  })
+}
