@@ -42,7 +42,7 @@ main.flow:not(.narrow) { max-width: 90rem }
 td .badge + .badge { margin-inline-start: .25rem }
 
 @media screen and (width >= 76rem) {
-  .workbench > .ticks { position: sticky; top: 4.5rem; max-height: calc(100dvh - 5.5rem); overflow-y: auto }
+  .picker { position: sticky; top: 4.5rem; max-height: calc(100dvh - 5.5rem); overflow-y: auto }
 }
 
 @media (width < 76rem) {
@@ -50,7 +50,7 @@ td .badge + .badge { margin-inline-start: .25rem }
 }
 
 @media screen and (width < 76rem) {
-  .workbench > .ticks { max-height: 60dvh; overflow-y: auto }
+  .picker > .ticks { max-height: 60dvh; overflow-y: auto }
 }
 
 .sign-in { width: 100%; max-width: 24rem; margin-inline: auto }

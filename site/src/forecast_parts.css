@@ -30,6 +30,28 @@ legend { margin-bottom: .5rem; font-weight: 600 }
 .ticked .name { text-decoration: line-through }
 .cost { font-variant-numeric: tabular-nums }
 
+.tally { display: none }
+.tally dt { font-size: var(--small) }
+.tally dd { margin: 0; font: 600 1.375rem/1.2 var(--font-heading); overflow-wrap: anywhere }
+
+/* The workbench has one column at these widths. The page's header is 3.25rem high. */
+@media screen and (width < 76rem) {
+  .tally {
+    position: sticky;
+    top: 3.25rem;
+    z-index: 2;
+    display: grid;
+    grid-template-columns: repeat(2, minmax(0, 1fr));
+    gap: 1.5rem;
+    margin: 0 0 .75rem;
+    padding-block: .5rem;
+    border-bottom: 1px solid var(--border);
+    background: var(--background);
+  }
+
+  .ticks input { scroll-margin-top: 8rem }
+}
+
 .headline { grid-template-columns: repeat(2, minmax(0, 1fr)) }
 @media (width >= 48rem) { .headline { grid-template-columns: repeat(4, minmax(0, 1fr)) } }
 progress { display: block; width: 100%; height: .375rem; margin-block: .25rem }

@@ -34,6 +34,19 @@ fn stake(reads: Int, is_ticked: Bool) -> Text {
   "{if is_ticked { "Keeping it restores" } else { "Canceling it loses" }} {counted(reads, "read")}"
 }
 
+// Stays over the ticks where the headline comes after them. A screen reader hears the headline.
+pub view Tally(forecast: Forecast, is_stale: Bool) {
+  live totals = forecast.totals
+
+  <dl class="tally" aria-hidden="true">
+    <div class.stale={is_stale}><dt>"Saved each year"</dt><dd>{dollars(@totals.savings)}</dd></div>
+    <div class.stale={is_stale}>
+      <dt>"Reads lost each year"</dt>
+      <dd class.danger={@totals.reads_lost > 0}>{@totals.reads_lost.with_commas()}</dd>
+    </div>
+  </dl>
+}
+
 pub view Headline(forecast: Forecast) {
   live totals = forecast.totals
 

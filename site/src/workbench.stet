@@ -2,7 +2,7 @@
 import extra/data_table { Query }
 import ../../src/catalog { ContractId }
 import ../../src/forecasts { Forecast }
-import ./forecast_parts { ContractTicks, Headline }
+import ./forecast_parts { ContractTicks, Headline, Tally }
 import ./journal_chart { JournalChart }
 
 // `ticked` runs ahead of the forecast while the server works out a new one.
@@ -14,14 +14,19 @@ pub view Workbench(
   on.tick: (ContractId, Bool),
   on.query: Query,
 ) {
+  live is_stale = forecast.canceled != ticked
+
   <div class="workbench">
-    <ContractTicks
-      choices={forecast.choices}
-      ticked={ticked}
-      is_locked={is_locked}
-      on.tick={on.tick(value)}
-    />
-    <div class="stack" class.stale={forecast.canceled != ticked}>
+    <div class="picker">
+      <Tally forecast={forecast} is_stale={@is_stale}/>
+      <ContractTicks
+        choices={forecast.choices}
+        ticked={ticked}
+        is_locked={is_locked}
+        on.tick={on.tick(value)}
+      />
+    </div>
+    <div class="stack" class.stale={@is_stale}>
       <Headline forecast={forecast}/>
       <JournalChart forecast={forecast} query={query} on.query={on.query(value)}/>
     </div>
