@@ -8,6 +8,7 @@ import ./main { play }
 import ./proposals
 import ./sample
 import ./state { Pitch }
+import ./contracts
 
 with scenarios, test_tabs
 
@@ -60,5 +61,42 @@ test "wherever the contracts have the screen's width, each tick's figures are in
     }
 
     expect not tab.overflows_horizontally(css("main"))
+  })
+}
+
+// `names` are the contracts that it cancels.
+fn propose(author: TestClient, title: Str, names: [Text]) -> Text {
+  listed = author.send(Server.contracts.list()).filter(it => names.has(it.contract.name))
+  author.send(Server.proposals.create(listed.map(it => it.id), Pitch { title }, true))
+}
+
+// Whether the cards' eight figures are on one line, from left to right, with none cut or wrapped.
+fn are_in_one_line(tab: BrowserTab) -> Bool {
+  boxes = tab.bounding_boxes(css("article dd"))
+  boxes.size == 8
+    and boxes.all(box => box.y == boxes[0].y and box.height == boxes[0].height)
+    and List.filled_by(7, i => boxes[i].x + boxes[i].width < boxes[i + 1].x).all(it => it)
+    and not tab.overflows_horizontally(css("article:first-child dl"))
+    and not tab.overflows_horizontally(css("article:last-child dl"))
+}
+
+const four_contracts: List<Text> = [
+  "Academic Gateway",
+  "Chemical Society Package",
+  "Halden Social Sciences",
+  "Heritage Archive",
+]
+
+test "side by side on a wide screen, the two proposals' figures are on one line" {
+  play(() => {
+    librarian = sample_librarian()
+    first = propose(librarian, "One", ["Meridian Complete"])
+    tab = librarian.open_tab(
+      "/proposals/{first}/against/{propose(librarian, "Four", four_contracts)}"
+    )
+    tab.resize(1_280, 800)
+    expect tab.texts(css("article dd"))
+      == ["$312,000", "2,351", "51", "7", "$260,700", "10,919", "560", "8"]
+    expect are_in_one_line(tab)
   })
 }
