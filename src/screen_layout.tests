@@ -2,8 +2,9 @@
 import test_tabs { BoundingBox, BrowserTab, css }
 import server/scenarios { TestClient }
 import ./account { signed_in }
-import ./catalog { ContractId }
+import ./catalog { Contract, ContractId }
 import ./forecasts
+import ./journal_sheet { csv_file }
 import ./main { play }
 import ./proposals
 import ./sample
@@ -98,5 +99,26 @@ test "side by side on a wide screen, the two proposals' figures are on one line"
     expect tab.texts(css("article dd"))
       == ["$312,000", "2,351", "51", "7", "$260,700", "10,919", "560", "8"]
     expect are_in_one_line(tab)
+  })
+}
+
+test "the figures stay on one line, whichever card has more words or longer numbers" {
+  set_time_limit(3m)
+  play(() => {
+    librarian = sample_librarian()
+    _ = librarian.send(Server.contracts.add(Contract { name: "Dear", cost: 12_000_000 }))
+    counts = "Title,2027\nCell Signaling Reports,12000000"
+    _ = librarian.send(Server.journal_sheet.upload(csv_file(counts)))
+    short = propose(librarian, "None", [])
+    long =
+      propose(librarian, "Long words ".repeat(25), four_contracts + ["Dear", "Meridian Complete"])
+
+    tab = librarian.open_tab(
+      each("/proposals/{short}/against/{long}", "/proposals/{long}/against/{short}")
+    )
+    for width in [1_024, 1_280, 1_920] {
+      tab.resize(width, 800)
+      expect are_in_one_line(tab)
+    }
   })
 }
