@@ -39,6 +39,7 @@ How large a library can be:
 - A contract that has ended costs nothing, can't be ticked, and keeps only its permanent rights. Deleting one forgets those too.
 - A proposal's figures always come from today's catalog. If a contract that it ticks has ended or been deleted, it says so, and leaves that out.
 - On a narrow screen, the savings and the reads lost stay in view above the contracts while someone ticks.
+- Side by side on a wide screen, each proposal has one row of four figures, level with the other's.
 - An author's ticks on a proposal are saved as they're made. Each person can have 30 proposals, and their shared ones stay if their account is disabled.
 - A proposal is outdone if another that the reader can see is better on savings or lost reads, and no worse on the other. Savings that equal the target meet it.
 - A year with no reading count has no reads. A forecast warns if it loses years of a journal that has no counts at all.

@@ -36,6 +36,17 @@ main.flow:not(.narrow) { max-width: 90rem }
 .lettered { display: grid; grid-template-columns: 1.25rem minmax(0, 1fr); gap: .25rem 0; align-items: end }
 .phone-axis { position: sticky; top: 0; z-index: 2; background: var(--background) }
 
+/* The two cards share their rows, so their figures are level however long either's words are. */
+@media (width >= 48rem) {
+  .rivals { display: grid; grid-template-columns: repeat(2, minmax(0, 1fr)) }
+  .rivals > .card { display: grid; grid-row: span 2; grid-template: subgrid / minmax(0, 1fr) }
+}
+
+@media (width >= 64rem) {
+  .rivals .stats { grid-template-columns: repeat(4, auto); column-gap: 1rem; white-space: nowrap; overflow-x: auto }
+  .rivals .stats dd { font-size: min(1.875rem, 1.8vw); line-height: 1.3 }
+}
+
 .proposal-cell { display: flex; gap: .625rem; align-items: start; min-width: 14rem }
 .proposal-cell a { margin-inline-end: .5rem; font-weight: 500; overflow-wrap: anywhere }
 .proposal-cell small { display: block; color: var(--muted-foreground) }

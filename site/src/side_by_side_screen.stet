@@ -24,7 +24,7 @@ view SideBySideScreen(
   <title>"Side by side"</title>
   <main class="flow">
     <h1>"Side by side"</h1>
-    <div class="columns">
+    <div class="columns rivals">
       <SummaryCard letter="A" summary={@pair.first}/>
       <SummaryCard letter="B" summary={@pair.second}/>
     </div>
