@@ -1,7 +1,7 @@
 // What a cancellation does to a whole journal.
 import ../share/years { Year }
 import ./catalog { ContractId, ReadCount }
-import ./survival { Fate, Source, fate_of, is_at_risk, is_lost }
+import ./survival { Fate, Source, are_alike, fate_of, is_at_risk, is_lost }
 
 // A journal as the library has it. `last_year` is the newest that has been published. Its reading
 // counts are added up by era, so that a request can hold the whole library, and try many
@@ -14,6 +14,7 @@ pub type Holding {
   pub readonly sources: List<Source>,
   eras: List<Era>,
 }
+  claim every era in @eras { era.is_at_risk == is_at_risk(@sources, era.first) }
 
 // Years in a row that are covered in just the same ways, so they share a fate whatever is canceled.
 data Era { first: Int, is_at_risk: Bool, years: Int = 0, reads: Int = 0 }
@@ -36,6 +37,18 @@ pub fn Holding.new(
 
   var eras = List<Era>()
   for year in first_year..=last_year {
+    invariant every era in eras { era.is_at_risk == is_at_risk(sources, era.first) }
+    invariant eras.is_empty() == (year == first_year)
+    invariant if eras.last() is some(era) { are_alike(sources, era.first, year - 1) }
+    invariant every canceled: Set<ContractId> {
+      years_in_lost(eras, sources, canceled) == lost_years(sources, canceled, first_year, year).size
+    }
+
+    invariant every canceled: Set<ContractId> {
+      reads_in_lost(eras, sources, canceled)
+        == lost_years(sources, canceled, first_year, year).sum(it => reads.get(it) else 0)
+    }
+
     if year == first_year or sources.any(source => source.turns_in(year)) {
       eras.push(Era { first: year, is_at_risk: is_at_risk(sources, year) })
     }
@@ -53,9 +66,20 @@ spec fn lost_years(sources: [Source], canceled: Set<ContractId>, first: Int, end
   range_list(first, end).filter(year => is_lost(sources, canceled, year))
 }
 
+spec fn years_in_lost(eras: [Era], sources: [Source], canceled: Set<ContractId>) -> Int {
+  eras.sum(era => if is_lost(sources, canceled, era.first) { era.years } else { 0 })
+}
+
+spec fn reads_in_lost(eras: [Era], sources: [Source], canceled: Set<ContractId>) -> Int {
+  eras.sum(era => if is_lost(sources, canceled, era.first) { era.reads } else { 0 })
+}
+
 pub data Loss { years: Int = 0, reads: Int = 0 }
 
 pub fn Holding.loss(self, canceled: Set<ContractId>) -> Loss {
+  claim result.years == years_in_lost(@eras, @sources, canceled)
+  claim result.reads == reads_in_lost(@eras, @sources, canceled)
+
   // Most journals have nothing to do with a given cancellation.
   if not @sources.any(source => canceled.has(source.contract_id)) { return Loss {} }
 

@@ -111,3 +111,10 @@ pub spec fn is_lost(sources: [Source], canceled: Set<ContractId>, year: Int) -> 
     not is_owned(it, year) and (not is_running(it, year) or canceled.has(it.contract_id))
   }
 }
+
+// Every contract and right treats the two years in the same way.
+pub spec fn are_alike(sources: [Source], year: Int, other: Int) -> Bool {
+  every it in sources {
+    is_running(it, year) == is_running(it, other) and is_owned(it, year) == is_owned(it, other)
+  }
+}
