@@ -26,6 +26,8 @@ pub fn Holding.new(
   reads: Map<Int, ReadCount>,
   take sources: List<Source>,
 ) -> Holding {
+  claim result.first_year == first_year and result.last_year == last_year
+  claim result.sources == old sources
   claim every canceled: Set<ContractId> {
     result.loss(canceled).years == lost_years(sources, canceled, first_year, last_year + 1).size
   }

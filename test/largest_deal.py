@@ -2,7 +2,7 @@
 """Plans, compares and downloads a library of 55,000 journals that one contract covers."""
 from concurrent.futures import ThreadPoolExecutor
 
-from built_server import TITLE_HEADINGS, call, download, fresh_server, sheet, timed, upload
+from built_server import TITLE_HEADINGS, call, download, fetch, fresh_server, sheet, timed, upload
 from old_journals import read_once_a_year, year
 
 JOURNALS = 55_000
@@ -67,3 +67,11 @@ with fresh_server(STET_MEMORY="1G"):  # as README.md says
     with ThreadPoolExecutor(12) as readers:
         at_once = readers.map(lambda _: call("forecasts/trial", canceled=[deal]), range(12))
         assert timed("12 readers at once", lambda: list(at_once)) == [forecast] * 12
+
+    # A download that's under way doesn't hold up an import, or show any of it.
+    with fetch(f"/forecast.csv?cancel={deal}") as reply:
+        reply.readline()
+        file = sheet([TITLE_HEADINGS, *([title, year(1950), "", "no"] for title in TITLES)])
+        upload("title_sheet/upload", file, contract_id=deal)
+        assert reply.read().decode().splitlines() == expected
+    assert call("forecasts/trial", canceled=[deal])["totals"]["years_lost"] == JOURNALS * 78
