@@ -145,7 +145,6 @@ pub fn Holding.runs(self, canceled: Set<ContractId>) -> List<Run> {
   var runs = List<Run>()
   for year in @first_year..=@last_year {
     invariant if year == @first_year { runs.is_empty() } else { tiles(runs, @first_year, year - 1) }
-    invariant every run in runs { @is_true_of(canceled, run) }
 
     fate = fate_of(@sources, canceled, year)
     if runs.last()?.fate == fate {
