@@ -1,7 +1,8 @@
 # Notes
 
 ## Open questions
-There are none.
+- **Should the list's download be importable at any size?** It has a column for every year since the oldest journal began, so with one from 1665 it passes 10 MB at about 25,000 journals. For now it's refused like any other large file, and a librarian imports it in parts, or without the columns that they haven't changed.
+- **Should there be a limit on shared proposals?** They aren't counted in a library's size, and only each person's are limited. On 55,000 journals each adds about 1.5 ms to the comparison, so it would take many thousands to pass the 30 seconds that a request has.
 
 ## Rules that always hold
 Who may see and do what:
@@ -45,6 +46,7 @@ How large a library can be:
 - A year with no reading count has no reads. A forecast warns if it loses years of a journal that has no counts at all.
 - No two journals have the same title, and no two contracts the same name, whatever their case.
 - A journal can't be deleted while a contract covers it, or have a count for a year when it wasn't published.
-- An import is a UTF-8 CSV of up to 10 MB, and matches journals by title. One mistake or unknown column refuses the whole file. In a year's column, a blank or a 0 clears that count.
+- An import is a UTF-8 CSV of up to 10 MB, and matches journals by title. One mistake or unknown column refuses the whole file, and the first is named. In a year's column, a blank or a 0 clears that count.
+- A download shows the library as it was when the download began, and is cut off after 30 minutes.
 - A library that was over the limit before there was one still opens. It can be corrected and cut down, but can't grow.
 - The sample can only be loaded into an empty library. Removing it leaves what has been added since, and any sample journal that an added contract covers.
