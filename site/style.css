@@ -25,7 +25,7 @@ main.flow:not(.narrow) { max-width: 90rem }
 @media (width >= 64rem) { .shell > header { padding-inline: max(2.5rem, 50% - 42.5rem) } }
 
 .workbench { display: grid; grid-template-columns: 20rem minmax(0, 1fr); gap: 2rem; align-items: start }
-.stale { opacity: .55; transition: opacity .2s .2s }
+.stale > .stack, .stale .tally > div { opacity: .55; transition: opacity .2s .2s }
 
 .chart .years-cell { width: 100%; min-width: 18rem; padding-block: .375rem }
 .chart .journal-cell { min-width: 12rem; white-space: normal }

@@ -35,12 +35,12 @@ fn stake(reads: Int, is_ticked: Bool) -> Text {
 }
 
 // Stays over the ticks where the headline comes after them. A screen reader hears the headline.
-pub view Tally(forecast: Forecast, is_stale: Bool) {
+pub view Tally(forecast: Forecast) {
   live totals = forecast.totals
 
   <dl class="tally" aria-hidden="true">
-    <div class.stale={is_stale}><dt>"Saved each year"</dt><dd>{dollars(@totals.savings)}</dd></div>
-    <div class.stale={is_stale}>
+    <div><dt>"Saved each year"</dt><dd>{dollars(@totals.savings)}</dd></div>
+    <div>
       <dt>"Reads lost each year"</dt>
       <dd class.danger={@totals.reads_lost > 0}>{@totals.reads_lost.with_commas()}</dd>
     </div>

@@ -14,11 +14,9 @@ pub view Workbench(
   on.tick: (ContractId, Bool),
   on.query: Query,
 ) {
-  live is_stale = forecast.canceled != ticked
-
-  <div class="workbench">
+  <div class="workbench" class.stale={forecast.canceled != ticked}>
     <div class="picker">
-      <Tally forecast={forecast} is_stale={@is_stale}/>
+      <Tally forecast={forecast}/>
       <ContractTicks
         choices={forecast.choices}
         ticked={ticked}
@@ -26,7 +24,7 @@ pub view Workbench(
         on.tick={on.tick(value)}
       />
     </div>
-    <div class="stack" class.stale={@is_stale}>
+    <div class="stack">
       <Headline forecast={forecast}/>
       <JournalChart forecast={forecast} query={query} on.query={on.query(value)}/>
     </div>
