@@ -14,6 +14,11 @@ pub fn Fate.is_loss(self) -> Bool { self is :lost(_) }
 pub fn fate_of(sources: [Source], canceled: Set<ContractId>, year: Int) -> Fate {
   claim (result is :lost(_)) == is_lost(sources, canceled, year)
   claim (result is :not_held) == not is_held(sources, year)
+
+  // A remaining contract is named before a permanent right.
+  claim (result is :subscribed(_))
+    == any it in sources { is_running(it, year) and not canceled.has(it.contract_id) }
+
   claim if result is :subscribed(id) {
     not canceled.has(id) and any it in sources { it.contract_id == id and is_running(it, year) }
   }
