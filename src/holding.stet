@@ -1,20 +1,24 @@
 // What a cancellation does to a whole journal.
+part proofs/eras
+
 import ../share/years { Year }
 import ./catalog { ContractId, ReadCount }
-import ./survival { Fate, Source, are_alike, fate_of, is_at_risk, is_lost }
+import ./survival { Fate, Source, are_alike, fate_of, is_at_risk, is_held, is_lost }
 
 // A journal as the library has it. `last_year` is the newest that has been published. Its reading
 // counts are added up by era, so that a request can hold the whole library, and try many
-// cancellations on it.
+// cancellations on it. The claims go year by year, and only they have `reads`.
 pub type Holding {
   pub readonly first_year: Year,
   pub readonly last_year: Year,
   pub readonly is_still_published: Bool,
   pub readonly has_counts: Bool,
   pub readonly sources: List<Source>,
+  pub readonly reads: ProofOnly<Map<Int, ReadCount>>,
   eras: List<Era>,
 }
-  claim every era in @eras { era.is_at_risk == is_at_risk(@sources, era.first) }
+  claim eras_tile(@eras, @first_year, max(@first_year, @last_year + 1))
+  claim every era in @eras { era.is_true_to(@sources, @reads) }
 
 // Years in a row that are covered in just the same ways, so they share a fate whatever is canceled.
 data Era { first: Int, is_at_risk: Bool, years: Int = 0, reads: Int = 0 }
@@ -27,29 +31,13 @@ pub fn Holding.new(
   take sources: List<Source>,
 ) -> Holding {
   claim result.first_year == first_year and result.last_year == last_year
-  claim result.sources == old sources
-  claim every canceled: Set<ContractId> {
-    result.loss(canceled).years == lost_years(sources, canceled, first_year, last_year + 1).size
-  }
-
-  claim every canceled: Set<ContractId> {
-    result.loss(canceled).reads == lost_years(sources, canceled, first_year, last_year + 1)
-      .sum(year => reads.get(year) else 0)
-  }
+  claim result.is_still_published == is_still_published and result.has_counts == (reads.size > 0)
+  claim result.sources == old sources and identical(result.reads, reads)
 
   var eras = List<Era>()
   for year in first_year..=last_year {
-    invariant every era in eras { era.is_at_risk == is_at_risk(sources, era.first) }
-    invariant eras.is_empty() == (year == first_year)
-    invariant if eras.last() is some(era) { are_alike(sources, era.first, year - 1) }
-    invariant every canceled: Set<ContractId> {
-      years_in_lost(eras, sources, canceled) == lost_years(sources, canceled, first_year, year).size
-    }
-
-    invariant every canceled: Set<ContractId> {
-      reads_in_lost(eras, sources, canceled)
-        == lost_years(sources, canceled, first_year, year).sum(it => reads.get(it) else 0)
-    }
+    invariant eras_tile(eras, first_year, year)
+    invariant every era in eras { era.is_true_to(sources, reads) }
 
     if year == first_year or sources.any(source => source.turns_in(year)) {
       eras.push(Era { first: year, is_at_risk: is_at_risk(sources, year) })
@@ -60,34 +48,40 @@ pub fn Holding.new(
     era.reads += reads.get(year) else 0
   }
 
-  has_counts = not reads.is_empty()
-  Holding { first_year, last_year, is_still_published, has_counts, sources, eras }
+  Holding {
+    first_year,
+    last_year,
+    is_still_published,
+    has_counts: not reads.is_empty(),
+    sources,
+    reads: proof_only(reads),
+    eras,
+  }
 }
 
-spec fn lost_years(sources: [Source], canceled: Set<ContractId>, first: Int, end: Int) -> [Int] {
-  range_list(first, end).filter(year => is_lost(sources, canceled, year))
-}
+pub spec fn Holding.years(self) -> [Int] { range_list(@first_year, @last_year + 1) }
 
-spec fn years_in_lost(eras: [Era], sources: [Source], canceled: Set<ContractId>) -> Int {
-  eras.sum(era => if is_lost(sources, canceled, era.first) { era.years } else { 0 })
-}
-
-spec fn reads_in_lost(eras: [Era], sources: [Source], canceled: Set<ContractId>) -> Int {
-  eras.sum(era => if is_lost(sources, canceled, era.first) { era.reads } else { 0 })
+pub spec fn Holding.reads_where(self, is_counted: fn(Int) -> Bool) -> Int {
+  @years().sum(year => if is_counted(year) { @reads.get(year) else 0 } else { 0 })
 }
 
 pub data Loss { years: Int = 0, reads: Int = 0 }
 
 pub fn Holding.loss(self, canceled: Set<ContractId>) -> Loss {
-  claim result.years == years_in_lost(@eras, @sources, canceled)
-  claim result.reads == reads_in_lost(@eras, @sources, canceled)
+  claim result.years == @years().count(year => is_lost(@sources, canceled, year))
+  claim result.reads == @reads_where(year => is_lost(@sources, canceled, year))
+
+  proof @goes_by_eras(year => is_lost(@sources, canceled, year))
 
   // Most journals have nothing to do with a given cancellation.
   if not @sources.any(source => canceled.has(source.contract_id)) { return Loss {} }
 
   remaining = @remaining(canceled)
   var loss = Loss {}
-  for era in @eras {
+  for at, era in @eras {
+    invariant loss.years == years_of(@eras[..at], year => is_lost(@sources, canceled, year))
+    invariant loss.reads == reads_of(@eras[..at], year => is_lost(@sources, canceled, year))
+
     if era.is_lost(remaining) {
       loss.years += era.years
       loss.reads += era.reads
@@ -98,6 +92,10 @@ pub fn Holding.loss(self, canceled: Set<ContractId>) -> Loss {
 }
 
 fn Holding.remaining(self, canceled: Set<ContractId>) -> List<Source> {
+  claim every era in @eras {
+    era.is_lost(result) == is_lost(@sources, canceled, era.first)
+  }
+
   @sources.filter(source => not canceled.has(source.contract_id))
 }
 
@@ -106,6 +104,9 @@ fn Era.is_lost(self, remaining: [Source]) -> Bool {
 }
 
 pub fn Holding.held_reads(self) -> Int {
+  claim result == @reads_where(year => is_held(@sources, year))
+
+  proof @goes_by_eras(year => is_held(@sources, year))
   @eras.sum(era => if fate_of(@sources, Set(), era.first) is :not_held { 0 } else { era.reads })
 }
 

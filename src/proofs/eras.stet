@@ -1,0 +1,59 @@
+// Why adding up a journal's eras gives the same figures as adding up its years.
+part of holding
+
+// The eras have each year from `first` up to `end`, once and in order.
+spec fn eras_tile(eras: [Era], first: Int, end: Int) -> Bool {
+  if eras.size == 0 { return first == end }
+  eras[0].first == first
+    and eras[eras.size - 1].end() == end
+    and every i in 1..eras.size { eras[i].first == eras[i - 1].end() }
+}
+
+spec fn Era.end(self) -> Int { @first + @years }
+
+spec fn Era.is_true_to(self, sources: [Source], reads: Map<Int, ReadCount>) -> Bool {
+  @years > 0
+    and @end() <= 3000
+    and @is_at_risk == is_at_risk(sources, @first)
+    and @reads == range_list(@first, @end()).sum(year => reads.get(year) else 0)
+    and every year in @first..@end() { are_alike(sources, @first, year) }
+}
+
+spec fn years_of(eras: [Era], is_counted: fn(Int) -> Bool) -> Int {
+  eras.sum(era => if is_counted(era.first) { era.years } else { 0 })
+}
+
+spec fn reads_of(eras: [Era], is_counted: fn(Int) -> Bool) -> Int {
+  eras.sum(era => if is_counted(era.first) { era.reads } else { 0 })
+}
+
+// A question that has one answer throughout each era can be asked of just their first years.
+proof fn Holding.goes_by_eras(self, is_counted: fn(Int) -> Bool) {
+  require every era in @eras {
+    every year in era.first..era.end() { is_counted(year) == is_counted(era.first) }
+  }
+
+  claim @years().count(is_counted) == years_of(@eras, is_counted)
+  claim @reads_where(is_counted) == reads_of(@eras, is_counted)
+
+  @adds_up(@eras.size, is_counted)
+}
+
+proof fn Holding.adds_up(self, count: Int, is_counted: fn(Int) -> Bool) {
+  require 0 <= count <= @eras.size
+  require every era in @eras {
+    every year in era.first..era.end() { is_counted(year) == is_counted(era.first) }
+  }
+
+  spec end = if count == 0 { @first_year } else { @eras[count - 1].end() }
+  claim @first_year <= end
+  claim range_list(@first_year, end).count(is_counted) == years_of(@eras[..count], is_counted)
+  claim range_list(@first_year, end)
+      .sum(year => if is_counted(year) { @reads.get(year) else 0 } else { 0 })
+    == reads_of(@eras[..count], is_counted)
+
+  if count > 0 {
+    @adds_up(count - 1, is_counted)
+    range_list_join(@first_year, @eras[count - 1].first, end)
+  }
+}
