@@ -3,7 +3,7 @@ part proofs/eras
 
 import ../share/years { Year }
 import ./catalog { ContractId, ReadCount }
-import ./survival { Fate, Source, are_alike, fate_of, is_at_risk, is_held, is_lost }
+import ./survival { Fate, Source, are_alike, fate_of, hangs_on, is_at_risk, is_held, is_lost }
 
 // A journal as the library has it. `last_year` is the newest that has been published. Its reading
 // counts are added up by era, so that a request can hold the whole library, and try many
@@ -110,27 +110,75 @@ pub fn Holding.held_reads(self) -> Int {
   @eras.sum(era => if fate_of(@sources, Set(), era.first) is :not_held { 0 } else { era.reads })
 }
 
-// Adds each era's reads to the contracts that they hang on. They hang on one that supplies them if
-// every other that does is canceled.
+// Adds the journal's reads to the contracts that they hang on.
 pub fn Holding.add_stakes(self, canceled: Set<ContractId>, edit at_stake: Map<ContractId, Int>) {
-  for era in @eras {
-    if not era.is_at_risk { continue }
-    suppliers = Set.of(@sources.filter(it => it.supplies(era.first)).map(it => it.contract_id))
-    remaining = suppliers.count(id => not canceled.has(id))
-    for id in suppliers {
-      others = if canceled.has(id) { remaining } else { remaining - 1 }
-      if others == 0 { at_stake.get_or_insert(id, 0) += era.reads }
+  claim every id: ContractId {
+    (at_stake.get(id) else 0) == ((old at_stake).get(id) else 0) + @stake_of(id, canceled)
+  } by {
+    @goes_by_eras(year => hangs_on(@sources, canceled, id, year))
+  }
+
+  for at, era in @eras {
+    invariant every id: ContractId {
+      (at_stake.get(id) else 0)
+        == ((old at_stake).get(id) else 0)
+          + reads_of(@eras[..at], year => hangs_on(@sources, canceled, id, year))
+    }
+
+    if era.is_at_risk {
+      add_to_each(edit at_stake, last_resorts(@sources, canceled, era.first), era.reads)
     }
   }
 }
 
+fn add_to_each(edit totals: Map<ContractId, Int>, ids: Set<ContractId>, amount: Int) {
+  claim every id: ContractId {
+    (totals.get(id) else 0) == ((old totals).get(id) else 0) + if ids.has(id) { amount } else { 0 }
+  }
+
+  for id in ids { totals.get_or_insert(id, 0) += amount }
+}
+
+// Each of these contracts supplies the year, and every other that does is canceled.
+fn last_resorts(sources: [Source], canceled: Set<ContractId>, year: Int) -> Set<ContractId> {
+  claim every id: ContractId {
+    (is_at_risk(sources, year) and result.has(id)) == hangs_on(sources, canceled, id, year)
+  }
+
+  suppliers = Set.of(sources.filter(it => it.supplies(year)).map(it => it.contract_id))
+  kept = sources.first_where(it => it.supplies(year) and not canceled.has(it.contract_id))
+    else return suppliers
+  is_alone = suppliers.all(id => id == kept.contract_id or canceled.has(id))
+  if is_alone { Set.of([kept.contract_id]) } else { Set() }
+}
+
+pub spec fn Holding.stake_of(self, id: ContractId, canceled: Set<ContractId>) -> Int {
+  @reads_where(year => hangs_on(@sources, canceled, id, year))
+}
+
 // Whether next year's issues would arrive. They have no readers yet, so they aren't in a Loss.
 pub fn Holding.new_issues(self, canceled: Set<ContractId>) -> Fate {
+  claim if @is_still_published {
+    result == fate_of(@sources, canceled, @last_year + 1)
+  } else {
+    result is :not_held
+  }
+
   if @is_still_published { fate_of(@sources, canceled, @last_year + 1) } else { :not_held }
+}
+
+pub spec fn Holding.stops(self, canceled: Set<ContractId>) -> Bool {
+  @is_still_published and is_lost(@sources, canceled, @last_year + 1)
 }
 
 // Two cancellations are alike if they lose the same years, even if other contracts keep the rest.
 pub fn Holding.loses_differently(self, first: Set<ContractId>, second: Set<ContractId>) -> Bool {
+  claim result
+    == (@stops(first) != @stops(second) or any year in @years() {
+      is_lost(@sources, first, year) != is_lost(@sources, second, year)
+    })
+
+  proof @goes_by_eras(year => is_lost(@sources, first, year) != is_lost(@sources, second, year))
   (after_first, after_second) = (@remaining(first), @remaining(second))
   @eras.any(era => era.is_lost(after_first) != era.is_lost(after_second))
     or @new_issues(first).is_loss() != @new_issues(second).is_loss()

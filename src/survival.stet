@@ -88,6 +88,21 @@ pub proof fn more_never_restores(
   claim if fate_of(sources, fewer, year) is :lost(_) { fate_of(sources, more, year) is :lost(_) }
 }
 
+// What's said to hang on a contract is just what ticking it loses, and unticking it restores.
+pub proof fn a_tick_loses_what_hangs_on_it(
+  sources: [Source],
+  unticked: Set<ContractId>,
+  ticked: Set<ContractId>,
+  id: ContractId,
+  year: Int,
+) {
+  require not unticked.has(id)
+  require every other: ContractId { ticked.has(other) == (other == id or unticked.has(other)) }
+  claim hangs_on(sources, unticked, id, year)
+    == (is_lost(sources, ticked, year) and not is_lost(sources, unticked, year))
+  claim hangs_on(sources, ticked, id, year) == hangs_on(sources, unticked, id, year)
+}
+
 // ## The brief's rule
 
 spec fn covers(source: Source, year: Int) -> Bool {
@@ -114,6 +129,19 @@ pub spec fn is_held(sources: [Source], year: Int) -> Bool {
 pub spec fn is_lost(sources: [Source], canceled: Set<ContractId>, year: Int) -> Bool {
   is_held(sources, year) and every it in sources {
     not is_owned(it, year) and (not is_running(it, year) or canceled.has(it.contract_id))
+  }
+}
+
+// It's lost if this contract is canceled, and kept if it isn't, with the other ticks as they are.
+pub spec fn hangs_on(
+  sources: [Source],
+  canceled: Set<ContractId>,
+  id: ContractId,
+  year: Int,
+) -> Bool {
+  (any it in sources { it.contract_id == id and is_running(it, year) }) and every it in sources {
+    not is_owned(it, year)
+      and (not is_running(it, year) or it.contract_id == id or canceled.has(it.contract_id))
   }
 }
 

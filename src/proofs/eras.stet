@@ -35,8 +35,11 @@ proof fn Holding.goes_by_eras(self, is_counted: fn(Int) -> Bool) {
 
   claim @years().count(is_counted) == years_of(@eras, is_counted)
   claim @reads_where(is_counted) == reads_of(@eras, is_counted)
+  claim @years().any(is_counted) == @eras.any(era => is_counted(era.first))
 
   @adds_up(@eras.size, is_counted)
+  count_range(@years(), is_counted)
+  prove (years_of(@eras, is_counted) > 0) == @eras.any(era => is_counted(era.first))
 }
 
 proof fn Holding.adds_up(self, count: Int, is_counted: fn(Int) -> Bool) {
