@@ -17,6 +17,7 @@ pub type Holding {
   pub readonly reads: ProofOnly<Map<Int, ReadCount>>,
   eras: List<Era>,
 }
+  claim @has_counts == (@reads.size > 0)
   claim eras_tile(@eras, @first_year, max(@first_year, @last_year + 1))
   claim every era in @eras { era.is_true_to(@sources, @reads) }
 
@@ -31,7 +32,7 @@ pub fn Holding.new(
   take sources: List<Source>,
 ) -> Holding {
   claim result.first_year == first_year and result.last_year == last_year
-  claim result.is_still_published == is_still_published and result.has_counts == (reads.size > 0)
+  claim result.is_still_published == is_still_published
   claim result.sources == old sources and identical(result.reads, reads)
 
   var eras = List<Era>()
@@ -59,17 +60,10 @@ pub fn Holding.new(
   }
 }
 
-pub spec fn Holding.years(self) -> [Int] { range_list(@first_year, @last_year + 1) }
-
-pub spec fn Holding.reads_where(self, is_counted: fn(Int) -> Bool) -> Int {
-  @years().sum(year => if is_counted(year) { @reads.get(year) else 0 } else { 0 })
-}
-
 pub data Loss { years: Int = 0, reads: Int = 0 }
 
 pub fn Holding.loss(self, canceled: Set<ContractId>) -> Loss {
-  claim result.years == @years().count(year => is_lost(@sources, canceled, year))
-  claim result.reads == @reads_where(year => is_lost(@sources, canceled, year))
+  claim result.years == @years_lost(canceled) and result.reads == @reads_lost(canceled)
 
   proof @goes_by_eras(year => is_lost(@sources, canceled, year))
 
@@ -104,7 +98,7 @@ fn Era.is_lost(self, remaining: [Source]) -> Bool {
 }
 
 pub fn Holding.held_reads(self) -> Int {
-  claim result == @reads_where(year => is_held(@sources, year))
+  claim result == @reads_held()
 
   proof @goes_by_eras(year => is_held(@sources, year))
   @eras.sum(era => if fate_of(@sources, Set(), era.first) is :not_held { 0 } else { era.reads })
@@ -152,10 +146,6 @@ fn last_resorts(sources: [Source], canceled: Set<ContractId>, year: Int) -> Set<
   if is_alone { Set.of([kept.contract_id]) } else { Set() }
 }
 
-pub spec fn Holding.stake_of(self, id: ContractId, canceled: Set<ContractId>) -> Int {
-  @reads_where(year => hangs_on(@sources, canceled, id, year))
-}
-
 // Whether next year's issues would arrive. They have no readers yet, so they aren't in a Loss.
 pub fn Holding.new_issues(self, canceled: Set<ContractId>) -> Fate {
   claim if @is_still_published {
@@ -165,10 +155,6 @@ pub fn Holding.new_issues(self, canceled: Set<ContractId>) -> Fate {
   }
 
   if @is_still_published { fate_of(@sources, canceled, @last_year + 1) } else { :not_held }
-}
-
-pub spec fn Holding.stops(self, canceled: Set<ContractId>) -> Bool {
-  @is_still_published and is_lost(@sources, canceled, @last_year + 1)
 }
 
 // Two cancellations are alike if they lose the same years, even if other contracts keep the rest.
@@ -204,6 +190,32 @@ pub fn Holding.runs(self, canceled: Set<ContractId>) -> List<Run> {
   }
 
   runs
+}
+
+// ## What the figures mean, year by year
+
+pub spec fn Holding.years(self) -> [Int] { range_list(@first_year, @last_year + 1) }
+
+pub spec fn Holding.reads_where(self, is_counted: fn(Int) -> Bool) -> Int {
+  @years().sum(year => if is_counted(year) { @reads.get(year) else 0 } else { 0 })
+}
+
+pub spec fn Holding.years_lost(self, canceled: Set<ContractId>) -> Int {
+  @years().count(year => is_lost(@sources, canceled, year))
+}
+
+pub spec fn Holding.reads_lost(self, canceled: Set<ContractId>) -> Int {
+  @reads_where(year => is_lost(@sources, canceled, year))
+}
+
+pub spec fn Holding.reads_held(self) -> Int { @reads_where(year => is_held(@sources, year)) }
+
+pub spec fn Holding.stake_of(self, id: ContractId, canceled: Set<ContractId>) -> Int {
+  @reads_where(year => hangs_on(@sources, canceled, id, year))
+}
+
+pub spec fn Holding.stops(self, canceled: Set<ContractId>) -> Bool {
+  @is_still_published and is_lost(@sources, canceled, @last_year + 1)
 }
 
 // The runs go from `first` to `last`, with no gap and no overlap.

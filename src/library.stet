@@ -52,8 +52,13 @@ pub data Totals {
 
 pub fn Library.totals(self, canceled: Set<ContractId>) -> Totals {
   claim result.savings == @savings(canceled)
-  claim result.reads_lost == @titles.sum(title => title.holding.loss(canceled).reads)
-  claim result.years_lost == @titles.sum(title => title.holding.loss(canceled).years)
+  claim result.reads_lost == @titles.sum(title => title.holding.reads_lost(canceled))
+  claim result.years_lost == @titles.sum(title => title.holding.years_lost(canceled))
+  claim result.journals_hit == @titles.count(title => title.holding.years_lost(canceled) > 0)
+  claim result.journals_stopped == @titles.count(title => title.holding.stops(canceled))
+  claim result.journals_uncounted == @titles.count(
+    title => title.holding.years_lost(canceled) > 0 and title.holding.reads.size == 0
+  )
 
   var totals = Totals { savings: @savings(canceled) }
   for title in @titles {
@@ -89,11 +94,19 @@ fn Library.savings(self, canceled: Set<ContractId>) -> Int {
 }
 
 // The reads of the years that the library can read today.
-pub fn Library.held_reads(self) -> Int { @titles.sum(title => title.holding.held_reads()) }
+pub fn Library.held_reads(self) -> Int {
+  claim result == @titles.sum(title => title.holding.reads_held())
+
+  @titles.sum(title => title.holding.held_reads())
+}
 
 // For each contract, the reads that hang on it alone if the other ticks stay as they are. Since
 // contracts overlap, these don't add up to the reads that are lost.
 pub fn Library.reads_at_stake(self, canceled: Set<ContractId>) -> Map<ContractId, Int> {
+  claim every id: ContractId {
+    (result.get(id) else 0) == @titles.sum(title => title.holding.stake_of(id, canceled))
+  }
+
   var at_stake = Map<ContractId, Int>()
   for title in @titles { title.holding.add_stakes(canceled, edit at_stake) }
   at_stake
