@@ -4,7 +4,7 @@ import time
 import unicode
 import server/backend { Now, Staff, User }
 import ./access
-import ./catalog { Contract, ContractId }
+import ./catalog { Contract, ContractId, CoverageId }
 import ./state { State }
 
 pub data ListedContract { key id: ContractId, contract: Contract, title_count: Int }
@@ -53,7 +53,29 @@ pub fn insert(edit db: State, contract: Contract, this_year: Int) -> ContractId 
 }
 
 pub fn remove(edit db: State, id: ContractId) {
-  for key in db.coverage.all_with_key(it => it.contract, id).keys() { db.coverage.remove(key) }
+  // Its coverage goes with it, and no other contract's does.
+  claim every key: CoverageId {
+    spec line = (old db).coverage.row(key)
+    identical(db.coverage.row(key), if line?.contract_id == id { none } else { line })
+  }
+
+  keys = db.coverage.all_with_key(it => it.contract, id).keys()
+  for done, key in keys {
+    invariant every other: CoverageId {
+      identical(
+        db.coverage.row(other),
+        if keys[..done].has(other) { none } else { (old db).coverage.row(other) },
+      )
+    }
+
+    db.coverage.remove(key)
+  }
+
+  prove every key: CoverageId {
+    db.coverage.rows_with(it => it.contract, id).get(key) is none
+  }
+
+  prove db.coverage.count_by(it => it.contract, id) == 0
   db.contracts.remove(id)
 }
 

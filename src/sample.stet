@@ -2,7 +2,7 @@
 import calls
 import time
 import server/backend { Now, Staff, User }
-import ./catalog { ContractId, Coverage, Journal, JournalId }
+import ./catalog { ContractId, Coverage, CoverageId, Journal, JournalId }
 import ./contracts
 import ./coverage
 import ./sample_data { Deal }
@@ -54,9 +54,38 @@ export mutation load(_: Staff, edit db: State, now: Now) {
 
 // What a librarian has added since stays, and so does a sample journal that their contract covers.
 export mutation remove(_: Staff, edit db: State) {
+  claim every id: ContractId {
+    if Int(id) >= (old db).last_sample_id {
+      identical(db.contracts.row(id), (old db).contracts.row(id))
+    }
+  }
+
+  claim every id: JournalId {
+    if Int(id) >= (old db).last_sample_id {
+      identical(db.journals.row(id), (old db).journals.row(id))
+    }
+  }
+
   if db.last_sample_id == 0 { return }
   for id in db.contracts.all().keys() {
+    invariant every key: CoverageId {
+      if db.coverage.row(key) is some(line)
+          and (old db).contracts.row(line.contract_id) is not none {
+        db.contracts.row(line.contract_id) is not none
+      }
+    }
+
     if Int(id) < db.last_sample_id { contracts.remove(edit db, id) }
+  }
+
+  prove every id: ContractId {
+    if (old db).contracts.row(id) is not none and db.contracts.row(id) is none {
+      db.coverage.count_by(it => it.contract, id) == 0
+    }
+  } by {
+    prove every key: CoverageId {
+      db.coverage.rows_with(it => it.contract, id).get(key) is none
+    }
   }
 
   for id in db.journals.all().keys() {

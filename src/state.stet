@@ -144,7 +144,8 @@ pub State is saved_state.Stored {
         journals.has(id) or coverage.count_by(it => it.journal, id) == 0
       })
 
-    checks.guard_rule("a covered journal is on the list", are_listed)
+    kept_listed = checks.keeps_rule("a covered journal is on the list", are_listed)
+    proved require kept_listed
 
     are_on_record = coverage.all_new_values(
       before.coverage,
@@ -155,6 +156,23 @@ pub State is saved_state.Stored {
         contracts.has(id) or coverage.count_by(it => it.contract, id) == 0
       })
 
-    checks.guard_rule("only a contract that's on record covers anything", are_on_record)
+    kept_on_record =
+      checks.keeps_rule("only a contract that's on record covers anything", are_on_record)
+    proved require kept_on_record
+
+    proved require if before.has_sound_coverage() and checks.have_passed() {
+      after.has_sound_coverage()
+    }
   }
 }
+
+// This holds of every state that the server serves, so the planner can look up what a row names.
+pub spec fn State.has_sound_coverage(self) -> Bool {
+  every id: CoverageId {
+    if @coverage.row(id) is some(line) {
+      @journals.row(line.journal_id) is not none and @contracts.row(line.contract_id) is not none
+    }
+  }
+}
+
+pub proof fn new_state_has_sound_coverage() { claim State {}.has_sound_coverage() }

@@ -77,6 +77,16 @@ test "coverage names a journal and a contract that exist" {
   expect not is_allowed("lee", :librarian, db => cover(edit db, ContractId(9), acta))
 }
 
+test "a journal or a contract can only be removed along with its coverage" {
+  var covered = sample_state()
+  cover(edit covered, bundle, acta)
+  (is_journal, takes_coverage) = (each(false, true), each(false, true))
+  expect takes_coverage == is_allowed_from(covered, "lee", :librarian, db => {
+    if is_journal { db.journals.remove(acta) } else { db.contracts.remove(bundle) }
+    if takes_coverage { db.coverage.remove(CoverageId(3)) }
+  })
+}
+
 test "only its author can save, edit or delete a proposal" {
   (id, role) = (each("anns", "new"), each(Role.faculty, Role.admin))
   expect is_allowed("ann", role, db => db.proposals.put(id, proposal_by("ann", "Other")))
