@@ -136,6 +136,8 @@ export mutation delete(_: Staff, edit db: State, now: Now, seen: Seen<JournalDet
 }
 
 pub fn save(edit db: State, id: JournalId, journal: Journal, this_year: Int) {
+  claim if succeeds { state.is_counted_only_when_published(journal, this_year) }
+
   Masthead { title, first_year, last_year, .. } = journal.masthead
   if with_title(db, title) is some(other) and other != id {
     fail calls.invalid("A journal with that title is already listed.", field: "title")

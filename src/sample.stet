@@ -5,6 +5,7 @@ import server/backend { Now, Staff, User }
 import ./catalog { ContractId, Coverage, CoverageId, Journal, JournalId }
 import ./contracts
 import ./coverage
+import ./journals
 import ./sample_data { Deal }
 import ./state { State }
 
@@ -36,7 +37,7 @@ export mutation load(_: Staff, edit db: State, now: Now) {
     }
 
     journal_id = JournalId(db.next_id())
-    db.journals.insert(journal_id, journal)
+    journals.save(edit db, journal_id, journal, this_year)
     for deal in entry.deals {
       var extent = deal.extent(this_year)
       extent.first_year = max(extent.first_year, entry.masthead.first_year)

@@ -8,7 +8,7 @@ import server/saved_state
 import server/store
 import ./catalog {
   Contract, ContractId, ContractIndexes, Coverage, CoverageId, CoverageIndexes, Dollars, Journal,
-  JournalId, JournalIndexes, Name, Note,
+  JournalId, JournalIndexes, Masthead, Name, Note,
 }
 import ./roles { Role }
 
@@ -123,6 +123,15 @@ pub State is saved_state.Stored {
     kept_rights = tx.keeps_rule("permanent rights are to years that have begun", rights_are_paid)
     proved require kept_rights
 
+    // Reads of a year that was never published would be left out of every total, unnoticed.
+    counts_are_published = journals.all_changes(before.journals, (_, _, saved) => {
+      saved is not some(journal) or is_counted_only_when_published(journal, this_year)
+    })
+
+    kept_counts =
+      tx.keeps_rule("a count is for a year when the journal was published", counts_are_published)
+    proved require kept_counts
+
     // A library that was larger before there was a limit can still be corrected and cut down.
     tx.guard_rule(
       "the library doesn't grow past its limit",
@@ -164,6 +173,12 @@ pub State is saved_state.Stored {
       after.has_sound_coverage()
     }
   }
+}
+
+// This doesn't call `newest_year`, so that a slip there can't change the rule along with the code.
+pub fn is_counted_only_when_published(journal: Journal, this_year: Int) -> Bool {
+  Masthead { first_year, last_year, .. } = journal.masthead
+  journal.reads.all((year, _) => first_year <= year <= this_year and year <= (last_year else year))
 }
 
 // This holds of every state that the server serves, so the planner can look up what a row names.

@@ -63,6 +63,15 @@ test "permanent rights are to years that have begun" {
     == (last is 1960 | 1970)
 }
 
+test "a count is for a year when the journal was published" {
+  year = each(1959, 1960, 1965, 1966, 1970, 1971)  // These changes are made in 1970.
+  last_year: Int? = each(none, some(1965), some(1980))
+  var counted = Journal { masthead: Masthead { title: "Acta", first_year: 1960, last_year } }
+  counted.reads[year] = 5
+  expect is_allowed("lee", :librarian, db => db.journals.put(acta, counted))
+    == (year is 1960 | 1965 or (year is 1966 | 1970 and last_year != 1965))
+}
+
 fn cover(edit db: State, contract_id: ContractId, journal_id: JournalId) {
   line = Coverage { contract_id, journal_id, extent: Extent { first_year: 2000 } }
   db.coverage.put(CoverageId(3), line)
