@@ -17,6 +17,8 @@ pub data Imported { added: Int = 0, updated: Int = 0 }
 export mutation upload(_: Staff, edit db: State, now: Now, file: sheet.Upload) -> Imported {
   var imported = Imported {}, seen = Set<JournalId>()
   sheet.each_row(file.bytes, ["Title"], is_known_heading, row => {
+    invariant db.adds_no_twin_title(old db)
+
     known_id = journals.with_title(db, row.cell("title"))
     id = known_id else JournalId(db.next_id())
     if seen.has(id) { fail calls.invalid("That title is in an earlier row too.") }

@@ -135,8 +135,10 @@ export mutation delete(_: Staff, edit db: State, now: Now, seen: Seen<JournalDet
   db.journals.remove(id)
 }
 
+// Every journal is saved through here.
 pub fn save(edit db: State, id: JournalId, journal: Journal, this_year: Int) {
   claim if succeeds { state.is_counted_only_when_published(journal, this_year) }
+  claim db.adds_no_twin_title(old db)
 
   Masthead { title, first_year, last_year, .. } = journal.masthead
   if with_title(db, title) is some(other) and other != id {

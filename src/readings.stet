@@ -5,6 +5,7 @@ import server/backend { Now, Staff }
 import ../share/years { Year }
 import ./access
 import ./catalog { Journal, JournalId, ReadCount }
+import ./journals
 import ./state { State }
 
 // `count` is none if nobody has entered one.
@@ -35,8 +36,7 @@ export mutation save(
     if entry.count is some(count) { journal.reads[entry.year] = count }
   }
 
-  check_years(journal, this_year)
-  db.journals.put(id, journal)
+  journals.save(edit db, id, journal, this_year)
   by_year(journal, this_year)
 }
 

@@ -31,6 +31,8 @@ export mutation load(_: Staff, edit db: State, now: Now) {
   }
 
   for entry in sample_data.entries() {
+    invariant db.adds_no_twin_title(old db)
+
     var journal = Journal { masthead: entry.masthead }
     for year in entry.masthead.first_year..=this_year {
       journal.reads[year] = entry.reads_at(this_year - year)

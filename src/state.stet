@@ -2,6 +2,7 @@
 // synced to a log on disk before the reply is sent.
 import system
 import time
+import unicode
 import server/members
 import server/private_rows { Private }
 import server/saved_state
@@ -132,6 +133,25 @@ pub State is saved_state.Stored {
       tx.keeps_rule("a count is for a year when the journal was published", counts_are_published)
     proved require kept_counts
 
+    // An import finds a journal by its title, and a kept year is explained by its contract's name.
+    titles_differ = journals.all_new_values(
+      before.journals,
+      it => unicode.name_key(it.masthead.title),
+      key => journals.count_by(it => it.title, key)
+        <= max(1, before.journals.count_by(it => it.title, key)),
+    )
+    kept_titles = tx.keeps_rule("no two journals have the same title", titles_differ)
+    proved require kept_titles
+
+    names_differ = contracts.all_new_values(
+      before.contracts,
+      it => unicode.name_key(it.name),
+      key => contracts.count_by(it => it.name, key)
+        <= max(1, before.contracts.count_by(it => it.name, key)),
+    )
+    kept_names = tx.keeps_rule("no two contracts have the same name", names_differ)
+    proved require kept_names
+
     // A library that was larger before there was a limit can still be corrected and cut down.
     tx.guard_rule(
       "the library doesn't grow past its limit",
@@ -179,6 +199,14 @@ pub State is saved_state.Stored {
 pub fn is_counted_only_when_published(journal: Journal, this_year: Int) -> Bool {
   Masthead { first_year, last_year, .. } = journal.masthead
   journal.reads.all((year, _) => first_year <= year <= this_year and year <= (last_year else year))
+}
+
+// This is the rule about titles, for a change that's partway through saving many journals.
+pub spec fn State.adds_no_twin_title(self, before: State) -> Bool {
+  every key: Text {
+    @journals.rows_with(it => it.title, key).size()
+      <= max(1, before.journals.rows_with(it => it.title, key).size())
+  }
 }
 
 // This holds of every state that the server serves, so the planner can look up what a row names.

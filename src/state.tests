@@ -72,6 +72,17 @@ test "a count is for a year when the journal was published" {
     == (year is 1960 | 1965 or (year is 1966 | 1970 and last_year != 1965))
 }
 
+test "no two journals have the same title, and no two contracts the same name" {
+  (title, name, is_new) =
+    each(("ACTA", "BUNDLE", false), (" acta", "bundle ", false), ("Acta II", "Bundle II", true))
+  contract = Contract { name, cost: 1 }
+  expect is_allowed("lee", :librarian, db => db.journals.put(JournalId(9), journal(title)))
+    == is_new
+  expect is_allowed("lee", :librarian, db => db.contracts.put(ContractId(9), contract)) == is_new
+  expect is_allowed("lee", :librarian, db => db.journals.put(acta, journal(title)))
+  expect is_allowed("lee", :librarian, db => db.contracts.put(bundle, contract))
+}
+
 fn cover(edit db: State, contract_id: ContractId, journal_id: JournalId) {
   line = Coverage { contract_id, journal_id, extent: Extent { first_year: 2000 } }
   db.coverage.put(CoverageId(3), line)
