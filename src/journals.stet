@@ -11,7 +11,9 @@ import ./catalog {
   Contract, ContractId, Coverage, CoverageId, Extent, Journal, JournalId, Masthead,
 }
 import ./coverage
+import ./meaning
 import ./paging
+import ./proofs/lists
 import ./readings { YearReads }
 import ./state { State }
 
@@ -47,7 +49,19 @@ export query list(_: User, db: State, query: Query) -> ServerPage<ListedJournal>
 }
 
 pub fn in_title_order(db: State) -> List<JournalId> {
-  db.journals.all_by(it => it.title_order).keys()
+  claim is_permutation(result, meaning.journal_ids(db))
+
+  ids = db.journals.all_by(it => it.title_order).keys()
+
+  // A proof knows that this walk misses no journal, but not that it has none twice.
+  if ids.size != db.journals.size() { panic("each journal has one place in the order of titles") }
+  spec saved = meaning.journal_ids(db)
+  prove every id: JournalId { ids.has(id) == (db.journals.row(id) is not none) }
+  prove every id in saved { ids.has(id) }
+  proof pigeonhole(saved, it => it, ids)
+  prove ids.all_distinct(it => it)
+  proof lists.same_members_once(ids, saved)
+  ids
 }
 
 // These two are for an id that came from the store. For one from a caller, use access.journal.

@@ -1,25 +1,59 @@
 // A copy of the catalog to try cancellations on. Nothing that's done with it can reach the store.
+part proofs/copying
+
 import ../share/years { Year }
-import ./catalog { Contract, ContractId, Coverage, Journal, JournalId }
+import ./catalog { Contract, ContractId, Coverage, CoverageId, Journal, JournalId }
 import ./holding { Holding }
+import ./journals
+import ./meaning
+import ./proofs/lists
 import ./state { State }
 import ./survival { Source }
 
 // Its name and its count for each year stay in the store, since a large library's wouldn't fit.
 pub data Title { id: JournalId, holding: Holding }
 
-// `titles` are in the order of their names.
-pub data Library { this_year: Int, contracts: Map<ContractId, Contract>, titles: List<Title> }
+// `titles` are in the order of their names. Only claims have `db`, the state that it's a copy of.
+pub type Library {
+  pub readonly this_year: Int,
+  pub readonly contracts: Map<ContractId, Contract>,
+  pub readonly titles: List<Title>,
+  pub readonly db: ProofOnly<State>,
+}
+  claim are_contracts_of(@contracts, @db)
+  claim is_permutation(@titles.map(title => title.id), meaning.journal_ids(@db))
+  claim every title in @titles { title.is_copy_of(@db, @this_year) }
 
 pub fn load(db: State, this_year: Int) -> Library {
-  contracts = db.contracts.all().to_map()
-  titles = db.journals.all_by(it => it.title_order).map(row => {
-    lines = db.coverage.all_with_key(it => it.journal, row.key())
-    sources = lines.map(line => source_of(line.value(), contracts))
-    Title { id: row.key(), holding: row.read(journal => holding_of(journal, sources, this_year)) }
-  })
+  claim result.this_year == this_year and identical(result.db, db)
 
-  Library { this_year, contracts, titles }
+  contracts = db.contracts.all().to_map()
+  ids = journals.in_title_order(db)
+  titles = ids.map(id => title_of(db, contracts, id, this_year))
+  prove titles.map(title => title.id) == ids
+  Library { this_year, contracts, titles, db: proof_only(db) }
+}
+
+fn title_of(
+  db: State,
+  contracts: Map<ContractId, Contract>,
+  id: JournalId,
+  this_year: Int,
+) -> Title {
+  proved require are_contracts_of(contracts, db)
+  claim result.id == id and result.is_copy_of(db, this_year)
+
+  sources = sources_of(db, contracts, id)
+  holding = db.journals.read(id, journal => holding_of(journal, sources, this_year))
+    else panic("the id is a listed journal's")
+  Title { id, holding }
+}
+
+fn sources_of(db: State, contracts: Map<ContractId, Contract>, id: JournalId) -> List<Source> {
+  proved require are_contracts_of(contracts, db)
+  claim are_sources_of(result, db, id)
+
+  db.coverage.all_with_key(it => it.journal, id).values().map(line => source_of(line, contracts))
 }
 
 fn source_of(line: Coverage, contracts: Map<ContractId, Contract>) -> Source {
@@ -50,15 +84,20 @@ pub data Totals {
   journals_uncounted: Int = 0,
 }
 
+pub spec fn Totals.are_true_of(self, db: State, this_year: Int, canceled: Set<ContractId>) -> Bool {
+  ids = meaning.journal_ids(db)
+  @savings == meaning.savings(db, canceled)
+    and @reads_lost == ids.sum(id => meaning.reads_lost(db, this_year, canceled, id))
+    and @years_lost == ids.sum(id => meaning.years_lost(db, this_year, canceled, id))
+    and @journals_hit == ids.count(id => meaning.years_lost(db, this_year, canceled, id) > 0)
+    and @journals_stopped == ids.count(id => meaning.stops(db, this_year, canceled, id))
+    and @journals_uncounted == ids.count(
+      id => meaning.years_lost(db, this_year, canceled, id) > 0 and not meaning.has_counts(db, id)
+    )
+}
+
 pub fn Library.totals(self, canceled: Set<ContractId>) -> Totals {
-  claim result.savings == @savings(canceled)
-  claim result.reads_lost == @titles.sum(title => title.holding.reads_lost(canceled))
-  claim result.years_lost == @titles.sum(title => title.holding.years_lost(canceled))
-  claim result.journals_hit == @titles.count(title => title.holding.years_lost(canceled) > 0)
-  claim result.journals_stopped == @titles.count(title => title.holding.stops(canceled))
-  claim result.journals_uncounted == @titles.count(
-    title => title.holding.years_lost(canceled) > 0 and title.holding.reads.size == 0
-  )
+  claim result.are_true_of(@db, @this_year, canceled)
 
   var totals = Totals { savings: @savings(canceled) }
   for title in @titles {
@@ -70,19 +109,20 @@ pub fn Library.totals(self, canceled: Set<ContractId>) -> Totals {
     if title.holding.new_issues(canceled) is :lost(_) { totals.journals_stopped += 1 }
   }
 
+  prove totals.reads_lost == @titles.sum(title => title.holding.reads_lost(canceled))
+  prove totals.years_lost == @titles.sum(title => title.holding.years_lost(canceled))
+  prove totals.journals_hit == @titles.count(title => title.holding.years_lost(canceled) > 0)
+  prove totals.journals_stopped == @titles.count(title => title.holding.stops(canceled))
+  prove totals.journals_uncounted == @titles.count(
+    title => title.holding.years_lost(canceled) > 0 and not title.holding.has_counts
+  )
+  proof @adds_up_the_journals(canceled)
   totals
 }
 
 // A contract that has ended or been deleted saves nothing, even if a proposal still ticks it.
 fn Library.savings(self, canceled: Set<ContractId>) -> Int {
-  claim result == @contracts.keys().sum(id => {
-    if canceled.has(id) and @contracts.get(id) is some(it) and not it.has_ended {
-      it.cost
-    } else {
-      0
-    }
-  })
-
+  claim result == meaning.savings(@db, canceled)
   claim 0 <= result <= @contracts.values().sum(contract => contract.cost)
 
   var savings = 0
@@ -90,13 +130,25 @@ fn Library.savings(self, canceled: Set<ContractId>) -> Int {
     if canceled.has(id) and not contract.has_ended { savings += contract.cost }
   }
 
+  prove savings == @contracts.keys().sum(id => meaning.saving(@db, canceled, id))
+  proof lists.same_members_once(@contracts.keys(), meaning.contract_ids(@db))
   savings
 }
 
 // The reads of the years that the library can read today.
 pub fn Library.held_reads(self) -> Int {
-  claim result == @titles.sum(title => title.holding.reads_held())
+  claim result == meaning.journal_ids(@db).sum(id => meaning.reads_held(@db, @this_year, id))
 
+  prove every title in @titles {
+    title.holding.reads_held() == meaning.reads_held(@db, @this_year, title.id)
+  } by {
+    title.has_true_figures(@db, @this_year, Set())
+  }
+
+  proof @sums_each_journal(
+    title => title.holding.reads_held(),
+    id => meaning.reads_held(@db, @this_year, id),
+  )
   @titles.sum(title => title.holding.held_reads())
 }
 
@@ -104,7 +156,10 @@ pub fn Library.held_reads(self) -> Int {
 // contracts overlap, these don't add up to the reads that are lost.
 pub fn Library.reads_at_stake(self, canceled: Set<ContractId>) -> Map<ContractId, Int> {
   claim every id: ContractId {
-    (result.get(id) else 0) == @titles.sum(title => title.holding.stake_of(id, canceled))
+    (result.get(id) else 0) == meaning.reads_at_stake(@db, @this_year, canceled, id)
+  } by {
+    prove (result.get(id) else 0) == @titles.sum(title => title.holding.stake_of(id, canceled))
+    @adds_up_the_stakes(canceled, id)
   }
 
   var at_stake = Map<ContractId, Int>()

@@ -109,11 +109,11 @@ spec fn covers(source: Source, year: Int) -> Bool {
   year >= source.extent.first_year and (source.extent.last_year is not some(last) or year <= last)
 }
 
-spec fn is_running(source: Source, year: Int) -> Bool {
+pub spec fn is_running(source: Source, year: Int) -> Bool {
   covers(source, year) and not source.has_ended
 }
 
-spec fn is_owned(source: Source, year: Int) -> Bool {
+pub spec fn is_owned(source: Source, year: Int) -> Bool {
   covers(source, year)
     and source.extent.has_rights
     and source.permanent is some(paid)

@@ -1,0 +1,149 @@
+// The brief's rules, in terms of the saved rows. Only claims use these, and they share no code with
+// the planner.
+import ./catalog { ContractId, Coverage, CoverageId, JournalId }
+import ./state { State }
+
+// ## One year of one journal
+
+// The contract is running, and lists that year of the journal.
+pub spec fn supplies(db: State, id: ContractId, journal_id: JournalId, year: Int) -> Bool {
+  db.contracts.row(id) is some(contract) and not contract.has_ended and any key: CoverageId {
+    db.coverage.row(key) is some(line) and lists(line, id, journal_id, year)
+  }
+}
+
+// The contract's permanent rights reach that year of the journal.
+pub spec fn grants(db: State, id: ContractId, journal_id: JournalId, year: Int) -> Bool {
+  db.contracts.row(id)?.permanent is some(paid)
+    and paid.first <= year <= paid.last
+    and any key: CoverageId {
+      db.coverage.row(key) is some(line)
+        and lists(line, id, journal_id, year)
+        and line.extent.has_rights
+    }
+}
+
+spec fn lists(line: Coverage, id: ContractId, journal_id: JournalId, year: Int) -> Bool {
+  line.contract_id == id
+    and line.journal_id == journal_id
+    and line.extent.first_year <= year
+    and (line.extent.last_year is not some(last) or year <= last)
+}
+
+pub spec fn is_held(db: State, journal_id: JournalId, year: Int) -> Bool {
+  any id: ContractId {
+    supplies(db, id, journal_id, year) or grants(db, id, journal_id, year)
+  }
+}
+
+// It can be read today, and no remaining contract or permanent right covers it.
+pub spec fn is_lost(
+  db: State,
+  canceled: Set<ContractId>,
+  journal_id: JournalId,
+  year: Int,
+) -> Bool {
+  is_held(db, journal_id, year) and every id: ContractId {
+    not grants(db, id, journal_id, year)
+      and (canceled.has(id) or not supplies(db, id, journal_id, year))
+  }
+}
+
+// It's lost if this contract is canceled, and kept if it isn't, with the other ticks as they are.
+pub spec fn hangs_on(
+  db: State,
+  canceled: Set<ContractId>,
+  id: ContractId,
+  journal_id: JournalId,
+  year: Int,
+) -> Bool {
+  supplies(db, id, journal_id, year) and every other: ContractId {
+    not grants(db, other, journal_id, year)
+      and (other == id or canceled.has(other) or not supplies(db, other, journal_id, year))
+  }
+}
+
+pub spec fn reads_in(db: State, id: JournalId, year: Int) -> Int {
+  if db.journals.row(id) is some(journal) { journal.reads.get(year) else 0 } else { 0 }
+}
+
+// ## A whole journal
+
+pub spec fn published_years(db: State, this_year: Int, id: JournalId) -> [Int] {
+  masthead = db.journals.row(id)?.masthead else return []
+  range_list(masthead.first_year, min(masthead.last_year else this_year, this_year) + 1)
+}
+
+pub spec fn has_new_issues(db: State, this_year: Int, id: JournalId) -> Bool {
+  db.journals.row(id) is some(journal)
+    and (journal.masthead.last_year is not some(last) or last > this_year)
+}
+
+pub spec fn has_counts(db: State, id: JournalId) -> Bool {
+  db.journals.row(id) is some(journal) and journal.reads.size > 0
+}
+
+pub spec fn years_lost(db: State, this_year: Int, canceled: Set<ContractId>, id: JournalId) -> Int {
+  published_years(db, this_year, id).count(year => is_lost(db, canceled, id, year))
+}
+
+pub spec fn reads_lost(db: State, this_year: Int, canceled: Set<ContractId>, id: JournalId) -> Int {
+  published_years(db, this_year, id)
+    .sum(year => if is_lost(db, canceled, id, year) { reads_in(db, id, year) } else { 0 })
+}
+
+pub spec fn reads_held(db: State, this_year: Int, id: JournalId) -> Int {
+  published_years(db, this_year, id)
+    .sum(year => if is_held(db, id, year) { reads_in(db, id, year) } else { 0 })
+}
+
+pub spec fn reads_hanging_on(
+  db: State,
+  this_year: Int,
+  canceled: Set<ContractId>,
+  contract_id: ContractId,
+  id: JournalId,
+) -> Int {
+  published_years(db, this_year, id).sum(year => if hangs_on(db, canceled, contract_id, id, year) {
+    reads_in(db, id, year)
+  } else {
+    0
+  })
+}
+
+pub spec fn stops(db: State, this_year: Int, canceled: Set<ContractId>, id: JournalId) -> Bool {
+  has_new_issues(db, this_year, id) and is_lost(db, canceled, id, this_year + 1)
+}
+
+// ## The whole library
+
+pub spec fn journal_ids(db: State) -> [JournalId] {
+  opaque
+
+  claim result.size == db.journals.contents().size() and result.all_distinct(it => it)
+  claim every id: JournalId { result.has(id) == (db.journals.row(id) is not none) }
+
+  db.journals.entries().map(it => it.0)
+}
+
+pub spec fn contract_ids(db: State) -> [ContractId] {
+  opaque
+
+  claim result.all_distinct(it => it)
+  claim every id: ContractId { result.has(id) == (db.contracts.row(id) is not none) }
+
+  db.contracts.entries().map(it => it.0)
+}
+
+// A contract that has ended or been deleted saves nothing.
+pub spec fn saving(db: State, canceled: Set<ContractId>, id: ContractId) -> Int {
+  if canceled.has(id) and db.contracts.row(id) is some(it) and not it.has_ended { it.cost } else { 0 }
+}
+
+pub spec fn savings(db: State, canceled: Set<ContractId>) -> Int {
+  contract_ids(db).sum(id => saving(db, canceled, id))
+}
+
+pub spec fn reads_at_stake(db: State, this_year: Int, canceled: Set<ContractId>, contract_id: ContractId) -> Int {
+  journal_ids(db).sum(id => reads_hanging_on(db, this_year, canceled, contract_id, id))
+}

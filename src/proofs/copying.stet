@@ -1,0 +1,199 @@
+// Why what's true of a Library is true of the rows that it was copied from.
+part of library
+
+// ## What a true copy is
+
+spec fn are_contracts_of(contracts: Map<ContractId, Contract>, db: State) -> Bool {
+  every id: ContractId { identical(contracts.get(id), db.contracts.row(id)) }
+}
+
+pub spec fn Title.is_copy_of(self, db: State, this_year: Int) -> Bool {
+  db.journals.row(@id) is some(journal)
+    and @holding.first_year == journal.masthead.first_year
+    and @holding.last_year == min(journal.masthead.last_year else this_year, this_year)
+    and @holding.is_still_published == meaning.has_new_issues(db, this_year, @id)
+    and identical(@holding.reads, journal.reads)
+    and are_sources_of(@holding.sources, db, @id)
+}
+
+// There's a source for each of the journal's rows of coverage, and no other.
+spec fn are_sources_of(sources: [Source], db: State, id: JournalId) -> Bool {
+  opaque
+  (every source in sources {
+    any key: CoverageId {
+      db.coverage.row(key) is some(line)
+        and line.journal_id == id
+        and is_source_for(source, db, line)
+    }
+  })
+    and every key: CoverageId {
+      if db.coverage.row(key) is some(line) and line.journal_id == id {
+        any source in sources { is_source_for(source, db, line) }
+      }
+    }
+}
+
+spec fn is_source_for(source: Source, db: State, line: Coverage) -> Bool {
+  db.contracts.row(line.contract_id) is some(contract)
+    and source.contract_id == line.contract_id
+    and source.extent == line.extent
+    and source.has_ended == contract.has_ended
+    and source.permanent == contract.permanent
+}
+
+// ## One year
+
+pub proof fn Title.has_true_cover(self, db: State, year: Int) {
+  require are_sources_of(@holding.sources, db, @id)
+  claim every id: ContractId {
+    meaning.supplies(db, id, @id, year)
+      == any it in @holding.sources { it.contract_id == id and survival.is_running(it, year) }
+  }
+
+  claim every id: ContractId {
+    meaning.grants(db, id, @id, year)
+      == any it in @holding.sources { it.contract_id == id and survival.is_owned(it, year) }
+  }
+}
+
+pub proof fn Title.has_true_fate(self, db: State, canceled: Set<ContractId>, year: Int) {
+  require are_sources_of(@holding.sources, db, @id)
+  claim survival.is_held(@holding.sources, year) == meaning.is_held(db, @id, year)
+  claim survival.is_lost(@holding.sources, canceled, year)
+    == meaning.is_lost(db, canceled, @id, year)
+  claim every id: ContractId {
+    survival.hangs_on(@holding.sources, canceled, id, year)
+      == meaning.hangs_on(db, canceled, id, @id, year)
+  }
+
+  @has_true_cover(db, year)
+}
+
+// ## One journal
+
+pub proof fn Title.has_true_figures(self, db: State, this_year: Int, canceled: Set<ContractId>) {
+  require @is_copy_of(db, this_year)
+  claim @holding.years_lost(canceled) == meaning.years_lost(db, this_year, canceled, @id)
+  claim @holding.reads_lost(canceled) == meaning.reads_lost(db, this_year, canceled, @id)
+  claim @holding.reads_held() == meaning.reads_held(db, this_year, @id)
+  claim @holding.stops(canceled) == meaning.stops(db, this_year, canceled, @id)
+  claim @holding.has_counts == meaning.has_counts(db, @id)
+
+  prove @holding.years() == meaning.published_years(db, this_year, @id)
+  prove every year in @holding.years() {
+    survival.is_lost(@holding.sources, canceled, year) == meaning.is_lost(db, canceled, @id, year)
+      and survival.is_held(@holding.sources, year) == meaning.is_held(db, @id, year)
+  } by {
+    @has_true_fate(db, canceled, year)
+  }
+
+  @has_true_fate(db, canceled, @holding.last_year + 1)
+}
+
+proof fn Title.has_true_stake(
+  self,
+  db: State,
+  this_year: Int,
+  canceled: Set<ContractId>,
+  id: ContractId,
+) {
+  require @is_copy_of(db, this_year)
+  claim @holding.stake_of(id, canceled)
+    == meaning.reads_hanging_on(db, this_year, canceled, id, @id)
+
+  prove @holding.years() == meaning.published_years(db, this_year, @id)
+  prove every year in @holding.years() {
+    survival.hangs_on(@holding.sources, canceled, id, year)
+      == meaning.hangs_on(db, canceled, id, @id, year)
+  } by {
+    @has_true_fate(db, canceled, year)
+  }
+}
+
+// ## The whole library
+
+proof fn Library.sums_each_journal(
+  self,
+  of_title: fn(Title) -> Int,
+  of_journal: fn(JournalId) -> Int,
+) {
+  require every title in @titles { of_title(title) == of_journal(title.id) }
+  claim @titles.sum(of_title) == meaning.journal_ids(@db).sum(of_journal)
+
+  permutation_sum(@titles.map(title => title.id), meaning.journal_ids(@db), of_journal)
+}
+
+pub proof fn Library.counts_each_journal(
+  self,
+  of_title: fn(Title) -> Bool,
+  of_journal: fn(JournalId) -> Bool,
+) {
+  require every title in @titles { of_title(title) == of_journal(title.id) }
+  claim @titles.count(of_title) == meaning.journal_ids(@db).count(of_journal)
+
+  prove @titles.count(of_title) == @titles.map(title => title.id).count(of_journal)
+}
+
+proof fn Library.adds_up_the_stakes(self, canceled: Set<ContractId>, id: ContractId) {
+  claim @titles.sum(title => title.holding.stake_of(id, canceled))
+    == meaning.reads_at_stake(@db, @this_year, canceled, id)
+
+  prove every title in @titles {
+    title.holding.stake_of(id, canceled)
+      == meaning.reads_hanging_on(@db, @this_year, canceled, id, title.id)
+  } by {
+    title.has_true_stake(@db, @this_year, canceled, id)
+  }
+
+  @sums_each_journal(
+    title => title.holding.stake_of(id, canceled),
+    it => meaning.reads_hanging_on(@db, @this_year, canceled, id, it),
+  )
+}
+
+proof fn Library.adds_up_the_journals(self, canceled: Set<ContractId>) {
+  spec ids = meaning.journal_ids(@db)
+  claim @titles.sum(it => it.holding.reads_lost(canceled))
+    == ids.sum(id => meaning.reads_lost(@db, @this_year, canceled, id))
+  claim @titles.sum(it => it.holding.years_lost(canceled))
+    == ids.sum(id => meaning.years_lost(@db, @this_year, canceled, id))
+  claim @titles.count(it => it.holding.years_lost(canceled) > 0)
+    == ids.count(id => meaning.years_lost(@db, @this_year, canceled, id) > 0)
+  claim @titles.count(it => it.holding.stops(canceled))
+    == ids.count(id => meaning.stops(@db, @this_year, canceled, id))
+  claim @titles.count(it => it.holding.years_lost(canceled) > 0 and not it.holding.has_counts)
+    == ids.count(
+      id => meaning.years_lost(@db, @this_year, canceled, id) > 0
+        and not meaning.has_counts(@db, id)
+    )
+
+  prove every it in @titles {
+    it.holding.reads_lost(canceled) == meaning.reads_lost(@db, @this_year, canceled, it.id)
+      and it.holding.years_lost(canceled) == meaning.years_lost(@db, @this_year, canceled, it.id)
+      and it.holding.stops(canceled) == meaning.stops(@db, @this_year, canceled, it.id)
+      and it.holding.has_counts == meaning.has_counts(@db, it.id)
+  } by {
+    it.has_true_figures(@db, @this_year, canceled)
+  }
+
+  @sums_each_journal(
+    it => it.holding.reads_lost(canceled),
+    id => meaning.reads_lost(@db, @this_year, canceled, id),
+  )
+  @sums_each_journal(
+    it => it.holding.years_lost(canceled),
+    id => meaning.years_lost(@db, @this_year, canceled, id),
+  )
+  @counts_each_journal(
+    it => it.holding.years_lost(canceled) > 0,
+    id => meaning.years_lost(@db, @this_year, canceled, id) > 0,
+  )
+  @counts_each_journal(
+    it => it.holding.stops(canceled),
+    id => meaning.stops(@db, @this_year, canceled, id),
+  )
+  @counts_each_journal(
+    it => it.holding.years_lost(canceled) > 0 and not it.holding.has_counts,
+    id => meaning.years_lost(@db, @this_year, canceled, id) > 0 and not meaning.has_counts(@db, id),
+  )
+}
