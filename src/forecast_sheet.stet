@@ -18,16 +18,10 @@ pub fn download(_: http.SignedIn<Text>, edit out: http.Stream, request: Request,
   shelves = request.compute(() => library.load(db, this_year))
   var headings = csv.Writer.for_people(',', [:words, :words, :general, :general, :words, :words])
   headings.write_row(["Title", "Subject", "From", "To", "Outcome", "Contract", "Reads a year"])
-  sheet_download.send(
-    request,
-    edit out,
-    "what-survives.csv",
-    headings,
-    shelves.titles,
-    (rows, title) => {
-      write(edit rows, outlooks.outlook(db, shelves, title, canceled))
-    },
-  )
+  places = List.filled_by(shelves.titles.size, place => Int(place))
+  sheet_download.send(request, edit out, "what-survives.csv", headings, places, (rows, place) => {
+    write(edit rows, outlooks.outlook(shelves, place, canceled))
+  })
 }
 
 fn write(edit out: csv.Writer, outlook: Outlook) {

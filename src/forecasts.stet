@@ -44,7 +44,7 @@ pub fn forecast(db: State, this_year: Int, canceled: List<ContractId>, query: Qu
     held_reads: shelves.held_reads(),
     choices: choices(shelves, ticks),
     subjects: subjects(db),
-    journals: outlooks.page(db, shelves, ticks, query),
+    journals: outlooks.page(shelves, ticks, query),
   }
 }
 

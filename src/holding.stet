@@ -174,7 +174,7 @@ pub fn Holding.loses_differently(self, first: Set<ContractId>, second: Set<Contr
 pub data Run { key first: Int, last: Int, fate: Fate }
 
 pub fn Holding.runs(self, canceled: Set<ContractId>) -> List<Run> {
-  claim if @first_year <= @last_year { tiles(result, @first_year, @last_year) }
+  claim if @first_year <= @last_year { tiles(result, @first_year, @last_year) } else { result.is_empty() }
   claim every run in result { @is_true_of(canceled, run) }
 
   var runs = List<Run>()

@@ -13,12 +13,13 @@ import ./survival { Source }
 // Its name and its count for each year stay in the store, since a large library's wouldn't fit.
 pub data Title { id: JournalId, holding: Holding }
 
-// `titles` are in the order of their names. Only claims have `db`, the state that it's a copy of.
+// `titles` are in the order of their names. `db` is the version of the state that they were
+// copied from, which shares its rows with the store.
 pub type Library {
   pub readonly this_year: Int,
   pub readonly contracts: Map<ContractId, Contract>,
   pub readonly titles: List<Title>,
-  pub readonly db: ProofOnly<State>,
+  pub readonly db: State,
 }
   claim are_contracts_of(@contracts, @db)
   claim is_permutation(@titles.map(title => title.id), meaning.journal_ids(@db))
@@ -31,7 +32,7 @@ pub fn load(db: State, this_year: Int) -> Library {
   ids = journals.in_title_order(db)
   titles = ids.map(id => title_of(db, contracts, id, this_year))
   prove titles.map(title => title.id) == ids
-  Library { this_year, contracts, titles, db: proof_only(db) }
+  Library { this_year, contracts, titles, db: copy db }
 }
 
 fn title_of(

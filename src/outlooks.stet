@@ -1,13 +1,14 @@
 // The rows of the chart: each journal's years, with what becomes of them and why.
 import fields
 import extra/data_table { Query, ServerPage }
-import ./catalog { ContractId, JournalId }
+import ./catalog { ContractId, Journal, JournalId }
 import ./holding { Loss }
 import ./journals
 import ./library { Library, Title }
+import ./meaning
 import ./paging
 import ./state { State }
-import ./survival { Fate }
+import ./survival { Fate, fate_of }
 
 pub table Outcome | label: Str {
   subscribed      | "Kept by a contract"
@@ -35,31 +36,92 @@ pub data Outlook {
 
 pub Outlook is fields.Fields
 
-pub fn outlook(db: State, shelves: Library, title: Title, canceled: Set<ContractId>) -> Outlook {
-  journal = journals.get(db, title.id)
+// `place` is the journal's among the library's titles.
+pub fn outlook(shelves: Library, place: Int, canceled: Set<ContractId>) -> Outlook {
+  require 0 <= place < shelves.titles.size
+  claim result.id == shelves.titles[place].id
+  claim result.is_true_of(shelves.db, shelves.this_year, canceled)
+
+  title = shelves.titles[place]
+  proof title.has_true_figures(shelves.db, shelves.this_year, canceled)
+  journal = journals.get(shelves.db, title.id)
   holding = title.holding
   loss = holding.loss(canceled)
+  next_year = verdict(shelves, holding.new_issues(canceled))
+  prove if holding.is_still_published {
+    next_year.is_true_of(shelves.db, canceled, title.id, shelves.this_year + 1)
+  } by {
+    tells_the_truth(shelves, title, canceled, shelves.this_year + 1, next_year)
+  }
+
   Outlook {
     id: title.id,
     title: journal.masthead.title,
     subject: journal.masthead.trimmed_subject(),
-    stretches: holding.runs(canceled).map(run => Stretch {
-      first: run.first,
-      last: run.last,
-      verdict: verdict(shelves, run.fate),
-      reads: List.filled_by(run.last - run.first + 1, i => journal.reads.get(run.first + i) else 0),
-    }),
-    new_issues: if holding.is_still_published {
-      verdict(shelves, holding.new_issues(canceled))
-    } else {
-      none
-    },
+    stretches: stretches_of(shelves, title, journal, canceled),
+    new_issues: if holding.is_still_published { next_year } else { none },
     years_lost: loss.years,
     reads_lost: loss.reads,
   }
 }
 
+fn stretches_of(
+  shelves: Library,
+  title: Title,
+  journal: Journal,
+  canceled: Set<ContractId>,
+) -> List<Stretch> {
+  proved require title.is_copy_of(shelves.db, shelves.this_year)
+    and identical(shelves.db.journals.row(title.id), some(journal))
+  claim have_each_year(result, meaning.published_years(shelves.db, shelves.this_year, title.id))
+  claim every stretch in result { stretch.is_true_of(shelves.db, canceled, title.id) }
+
+  runs = title.holding.runs(canceled)
+  stretches = runs.map(run => Stretch {
+    first: run.first,
+    last: run.last,
+    verdict: verdict(shelves, run.fate),
+    reads: List.filled_by(run.last - run.first + 1, i => journal.reads.get(run.first + i) else 0),
+  })
+
+  prove every stretch in stretches {
+    every year in stretch.first..=stretch.last {
+      stretch.verdict.is_true_of(shelves.db, canceled, title.id, year)
+    }
+  } by {
+    tells_the_truth(shelves, title, canceled, year, stretch.verdict)
+  }
+
+  stretches
+}
+
+proof fn tells_the_truth(
+  shelves: Library,
+  title: Title,
+  canceled: Set<ContractId>,
+  year: Int,
+  said: Verdict,
+) {
+  require title.is_copy_of(shelves.db, shelves.this_year) and 0 <= year <= 3000
+  require said.words(shelves.db, fate_of(title.holding.sources, canceled, year))
+  claim said.is_true_of(shelves.db, canceled, title.id, year)
+
+  title.has_true_cover(shelves.db, year)
+  title.has_true_fate(shelves.db, canceled, year)
+}
+
+spec fn Verdict.words(self, db: State, fate: Fate) -> Bool {
+  match fate {
+    :subscribed(id) => @outcome is :subscribed and @names(db, id)
+    :owned(id) => @outcome is :owned and @names(db, id)
+    :lost(id) => @outcome is :lost and @names(db, id)
+    :not_held => @outcome is :not_held and @contract == ""
+  }
+}
+
 fn verdict(shelves: Library, fate: Fate) -> Verdict {
+  claim result.words(shelves.db, fate)
+
   match fate {
     :subscribed(id) => Verdict { outcome: :subscribed, contract: shelves.contract_name(id) }
     :owned(id) => Verdict { outcome: :owned, contract: shelves.contract_name(id) }
@@ -68,23 +130,19 @@ fn verdict(shelves: Library, fate: Fate) -> Verdict {
   }
 }
 
-// `place` is the journal's among the library's titles.
 data Match { place: Int, loss: Loss }
 
 // Journals that tie stay in the order of their titles.
-pub fn page(
-  db: State,
-  shelves: Library,
-  canceled: Set<ContractId>,
-  query: Query,
-) -> ServerPage<Outlook> {
+pub fn page(shelves: Library, canceled: Set<ContractId>, query: Query) -> ServerPage<Outlook> {
+  claim every row in result.rows { row.is_true_of(shelves.db, shelves.this_year, canceled) }
+
   (words, subjects) = (query.search_words(), query.filter_values("subject"))
   only_affected = query.filter_value("affected") != ""
   var found = List<Match>()
   for place, title in shelves.titles {
     loss = title.holding.loss(canceled)
     is_affected = loss.years > 0 or title.holding.new_issues(canceled).is_loss()
-    masthead = journals.masthead_of(db, title.id)
+    masthead = journals.masthead_of(shelves.db, title.id)
     if journals.has_words(masthead, words)
         and (subjects.is_empty() or subjects.has(masthead.trimmed_subject()))
         and (not only_affected or is_affected) {
@@ -100,5 +158,60 @@ pub fn page(
     else => found.sort_by(it => (sign * it.loss.reads, sign * it.loss.years))
   }
 
-  paging.page_of(query, found, it => outlook(db, shelves, shelves.titles[it.place], canceled))
+  paging.page_of(query, found, it => outlook(shelves, it.place, canceled))
+}
+
+// ## What a reader is promised
+
+// The brief's two rules: a year is only called lost if nothing that remains covers it, and one
+// that's kept names a contract that does.
+pub spec fn Verdict.is_true_of(
+  self,
+  db: State,
+  canceled: Set<ContractId>,
+  journal_id: JournalId,
+  year: Int,
+) -> Bool {
+  match @outcome {
+    :subscribed => any id: ContractId {
+      @names(db, id) and meaning.supplies(db, id, journal_id, year) and not canceled.has(id)
+    }
+    :owned => (any id: ContractId { @names(db, id) and meaning.grants(db, id, journal_id, year) })
+      and every id: ContractId {
+        canceled.has(id) or not meaning.supplies(db, id, journal_id, year)
+      }
+    :lost => meaning.is_lost(db, canceled, journal_id, year) and any id: ContractId {
+      @names(db, id) and meaning.supplies(db, id, journal_id, year)
+    }
+    :not_held => not meaning.is_held(db, journal_id, year) and @contract == ""
+  }
+}
+
+spec fn Verdict.names(self, db: State, id: ContractId) -> Bool {
+  db.contracts.row(id) is some(saved) and saved.name == @contract
+}
+
+pub spec fn Stretch.is_true_of(self, db: State, canceled: Set<ContractId>, id: JournalId) -> Bool {
+  @first <= @last and @reads.size == @last - @first + 1 and every year in @first..=@last {
+    @verdict.is_true_of(db, canceled, id, year)
+      and @reads[year - @first] == meaning.reads_in(db, id, year)
+  }
+}
+
+// They go from the first of the years to the last, with no gap and no overlap.
+spec fn have_each_year(stretches: [Stretch], years: [Int]) -> Bool {
+  stretches.first()?.first == years.first()
+    and stretches.last()?.last == years.last()
+    and every i in 1..stretches.size { stretches[i].first == stretches[i - 1].last + 1 }
+}
+
+pub spec fn Outlook.is_true_of(self, db: State, this_year: Int, canceled: Set<ContractId>) -> Bool {
+  db.journals.row(@id) is some(journal)
+    and @title == journal.masthead.title
+    and have_each_year(@stretches, meaning.published_years(db, this_year, @id))
+    and (every stretch in @stretches { stretch.is_true_of(db, canceled, @id) })
+    and (@new_issues is not none) == meaning.has_new_issues(db, this_year, @id)
+    and (@new_issues is not some(next) or next.is_true_of(db, canceled, @id, this_year + 1))
+    and @years_lost == meaning.years_lost(db, this_year, canceled, @id)
+    and @reads_lost == meaning.reads_lost(db, this_year, canceled, @id)
 }

@@ -52,8 +52,8 @@ export query pair(
     second: comparison.summarize(db, user, shelves, second_id, second_author, second),
     journals: paging.page_of(query, found, it => Difference {
       title: it.name,
-      first: outlooks.outlook(db, shelves, shelves.titles[it.place], first_ticks),
-      second: outlooks.outlook(db, shelves, shelves.titles[it.place], second_ticks),
+      first: outlooks.outlook(shelves, it.place, first_ticks),
+      second: outlooks.outlook(shelves, it.place, second_ticks),
     }),
   }
 }
