@@ -56,6 +56,8 @@ pub fn summarize(
   author_id: Str,
   proposal: Proposal,
 ) -> Summary {
+  claim result.id == id and result.is_true_of(shelves.db, shelves.this_year, proposal)
+
   ticked = proposal.canceled.filter_map(contract_id => shelves.contracts.get(contract_id))
   Summary {
     id,
@@ -66,4 +68,8 @@ pub fn summarize(
     cancels: ticked.filter(it => not it.has_ended).map(it => copy it.name).sorted().join(", "),
     totals: shelves.totals(Set.of(proposal.canceled)),
   }
+}
+
+pub spec fn Summary.is_true_of(self, db: State, this_year: Int, proposal: Proposal) -> Bool {
+  @title == proposal.pitch.title and @totals.are_true_of(db, this_year, Set.of(proposal.canceled))
 }

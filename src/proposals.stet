@@ -32,6 +32,10 @@ export query one(
   id: Text,
   query: Query = Query {},
 ) -> ProposalDetails {
+  claim if succeeds {
+    result.forecast.is_true_of(db, time.date(now).year, result.saved.canceled)
+  }
+
   (author_id, proposal) = access.proposal(db, user, id)
   ProposalDetails {
     saved: saved(id, proposal),
