@@ -159,10 +159,7 @@ pub fn Holding.new_issues(self, canceled: Set<ContractId>) -> Fate {
 
 // Two cancellations are alike if they lose the same years, even if other contracts keep the rest.
 pub fn Holding.loses_differently(self, first: Set<ContractId>, second: Set<ContractId>) -> Bool {
-  claim result
-    == (@stops(first) != @stops(second) or any year in @years() {
-      is_lost(@sources, first, year) != is_lost(@sources, second, year)
-    })
+  claim result == @differs(first, second)
 
   proof @goes_by_eras(year => is_lost(@sources, first, year) != is_lost(@sources, second, year))
   (after_first, after_second) = (@remaining(first), @remaining(second))
@@ -174,7 +171,12 @@ pub fn Holding.loses_differently(self, first: Set<ContractId>, second: Set<Contr
 pub data Run { key first: Int, last: Int, fate: Fate }
 
 pub fn Holding.runs(self, canceled: Set<ContractId>) -> List<Run> {
-  claim if @first_year <= @last_year { tiles(result, @first_year, @last_year) } else { result.is_empty() }
+  claim if @first_year <= @last_year {
+    tiles(result, @first_year, @last_year)
+  } else {
+    result.is_empty()
+  }
+
   claim every run in result { @is_true_of(canceled, run) }
 
   var runs = List<Run>()
@@ -216,6 +218,12 @@ pub spec fn Holding.stake_of(self, id: ContractId, canceled: Set<ContractId>) ->
 
 pub spec fn Holding.stops(self, canceled: Set<ContractId>) -> Bool {
   @is_still_published and is_lost(@sources, canceled, @last_year + 1)
+}
+
+pub spec fn Holding.differs(self, first: Set<ContractId>, second: Set<ContractId>) -> Bool {
+  @stops(first) != @stops(second) or any year in @years() {
+    is_lost(@sources, first, year) != is_lost(@sources, second, year)
+  }
 }
 
 // The runs go from `first` to `last`, with no gap and no overlap.

@@ -115,6 +115,13 @@ pub spec fn stops(db: State, this_year: Int, canceled: Set<ContractId>, id: Jour
   has_new_issues(db, this_year, id) and is_lost(db, canceled, id, this_year + 1)
 }
 
+// One of the two cancellations loses a year or the new issues, and the other doesn't.
+pub spec fn differs(db: State, this_year: Int, first: Set<ContractId>, second: Set<ContractId>, id: JournalId) -> Bool {
+  stops(db, this_year, first, id) != stops(db, this_year, second, id) or any year in published_years(db, this_year, id) {
+    is_lost(db, first, id, year) != is_lost(db, second, id, year)
+  }
+}
+
 // ## The whole library
 
 pub spec fn journal_ids(db: State) -> [JournalId] {

@@ -5,9 +5,11 @@ import time
 import extra/data_table { Query, ServerPage }
 import server/backend { Now, User }
 import ./access
+import ./catalog { ContractId }
 import ./comparison { Summary }
 import ./journals
-import ./library
+import ./library { Library }
+import ./meaning
 import ./outlooks { Outlook }
 import ./paging
 import ./state { State }
@@ -20,7 +22,6 @@ pub data Pair { this_year: Int, first: Summary, second: Summary, journals: Serve
 // `place` is the journal's among the library's titles.
 data Match { place: Int, name: Text, gap: Int }
 
-// The journals with the widest gap in lost reading come first.
 export query pair(
   user: User,
   db: State,
@@ -33,27 +34,98 @@ export query pair(
   (second_author, second) = access.proposal(db, user, second_id)
   shelves = library.load(db, time.date(now).year)
   (first_ticks, second_ticks) = (Set.of(first.canceled), Set.of(second.canceled))
-  words = query.search_words()
-
-  var found = List<Match>()
-  for place, title in shelves.titles {
-    holding = title.holding
-    if not holding.loses_differently(first_ticks, second_ticks) { continue }
-    name = journals.masthead_of(db, title.id).title
-    if not words.all(word => text_search.contains(name, word)) { continue }
-    gap = (holding.loss(first_ticks).reads - holding.loss(second_ticks).reads).abs()
-    found.push(Match { place, name, gap })
-  }
-
-  found.sort_by(it => (-it.gap, it.name[..]))
   Pair {
     this_year: shelves.this_year,
     first: comparison.summarize(db, user, shelves, first_id, first_author, first),
     second: comparison.summarize(db, user, shelves, second_id, second_author, second),
-    journals: paging.page_of(query, found, it => Difference {
-      title: it.name,
-      first: outlooks.outlook(shelves, it.place, first_ticks),
-      second: outlooks.outlook(shelves, it.place, second_ticks),
-    }),
+    journals: differences(shelves, first_ticks, second_ticks, query),
   }
+}
+
+// The journals with the widest gap in lost reading come first.
+fn differences(
+  shelves: Library,
+  first: Set<ContractId>,
+  second: Set<ContractId>,
+  query: Query,
+) -> ServerPage<Difference> {
+  claim every row in result.rows { row.is_true_of(shelves.db, shelves.this_year, first, second) }
+
+  // With no search, none is left out.
+  claim if query.search_words().is_empty() {
+    result.total == meaning.journal_ids(shelves.db)
+      .count(id => meaning.differs(shelves.db, shelves.this_year, first, second, id))
+  }
+
+  found = matches(shelves, first, second, query.search_words())
+  paging.page_of(query, found, it => Difference {
+    title: it.name,
+    first: outlooks.outlook(shelves, it.place, first),
+    second: outlooks.outlook(shelves, it.place, second),
+  })
+}
+
+fn matches(
+  shelves: Library,
+  first: Set<ContractId>,
+  second: Set<ContractId>,
+  words: [Text],
+) -> List<Match> {
+  spec db = shelves.db
+  claim every it in result {
+    shelves.titles.get(it.place) is some(title)
+      and db.journals.row(title.id)?.masthead.title == it.name
+      and meaning.differs(db, shelves.this_year, first, second, title.id)
+  }
+
+  claim if words.is_empty() {
+    result.size == meaning.journal_ids(db)
+      .count(id => meaning.differs(db, shelves.this_year, first, second, id))
+  }
+
+  var found = List<Match>()
+  for place, title in shelves.titles {
+    invariant every it in found {
+      shelves.titles.get(it.place) is some(earlier)
+        and db.journals.row(earlier.id)?.masthead.title == it.name
+        and meaning.differs(db, shelves.this_year, first, second, earlier.id)
+    }
+
+    invariant if words.is_empty() {
+      found.size == shelves.titles[..place].count(
+        it => meaning.differs(db, shelves.this_year, first, second, it.id)
+      )
+    }
+
+    holding = title.holding
+    proof title.differs_truly(db, shelves.this_year, first, second)
+    if not holding.loses_differently(first, second) { continue }
+    name = journals.masthead_of(shelves.db, title.id).title
+    if not words.all(word => text_search.contains(name, word)) { continue }
+    gap = (holding.loss(first).reads - holding.loss(second).reads).abs()
+    found.push(Match { place, name, gap })
+  }
+
+  proof shelves.counts_each_journal(
+    it => meaning.differs(db, shelves.this_year, first, second, it.id),
+    id => meaning.differs(db, shelves.this_year, first, second, id),
+  )
+  found.sort_by(it => (-it.gap, it.name[..]))
+  found
+}
+
+// ## What a reader is promised
+
+spec fn Difference.is_true_of(
+  self,
+  db: State,
+  this_year: Int,
+  first: Set<ContractId>,
+  second: Set<ContractId>,
+) -> Bool {
+  @first.id == @second.id
+    and @title == @first.title
+    and meaning.differs(db, this_year, first, second, @first.id)
+    and @first.is_true_of(db, this_year, first)
+    and @second.is_true_of(db, this_year, second)
 }

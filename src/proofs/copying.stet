@@ -110,6 +110,28 @@ proof fn Title.has_true_stake(
   }
 }
 
+pub proof fn Title.differs_truly(
+  self,
+  db: State,
+  this_year: Int,
+  first: Set<ContractId>,
+  second: Set<ContractId>,
+) {
+  require @is_copy_of(db, this_year)
+  claim @holding.differs(first, second) == meaning.differs(db, this_year, first, second, @id)
+
+  @has_true_figures(db, this_year, first)
+  @has_true_figures(db, this_year, second)
+  prove @holding.years() == meaning.published_years(db, this_year, @id)
+  prove every year in @holding.years() {
+    survival.is_lost(@holding.sources, first, year) == meaning.is_lost(db, first, @id, year)
+      and survival.is_lost(@holding.sources, second, year) == meaning.is_lost(db, second, @id, year)
+  } by {
+    @has_true_fate(db, first, year)
+    @has_true_fate(db, second, year)
+  }
+}
+
 // ## The whole library
 
 proof fn Library.sums_each_journal(
