@@ -1,9 +1,9 @@
-import calls { Edit }
+import calls { Edit, Seen }
 import server/access_test { Customer }
 import server/scenarios { TestClient, anonymous }
 import server/two_worlds
 import ./account { joined, signed_in }
-import ./campus { small_campus }
+import ./campus { Campus, small_campus }
 import ./catalog { Contract, ContractId, Extent, Masthead, PaidYears }
 import ./contracts
 import ./coverage
@@ -11,7 +11,8 @@ import ./journal_sheet { csv_file }
 import ./journals
 import ./main { play }
 import ./people { invited }
-import ./proposals
+import ./proposals { propose }
+import ./sample
 import ./side_by_side
 import ./state { Pitch }
 import ./target
@@ -27,7 +28,8 @@ test "each route keeps users apart" with scenarios {
     :shared(catalog_routes),
     :shared_input("/_calls/proposals/create", "canceled"),
     :shared_input("/_calls/proposals/set_canceled", "contract_id"),
-    // These show the catalog and any shared proposal. The last test is about those that aren't.
+    // These show the catalog and any shared proposal. The last two tests are about those that
+    // aren't.
     :shared_reply("/_calls/proposals/one /_calls/comparison/* /_calls/side_by_side/*"),
   ])
 }
@@ -57,7 +59,46 @@ test "nobody else can tell what's in a draft, not even an admin" with scenarios 
       () => ann.post_call(Server.proposals.create([campus.bundle], Pitch { title: "Bold" }, false)),
       () => ann.post_call(Server.proposals.create([campus.single], Pitch { title: "Mild" }, false)),
     )
+
+    edit_the_catalog(campus)
   })
+}
+
+// Ann's draft would outdo Bo's proposal, which loses more reading for the same savings.
+test "nobody else can tell that there's a draft at all" with scenarios {
+  set_time_limit(5m)
+  two_worlds.run(play, worlds => {
+    (campus, ann, bo) = (small_campus(), joined("ann"), joined("bo"))
+    campus.change(campus.single, contract => { contract.cost = 1_000 })
+    _ = propose(bo, "Earlier", [campus.single])
+    _ = worlds.secretly(
+      owner: ann,
+      outsiders: [copy bo, copy campus.librarian, anonymous()],
+      () => ann.post_call(
+        Server.proposals.create([campus.archive], Pitch { title: "Mild" }, false)
+      ),
+    )
+
+    // These would show a shared counter, a title that's taken, or a contract that's still ticked.
+    _ = propose(bo, "Mild", [campus.archive, campus.single])
+    archive = campus.librarian.send(Server.contracts.one(campus.archive))
+    campus.librarian.send(Server.contracts.delete(Seen.of(archive)))
+    edit_the_catalog(campus)
+  })
+}
+
+// two_worlds can't make up these calls by itself.
+fn edit_the_catalog(campus: Campus) {
+  librarian = campus.librarian
+  _ = librarian.send(Server.journal_sheet.upload(csv_file("Title,First year\nFerns,2000")))
+  titles = csv_file("Title,First year,Last year,Permanent rights\nFerns,2001,,")
+  _ = librarian.send(Server.title_sheet.upload(campus.bundle, titles))
+  line = copy librarian.send(Server.coverage.list(campus.bundle)).rows[0]
+  _ = librarian.send(Server.coverage.update(line.id, Edit.of(line.extent, Extent {
+    first_year: 2025,
+  })))
+
+  expect librarian.send(Server.sample.load()) fails e and e.kind is :invalid
 }
 
 const catalog_routes = """

@@ -12,13 +12,12 @@ import server/earlier_pages
 import server/http
 import server/private_rows
 import server/saved_state
-import ./access
 import ./people
 import ./routes
 import ./state { database }
 
-// Only access.read_proposal can look inside a saved proposal.
-claim never uses private_rows.read_as except [access.read_proposal]
+// Only state.open_for can look inside a saved proposal.
+claim never uses private_rows.read_as except [state.open_for]
 claim never uses private_rows.Private.read_for_index
 
 fn main() {

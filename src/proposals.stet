@@ -3,12 +3,11 @@ import calls { Edit, Seen }
 import time
 import extra/data_table { Query }
 import server/backend { Now, Tx, User }
-import server/private_rows { Private }
 import ./access
 import ./account
 import ./catalog { ContractId }
 import ./forecasts { Forecast }
-import ./state { Pitch, Proposal, State }
+import ./state { Pitch, Proposal, Readable, State }
 
 // Every proposal is worked out afresh for the comparison, so one person mustn't be able to swamp
 // it.
@@ -36,7 +35,7 @@ export query one(
     result.forecast.is_true_of(db, time.date(now).year, result.saved.canceled)
   }
 
-  (author_id, proposal) = access.proposal(db, user, id)
+  Readable { author_id, proposal, .. } = access.proposal(db, user, id)
   ProposalDetails {
     saved: saved(id, proposal),
     author: account.name_of(db, author_id),
@@ -58,14 +57,14 @@ export mutation create(
   pitch: Pitch,
   is_shared: Bool,
 ) -> Text {
-  if db.proposals.count_by(it => it.author, user.id) >= max_per_author {
+  if db.own_proposal_count(user) >= max_per_author {
     fail calls.invalid("You have {max_per_author} proposals already. Delete one to make room.")
   }
 
   var proposal = Proposal { pitch, is_shared, changed_at: tx.now }
   for contract_id in canceled { tick(db, edit proposal, contract_id) }
   id = tx.new_id()
-  db.proposals.insert(id, Private(user.id, proposal))
+  db.add_proposal(user, id, proposal)
   id
 }
 
@@ -105,7 +104,7 @@ export mutation reword(
 export mutation delete(user: User, edit db: State, seen: Seen<Saved>) {
   id = seen.value.id
   seen.check_unchanged(saved(id, access.own_proposal(db, user, id)))
-  db.proposals.remove(id)
+  db.remove_proposal(id)
 }
 
 fn tick(db: State, edit proposal: Proposal, id: ContractId) {
@@ -115,5 +114,5 @@ fn tick(db: State, edit proposal: Proposal, id: ContractId) {
 }
 
 fn save(edit db: State, author: User, id: Str, proposal: Proposal, now: Moment) {
-  db.proposals.put(id, Private(author.id, Proposal { ..proposal, changed_at: now }))
+  db.put_proposal(author, id, Proposal { ..proposal, changed_at: now })
 }

@@ -30,14 +30,14 @@ export query pair(
   second_id: Text,
   query: Query = Query {},
 ) -> Pair {
-  (first_author, first) = access.proposal(db, user, first_id)
-  (second_author, second) = access.proposal(db, user, second_id)
+  first = access.proposal(db, user, first_id)
+  second = access.proposal(db, user, second_id)
   shelves = library.load(db, time.date(now).year)
-  (first_ticks, second_ticks) = (Set.of(first.canceled), Set.of(second.canceled))
+  (first_ticks, second_ticks) = (Set.of(first.proposal.canceled), Set.of(second.proposal.canceled))
   Pair {
     this_year: shelves.this_year,
-    first: comparison.summarize(db, user, shelves, first_id, first_author, first),
-    second: comparison.summarize(db, user, shelves, second_id, second_author, second),
+    first: comparison.summarize(shelves, user, first),
+    second: comparison.summarize(shelves, user, second),
     journals: differences(shelves, first_ticks, second_ticks, query),
   }
 }

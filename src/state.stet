@@ -1,8 +1,11 @@
 // What the server saves, and the rules that it follows. Rows are held in memory, and each change is
 // synced to a log on disk before the reply is sent.
+part proposal_rows
+
 import system
 import time
 import unicode
+import server/backend { User }
 import server/members
 import server/private_rows { Private }
 import server/saved_state
@@ -40,8 +43,7 @@ pub type State {
   pub journals: store.Table<JournalId, Journal, store.InMemory, JournalIndexes> = store.Table(),
   pub contracts: store.Table<ContractId, Contract, store.InMemory, ContractIndexes> = store.Table(),
   pub coverage: store.Table<CoverageId, Coverage, store.InMemory, CoverageIndexes> = store.Table(),
-  pub proposals: store.Table<Text, Private<Proposal>, store.InMemory, ProposalIndexes> =
-    store.Table(),
+  proposals: store.Table<Text, Private<Proposal>, store.InMemory, ProposalIndexes> = store.Table(),
   pub target: Dollars = 0,      // The savings that are asked for, or 0 if none are.
   pub last_sample_id: Int = 0,  // Rows with lower ids came with the sample library.
   last_id: Int = 0,
