@@ -26,8 +26,20 @@ pub Ranked is fields.Fields
 pub data Overview { target: Int, proposals: List<Ranked> }
 
 export query overview(user: User, db: State, now: Now) -> Overview {
+  claim if succeeds { result.target == db.target and result.is_fairly_ranked() }
+  claim if succeeds {
+    result.shows(db.readable_proposals(user), db, time.date(now).year)
+  }
+
   shelves = library.load(db, time.date(now).year)
-  var summaries = db.readable_proposals(user).map(it => summarize(shelves, user, it))
+  readable = db.readable_proposals(user)
+  var summaries = readable.map(it => summarize(shelves, user, it))
+  prove every it in summaries {
+    any saved in readable { it.is_true_of(db, time.date(now).year, saved) }
+  }
+
+  spec unsorted = summaries
+  prove unsorted.map(it => it.id) == readable.map(it => it.id)
   summaries.sort_by(it => (-it.totals.savings, it.totals.reads_lost))
   scores = summaries.map(score)
   proposals = summaries.map(it => Ranked {
@@ -35,6 +47,8 @@ export query overview(user: User, db: State, now: Now) -> Overview {
     standing: ranking.standing(score(it), scores, db.target),
   })
 
+  proof permutation_map(summaries, unsorted, it => it.id)
+  prove proposals.map(it => it.summary.id) == summaries.map(it => it.id)
   Overview { target: db.target, proposals }
 }
 
@@ -64,4 +78,21 @@ pub spec fn Summary.is_true_of(self, db: State, this_year: Int, readable: Readab
   @id == readable.id
     and @title == readable.proposal.pitch.title
     and @totals.are_true_of(db, this_year, Set.of(readable.proposal.canceled))
+}
+
+spec fn Overview.shows(self, readable: [Readable], db: State, this_year: Int) -> Bool {
+  is_permutation(@proposals.map(it => it.summary.id), readable.map(it => it.id))
+    and every it in @proposals {
+      any saved in readable { it.summary.is_true_of(db, this_year, saved) }
+    }
+}
+
+// Each is weighed by the figures that are shown, against just the others that are.
+spec fn Overview.is_fairly_ranked(self) -> Bool {
+  scores = @proposals.map(it => Score {
+    savings: it.summary.totals.savings,
+    reads_lost: it.summary.totals.reads_lost,
+  })
+
+  every i, it in @proposals { it.standing == ranking.standing(scores[i], scores, @target) }
 }

@@ -31,8 +31,9 @@ export query one(
   id: Text,
   query: Query = Query {},
 ) -> ProposalDetails {
-  claim if succeeds {
-    result.forecast.is_true_of(db, time.date(now).year, result.saved.canceled)
+  claim succeeds == (db.readable_proposal(user, id) is not none)
+  claim if succeeds and db.readable_proposal(user, id) is some(it) {
+    result.forecast.is_true_of(db, time.date(now).year, it.proposal.canceled)
   }
 
   Readable { author_id, proposal, .. } = access.proposal(db, user, id)

@@ -30,6 +30,22 @@ export query pair(
   second_id: Text,
   query: Query = Query {},
 ) -> Pair {
+  claim if succeeds {
+    spec this_year = time.date(now).year
+    db.readable_proposal(user, first_id) is some(one)
+      and db.readable_proposal(user, second_id) is some(other)
+      and result.first.is_true_of(db, this_year, one)
+      and result.second.is_true_of(db, this_year, other)
+      and every row in result.journals.rows {
+        row.is_true_of(
+          db,
+          this_year,
+          Set.of(one.proposal.canceled),
+          Set.of(other.proposal.canceled),
+        )
+      }
+  }
+
   first = access.proposal(db, user, first_id)
   second = access.proposal(db, user, second_id)
   shelves = library.load(db, time.date(now).year)
