@@ -6,7 +6,7 @@ import server/http
 import ../share/ticks
 import ./catalog { ContractId }
 import ./library
-import ./outlooks { Outcome, Outlook }
+import ./outlooks { Outcome, Outlook, Stretch, Verdict }
 import ./sheet_download
 import ./state { database }
 
@@ -20,26 +20,49 @@ pub fn download(_: http.SignedIn<Text>, edit out: http.Stream, request: Request,
   headings.write_row(["Title", "Subject", "From", "To", "Outcome", "Contract", "Reads a year"])
   places = List.filled_by(shelves.titles.size, place => Int(place))
   sheet_download.send(request, edit out, "what-survives.csv", headings, places, (rows, place) => {
-    write(edit rows, outlooks.outlook(shelves, place, canceled))
+    for cells in rows_of(outlooks.outlook(shelves, place, canceled)) { rows.write_row(cells) }
   })
 }
 
-fn write(edit out: csv.Writer, outlook: Outlook) {
-  Outlook { title, subject, .. } = outlook
-  for stretch in outlook.stretches {
-    (from, to, reads) = ("{stretch.first}", "{stretch.last}", "{stretch.reads.sum()}")
-    out.write_row([
-      title,
-      subject,
-      from,
-      to,
-      stretch.verdict.outcome.label,
-      stretch.verdict.contract,
-      reads,
-    ])
+type Cells = [Text; 7]
+
+fn rows_of(outlook: Outlook) -> List<Cells> {
+  // Read back, the rows say just what the chart does, in the same order.
+  claim result.size == outlook.stretches.size + if outlook.new_issues is none { 0 } else { 1 }
+  claim every cells in result { cells[0] == outlook.title and cells[1] == outlook.subject }
+  claim every i, stretch in outlook.stretches { reads_as(result[i], stretch) }
+  claim if outlook.new_issues is some(verdict) {
+    result.last() is some(cells) and cells[2] == "New issues" and says(cells, verdict)
   }
 
+  Outlook { title, subject, .. } = outlook
+  var rows = outlook.stretches.map(stretch => stretch_row(title, subject, stretch))
   if outlook.new_issues is some(verdict) {
-    out.write_row([title, subject, "New issues", "", verdict.outcome.label, verdict.contract, ""])
+    rows.push([title, subject, "New issues", "", verdict.outcome.label, verdict.contract, ""])
+  }
+
+  rows
+}
+
+fn stretch_row(title: Str, subject: Str, stretch: Stretch) -> Cells {
+  Stretch { first, last, verdict, reads } = stretch
+  [title, subject, "{first}", "{last}", verdict.outcome.label, verdict.contract, "{reads.sum()}"]
+}
+
+// ## How a reader takes a row
+
+spec fn reads_as(cells: Cells, stretch: Stretch) -> Bool {
+  cells[2].to_int() == stretch.first
+    and cells[3].to_int() == stretch.last
+    and says(cells, stretch.verdict)
+    and cells[6].to_int() == stretch.reads.sum()
+}
+
+spec fn says(cells: Cells, verdict: Verdict) -> Bool {
+  cells[5] == verdict.contract and match verdict.outcome {
+    :subscribed => cells[4] == "Kept by a contract"
+    :owned => cells[4] == "Kept by permanent rights"
+    :lost => cells[4] == "Lost"
+    :not_held => cells[4] == "Not held today"
   }
 }

@@ -234,7 +234,7 @@ spec fn tiles(runs: [Run], first: Int, last: Int) -> Bool {
     and every i in 1..runs.size { runs[i].first == runs[i - 1].last + 1 }
 }
 
-spec fn Holding.is_true_of(self, canceled: Set<ContractId>, run: Run) -> Bool {
+pub spec fn Holding.is_true_of(self, canceled: Set<ContractId>, run: Run) -> Bool {
   run.first <= run.last
     and every year in run.first..=run.last { fate_of(@sources, canceled, year) == run.fate }
 }

@@ -53,15 +53,18 @@ fn title_of(
 fn sources_of(db: State, contracts: Map<ContractId, Contract>, id: JournalId) -> List<Source> {
   proved require are_contracts_of(contracts, db)
   claim are_sources_of(result, db, id)
+  claim if db.has_sound_coverage() { missing_contract never called }
 
   db.coverage.all_with_key(it => it.journal, id).values().map(line => source_of(line, contracts))
 }
 
 fn source_of(line: Coverage, contracts: Map<ContractId, Contract>) -> Source {
   Coverage { contract_id, extent, .. } = line
-  contract = contracts.get(contract_id) else panic("a contract's coverage is deleted with it")
+  contract = contracts.get(contract_id) else missing_contract()
   Source { contract_id, has_ended: contract.has_ended, permanent: contract.permanent, extent }
 }
+
+fn missing_contract() -> never { panic("a contract's coverage is deleted with it") }
 
 fn holding_of(journal: Journal, take sources: List<Source>, this_year: Int) -> Holding {
   masthead = journal.masthead
@@ -71,6 +74,8 @@ fn holding_of(journal: Journal, take sources: List<Source>, this_year: Int) -> H
 }
 
 pub fn Library.contract_name(self, id: ContractId) -> Text {
+  proved require @contracts.has(id)
+
   @contracts.get(id)?.name else panic("every source comes from one of these contracts")
 }
 

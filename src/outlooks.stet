@@ -1,8 +1,10 @@
 // The rows of the chart: each journal's years, with what becomes of them and why.
+part proofs/verdicts
+
 import fields
 import extra/data_table { Query, ServerPage }
 import ./catalog { ContractId, Journal, JournalId }
-import ./holding { Loss }
+import ./holding { Loss, Run }
 import ./journals
 import ./library { Library, Title }
 import ./meaning
@@ -47,6 +49,7 @@ pub fn outlook(shelves: Library, place: Int, canceled: Set<ContractId>) -> Outlo
   journal = journals.get(shelves.db, title.id)
   holding = title.holding
   loss = holding.loss(canceled)
+  proof names_a_saved_contract(shelves, title, canceled, holding.last_year + 1)
   next_year = verdict(shelves, holding.new_issues(canceled))
   prove if holding.is_still_published {
     next_year.is_true_of(shelves.db, canceled, title.id, shelves.this_year + 1)
@@ -76,50 +79,36 @@ fn stretches_of(
   claim have_each_year(result, meaning.published_years(shelves.db, shelves.this_year, title.id))
   claim every stretch in result { stretch.is_true_of(shelves.db, canceled, title.id) }
 
-  runs = title.holding.runs(canceled)
-  stretches = runs.map(run => Stretch {
-    first: run.first,
-    last: run.last,
-    verdict: verdict(shelves, run.fate),
-    reads: List.filled_by(run.last - run.first + 1, i => journal.reads.get(run.first + i) else 0),
-  })
-
-  prove every stretch in stretches {
-    every year in stretch.first..=stretch.last {
-      stretch.verdict.is_true_of(shelves.db, canceled, title.id, year)
-    }
-  } by {
-    tells_the_truth(shelves, title, canceled, year, stretch.verdict)
-  }
-
-  stretches
+  title.holding.runs(canceled).map(run => stretch_of(shelves, title, journal, canceled, run))
 }
 
-proof fn tells_the_truth(
+fn stretch_of(
   shelves: Library,
   title: Title,
+  journal: Journal,
   canceled: Set<ContractId>,
-  year: Int,
-  said: Verdict,
-) {
-  require title.is_copy_of(shelves.db, shelves.this_year) and 0 <= year <= 3000
-  require said.words(shelves.db, fate_of(title.holding.sources, canceled, year))
-  claim said.is_true_of(shelves.db, canceled, title.id, year)
+  run: Run,
+) -> Stretch {
+  proved require title.is_copy_of(shelves.db, shelves.this_year)
+    and identical(shelves.db.journals.row(title.id), some(journal))
+  proved require title.holding.is_true_of(canceled, run)
+  claim result.first == run.first and result.last == run.last
+  claim result.is_true_of(shelves.db, canceled, title.id)
 
-  title.has_true_cover(shelves.db, year)
-  title.has_true_fate(shelves.db, canceled, year)
-}
-
-spec fn Verdict.words(self, db: State, fate: Fate) -> Bool {
-  match fate {
-    :subscribed(id) => @outcome is :subscribed and @names(db, id)
-    :owned(id) => @outcome is :owned and @names(db, id)
-    :lost(id) => @outcome is :lost and @names(db, id)
-    :not_held => @outcome is :not_held and @contract == ""
+  proof names_a_saved_contract(shelves, title, canceled, run.first)
+  said = verdict(shelves, run.fate)
+  prove every year in run.first..=run.last {
+    said.is_true_of(shelves.db, canceled, title.id, year)
+  } by {
+    tells_the_truth(shelves, title, canceled, year, said)
   }
+
+  reads = List.filled_by(run.last - run.first + 1, i => journal.reads.get(run.first + i) else 0)
+  Stretch { first: run.first, last: run.last, verdict: said, reads }
 }
 
 fn verdict(shelves: Library, fate: Fate) -> Verdict {
+  proved require is_on_record(shelves, fate)
   claim result.words(shelves.db, fate)
 
   match fate {
