@@ -58,12 +58,27 @@ export mutation create(
   pitch: Pitch,
   is_shared: Bool,
 ) -> Text {
+  claim if succeeds {
+    as_saved(db, user, result) is some(it)
+      and it.pitch == pitch
+      and it.is_shared == is_shared
+      and every other: ContractId { it.canceled.has(other) == canceled.has(other) }
+  }
+
   if db.own_proposal_count(user) >= max_per_author {
     fail calls.invalid("You have {max_per_author} proposals already. Delete one to make room.")
   }
 
   var proposal = Proposal { pitch, is_shared, changed_at: tx.now }
-  for contract_id in canceled { tick(db, edit proposal, contract_id) }
+  for done, contract_id in canceled {
+    invariant proposal.pitch == pitch and proposal.is_shared == is_shared
+    invariant every other: ContractId {
+      proposal.canceled.has(other) == canceled[..done].has(other)
+    }
+
+    tick(db, edit proposal, contract_id)
+  }
+
   id = tx.new_id()
   db.add_proposal(user, id, proposal)
   id
@@ -78,6 +93,17 @@ export mutation set_canceled(
   contract_id: ContractId,
   is_canceled: Bool,
 ) {
+  claim if succeeds {
+    as_saved(old db, user, id) is some(was)
+      and as_saved(db, user, id) is some(it)
+      and it.pitch == was.pitch
+      and it.is_shared == was.is_shared
+      and every other: ContractId {
+        it.canceled.has(other)
+          == if other == contract_id { is_canceled } else { was.canceled.has(other) }
+      }
+  }
+
   var proposal = access.own_proposal(db, user, id)
   proposal.canceled.retain(other => other != contract_id)
   if is_canceled { tick(db, edit proposal, contract_id) }
@@ -85,6 +111,11 @@ export mutation set_canceled(
 }
 
 export mutation set_shared(user: User, edit db: State, now: Now, id: Text, is_shared: Bool) {
+  claim succeeds == (as_saved(old db, user, id) is not none)
+  claim if succeeds and as_saved(old db, user, id) is some(was) {
+    as_saved(db, user, id) == Proposal { ..was, is_shared, changed_at: now }
+  }
+
   proposal = access.own_proposal(db, user, id)
   save(edit db, user, id, Proposal { ..proposal, is_shared }, now)
 }
@@ -96,6 +127,11 @@ export mutation reword(
   id: Text,
   change: Edit<Pitch>,
 ) -> Pitch {
+  claim if succeeds {
+    as_saved(old db, user, id) is some(was)
+      and as_saved(db, user, id) == Proposal { ..was, pitch: result, changed_at: now }
+  }
+
   var proposal = access.own_proposal(db, user, id)
   proposal.pitch = change.over(proposal.pitch)
   save(edit db, user, id, proposal, now)
@@ -116,4 +152,10 @@ fn tick(db: State, edit proposal: Proposal, id: ContractId) {
 
 fn save(edit db: State, author: User, id: Str, proposal: Proposal, now: Moment) {
   db.put_proposal(author, id, Proposal { ..proposal, changed_at: now })
+}
+
+// It's none unless the user is its author.
+spec fn as_saved(db: State, user: User, id: Str) -> Proposal? {
+  found = try db.readable_proposal(user, id)
+  if found.author_id == user.id { found.proposal } else { none }
 }
