@@ -125,10 +125,24 @@ data Match { place: Int, loss: Loss }
 pub fn page(shelves: Library, canceled: Set<ContractId>, query: Query) -> ServerPage<Outlook> {
   claim every row in result.rows { row.is_true_of(shelves.db, shelves.this_year, canceled) }
 
+  // With no search and no subject, every journal is counted, or else just those that lose
+  // something.
+  spec is_unsearched = query.search_words().is_empty() and query.filter_values("subject").is_empty()
+  claim if is_unsearched {
+    result.total == meaning.journal_ids(shelves.db)
+      .count(id => is_wanted(shelves, canceled, query.filter_value("affected") != "", id))
+  }
+
   (words, subjects) = (query.search_words(), query.filter_values("subject"))
   only_affected = query.filter_value("affected") != ""
   var found = List<Match>()
   for place, title in shelves.titles {
+    invariant if is_unsearched {
+      found.size
+        == shelves.titles[..place].count(it => is_wanted(shelves, canceled, only_affected, it.id))
+    }
+
+    proof title.has_true_figures(shelves.db, shelves.this_year, canceled)
     loss = title.holding.loss(canceled)
     is_affected = loss.years > 0 or title.holding.new_issues(canceled).is_loss()
     masthead = journals.masthead_of(shelves.db, title.id)
@@ -139,6 +153,10 @@ pub fn page(shelves: Library, canceled: Set<ContractId>, query: Query) -> Server
     }
   }
 
+  proof shelves.counts_each_journal(
+    it => is_wanted(shelves, canceled, only_affected, it.id),
+    id => is_wanted(shelves, canceled, only_affected, id),
+  )
   order = query.order("-reads_lost")
   sign = if order.is_descending { -1 } else { 1 }
   match order.field {
@@ -203,4 +221,15 @@ pub spec fn Outlook.is_true_of(self, db: State, this_year: Int, canceled: Set<Co
     and (@new_issues is not some(next) or next.is_true_of(db, canceled, @id, this_year + 1))
     and @years_lost == meaning.years_lost(db, this_year, canceled, @id)
     and @reads_lost == meaning.reads_lost(db, this_year, canceled, @id)
+}
+
+spec fn is_wanted(
+  shelves: Library,
+  canceled: Set<ContractId>,
+  only_affected: Bool,
+  id: JournalId,
+) -> Bool {
+  not only_affected
+    or meaning.years_lost(shelves.db, shelves.this_year, canceled, id) > 0
+    or meaning.stops(shelves.db, shelves.this_year, canceled, id)
 }
