@@ -116,10 +116,17 @@ pub spec fn stops(db: State, this_year: Int, canceled: Set<ContractId>, id: Jour
 }
 
 // One of the two cancellations loses a year or the new issues, and the other doesn't.
-pub spec fn differs(db: State, this_year: Int, first: Set<ContractId>, second: Set<ContractId>, id: JournalId) -> Bool {
-  stops(db, this_year, first, id) != stops(db, this_year, second, id) or any year in published_years(db, this_year, id) {
-    is_lost(db, first, id, year) != is_lost(db, second, id, year)
-  }
+pub spec fn differs(
+  db: State,
+  this_year: Int,
+  first: Set<ContractId>,
+  second: Set<ContractId>,
+  id: JournalId,
+) -> Bool {
+  stops(db, this_year, first, id) != stops(db, this_year, second, id)
+    or any year in published_years(db, this_year, id) {
+      is_lost(db, first, id, year) != is_lost(db, second, id, year)
+    }
 }
 
 // ## The whole library
@@ -144,13 +151,22 @@ pub spec fn contract_ids(db: State) -> [ContractId] {
 
 // A contract that has ended or been deleted saves nothing.
 pub spec fn saving(db: State, canceled: Set<ContractId>, id: ContractId) -> Int {
-  if canceled.has(id) and db.contracts.row(id) is some(it) and not it.has_ended { it.cost } else { 0 }
+  if canceled.has(id) and db.contracts.row(id) is some(it) and not it.has_ended {
+    it.cost
+  } else {
+    0
+  }
 }
 
 pub spec fn savings(db: State, canceled: Set<ContractId>) -> Int {
   contract_ids(db).sum(id => saving(db, canceled, id))
 }
 
-pub spec fn reads_at_stake(db: State, this_year: Int, canceled: Set<ContractId>, contract_id: ContractId) -> Int {
+pub spec fn reads_at_stake(
+  db: State,
+  this_year: Int,
+  canceled: Set<ContractId>,
+  contract_id: ContractId,
+) -> Int {
   journal_ids(db).sum(id => reads_hanging_on(db, this_year, canceled, contract_id, id))
 }
