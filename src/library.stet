@@ -90,18 +90,6 @@ pub data Totals {
   journals_uncounted: Int = 0,
 }
 
-pub spec fn Totals.are_true_of(self, db: State, this_year: Int, canceled: Set<ContractId>) -> Bool {
-  ids = meaning.journal_ids(db)
-  @savings == meaning.savings(db, canceled)
-    and @reads_lost == ids.sum(id => meaning.reads_lost(db, this_year, canceled, id))
-    and @years_lost == ids.sum(id => meaning.years_lost(db, this_year, canceled, id))
-    and @journals_hit == ids.count(id => meaning.years_lost(db, this_year, canceled, id) > 0)
-    and @journals_stopped == ids.count(id => meaning.stops(db, this_year, canceled, id))
-    and @journals_uncounted == ids.count(
-      id => meaning.years_lost(db, this_year, canceled, id) > 0 and not meaning.has_counts(db, id)
-    )
-}
-
 pub fn Library.totals(self, canceled: Set<ContractId>) -> Totals {
   claim result.are_true_of(@db, @this_year, canceled)
 
@@ -171,4 +159,18 @@ pub fn Library.reads_at_stake(self, canceled: Set<ContractId>) -> Map<ContractId
   var at_stake = Map<ContractId, Int>()
   for title in @titles { title.holding.add_stakes(canceled, edit at_stake) }
   at_stake
+}
+
+// ## What a reader is promised
+
+pub spec fn Totals.are_true_of(self, db: State, this_year: Int, canceled: Set<ContractId>) -> Bool {
+  ids = meaning.journal_ids(db)
+  @savings == meaning.savings(db, canceled)
+    and @reads_lost == ids.sum(id => meaning.reads_lost(db, this_year, canceled, id))
+    and @years_lost == ids.sum(id => meaning.years_lost(db, this_year, canceled, id))
+    and @journals_hit == ids.count(id => meaning.years_lost(db, this_year, canceled, id) > 0)
+    and @journals_stopped == ids.count(id => meaning.stops(db, this_year, canceled, id))
+    and @journals_uncounted == ids.count(
+      id => meaning.years_lost(db, this_year, canceled, id) > 0 and not meaning.has_counts(db, id)
+    )
 }

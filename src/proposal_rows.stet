@@ -1,6 +1,5 @@
 // Every way to reach the table of proposals, which is private to this module. So a reply can only
-// hint at someone else's draft through the three reads here, and the proof at the end rules that
-// out.
+// hint at someone else's draft through the three reads here, and the proofs below rule that out.
 part of state
 
 // A proposal that's been taken out for someone who may read it.
@@ -31,7 +30,10 @@ pub fn State.readable_proposal(self, user: User, id: Str) -> Readable? {
 pub fn State.readable_proposals(self, user: User) -> List<Readable> {
   claim identical(result, @proposals.entries().filter_map(it => open_for(user, it.0, it.1)))
 
-  @proposals.all().to_list().filter_map(it => open_for(user, it.0, it.1))
+  // Other people's drafts are dropped one at a time, so that they can't fill a request's memory.
+  ids = @proposals.all().keys()
+  prove ids == @proposals.entries().map(it => it.0)
+  ids.filter_map(id => @readable_proposal(user, id))
 }
 
 pub fn State.own_proposal_count(self, user: User) -> Int {
@@ -93,6 +95,8 @@ pub fn a_draft_changes_no_list(
     later.filter(it => it.0 != id).filter_map(it => open_for(user, it.0, it.1)),
     later.filter_map(it => open_for(user, it.0, it.1)),
   )
+
+  // Apart from the draft, the table has the same rows as before, in the order of their keys.
   spec rest = later.filter(it => it.0 != id)
   prove earlier.strictly_sorted((a, b) => a.0 < b.0)
   prove later.strictly_sorted((a, b) => a.0 < b.0)
