@@ -14,6 +14,7 @@ Who may see and do what:
 - Only its author can edit, share or delete a proposal. Not even an admin can, and nobody can save one in another person's name.
 - Nobody takes down another person's proposal, even one that's shared.
 - Only its author can read a proposal until they share it. Then everyone who is signed in can.
+- No reply hints at another person's draft, or that there is one.
 
 What the planner says:
 - Trying or saving a proposal never changes the real contracts, the journals or the target.

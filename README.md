@@ -26,30 +26,47 @@ Open the address that it prints, sign in as that admin, and press **Load a sampl
 slow/heaviest_libraries.py isn't run by those. Its first lines say how to run it.
 
 ## What's proved, and what's tested
-Proved for every mutation, and checked again on each save (src/state.stet):
+The proofs take Stet's store at its word. They're about calls that return, so they don't rule out a panic, or running out of time or memory.
+
+**What's saved.** These are proved for every mutation, and checked again on each save (src/state.stet):
 - Only a librarian or an admin changes the journals, the contracts, what they cover or the target.
 - Only its author saves, edits or deletes a proposal, and no change to a proposal changes any of those.
-- Permanent rights are never saved for a year that hasn't begun.
+- Permanent rights are never saved for a year that hasn't begun, or a count for a year when its journal wasn't published.
+- A contract only covers journals that are on the list, and its coverage goes when it's deleted. So the planner finds every contract that it looks up.
+- No change gives two journals one title, or two contracts one name. That this ignores case is tested.
 
-Proved for the functions that work out a forecast, given each journal's coverage and counts:
-- A year is lost exactly when it can be read today and no remaining contract or permanent right covers it. A year that's kept names a contract that covers it in that way (src/survival.stet).
-- Canceling contracts that don't cover a journal loses none of it, and canceling more never brings a year back.
-- A journal's stretches in the chart have each published year once, with that year's fate (src/holding.stet).
-- A journal's years and reads lost add up just its lost years (src/holding.stet). The totals add up the journals, and the savings the running contracts that are ticked, once each (src/library.stet).
-- Given their figures, a proposal is called outdone exactly when another beats it on savings or lost reads and is no worse on the other. One that's said to meet the target with least loss does (src/ranking.stet).
+Rows that another release saved are outside these proofs. A start tests their coverage, but not their rights or counts.
 
-It's also proved that the one function which can look inside a saved proposal gives nobody another person's draft (src/access.stet). That no reply hints at what's in one is tested.
+It's also proved that a proposal is saved with the ticks and the sharing that its author asked for, and that ticking or rewording it never shares it (src/proposals.stet).
+
+**What the planner says.** These are proved from the saved rows to the results of the planner, a proposal and both comparisons. src/meaning.stet has the terms that they're stated in.
+- A journal's row in a chart has each published year once, with its reads, and has new issues unless the journal has ceased (src/outlooks.stet).
+- A year or the new issues are called lost exactly when the library has them today, and no remaining contract or permanent right covers them.
+- A year that's kept gives the name of a contract that covers it in the way that's said. A remaining contract is named before a permanent right.
+- Canceling contracts that don't cover a journal loses none of it, and canceling more never brings a year back (src/survival.stet).
+- The years and reads lost add up just the lost years, and the savings just the running contracts that are ticked. Today's reading adds up the years that are held. The counts of journals that are hit, stopped or uncounted are exact (src/library.stet).
+- Just the running contracts can be ticked. The reads that hang on each are those that ticking it loses, or unticking it restores (src/forecasts.stet).
+- The comparison has each proposal that the reader may see, once. One is called outdone exactly when another there beats it on savings or lost reads and is no worse on the other. One that's said to meet the target with least loss does (src/comparison.stet).
+- Side by side, each journal that's listed loses other years or new issues under one proposal than under the other (src/side_by_side.stet).
+- With no search or subject, a chart's count of rows is that of all the journals, the affected ones or those that differ. Passing on the reader's filters, and which journals are on each page, are only tested.
+- The download's rows for a journal say just what its row in the chart does (src/forecast_sheet.stet). Reading the ticks from its address, and sending every journal's rows, are only tested.
+
+The totals count each journal once. That rests on a check, made on every call, that the index of titles is as long as the list.
+
+**Drafts.** Only src/proposal_rows.stet and the rules in src/state.stet can reach the saved proposals, which the compiler checks. Each of the three ways to read them is proved to give the same answer with someone else's draft as without it. A proposal that's shared, or is the reader's own, is proved to be found and listed as it was saved. That whole replies don't show what's in a draft, or that there is one, is tested. Neither covers timing.
+
+Only checked on each save, and tested:
+- That no change takes a library past its limit.
+- That only a librarian sets someone else's name.
 
 Only tested:
-- Gathering each journal's coverage and counts from the store, and turning the results into rows and names. Scripts compare the built server's totals with independent models.
+- Searching, sorting and paging, the subjects, and the author's and contracts' names beside a proposal.
+- That imports and the librarians' forms save what was given, and that valid ones are accepted. test/every_year.py goes from the imports to every year of the chart and the download, and compares those with an independent model.
 - That spreadsheets of up to 10 MB are imported whole, and that every screen's data and every download comes for a full library. Scripts try files of several shapes, and libraries that are filled to the limit in nine ways, with 30 proposals.
-- That no change takes a library past its limit, which is also checked on each save.
-- The reads that hang on each contract, the share of today's reading, the counts of journals, the new issues, and which journals differ between two proposals.
-- Spreadsheets, the sample, accounts, and everything on the page. Scenes read the figures and drawings back, and try stale screens, simultaneous edits, crashes and a new year. Chromium checks where the figures are, on narrow screens and side by side.
-- That coverage names only journals and contracts that exist, which is also checked on each save.
+- The sample, accounts, who may call each export, and everything on the page, such as its wording of an outcome and the share of today's reading. Scenes read the figures and drawings back, and try stale screens, simultaneous edits, crashes and a new year. Chromium checks where the figures are, on narrow screens and side by side.
 
 ## Finding your way
-- src/ is the server. Start with catalog.stet and state.stet for the data, access.stet for who may see it, and survival.stet for the main rule. campus.tests has the small library that the tests' figures come from.
+- src/ is the server. Start with catalog.stet and state.stet for the data, access.stet for who may see it, and survival.stet for the main rule. meaning.stet says what each figure means, and src/proofs/ has the lemmas. campus.tests has the small library that the tests' figures come from.
 - site/ is the page, which starts in site/src/app.stet. share/ is used by both.
 - Tables, dialogs, toasts, tooltips, icons and the journal picker are Stet's own parts. It has none for charts, so those are plain HTML. `uploads` is left out, since an import is one file in a form, and isn't kept, and so is data_table's `grid`, since a journal's counts are one record laid out by decade, and not rows. People keeps the starter's list.
 
