@@ -1,12 +1,14 @@
+import calls { Edit, Seen }
 import test_tabs { css }
 import extra/data_table { Query }
-import server/scenarios
+import server/scenarios { TestClient }
 import ./account { joined, signed_in }
 import ./campus { small_campus }
 import ./catalog { Contract, Extent }
 import ./journals
 import ./main { play }
 import ./forecasts
+import ./target
 
 with scenarios
 
@@ -44,6 +46,37 @@ test "a contract that's added to the sample outlasts it, with the journal that i
     librarian.send(Server.sample.remove())
     expect librarian.send(Server.contracts.list()).map(it => it.id) == [ours]
     expect librarian.send(Server.journals.list(Query {})).rows.map(it => it.id) == [covered]
+  })
+}
+
+test "a target of the library's own outlasts the sample, even if it's the same as the sample's" {
+  play(() => {
+    librarian = signed_in("admin")
+    _ = librarian.send(Server.target.set(Edit.of(0, 250_000)))
+    librarian.send(Server.sample.load())
+    librarian.send(Server.sample.remove())
+    expect librarian.send(Server.target.get()) == 250_000
+  })
+}
+
+fn delete_every_journal(librarian: TestClient) {
+  for contract in librarian.send(Server.contracts.list()) {
+    for line in librarian.send(Server.coverage.list(contract.id, Query { page_size: 100 })).rows {
+      librarian.send(Server.coverage.remove(Seen.of(line)))
+    }
+  }
+
+  for journal in librarian.send(Server.journals.list(Query { page_size: 100 })).rows {
+    librarian.send(Server.journals.delete(Seen.of(librarian.send(Server.journals.one(journal.id)))))
+  }
+}
+
+test "the sample's contracts are still called made up once its journals have been deleted" {
+  play(() => {
+    librarian = signed_in("admin")
+    librarian.send(Server.sample.load())
+    delete_every_journal(librarian)
+    expect librarian.send(Server.sample.contents()) is :sample
   })
 }
 
