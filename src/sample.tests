@@ -4,7 +4,7 @@ import extra/data_table { Query }
 import server/scenarios { TestClient }
 import ./account { joined, signed_in }
 import ./campus { small_campus }
-import ./catalog { Contract, Extent }
+import ./catalog { Contract, Dollars, Extent }
 import ./journals
 import ./main { play }
 import ./forecasts
@@ -77,6 +77,69 @@ test "the sample's contracts are still called made up once its journals have bee
     librarian.send(Server.sample.load())
     delete_every_journal(librarian)
     expect librarian.send(Server.sample.contents()) is :sample
+  })
+}
+
+type Step =
+  | load
+  | remove
+  | set_target(Amount)
+  | add_own_contract
+  | delete_journals
+  | delete_contracts
+
+type Steps = List<Step> where it.size <= 8
+
+table Amount | dollars: Dollars {
+  zero       | 0
+  small      | 100
+  as_sample  | 250_000
+}
+
+test "whatever a librarian does, what's made up is said to be, and only that is removed" (
+  steps: Steps,
+) {
+  set_time_limit(3m)
+  play(() => {
+    librarian = signed_in("admin")
+    var own_target = 0, is_target_made_up = false
+    for number, step in [Step.load] + steps + [Step.remove] {
+      match step {
+        :load => if librarian.send(Server.sample.contents()) is :empty {
+          librarian.send(Server.sample.load())
+          if own_target == 0 { is_target_made_up = true }
+        }
+        :remove => {
+          librarian.send(Server.sample.remove())
+          is_target_made_up = false
+        }
+        :set_target(amount) => {
+          shown = librarian.send(Server.target.get())
+          _ = librarian.send(Server.target.set(Edit.of(shown, amount.dollars)))
+          (own_target, is_target_made_up) = (amount.dollars, false)
+        }
+        :add_own_contract =>
+          _ = librarian.send(Server.contracts.add(Contract { name: "Ours {number}", cost: 5 }))
+        :delete_journals => delete_every_journal(librarian)
+        :delete_contracts => for listed in librarian.send(Server.contracts.list()) {
+          librarian.send(Server.contracts.delete(Seen.of(listed)))
+        }
+      }
+
+      names = librarian.send(Server.contracts.list()).map(it => copy it.contract.name)
+      has_journals = librarian.send(Server.journals.list(Query {})).total > 0
+      is_made_up = is_target_made_up or has_journals or names.any(it => not it.starts_with("Ours"))
+      expect librarian.send(Server.target.get())
+        == if is_target_made_up { 250_000 } else { own_target }
+      expect librarian.send(Server.sample.contents())
+        == if names.is_empty() and not has_journals {
+          Contents.empty
+        } else if is_made_up {
+          :sample
+        } else {
+          :real
+        }
+    }
   })
 }
 
