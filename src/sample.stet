@@ -16,7 +16,14 @@ export query contents(_: User, db: State) -> Contents { contents_of(db) }
 fn contents_of(db: State) -> Contents {
   if db.journals.size() == 0 and db.contracts.size() == 0 { return :empty }
   has_sample = db.journals.all().limit(1).keys().any(id => Int(id) < db.last_sample_id)
+    or db.contracts.all().limit(1).keys().any(id => Int(id) < db.last_sample_id)
+    or has_sample_target(db)
   if has_sample { :sample } else { :real }
+}
+
+// A target that was set before the app recorded who chose it can only be told by its amount.
+fn has_sample_target(db: State) -> Bool {
+  db.last_sample_id != 0 and not db.is_target_chosen and db.target == sample_data.target
 }
 
 export mutation load(_: Staff, edit db: State, now: Now) {
@@ -52,7 +59,9 @@ export mutation load(_: Staff, edit db: State, now: Now) {
   }
 
   db.last_sample_id = db.next_id()
-  if db.target == 0 { db.target = sample_data.target }
+  if db.target == 0 {
+    (db.target, db.is_target_chosen) = (sample_data.target, false)
+  }
 }
 
 // What a librarian has added since stays, and so does a sample journal that their contract covers.
@@ -68,6 +77,8 @@ export mutation remove(_: Staff, edit db: State) {
       identical(db.journals.row(id), (old db).journals.row(id))
     }
   }
+
+  claim if (old db).is_target_chosen { db.target == (old db).target }
 
   if db.last_sample_id == 0 { return }
   for id in db.contracts.all().keys() {
@@ -97,6 +108,6 @@ export mutation remove(_: Staff, edit db: State) {
     }
   }
 
+  if has_sample_target(db) { db.target = 0 }
   db.last_sample_id = 0
-  if db.target == sample_data.target { db.target = 0 }
 }

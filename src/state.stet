@@ -44,8 +44,9 @@ pub type State {
   pub contracts: store.Table<ContractId, Contract, store.InMemory, ContractIndexes> = store.Table(),
   pub coverage: store.Table<CoverageId, Coverage, store.InMemory, CoverageIndexes> = store.Table(),
   proposals: store.Table<Text, Private<Proposal>, store.InMemory, ProposalIndexes> = store.Table(),
-  pub target: Dollars = 0,      // The savings that are asked for, or 0 if none are.
-  pub last_sample_id: Int = 0,  // Rows with lower ids came with the sample library.
+  pub target: Dollars = 0,             // The savings that are asked for, or 0 if none are.
+  pub is_target_chosen: Bool = false,  // A librarian set it, so it isn't the sample's.
+  pub last_sample_id: Int = 0,         // Rows with lower ids came with the sample library.
   last_id: Int = 0,
 }
 
@@ -88,8 +89,18 @@ pub State is saved_state.Stored {
   // This runs after every change, whichever mutation made it. If a rule is broken, nothing is
   // saved. `stet prove` shows that no mutation breaks one that has a `proved require`.
   fn rules(before: State, after: State, edit tx: saved_state.Tx) {
-    State { names, journals, contracts, coverage, proposals, target, last_sample_id, last_id: _ } =
-      after
+    State {
+      names,
+      journals,
+      contracts,
+      coverage,
+      proposals,
+      target,
+      is_target_chosen,
+      last_sample_id,
+      last_id: _,
+    } = after
+
     is_librarian = tx.role >= Role.librarian.rank()
 
     only_own_name = names.all_changes(before.names, (member_id, _, _) => member_id == tx.user_id)
@@ -99,6 +110,7 @@ pub State is saved_state.Stored {
       and contracts.all_changes(before.contracts, (_, _, _) => false)
       and coverage.all_changes(before.coverage, (_, _, _) => false)
       and target == before.target
+      and is_target_chosen == before.is_target_chosen
       and last_sample_id == before.last_sample_id
     kept_catalog =
       tx.keeps_rule("only a librarian can change the catalog", is_librarian or is_catalog_unchanged)

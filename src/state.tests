@@ -54,6 +54,7 @@ test "only a librarian can change the contracts and the target" {
   expect is_for_librarians(db => db.contracts.put(bundle, ended))
   expect is_for_librarians(db => db.contracts.remove(bundle))
   expect is_for_librarians(db => { db.target = 5 })
+  expect is_for_librarians(db => { db.is_target_chosen = true })
 }
 
 test "permanent rights are to years that have begun" {

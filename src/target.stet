@@ -8,5 +8,6 @@ export query get(_: User, db: State) -> Dollars { db.target }
 
 export mutation set(_: Staff, edit db: State, change: Edit<Dollars>) -> Dollars {
   db.target = change.over(db.target)
+  db.is_target_chosen = true
   db.target
 }
