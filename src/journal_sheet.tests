@@ -59,6 +59,8 @@ test "a file with any mistake changes nothing" {
       ("Title,2026\nActa,9\nNew,8\n", "Row 3: A new journal needs its first year"),
       ("Title,2026\nActa,9\n,8\n", "Row 3: It needs a title"),
       ("Title;2026\nActa;9\nZoology;1,5\n", "Row 3: “1,5” isn't a number of reads"),
+      ("Title,First year,\nNew,1990,2005\n", "Row 2: “2005” is in a column that has no heading"),
+      ("Title,2026,02026\nActa,9,\n", "“02026” isn't one of those"),
       ("Title,2026\nActa,-9\n", "Row 2: “-9” isn't a number of reads"),
       ("Title,2026\nActa,9\nAnnals,8\n", "Row 3: There's a reading count for 2026"),
     ] {

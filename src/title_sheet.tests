@@ -47,6 +47,10 @@ test "a title list with any mistake changes nothing" {
         and e.message == "{reason} Nothing was imported."
     }
 
+    stray = csv_file("Title,First year,Last year,,Permanent rights\nActa,2021,,no,\n")
+    expect campus.librarian.send(Server.title_sheet.upload(campus.archive, stray)) fails e
+      and e.message.contains("Row 2: “no” is in a column that has no heading")
+
     short = csv_file("Title,First year,Last year\nActa,2021,\n")
     expect campus.librarian.send(Server.title_sheet.upload(campus.archive, short)) fails e
       and e.message.contains("needs a column called Permanent rights")
