@@ -76,6 +76,43 @@ test "a file with any mistake changes nothing" {
   })
 }
 
+const odd_headings: List<Text> = [
+  "", " ", "2025", " 2025", "02025", "+2025", "2025.0", "Subject", "SUBJECT", "Last year", "Notes",
+]
+
+test "whatever the headings are, a file is refused or else every cell of it is saved" {
+  play(() => {
+    librarian = signed_in("admin")
+    var accepted = 0
+    for first in odd_headings {
+      for second in odd_headings {
+        title = "Journal {accepted}"
+        file = csv_file("Title,{first},First year,{second}\n{title},2026,2020,2027")
+        _ = librarian.send(Server.journal_sheet.upload(file)) catch e {
+          expect e.kind is :invalid
+          continue
+        }
+
+        accepted += 1
+        rows = librarian.get("/journals.csv").body.lines().map(it => Text(it))
+        expect rows.any(
+          it => it.starts_with("{title},") and it.contains(",2026") and it.contains(",2027")
+        )
+      }
+    }
+
+    // There are two ways to write the year, two for the subject, and one for the last year.
+    expect accepted == 5 * 5 - (2 * 2 + 2 * 2 + 1)
+  })
+}
+
+test "empty columns, which a spreadsheet often leaves, are no mistake" {
+  play(() => {
+    file = csv_file("Title,,First year, ,\nActa,,2020, ,\n")
+    expect signed_in("admin").send(Server.journal_sheet.upload(file)) == Imported { added: 1 }
+  })
+}
+
 test "the list that's downloaded can be uploaded again, and no title runs as a formula" {
   play(() => {
     librarian = small_campus().librarian
