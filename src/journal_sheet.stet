@@ -34,7 +34,11 @@ fn is_known_heading(heading: Str) -> Bool {
   heading is "title" | "subject" | "first year" | "last year" or year_of(heading) is not none
 }
 
-fn year_of(heading: Str) -> Year? { Year.of(try heading.to_int()) }
+// A year is only written one way, so that no two columns can be for the same one.
+fn year_of(heading: Str) -> Year? {
+  if heading.size != 4 { return none }
+  Year.of(try heading.to_int())
+}
 
 fn journal_of(row: Row, saved: Journal?) -> Journal {
   var journal = Journal {

@@ -38,7 +38,7 @@ pub fn each_row(
 }
 
 // A heading that isn't known is refused. If it were ignored, a misspelled "Last year" would quietly
-// keep every journal going up to the present.
+// keep every journal going up to the present. A column may have no heading, so long as it's empty.
 fn check_headings(headings: [Text], required: [Text], is_known: fn(Str) -> Bool) {
   if required.first_where(it => not headings.has(it.lower_ascii())) is some(heading) {
     fail refusal("The first row needs a column called {heading}.")
@@ -53,7 +53,12 @@ fn next_row(edit reader: csv.Reader) -> Row? {
   while (reader.next() catch e { fail unreadable(e) }) {
     var cells = Map<Text, Text>()
     for i, heading in reader.names {
-      cells[heading] = unicode.trim(csv.unescape_formula(reader.row[i]))
+      cell: Text = unicode.trim(csv.unescape_formula(reader.row[i]))
+      if heading.is_empty() and not cell.is_empty() {
+        fail refusal("Row {reader.row_number}: “{cell}” is in a column that has no heading.")
+      }
+
+      cells[heading] = cell
     }
 
     if cells.any((_, cell) => not cell.is_empty()) {
