@@ -107,6 +107,30 @@ test "losing a journal that has no reading counts isn't passed off as harmless" 
   })
 }
 
+test "each screen with a figure for reads lost warns just when counts are missing from it"
+    with test_tabs {
+  play(() => {
+    campus = small_campus()
+    librarian = campus.librarian
+    id = librarian.send(Server.journals.add(Masthead { title: "Uncounted", first_year: 2020 }))
+    librarian.send(Server.coverage.add(campus.single, Int(id), Extent { first_year: 2020 }))
+    ticked = each(campus.single, campus.bundle)
+    (plan, idle) = (propose(librarian, "Plan", [ticked]), propose(librarian, "Idle", []))
+    for address in [
+      "/?cancel={ticked}",
+      "/proposals",
+      "/proposals/{plan}",
+      "/proposals/{plan}/against/{idle}",
+      "/proposals/{idle}/against/{plan}",
+    ] {
+      warnings = librarian.open_tab(address)
+        .texts(css(".warning"))
+        .count(it => it == "Counts missing" or it.contains("No reads are recorded for 1 of"))
+      expect warnings == if ticked == campus.single { 1 } else { 0 }
+    }
+  })
+}
+
 test "a new year is covered by a running contract, but not by its permanent rights" {
   play(() => {
     campus = small_campus()
