@@ -44,7 +44,7 @@ How large a library can be:
 - Side by side on a wide screen, each proposal has one row of four figures, level with the other's.
 - An author's ticks on a proposal are saved as they're made. Each person can have 30 proposals, and their shared ones stay if their account is disabled.
 - A proposal is outdone if another that the reader can see is better on savings or lost reads, and no worse on the other. Savings that equal the target meet it.
-- A year with no reading count has no reads. A forecast warns if it loses years of a journal that has no counts at all.
+- A year with no reading count has no reads. The planner, a proposal and both comparisons warn if a forecast loses years of a journal that has no counts at all.
 - No two journals have the same title, and no two contracts the same name, whatever their case.
 - A journal can't be deleted while a contract covers it, or have a count for a year when it wasn't published.
 - An import is a UTF-8 CSV of up to 10 MB, and matches journals by title. One mistake or unknown column refuses the whole file, and the first is named. A column with no heading has to be empty. In a year's column, a blank or a 0 clears that count.

@@ -36,10 +36,13 @@ main.flow:not(.narrow) { max-width: 90rem }
 .lettered { display: grid; grid-template-columns: 1.25rem minmax(0, 1fr); gap: .25rem 0; align-items: end }
 .phone-axis { position: sticky; top: 0; z-index: 2; background: var(--background) }
 
+.rivals .alert { margin: 0 }
+
 /* The two cards share their rows, so their figures are level however long either's words are. */
 @media (width >= 48rem) {
   .rivals { display: grid; grid-template-columns: repeat(2, minmax(0, 1fr)) }
   .rivals > .card { display: grid; grid-row: span 2; grid-template: subgrid / minmax(0, 1fr) }
+  .rivals:has(.alert) > .card { grid-row: span 3 }
 }
 
 @media (width >= 64rem) {

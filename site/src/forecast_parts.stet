@@ -1,6 +1,7 @@
 // The contracts to tick, and the figures that sum up a forecast.
 import ../../src/catalog { ContractId }
 import ../../src/forecasts { Choice, Forecast }
+import ../../src/library { Totals }
 import ./figures { counted, dollars, percent }
 
 pub view ContractTicks(
@@ -81,9 +82,13 @@ pub view Headline(forecast: Forecast) {
       <dd>"On top of the years lost"</dd>
     </div>
   </dl>
-  if @totals.journals_uncounted > 0 {
+  <UncountedWarning totals={@totals}/>
+}
+
+pub view UncountedWarning(totals: Totals) {
+  if totals.journals_uncounted > 0 {
     <p class="alert warning">
-      "More reading may be lost than this shows. No reads are recorded for {@totals.journals_uncounted.with_commas()} of the journals that lose years."
+      "More reading may be lost than this shows. No reads are recorded for {totals.journals_uncounted.with_commas()} of the journals that lose years."
     </p>
   }
 }

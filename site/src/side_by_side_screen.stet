@@ -3,6 +3,7 @@ import extra/data_table { Query }
 import ../../src/comparison { Summary }
 import ../../src/side_by_side { Pair }
 import ./figures { dollars }
+import ./forecast_parts { UncountedWarning }
 import ./layout { Shell }
 import ./year_strip { Axis, AxisLabels, Legend, YearStrip }
 
@@ -53,6 +54,7 @@ view SummaryCard(letter: Str, summary: Summary) {
       <div><dt>"Years lost"</dt><dd>{summary.totals.years_lost.with_commas()}</dd></div>
       <div><dt>"Journals stopped"</dt><dd>{summary.totals.journals_stopped.with_commas()}</dd></div>
     </dl>
+    <UncountedWarning totals={summary.totals}/>
   </article>
 }
 
