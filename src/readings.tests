@@ -1,5 +1,5 @@
 import test_tabs { css }
-import server/scenarios
+import server/scenarios { wait }
 import ./account { joined, signed_in }
 import ./catalog { Masthead }
 import ./main { play }
@@ -29,6 +29,25 @@ test "a librarian spreads a total and corrects a year, and faculty see the count
     tab = joined("ann").open_tab(address)
     expect tab.texts(css(".decades dd")) == ["–", "1,000", "1,001", "7"]
     expect tab.is_visible("In all: 2,008") and not tab.is_visible("Edit the counts")
+  })
+}
+
+test "a total is spread over the year that was asked for, after a colleague drops an earlier one"
+    with test_tabs {
+  play(() => {
+    librarian = signed_in("admin")
+    id = librarian.send(Server.journals.add(annals))
+    desk = librarian.open_tab("/journals/{id}")
+    desk.click("Edit the counts")
+    desk.type("2024", "5")
+    later = Masthead { ..annals, first_year: 2025 }
+    _ = librarian.send(Server.journals.update(id, Edit.of(annals, later)))
+    wait(5s)
+    desk.type("Total reads", "100")
+    desk.type("From", "2026")
+    desk.type("To", "2026")
+    desk.click("Spread")
+    expect ["2025", "2026", "2027"].map(year => desk.value(year)) == ["", "100", ""]
   })
 }
 
