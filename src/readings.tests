@@ -51,6 +51,31 @@ test "a total is spread over the year that was asked for, after a colleague drop
   })
 }
 
+test "however a colleague moves the journal's years, a spread fills just its own" with test_tabs {
+  set_time_limit(3m)
+  play(() => {
+    librarian = signed_in("admin")
+    was = Masthead { title: "Annals", first_year: 2021, last_year: 2026 }
+    id = librarian.send(Server.journals.add(was))
+    desk = librarian.open_tab("/journals/{id}")
+    desk.click("Edit the counts")
+    typed_year = each(2021, 2023, 2026)
+    desk.type("{typed_year}", "5")
+    moved = Masthead { ..was, first_year: each(2019, 2021, 2023), last_year: each(2025, 2027) }
+    _ = librarian.send(Server.journals.update(id, Edit.of(was, moved)))
+    wait(5s)
+    desk.type("Total reads", "101")
+    desk.type("From", "2024")
+    desk.type("To", "2025")
+    desk.click("Spread")
+    filled = desk.texts(css(".counts .decades label"))
+      .map(year => (copy year, desk.value(year)))
+      .filter(it => it.1 != "")
+    wanted: List<(Text, Text)> = [("{typed_year}", "5"), ("2024", "50"), ("2025", "51")]
+    expect filled.sorted() == wanted.sorted()
+  })
+}
+
 test "no count can be for a year that the journal wasn't published" {
   play(() => {
     librarian = signed_in("admin")
