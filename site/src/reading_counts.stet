@@ -32,11 +32,13 @@ pub view ReadingEditor(id: JournalId, reads: List<YearReads>, on.close) {
       fail calls.invalid("Choose a run of the years below.")
     }
 
+    // The draft can have other rows than `reads`, if someone has changed the journal's years.
     count = to - from + 1
-    for i, entry in reads {
-      if entry.year < from or entry.year > to { continue }
-      extra = if to - entry.year < total % count { 1 } else { 0 }
-      @draft[i].count.set(total / count + extra)
+    for edit entry in @draft {
+      year = entry.year.value() else continue
+      if year < from or year > to { continue }
+      extra = if to - year < total % count { 1 } else { 0 }
+      entry.count.set(total / count + extra)
     }
   }
 
