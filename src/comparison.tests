@@ -1,6 +1,6 @@
 // The figures here are worked out from the table in campus.tests.
 import test_tabs { BrowserTab, css }
-import server/scenarios { TestClient, becomes_true }
+import server/scenarios { TestClient, becomes_true, wait }
 import ./account { joined }
 import ./campus { Campus, small_campus }
 import ./main { play }
@@ -59,6 +59,16 @@ test "each proposal is plotted at its own figures" {
     expect tab.texts(css(".point .gentlest")) == ["2"]
       and tab.texts(css(".point .outdone")) == ["3"]
     expect tab.attribute(css(".target"), "style")?.starts_with("left: 63.3") == true
+  })
+}
+
+test "someone with only a keyboard can find out what Outdone means" {
+  play(() => {
+    tab = with_proposals(small_campus()).open_tab("/proposals")
+    tab.press_in("Spare the archive", "tab")
+    wait(1s)
+    expect tab.texts(css("[role=tooltip]"))
+      == ["Another proposal is better on savings or reads, and no worse on the other."]
   })
 }
 
