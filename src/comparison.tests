@@ -3,6 +3,9 @@ import test_tabs { BrowserTab, css }
 import server/scenarios { TestClient, becomes_true, wait }
 import ./account { joined }
 import ./campus { Campus, small_campus }
+import ./catalog { Extent, Masthead }
+import ./coverage
+import ./journals
 import ./main { play }
 import ./proposals { propose }
 
@@ -69,6 +72,32 @@ test "someone with only a keyboard can find out what Outdone means" {
     wait(1s)
     expect tab.texts(css("[role=tooltip]"))
       == ["Another proposal is better on savings or reads, and no worse on the other."]
+  })
+}
+
+// A chart's stretches and new issues are left out, since a journal's title opens the same in words.
+const mouse_only_tip = "[data-tip]:not(a, button, [tabindex='0'], .stretch, .next)"
+
+test "the keyboard can reach every tooltip" {
+  play(() => {
+    campus = small_campus()
+    librarian = campus.librarian
+    id = librarian.send(Server.journals.add(Masthead { title: "Uncounted", first_year: 2020 }))
+    librarian.send(Server.coverage.add(campus.single, Int(id), Extent { first_year: 2020 }))
+    _ = with_proposals(campus)
+    plan = propose(librarian, "Plan", [campus.single])
+    for address in [
+      "/?cancel={campus.single}",
+      "/proposals",
+      "/proposals/{plan}",
+      "/proposals/{plan}/against/{plan}",
+      "/journals",
+      "/journals/{campus.acta}",
+      "/contracts",
+      "/contracts/{campus.bundle}",
+    ] {
+      expect librarian.open_tab(address).texts(css(mouse_only_tip)).is_empty()
+    }
   })
 }
 
