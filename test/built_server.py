@@ -84,13 +84,13 @@ def wait_until_up():
 
 
 @contextlib.contextmanager
-def fresh_server(**more_settings):
-    """Its library is empty, and the admin is signed in."""
+def fresh_server(log=None, **more_settings):
+    """Its library is empty, and the admin is signed in. `log` is a file for what it logs."""
     email, password = "admin@example.com", "a-long-password"
     with tempfile.TemporaryDirectory(dir=".") as folder:
         settings = {"ADMIN_EMAIL": email, "ADMIN_PASSWORD": password, "DATA": f"{folder}/data"}
         settings.update(more_settings)
-        server = subprocess.Popen([os.environ["PROGRAM"]], env={**os.environ, **settings})
+        server = subprocess.Popen([os.environ["PROGRAM"]], env={**os.environ, **settings}, stderr=log)
         try:
             wait_until_up()
             call("account/sign_in", email=email, password=password)

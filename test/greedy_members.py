@@ -1,0 +1,85 @@
+#!/usr/bin/env python3
+"""Anyone may join, so no member's requests may take a large library's server from the rest."""
+import contextlib
+import json
+import re
+import socket
+import tempfile
+import time
+import urllib.parse
+
+from built_server import THIS_YEAR, TITLE_HEADINGS, URL, call, fetch, fresh_server, sheet, upload
+from old_journals import read_once_a_year, year
+
+JOURNALS = 55_000
+SERVER = urllib.parse.urlsplit(URL)
+
+
+def fill():
+    """Returns the id of a contract that covers every journal."""
+    upload("journal_sheet/upload", read_once_a_year(JOURNALS, since=year(1950)))
+    terms = {"name": "Deal", "cost": 1, "permanent": {"first": year(2020), "last": year(2026)}}
+    deal = call("contracts/add", contract=terms)
+    rows = ([f"Journal {n + 1}", year(1998), "", ""] for n in range(JOURNALS))
+    upload("title_sheet/upload", sheet([TITLE_HEADINGS, *rows]), contract_id=deal)
+    return deal
+
+
+def send(request_line, headers, body=""):
+    """Returns the connection, which takes in very little of a reply that isn't read."""
+    line = socket.socket()
+    line.setsockopt(socket.SOL_SOCKET, socket.SO_RCVBUF, 2_048)
+    line.settimeout(120)
+    line.connect((SERVER.hostname, SERVER.port))
+    headers = {"Host": SERVER.netloc, "Origin": URL, "Content-Length": len(body), **headers}
+    head = "".join(f"{name}: {value}\r\n" for name, value in headers.items())
+    line.sendall(f"{request_line} HTTP/1.1\r\n{head}\r\n{body}".encode())
+    return line
+
+
+def joined(name, log):
+    """Returns a new faculty member's cookie."""
+    def join(**more):
+        details = {"name": name, "email": f"{name}@example.com", "password": "a-long-password"}
+        headers = {"Content-Type": "application/json", "Connection": "close"}
+        with send("POST /_calls/account/join", headers, json.dumps({**details, **more})) as line:
+            return line.makefile().read()
+
+    log.read()
+    join()
+    logged, deadline = "", time.monotonic() + 60
+    while not (mailed := re.search(r"mail: +(\w{4}-\w{4}-\w{4})", logged)):
+        assert time.monotonic() < deadline, logged
+        time.sleep(0.05)
+        logged += log.read()
+    return "; ".join(re.findall(r"(?im)^set-cookie: ([^;]+)", join(code=mailed[1])))
+
+
+@contextlib.contextmanager
+def stalled(path, cookies):
+    """Asks for a download with each cookie, and stops reading. Gives the replies' statuses."""
+    lines = [send(f"GET {path}", {"Cookie": cookie}) for cookie in cookies]
+    try:
+        yield [int(line.recv(12, socket.MSG_WAITALL)[9:]) for line in lines]
+    finally:
+        for line in lines:
+            line.close()
+
+
+def a_librarian_can_import():
+    rows = ([f"Journal {n + 1}", 2] for n in range(JOURNALS))
+    imported = upload("journal_sheet/upload", sheet([["Title", THIS_YEAR], *rows]))
+    assert imported == {"added": 0, "updated": JOURNALS}
+
+
+def stalled_downloads_leave_room_to_import(deal, eve):
+    with stalled(f"/forecast.csv?cancel={deal}", [eve] * 60):
+        a_librarian_can_import()
+
+
+# README.md says that this library needs 1 GB.
+with tempfile.NamedTemporaryFile(dir=".") as log_file, open(log_file.name) as log:
+    with fresh_server(log_file, SMTP="log", STET_MEMORY="1G"):
+        deal = fill()
+        eve = joined("eve", log)
+        stalled_downloads_leave_room_to_import(deal, eve)
