@@ -3,12 +3,16 @@
 import contextlib
 import json
 import re
+import select
 import socket
 import tempfile
 import time
 import urllib.parse
+from concurrent.futures import ThreadPoolExecutor
 
-from built_server import THIS_YEAR, TITLE_HEADINGS, URL, call, fetch, fresh_server, sheet, upload
+from built_server import (
+    THIS_YEAR, TITLE_HEADINGS, URL, call, download, fetch, fresh_server, sheet, timed, upload,
+)
 from old_journals import read_once_a_year, year
 
 JOURNALS = 55_000
@@ -57,29 +61,49 @@ def joined(name, log):
 
 @contextlib.contextmanager
 def stalled(path, cookies):
-    """Asks for a download with each cookie, and stops reading. Gives the replies' statuses."""
+    """Asks for a download with each cookie, and doesn't read it."""
     lines = [send(f"GET {path}", {"Cookie": cookie}) for cookie in cookies]
     try:
-        yield [int(line.recv(12, socket.MSG_WAITALL)[9:]) for line in lines]
+        unanswered, patience = set(lines), 60
+        while unanswered and (answered := select.select(unanswered, [], [], patience)[0]):
+            unanswered, patience = unanswered - set(answered), 2
+        yield
     finally:
         for line in lines:
             line.close()
 
 
 def a_librarian_can_import():
-    rows = ([f"Journal {n + 1}", 2] for n in range(JOURNALS))
+    """This saves every journal again, as it was."""
+    rows = ([f"Journal {n + 1}", 1] for n in range(JOURNALS))
     imported = upload("journal_sheet/upload", sheet([["Title", THIS_YEAR], *rows]))
     assert imported == {"added": 0, "updated": JOURNALS}
 
 
-def stalled_downloads_leave_room_to_import(deal, eve):
-    with stalled(f"/forecast.csv?cancel={deal}", [eve] * 60):
+def read_whole(path, cookie):
+    with fetch(path, headers={"Cookie": cookie}) as reply:
+        return reply.read()
+
+
+def check_download(path, deal, members):
+    whole = download(path)
+    with stalled(path, members[:1] * 60):
         a_librarian_can_import()
+        assert download(path) == whole
+
+    with stalled(path, members * 5):
+        a_librarian_can_import()
+        assert call("forecasts/trial", canceled=[deal])["totals"]["journals_hit"] == JOURNALS
+
+    # The stalled ones have gone, and a whole committee that reads its downloads gets them all.
+    with ThreadPoolExecutor(len(members) * 4) as readers:
+        assert all(readers.map(lambda cookie: read_whole(path, cookie) == whole, members * 4))
 
 
 # README.md says that this library needs 1 GB.
 with tempfile.NamedTemporaryFile(dir=".") as log_file, open(log_file.name) as log:
     with fresh_server(log_file, SMTP="log", STET_MEMORY="1G"):
         deal = fill()
-        eve = joined("eve", log)
-        stalled_downloads_leave_room_to_import(deal, eve)
+        members = [joined(f"member{number}", log) for number in range(12)]
+        for path in [f"/forecast.csv?cancel={deal}", "/journals.csv", f"/contracts/{deal}/titles.csv"]:
+            timed(path, lambda: check_download(path, deal, members))
