@@ -49,5 +49,6 @@ How large a library can be:
 - A journal can't be deleted while a contract covers it, or have a count for a year when it wasn't published.
 - An import is a UTF-8 CSV of up to 10 MB, and matches journals by title. One mistake or unknown column refuses the whole file, and the first is named. A column with no heading has to be empty. In a year's column, a blank or a 0 clears that count.
 - A download shows the library as it was when the download began, and is cut off after 30 minutes.
+- Up to 12 downloads are sent at once, and 3 to one person. Any more wait their turn, for up to two minutes.
 - A library that was over the limit before there was one still opens. It can be corrected and cut down, but can't grow.
 - The sample can only be loaded into an empty library. Removing it leaves what has been added since, a target that a librarian set, and any sample journal that an added contract covers. Until then the planner says that there's made-up data, while any of its journals, its contracts or its target is left.

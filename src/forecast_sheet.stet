@@ -13,14 +13,24 @@ import ./state { database }
 pub data Wanted is http.Query { cancel: Text = "" }
 
 pub fn download(_: http.SignedIn<Text>, edit out: http.Stream, request: Request, wanted: Wanted) {
-  (db, this_year) = (database.state(), time.date(Clock.now()).year)
-  canceled = Set.of(ticks.read(wanted.cancel).map(id => ContractId(id)))
-  shelves = request.compute(() => library.load(db, this_year))
-  var headings = csv.Writer.for_people(',', [:words, :words, :general, :general, :words, :words])
-  headings.write_row(["Title", "Subject", "From", "To", "Outcome", "Contract", "Reads a year"])
-  places = List.filled_by(shelves.titles.size, place => Int(place))
-  sheet_download.send(request, edit out, "what-survives.csv", headings, places, (rows, place) => {
-    for cells in rows_of(outlooks.outlook(shelves, place, canceled)) { rows.write_row(cells) }
+  sheet_download.in_turn(turn => {
+    (db, this_year) = (database.state(), time.date(Clock.now()).year)
+    canceled = Set.of(ticks.read(wanted.cancel).map(id => ContractId(id)))
+    shelves = request.compute(() => library.load(db, this_year))
+    var headings = csv.Writer.for_people(',', [:words, :words, :general, :general, :words, :words])
+    headings.write_row(["Title", "Subject", "From", "To", "Outcome", "Contract", "Reads a year"])
+    places = List.filled_by(shelves.titles.size, place => Int(place))
+    sheet_download.send(
+      turn,
+      request,
+      edit out,
+      "what-survives.csv",
+      headings,
+      places,
+      (rows, place) => {
+        for cells in rows_of(outlooks.outlook(shelves, place, canceled)) { rows.write_row(cells) }
+      },
+    )
   })
 }
 

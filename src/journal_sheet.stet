@@ -84,22 +84,24 @@ fn count_of(cell: Str) -> ReadCount {
 
 // What's downloaded can be edited, and uploaded again.
 pub fn download(_: http.SignedIn<Text>, edit out: http.Stream, request: Request) {
-  (db, this_year) = (database.state(), time.date(Clock.now()).year)
-  (ids, first) = request.compute(
-    () => (
-      journals.in_title_order(db),
-      db.journals.all().map(row => row.read(it => Int(it.masthead.first_year))).min()
-        else this_year,
+  sheet_download.in_turn(turn => {
+    (db, this_year) = (database.state(), time.date(Clock.now()).year)
+    (ids, first) = request.compute(
+      () => (
+        journals.in_title_order(db),
+        db.journals.all().map(row => row.read(it => Int(it.masthead.first_year))).min()
+          else this_year,
+      )
     )
-  )
 
-  var headings = csv.Writer.for_people(',', [:words, :words])
-  for heading in ["Title", "Subject", "First year", "Last year"] { headings.write_cell(heading) }
-  for year in reverse first..=this_year { headings.write_cell("{year}") }
-  headings.end_row()
+    var headings = csv.Writer.for_people(',', [:words, :words])
+    for heading in ["Title", "Subject", "First year", "Last year"] { headings.write_cell(heading) }
+    for year in reverse first..=this_year { headings.write_cell("{year}") }
+    headings.end_row()
 
-  sheet_download.send(request, edit out, "journals.csv", headings, ids, (rows, id) => {
-    write(edit rows, journals.get(db, id), first, this_year)
+    sheet_download.send(turn, request, edit out, "journals.csv", headings, ids, (rows, id) => {
+      write(edit rows, journals.get(db, id), first, this_year)
+    })
   })
 }
 

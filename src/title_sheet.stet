@@ -61,18 +61,28 @@ fn uncover(edit db: State, contract_id: ContractId, journal_id: JournalId) {
 }
 
 pub fn download(_: http.SignedIn<Text>, edit out: http.Stream, request: Request, id: Int) {
-  db = database.state()
-  line_ids = request.compute(() => coverage.in_title_order(db, ContractId(id)))
-  var first_row = csv.Writer.for_people(',', [:words])
-  first_row.write_row(headings)
-  sheet_download.send(request, edit out, "titles.csv", first_row, line_ids, (rows, line_id) => {
-    line = coverage.covered_title(db, line_id)
-    Extent { first_year, last_year, has_rights } = line.extent
-    rows.write_row([
-      copy line.title,
-      "{first_year}",
-      sheet.number_or_blank(last_year),
-      if has_rights { "yes" } else { "no" },
-    ])
+  sheet_download.in_turn(turn => {
+    db = database.state()
+    line_ids = request.compute(() => coverage.in_title_order(db, ContractId(id)))
+    var first_row = csv.Writer.for_people(',', [:words])
+    first_row.write_row(headings)
+    sheet_download.send(
+      turn,
+      request,
+      edit out,
+      "titles.csv",
+      first_row,
+      line_ids,
+      (rows, line_id) => {
+        line = coverage.covered_title(db, line_id)
+        Extent { first_year, last_year, has_rights } = line.extent
+        rows.write_row([
+          copy line.title,
+          "{first_year}",
+          sheet.number_or_blank(last_year),
+          if has_rights { "yes" } else { "no" },
+        ])
+      },
+    )
   })
 }

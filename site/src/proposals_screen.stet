@@ -115,7 +115,11 @@ view StandingBadge(row: Ranked, target: Int) {
     <span class="badge">"Meets the target"</span>
   }
   if row.summary.totals.journals_uncounted > 0 {
-    <span class="badge warning" tabindex="0" data-tip="It loses years of journals that have no reads recorded.">
+    <span
+      class="badge warning"
+      tabindex="0"
+      data-tip="It loses years of journals that have no reads recorded."
+    >
       "Counts missing"
     </span>
   }
