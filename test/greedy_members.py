@@ -11,7 +11,8 @@ import urllib.parse
 from concurrent.futures import ThreadPoolExecutor
 
 from built_server import (
-    THIS_YEAR, TITLE_HEADINGS, URL, call, download, fetch, fresh_server, sheet, timed, upload,
+    THIS_YEAR, TITLE_HEADINGS, URL, Refused, call, download, fetch, fresh_server, sheet, timed,
+    upload,
 )
 from old_journals import read_once_a_year, year
 
@@ -100,6 +101,29 @@ def check_download(path, deal, members):
         assert all(readers.map(lambda cookie: read_whole(path, cookie) == whole, members * 4))
 
 
+def seconds_for(export, **arguments):
+    """The time until it's answered, or refused as too large."""
+    start = time.monotonic()
+    try:
+        call(export, **arguments)
+    except Refused as refused:
+        assert str(refused).startswith("413"), refused
+    return time.monotonic() - start
+
+
+def check_is_cheap(export, **arguments):
+    """It's tried up to three times, since the machine may be busy."""
+    def is_cheap():
+        return seconds_for(export, **arguments) < 15 * seconds_for("forecasts/trial", canceled=[])
+
+    assert any(is_cheap() for _ in range(3)), f"{export} is slow for {str(arguments):.80}"
+
+
+def check_long_queries():
+    subjects = ",".join(f"subject:{number}" for number in range(100_000))
+    check_is_cheap("forecasts/trial", canceled=[], query={"filter": subjects})
+
+
 # README.md says that this library needs 1 GB.
 with tempfile.NamedTemporaryFile(dir=".") as log_file, open(log_file.name) as log:
     with fresh_server(log_file, SMTP="log", STET_MEMORY="1G"):
@@ -107,3 +131,4 @@ with tempfile.NamedTemporaryFile(dir=".") as log_file, open(log_file.name) as lo
         members = [joined(f"member{number}", log) for number in range(12)]
         for path in [f"/forecast.csv?cancel={deal}", "/journals.csv", f"/contracts/{deal}/titles.csv"]:
             timed(path, lambda: check_download(path, deal, members))
+        timed("long queries", check_long_queries)
