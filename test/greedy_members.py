@@ -119,9 +119,38 @@ def check_is_cheap(export, **arguments):
     assert any(is_cheap() for _ in range(3)), f"{export} is slow for {str(arguments):.80}"
 
 
-def check_long_queries():
-    subjects = ",".join(f"subject:{number}" for number in range(100_000))
-    check_is_cheap("forecasts/trial", canceled=[], query={"filter": subjects})
+def long_queries():
+    for size in [15_000, 60_000, 120_000, 500_000, 1_900_000]:
+        numbers = range(size // 2)
+        yield {"search": "a" * size}
+        yield {"search": " ".join(f"{n:x}" for n in numbers)[:size]}
+        yield {"filter": ",".join(f"subject:{n}" for n in numbers)[:size]}
+        yield {"sort": ",".join(f"{n:x}" for n in numbers)[:size]}
+
+
+def check_long_queries(deal):
+    cancel, keep = (
+        call("proposals/create", canceled=ticks, pitch={"title": "Plan"}, is_shared=True)
+        for ticks in [[deal], []]
+    )
+    for query in long_queries():
+        check_is_cheap("forecasts/trial", canceled=[deal], query=query)
+        check_is_cheap("proposals/one", id=cancel, query=query)
+        check_is_cheap("side_by_side/pair", first_id=cancel, second_id=keep, query=query)
+        check_is_cheap("journals/list", query=query)
+        check_is_cheap("coverage/list", contract_id=deal, query=query)
+
+
+def the_longest_forms_are_saved(deal):
+    """Each letter is sent as 12 bytes, which is twice what a browser takes for any."""
+    def terms(letter):
+        return {"name": letter * 300, "vendor": letter * 100, "note": letter * 4_000, "cost": 1}
+
+    contract_id = call("contracts/add", contract=terms("𝔸"))
+    saved = call("contracts/one", id=contract_id)["contract"]
+    call("contracts/update", id=contract_id, change={"was": saved, "now": terms("𝔹")})
+    pitch = {"title": "𝔸" * 300, "reasons": "𝔸" * 4_000}
+    call("proposals/create", canceled=[deal] * 2_500, pitch=pitch, is_shared=True)
 
 
 # README.md says that this library needs 1 GB.
@@ -131,4 +160,5 @@ with tempfile.NamedTemporaryFile(dir=".") as log_file, open(log_file.name) as lo
         members = [joined(f"member{number}", log) for number in range(12)]
         for path in [f"/forecast.csv?cancel={deal}", "/journals.csv", f"/contracts/{deal}/titles.csv"]:
             timed(path, lambda: check_download(path, deal, members))
-        timed("long queries", check_long_queries)
+        the_longest_forms_are_saved(deal)
+        timed("long queries", lambda: check_long_queries(deal))
