@@ -48,6 +48,7 @@ How large a library can be:
 - No two journals have the same title, and no two contracts the same name, whatever their case.
 - A journal can't be deleted while a contract covers it, or have a count for a year when it wasn't published.
 - An import is a UTF-8 CSV of up to 10 MB, and matches journals by title. One mistake or unknown column refuses the whole file, and the first is named. A column with no heading has to be empty. In a year's column, a blank or a 0 clears that count.
+- Apart from an import, a request can be up to 128 KB long. So a search or a filter that's longer is refused.
 - A download shows the library as it was when the download began, and is cut off after 30 minutes.
 - Up to 12 downloads are sent at once, and 3 to one person. Any more wait their turn, for up to two minutes.
 - A library that was over the limit before there was one still opens. It can be corrected and cut down, but can't grow.

@@ -133,7 +133,7 @@ pub fn page(shelves: Library, canceled: Set<ContractId>, query: Query) -> Server
       .count(id => is_wanted(shelves, canceled, query.filter_value("affected") != "", id))
   }
 
-  (words, subjects) = (query.search_words(), query.filter_values("subject"))
+  (words, subjects) = (query.search_words(), Set.of(query.filter_values("subject")))
   only_affected = query.filter_value("affected") != ""
   var found = List<Match>()
   for place, title in shelves.titles {

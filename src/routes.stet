@@ -27,6 +27,10 @@ import ./title_sheet
 pub fn config() -> http.Config {
   http.Config {
     logged_params: ["id"],  // The log shows each mutation's id, so it mustn't be a secret.
+
+    // A search's work grows faster than its length. This is over twice the longest that a form
+    // sends, and an import has its own limit.
+    max_body: 128 << 10,
   }
 }
 

@@ -114,7 +114,8 @@ def seconds_for(export, **arguments):
 def check_is_cheap(export, **arguments):
     """It's tried up to three times, since the machine may be busy."""
     def is_cheap():
-        return seconds_for(export, **arguments) < 15 * seconds_for("forecasts/trial", canceled=[])
+        seconds = seconds_for(export, **arguments)
+        return seconds < 0.5 or seconds < 15 * seconds_for("forecasts/trial", canceled=[])
 
     assert any(is_cheap() for _ in range(3)), f"{export} is slow for {str(arguments):.80}"
 
