@@ -77,6 +77,7 @@ pub fn summarize(shelves: Library, user: User, readable: Readable) -> Summary {
 pub spec fn Summary.is_true_of(self, db: State, this_year: Int, readable: Readable) -> Bool {
   @id == readable.id
     and @title == readable.proposal.pitch.title
+    and @is_shared == readable.proposal.is_shared
     and @totals.are_true_of(db, this_year, Set.of(readable.proposal.canceled))
 }
 

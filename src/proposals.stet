@@ -34,6 +34,9 @@ export query one(
   claim succeeds == (db.readable_proposal(user, id) is not none)
   claim if succeeds and db.readable_proposal(user, id) is some(it) {
     result.forecast.is_true_of(db, time.date(now).year, it.proposal.canceled)
+      and result.saved.pitch == it.proposal.pitch
+      and result.saved.canceled == it.proposal.canceled
+      and result.saved.is_shared == it.proposal.is_shared
   }
 
   Readable { author_id, proposal, .. } = access.proposal(db, user, id)
@@ -63,6 +66,10 @@ export mutation create(
       and it.pitch == pitch
       and it.is_shared == is_shared
       and every other: ContractId { it.canceled.has(other) == canceled.has(other) }
+  }
+
+  claim if succeeds {
+    every other in canceled { is_running(db, other) }
   }
 
   if db.own_proposal_count(user) >= max_per_author {
@@ -103,6 +110,8 @@ export mutation set_canceled(
           == if other == contract_id { is_canceled } else { was.canceled.has(other) }
       }
   }
+
+  claim if succeeds and is_canceled { is_running(db, contract_id) }
 
   var proposal = access.own_proposal(db, user, id)
   proposal.canceled.retain(other => other != contract_id)
@@ -153,6 +162,8 @@ fn tick(db: State, edit proposal: Proposal, id: ContractId) {
 fn save(edit db: State, author: User, id: Str, proposal: Proposal, now: Moment) {
   db.put_proposal(author, id, Proposal { ..proposal, changed_at: now })
 }
+
+spec fn is_running(db: State, id: ContractId) -> Bool { db.contracts.row(id)?.has_ended == false }
 
 // It's none unless the user is its author.
 spec fn as_saved(db: State, user: User, id: Str) -> Proposal? {
