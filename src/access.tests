@@ -1,8 +1,8 @@
 import calls { Edit, Seen }
 import server/access_test { Customer }
-import server/scenarios { TestClient, anonymous }
+import server/scenarios { TestClient, anonymous, checkpoint }
 import server/two_worlds
-import ./account { joined, signed_in }
+import ./account { joined, mailed_code, signed_in }
 import ./campus { Campus, small_campus }
 import ./catalog { Contract, ContractId, Extent, Masthead, PaidYears }
 import ./contracts
@@ -12,6 +12,7 @@ import ./journals
 import ./main { play }
 import ./people { invited }
 import ./proposals { propose }
+import ./reset
 import ./sample
 import ./side_by_side
 import ./state { Pitch }
@@ -28,8 +29,8 @@ test "each route keeps users apart" with scenarios {
     :shared(catalog_routes),
     :shared_input("/_calls/proposals/create", "canceled"),
     :shared_input("/_calls/proposals/set_canceled", "contract_id"),
-    // These show the catalog and any shared proposal. The last two tests are about those that
-    // aren't.
+    // These show the catalog and any shared proposal. The tests of drafts below are about those
+    // that aren't.
     :shared_reply("/_calls/proposals/one /_calls/comparison/* /_calls/side_by_side/*"),
   ])
 }
@@ -84,6 +85,26 @@ test "nobody else can tell that there's a draft at all" with scenarios {
     archive = campus.librarian.send(Server.contracts.one(campus.archive))
     campus.librarian.send(Server.contracts.delete(Seen.of(archive)))
     edit_the_catalog(campus)
+  })
+}
+
+// The sample needs an empty library, which the scenes above don't have.
+test "loading the sample and choosing a password don't hint at a draft either" with scenarios {
+  set_time_limit(5m)
+  two_worlds.run(play, worlds => {
+    (admin, ann, visitor) = (signed_in("admin"), joined("ann"), anonymous())
+    since = checkpoint()
+    admin.send(Server.people.invite("cy", "cy@example.com", :faculty))
+    code = mailed_code("cy", since)
+    _ = worlds.secretly(
+      owner: ann,
+      outsiders: [copy admin, copy visitor],
+      () => ann.post_call(Server.proposals.create([], Pitch { title: "Mild" }, false)),
+    )
+
+    visitor.send(Server.reset.set_password(code, "a-password"))
+    admin.send(Server.sample.load())
+    admin.send(Server.sample.remove())
   })
 }
 
