@@ -1,8 +1,10 @@
 # Notes
 
 ## Open questions
-- **Should the list's download be importable at any size?** It has a column for every year since the oldest journal began, so with one from 1665 it passes 10 MB at about 25,000 journals. For now it's refused like any other large file, and a librarian imports it in parts, or without the columns that they haven't changed.
-- **Should there be a limit on shared proposals?** They aren't counted in a library's size, and only each person's are limited. On 55,000 journals each adds about 1.5 ms to the comparison, so it would take many thousands to pass the 30 seconds that a request has.
+- **Should there be a limit on shared proposals, or a way to set them aside?** Only each person's are limited, anyone may join unless JOIN_DOMAIN is set, and nobody can take one down, even by disabling its author. Enough of them stop the comparison for everyone, for good, which breaks the rule that any library can be compared. On 55,000 ordinary journals that takes many thousands. On a library with 240 rows for each title, or with 2,450 long-named contracts, 600 worked and 840 didn't, which is 28 accounts. The app could cap them, or leave a disabled author's out of the comparison.
+- **Should two people be able to have one name?** A proposal shows only its author's name, which they chose when they joined. So a stranger can share one that reads as a colleague's, or the admin's. Names could be unique, or be shown with the address, which only librarians see now.
+- **Should an imported 0 be kept as a count?** For now it clears the count, while a 0 that's typed in is kept. So a journal that a usage report says nobody read is warned of as having no counts, and importing the list's own download clears the typed zeros. If they were kept, a librarian would have to clear them before narrowing a journal's years.
+- **Should a download be importable at any size?** The list's has a column for every year since the oldest journal began, so with one from 1665 it passes 10 MB at about 25,000 journals. For now it's refused like any other large file, and a librarian imports it in parts, or without the columns that they haven't changed. If a contract's titles are imported in parts, each title's rows have to be in one part, since a later part replaces them.
 
 ## Rules that always hold
 Who may see and do what:

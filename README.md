@@ -37,7 +37,7 @@ The proofs take Stet's store at its word. They're about calls that return, so th
 
 Rows that another release saved are outside these proofs. A start tests their coverage, but not their rights or counts.
 
-It's also proved that a proposal is saved with the ticks and the sharing that its author asked for, and that ticking or rewording it never shares it (src/proposals.stet).
+It's also proved that a proposal is saved with the ticks and the sharing that its author asked for, that a tick is only saved for a running contract, and that ticking or rewording it never shares it (src/proposals.stet). That a valid one is accepted is tested. Removing the sample is proved to keep the journals and contracts that were added since, and a target that a librarian set (src/sample.stet).
 
 **What the planner says.** These are proved from the saved rows to the results of the planner, a proposal and both comparisons. src/meaning.stet has the terms that they're stated in.
 - A journal's row in a chart has each published year once, with its reads, and has new issues unless the journal has ceased (src/outlooks.stet).
@@ -45,8 +45,8 @@ It's also proved that a proposal is saved with the ticks and the sharing that it
 - A year that's kept gives the name of a contract that covers it in the way that's said. A remaining contract is named before a permanent right.
 - Canceling contracts that don't cover a journal loses none of it, and canceling more never brings a year back (src/survival.stet).
 - The years and reads lost add up just the lost years, and the savings just the running contracts that are ticked. Today's reading adds up the years that are held. The counts of journals that are hit, stopped or uncounted are exact (src/library.stet).
-- Just the running contracts can be ticked. The reads that hang on each are those that ticking it loses, or unticking it restores (src/forecasts.stet).
-- The comparison has each proposal that the reader may see, once. One is called outdone exactly when another there beats it on savings or lost reads and is no worse on the other. One that's said to meet the target with least loss does (src/comparison.stet).
+- Just the running contracts are offered for ticking. The reads that hang on each are those that ticking it loses, or unticking it restores (src/forecasts.stet).
+- A proposal's screen is given its wording, ticks and sharing as they were saved. The comparison has each proposal that the reader may see, once, and says truly which are drafts. One is called outdone exactly when another there beats it on savings or lost reads and is no worse on the other. One that's said to meet the target with least loss does (src/comparison.stet).
 - Side by side, each journal that's listed loses other years or new issues under one proposal than under the other (src/side_by_side.stet).
 - With no search or subject, a chart's count of rows is that of all the journals, the affected ones or those that differ. Passing on the reader's filters, and which journals are on each page, are only tested.
 - The download's rows for a journal say just what its row in the chart does (src/forecast_sheet.stet). Reading the ticks from its address, and sending every journal's rows, are only tested.
@@ -62,8 +62,9 @@ Only checked on each save, and tested:
 Only tested:
 - Searching, sorting and paging, the subjects, and the author's and contracts' names beside a proposal.
 - That imports and the librarians' forms save what was given, and that valid ones are accepted. test/every_year.py goes from the imports to every year of the chart and the download, and compares those with an independent model.
-- That spreadsheets of up to 10 MB are imported whole, and that every screen's data and every download comes for a full library. Scripts try files of several shapes, and libraries that are filled to the limit in nine ways, with 30 proposals.
-- The sample, accounts, who may call each export, and everything on the page, such as its wording of an outcome and the share of today's reading. Scenes read the figures and drawings back, and try stale screens, simultaneous edits, crashes and a new year. Chromium checks where the figures are, on narrow screens and side by side.
+- That spreadsheets of up to 10 MB are imported whole, and that every screen's data and every download comes for a full library. Scripts try files of several shapes, and libraries that are filled to the limit in nine ways, with 30 proposals. Hundreds can be too many, as NOTES.md says.
+- That stalled downloads leave room for imports and the planner, and that a long search or filter is cheap or refused (test/greedy_members.py). Four people who stall three downloads each can keep the rest from downloading.
+- The rest of the sample, accounts, who may call each export, and everything on the page, such as its wording of an outcome and the share of today's reading. Scenes read the figures and drawings back, and try stale screens, simultaneous edits, crashes and a new year. Chromium checks where the figures are, on narrow screens and side by side.
 
 ## Finding your way
 - src/ is the server. Start with catalog.stet and state.stet for the data, access.stet for who may see it, and survival.stet for the main rule. meaning.stet says what each figure means, and src/proofs/ has the lemmas. campus.tests has the small library that the tests' figures come from.
