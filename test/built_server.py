@@ -1,8 +1,9 @@
-"""Starts the built server for a script, and calls it as its admin."""
+"""Starts the built server for a script, and calls it as its admin or as someone who has joined."""
 import contextlib
 import datetime
 import json
 import os
+import re
 import subprocess
 import tempfile
 import time
@@ -31,13 +32,37 @@ def fetch(path, body=None, headers={}):
         raise Refused(f"{error.code} {error.read().decode()}") from None
 
 
-def post(export, body, content_type):
-    with fetch(f"/_calls/{export}", body, {"Content-Type": content_type}) as reply:
+def post(export, body, content_type, headers={}):
+    with fetch(f"/_calls/{export}", body, {"Content-Type": content_type, **headers}) as reply:
         return json.load(reply)
 
 
-def call(export, **arguments):
-    return post(export, json.dumps(arguments).encode(), "application/json")
+def call(export, cookie=None, **arguments):
+    """The admin is the caller, unless there's a cookie from `joined`."""
+    headers = {"Cookie": cookie} if cookie else {}
+    return post(export, json.dumps(arguments).encode(), "application/json", headers)
+
+
+def joined(name, log):
+    """Returns a new faculty member's cookie."""
+    cookies = urllib.request.HTTPCookieProcessor()
+    visitor = urllib.request.build_opener(urllib.request.ProxyHandler({}), cookies)
+
+    def join(**more):
+        details = {"name": name, "email": f"{name}@example.com", "password": "a-long-password"}
+        body = json.dumps({**details, **more}).encode()
+        headers = {"Origin": URL, "Content-Type": "application/json"}
+        visitor.open(urllib.request.Request(f"{URL}/_calls/account/join", body, headers)).close()
+
+    log.read()
+    join()
+    logged, deadline = "", time.monotonic() + 60
+    while not (mailed := re.search(r"mail: +(\w{4}-\w{4}-\w{4})", logged)):
+        assert time.monotonic() < deadline, logged
+        time.sleep(0.05)
+        logged += log.read()
+    join(code=mailed[1])
+    return "; ".join(f"{it.name}={it.value}" for it in cookies.cookiejar)
 
 
 def sheet(rows):
@@ -98,3 +123,11 @@ def fresh_server(log=None, **more_settings):
         finally:
             server.terminate()
             server.wait()
+
+
+@contextlib.contextmanager
+def server_with_mail(**more_settings):
+    """A fresh server that people can join. Gives the log that `joined` reads their codes from."""
+    with tempfile.NamedTemporaryFile(dir=".") as log_file, open(log_file.name) as log:
+        with fresh_server(log_file, SMTP="log", **more_settings):
+            yield log

@@ -1,18 +1,15 @@
 #!/usr/bin/env python3
 """Anyone may join, so no member's requests may take a large library's server from the rest."""
 import contextlib
-import json
-import re
 import select
 import socket
-import tempfile
 import time
 import urllib.parse
 from concurrent.futures import ThreadPoolExecutor
 
 from built_server import (
-    THIS_YEAR, TITLE_HEADINGS, URL, Refused, call, download, fetch, fresh_server, sheet, timed,
-    upload,
+    THIS_YEAR, TITLE_HEADINGS, URL, Refused, call, download, fetch, joined, server_with_mail, sheet,
+    timed, upload,
 )
 from old_journals import read_once_a_year, year
 
@@ -30,34 +27,16 @@ def fill():
     return deal
 
 
-def send(request_line, headers, body=""):
+def send(request_line, headers):
     """Returns the connection, which takes in very little of a reply that isn't read."""
     line = socket.socket()
     line.setsockopt(socket.SOL_SOCKET, socket.SO_RCVBUF, 2_048)
     line.settimeout(120)
     line.connect((SERVER.hostname, SERVER.port))
-    headers = {"Host": SERVER.netloc, "Origin": URL, "Content-Length": len(body), **headers}
+    headers = {"Host": SERVER.netloc, "Origin": URL, **headers}
     head = "".join(f"{name}: {value}\r\n" for name, value in headers.items())
-    line.sendall(f"{request_line} HTTP/1.1\r\n{head}\r\n{body}".encode())
+    line.sendall(f"{request_line} HTTP/1.1\r\n{head}\r\n".encode())
     return line
-
-
-def joined(name, log):
-    """Returns a new faculty member's cookie."""
-    def join(**more):
-        details = {"name": name, "email": f"{name}@example.com", "password": "a-long-password"}
-        headers = {"Content-Type": "application/json", "Connection": "close"}
-        with send("POST /_calls/account/join", headers, json.dumps({**details, **more})) as line:
-            return line.makefile().read()
-
-    log.read()
-    join()
-    logged, deadline = "", time.monotonic() + 60
-    while not (mailed := re.search(r"mail: +(\w{4}-\w{4}-\w{4})", logged)):
-        assert time.monotonic() < deadline, logged
-        time.sleep(0.05)
-        logged += log.read()
-    return "; ".join(re.findall(r"(?im)^set-cookie: ([^;]+)", join(code=mailed[1])))
 
 
 @contextlib.contextmanager
@@ -155,11 +134,10 @@ def the_longest_forms_are_saved(deal):
 
 
 # README.md says that this library needs 1 GB.
-with tempfile.NamedTemporaryFile(dir=".") as log_file, open(log_file.name) as log:
-    with fresh_server(log_file, SMTP="log", STET_MEMORY="1G"):
-        deal = fill()
-        members = [joined(f"member{number}", log) for number in range(12)]
-        for path in [f"/forecast.csv?cancel={deal}", "/journals.csv", f"/contracts/{deal}/titles.csv"]:
-            timed(path, lambda: check_download(path, deal, members))
-        the_longest_forms_are_saved(deal)
-        timed("long queries", lambda: check_long_queries(deal))
+with server_with_mail(STET_MEMORY="1G") as log:
+    deal = fill()
+    members = [joined(f"member{number}", log) for number in range(12)]
+    for path in [f"/forecast.csv?cancel={deal}", "/journals.csv", f"/contracts/{deal}/titles.csv"]:
+        timed(path, lambda: check_download(path, deal, members))
+    the_longest_forms_are_saved(deal)
+    timed("long queries", lambda: check_long_queries(deal))

@@ -1,0 +1,22 @@
+#!/usr/bin/env python3
+"""The comparison works when a crowd shares proposals that each cancel 2,450 long-named contracts."""
+from built_server import call, joined, server_with_mail, timed
+from full_libraries import Shape, expected_totals, fill
+
+shape = Shape("the most contracts", journals=100, contracts=2_450, has_longest_text=True)
+
+with server_with_mail() as log:
+    contracts, _ = timed(shape.name, lambda: fill(shape))
+    every = list(contracts)
+    created = [
+        call("proposals/create", author, canceled=every, pitch={"title": "Plan"}, is_shared=True)
+        for author in [joined(f"member{number}", log) for number in range(28)]
+        for _ in range(30)
+    ]
+
+    overview = timed("the comparison", lambda: call("comparison/overview"))
+    shown = [it["summary"] for it in overview["proposals"]]
+    assert sorted(it["id"] for it in shown) == sorted(created[-200:])
+    assert (overview["shared_shown"], overview["shared_in_all"]) == (200, 840)
+    totals = expected_totals(shape, contracts, set(every))
+    assert all(totals.items() <= it["totals"].items() for it in shown)
