@@ -31,6 +31,9 @@ export query overview(user: User, db: State, now: Now) -> Overview {
     result.shows(db.readable_proposals(user), db, time.date(now).year)
   }
 
+  // However much other people share, they can't swamp it.
+  claim if succeeds { result.proposals.count(it => not it.summary.is_mine) <= 200 }
+
   shelves = library.load(db, time.date(now).year)
   readable = db.readable_proposals(user)
   var summaries = readable.map(it => summarize(shelves, user, it))
