@@ -1,7 +1,6 @@
 # Notes
 
 ## Open questions
-- **Should there be a limit on shared proposals, or a way to set them aside?** Only each person's are limited, anyone may join unless JOIN_DOMAIN is set, and nobody can take one down, even by disabling its author. Enough of them stop the comparison for everyone, for good, which breaks the rule that any library can be compared. On 55,000 ordinary journals that takes many thousands. On a library with 240 rows for each title, or with 2,450 long-named contracts, 600 worked and 840 didn't, which is 28 accounts. The app could cap them, or leave a disabled author's out of the comparison.
 - **Should two people be able to have one name?** A proposal shows only its author's name, which they chose when they joined. So a stranger can share one that reads as a colleague's, or the admin's. Names could be unique, or be shown with the address, which only librarians see now.
 - **Should an imported 0 be kept as a count?** For now it clears the count, while a 0 that's typed in is kept. So a journal that a usage report says nobody read is warned of as having no counts, and importing the list's own download clears the typed zeros. If they were kept, a librarian would have to clear them before narrowing a journal's years.
 - **Should a download be importable at any size?** The list's has a column for every year since the oldest journal began, so with one from 1665 it passes 10 MB at about 25,000 journals. For now it's refused like any other large file, and a librarian imports it in parts, or without the columns that they haven't changed. If a contract's titles are imported in parts, each title's rows have to be in one part, since a later part replaces them.
@@ -17,6 +16,11 @@ Who may see and do what:
 - Nobody takes down another person's proposal, even one that's shared.
 - Only its author can read a proposal until they share it. Then everyone who is signed in can.
 - No reply hints at another person's draft, or that there is one.
+
+What the comparison has:
+- All of the reader's own proposals, and the 200 created last of those that other people with enabled accounts have shared. It works however many are shared.
+- Standings are judged among just the proposals that are shown.
+- Being left out changes nothing in a proposal. A shared one still opens by its address, alone or side by side, and nobody is refused for sharing one too many.
 
 What the planner says:
 - Trying or saving a proposal never changes the real contracts, the journals or the target.
@@ -44,8 +48,10 @@ How large a library can be:
 - A proposal's figures always come from today's catalog. If a contract that it ticks has ended or been deleted, it says so, and leaves that out.
 - On a narrow screen, the savings and the reads lost stay in view above the contracts while someone ticks.
 - Side by side on a wide screen, each proposal has one row of four figures, level with the other's.
-- An author's ticks on a proposal are saved as they're made. Each person can have 30 proposals, and their shared ones stay if their account is disabled.
-- A proposal is outdone if another that the reader can see is better on savings or lost reads, and no worse on the other. Savings that equal the target meet it.
+- An author's ticks on a proposal are saved as they're made. Each person can have 30 proposals.
+- Editing a proposal, or sharing it again, doesn't move it up among the 200. When the limit leaves some out, the comparison says how many it shows of those that other people with enabled accounts have shared.
+- A disabled account's proposals return to the comparison when it's enabled, and the People screen says so.
+- A proposal is outdone if another in the reader's comparison is better on savings or lost reads, and no worse on the other. Savings that equal the target meet it.
 - A year with no reading count has no reads. The planner, a proposal and both comparisons warn if a forecast loses years of a journal that has no counts at all.
 - No two journals have the same title, and no two contracts the same name, whatever their case.
 - A journal can't be deleted while a contract covers it, or have a count for a year when it wasn't published.

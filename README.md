@@ -4,7 +4,7 @@ A university library's planner. It shows which years of which journals would be 
 
 - **Librarians** list journals with their reading counts, and record contracts with their titles, years and permanent rights. They can type these in or import spreadsheets, and they set a savings target.
 - **Anyone who is signed in** ticks contracts in the planner, and gets a chart of each journal's years, kept and lost, with the contract behind each. They can download that, or save the ticks as a proposal, either shared or as a private draft.
-- **Proposals** are compared by savings and lost reading, all together in a plot and a table, or two side by side.
+- **Proposals** are compared by savings and lost reading, together in a plot and a table, or two side by side. The plot and the table have the reader's own, and the newest 200 that other people with enabled accounts have shared.
 
 [NOTES.md](NOTES.md) has the rules and the open questions.
 
@@ -46,7 +46,7 @@ It's also proved that a proposal is saved with the ticks and the sharing that it
 - Canceling contracts that don't cover a journal loses none of it, and canceling more never brings a year back (src/survival.stet).
 - The years and reads lost add up just the lost years, and the savings just the running contracts that are ticked. Today's reading adds up the years that are held. The counts of journals that are hit, stopped or uncounted are exact (src/library.stet).
 - Just the running contracts are offered for ticking. The reads that hang on each are those that ticking it loses, or unticking it restores (src/forecasts.stet).
-- A proposal's screen is given its wording, ticks and sharing as they were saved. The comparison has each proposal that the reader may see, once, and says truly which are drafts. One is called outdone exactly when another there beats it on savings or lost reads and is no worse on the other. One that's said to meet the target with least loss does (src/comparison.stet).
+- A proposal's screen is given its wording, ticks and sharing as they were saved. The comparison has just the reader's own proposals and the 200 with the latest ids of those that other enabled accounts have shared, each once. Its counts of those that it shows and of all of them are exact, and it says truly which are drafts. That later proposals get later ids, and that it's given today's accounts, library and year, are only tested. One is called outdone exactly when another there beats it on savings or lost reads and is no worse on the other. One that's said to meet the target with least loss does (src/comparison.stet).
 - Side by side, each journal that's listed loses other years or new issues under one proposal than under the other (src/side_by_side.stet).
 - With no search or subject, a chart's count of rows is that of all the journals, the affected ones or those that differ. Passing on the reader's filters, and which journals are on each page, are only tested.
 - The download's rows for a journal say just what its row in the chart does (src/forecast_sheet.stet). Reading the ticks from its address, and sending every journal's rows, are only tested.

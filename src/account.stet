@@ -1,6 +1,7 @@
 // Joining, signing in, and a user's own account.
 import calls
 import server/backend { Password, Session, User }
+import server/members { Members }
 import ../share/joining { anyone_may_join }
 import ./account_mail
 import ./campus_domain
@@ -10,6 +11,10 @@ import ./state { database, State }
 pub type UserName = state.UserName
 
 pub fn name_of(db: State, user_id: Str) -> Text { db.names.get(user_id) else "" }
+
+pub fn is_enabled(accounts: Members, user_id: Str) -> Bool {
+  accounts.get(user_id)?.disabled == false
+}
 
 export query my_name(user: User, db: State) -> Text { name_of(db, user.id) }
 

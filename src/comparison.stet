@@ -1,12 +1,14 @@
 // Proposals, compared on today's catalog.
 import fields
 import time
-import server/backend { Now, User }
+import server/backend { Now, Request, User }
+import server/members { Members }
 import ./access
 import ./account
 import ./library { Library, Totals }
+import ./proofs/lists
 import ./ranking { Score, Standing }
-import ./state { Readable, State }
+import ./state { Listed, Readable, State, database }
 
 // `cancels` names the running contracts that it ticks.
 pub data Summary {
@@ -22,37 +24,88 @@ pub data Summary {
 pub data Ranked { summary: Summary, standing: Standing }
 pub Ranked is fields.Fields
 
-// The proposals that save most come first.
-pub data Overview { target: Int, proposals: List<Ranked> }
+// Each proposal is worked out afresh, so a crowd mustn't be able to swamp the comparison.
+const max_from_others = 200
 
-export query overview(user: User, db: State, now: Now) -> Overview {
-  claim if succeeds { result.target == db.target and result.is_fairly_ranked() }
-  claim if succeeds {
-    result.shows(db.readable_proposals(user), db, time.date(now).year)
-  }
+// The proposals that save most come first. `shared_in_all` counts those that other people with
+// enabled accounts have shared, and `shared_shown` those of them that are here.
+pub data Overview { target: Int, proposals: List<Ranked>, shared_shown: Int, shared_in_all: Int }
+
+// A query that takes `db` can't read the accounts.
+export query overview(user: User, request: Request, now: Now) -> Overview {
+  accounts = database.members()
+  database.read(request, db => overview_of(db, accounts, user, time.date(now).year))
+}
+
+fn overview_of(db: State, accounts: Members, user: User, this_year: Int) -> Overview {
+  spec others = from_others(db, accounts, user)
+  claim result.target == db.target and are_fairly_ranked(result.proposals, db.target)
+  claim result.shows(to_show(db, accounts, user), db, user, this_year)
+  claim result.shared_in_all == others.size and result.shared_shown == min(others.size, 200)
 
   // However much other people share, they can't swamp it.
-  claim if succeeds { result.proposals.count(it => not it.summary.is_mine) <= 200 }
+  claim result.proposals.count(it => not it.summary.is_mine) <= 200
 
-  shelves = library.load(db, time.date(now).year)
-  readable = db.readable_proposals(user)
-  var summaries = readable.map(it => summarize(shelves, user, it))
-  prove every it in summaries {
-    any saved in readable { it.is_true_of(db, time.date(now).year, saved) }
-  }
-
-  spec unsorted = summaries
-  prove unsorted.map(it => it.id) == readable.map(it => it.id)
-  summaries.sort_by(it => (-it.totals.savings, it.totals.reads_lost))
-  scores = summaries.map(score)
-  proposals = summaries.map(it => Ranked {
-    summary: it,
-    standing: ranking.standing(score(it), scores, db.target),
+  Selection { chosen, shared_shown, shared_in_all } = select(db, accounts, user)
+  shelves = library.load(db, this_year)
+  summaries = chosen.map(it => {
+    readable = db.readable_proposal(user, it.id) else panic("it was listed for this reader")
+    summarize(shelves, user, readable)
   })
 
-  proof permutation_map(summaries, unsorted, it => it.id)
-  prove proposals.map(it => it.summary.id) == summaries.map(it => it.id)
-  Overview { target: db.target, proposals }
+  prove summaries.map(it => it.id) == chosen.map(it => it.id)
+  prove summaries.map(it => it.is_mine) == chosen.map(it => it.author_id == user.id)
+  prove every it in summaries {
+    db.readable_proposal(user, it.id) is some(saved) and it.is_true_of(db, this_year, saved)
+  }
+
+  proposals = rank(summaries, db.target)
+  spec shown = proposals.map(it => it.summary)
+  proof permutation_map(shown, summaries, it => it.id)
+  prove proposals.map(it => it.summary.id) == shown.map(it => it.id)
+  prove shown.count(it => not it.is_mine) == summaries.count(it => not it.is_mine)
+  prove proposals.count(it => not it.summary.is_mine) == shown.count(it => not it.is_mine)
+  prove summaries.map(it => it.is_mine).count(it => not it) == summaries.count(it => not it.is_mine)
+  prove chosen.map(it => it.author_id == user.id).count(it => not it)
+    == chosen.count(it => it.author_id != user.id)
+  Overview { target: db.target, proposals, shared_shown, shared_in_all }
+}
+
+data Selection { chosen: List<Listed>, shared_shown: Int, shared_in_all: Int }
+
+fn select(db: State, accounts: Members, user: User) -> Selection {
+  spec others = from_others(db, accounts, user)
+  claim result.chosen == to_show(db, accounts, user)
+  claim result.shared_in_all == others.size and result.shared_shown == min(others.size, 200)
+  claim result.chosen.count(it => it.author_id != user.id) == result.shared_shown
+  claim every it in result.chosen { db.readable_proposal(user, it.id)?.author_id == it.author_id }
+
+  listed = db.readable_proposals(user)
+  own = listed.filter(it => it.author_id == user.id)
+  shared =
+    listed.filter(it => it.author_id != user.id and account.is_enabled(accounts, it.author_id))
+  newest = shared[max(0, shared.size - max_from_others)..]
+  prove shared == others
+  prove own.count(it => it.author_id != user.id) == 0
+  prove every it in shared {
+    it.author_id != user.id and db.readable_proposal(user, it.id)?.author_id == it.author_id
+  }
+
+  prove newest.count(it => it.author_id != user.id) == newest.size
+  proof lists.the_last_are_the_newest(others, max_from_others)
+  Selection { chosen: own + newest, shared_shown: newest.size, shared_in_all: shared.size }
+}
+
+fn rank(summaries: [Summary], target: Int) -> List<Ranked> {
+  claim is_permutation(result.map(it => it.summary), summaries)
+  claim are_fairly_ranked(result, target)
+
+  sorted = summaries.sorted_by(it => (-it.totals.savings, it.totals.reads_lost, it.id[..]))
+  scores = sorted.map(score)
+  ranked =
+    sorted.map(it => Ranked { summary: it, standing: ranking.standing(score(it), scores, target) })
+  prove ranked.map(it => it.summary) == sorted
+  ranked
 }
 
 fn score(summary: Summary) -> Score {
@@ -84,19 +137,34 @@ pub spec fn Summary.is_true_of(self, db: State, this_year: Int, readable: Readab
     and @totals.are_true_of(db, this_year, Set.of(readable.proposal.canceled))
 }
 
-spec fn Overview.shows(self, readable: [Readable], db: State, this_year: Int) -> Bool {
-  is_permutation(@proposals.map(it => it.summary.id), readable.map(it => it.id))
+// What other people with enabled accounts have shared.
+spec fn from_others(db: State, accounts: Members, user: User) -> [Listed] {
+  db.readable_proposals(user).filter(it => {
+    it.author_id != user.id and accounts.get(it.author_id) is some(author) and not author.disabled
+  })
+}
+
+// The reader's own, and each of the others unless 200 of those were created after it.
+spec fn to_show(db: State, accounts: Members, user: User) -> [Listed] {
+  others = from_others(db, accounts, user)
+  db.readable_proposals(user).filter(it => it.author_id == user.id)
+    + others.filter(it => others.count(later => later.id > it.id) < 200)
+}
+
+spec fn Overview.shows(self, listed: [Listed], db: State, user: User, this_year: Int) -> Bool {
+  is_permutation(@proposals.map(it => it.summary.id), listed.map(it => it.id))
     and every it in @proposals {
-      any saved in readable { it.summary.is_true_of(db, this_year, saved) }
+      db.readable_proposal(user, it.summary.id) is some(saved)
+        and it.summary.is_true_of(db, this_year, saved)
     }
 }
 
 // Each is weighed by the figures that are shown, against just the others that are.
-spec fn Overview.is_fairly_ranked(self) -> Bool {
-  scores = @proposals.map(it => Score {
+spec fn are_fairly_ranked(proposals: [Ranked], target: Int) -> Bool {
+  scores = proposals.map(it => Score {
     savings: it.summary.totals.savings,
     reads_lost: it.summary.totals.reads_lost,
   })
 
-  every i, it in @proposals { it.standing == ranking.standing(scores[i], scores, @target) }
+  every i, it in proposals { it.standing == ranking.standing(scores[i], scores, target) }
 }

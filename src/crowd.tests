@@ -1,15 +1,127 @@
 // Which proposals are in the comparison, when many people share them and some are disabled.
 import calls { Edit, Seen }
 import random
-import server/scenarios { TestClient }
-import ./account { signed_in }
+import test_tabs { BrowserTab, css }
+import server/scenarios { TestClient, becomes_true }
+import ./account { joined, signed_in }
+import ./catalog { Contract, ContractId }
+import ./contracts
+import ./journal_sheet { csv_file }
 import ./comparison
 import ./main { play }
 import ./people { invited }
 import ./proposals { propose }
 import ./state { Pitch }
+import ./target
+import ./title_sheet
 
 with scenarios
+
+fn shown_ids(reader: TestClient) -> List<Text> {
+  reader.send(Server.comparison.overview()).proposals.map(it => copy it.summary.id).sorted()
+}
+
+fn notices(tab: BrowserTab) -> List<Text> { tab.texts(css("main .alert")) }
+
+test "of 210 shared proposals the newest 200 are shown, and an edit doesn't move one up"
+    with test_tabs {
+  set_time_limit(5m)
+  play(() => {
+    people = List.filled_by(7, i => invited("person{i}"))
+    ids = people.flat_map(it => List.filled_by(30, n => propose(it.0, "Plan {n}", [])))
+    (first, bo) = (people[0].0, joined("bo"))
+    drafts = List.filled_by(2, n => propose(bo, "Draft {n}", [], is_shared: false))
+    expect shown_ids(bo) == ids[10..] + drafts and shown_ids(first) == ids
+    (tab, first_tab) = (bo.open_tab("/proposals"), first.open_tab("/proposals"))
+    expect tab.count(css(".point")) == 202 and first_tab.count(css(".point")) == 210
+    expect notices(tab) is [notice]
+      and notice.starts_with("This shows 200 of 210 proposals that other people have shared")
+    expect notices(first_tab).is_empty()
+    first_tab.close()
+
+    rewording = Edit.of(Pitch { title: "Plan 0" }, Pitch { title: "Oldest" })
+    _ = first.send(Server.proposals.reword(ids[0], rewording))
+    for is_shared in [false, true] { first.send(Server.proposals.set_shared(ids[0], is_shared)) }
+    expect shown_ids(bo) == ids[10..] + drafts
+    expect bo.open_tab("/proposals/{ids[0]}").texts(css("h1")) == ["Oldest"]
+    expect bo.open_tab("/proposals/{ids[0]}/against/{drafts[0]}").texts(css("article h2"))
+      == ["A: Oldest", "B: Draft 0"]
+
+    invited("lee", :librarian).0.send(Server.people.set_disabled(people[6].1, true))
+    expect shown_ids(bo) == ids[..180] + drafts
+    expect becomes_true(5s, () => tab.count(css(".point")) == 182 and notices(tab).is_empty())
+  })
+}
+
+// The target is $100. Each contract costs that, and they lose 10 and 20 reads.
+fn two_contracts(librarian: TestClient) -> (ContractId, ContractId) {
+  _ = librarian.send(Server.target.set(Edit.of(0, 100)))
+  _ = librarian.send(
+    Server.journal_sheet.upload(csv_file("Title,First year,2020\nA,2020,10\nB,2020,20"))
+  )
+  ids = ["A", "B"].map(name => {
+    id = librarian.send(Server.contracts.add(Contract { name, cost: 100 }))
+    titles = csv_file("Title,First year,Last year,Permanent rights\n{name},2020,,")
+    _ = librarian.send(Server.title_sheet.upload(id, titles))
+    id
+  })
+
+  (ids[0], ids[1])
+}
+
+fn standings(tab: BrowserTab) -> List<Text> { tab.texts(css(".proposal-cell a, td .badge")) }
+
+test "a disabled author's proposal is left out and outdoes nothing, but still opens"
+    with test_tabs {
+  play(() => {
+    ((librarian, _), (ann, _), bo) = (invited("lee", :librarian), invited("ann"), joined("bo"))
+    (mild, harsh) = two_contracts(librarian)
+    (anns, bos) = (propose(ann, "Ann's", [mild]), propose(bo, "Bo's", [harsh]))
+    (tab, desk) = (bo.open_tab("/proposals"), librarian.open_tab("/people"))
+    both: List<Text> = [
+      "Ann's",
+      "Meets the target with least loss",
+      "Bo's",
+      "Meets the target",
+      "Outdone",
+    ]
+    expect standings(tab) == both
+    expect desk.is_visible(
+      "While an account is disabled, its proposals are left out of the comparison. They return when it's enabled."
+    )
+
+    desk.click("Disable ann@example.com")
+    expect becomes_true(5s, () => standings(tab) == ["Bo's", "Meets the target with least loss"])
+    expect notices(tab).is_empty()
+    expect bo.open_tab("/proposals/{anns}").texts(css("h1")) == ["Ann's"]
+    expect bo.open_tab("/proposals/{anns}/against/{bos}").texts(css("article dd"))
+      == ["$100", "10", "8", "1", "$100", "20", "8", "1"]
+
+    desk.click("Enable ann@example.com")
+    expect becomes_true(5s, () => standings(tab) == both)
+  })
+}
+
+test "a proposal that's past the limit outdoes nothing, and a draft takes no place" {
+  set_time_limit(5m)
+  play(() => {
+    (admin, ann) = (signed_in("admin"), joined("ann"))
+    (mild, harsh) = two_contracts(admin)
+    _ = propose(ann, "Mild", [mild])
+    people = List.filled_by(8, i => joined("person{i}"))
+    for i in 0..199 { _ = propose(people[i % 8], "Harsh", [harsh]) }
+    before = admin.send(Server.comparison.overview())
+    expect before.proposals.count(it => it.standing is :outdone) == 199
+    expect (before.shared_shown, before.shared_in_all) == (200, 200)
+
+    last = propose(people[0], "Harsh", [harsh], is_shared: false)
+    expect admin.send(Server.comparison.overview()) == before
+    people[0].send(Server.proposals.set_shared(last, true))
+    after = admin.send(Server.comparison.overview())
+    expect after.proposals.count(it => it.standing is :gentlest) == 200
+    expect (after.shared_shown, after.shared_in_all) == (200, 201)
+  })
+}
 
 // A plain model, in which a person is a number, and the proposals are in the order of creation.
 data Made { id: Text, author: Int, is_shared: Bool }
@@ -84,4 +196,6 @@ fn expect_shown(client: TestClient, made: [Made], disabled: Set<Int>, reader: In
   overview = client.send(Server.comparison.overview())
   expect overview.proposals.map(it => copy it.summary.id).sorted()
     == expected_ids(made, disabled, reader)
+  in_all = made.count(it => it.author != reader and it.is_shared and not disabled.has(it.author))
+  expect (overview.shared_shown, overview.shared_in_all) == (min(in_all, 200), in_all)
 }

@@ -5,35 +5,42 @@ part of state
 // A proposal that's been taken out for someone who may read it.
 pub data Readable { id: Text, author_id: Text, proposal: Proposal }
 
-// Returns none for someone else's draft. main.stet claims that nothing else can look inside a row.
-fn open_for(user: User, id: Str, stored: Private<Proposal>) -> Readable? {
-  claim if result is some(it) {
-    it.id == id
-      and it.author_id == stored.owner
-      and (it.proposal.is_shared or stored.owner == user.id)
-  }
+// A list has only this much of each, since there's no limit to how many are shared.
+pub data Listed { id: Text, author_id: Text }
 
+// Returns none for someone else's draft. main.stet claims that nothing else can look inside a row.
+fn open_for(user: User, stored: Private<Proposal>) -> read Proposal? {
+  from stored
+
+  claim if result is some(it) { it.is_shared or stored.owner == user.id }
   claim if stored.owner == user.id { result is not none }
 
   proposal = try stored.read(private_rows.read_as(stored.owner))
   if not proposal.is_shared and stored.owner != user.id { return none }
-  Readable { id, author_id: stored.owner, proposal }
+  proposal
+}
+
+fn list_for(user: User, id: Str, stored: Private<Proposal>) -> Listed? {
+  if open_for(user, stored) is none { return none }
+  Listed { id, author_id: stored.owner }
 }
 
 // ## Reads
 
 pub fn State.readable_proposal(self, user: User, id: Str) -> Readable? {
-  open_for(user, id, try @proposals.get(id))
+  stored = try @proposals.get(id)
+  Readable { id, author_id: stored.owner, proposal: try open_for(user, stored) }
 }
 
-// The oldest come first.
-pub fn State.readable_proposals(self, user: User) -> List<Readable> {
-  claim identical(result, @proposals.entries().filter_map(it => open_for(user, it.0, it.1)))
+// They're in the order of their ids, which is the order in which they were created.
+pub fn State.readable_proposals(self, user: User) -> List<Listed> {
+  claim identical(result, @proposals.entries().filter_map(it => list_for(user, it.0, it.1)))
+  claim result.strictly_sorted((a, b) => a.id < b.id)
+  claim every it in result { @readable_proposal(user, it.id)?.author_id == it.author_id }
 
-  // Other people's drafts are dropped one at a time, so that they can't fill a request's memory.
   ids = @proposals.all().keys()
   prove ids == @proposals.entries().map(it => it.0)
-  ids.filter_map(id => @readable_proposal(user, id))
+  ids.filter_map(id => try @proposals.read(id, stored => list_for(user, id, stored)))
 }
 
 pub fn State.own_proposal_count(self, user: User) -> Int {
@@ -88,12 +95,12 @@ pub fn a_draft_changes_no_list(
   db.add_proposal(author, id, draft)
   spec later = db.proposals.entries()
   prove every it in later {
-    if it.0 == id { open_for(user, it.0, it.1) is none }
+    if it.0 == id { list_for(user, it.0, it.1) is none }
   }
 
   prove identical(
-    later.filter(it => it.0 != id).filter_map(it => open_for(user, it.0, it.1)),
-    later.filter_map(it => open_for(user, it.0, it.1)),
+    later.filter(it => it.0 != id).filter_map(it => list_for(user, it.0, it.1)),
+    later.filter_map(it => list_for(user, it.0, it.1)),
   )
 
   // Apart from the draft, the table has the same rows as before, in the order of their keys.
@@ -132,5 +139,5 @@ pub fn a_shared_or_own_proposal_is_read_as_saved(
   db.put_proposal(author, id, proposal)
   saved = Readable { id, author_id: author.id, proposal }
   (found, listed) = (db.readable_proposal(user, id), db.readable_proposals(user))
-  proof_only(found == saved and listed.has(saved))
+  proof_only(found == saved and listed.has(Listed { id, author_id: author.id }))
 }

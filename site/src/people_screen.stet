@@ -12,6 +12,9 @@ view PeopleScreen() at "/people" in Shell {
   <title>"People"</title>
   <main class="flow narrow">
     <h1>"People"</h1>
+    <p class="muted">
+      "While an account is disabled, its proposals are left out of the comparison. They return when it's enabled."
+    </p>
     <ul class="list">
       for person in @everyone { <PersonRow person={person} is_admin={@is_admin}/> }
     </ul>

@@ -15,9 +15,7 @@ view ProposalsScreen() at "/proposals" in Shell {
     <header>
       <hgroup>
         <h1>"Proposals"</h1>
-        <p>
-          "Everything that's been shared, and your own drafts, worked out on today's contracts."
-        </p>
+        <p>"What colleagues have shared, and all of your own, worked out on today's contracts."</p>
       </hgroup>
       <a class="button primary" href="/"><Icon name={icons.plus}/>"Start a proposal"</a>
     </header>
@@ -28,6 +26,11 @@ view ProposalsScreen() at "/proposals" in Shell {
         <p>"Tick some contracts in the planner, and save them as the first."</p>
       </div>
     } else {
+      if @overview.shared_shown < @overview.shared_in_all {
+        <p class="alert">
+          "This shows {@overview.shared_shown} of {@overview.shared_in_all.with_commas()} proposals that other people have shared: those that were created last. Standings are judged among the ones that are shown. The rest still open by their addresses."
+        </p>
+      }
       <TradeOffChart proposals={@overview.proposals} target={@overview.target}/>
       <ProposalTable overview={@overview}/>
     }
