@@ -1,7 +1,7 @@
 #!/usr/bin/env python3
 """The comparison works when a crowd shares proposals that each cancel 2,450 long-named contracts."""
 from built_server import call, joined, server_with_mail, timed
-from full_libraries import Shape, expected_totals, fill
+from full_libraries import Shape, comparison, expected_totals, fill
 
 shape = Shape("the most contracts", journals=100, contracts=2_450, has_longest_text=True)
 
@@ -14,7 +14,7 @@ with server_with_mail() as log:
         for _ in range(30)
     ]
 
-    overview = timed("the comparison", lambda: call("comparison/overview"))
+    overview = comparison()
     shown = [it["summary"] for it in overview["proposals"]]
     assert sorted(it["id"] for it in shown) == sorted(created[-200:])
     assert (overview["shared_shown"], overview["shared_in_all"]) == (200, 840)

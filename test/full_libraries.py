@@ -5,6 +5,7 @@ each.
 """
 import csv
 import io
+import json
 import random
 from collections import defaultdict
 from dataclasses import dataclass
@@ -16,6 +17,9 @@ from built_server import (
 
 MAX_ENTRIES, CONTRACT_ENTRIES, PROPOSALS = 250_000, 100, 30
 OLDEST = 1665
+
+# A browser has to read all of it. Chromium's tab crashed on one of 590 MB.
+MAX_COMPARISON_BYTES = 10_000_000
 
 chance = random.Random(1)
 
@@ -98,6 +102,13 @@ def expected_totals(shape, contracts, canceled):
 
 def ask(export, **arguments):
     return timed(f"  {export}", lambda: call(export, **arguments))
+
+
+def comparison():
+    overview = ask("comparison/overview")
+    size = len(json.dumps(overview, ensure_ascii=False).encode())
+    assert size <= MAX_COMPARISON_BYTES, f"the comparison is {size:,} bytes"
+    return overview
 
 
 def sum_over_rows(path, amount):
