@@ -11,8 +11,8 @@ from collections import defaultdict
 from dataclasses import dataclass
 
 from built_server import (
-    MAX_FILE_BYTES, THIS_YEAR, TITLE_HEADINGS, call, fetch, fresh_server, refusal, sheet, timed,
-    upload,
+    MAX_FILE_BYTES, THIS_YEAR, TITLE_HEADINGS, call, fetch, joined, refusal, server_with_mail, sheet,
+    timed, upload,
 )
 
 MAX_ENTRIES, CONTRACT_ENTRIES, PROPOSALS = 250_000, 100, 30
@@ -134,16 +134,20 @@ def check_catalog(shape, first_contract, row_count):
     assert sum_over_rows(f"/contracts/{first_contract}/titles.csv", lambda _: 1) == row_count
 
 
-def check_plans(shape, contracts):
+def check_plans(shape, contracts, crowd):
+    """The admin and each of `crowd` share as many proposals as they may."""
     every = list(contracts)
     choices = [every, [], every[1:], chance.sample(every, len(every) // 2)]
     totals = [expected_totals(shape, contracts, set(canceled)) for canceled in choices]
     expected = {}
-    for number in range(PROPOSALS):
-        choice = number if number < len(choices) else 0
-        pitch = {"title": f"Plan {number}"}
-        saved = call("proposals/create", canceled=choices[choice], pitch=pitch, is_shared=True)
-        expected[saved] = totals[choice].items()
+    for author in [None, *crowd]:
+        for number in range(PROPOSALS):
+            choice = number if number < len(choices) else 0
+            pitch = {"title": shape.text(f"Plan {number}", 300), "reasons": shape.text("", 4_000)}
+            saved = call(
+                "proposals/create", author, canceled=choices[choice], pitch=pitch, is_shared=True
+            )
+            expected[saved] = totals[choice].items()
 
     for query in [{}, {"sort": "-title", "search": "subject", "page_size": 1_000}]:
         forecast = ask("forecasts/trial", canceled=every, query=query)
@@ -152,9 +156,10 @@ def check_plans(shape, contracts):
 
     first, second, *_ = expected
     assert expected[first] <= ask("proposals/one", id=first)["forecast"]["totals"].items()
-    ranked = [it["summary"] for it in ask("comparison/overview")["proposals"]]
+    ranked = [it["summary"] for it in comparison()["proposals"]]
     pair = ask("side_by_side/pair", first_id=first, second_id=second, query={"page_size": 1_000})
-    assert len(ranked) == PROPOSALS
+    assert {it["id"] for it in ranked} == {*list(expected)[:PROPOSALS], *list(expected)[-200:]}
+    assert len(ranked) == PROPOSALS + 200
     for summary in [*ranked, pair["first"], pair["second"]]:
         assert expected[summary["id"]] <= summary["totals"].items(), summary["totals"]
 
@@ -177,8 +182,8 @@ def check_changes(shape, first_contract):
 
 
 def check(shape):
-    with fresh_server():
+    with server_with_mail() as log:
         contracts, row_count = timed(shape.name, lambda: fill(shape))
         check_catalog(shape, min(contracts), row_count)
-        check_plans(shape, contracts)
+        check_plans(shape, contracts, [joined(f"member{n}", log) for n in range(7)])
         check_changes(shape, min(contracts))
