@@ -1,10 +1,12 @@
 // Proposals, compared on today's catalog.
 import fields
+import system
 import time
 import server/backend { Now, Request, User }
 import server/members { Members }
 import ./access
 import ./account
+import ./catalog { ContractId }
 import ./library { Library, Totals }
 import ./proofs/lists
 import ./ranking { Score, Standing }
@@ -26,6 +28,9 @@ pub Ranked is fields.Fields
 
 // Each proposal is worked out afresh, so a crowd mustn't be able to swamp the comparison.
 const max_from_others = 200
+
+// That many lists of every contract's name can come to 600 MB, which a browser can't open.
+const max_cancels_chars = 4_000
 
 // The proposals that save most come first. `shared_in_all` counts those that other people with
 // enabled accounts have shared, and `shared_shown` those of them that are here.
@@ -50,7 +55,7 @@ fn overview_of(db: State, accounts: Members, user: User, this_year: Int) -> Over
   shelves = library.load(db, this_year)
   summaries = chosen.map(it => {
     readable = db.readable_proposal(user, it.id) else panic("it was listed for this reader")
-    summarize(shelves, user, readable)
+    summarize(shelves, user, readable, max_cancels_chars)
   })
 
   prove summaries.map(it => it.id) == chosen.map(it => it.id)
@@ -112,21 +117,47 @@ fn score(summary: Summary) -> Score {
   Score { savings: summary.totals.savings, reads_lost: summary.totals.reads_lost }
 }
 
-pub fn summarize(shelves: Library, user: User, readable: Readable) -> Summary {
+pub fn summarize(
+  shelves: Library,
+  user: User,
+  readable: Readable,
+  max_chars: Int = system.no_limit,
+) -> Summary {
   claim result.is_true_of(shelves.db, shelves.this_year, readable)
 
   Readable { id, author_id, proposal } = readable
-  ticked = proposal.canceled.filter_map(contract_id => shelves.contracts.get(contract_id))
+  names = proposal.canceled.filter_map(contract_id => running_name(shelves, contract_id)).sorted()
   Summary {
     id,
     title: proposal.pitch.title,
     author: account.name_of(shelves.db, author_id),
     is_shared: proposal.is_shared,
     is_mine: access.may_edit(user, author_id),
-    cancels: ticked.filter(it => not it.has_ended).map(it => copy it.name).sorted().join(", "),
+    cancels: join_up_to(names, max_chars),
     totals: shelves.totals(Set.of(proposal.canceled)),
   }
 }
+
+fn running_name(shelves: Library, id: ContractId) -> Text? {
+  contract = try shelves.contracts.get(id)
+  if contract.has_ended { none } else { contract.name }
+}
+
+// Lists as many whole names as fit, and counts the rest.
+fn join_up_to(names: [Text], max_chars: Int) -> Text {
+  var chars = 0
+  for i, name in names {
+    chars += name.char_count() + if i == 0 { 0 } else { 2 }
+    if chars > max_chars {
+      return "{names[..i].join(", ")} and {(names.size - i).with_commas()} more"
+    }
+  }
+
+  names.join(", ")
+}
+
+expect join_up_to(["Éa", "Bo", "Cy"], 10) == "Éa, Bo, Cy"
+expect join_up_to(["Éa", "Bo", "Cy"], 9) == "Éa, Bo and 1 more"
 
 // ## What a reader is promised
 

@@ -1,9 +1,10 @@
 // The figures here are worked out from the table in campus.tests.
 import test_tabs { BrowserTab, css }
 import server/scenarios { TestClient, becomes_true, wait }
-import ./account { joined }
+import ./account { joined, signed_in }
 import ./campus { Campus, small_campus }
-import ./catalog { Extent, Masthead }
+import ./catalog { Contract, Extent, Masthead }
+import ./contracts
 import ./coverage
 import ./journals
 import ./main { play }
@@ -111,5 +112,19 @@ test "the comparison starts empty, and follows new proposals and prices" {
     expect becomes_true(5s, () => column(tab, 3) == ["$750"])
     campus.change(campus.single, contract => { contract.has_ended = true })
     expect becomes_true(5s, () => column(tab, 3) == ["$0"] and tab.is_visible("Cancels nothing"))
+  })
+}
+
+test "a very long list of contracts is cut short in the table, and is whole side by side" {
+  play(() => {
+    librarian = signed_in("admin")
+    names = List.filled_by(15, i => "Deal {i + 10}".pad_end(300, '.'))
+    ids = names.map(name => librarian.send(Server.contracts.add(Contract { name, cost: 1 })))
+    id = propose(librarian, "Everything", ids)
+    tab = librarian.open_tab("/proposals")
+    expect tab.texts(css(".proposal-cell small")) == ["{names[..13].join(", ")} and 2 more"]
+    expect column(tab, 3) == ["$15"]
+    tab.visit("/proposals/{id}/against/{id}")
+    expect tab.has_text(css("article:first-child"), "Cancels {names.join(", ")}.")
   })
 }
