@@ -122,3 +122,24 @@ test "the figures stay on one line, whichever card has more words or longer numb
     }
   })
 }
+
+// Whether the comparison's table has all of its columns in view, without scrolling sideways.
+fn has_figures_in_view(tab: BrowserTab, width: Int) -> Bool {
+  cells = tab.bounding_boxes(css("tbody td"))
+  not cells.is_empty() and cells.all(box => box.x + box.width <= F64(width))
+}
+
+test "a crowd's ties stay at their own figures in the plot, and long names don't hide the table's" {
+  play(() => {
+    librarian = sample_librarian()
+    name = "𝔸".repeat(300)
+    _ = librarian.send(Server.contracts.add(Contract { name, cost: 1_000 }))
+    for _ in 0..30 { _ = propose(librarian, "Plan", [name]) }
+    tab = librarian.open_tab("/proposals")
+    tab.resize(1_280, 800)
+    points = tab.bounding_boxes(css(".point"))
+    expect points.size == 30 and points[29].x - points[0].x < 3.0 * points[0].width
+    expect List.filled_by(29, i => points[i].x < points[i + 1].x).all(it => it)
+    expect has_figures_in_view(tab, 1_280)
+  })
+}
