@@ -52,7 +52,7 @@ main.flow:not(.narrow) { max-width: 90rem }
 
 .proposal-cell { display: flex; gap: .625rem; align-items: start; min-width: 14rem }
 .proposal-cell a { margin-inline-end: .5rem; font-weight: 500; overflow-wrap: anywhere }
-.proposal-cell small { display: block; color: var(--muted-foreground) }
+.proposal-cell small { display: block; color: var(--muted-foreground); overflow-wrap: anywhere }
 td .badge + .badge { margin-inline-start: .25rem }
 
 @media screen and (width >= 76rem) {
