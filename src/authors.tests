@@ -1,0 +1,38 @@
+// Who a proposal is by, and who is given whose address.
+import test_tabs { css }
+import server/scenarios { TestClient }
+import ./account { joined, joined_as }
+import ./main { play }
+import ./proposals { propose }
+import ./comparison
+import ./side_by_side
+import ./people
+
+with scenarios, test_tabs
+
+test "namesakes' proposals are told apart on all three screens, and a draft gives no address" {
+  play(() => {
+    (ann, stranger) =
+      (joined_as("Ann Lee", "ann@example.edu"), joined_as("Ann Lee", "other@example.org"))
+    (real, fake) = (propose(ann, "Real", []), propose(stranger, "Fake", []))
+    draft = propose(joined("cy"), "Secret", [], is_shared: false)
+    bo = joined("bo")
+    expect bo.open_tab("/proposals").texts(css("tbody .email"))
+      == ["ann@example.edu", "other@example.org"]
+    expect bo.open_tab("/proposals/{real}").has_text(css(".byline"), "By Ann Lee ann@example.edu")
+    expect bo.open_tab("/proposals/{fake}").has_text(css(".byline"), "By Ann Lee other@example.org")
+    expect bo.open_tab("/proposals/{fake}/against/{real}").texts(css("article .email"))
+      == ["other@example.org", "ann@example.edu"]
+
+    for reply in [
+      bo.post_call(Server.comparison.overview()),
+      bo.post_call(Server.proposals.one(real)),
+      bo.post_call(Server.proposals.one(draft)),
+      bo.post_call(Server.side_by_side.pair(real, fake)),
+      bo.post_call(Server.side_by_side.pair(real, draft)),
+      bo.post_call(Server.people.list()),
+    ] {
+      expect not reply.contains("cy@example.com")
+    }
+  })
+}
