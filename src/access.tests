@@ -1,6 +1,6 @@
 import calls { Edit, Seen }
 import server/access_test { Customer }
-import server/scenarios { TestClient, anonymous, checkpoint }
+import server/scenarios { Checkpoint, Reply, TestClient, anonymous, checkpoint }
 import server/two_worlds
 import ./account { joined, mailed_code, signed_in }
 import ./campus { Campus, small_campus }
@@ -48,6 +48,33 @@ test "only librarians can tell what a member's email address is" with scenarios 
       () => admin.post_call(Server.people.invite("Ann", "amy@example.com", :faculty)),
     )
   })
+}
+
+// Cy's draft was once shared. Bo's proposal gives each screen an author to show.
+test "faculty can't tell the address of someone who only has a draft" with scenarios {
+  set_time_limit(5m)
+
+  // The outsiders try the scene's own arguments, which include Cy's address with her password.
+  two_worlds.run(play, except: ["POST /_calls/account/sign_in"], worlds => {
+    (admin, bo, since) = (signed_in("admin"), joined("bo"), checkpoint())
+    id = propose(bo, "Plan", [])
+    _ = worlds.secretly_either(
+      owner: admin,
+      outsiders: [copy bo, anonymous()],
+      () => invite_a_drafter(admin, "cy", since),
+      () => invite_a_drafter(admin, "di", since),
+    )
+
+    _ = bo.send(Server.side_by_side.pair(id, id))
+  })
+}
+
+fn invite_a_drafter(admin: TestClient, mailbox: Str, since: Checkpoint) -> Reply {
+  reply = admin.post_call(Server.people.invite("Cy", "{mailbox}@example.com", :faculty))
+  anonymous().send(Server.reset.set_password(mailed_code(mailbox, since), "a-password"))
+  author = signed_in(mailbox)
+  author.send(Server.proposals.set_shared(propose(author, "Mild", []), false))
+  reply
 }
 
 test "nobody else can tell what's in a draft, not even an admin" with scenarios {

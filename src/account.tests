@@ -23,7 +23,9 @@ fn post_join(name: Str, email: Str, code: Text?) -> Reply {
   anonymous().post_call(Server.account.join(name, email, "a-password", code))
 }
 
-pub fn mailed_code(name: Str, since: Checkpoint) -> Text { code_mailed_to("{name}@example.com", since) }
+pub fn mailed_code(name: Str, since: Checkpoint) -> Text {
+  code_mailed_to("{name}@example.com", since)
+}
 
 // Returns the code in the newest mail to them, which starts with that or with a link that ends in
 // it.

@@ -1,12 +1,12 @@
 // Who a proposal is by, and who is given whose address.
 import test_tabs { css }
-import server/scenarios { TestClient }
-import ./account { joined, joined_as }
+import server/scenarios
+import ./account { joined, joined_as, signed_in }
 import ./main { play }
 import ./proposals { propose }
 import ./comparison
 import ./side_by_side
-import ./people
+import ./people { invited }
 
 with scenarios, test_tabs
 
@@ -33,6 +33,35 @@ test "namesakes' proposals are told apart on all three screens, and a draft give
       bo.post_call(Server.people.list()),
     ] {
       expect not reply.contains("cy@example.com")
+    }
+  })
+}
+
+test "however an author got their account, no screen names them without their own address" {
+  play(() => {
+    (admin, (lee, lee_id)) = (signed_in("admin"), invited("lee", :librarian))
+    posing = "lee lee@example.com"
+    authors = [
+      (copy admin, "Admin", "admin@example.com"),
+      (lee, "lee", "lee@example.com"),
+      (joined_as(posing, "other@example.org"), posing, "other@example.org"),
+    ]
+
+    (author, name, email) = authors[each(0..3)]
+    reader = joined("bo")
+    (id, other) = (propose(author, "Theirs", []), propose(reader, "Bo's", [], is_shared: false))
+    if each(false, true) { admin.send(Server.people.set_disabled(lee_id, true)) }
+    for address in [
+      "/proposals",
+      "/proposals/{id}",
+      "/proposals/{id}/against/{other}",
+      "/proposals/{other}/against/{id}",
+    ] {
+      tab = reader.open_tab(address)
+      shown = tab.texts(css("main"))[0]
+      expect shown.contains("{name} {email}") == shown.contains("Theirs")
+      expect not shown.replace("{name} {email}", "").contains(name)
+      expect tab.texts(css(".email")).has(email) == shown.contains("Theirs")
     }
   })
 }
