@@ -1,7 +1,6 @@
 # Notes
 
 ## Open questions
-- **Should two people be able to have one name?** A proposal shows only its author's name, which they chose when they joined. So a stranger can share one that reads as a colleague's, or the admin's. Names could be unique, or be shown with the address, which only librarians see now.
 - **Should an imported 0 be kept as a count?** For now it clears the count, while a 0 that's typed in is kept. So a journal that a usage report says nobody read is warned of as having no counts, and importing the list's own download clears the typed zeros. If they were kept, a librarian would have to clear them before narrowing a journal's years.
 - **Should a download be importable at any size?** The list's has a column for every year since the oldest journal began, so with one from 1665 it passes 10 MB at about 25,000 journals. For now it's refused like any other large file, and a librarian imports it in parts, or without the columns that they haven't changed. If a contract's titles are imported in parts, each title's rows have to be in one part, since a later part replaces them.
 
@@ -16,6 +15,9 @@ Who may see and do what:
 - Nobody takes down another person's proposal, even one that's shared.
 - Only its author can read a proposal until they share it. Then everyone who is signed in can.
 - No reply hints at another person's draft, or that there is one.
+- Two people may have one name. Wherever a proposal's author is named, their confirmed email address is shown too.
+- A faculty member is given nobody else's address, except with a proposal that its author has shared.
+- Wherever someone can share a proposal, they're told beforehand that colleagues will see their address.
 
 What the comparison has:
 - All of the reader's own proposals, and the 200 created last of those that other people with enabled accounts have shared. It works however many are shared.
@@ -48,6 +50,7 @@ How large a library can be:
 - A proposal's figures always come from today's catalog. If a contract that it ticks has ended or been deleted, it says so, and leaves that out.
 - On a narrow screen, the savings and the reads lost stay in view above the contracts while someone ticks.
 - Side by side on a wide screen, each proposal has one row of four figures, level with the other's.
+- An author's address is shown whole, and wraps if it's long, so that it hides no figure. The comparison's search finds it.
 - An author's ticks on a proposal are saved as they're made. Each person can have 30 proposals.
 - Editing a proposal, or sharing it again, doesn't move it up among the 200. When the limit leaves some out, the comparison says how many it shows of those that other people with enabled accounts have shared.
 - The comparison's table names a proposal's contracts up to 4,000 characters, and counts the rest, as in "and 2 more". Its search only finds those that it names. Side by side, and the proposal's own screen, have them all.

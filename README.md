@@ -3,7 +3,7 @@
 A university library's planner. It shows which years of which journals would be lost if some subscriptions were canceled.
 
 - **Librarians** list journals with their reading counts, and record contracts with their titles, years and permanent rights. They can type these in or import spreadsheets, and they set a savings target.
-- **Anyone who is signed in** ticks contracts in the planner, and gets a chart of each journal's years, kept and lost, with the contract behind each. They can download that, or save the ticks as a proposal, either shared or as a private draft.
+- **Anyone who is signed in** ticks contracts in the planner, and gets a chart of each journal's years, kept and lost, with the contract behind each. They can download that, or save the ticks as a proposal, either as a private draft or shared, with their name and email address.
 - **Proposals** are compared by savings and lost reading, together in a plot and a table, or two side by side. The plot and the table have the reader's own, and the newest 200 that other people with enabled accounts have shared.
 
 [NOTES.md](NOTES.md) has the rules and the open questions.
@@ -39,14 +39,15 @@ Rows that another release saved are outside these proofs. A start tests their co
 
 It's also proved that a proposal is saved with the ticks and the sharing that its author asked for, that a tick is only saved for a running contract, and that ticking or rewording it never shares it (src/proposals.stet). That a valid one is accepted is tested. Removing the sample is proved to keep the journals and contracts that were added since, and a target that a librarian set (src/sample.stet).
 
-**What the planner says.** These are proved from the saved rows to the results of the planner, a proposal and both comparisons. src/meaning.stet has the terms that they're stated in.
+**What the planner says.** These are proved from the saved rows to the results of the planner, a proposal and both comparisons. src/meaning.stet has the terms that they're stated in. A proposal's query and the comparisons' also read the accounts, so their claims are on the function that each calls for its whole result. That they pass it today's accounts, library and year is only tested.
 - A journal's row in a chart has each published year once, with its reads, and has new issues unless the journal has ceased (src/outlooks.stet).
 - A year or the new issues are called lost exactly when the library has them today, and no remaining contract or permanent right covers them.
 - A year that's kept gives the name of a contract that covers it in the way that's said. A remaining contract is named before a permanent right.
 - Canceling contracts that don't cover a journal loses none of it, and canceling more never brings a year back (src/survival.stet).
 - The years and reads lost add up just the lost years, and the savings just the running contracts that are ticked. Today's reading adds up the years that are held. The counts of journals that are hit, stopped or uncounted are exact (src/library.stet).
 - Just the running contracts are offered for ticking. The reads that hang on each are those that ticking it loses, or unticking it restores (src/forecasts.stet).
-- A proposal's screen is given its wording, ticks and sharing as they were saved. The comparison has just the reader's own proposals and the 200 with the latest ids of those that other enabled accounts have shared, each once. Its counts of those that it shows and of all of them are exact, and it says truly which are drafts. That later proposals get later ids, and that it's given today's accounts, library and year, are only tested. One is called outdone exactly when another there beats it on savings or lost reads and is no worse on the other. One that's said to meet the target with least loss does (src/comparison.stet).
+- A proposal's screen is given its wording, ticks and sharing as they were saved. The comparison has just the reader's own proposals and the 200 with the latest ids of those that other enabled accounts have shared, each once. Its counts of those that it shows and of all of them are exact, and it says truly which are drafts. That later proposals get later ids is only tested. One is called outdone exactly when another there beats it on savings or lost reads and is no worse on the other. One that's said to meet the target with least loss does (src/comparison.stet).
+- On all three screens, a proposal is given with its own author's name and email address (src/authors.stet). That the address is confirmed is checked on every call.
 - Side by side, each journal that's listed loses other years or new issues under one proposal than under the other (src/side_by_side.stet).
 - With no search or subject, a chart's count of rows is that of all the journals, the affected ones or those that differ. Passing on the reader's filters, and which journals are on each page, are only tested.
 - The download's rows for a journal say just what its row in the chart does (src/forecast_sheet.stet). Reading the ticks from its address, and sending every journal's rows, are only tested.
@@ -60,7 +61,8 @@ Only checked on each save, and tested:
 - That only a librarian sets someone else's name.
 
 Only tested:
-- Searching, sorting and paging, the subjects, and the author's and contracts' names beside a proposal.
+- Searching, sorting and paging, the subjects, and the contracts' names beside a proposal.
+- That faculty are given no address but their own and those of shared proposals' authors.
 - That imports and the librarians' forms save what was given, and that valid ones are accepted. test/every_year.py goes from the imports to every year of the chart and the download, and compares those with an independent model.
 - That spreadsheets of up to 10 MB are imported whole, and that every screen's data and every download comes for a full library. Scripts try files of several shapes, and libraries that are filled to the limit in nine ways, with 30 proposals. Hundreds can be too many, as NOTES.md says.
 - That stalled downloads leave room for imports and the planner, and that a long search or filter is cheap or refused (test/greedy_members.py). Four people who stall three downloads each can keep the rest from downloading.

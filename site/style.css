@@ -53,7 +53,14 @@ main.flow:not(.narrow) { max-width: 90rem }
 .proposal-cell { display: flex; gap: .625rem; align-items: start; min-width: 14rem }
 .proposal-cell a { margin-inline-end: .5rem; font-weight: 500; overflow-wrap: anywhere }
 .proposal-cell small { display: block; color: var(--muted-foreground); overflow-wrap: anywhere }
+td.author-cell { min-width: 11rem; max-width: 18rem; white-space: normal }
+.author-cell bdi { display: block; width: fit-content }
 td .badge + .badge { margin-inline-start: .25rem }
+
+/* At these widths the comparison's columns only fit beside an address if their words wrap. */
+@media (width < 80rem) {
+  table:has(.proposal-cell) :is(th, th button, td:last-child, td:last-child .badge) { white-space: normal }
+}
 
 @media screen and (width >= 76rem) {
   .picker { position: sticky; top: 4.5rem; max-height: calc(100dvh - 5.5rem); overflow-y: auto }

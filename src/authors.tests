@@ -4,6 +4,7 @@ import server/scenarios
 import ./account { joined, joined_as, signed_in }
 import ./main { play }
 import ./proposals { propose }
+import ./campus { small_campus }
 import ./comparison
 import ./side_by_side
 import ./people { invited }
@@ -63,5 +64,32 @@ test "however an author got their account, no screen names them without their ow
       expect not shown.replace("{name} {email}", "").contains(name)
       expect tab.texts(css(".email")).has(email) == shown.contains("Theirs")
     }
+  })
+}
+
+test "wherever an author can share, they're first told that colleagues will see their address" {
+  play(() => {
+    warning = "If you share it, colleagues will see your name and email address."
+    tab = joined("ann").open_tab("/?cancel={small_campus().bundle}")
+    tab.click("Save as a proposal")
+    expect tab.has_text(css("dialog"), warning)
+    tab.type("Title", "Plan")
+    tab.click("Share it with colleagues")
+    tab.click("Save")
+    expect tab.is_visible("Share") and tab.is_visible(warning)
+    tab.click("Share")
+    expect not tab.is_visible(warning)
+    tab.click("Stop sharing")
+    expect tab.is_visible(warning)
+  })
+}
+
+test "the comparison can be searched by an author's address" {
+  play(() => {
+    _ = propose(joined_as("Ann Lee", "ann@example.edu"), "Real", [])
+    _ = propose(joined_as("Ann Lee", "other@example.org"), "Fake", [])
+    tab = joined("bo").open_tab("/proposals")
+    tab.type("Search", "example.edu")
+    expect tab.texts(css(".proposal-cell a")) == ["Real"]
   })
 }

@@ -6,6 +6,7 @@ import server/backend { Now, Request, User }
 import server/members { Members }
 import ./access
 import ./account
+import ./authors { Author }
 import ./catalog { ContractId }
 import ./library { Library, Totals }
 import ./proofs/lists
@@ -16,7 +17,7 @@ import ./state { Listed, Readable, State, database }
 pub data Summary {
   key id: Text,
   title: Text,
-  author: Text,
+  author: Author,
   is_shared: Bool,
   is_mine: Bool,
   cancels: Text,
@@ -45,7 +46,7 @@ export query overview(user: User, request: Request, now: Now) -> Overview {
 fn overview_of(db: State, accounts: Members, user: User, this_year: Int) -> Overview {
   spec others = from_others(db, accounts, user)
   claim result.target == db.target and are_fairly_ranked(result.proposals, db.target)
-  claim result.shows(to_show(db, accounts, user), db, user, this_year)
+  claim result.shows(to_show(db, accounts, user), db, accounts, user, this_year)
   claim result.shared_in_all == others.size and result.shared_shown == min(others.size, 200)
 
   // However much other people share, they can't swamp it.
@@ -55,13 +56,14 @@ fn overview_of(db: State, accounts: Members, user: User, this_year: Int) -> Over
   shelves = library.load(db, this_year)
   summaries = chosen.map(it => {
     readable = db.readable_proposal(user, it.id) else panic("it was listed for this reader")
-    summarize(shelves, user, readable, max_cancels_chars)
+    summarize(shelves, accounts, user, readable, max_cancels_chars)
   })
 
   prove summaries.map(it => it.id) == chosen.map(it => it.id)
   prove summaries.map(it => it.is_mine) == chosen.map(it => it.author_id == user.id)
   prove every it in summaries {
-    db.readable_proposal(user, it.id) is some(saved) and it.is_true_of(db, this_year, saved)
+    db.readable_proposal(user, it.id) is some(saved)
+      and it.is_true_of(db, accounts, this_year, saved)
   }
 
   proposals = rank(summaries, db.target)
@@ -119,18 +121,19 @@ fn score(summary: Summary) -> Score {
 
 pub fn summarize(
   shelves: Library,
+  accounts: Members,
   user: User,
   readable: Readable,
   max_chars: Int = system.no_limit,
 ) -> Summary {
-  claim result.is_true_of(shelves.db, shelves.this_year, readable)
+  claim result.is_true_of(shelves.db, accounts, shelves.this_year, readable)
 
   Readable { id, author_id, proposal } = readable
   names = proposal.canceled.filter_map(contract_id => running_name(shelves, contract_id)).sorted()
   Summary {
     id,
     title: proposal.pitch.title,
-    author: account.name_of(shelves.db, author_id),
+    author: authors.of(shelves.db, accounts, readable),
     is_shared: proposal.is_shared,
     is_mine: access.may_edit(user, author_id),
     cancels: join_up_to(names, max_chars),
@@ -161,9 +164,16 @@ expect join_up_to(["Éa", "Bo", "Cy"], 9) == "Éa, Bo and 1 more"
 
 // ## What a reader is promised
 
-pub spec fn Summary.is_true_of(self, db: State, this_year: Int, readable: Readable) -> Bool {
+pub spec fn Summary.is_true_of(
+  self,
+  db: State,
+  accounts: Members,
+  this_year: Int,
+  readable: Readable,
+) -> Bool {
   @id == readable.id
     and @title == readable.proposal.pitch.title
+    and @author.is_true_of(db, accounts, readable)
     and @is_shared == readable.proposal.is_shared
     and @totals.are_true_of(db, this_year, Set.of(readable.proposal.canceled))
 }
@@ -182,11 +192,18 @@ spec fn to_show(db: State, accounts: Members, user: User) -> [Listed] {
     + others.filter(it => others.count(later => later.id > it.id) < 200)
 }
 
-spec fn Overview.shows(self, listed: [Listed], db: State, user: User, this_year: Int) -> Bool {
+spec fn Overview.shows(
+  self,
+  listed: [Listed],
+  db: State,
+  accounts: Members,
+  user: User,
+  this_year: Int,
+) -> Bool {
   is_permutation(@proposals.map(it => it.summary.id), listed.map(it => it.id))
     and every it in @proposals {
       db.readable_proposal(user, it.summary.id) is some(saved)
-        and it.summary.is_true_of(db, this_year, saved)
+        and it.summary.is_true_of(db, accounts, this_year, saved)
     }
 }
 

@@ -34,7 +34,7 @@ test "proposals are compared by savings and lost reading, without anyone else's 
       == ["Everything", "Big two", "Spare the archive", "Small"]
     expect tab.texts(css(".proposal-cell small"))
       == ["Archive, Bundle, Single", "Archive, Bundle", "Bundle, Single", "Archive"]
-    expect column(tab, 2) == ["bo", "ann", "ann", "bo"]
+    expect column(tab, 2) == ["bo", "ann", "ann", "bo"].map(name => "{name} {name}@example.com")
     expect column(tab, 3) == ["$10,500", "$10,000", "$9,500", "$1,000"]
     expect column(tab, 4) == ["3,516", "516", "3,480", "6"]
     expect column(tab, 5) == ["8", "6", "4", "2"]

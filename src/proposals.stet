@@ -2,12 +2,13 @@
 import calls { Edit, Seen }
 import time
 import extra/data_table { Query }
-import server/backend { Now, Tx, User }
+import server/backend { Now, Request, Tx, User }
+import server/members { Members }
 import ./access
-import ./account
+import ./authors { Author }
 import ./catalog { ContractId }
 import ./forecasts { Forecast }
-import ./state { Pitch, Proposal, Readable, State }
+import ./state { Pitch, Proposal, Readable, State, database }
 
 // Every proposal is worked out afresh for the comparison, so one person mustn't be able to swamp
 // it.
@@ -18,7 +19,7 @@ pub data Saved { id: Text, pitch: Pitch, canceled: List<ContractId>, is_shared: 
 
 pub data ProposalDetails {
   saved: Saved,
-  author: Text,
+  author: Author,
   changed_at: Moment,
   may_edit: Bool,
   forecast: Forecast,
@@ -26,26 +27,40 @@ pub data ProposalDetails {
 
 export query one(
   user: User,
-  db: State,
+  request: Request,
   now: Now,
   id: Text,
   query: Query = Query {},
 ) -> ProposalDetails {
+  accounts = database.members()
+  database.read(request, db => details(db, accounts, user, time.date(now).year, id, query))
+}
+
+fn details(
+  db: State,
+  accounts: Members,
+  user: User,
+  this_year: Int,
+  id: Str,
+  query: Query,
+) -> ProposalDetails {
   claim succeeds == (db.readable_proposal(user, id) is not none)
   claim if succeeds and db.readable_proposal(user, id) is some(it) {
-    result.forecast.is_true_of(db, time.date(now).year, it.proposal.canceled)
+    result.forecast.is_true_of(db, this_year, it.proposal.canceled)
+      and result.author.is_true_of(db, accounts, it)
       and result.saved.pitch == it.proposal.pitch
       and result.saved.canceled == it.proposal.canceled
       and result.saved.is_shared == it.proposal.is_shared
   }
 
-  Readable { author_id, proposal, .. } = access.proposal(db, user, id)
+  readable = access.proposal(db, user, id)
+  Readable { author_id, proposal, .. } = readable
   ProposalDetails {
     saved: saved(id, proposal),
-    author: account.name_of(db, author_id),
+    author: authors.of(db, accounts, readable),
     changed_at: proposal.changed_at,
     may_edit: access.may_edit(user, author_id),
-    forecast: forecasts.forecast(db, time.date(now).year, proposal.canceled, query),
+    forecast: forecasts.forecast(db, this_year, proposal.canceled, query),
   }
 }
 

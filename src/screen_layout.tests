@@ -1,7 +1,7 @@
 // Where things are on the screen, which only a real browser can tell. The figures are the sample's.
 import test_tabs { BoundingBox, BrowserTab, css }
 import server/scenarios { TestClient }
-import ./account { signed_in }
+import ./account { joined_as, signed_in }
 import ./catalog { Contract, ContractId }
 import ./forecasts
 import ./journal_sheet { csv_file }
@@ -141,5 +141,34 @@ test "a crowd's ties stay at their own figures in the plot, and long names don't
     expect points.size == 30 and points[29].x - points[0].x < 3.0 * points[0].width
     expect List.filled_by(29, i => points[i].x < points[i + 1].x).all(it => it)
     expect has_figures_in_view(tab, 1_280)
+  })
+}
+
+test "the longest name and address are shown whole, and hide no figure on any screen" {
+  set_time_limit(3m)
+  play(() => {
+    librarian = sample_librarian()
+    label = "w".repeat(61)
+    email: Text = "{"w".repeat(64)}@{label}.{label}.{label}.edu"
+    long = propose(joined_as("W".repeat(100), email), "Long", four_contracts)
+    short = propose(librarian, "Short", ["Meridian Complete"])
+    width = each(390, 1_024, 1_280)
+    tab = librarian.open_tab("/proposals")
+    tab.resize(width, 800)
+    expect has_figures_in_view(tab, width)
+    for address in [
+      "/proposals",
+      "/proposals/{long}",
+      "/proposals/{long}/against/{short}",
+      "/proposals/{short}/against/{long}",
+    ] {
+      tab.visit(address)
+      box = tab.bounding_box(css(".email", text: email))
+      expect box.x >= 0.0 and box.x + box.width <= F64(width)
+      expect not tab.overflows_horizontally(css(".email", text: email))
+      expect not tab.overflows_horizontally(css("main"))
+      expect not tab.bounding_boxes(css("dd, .plot")).any(figure => figure.overlaps(box))
+      if width > 390 and address.contains("against") { expect are_in_one_line(tab) }
+    }
   })
 }

@@ -3,7 +3,8 @@ import fields
 import text_search
 import time
 import extra/data_table { Query, ServerPage }
-import server/backend { Now, User }
+import server/backend { Now, Request, User }
+import server/members { Members }
 import ./access
 import ./catalog { ContractId }
 import ./comparison { Summary }
@@ -12,7 +13,7 @@ import ./library { Library }
 import ./meaning
 import ./outlooks { Outlook }
 import ./paging
-import ./state { State }
+import ./state { State, database }
 
 pub data Difference { title: Text, first: Outlook, second: Outlook }
 pub Difference is fields.Fields
@@ -24,18 +25,30 @@ data Match { place: Int, name: Text, gap: Int }
 
 export query pair(
   user: User,
-  db: State,
+  request: Request,
   now: Now,
   first_id: Text,
   second_id: Text,
   query: Query = Query {},
 ) -> Pair {
+  (accounts, this_year) = (database.members(), time.date(now).year)
+  database.read(request, db => pair_of(db, accounts, user, this_year, first_id, second_id, query))
+}
+
+fn pair_of(
+  db: State,
+  accounts: Members,
+  user: User,
+  this_year: Int,
+  first_id: Str,
+  second_id: Str,
+  query: Query,
+) -> Pair {
   claim if succeeds {
-    spec this_year = time.date(now).year
     db.readable_proposal(user, first_id) is some(one)
       and db.readable_proposal(user, second_id) is some(other)
-      and result.first.is_true_of(db, this_year, one)
-      and result.second.is_true_of(db, this_year, other)
+      and result.first.is_true_of(db, accounts, this_year, one)
+      and result.second.is_true_of(db, accounts, this_year, other)
       and every row in result.journals.rows {
         row.is_true_of(
           db,
@@ -48,12 +61,12 @@ export query pair(
 
   first = access.proposal(db, user, first_id)
   second = access.proposal(db, user, second_id)
-  shelves = library.load(db, time.date(now).year)
+  shelves = library.load(db, this_year)
   (first_ticks, second_ticks) = (Set.of(first.proposal.canceled), Set.of(second.proposal.canceled))
   Pair {
     this_year: shelves.this_year,
-    first: comparison.summarize(shelves, user, first),
-    second: comparison.summarize(shelves, user, second),
+    first: comparison.summarize(shelves, accounts, user, first),
+    second: comparison.summarize(shelves, accounts, user, second),
     journals: differences(shelves, first_ticks, second_ticks, query),
   }
 }

@@ -38,7 +38,7 @@ pub ProposalIndexes is store.Indexes<Text, Private<Proposal>> {
 }
 
 pub type State {
-  // By user id. Show these to others, and not email addresses.
+  // By user id. Two people may have the same one, so authors.stet gives it with an address.
   pub names: store.Table<Text, UserName> = store.Table(),
   pub journals: store.Table<JournalId, Journal, store.InMemory, JournalIndexes> = store.Table(),
   pub contracts: store.Table<ContractId, Contract, store.InMemory, ContractIndexes> = store.Table(),

@@ -23,7 +23,7 @@ pub view NewProposalDialog(canceled: List<ContractId>, on.close) {
       <PitchFields pitch={edit @draft}/>
       <label><input type="checkbox" name="is_shared" checked/> "Share it with colleagues"</label>
       <p class="muted">
-        "If you don't, it's a draft that only you can see. Either way, only you can change it."
+        "If you share it, colleagues will see your name and email address. If you don't, it's a draft that only you can see. Either way, only you can change it."
       </p>
       <FormButtons accept="Save" on.cancel={on.close()}/>
     </form>

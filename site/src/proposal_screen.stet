@@ -7,6 +7,7 @@ import widgets/dialog
 import widgets/relative_time { RelativeTime }
 import ../../share/ticks
 import ../../src/proposals { ProposalDetails, Saved }
+import ./author_name { AuthorName }
 import ./figures { counted }
 import ./layout { Shell }
 import ./proposal_forms { RewordDialog }
@@ -77,10 +78,13 @@ view Heading(details: ProposalDetails) {
         <span class="badge" class.success={@saved.is_shared}>
           {if @saved.is_shared { "Shared" } else { "Draft" }}
         </span>
-        " By {details.author}, changed "
+        " By " <AuthorName author={details.author}/> ", changed "
         <RelativeTime at={details.changed_at} is_past={true}/>
         if details.may_edit { ". Your ticks are saved as you make them." }
       </p>
+      if not @saved.is_shared {
+        <p>"If you share it, colleagues will see your name and email address."</p>
+      }
     </hgroup>
     <div class="row">
       <a class="button" class.primary={not details.may_edit} href="/?cancel={@variation}">

@@ -3,6 +3,7 @@ import icons { Icon }
 import router
 import extra/data_table
 import ../../src/comparison { Overview, Ranked }
+import ./author_name { AuthorName }
 import ./figures { dollars }
 import ./layout { Shell }
 import ./trade_off_chart { Marker, TradeOffChart }
@@ -28,7 +29,7 @@ view ProposalsScreen() at "/proposals" in Shell {
     } else {
       if @overview.shared_shown < @overview.shared_in_all {
         <p class="alert">
-          "This shows {@overview.shared_shown} of {@overview.shared_in_all.with_commas()} proposals that other people have shared: those that were created last. Standings are judged among the ones that are shown. The rest still open by their addresses."
+          "This shows {@overview.shared_shown} of {@overview.shared_in_all.with_commas()} proposals that other people have shared: those that were created last. Standings are judged among the ones that are shown. Links to the rest still work."
         </p>
       }
       <TradeOffChart proposals={@overview.proposals} target={@overview.target}/>
@@ -44,7 +45,9 @@ view ProposalTable(overview: Overview) {
     data_table.column("summary.title", "Proposal", cell_class: "wrap", also_shows: [
       "summary.cancels",
     ]),
-    data_table.column("summary.author", "Author"),
+    data_table.column("summary.author.name", "Author", cell_class: "author-cell", also_shows: [
+      "summary.author.email",
+    ]),
     data_table.column("summary.totals.savings", "Saved"),
     data_table.column("summary.totals.reads_lost", "Reads lost"),
     data_table.column("summary.totals.years_lost", "Years lost"),
@@ -72,6 +75,7 @@ view ProposalTable(overview: Overview) {
       totals = row.summary.totals
       match field {
         "summary.title" => <TitleCell row={row} number={number_of(overview, row)}/>
+        "summary.author.name" => <div><AuthorName author={row.summary.author}/></div>
         "summary.totals.savings" => "{dollars(totals.savings)}"
         "summary.totals.reads_lost" => "{totals.reads_lost.with_commas()}"
         "summary.totals.years_lost" => "{totals.years_lost.with_commas()}"

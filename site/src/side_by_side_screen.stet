@@ -2,6 +2,7 @@
 import extra/data_table { Query }
 import ../../src/comparison { Summary }
 import ../../src/side_by_side { Pair }
+import ./author_name { AuthorName }
 import ./figures { dollars }
 import ./forecast_parts { UncountedWarning }
 import ./layout { Shell }
@@ -44,9 +45,8 @@ view SummaryCard(letter: Str, summary: Summary) {
   <article class="card stack">
     <hgroup>
       <h2>"{letter}: " <a href="/proposals/{summary.id}">{summary.title}</a></h2>
-      <p>
-        "By {summary.author}. Cancels {if summary.cancels.is_empty() { "nothing" } else { summary.cancels }}."
-      </p>
+      <p>"By " <AuthorName author={summary.author}/></p>
+      <p>"Cancels {if summary.cancels.is_empty() { "nothing" } else { summary.cancels }}."</p>
     </hgroup>
     <dl class="stats">
       <div><dt>"Saved"</dt><dd>{dollars(summary.totals.savings)}</dd></div>
