@@ -1,5 +1,6 @@
 // A count of 0 says that nobody read a year, and no count says that nobody measured it.
 import calls { Edit }
+import random
 import test_tabs { css }
 import extra/data_table { Query }
 import server/scenarios { TestClient }
@@ -13,6 +14,7 @@ import ./journals
 import ./main { play }
 import ./readings { YearReads }
 import ./title_sheet
+import ./sheet
 
 with scenarios
 
@@ -73,5 +75,114 @@ test "an imported 0 is a count, which narrowing the years drops and a blank clea
     expect counts(librarian, quiet).is_empty()
     tab.reload()
     expect tab.has_text(css(".alert"), "No reads are recorded for 2 of")
+  })
+}
+
+test "a 0 in a year that an import cuts off doesn't clear the count there, but a blank does" {
+  play(() => {
+    librarian = signed_in("admin")
+    upload(librarian, "Title,First year,2024,2025\nQuiet,2024,7,0")
+    expect upload(librarian, "Title,First year,2024\nQuiet,2025,0") fails e
+      and e.message.contains("count for 2024")
+    upload(librarian, "Title,First year,2024\nQuiet,2025,")
+    expect counts(librarian, id_of(librarian, "Quiet")) == [(2025, 0)]
+  })
+}
+
+// A plain model of one journal, from the ticket's words. Scenes are in 2027.
+data Model { first: Year, last: Year?, counts: Map<Int, Int> }
+
+fn Model.has_year(self, year: Int) -> Bool { @first <= year <= min(@last else 2027, 2027) }
+
+// Returns none if the change is refused. A cell is none if it's blank.
+fn Model.after(self, first: Year, last: Year?, cells: Map<Int, Int?>) -> Model? {
+  var next = Model { first, last, counts: Map() }
+  for year in 2021..=2029 {
+    var count = @counts.get(year)
+    if cells.get(year) is some(cell) and (next.has_year(year) or cell != some(0)) { count = cell }
+    number = count else continue
+    if next.has_year(year) { next.counts[year] = number } else if number != 0 { return none }
+  }
+
+  next
+}
+
+test "after any imports, edits and typing, a journal has the counts that a plain model does" {
+  set_time_limit(3m)
+  play(() => {
+    librarian = signed_in("admin")
+    id = librarian.send(Server.journals.add(Masthead { title: "Quiet", first_year: 2023 }))
+    var model = Model { first: 2023, last: none, counts: Map() }, chance = random.new(each(1, 2, 3))
+    (firsts, lasts): (List<Year>, List<Year?>) = ([2022, 2023, 2025], [none, 2025, 2026, 2029])
+    choices: List<ReadCount?> = [none, none, 0, 0, 0, 7]
+    for _ in 0..150 {
+      var first = firsts[chance.below(3)], last = lasts[chance.below(4)], cells = Map<Int, Int?>()
+      is_accepted = {
+        match chance.below(4) {
+          0 => set_years(librarian, id, first, last_year: last)
+          1 => {
+            (first, last) = (model.first, model.last)
+            (year, count) = (firsts[2], choices[chance.below(6)])
+            cells[year] = count
+            type_count(librarian, id, year, count)
+          }
+          else => {
+            var headings = "Title,First year,Last year"
+            var row = "Quiet,{first},{sheet.number_or_blank(last)}"
+            for year in 2021..=2029 {
+              if chance.below(2) == 0 { continue }
+              count = choices[chance.below(6)]
+              cells[year] = count
+              headings.add(",{year}")
+              row.add(",{sheet.number_or_blank(count)}")
+            }
+
+            upload(librarian, "{headings}\n{row}")
+          }
+        }
+
+        true
+      } catch _ {
+        false
+      }
+
+      next = model.after(first, last, cells)
+      expect is_accepted == (next is not none)
+      model = next else model
+      expect counts(librarian, id) == model.counts.map((year, count) => (year, count))
+    }
+  })
+}
+
+// A spreadsheet or an import treats each of these specially, and the forms accept them all.
+const odd_pieces: List<Text> = [
+  "", " ", "\t", "\n", "\r", "\r\n", "\u{a0}", "\u{feff}", ",", ";", "|", "\"", "'", "=", "-", "@",
+  "0", "true", "é", "e\u{301}",
+]
+
+test "whatever was typed in, importing the list's own download changes nothing" {
+  set_time_limit(3m)
+  play(() => {
+    librarian = signed_in("admin")
+    var chance = random.new(each(1, 2, 3)), ids = List<JournalId>()
+    for number in 0..60 {
+      odd = List.filled_by(6, _ => copy odd_pieces[chance.below(odd_pieces.size)])
+      id = librarian.send(Server.journals.add(Masthead {
+        title: "{odd[0]}{odd[1]}{number}.{odd[2]}",
+        subject: odd[3..].join(""),
+        first_year: 2020 + chance.below(5),
+        last_year: if number % 2 == 0 { 2025 + chance.below(5) } else { none },
+      }))
+
+      type_count(librarian, id, 2024, 0)
+      if number % 3 > 0 { type_count(librarian, id, 2025, 1_000 * (number % 3 - 1)) }
+      ids.push(id)
+    }
+
+    before = ids.map(id => librarian.send(Server.journals.one(id)))
+    downloaded = librarian.get("/journals.csv").body
+    upload(librarian, downloaded)
+    for i, id in ids { expect librarian.send(Server.journals.one(id)) == before[i] }
+    expect librarian.get("/journals.csv").body == downloaded
   })
 }
