@@ -28,9 +28,14 @@ pub fn Masthead.newest_year(self, this_year: Int) -> Int {
   min(@last_year else this_year, this_year)
 }
 
+pub fn Masthead.has_year(self, year: Int, this_year: Int) -> Bool {
+  @first_year <= year <= @newest_year(this_year)
+}
+
 pub type ReadCount = Int where 0 <= it <= 1_000_000_000, "Enter a whole number from 0 to a billion."
 
-// `reads` is how often the articles from each year were read in twelve months.
+// `reads` is how often the articles from each year were read in twelve months. A 0 means that
+// nobody read them, and a year that nobody measured has no entry.
 pub data Journal { masthead: Masthead, reads: Map<Int, ReadCount> = Map() }
 
 // The orders are kept here so that no request has to hold every title to sort them.

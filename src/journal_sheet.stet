@@ -15,6 +15,7 @@ pub data Imported { added: Int = 0, updated: Int = 0 }
 
 // A journal that's already listed keeps whatever the sheet has no column for.
 export mutation upload(_: Staff, edit db: State, now: Now, file: sheet.Upload) -> Imported {
+  this_year = time.date(now).year
   var imported = Imported {}, seen = Set<JournalId>()
   sheet.each_row(file.bytes, ["Title"], is_known_heading, row => {
     invariant db.adds_no_twin_title(old db)
@@ -23,7 +24,7 @@ export mutation upload(_: Staff, edit db: State, now: Now, file: sheet.Upload) -
     id = known_id else JournalId(db.next_id())
     if seen.has(id) { fail calls.invalid("That title is in an earlier row too.") }
     seen.add(id)
-    journals.save(edit db, id, journal_of(row, db.journals.get(id)), time.date(now).year)
+    journals.save(edit db, id, journal_of(row, db.journals.get(id), this_year), this_year)
     if known_id is none { imported.added += 1 } else { imported.updated += 1 }
   })
 
@@ -40,7 +41,7 @@ fn year_of(heading: Str) -> Year? {
   Year.of(try heading.to_int())
 }
 
-fn journal_of(row: Row, saved: Journal?) -> Journal {
+fn journal_of(row: Row, saved: Journal?, this_year: Int) -> Journal {
   var journal = Journal {
     masthead: masthead_of(row, saved?.masthead),
     reads: saved?.reads else Map(),
@@ -48,10 +49,13 @@ fn journal_of(row: Row, saved: Journal?) -> Journal {
 
   for heading, cell in row.cells {
     year = year_of(heading) else continue
-    count = count_of(cell)
+    match count_of(cell) {
+      none => _ = journal.reads.swap_remove(year)
 
-    // Usage reports have a 0 for the years before a journal began.
-    if count == 0 { journal.reads.swap_remove(year) } else { journal.reads[year] = count }
+      // Usage reports have a 0 for the years before a journal began. It mustn't replace a count.
+      some(0) if not journal.masthead.has_year(year, this_year) => {}
+      some(count) => journal.reads[year] = count
+    }
   }
 
   journal
@@ -71,8 +75,8 @@ fn masthead_of(row: Row, saved: Masthead?) -> Masthead {
 }
 
 // A comma is only taken as a separator of thousands, so that 1,5 isn't read as 15.
-fn count_of(cell: Str) -> ReadCount {
-  if cell.is_empty() { return 0 }
+fn count_of(cell: Str) -> ReadCount? {
+  if cell.is_empty() { return none }
   if cell.replace(",", "").to_int() is some(number)
       and (not cell.has(',') or number.with_commas() == cell)
       and ReadCount.of(number) is some(count) {

@@ -26,6 +26,7 @@ test "a librarian imports journals, and is told of a mistake by its row" with te
       "\u{feff}Title; First Year;2026;2019\nActa;2020;1,200;0\n;;;\nAnnals;2000;3;4\n",
     )
     desk.click("Import a spreadsheet")
+    expect desk.has_text(css("dialog"), "A blank clears that year's count. A 0 is a count")
     desk.type("CSV file", "bad.csv")
     desk.click("Import")
     expect desk.is_visible("Row 4: “soon” isn't a year. Nothing was imported.")

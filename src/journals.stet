@@ -151,7 +151,16 @@ export mutation delete(_: Staff, edit db: State, now: Now, seen: Seen<JournalDet
 
 // Every journal is saved through here.
 pub fn save(edit db: State, id: JournalId, journal: Journal, this_year: Int) {
-  claim if succeeds { state.is_counted_only_when_published(journal, this_year) }
+  claim if succeeds {
+    db.journals.row(id) is some(saved)
+      and state.is_counted_only_when_published(saved, this_year)
+      and saved.masthead == journal.masthead
+      and (every year, count in saved.reads { journal.reads.get(year) == count })
+      and every year, count in journal.reads {
+        saved.reads.has(year) or (count == 0 and not meaning.published_years(db, this_year, id).has(year))
+      }
+  }
+
   claim db.adds_no_twin_title(old db)
 
   Masthead { title, first_year, last_year, .. } = journal.masthead
@@ -167,8 +176,7 @@ pub fn save(edit db: State, id: JournalId, journal: Journal, this_year: Int) {
     fail calls.invalid("The last year can't come before the first.", field: "last_year")
   }
 
-  readings.check_years(journal, this_year)
-  db.journals.put(id, journal)
+  db.journals.put(id, readings.within_its_years(journal, this_year))
 }
 
 pub fn with_title(db: State, title: Str) -> JournalId? {

@@ -40,11 +40,16 @@ export mutation save(
   by_year(journal, this_year)
 }
 
-// Reads of a year that was never published would be left out of every total, unnoticed.
-pub fn check_years(journal: Journal, this_year: Int) {
-  for year, _ in journal.reads {
-    if not (journal.masthead.first_year <= year <= journal.masthead.newest_year(this_year)) {
+// Reads of a year that was never published would be left out of every total, unnoticed. A 0 there
+// adds nothing, so it's dropped.
+pub fn within_its_years(take journal: Journal, this_year: Int) -> Journal {
+  var Journal { masthead, reads } = take journal
+  for year, count in reads {
+    if count != 0 and not masthead.has_year(year, this_year) {
       fail calls.invalid("There's a reading count for {year}, when the journal wasn't published.")
     }
   }
+
+  reads.retain((year, _) => masthead.has_year(year, this_year))
+  Journal { masthead, reads }
 }

@@ -63,7 +63,8 @@ def add_journals():
     journals, rows = {}, [["Title", "First year", "Last year", *PAST]]
     for number in chance.sample(range(JOURNALS), JOURNALS):
         first, last, years = some_years()
-        reads = {y: chance.randrange(1, 999) for y in years if y in PAST and chance.random() < 0.7}
+        most = chance.choice([0, 3, 999, 999])  # Nobody reads some of them.
+        reads = {y: chance.randint(0, most) for y in years if y in PAST and chance.random() < 0.7}
         journals[f"Journal {number}"] = Journal(years, reads)
         rows.append([f"Journal {number}", first, last, *(reads.get(y, "") for y in PAST)])
     upload("journal_sheet/upload", sheet(rows))

@@ -25,6 +25,9 @@ pub view ImportJournalsDialog(on.close) {
         ", and then one for each year's reads, headed by that year. A title that's already listed is updated, and keeps whatever the file has no column for."
       </p>
       <p>
+        "A blank clears that year's count. A 0 is a count, and says that nobody read that year. It's ignored for a year when the journal wasn't published, or that hasn't begun."
+      </p>
+      <p>
         <a href="/journals.csv" download>"Download the current list"</a> " to use as a template."
       </p>
       <Field label="CSV file" name="file" type="file" accept=".csv,.tsv,.txt" required/>
