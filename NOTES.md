@@ -35,6 +35,7 @@ What the planner says:
 - Permanent rights grow only when a librarian extends them.
 - Nobody can record permanent rights to a year that hasn't begun.
 - A contract only covers journals that are on the list.
+- Importing the journal list's own download, unedited, changes nothing.
 
 How large a library can be:
 - No change takes a library past the limit in README.md. One that would is refused whole, in words that give the limit.
@@ -60,7 +61,7 @@ How large a library can be:
 - A year with no reading count has no reads. The planner, a proposal and both comparisons warn if a forecast loses years of a journal that has no counts at all.
 - No two journals have the same title, and no two contracts the same name, whatever their case.
 - A journal can't be deleted while a contract covers it, or have a count for a year when it wasn't published.
-- An import is a UTF-8 CSV of up to 10 MB, and matches journals by title. One mistake or unknown column refuses the whole file, and the first is named. A column with no heading has to be empty.
+- An import is a UTF-8 CSV of up to 10 MB, and matches journals by title. One mistake or unknown column refuses the whole file, and the first is named. A column with no heading has to be empty. Spaces around a cell are ignored, so a title or a subject that differs only by those stays as it was saved.
 - An imported 0 is a count, just as a typed one is, and only a blank clears a count. The import's dialog says so. A 0 for a year when the journal wasn't published, or that hasn't begun, is ignored, and any other number there is refused.
 - Narrowing a journal's years, by its form or by an import, drops the zeros that fall outside them. Any other count outside them refuses the change.
 - Apart from an import, a request can be up to 128 KB long. So a search or a filter that's longer is refused.

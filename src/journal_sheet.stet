@@ -2,6 +2,7 @@
 import calls
 import csv
 import time
+import unicode
 import server/backend { Now, Request, Staff }
 import server/http
 import ../share/years { Year }
@@ -62,9 +63,9 @@ fn journal_of(row: Row, saved: Journal?, this_year: Int) -> Journal {
 }
 
 fn masthead_of(row: Row, saved: Masthead?) -> Masthead {
-  subject = row.cells.get("subject") else saved?.subject else ""
+  subject = text_of(row, "subject", saved?.subject else "")
   Masthead {
-    title: Name.of(row.cell("title"))
+    title: Name.of(text_of(row, "title", saved?.title else ""))
       else fail calls.invalid("It needs a title of up to 300 characters."),
     subject: Label.of(subject) else fail calls.invalid("Its subject is over 100 characters."),
     first_year: row.year("first year")
@@ -72,6 +73,13 @@ fn masthead_of(row: Row, saved: Masthead?) -> Masthead {
       else fail calls.invalid("A new journal needs its first year."),
     last_year: if row.cells.has("last year") { row.year("last year") } else { saved?.last_year },
   }
+}
+
+// A cell is trimmed, and what's typed in a form isn't. So a cell that only lacks the saved text's
+// outer spaces is no change, or the list's own download would make one.
+fn text_of(row: Row, heading: Str, saved: Str) -> Text {
+  cell = row.cells.get(heading) else return saved
+  if cell == unicode.trim(saved) { saved } else { cell }
 }
 
 // A comma is only taken as a separator of thousands, so that 1,5 isn't read as 15.

@@ -157,7 +157,8 @@ pub fn save(edit db: State, id: JournalId, journal: Journal, this_year: Int) {
       and saved.masthead == journal.masthead
       and (every year, count in saved.reads { journal.reads.get(year) == count })
       and every year, count in journal.reads {
-        saved.reads.has(year) or (count == 0 and not meaning.published_years(db, this_year, id).has(year))
+        saved.reads.has(year)
+          or (count == 0 and not meaning.published_years(db, this_year, id).has(year))
       }
   }
 

@@ -8,7 +8,6 @@ import ../share/years { Year }
 import ./account { signed_in }
 import ./catalog { Contract, JournalId, Masthead, ReadCount }
 import ./contracts
-import ./forecasts
 import ./journal_sheet { csv_file }
 import ./journals
 import ./main { play }
