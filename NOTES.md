@@ -2,7 +2,6 @@
 
 ## Open questions
 - **May one import both narrow a journal's years and put a 0 over a count that it cuts off?** Say 2024 has 7 reads, and a row has the first year 2025 and a 0 for 2024. For now that 0 is ignored, so the 7 refuses the file, since only a blank clears a count. The other reading would accept the file, and lose the 7.
-- **Should a download be importable at any size?** The list's has a column for every year since the oldest journal began, so with one from 1665 it passes 10 MB at about 25,000 journals. For now it's refused like any other large file, and a librarian imports it in parts, or without the columns that they haven't changed. If a contract's titles are imported in parts, each title's rows have to be in one part, since a later part replaces them.
 
 ## Rules that always hold
 Who may see and do what:
@@ -64,6 +63,7 @@ How large a library can be:
 - An import is a UTF-8 CSV of up to 10 MB, and matches journals by title. One mistake or unknown column refuses the whole file, and the first is named. A column with no heading has to be empty. Spaces around a cell are ignored, so a title or a subject that differs only by those stays as it was saved.
 - An imported 0 is a count, just as a typed one is, and only a blank clears a count. The import's dialog says so. A 0 for a year when the journal wasn't published, or that hasn't begun, is ignored, and any other number there is refused.
 - Narrowing a journal's years, by its form or by an import, drops the zeros that fall outside them. Any other count outside them refuses the change.
+- A download over 10 MB is refused as an import, like any other large file.
 - Apart from an import, a request can be up to 128 KB long. So a search or a filter that's longer is refused.
 - A download shows the library as it was when the download began, and is cut off after 30 minutes.
 - Up to 12 downloads are sent at once, and 3 to one person. Any more wait their turn, for up to two minutes.

@@ -13,6 +13,16 @@ A university library's planner. It shows which years of which journals would be 
 
 The server keeps the library in memory. 55,000 journals with a count for every year since 1950 need 1 GB, and their planner answers in about 0.15 s. The heaviest library that's allowed has 249,900 journals with every count since 1665. It needs 16 GB, and takes about 2 s. A server that has too little memory refuses a change that won't fit.
 
+## Importing a large spreadsheet
+**An import can be up to 10 MB.** A larger file is refused, even if it's one of the app's own downloads. The journal list's has a column for every year since the oldest journal began, so with one from 1665 it passes 10 MB at about 25,000 journals.
+
+To import a larger one in parts:
+1. Split its rows among files of under 10 MB, and begin each with the row of headings.
+2. **Keep all of a title's rows in one part.** A contract's title list can have several for one title, and a later part replaces the rows that an earlier one gave it.
+3. Import the parts one after another. Each is saved whole or not at all, so if one is refused, correct it and go on from there.
+
+For the journal list, you can also leave out the columns that you haven't changed, apart from Title.
+
 ## Starting it
 It's written in Stet, and `stet run` needs Node 22.15 or later.
 
