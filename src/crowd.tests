@@ -1,6 +1,7 @@
 // Which proposals are in the comparison, when many people share them and some are disabled.
 import calls { Edit, Seen }
 import random
+import tasks
 import test_tabs { BrowserTab, css }
 import server/scenarios { TestClient, becomes_true }
 import ./account { joined, signed_in }
@@ -120,6 +121,31 @@ test "a proposal that's past the limit outdoes nothing, and a draft takes no pla
     after = admin.send(Server.comparison.overview())
     expect after.proposals.count(it => it.standing is :gentlest) == 200
     expect (after.shared_shown, after.shared_in_all) == (200, 201)
+  })
+}
+
+test "the comparison is whole while others join, share and are disabled" {
+  play(() => {
+    (admin, (ann, ann_id), bo) = (signed_in("admin"), invited("ann"), joined("bo"))
+    (anns, bos) = (propose(ann, "Ann's", []), propose(bo, "Bo's", [], is_shared: false))
+    simulate(only: [], () => {
+      _ = tasks.map_index(4, i => match i {
+        0 => admin.send(Server.people.set_disabled(ann_id, true))
+        1 => bo.send(Server.proposals.set_shared(bos, true))
+        2 => _ = propose(joined("cy"), "Cy's", [])
+        else => for _ in 0..3 {
+          overview = admin.send(Server.comparison.overview())
+          expect overview.shared_in_all == overview.proposals.size
+          expect overview.proposals.all(it => {
+            it.summary.is_shared
+              and it.summary.author.email == "{it.summary.author.name}@example.com"
+          })
+        }
+      })
+    })
+
+    shown = shown_ids(admin)
+    expect shown.size == 2 and shown.has(bos) and not shown.has(anns)
   })
 }
 

@@ -7,7 +7,7 @@ tall and narrow to short and wide, and reads back what was saved.
 import random
 
 from built_server import (
-    MAX_FILE_BYTES, THIS_YEAR, TITLE_HEADINGS, call, fresh_server, sheet, timed, upload,
+    MAX_FILE_BYTES, THIS_YEAR, TITLE_HEADINGS, call, download, fresh_server, sheet, timed, upload,
 )
 
 MAX_ROWS = 120_000
@@ -92,10 +92,20 @@ with fresh_server():
 with fresh_server():
     import_journals("the largest counts", chance.randrange(2, ALL_YEARS), ["1000000000", "999999"])
 
+# This one's download is just over the limit, so it goes back in two parts.
+with fresh_server():
+    import_journals("nothing but zeros", ALL_YEARS - 3, ["0"])
+    with_zeros = download("/journals.csv")
+    assert len(with_zeros) > MAX_FILE_BYTES
+    lines = with_zeros.splitlines(keepends=True)
+    for rows in [lines[1 : len(lines) // 2], lines[len(lines) // 2 :]]:
+        upload("journal_sheet/upload", b"".join([lines[0], *rows]))
+    assert download("/journals.csv") == with_zeros
+
 with fresh_server():
     year_counts = [65, 257, ALL_YEARS]
     add_a_year([
         title
         for count in year_counts
-        for title in import_journals(f"{count} years", count, "123456789", prefix=f"y{count}j")
+        for title in import_journals(f"{count} years", count, "0123456789", prefix=f"y{count}j")
     ])
