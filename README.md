@@ -47,7 +47,7 @@ The proofs take Stet's store at its word. They're about calls that return, so th
 
 Rows that another release saved are outside these proofs. A start tests their coverage, but not their rights or counts.
 
-It's also proved that a proposal is saved with the ticks and the sharing that its author asked for, that a tick is only saved for a running contract, and that ticking or rewording it never shares it (src/proposals.stet). That a valid one is accepted is tested. Removing the sample is proved to keep the journals and contracts that were added since, and a target that a librarian set (src/sample.stet).
+It's also proved that a proposal is saved with the ticks and the sharing that its author asked for, that a tick is only saved for a running contract, and that ticking or rewording it never shares it (src/proposals.stet). That a valid one is accepted is tested. Saving a journal is proved to keep each count that it's given, apart from a 0 outside the journal's years, and to add none (src/journals.stet). Removing the sample is proved to keep the journals and contracts that were added since, and a target that a librarian set (src/sample.stet).
 
 **What the planner says.** These are proved from the saved rows to the results of the planner, a proposal and both comparisons. src/meaning.stet has the terms that they're stated in. A proposal's query and the comparisons' also read the accounts, so their claims are on the function that each calls for its whole result. That they pass it today's accounts, library and year is only tested.
 - A journal's row in a chart has each published year once, with its reads, and has new issues unless the journal has ceased (src/outlooks.stet).
@@ -64,7 +64,7 @@ It's also proved that a proposal is saved with the ticks and the sharing that it
 
 The totals count each journal once. That rests on a check, made on every call, that the index of titles is as long as the list.
 
-**Drafts.** Only src/proposal_rows.stet and the rules in src/state.stet can reach the saved proposals, which the compiler checks. Each of the three ways to read them is proved to give the same answer with someone else's draft as without it. A proposal that's shared, or is the reader's own, is proved to be found and listed as it was saved. That whole replies don't show what's in a draft, or that there is one, is tested. Neither covers timing.
+**Drafts.** Only src/proposal_rows.stet and the rules in src/state.stet can reach the saved proposals, which the compiler checks. Each of the three ways to read them is proved to give the same answer with someone else's draft as without it. A proposal that's shared, or is the reader's own, is proved to be listed, and found as it was saved. That whole replies don't show what's in a draft, or that there is one, is tested. Neither covers timing.
 
 Only checked on each save, and tested:
 - That no change takes a library past its limit.
@@ -73,10 +73,10 @@ Only checked on each save, and tested:
 Only tested:
 - Searching, sorting and paging, the subjects, and the contracts' names beside a proposal.
 - That faculty are given no address but their own and those of shared proposals' authors.
-- That imports and the librarians' forms save what was given, and that valid ones are accepted. test/every_year.py goes from the imports to every year of the chart and the download, and compares those with an independent model.
-- That spreadsheets of up to 10 MB are imported whole, and that every screen's data and every download comes for a full library. Scripts try files of several shapes, and libraries that are filled to the limit in nine ways, with 30 proposals. Hundreds can be too many, as NOTES.md says.
+- That imports and the librarians' forms save what was given, and that valid ones are accepted. That includes what an import does with a blank and a 0, and that the list's own download changes nothing. test/every_year.py goes from the imports to every year of the chart and the download, and compares those with an independent model.
+- That spreadsheets of up to 10 MB are imported whole, and that every screen's data and every download comes for a full library. Scripts try files of several shapes, and libraries that are filled to the limit in nine ways, each with the 230 proposals that a comparison can have. test/crowded_comparison.py shares 840 that each cancel 2,450 contracts.
 - That stalled downloads leave room for imports and the planner, and that a long search or filter is cheap or refused (test/greedy_members.py). Four people who stall three downloads each can keep the rest from downloading.
-- The rest of the sample, accounts, who may call each export, and everything on the page, such as its wording of an outcome and the share of today's reading. Scenes read the figures and drawings back, and try stale screens, simultaneous edits, crashes and a new year. Chromium checks where the figures are, on narrow screens and side by side.
+- The rest of the sample, accounts, who may call each export, and everything on the page, such as its wording of an outcome and the share of today's reading. Scenes read the figures and drawings back, and try stale screens, simultaneous edits, crashes and a new year. Chromium checks where the figures are, on narrow screens, side by side and beside the longest address.
 
 ## Finding your way
 - src/ is the server. Start with catalog.stet and state.stet for the data, access.stet for who may see it, and survival.stet for the main rule. meaning.stet says what each figure means, and src/proofs/ has the lemmas. campus.tests has the small library that the tests' figures come from.
