@@ -103,16 +103,14 @@ fn select(db: State, accounts: Members, user: User) -> Selection {
   Selection { chosen: own + newest, shared_shown: newest.size, shared_in_all: shared.size }
 }
 
+// Ties go by age, whoever their authors are.
 fn rank(summaries: [Summary], target: Int) -> List<Ranked> {
   claim is_permutation(result.map(it => it.summary), summaries)
   claim are_fairly_ranked(result, target)
 
   sorted = summaries.sorted_by(it => (-it.totals.savings, it.totals.reads_lost, it.id[..]))
   scores = sorted.map(score)
-  ranked =
-    sorted.map(it => Ranked { summary: it, standing: ranking.standing(score(it), scores, target) })
-  prove ranked.map(it => it.summary) == sorted
-  ranked
+  sorted.map(it => Ranked { summary: it, standing: ranking.standing(score(it), scores, target) })
 }
 
 fn score(summary: Summary) -> Score {

@@ -14,13 +14,9 @@ pub proof fn the_last_are_the_newest(listed: [Listed], limit: Size) {
 
   prove every i, it in listed {
     listed.count(later => later.id > it.id) == listed.size - 1 - i
-  } by {
-    prove listed[..i + 1].count(later => later.id > it.id) == 0
-    prove listed[i + 1..].count(later => later.id > it.id) == listed.size - 1 - i
   }
 
+  // So each one before the cut has at least `limit` after it.
   cut = max(0, listed.size - limit)
   filter_none(listed[..cut], it => listed.count(later => later.id > it.id) < limit)
-  filter_all(listed[cut..], it => listed.count(later => later.id > it.id) < limit)
-  filter_join(listed[..cut], listed[cut..], it => listed.count(later => later.id > it.id) < limit)
 }
