@@ -28,6 +28,12 @@ fn list_for(user: User, id: Str, stored: Private<Proposal>) -> Listed? {
 // ## Reads
 
 pub fn State.readable_proposal(self, user: User, id: Str) -> Readable? {
+  claim if result is some(it) {
+    it.id == id
+      and it.author_id == @proposals.row(id)?.owner
+      and (it.proposal.is_shared or it.author_id == user.id)
+  }
+
   stored = try @proposals.get(id)
   Readable { id, author_id: stored.owner, proposal: try open_for(user, stored) }
 }
@@ -139,5 +145,9 @@ pub fn a_shared_or_own_proposal_is_read_as_saved(
   db.put_proposal(author, id, proposal)
   saved = Readable { id, author_id: author.id, proposal }
   (found, listed) = (db.readable_proposal(user, id), db.readable_proposals(user))
+  prove any it in db.proposals.entries() {
+    list_for(user, it.0, it.1) == Listed { id, author_id: author.id }
+  }
+
   proof_only(found == saved and listed.has(Listed { id, author_id: author.id }))
 }
