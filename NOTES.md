@@ -1,6 +1,7 @@
 # Notes
 
 ## Open questions
+- **May the comparison's table cut a very long list of contracts short?** For now it names them up to 4,000 characters, which is a limit that you didn't give. With every name, 200 proposals that each cancel 2,450 long-named contracts come to about 600 MB, and the browser's tab crashes.
 - **May one import both narrow a journal's years and put a 0 over a count that it cuts off?** Say 2024 has 7 reads, and a row has the first year 2025 and a 0 for 2024. For now that 0 is ignored, so the 7 refuses the file, since only a blank clears a count. The other reading would accept the file, and lose the 7.
 
 ## Rules that always hold
