@@ -55,7 +55,7 @@ How large a library can be:
 - An author's ticks on a proposal are saved as they're made. Each person can have 30 proposals.
 - Editing a proposal, or sharing it again, doesn't move it up among the 200. When the limit leaves some out, the comparison says how many it shows of those that other people with enabled accounts have shared.
 - The comparison's table names a proposal's contracts up to 4,000 characters, and counts the rest, as in "and 2 more". Its search only finds those that it names. Side by side, and the proposal's own screen, have them all.
-- In the plot, proposals with the same figures are drawn side by side, and more than five are squeezed into the room of five.
+- In the plot, proposals with the same figures are drawn side by side, up to five, and any more are piled on the fifth. The table has them all.
 - A disabled account's proposals return to the comparison when it's enabled, and the People screen says so.
 - A proposal is outdone if another in the reader's comparison is better on savings or lost reads, and no worse on the other. Savings that equal the target meet it.
 - A year with no reading count has no reads. The planner, a proposal and both comparisons warn if a forecast loses years of a journal that has no counts at all.

@@ -57,6 +57,9 @@ td.author-cell { min-width: 11rem; max-width: 18rem; white-space: normal }
 .author-cell bdi { display: block; width: fit-content }
 td .badge + .badge { margin-inline-start: .25rem }
 
+/* A long list of contracts or a long address makes a tall row, and its figures stay at the top. */
+@media (width >= 48rem) { table:has(.proposal-cell) td { padding-block: .5rem; vertical-align: top } }
+
 /* At these widths the comparison's columns only fit beside an address if their words wrap. */
 @media (width < 80rem) {
   table:has(.proposal-cell) :is(th, th button, td:last-child, td:last-child .badge) { white-space: normal }

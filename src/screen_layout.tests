@@ -139,7 +139,10 @@ test "a crowd's ties stay at their own figures in the plot, and long names don't
     tab.resize(1_280, 800)
     points = tab.bounding_boxes(css(".point"))
     expect points.size == 30 and points[29].x - points[0].x < 3.0 * points[0].width
-    expect List.filled_by(29, i => points[i].x < points[i + 1].x).all(it => it)
+    expect List
+      .filled_by(4, i => points[i + 1].x - points[i].x)
+      .all(it => it > points[0].width / 2.0)
+    expect points[4..].all(it => it.x == points[4].x)
     expect has_figures_in_view(tab, 1_280)
   })
 }

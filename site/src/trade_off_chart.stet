@@ -42,27 +42,32 @@ pub view TradeOffChart(proposals: List<Ranked>, target: Int) {
         <span class="amount" style.left="{@across.place(mark)}%">{dollars(mark)}</span>
       }
       for i, row in proposals key row.summary.id {
-        <Point row={row} number={i + 1} shift={shift_of(proposals, i)} across={@across} up={@up}/>
+        <Point
+          row={row}
+          number={i + 1}
+          shift={min(ties_before(proposals, i), max_abreast - 1)}
+          across={@across}
+          up={@up}
+        />
       }
     </div>
     <p class="across">"Saved each year"</p>
   </figure>
 }
 
-// Proposals with the same figures are drawn side by side, so that none is hidden. More than five
-// are squeezed into the room of five, or a crowd's would reach across to other savings.
-fn shift_of(proposals: [Ranked], position: Size) -> F64 {
-  row = proposals[position]
-  ties = proposals.count(it => are_tied(it, row))
-  F64(proposals[..position].count(it => are_tied(it, row))) * 4.0 / F64(max(ties - 1, 4))
+// Proposals with the same figures are drawn side by side. Any more than this are piled on the last,
+// or a crowd's would reach across to other savings.
+const max_abreast = 5
+
+fn ties_before(proposals: [Ranked], position: Size) -> Int {
+  totals = proposals[position].summary.totals
+  proposals[..position].count(it => {
+    it.summary.totals.savings == totals.savings
+      and it.summary.totals.reads_lost == totals.reads_lost
+  })
 }
 
-fn are_tied(a: Ranked, b: Ranked) -> Bool {
-  a.summary.totals.savings == b.summary.totals.savings
-    and a.summary.totals.reads_lost == b.summary.totals.reads_lost
-}
-
-view Point(row: Ranked, number: Int, shift: F64, across: Scale, up: Scale) {
+view Point(row: Ranked, number: Int, shift: Int, across: Scale, up: Scale) {
   live totals = row.summary.totals
   live summary = "{row.summary.title}: saves {dollars(@totals.savings)}, loses {counted(@totals.reads_lost, "read")}"
 
