@@ -1,8 +1,7 @@
 # Notes
 
 ## Open questions
-- **May the comparison's table cut a very long list of contracts short?** For now it names them up to 4,000 characters, which is a limit that you didn't give. With every name, 200 proposals that each cancel 2,450 long-named contracts come to about 600 MB, and the browser's tab crashes.
-- **May one import both narrow a journal's years and put a 0 over a count that it cuts off?** Say 2024 has 7 reads, and a row has the first year 2025 and a 0 for 2024. For now that 0 is ignored, so the 7 refuses the file, since only a blank clears a count. The other reading would accept the file, and lose the 7.
+None.
 
 ## Rules that always hold
 Who may see and do what:
@@ -28,14 +27,21 @@ What the planner says:
 - Trying or saving a proposal never changes the real contracts, the journals or the target.
 - A journal's year counts as lost only if no remaining contract or permanent right covers it.
 - Every year that's kept names a contract that really covers it.
-- A year that the library can't read today is neither kept nor lost. So canceling nothing loses nothing.
+- A year that the library wouldn't hold in the chosen year, even with nothing canceled, is neither kept nor lost. So canceling nothing loses nothing.
 - Canceling one more contract never brings a year back.
 - A reading count is twelve months' reads of one year of publication.
 - Lost reading is the reads of the lost years, and savings are the yearly cost of the contracts that are canceled. Nothing is counted twice.
 - Permanent rights grow only when a librarian extends them.
 - Nobody can record permanent rights to a year that hasn't begun.
 - A contract only covers journals that are on the list.
-- Importing the journal list's own download, unedited, changes nothing.
+- Importing the journal list's or a title list's own download, unedited, changes nothing.
+
+Looking ahead:
+- Looking ahead to a year shows just the years kept and lost that the planner will show when that year comes, if nobody changes anything. Each kept year names a contract that then covers it.
+- Looking ahead changes nothing that's saved, and works on every library that the app accepts. The chosen year is no part of a proposal.
+- Every chart, figure, warning and standing, and the reads that hang on each contract, are for the chosen year. Savings are the same in every year.
+- A row with an embargo of E covers nothing later than E years before the chosen year, so never new issues. Its first and last years still apply.
+- A row with an embargo is only rented, whatever rights its contract has. One that says yes to permanent rights is refused.
 
 How large a library can be:
 - No change takes a library past the limit in README.md. One that would is refused whole, in words that give the limit.
@@ -44,12 +50,19 @@ How large a library can be:
 
 ## Other rules
 - Money is in whole dollars a year, and the current year is the one in UTC.
-- A journal's years run from its first to its last or the current one. "New issues" is next year's fate, which is shown beside them, and isn't in the years or reads lost.
+- The planner, a proposal's screen, the comparison and side by side offer the current year, which is the default, and the next ten. The choice is in the address, and follows the reader between those screens and into the forecast's download. Any other year is refused in words.
+- In a later year, the ticked contracts were canceled now, and the other running ones renewed unchanged. Permanent rights and fixed last years stay as recorded.
+- Looking N years ahead, each year has the count recorded for the year N before it, or no reads if there's none.
+- For a later year, the screens and the download name it, and call the reads estimates. The planner and a proposal's screen also give today's reads lost, and charts mark the years that haven't begun.
+- A journal's years run from its first to the chosen one, or to its last if that's earlier. "New issues" is the fate of the year after the chosen one, which is shown beside them, and isn't in the years or reads lost.
+- An embargo is 1 to 20 whole years. Blank or 0 means none, and anything else is refused. It's shown wherever its row's years are.
+- In a title list, a blank under Permanent rights means no if the row has an embargo, and otherwise yes.
+- A title list with no Embargo column is refused whole if it would replace an embargoed row, and the title is named.
 - If a year is covered in several ways, a remaining contract is named before a permanent right.
 - Permanent rights reach only the years that the contract covers of a title, and a librarian can leave a title out of them.
 - A contract that has ended costs nothing, can't be ticked, and keeps only its permanent rights. Deleting one forgets those too.
 - A proposal's figures always come from today's catalog. If a contract that it ticks has ended or been deleted, it says so, and leaves that out.
-- On a narrow screen, the savings and the reads lost stay in view above the contracts while someone ticks.
+- On a narrow screen, the year, the savings and the reads lost stay in view above the contracts while someone ticks.
 - Side by side on a wide screen, each proposal has one row of four figures, level with the other's.
 - An author's address is shown whole, and wraps if it's long, so that it hides no figure. The comparison's search finds it.
 - An author's ticks on a proposal are saved as they're made. Each person can have 30 proposals.
@@ -58,15 +71,15 @@ How large a library can be:
 - In the plot, proposals with the same figures are drawn side by side, up to five, and any more are piled on the fifth. The table has them all.
 - A disabled account's proposals return to the comparison when it's enabled, and the People screen says so.
 - A proposal is outdone if another in the reader's comparison is better on savings or lost reads, and no worse on the other. Savings that equal the target meet it.
-- A year with no reading count has no reads. The planner, a proposal and both comparisons warn if a forecast loses years of a journal that has no counts at all.
+- A year with no reading count has no reads. The planner, a proposal and both comparisons warn if a forecast loses years of a journal that has no recorded counts at all, whichever year is chosen.
 - No two journals have the same title, and no two contracts the same name, whatever their case.
 - A journal can't be deleted while a contract covers it, or have a count for a year when it wasn't published.
 - An import is a UTF-8 CSV of up to 10 MB, and matches journals by title. One mistake or unknown column refuses the whole file, and the first is named. A column with no heading has to be empty. Spaces around a cell are ignored, so a title or a subject that differs only by those stays as it was saved.
 - An imported 0 is a count, just as a typed one is, and only a blank clears a count. The import's dialog says so. A 0 for a year when the journal wasn't published, or that hasn't begun, is ignored, and any other number there is refused.
-- Narrowing a journal's years, by its form or by an import, drops the zeros that fall outside them. Any other count outside them refuses the change.
+- Narrowing a journal's years, by its form or by an import, drops the zeros that fall outside them. Any other count outside them refuses the change, even if the import has a 0 over it.
 - A download over 10 MB is refused as an import, like any other large file.
 - Apart from an import, a request can be up to 128 KB long. So a search or a filter that's longer is refused.
 - A download shows the library as it was when the download began, and is cut off after 30 minutes.
 - Up to 12 downloads are sent at once, and 3 to one person. Any more wait their turn, for up to two minutes.
 - A library that was over the limit before there was one still opens. It can be corrected and cut down, but can't grow.
-- The sample can only be loaded into an empty library. Removing it leaves what has been added since, a target that a librarian set, and any sample journal that an added contract covers. Until then the planner says that there's made-up data, while any of its journals, its contracts or its target is left.
+- The sample can only be loaded into an empty library. Its Academic Gateway has a three-year embargo. Removing it leaves what has been added since, a target that a librarian set, and any sample journal that an added contract covers. Until then the planner says that there's made-up data, while any of its journals, its contracts or its target is left.
