@@ -62,7 +62,7 @@ pub fn small_campus() -> Campus {
 }
 
 // It's published for as many years as it has counts.
-fn add_journal(
+pub fn add_journal(
   librarian: TestClient,
   title: Str,
   subject: Str,
@@ -84,7 +84,7 @@ fn add_journal(
   id
 }
 
-fn add_contract(
+pub fn add_contract(
   librarian: TestClient,
   contract: Contract,
   extent: Extent,

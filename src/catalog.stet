@@ -85,9 +85,38 @@ pub ContractIndexes is store.Indexes<ContractId, Contract> {
 
 // ## What a contract covers
 
-// With no `last_year`, new issues are covered as they come out. `has_rights` is false for years
-// that the contract's permanent rights leave out, as they do a title that's only rented.
-pub data Extent { first_year: Year, last_year: Year? = none, has_rights: Bool = true }
+// How many of a journal's newest years are withheld. A form may give 0 for none.
+pub type Embargo = Int where 0 <= it <= 20, "Enter whole years from 1 to 20, or leave it blank."
+
+// With no `last_year` and no embargo, new issues are covered as they come out. `has_rights` is
+// false for years that the contract's permanent rights leave out, as they do a title that's only
+// rented.
+pub data Extent {
+  first_year: Year,
+  last_year: Year? = none,
+  has_rights: Bool = true,
+  embargo: Embargo? = none,
+}
+
+pub fn Extent.has_embargo(self) -> Bool { (@embargo else 0) > 0 }
+
+// An embargo of 0 is saved as none, so that rows which mean the same are equal.
+pub fn Extent.tidied(self) -> Extent {
+  if @has_embargo() { self } else { Extent { ..self, embargo: none } }
+}
+
+// The fixed years that it comes to in the year `as_of`, since an embargo moves every January.
+pub fn Extent.fixed_in(self, as_of: Int) -> Extent {
+  embargo = @embargo else 0
+  if embargo == 0 { return self }
+  newest = Year.of(as_of - embargo) else panic("the clock is centuries out")
+  Extent {
+    first_year: @first_year,
+    last_year: min(@last_year else newest, newest),
+    has_rights: false,
+    embargo: none,
+  }
+}
 
 // A contract has several of these for one journal if there's a gap in its years.
 pub data Coverage { contract_id: ContractId, journal_id: JournalId, extent: Extent }

@@ -72,7 +72,7 @@ export mutation add(
   journal_id: Int,
   extent: Extent,
 ) {
-  line = Coverage { contract_id, journal_id: JournalId(journal_id), extent }
+  line = Coverage { contract_id, journal_id: JournalId(journal_id), extent: extent.tidied() }
   if db.coverage.all_with_key(it => it.journal, line.journal_id).values().has(line) {
     fail calls.invalid("The contract already covers those years of that journal.")
   }
@@ -82,7 +82,7 @@ export mutation add(
 
 export mutation update(_: Staff, edit db: State, id: CoverageId, change: Edit<Extent>) -> Extent {
   var line = access.coverage(db, id)
-  line.extent = change.over(line.extent)
+  line.extent = change.over(line.extent).tidied()
   check(db, line)
   db.coverage.put(id, line)
   line.extent
@@ -106,5 +106,12 @@ fn check(db: State, line: Coverage) {
   _ = access.journal(db, line.journal_id)
   if line.extent.last_year is some(last) and last < line.extent.first_year {
     fail calls.invalid("The last year can't come before the first.", field: "last_year")
+  }
+
+  if line.extent.has_embargo() and line.extent.has_rights {
+    fail calls.invalid(
+      "A title with an embargo is only rented, so it can't have permanent rights.",
+      field: "has_rights",
+    )
   }
 }

@@ -2,7 +2,7 @@
 part proofs/copying
 
 import ../share/years { Year }
-import ./catalog { Contract, ContractId, Coverage, CoverageId, Journal, JournalId }
+import ./catalog { Contract, ContractId, Coverage, CoverageId, Extent, Journal, JournalId }
 import ./holding { Holding }
 import ./journals
 import ./meaning
@@ -44,22 +44,30 @@ fn title_of(
   proved require are_contracts_of(contracts, db)
   claim result.id == id and result.is_copy_of(db, this_year)
 
-  sources = sources_of(db, contracts, id)
+  sources = sources_of(db, contracts, id, this_year)
   holding = db.journals.read(id, journal => holding_of(journal, sources, this_year))
     else panic("the id is a listed journal's")
   Title { id, holding }
 }
 
-fn sources_of(db: State, contracts: Map<ContractId, Contract>, id: JournalId) -> List<Source> {
+fn sources_of(
+  db: State,
+  contracts: Map<ContractId, Contract>,
+  id: JournalId,
+  as_of: Int,
+) -> List<Source> {
   proved require are_contracts_of(contracts, db)
-  claim are_sources_of(result, db, id)
+  claim are_sources_of(result, db, as_of, id)
   claim if db.has_sound_coverage() { missing_contract never called }
 
-  db.coverage.all_with_key(it => it.journal, id).values().map(line => source_of(line, contracts))
+  db.coverage
+    .all_with_key(it => it.journal, id)
+    .values()
+    .map(line => source_of(line, contracts, as_of))
 }
 
-fn source_of(line: Coverage, contracts: Map<ContractId, Contract>) -> Source {
-  Coverage { contract_id, extent, .. } = line
+fn source_of(line: Coverage, contracts: Map<ContractId, Contract>, as_of: Int) -> Source {
+  (contract_id, extent) = (line.contract_id, line.extent.fixed_in(as_of))
   contract = contracts.get(contract_id) else missing_contract()
   Source { contract_id, has_ended: contract.has_ended, permanent: contract.permanent, extent }
 }

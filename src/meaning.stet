@@ -3,63 +3,87 @@
 import ./catalog { ContractId, Coverage, CoverageId, JournalId }
 import ./state { State }
 
-// ## One year of one journal
+// ## One year of one journal, as things stand in the year `as_of`
 
 // The contract is running, and lists that year of the journal.
-pub spec fn supplies(db: State, id: ContractId, journal_id: JournalId, year: Int) -> Bool {
+pub spec fn supplies(
+  db: State,
+  as_of: Int,
+  id: ContractId,
+  journal_id: JournalId,
+  year: Int,
+) -> Bool {
   db.contracts.row(id) is some(contract) and not contract.has_ended and any key: CoverageId {
-    db.coverage.row(key) is some(line) and lists(line, id, journal_id, year)
+    db.coverage.row(key) is some(line) and lists(line, as_of, id, journal_id, year)
   }
 }
 
-// The contract's permanent rights reach that year of the journal.
-pub spec fn grants(db: State, id: ContractId, journal_id: JournalId, year: Int) -> Bool {
+// The contract's permanent rights reach that year of the journal. An embargoed row is only rented.
+pub spec fn grants(
+  db: State,
+  as_of: Int,
+  id: ContractId,
+  journal_id: JournalId,
+  year: Int,
+) -> Bool {
   db.contracts.row(id)?.permanent is some(paid)
     and paid.first <= year <= paid.last
     and any key: CoverageId {
       db.coverage.row(key) is some(line)
-        and lists(line, id, journal_id, year)
+        and lists(line, as_of, id, journal_id, year)
         and line.extent.has_rights
+        and embargo_of(line) == 0
     }
 }
 
-spec fn lists(line: Coverage, id: ContractId, journal_id: JournalId, year: Int) -> Bool {
+spec fn lists(
+  line: Coverage,
+  as_of: Int,
+  id: ContractId,
+  journal_id: JournalId,
+  year: Int,
+) -> Bool {
   line.contract_id == id
     and line.journal_id == journal_id
     and line.extent.first_year <= year
     and (line.extent.last_year is not some(last) or year <= last)
+    and (embargo_of(line) == 0 or year + embargo_of(line) <= as_of)
 }
 
-pub spec fn is_held(db: State, journal_id: JournalId, year: Int) -> Bool {
+spec fn embargo_of(line: Coverage) -> Int { line.extent.embargo else 0 }
+
+pub spec fn is_held(db: State, as_of: Int, journal_id: JournalId, year: Int) -> Bool {
   any id: ContractId {
-    supplies(db, id, journal_id, year) or grants(db, id, journal_id, year)
+    supplies(db, as_of, id, journal_id, year) or grants(db, as_of, id, journal_id, year)
   }
 }
 
 // It can be read today, and no remaining contract or permanent right covers it.
 pub spec fn is_lost(
   db: State,
+  as_of: Int,
   canceled: Set<ContractId>,
   journal_id: JournalId,
   year: Int,
 ) -> Bool {
-  is_held(db, journal_id, year) and every id: ContractId {
-    not grants(db, id, journal_id, year)
-      and (canceled.has(id) or not supplies(db, id, journal_id, year))
+  is_held(db, as_of, journal_id, year) and every id: ContractId {
+    not grants(db, as_of, id, journal_id, year)
+      and (canceled.has(id) or not supplies(db, as_of, id, journal_id, year))
   }
 }
 
 // It's lost if this contract is canceled, and kept if it isn't, with the other ticks as they are.
 pub spec fn hangs_on(
   db: State,
+  as_of: Int,
   canceled: Set<ContractId>,
   id: ContractId,
   journal_id: JournalId,
   year: Int,
 ) -> Bool {
-  supplies(db, id, journal_id, year) and every other: ContractId {
-    not grants(db, other, journal_id, year)
-      and (other == id or canceled.has(other) or not supplies(db, other, journal_id, year))
+  supplies(db, as_of, id, journal_id, year) and every other: ContractId {
+    not grants(db, as_of, other, journal_id, year)
+      and (other == id or canceled.has(other) or not supplies(db, as_of, other, journal_id, year))
   }
 }
 
@@ -84,17 +108,20 @@ pub spec fn has_counts(db: State, id: JournalId) -> Bool {
 }
 
 pub spec fn years_lost(db: State, this_year: Int, canceled: Set<ContractId>, id: JournalId) -> Int {
-  published_years(db, this_year, id).count(year => is_lost(db, canceled, id, year))
+  published_years(db, this_year, id).count(year => is_lost(db, this_year, canceled, id, year))
 }
 
 pub spec fn reads_lost(db: State, this_year: Int, canceled: Set<ContractId>, id: JournalId) -> Int {
-  published_years(db, this_year, id)
-    .sum(year => if is_lost(db, canceled, id, year) { reads_in(db, id, year) } else { 0 })
+  published_years(db, this_year, id).sum(year => if is_lost(db, this_year, canceled, id, year) {
+    reads_in(db, id, year)
+  } else {
+    0
+  })
 }
 
 pub spec fn reads_held(db: State, this_year: Int, id: JournalId) -> Int {
   published_years(db, this_year, id)
-    .sum(year => if is_held(db, id, year) { reads_in(db, id, year) } else { 0 })
+    .sum(year => if is_held(db, this_year, id, year) { reads_in(db, id, year) } else { 0 })
 }
 
 pub spec fn reads_hanging_on(
@@ -104,15 +131,16 @@ pub spec fn reads_hanging_on(
   contract_id: ContractId,
   id: JournalId,
 ) -> Int {
-  published_years(db, this_year, id).sum(year => if hangs_on(db, canceled, contract_id, id, year) {
-    reads_in(db, id, year)
-  } else {
-    0
-  })
+  published_years(db, this_year, id)
+    .sum(year => if hangs_on(db, this_year, canceled, contract_id, id, year) {
+      reads_in(db, id, year)
+    } else {
+      0
+    })
 }
 
 pub spec fn stops(db: State, this_year: Int, canceled: Set<ContractId>, id: JournalId) -> Bool {
-  has_new_issues(db, this_year, id) and is_lost(db, canceled, id, this_year + 1)
+  has_new_issues(db, this_year, id) and is_lost(db, this_year, canceled, id, this_year + 1)
 }
 
 // One of the two cancellations loses a year or the new issues, and the other doesn't.
@@ -125,7 +153,7 @@ pub spec fn differs(
 ) -> Bool {
   stops(db, this_year, first, id) != stops(db, this_year, second, id)
     or any year in published_years(db, this_year, id) {
-      is_lost(db, first, id, year) != is_lost(db, second, id, year)
+      is_lost(db, this_year, first, id, year) != is_lost(db, this_year, second, id, year)
     }
 }
 

@@ -52,7 +52,7 @@ pub fn outlook(shelves: Library, place: Int, canceled: Set<ContractId>) -> Outlo
   proof names_a_saved_contract(shelves, title, canceled, holding.last_year + 1)
   next_year = verdict(shelves, holding.new_issues(canceled))
   prove if holding.is_still_published {
-    next_year.is_true_of(shelves.db, canceled, title.id, shelves.this_year + 1)
+    next_year.is_true_of(shelves.db, shelves.this_year, canceled, title.id, shelves.this_year + 1)
   } by {
     tells_the_truth(shelves, title, canceled, shelves.this_year + 1, next_year)
   }
@@ -77,7 +77,9 @@ fn stretches_of(
   proved require title.is_copy_of(shelves.db, shelves.this_year)
     and identical(shelves.db.journals.row(title.id), some(journal))
   claim have_each_year(result, meaning.published_years(shelves.db, shelves.this_year, title.id))
-  claim every stretch in result { stretch.is_true_of(shelves.db, canceled, title.id) }
+  claim every stretch in result {
+    stretch.is_true_of(shelves.db, shelves.this_year, canceled, title.id)
+  }
 
   title.holding.runs(canceled).map(run => stretch_of(shelves, title, journal, canceled, run))
 }
@@ -93,12 +95,12 @@ fn stretch_of(
     and identical(shelves.db.journals.row(title.id), some(journal))
   proved require title.holding.is_true_of(canceled, run)
   claim result.first == run.first and result.last == run.last
-  claim result.is_true_of(shelves.db, canceled, title.id)
+  claim result.is_true_of(shelves.db, shelves.this_year, canceled, title.id)
 
   proof names_a_saved_contract(shelves, title, canceled, run.first)
   said = verdict(shelves, run.fate)
   prove every year in run.first..=run.last {
-    said.is_true_of(shelves.db, canceled, title.id, year)
+    said.is_true_of(shelves.db, shelves.this_year, canceled, title.id, year)
   } by {
     tells_the_truth(shelves, title, canceled, year, said)
   }
@@ -175,22 +177,25 @@ pub fn page(shelves: Library, canceled: Set<ContractId>, query: Query) -> Server
 pub spec fn Verdict.is_true_of(
   self,
   db: State,
+  as_of: Int,
   canceled: Set<ContractId>,
   journal_id: JournalId,
   year: Int,
 ) -> Bool {
   match @outcome {
     :subscribed => any id: ContractId {
-      @names(db, id) and meaning.supplies(db, id, journal_id, year) and not canceled.has(id)
+      @names(db, id) and meaning.supplies(db, as_of, id, journal_id, year) and not canceled.has(id)
     }
-    :owned => (any id: ContractId { @names(db, id) and meaning.grants(db, id, journal_id, year) })
+    :owned => (any id: ContractId {
+      @names(db, id) and meaning.grants(db, as_of, id, journal_id, year)
+    })
       and every id: ContractId {
-        canceled.has(id) or not meaning.supplies(db, id, journal_id, year)
+        canceled.has(id) or not meaning.supplies(db, as_of, id, journal_id, year)
       }
-    :lost => meaning.is_lost(db, canceled, journal_id, year) and any id: ContractId {
-      @names(db, id) and meaning.supplies(db, id, journal_id, year)
+    :lost => meaning.is_lost(db, as_of, canceled, journal_id, year) and any id: ContractId {
+      @names(db, id) and meaning.supplies(db, as_of, id, journal_id, year)
     }
-    :not_held => not meaning.is_held(db, journal_id, year) and @contract == ""
+    :not_held => not meaning.is_held(db, as_of, journal_id, year) and @contract == ""
   }
 }
 
@@ -198,9 +203,15 @@ spec fn Verdict.names(self, db: State, id: ContractId) -> Bool {
   db.contracts.row(id) is some(saved) and saved.name == @contract
 }
 
-pub spec fn Stretch.is_true_of(self, db: State, canceled: Set<ContractId>, id: JournalId) -> Bool {
+pub spec fn Stretch.is_true_of(
+  self,
+  db: State,
+  this_year: Int,
+  canceled: Set<ContractId>,
+  id: JournalId,
+) -> Bool {
   @first <= @last and @reads.size == @last - @first + 1 and every year in @first..=@last {
-    @verdict.is_true_of(db, canceled, id, year)
+    @verdict.is_true_of(db, this_year, canceled, id, year)
       and @reads[year - @first] == meaning.reads_in(db, id, year)
   }
 }
@@ -216,9 +227,10 @@ pub spec fn Outlook.is_true_of(self, db: State, this_year: Int, canceled: Set<Co
   db.journals.row(@id) is some(journal)
     and @title == journal.masthead.title
     and have_each_year(@stretches, meaning.published_years(db, this_year, @id))
-    and (every stretch in @stretches { stretch.is_true_of(db, canceled, @id) })
+    and (every stretch in @stretches { stretch.is_true_of(db, this_year, canceled, @id) })
     and (@new_issues is not none) == meaning.has_new_issues(db, this_year, @id)
-    and (@new_issues is not some(next) or next.is_true_of(db, canceled, @id, this_year + 1))
+    and (@new_issues is not some(next)
+      or next.is_true_of(db, this_year, canceled, @id, this_year + 1))
     and @years_lost == meaning.years_lost(db, this_year, canceled, @id)
     and @reads_lost == meaning.reads_lost(db, this_year, canceled, @id)
 }

@@ -138,6 +138,14 @@ pub State is saved_state.Stored {
     kept_rights = tx.keeps_rule("permanent rights are to years that have begun", rights_are_paid)
     proved require kept_rights
 
+    embargoes_are_rented = coverage.all_new_values(
+      before.coverage,
+      line => line.extent,
+      extent => (extent.embargo else 0) == 0 or not extent.has_rights,
+    )
+    kept_rented = tx.keeps_rule("an embargoed row has no permanent rights", embargoes_are_rented)
+    proved require kept_rented
+
     // Reads of a year that was never published would be left out of every total, unnoticed.
     counts_are_published = journals.all_changes(before.journals, (_, _, saved) => {
       saved is not some(journal) or is_counted_only_when_published(journal, this_year)

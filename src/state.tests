@@ -93,6 +93,18 @@ test "only a librarian can change what a contract covers" {
   expect is_for_librarians(db => cover(edit db, bundle, acta))
 }
 
+test "an embargoed row has no permanent rights" {
+  extent = Extent {
+    first_year: 1960,
+    has_rights: each(false, true),
+    embargo: each(none, some(1), some(20)),
+  }
+
+  line = Coverage { contract_id: bundle, journal_id: acta, extent }
+  expect is_allowed("lee", :librarian, db => db.coverage.put(CoverageId(3), line))
+    == (not extent.has_rights or extent.embargo is none)
+}
+
 test "coverage names a journal and a contract that exist" {
   expect not is_allowed("lee", :librarian, db => cover(edit db, bundle, JournalId(9)))
   expect not is_allowed("lee", :librarian, db => cover(edit db, ContractId(9), acta))

@@ -2,7 +2,8 @@
 // the terms of the `spec` functions at the end, which share no code with what they judge.
 import ./catalog { ContractId, Extent, PaidYears }
 
-// One contract's coverage of the journal, with the terms of that contract that matter here.
+// One contract's coverage of the journal, with the terms of that contract that matter here. Any
+// embargo has been turned into a last year, by `Extent.fixed_in`.
 pub data Source { contract_id: ContractId, has_ended: Bool, permanent: PaidYears?, extent: Extent }
 
 // A year that's kept names the contract behind it, and one that's lost names a contract that it

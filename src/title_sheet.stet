@@ -75,7 +75,7 @@ pub fn download(_: http.SignedIn<Text>, edit out: http.Stream, request: Request,
       line_ids,
       (rows, line_id) => {
         line = coverage.covered_title(db, line_id)
-        Extent { first_year, last_year, has_rights } = line.extent
+        Extent { first_year, last_year, has_rights, .. } = line.extent
         rows.write_row([
           copy line.title,
           "{first_year}",

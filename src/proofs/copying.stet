@@ -13,60 +13,74 @@ pub spec fn Title.is_copy_of(self, db: State, this_year: Int) -> Bool {
     and @holding.last_year == min(journal.masthead.last_year else this_year, this_year)
     and @holding.is_still_published == meaning.has_new_issues(db, this_year, @id)
     and identical(@holding.reads, journal.reads)
-    and are_sources_of(@holding.sources, db, @id)
+    and are_sources_of(@holding.sources, db, this_year, @id)
 }
 
 // There's a source for each of the journal's rows of coverage, and no other.
-spec fn are_sources_of(sources: [Source], db: State, id: JournalId) -> Bool {
+spec fn are_sources_of(sources: [Source], db: State, as_of: Int, id: JournalId) -> Bool {
   opaque
   (every source in sources {
     any key: CoverageId {
       db.coverage.row(key) is some(line)
         and line.journal_id == id
-        and is_source_for(source, db, line)
+        and is_source_for(source, db, as_of, line)
     }
   })
     and every key: CoverageId {
       if db.coverage.row(key) is some(line) and line.journal_id == id {
-        any source in sources { is_source_for(source, db, line) }
+        any source in sources { is_source_for(source, db, as_of, line) }
       }
     }
 }
 
-spec fn is_source_for(source: Source, db: State, line: Coverage) -> Bool {
+spec fn is_source_for(source: Source, db: State, as_of: Int, line: Coverage) -> Bool {
+  Extent { first_year, last_year, has_rights, .. } = line.extent
+  embargo = line.extent.embargo else 0
   db.contracts.row(line.contract_id) is some(contract)
     and source.contract_id == line.contract_id
-    and source.extent == line.extent
+    and source.extent.first_year == first_year
+    and source.extent.has_rights == (has_rights and embargo == 0)
+    and (if embargo == 0 {
+      source.extent.last_year == last_year
+    } else {
+      source.extent.last_year is some(last) and last == min(last_year else as_of, as_of - embargo)
+    })
     and source.has_ended == contract.has_ended
     and source.permanent == contract.permanent
 }
 
 // ## One year
 
-pub proof fn Title.has_true_cover(self, db: State, year: Int) {
-  require are_sources_of(@holding.sources, db, @id)
+pub proof fn Title.has_true_cover(self, db: State, as_of: Int, year: Int) {
+  require are_sources_of(@holding.sources, db, as_of, @id)
   claim every id: ContractId {
-    meaning.supplies(db, id, @id, year)
+    meaning.supplies(db, as_of, id, @id, year)
       == any it in @holding.sources { it.contract_id == id and survival.is_running(it, year) }
   }
 
   claim every id: ContractId {
-    meaning.grants(db, id, @id, year)
+    meaning.grants(db, as_of, id, @id, year)
       == any it in @holding.sources { it.contract_id == id and survival.is_owned(it, year) }
   }
 }
 
-pub proof fn Title.has_true_fate(self, db: State, canceled: Set<ContractId>, year: Int) {
-  require are_sources_of(@holding.sources, db, @id)
-  claim survival.is_held(@holding.sources, year) == meaning.is_held(db, @id, year)
+pub proof fn Title.has_true_fate(
+  self,
+  db: State,
+  as_of: Int,
+  canceled: Set<ContractId>,
+  year: Int,
+) {
+  require are_sources_of(@holding.sources, db, as_of, @id)
+  claim survival.is_held(@holding.sources, year) == meaning.is_held(db, as_of, @id, year)
   claim survival.is_lost(@holding.sources, canceled, year)
-    == meaning.is_lost(db, canceled, @id, year)
+    == meaning.is_lost(db, as_of, canceled, @id, year)
   claim every id: ContractId {
     survival.hangs_on(@holding.sources, canceled, id, year)
-      == meaning.hangs_on(db, canceled, id, @id, year)
+      == meaning.hangs_on(db, as_of, canceled, id, @id, year)
   }
 
-  @has_true_cover(db, year)
+  @has_true_cover(db, as_of, year)
 }
 
 // ## One journal
@@ -81,13 +95,14 @@ pub proof fn Title.has_true_figures(self, db: State, this_year: Int, canceled: S
 
   prove @holding.years() == meaning.published_years(db, this_year, @id)
   prove every year in @holding.years() {
-    survival.is_lost(@holding.sources, canceled, year) == meaning.is_lost(db, canceled, @id, year)
-      and survival.is_held(@holding.sources, year) == meaning.is_held(db, @id, year)
+    survival.is_lost(@holding.sources, canceled, year)
+        == meaning.is_lost(db, this_year, canceled, @id, year)
+      and survival.is_held(@holding.sources, year) == meaning.is_held(db, this_year, @id, year)
   } by {
-    @has_true_fate(db, canceled, year)
+    @has_true_fate(db, this_year, canceled, year)
   }
 
-  @has_true_fate(db, canceled, @holding.last_year + 1)
+  @has_true_fate(db, this_year, canceled, @holding.last_year + 1)
 }
 
 proof fn Title.has_true_stake(
@@ -104,9 +119,9 @@ proof fn Title.has_true_stake(
   prove @holding.years() == meaning.published_years(db, this_year, @id)
   prove every year in @holding.years() {
     survival.hangs_on(@holding.sources, canceled, id, year)
-      == meaning.hangs_on(db, canceled, id, @id, year)
+      == meaning.hangs_on(db, this_year, canceled, id, @id, year)
   } by {
-    @has_true_fate(db, canceled, year)
+    @has_true_fate(db, this_year, canceled, year)
   }
 }
 
@@ -124,11 +139,13 @@ pub proof fn Title.differs_truly(
   @has_true_figures(db, this_year, second)
   prove @holding.years() == meaning.published_years(db, this_year, @id)
   prove every year in @holding.years() {
-    survival.is_lost(@holding.sources, first, year) == meaning.is_lost(db, first, @id, year)
-      and survival.is_lost(@holding.sources, second, year) == meaning.is_lost(db, second, @id, year)
+    survival.is_lost(@holding.sources, first, year)
+        == meaning.is_lost(db, this_year, first, @id, year)
+      and survival.is_lost(@holding.sources, second, year)
+        == meaning.is_lost(db, this_year, second, @id, year)
   } by {
-    @has_true_fate(db, first, year)
-    @has_true_fate(db, second, year)
+    @has_true_fate(db, this_year, first, year)
+    @has_true_fate(db, this_year, second, year)
   }
 }
 

@@ -11,10 +11,10 @@ proof fn tells_the_truth(
   require title.is_copy_of(shelves.db, shelves.this_year)
     and Int.min_value() <= year <= Int.max_value()
   require said.words(shelves.db, fate_of(title.holding.sources, canceled, year))
-  claim said.is_true_of(shelves.db, canceled, title.id, year)
+  claim said.is_true_of(shelves.db, shelves.this_year, canceled, title.id, year)
 
-  title.has_true_cover(shelves.db, year)
-  title.has_true_fate(shelves.db, canceled, year)
+  title.has_true_cover(shelves.db, shelves.this_year, year)
+  title.has_true_fate(shelves.db, shelves.this_year, canceled, year)
 }
 
 spec fn Verdict.words(self, db: State, fate: Fate) -> Bool {
@@ -43,5 +43,5 @@ proof fn names_a_saved_contract(
     and Int.min_value() <= year <= Int.max_value()
   claim is_on_record(shelves, fate_of(title.holding.sources, canceled, year))
 
-  title.has_true_cover(shelves.db, year)
+  title.has_true_cover(shelves.db, shelves.this_year, year)
 }

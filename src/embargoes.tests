@@ -1,0 +1,75 @@
+// The figures here are worked out from the table in rented_campus.tests.
+import calls { Edit }
+import server/scenarios { wait }
+import ./account { signed_in }
+import ./catalog { Contract, Extent, PaidYears }
+import ./contracts
+import ./coverage
+import ./forecasts
+import ./main { play }
+import ./rented_campus { fates, rented_campus }
+
+with scenarios
+
+test "an embargo withholds the newest years and the new issues" {
+  play(() => {
+    campus = rented_campus()
+    forecast = campus.librarian.send(Server.forecasts.trial([campus.publisher]))
+    expect fates(forecast, "Alpha") == [
+      "2022-2025 subscribed Gateway",
+      "2026-2026 owned Publisher",
+      "2027-2027 lost Publisher",
+      "new lost Publisher",
+    ]
+    expect (forecast.totals.savings, forecast.totals.reads_lost) == (1_000, 60)
+    expect forecast.choices.map(it => (it.name, it.reads_at_stake))
+      == [("Publisher", 60), ("Archive", 100), ("Gateway", 0)]
+  })
+}
+
+test "an embargo moves every January, until it reaches the row's last year" {
+  play(() => {
+    campus = rented_campus()
+    (last_year, in_2030) = each((none, 2028), (some(2026), 2026))
+    campus.add_beta(last_year)
+    ticking = Server.forecasts.trial([campus.gateway])
+    expect fates(campus.librarian.send(ticking), "Beta")
+      == ["2024-2025 lost Gateway", "2026-2027 not_held", "new not_held"]
+
+    wait(24h * (306 + 366 + 365))  // It's now January 1, 2030.
+    expect fates(signed_in("admin").send(ticking), "Beta")
+      == ["2024-{in_2030} lost Gateway", "{in_2030 + 1}-2030 not_held", "new not_held"]
+  })
+}
+
+test "an embargoed row is only rented, even if its contract gains permanent rights" {
+  play(() => {
+    campus = rented_campus()
+    librarian = campus.librarian
+    campus.add_beta(none)
+    saved = librarian.send(Server.contracts.one(campus.gateway)).contract
+    owning = Contract { ..saved, permanent: PaidYears { first: 2020, last: 2027 } }
+    _ = librarian.send(Server.contracts.update(campus.gateway, Edit.of(saved, owning)))
+    expect fates(librarian.send(Server.forecasts.trial([campus.gateway])), "Beta")[0]
+      == "2024-2025 lost Gateway"
+
+    line = copy librarian.send(Server.coverage.list(campus.gateway)).rows[0]
+    owned = Extent { ..line.extent, has_rights: true }
+    expect librarian.send(Server.coverage.update(line.id, Edit.of(line.extent, owned))) fails e
+      and e.message.contains("only rented")
+    expect librarian.send(Server.coverage.add(campus.archive, Int(campus.alpha), owned)) fails e
+      and e.message.contains("only rented")
+  })
+}
+
+test "an embargo that reaches back past the row's first year leaves it covering nothing" {
+  play(() => {
+    campus = rented_campus()
+    librarian = campus.librarian
+    line = copy librarian.send(Server.coverage.list(campus.gateway)).rows[0]
+    longer = Extent { ..line.extent, embargo: each(6, 20) }
+    _ = librarian.send(Server.coverage.update(line.id, Edit.of(line.extent, longer)))
+    expect fates(librarian.send(Server.forecasts.trial([campus.publisher])), "Alpha")[0]
+      == "2022-2026 owned Publisher"
+  })
+}
