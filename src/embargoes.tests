@@ -1,13 +1,14 @@
 // The figures here are worked out from the table in rented_campus.tests.
 import calls { Edit }
+import test_tabs { css, role }
 import server/scenarios { wait }
 import ./account { signed_in }
-import ./catalog { Contract, Extent, PaidYears }
+import ./catalog { Contract, ContractId, Extent, PaidYears }
 import ./contracts
 import ./coverage
 import ./forecasts
 import ./main { play }
-import ./rented_campus { fates, rented_campus }
+import ./rented_campus { RentedCampus, fates, rented_campus }
 
 with scenarios
 
@@ -71,5 +72,84 @@ test "an embargo that reaches back past the row's first year leaves it covering 
     _ = librarian.send(Server.coverage.update(line.id, Edit.of(line.extent, longer)))
     expect fates(librarian.send(Server.forecasts.trial([campus.publisher])), "Alpha")[0]
       == "2022-2026 owned Publisher"
+  })
+}
+
+fn extents(campus: RentedCampus, id: ContractId) -> List<Extent> {
+  campus.librarian.send(Server.coverage.list(id)).rows.map(it => it.extent)
+}
+
+test "the row's form takes an embargo of 1 to 20, with blank or 0 for none" with test_tabs {
+  play(() => {
+    campus = rented_campus()
+    desk = campus.librarian.open_tab("/contracts/{campus.gateway}")
+    desk.click("Edit Alpha, 2022–present, 2-year embargo")
+    for typed in ["21", "-1", "1.5"] {
+      desk.type("Embargo", typed)
+      desk.click("Save")
+      expect desk.count(css(".field-error")) == 1
+      expect extents(campus, campus.gateway)[0].embargo == 2
+    }
+
+    (typed, embargo, shown) = each(
+      ("1", some(1), "2022–present, 1-year embargo"),
+      ("20", some(20), "2022–present, 20-year embargo"),
+      ("0", none, "2022–present"),
+      ("", none, "2022–present"),
+    )
+    desk.type("Embargo", typed)
+    desk.click("Save")
+    expect extents(campus, campus.gateway)
+      == [Extent { first_year: 2022, has_rights: false, embargo }]
+    expect desk.texts(css("tbody td")) == ["Alpha", shown, ""]
+    desk.click("Alpha")
+    expect desk.texts(css(".providers li > span")) == ["2022–present", shown]
+  })
+}
+
+test "the form refuses an embargo while its box for permanent rights is ticked" with test_tabs {
+  play(() => {
+    campus = rented_campus()
+    desk = campus.librarian.open_tab("/contracts/{campus.publisher}")
+    desk.click("Edit Alpha, 2022–present")
+    desk.type("Embargo", "1")
+    desk.click("Save")
+    expect desk.is_visible(
+      "A title with an embargo is only rented, so it can't have permanent rights."
+    )
+    expect extents(campus, campus.publisher) == [Extent { first_year: 2022 }]
+
+    desk.click("The contract's permanent rights apply to these years")
+    desk.click("Save")
+    expect desk.texts(css("tbody td"))
+      == ["Alpha", "2022–present, 1-year embargo", "Don't apply", ""]
+  })
+}
+
+test "a contract with no permanent rights has no box to untick, and takes an embargo"
+    with test_tabs {
+  play(() => {
+    campus = rented_campus()
+    desk = campus.librarian.open_tab("/contracts/{campus.archive}")
+    (typed, embargo) = each(("4", some(4)), ("0", none))
+    desk.click("Add a title")
+    desk.type(css("#journal"), "alp")
+    desk.click(role(:option, "Alpha"))
+    desk.type("First year", "2023")
+    desk.type("Embargo", typed)
+    desk.click("Add")
+
+    // An embargo that was typed and then changed leaves no trace.
+    desk.click("Edit Old, 2020–present")
+    desk.type("Embargo", "5")
+    desk.type("Last year", "2019")
+    desk.click("Save")
+    desk.type("Embargo", typed)
+    desk.type("Last year", "")
+    desk.click("Save")
+    expect extents(campus, campus.archive) == [
+      Extent { first_year: 2023, has_rights: embargo is none, embargo },
+      Extent { first_year: 2020, has_rights: embargo is none, embargo },
+    ]
   })
 }

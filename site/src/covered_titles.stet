@@ -5,10 +5,10 @@ import icons { Icon }
 import extra/data_table { Query, ServerPage }
 import widgets/combobox
 import widgets/dialog
-import ../../share/years
 import ../../src/catalog { ContractId, Extent }
 import ../../src/coverage { CoveredTitle }
 import ../../src/journals
+import ./figures { years_covered }
 import ./import_dialogs { ImportTitlesDialog }
 import ./layout { Field, FormButtons }
 
@@ -55,7 +55,7 @@ pub view CoveredTitles(
       view cell(line, field) {
         match field {
           "title" => <a href="/journals/{Int(line.journal_id)}">{line.title}</a>
-          "extent.first_year" => "{years.describe(line.extent.first_year, line.extent.last_year)}"
+          "extent.first_year" => "{years_covered(line.extent)}"
           "extent.has_rights" => if line.extent.has_rights { "Apply" } else { "Don't apply" }
           else => if may_edit { <LineButtons line={line} has_rights={has_rights}/> }
         }
@@ -76,7 +76,7 @@ pub view CoveredTitles(
 
 view LineButtons(line: CoveredTitle, has_rights: Bool) {
   live decision = calls.deciding_on(line)
-  live name = "{line.title}, {years.describe(line.extent.first_year, line.extent.last_year)}"
+  live name = "{line.title}, {years_covered(line.extent)}"
   var is_editing = false
 
   <div class="line-buttons">
@@ -112,6 +112,7 @@ view NewTitleDialog(contract_id: ContractId, has_rights: Bool, on.close) {
       edits={edit @draft}
       key={1}
       on.submit={
+        if not has_rights { @draft.has_rights.set(may_have_rights(@draft)) }
         await Server.coverage.add(contract_id, form)
         await on.close()
       }
@@ -143,6 +144,9 @@ view EditTitleDialog(line: CoveredTitle, has_rights: Bool, on.close) {
       edits={edit @draft}
       key={Int(line.id)}
       on.submit={
+        if not has_rights {
+          @draft.has_rights.set(line.extent.has_rights and may_have_rights(@draft))
+        }
         await Server.coverage.update(line.id, form)
         await on.close()
       }
@@ -154,16 +158,26 @@ view EditTitleDialog(line: CoveredTitle, has_rights: Bool, on.close) {
   </dialog.Dialog>
 }
 
+// If the contract has no permanent rights, the form has no box for them. An embargo then says no
+// for the librarian, whose row would otherwise be refused for a tick that they can't see.
+fn may_have_rights(extent: Draft<Extent>) -> Bool { (extent.embargo.value() else 0) == 0 }
+
 view ExtentFields(edit extent: Draft<Extent>, has_rights: Bool) {
   <div class="pair">
     <Field label="First year" inputmode="numeric" value={edit @extent.first_year} required/>
     <Field
       label="Last year"
-      hint="Blank if it gets new issues."
+      hint="Blank if it has no fixed end."
       inputmode="numeric"
       value={edit @extent.last_year}
     />
   </div>
+  <Field
+    label="Embargo"
+    hint="How many of the newest years are withheld, from 1 to 20. Blank if none are. A title with an embargo has no permanent rights."
+    inputmode="numeric"
+    value={edit @extent.embargo}
+  />
   if has_rights {
     <label>
       <input type="checkbox" checked={edit @extent.has_rights}/>

@@ -1,4 +1,6 @@
 // How figures are written.
+import ../../share/years
+import ../../src/catalog { Extent }
 
 pub fn dollars(amount: Int) -> Text { "${amount.with_commas()}" }
 
@@ -11,6 +13,11 @@ pub fn percent(part: Int, whole: Int) -> Text {
   if part == 0 or whole == 0 { return "0%" }
   share = 100.0 * F64(part) / F64(whole)
   if share < 0.1 { "Under 0.1%" } else { "{share.to_fixed(1)}%" }
+}
+
+pub fn years_covered(extent: Extent) -> Text {
+  span = years.describe(extent.first_year, extent.last_year)
+  if extent.embargo is some(embargo) { "{span}, {embargo}-year embargo" } else { span }
 }
 
 expect counted(1, "read") == "1 read" and counted(1_200, "read") == "1,200 reads"

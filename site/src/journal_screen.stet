@@ -9,6 +9,7 @@ import ../../share/years
 import ../../src/account
 import ../../src/catalog { JournalId }
 import ../../src/journals { Provider }
+import ./figures { years_covered }
 import ./journal_forms { EditJournalDialog }
 import ./layout { Shell }
 import ./reading_counts { ReadingEditor, ReadingTable }
@@ -90,7 +91,7 @@ view Providers(providers: ServerPage<Provider>, on.page: Int) {
             <a href="/contracts/{Int(provider.contract_id)}">{provider.name}</a>
             if provider.has_ended { <small>"Ended, so only its permanent rights count"</small> }
           </div>
-          <span>{years.describe(provider.extent.first_year, provider.extent.last_year)}</span>
+          <span>{years_covered(provider.extent)}</span>
         </li>
       }
     </ul>
