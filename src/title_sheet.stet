@@ -5,7 +5,7 @@ import unicode
 import server/backend { Request, Staff }
 import server/http
 import ./access
-import ./catalog { ContractId, Coverage, Extent, JournalId }
+import ./catalog { ContractId, Coverage, CoverageId, Embargo, Extent, JournalId }
 import ./coverage
 import ./journals
 import ./sheet { Row }
@@ -13,7 +13,10 @@ import ./sheet_download
 import ./state { State, database }
 
 // An upload needs them all, since a missing one would give its titles more years than they have.
-const headings: List<Text> = ["Title", "First year", "Last year", "Permanent rights"]
+const required_headings: List<Text> = ["Title", "First year", "Last year", "Permanent rights"]
+
+// An upload only needs the last if it replaces an embargoed row.
+const headings: List<Text> = required_headings + ["Embargo"]
 
 // The sheet's rows for a title replace the years that the contract had for it, and its other titles
 // stay. Returns how many titles the sheet had.
@@ -25,9 +28,14 @@ export mutation upload(
 ) -> Int {
   _ = access.contract(db, contract_id)
   var seen = Set<JournalId>()
-  sheet.each_row(file.bytes, headings, is_known_heading, row => {
+  sheet.each_row(file.bytes, required_headings, is_known_heading, row => {
     line = line_of(db, contract_id, row)
-    if not seen.has(line.journal_id) { uncover(edit db, contract_id, line.journal_id) }
+    if not seen.has(line.journal_id) {
+      keys = rows_for(db, contract_id, line.journal_id)
+      if not row.cells.has("embargo") { check_no_embargo(db, keys) }
+      for key in keys { db.coverage.remove(key) }
+    }
+
     seen.add(line.journal_id)
     coverage.insert(edit db, line)
   })
@@ -41,22 +49,40 @@ fn line_of(db: State, contract_id: ContractId, row: Row) -> Coverage {
   title = row.cell("title")
   journal_id = journals.with_title(db, title)
     else fail calls.invalid("“{title}” isn't on the list of journals.")
+  embargo = embargo_of(row.cell("embargo"))
   extent = Extent {
     first_year: row.year("first year") else fail calls.invalid("It needs a first year."),
     last_year: row.year("last year"),
     has_rights: match unicode.lower(row.cell("permanent rights")) {
-      "" | "yes" => true
+      "" => embargo is none
+      "yes" => true
       "no" => false
       else => fail calls.invalid("Under Permanent rights, write yes or no.")
     },
+    embargo,
   }
 
   Coverage { contract_id, journal_id, extent }
 }
 
-fn uncover(edit db: State, contract_id: ContractId, journal_id: JournalId) {
-  for key in db.coverage.all_with_key(it => it.journal, journal_id).keys() {
-    if db.coverage.get(key)?.contract_id == contract_id { db.coverage.remove(key) }
+fn embargo_of(cell: Str) -> Embargo? {
+  if cell.is_empty() or cell.to_int() == 0 { return none }
+  if cell.to_int() is some(years) and Embargo.of(years) is some(embargo) { return embargo }
+  fail calls.invalid("Under Embargo, write whole years from 1 to 20, or leave it blank.")
+}
+
+fn rows_for(db: State, contract_id: ContractId, journal_id: JournalId) -> List<CoverageId> {
+  db.coverage
+    .all_with_key(it => it.journal, journal_id)
+    .keys()
+    .filter(key => coverage.get(db, key).contract_id == contract_id)
+}
+
+// A file from before there were embargoes would lift one unnoticed.
+fn check_no_embargo(db: State, keys: [CoverageId]) {
+  if keys.first_where(key => coverage.get(db, key).extent.has_embargo()) is some(key) {
+    title = coverage.covered_title(db, key).title
+    fail calls.invalid("“{title}” has an embargo, so the file needs a column called Embargo.")
   }
 }
 
@@ -75,12 +101,13 @@ pub fn download(_: http.SignedIn<Text>, edit out: http.Stream, request: Request,
       line_ids,
       (rows, line_id) => {
         line = coverage.covered_title(db, line_id)
-        Extent { first_year, last_year, has_rights, .. } = line.extent
+        Extent { first_year, last_year, has_rights, embargo } = line.extent
         rows.write_row([
           copy line.title,
           "{first_year}",
           sheet.number_or_blank(last_year),
           if has_rights { "yes" } else { "no" },
+          sheet.number_or_blank(embargo),
         ])
       },
     )

@@ -1,4 +1,4 @@
-// The figures here are worked out from the table in campus.tests.
+// The figures here are worked out from the table in campus.tests, or in rented_campus.tests.
 import test_tabs { css }
 import server/scenarios
 import ./account { joined }
@@ -6,6 +6,7 @@ import ./campus { small_campus }
 import ./forecasts
 import ./journal_sheet { csv_file }
 import ./main { play }
+import ./rented_campus { RentedCampus, rented_campus }
 
 with scenarios
 
@@ -23,7 +24,7 @@ test "an imported title gets the sheet's years, gaps and all, and the rest stay"
     desk.click("Import")
     expect desk.is_visible("Imported the years of 1 title.")
     expect campus.librarian.get("/contracts/{campus.archive}/titles.csv").body.lines()[1..]
-      == ["Acta,2021,2021,no", "Acta,2027,,yes", "Annals,2021,2023,yes"]
+      == ["Acta,2021,2021,no,", "Acta,2027,,yes,", "Annals,2021,2023,yes,"]
     expect desk.texts(css(".stats dt + dd"))[2] == "2"
 
     // Bundle still covers Acta, and is now alone in covering 2022, 2023 and 2026.
@@ -57,5 +58,82 @@ test "a title list with any mistake changes nothing" {
     expect joined("ann").send(Server.title_sheet.upload(campus.archive, csv_file(good))) fails e
       and e.kind is :forbidden
     expect campus.librarian.send(Server.coverage.list(campus.archive)) == before
+  })
+}
+
+const four_columns = "Title,First year,Last year,Permanent rights\n"
+const five_columns = "Title,First year,Last year,Permanent rights,Embargo\n"
+
+fn import_for(campus: RentedCampus, id: ContractId, text: Str) {
+  _ = campus.librarian.send(Server.title_sheet.upload(id, csv_file(text)))
+}
+
+fn downloaded(campus: RentedCampus, id: ContractId) -> List<Text> {
+  campus.librarian.get("/contracts/{id}/titles.csv").body.lines()[1..].map(it => Text(it))
+}
+
+test "an imported embargo is rented, and is in the download and on both screens" with test_tabs {
+  play(() => {
+    campus = rented_campus()
+    import_for(campus, campus.gateway, "{five_columns}Alpha,2022,,,3")
+    expect campus.librarian.get("/contracts/{campus.gateway}/titles.csv").body.lines()
+      == ["Title,First year,Last year,Permanent rights,Embargo", "Alpha,2022,,no,3"]
+    tab = joined("ann").open_tab("/contracts/{campus.gateway}")
+    expect tab.is_visible("2022–present, 3-year embargo")
+    tab.click("Alpha")
+    expect tab.is_visible("2022–present, 3-year embargo")
+  })
+}
+
+test "a blank under Permanent rights means no just when the row has an embargo" {
+  play(() => {
+    campus = rented_campus()
+    rows = "Alpha,2022,,,\nAlpha,2023,,,0\nAlpha,2024,,yes,0\nAlpha,2025,2026,,1\nAlpha,2026,,no,20"
+    import_for(campus, campus.gateway, "{five_columns}{rows}")
+    expect downloaded(campus, campus.gateway) == [
+      "Alpha,2022,,yes,",
+      "Alpha,2023,,yes,",
+      "Alpha,2024,,yes,",
+      "Alpha,2025,2026,no,1",
+      "Alpha,2026,,no,20",
+    ]
+  })
+}
+
+test "an embargo that isn't 1 to 20 whole years, or says yes to rights, refuses the file" {
+  play(() => {
+    campus = rented_campus()
+    not_whole = "Under Embargo, write whole years from 1 to 20, or leave it blank."
+    for (cells, reason) in [
+      ("yes,3", "A title with an embargo is only rented, so it can't have permanent rights."),
+      (",21", not_whole),
+      (",-1", not_whole),
+      (",1.5", not_whole),
+      (",two", not_whole),
+    ] {
+      expect import_for(
+        campus,
+        campus.gateway,
+        "{five_columns}Old,2020,,,\nAlpha,2022,,{cells}",
+      ) fails e and e.message == "Row 3: {reason} Nothing was imported."
+      expect downloaded(campus, campus.gateway) == ["Alpha,2022,,no,2"]
+    }
+  })
+}
+
+test "a file with no Embargo column is refused only if it would replace an embargoed row" {
+  play(() => {
+    campus = rented_campus()
+    expect import_for(campus, campus.gateway, "{four_columns}Old,2020,,\nalpha,2022,,") fails e
+      and e.message
+        == "Row 3: “Alpha” has an embargo, so the file needs a column called Embargo. Nothing was imported."
+    expect downloaded(campus, campus.gateway) == ["Alpha,2022,,no,2"]
+
+    import_for(campus, campus.publisher, "{four_columns}Alpha,2022,,")
+    import_for(campus, campus.gateway, "{four_columns}Old,2020,,")
+    expect downloaded(campus, campus.gateway) == ["Alpha,2022,,no,2", "Old,2020,,yes,"]
+
+    import_for(campus, campus.gateway, "{five_columns}Alpha,2022,,no,")
+    expect downloaded(campus, campus.gateway) == ["Alpha,2022,,no,", "Old,2020,,yes,"]
   })
 }

@@ -47,7 +47,7 @@ with fresh_server(STET_MEMORY="1G"):  # as README.md says
     title_list = [f"{title},{year(1998)},,yes" for title in TITLES]
     file = sheet([TITLE_HEADINGS, *([row] for row in title_list)])
     assert upload("title_sheet/upload", file, contract_id=deal) == JOURNALS
-    assert rows_of(f"/contracts/{deal}/titles.csv") == title_list
+    assert rows_of(f"/contracts/{deal}/titles.csv") == [f"{row}," for row in title_list]
 
     forecast = ask("forecasts/trial", canceled=[deal])
     assert forecast["totals"] == LOST, forecast["totals"]

@@ -47,8 +47,11 @@ pub view ImportTitlesDialog(contract_id: ContractId, on.close) {
     >
       <h2>"Import a title list"</h2>
       <p>
-        "The columns are " <b>"Title, First year, Last year, Permanent rights"</b>
-        ". Leave the last year blank for a title that gets new issues, and write “no” where the contract's permanent rights don't apply."
+        "The columns are " <b>"Title, First year, Last year, Permanent rights, Embargo"</b>
+        ". Leave the last year blank for a title that has no fixed end, and write “no” where the contract's permanent rights don't apply."
+      </p>
+      <p>
+        "An embargo is how many of the newest years are withheld, from 1 to 20, and a title with one has no permanent rights. You can leave that column out, unless a title in the file has an embargo now."
       </p>
       <p>
         "A title in the file gets the file's years. The contract's other titles stay as they are."
