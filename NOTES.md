@@ -57,6 +57,7 @@ How large a library can be:
 - A journal's years run from its first to the chosen one, or to its last if that's earlier. "New issues" is the fate of the year after the chosen one, which is shown beside them, and isn't in the years or reads lost.
 - An embargo is 1 to 20 whole years. Blank or 0 means none, and anything else is refused. It's shown wherever its row's years are.
 - In a title list, a blank under Permanent rights means no if the row has an embargo, and otherwise yes.
+- If a contract has no permanent rights, its rows' form has no box for them, and entering an embargo says no to them. Removing an embargo in the form doesn't turn them back on.
 - A title list with no Embargo column is refused whole if it would replace an embargoed row, and the title is named.
 - If a year is covered in several ways, a remaining contract is named before a permanent right.
 - Permanent rights reach only the years that the contract covers of a title, and a librarian can leave a title out of them.

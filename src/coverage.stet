@@ -101,7 +101,7 @@ pub fn insert(edit db: State, line: Coverage) {
   db.coverage.insert(id, line)
 }
 
-fn check(db: State, line: Coverage) {
+pub fn check(db: State, line: Coverage) {
   _ = access.contract(db, line.contract_id)
   _ = access.journal(db, line.journal_id)
   if line.extent.last_year is some(last) and last < line.extent.first_year {

@@ -27,20 +27,30 @@ export mutation upload(
   file: sheet.Upload,
 ) -> Int {
   _ = access.contract(db, contract_id)
-  var seen = Set<JournalId>()
+  var by_journal = Map<JournalId, List<Extent>>()
   sheet.each_row(file.bytes, required_headings, is_known_heading, row => {
     line = line_of(db, contract_id, row)
-    if not seen.has(line.journal_id) {
-      keys = rows_for(db, contract_id, line.journal_id)
-      if not row.cells.has("embargo") { check_no_embargo(db, keys) }
-      for key in keys { db.coverage.remove(key) }
+    coverage.check(db, line)
+    if not row.cells.has("embargo") and not by_journal.has(line.journal_id) {
+      check_no_embargo(db, rows_for(db, contract_id, line.journal_id))
     }
 
-    seen.add(line.journal_id)
-    coverage.insert(edit db, line)
+    by_journal.get_or_insert(line.journal_id, []).push(line.extent)
   })
 
-  seen.size
+  for journal_id, extents in by_journal { set_years(edit db, contract_id, journal_id, extents) }
+  by_journal.size
+}
+
+// Rows that are already right stay, since saving them afresh could change which of two contracts is
+// named for a year.
+fn set_years(edit db: State, contract_id: ContractId, journal_id: JournalId, extents: [Extent]) {
+  keys = rows_for(db, contract_id, journal_id)
+  if keys.map(key => coverage.get(db, key).extent) == extents { return }
+  for key in keys { db.coverage.remove(key) }
+  for extent in extents {
+    coverage.insert(edit db, Coverage { contract_id, journal_id, extent })
+  }
 }
 
 fn is_known_heading(heading: Str) -> Bool { headings.any(it => it.lower_ascii() == heading) }

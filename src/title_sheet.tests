@@ -137,3 +137,21 @@ test "a file with no Embargo column is refused only if it would replace an embar
     expect downloaded(campus, campus.gateway) == ["Alpha,2022,,no,", "Old,2020,,yes,"]
   })
 }
+
+// Of two contracts that keep a year, the one whose row was saved first is named.
+test "importing a title list's own download changes nothing, not even who is named for a year" {
+  play(() => {
+    campus = rented_campus()
+    librarian = campus.librarian
+    import_for(
+      campus,
+      campus.gateway,
+      "{five_columns}Alpha,2022,2023,,3\nAlpha,2024,,,1\nOld,2020,,,",
+    )
+    id = each(campus.gateway, campus.publisher, campus.archive)
+    (listing, planning) = (Server.coverage.list(id), Server.forecasts.trial([]))
+    before = (librarian.send(listing), librarian.send(planning))
+    import_for(campus, id, librarian.get("/contracts/{id}/titles.csv").body)
+    expect (librarian.send(listing), librarian.send(planning)) == before
+  })
+}
