@@ -48,7 +48,7 @@ export mutation load(_: Staff, edit db: State, now: Now) {
     journal_id = JournalId(db.next_id())
     journals.save(edit db, journal_id, journal, this_year)
     for deal in entry.deals {
-      var extent = deal.extent(this_year)
+      var extent = deal.extent()
       extent.first_year = max(extent.first_year, entry.masthead.first_year)
       coverage.insert(edit db, Coverage {
         contract_id: contract_ids[Int(deal)],

@@ -26,6 +26,22 @@ test "a librarian loads the sample into an empty library, and removes it" with t
   })
 }
 
+test "the sample's Academic Gateway has a three-year embargo, and no last year" {
+  play(() => {
+    librarian = signed_in("admin")
+    librarian.send(Server.sample.load())
+    gateway = sample_contract(librarian, "Academic Gateway")
+    rows = librarian.send(Server.coverage.list(gateway)).rows
+    expect rows.size == 13
+    expect rows.all(it => it.extent.embargo == 3 and it.extent.last_year is none)
+  })
+}
+
+fn sample_contract(librarian: TestClient, name: Str) -> ContractId {
+  librarian.send(Server.contracts.list()).first_where(it => it.contract.name == name)?.id
+    else panic("it's in the sample")
+}
+
 test "the sample is never loaded over real data, and removing it leaves that alone" {
   play(() => {
     librarian = small_campus().librarian

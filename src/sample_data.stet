@@ -44,10 +44,10 @@ fn contract(name: Str, vendor: Str, cost: Int, permanent: PaidYears?) -> Contrac
 fn paid(first: Year, last: Int) -> PaidYears { PaidYears { first, last } }
 
 // The years that a deal covers of each of its titles. The gateway only rents out older issues.
-pub fn Deal.extent(self, this_year: Int) -> Extent {
+pub fn Deal.extent(self) -> Extent {
   match self {
     :heritage => Extent { first_year: 1950, last_year: 2005 }
-    :gateway => Extent { first_year: 2000, last_year: this_year - 3 }
+    :gateway => Extent { first_year: 2000, has_rights: false, embargo: 3 }
     :chemical | :circuits | :policy => Extent { first_year: 1970 }
     else => Extent { first_year: 1997 }
   }
