@@ -4,6 +4,7 @@ import system
 import time
 import server/backend { Now, Request, User }
 import server/members { Members }
+import ../share/horizon { Horizon }
 import ./access
 import ./account
 import ./authors { Author }
@@ -35,25 +36,32 @@ const max_cancels_chars = 4_000
 
 // The proposals that save most come first. `shared_in_all` counts those that other people with
 // enabled accounts have shared, and `shared_shown` those of them that are here.
-pub data Overview { target: Int, proposals: List<Ranked>, shared_shown: Int, shared_in_all: Int }
-
-// A query that takes `db` can't read the accounts.
-export query overview(user: User, request: Request, now: Now) -> Overview {
-  accounts = database.members()
-  database.read(request, db => overview_of(db, accounts, user, time.date(now).year))
+pub data Overview {
+  horizon: Horizon,
+  target: Int,
+  proposals: List<Ranked>,
+  shared_shown: Int,
+  shared_in_all: Int,
 }
 
-fn overview_of(db: State, accounts: Members, user: User, this_year: Int) -> Overview {
+// A query that takes `db` can't read the accounts.
+export query overview(user: User, request: Request, now: Now, year: Int? = none) -> Overview {
+  (accounts, horizon) = (database.members(), Horizon.chosen(time.date(now).year, year))
+  database.read(request, db => overview_of(db, accounts, user, horizon))
+}
+
+fn overview_of(db: State, accounts: Members, user: User, horizon: Horizon) -> Overview {
   spec others = from_others(db, accounts, user)
+  claim result.horizon == horizon
   claim result.target == db.target and are_fairly_ranked(result.proposals, db.target)
-  claim result.shows(to_show(db, accounts, user), db, accounts, user, this_year)
+  claim result.shows(to_show(db, accounts, user), db, accounts, user, horizon)
   claim result.shared_in_all == others.size and result.shared_shown == min(others.size, 200)
 
   // However much other people share, they can't swamp it.
   claim result.proposals.count(it => not it.summary.is_mine) <= 200
 
   Selection { chosen, shared_shown, shared_in_all } = select(db, accounts, user)
-  shelves = library.load(db, this_year)
+  shelves = library.load(db, horizon)
   summaries = chosen.map(it => {
     readable = db.readable_proposal(user, it.id) else panic("it was listed for this reader")
     summarize(shelves, accounts, user, readable, max_cancels_chars)
@@ -62,8 +70,7 @@ fn overview_of(db: State, accounts: Members, user: User, this_year: Int) -> Over
   prove summaries.map(it => it.id) == chosen.map(it => it.id)
   prove summaries.map(it => it.is_mine) == chosen.map(it => it.author_id == user.id)
   prove every it in summaries {
-    db.readable_proposal(user, it.id) is some(saved)
-      and it.is_true_of(db, accounts, this_year, saved)
+    db.readable_proposal(user, it.id) is some(saved) and it.is_true_of(db, accounts, horizon, saved)
   }
 
   proposals = rank(summaries, db.target)
@@ -75,7 +82,7 @@ fn overview_of(db: State, accounts: Members, user: User, this_year: Int) -> Over
   prove summaries.map(it => it.is_mine).count(it => not it) == summaries.count(it => not it.is_mine)
   prove chosen.map(it => it.author_id == user.id).count(it => not it)
     == chosen.count(it => it.author_id != user.id)
-  Overview { target: db.target, proposals, shared_shown, shared_in_all }
+  Overview { horizon, target: db.target, proposals, shared_shown, shared_in_all }
 }
 
 data Selection { chosen: List<Listed>, shared_shown: Int, shared_in_all: Int }
@@ -124,7 +131,7 @@ pub fn summarize(
   readable: Readable,
   max_chars: Int = system.no_limit,
 ) -> Summary {
-  claim result.is_true_of(shelves.db, accounts, shelves.this_year, readable)
+  claim result.is_true_of(shelves.db, accounts, shelves.horizon, readable)
 
   Readable { id, author_id, proposal } = readable
   names = proposal.canceled.filter_map(contract_id => running_name(shelves, contract_id)).sorted()
@@ -166,14 +173,14 @@ pub spec fn Summary.is_true_of(
   self,
   db: State,
   accounts: Members,
-  this_year: Int,
+  horizon: Horizon,
   readable: Readable,
 ) -> Bool {
   @id == readable.id
     and @title == readable.proposal.pitch.title
     and @author.is_true_of(db, accounts, readable)
     and @is_shared == readable.proposal.is_shared
-    and @totals.are_true_of(db, this_year, Set.of(readable.proposal.canceled))
+    and @totals.are_true_of(db, horizon, Set.of(readable.proposal.canceled))
 }
 
 // What other people with enabled accounts have shared.
@@ -196,12 +203,12 @@ spec fn Overview.shows(
   db: State,
   accounts: Members,
   user: User,
-  this_year: Int,
+  horizon: Horizon,
 ) -> Bool {
   is_permutation(@proposals.map(it => it.summary.id), listed.map(it => it.id))
     and every it in @proposals {
       db.readable_proposal(user, it.summary.id) is some(saved)
-        and it.summary.is_true_of(db, accounts, this_year, saved)
+        and it.summary.is_true_of(db, accounts, horizon, saved)
     }
 }
 

@@ -3,6 +3,7 @@ import csv
 import time
 import server/backend { Request }
 import server/http
+import ../share/horizon { Horizon }
 import ../share/ticks
 import ./catalog { ContractId }
 import ./library
@@ -16,7 +17,7 @@ pub fn download(_: http.SignedIn<Text>, edit out: http.Stream, request: Request,
   sheet_download.in_turn(turn => {
     (db, this_year) = (database.state(), time.date(Clock.now()).year)
     canceled = Set.of(ticks.read(wanted.cancel).map(id => ContractId(id)))
-    shelves = request.compute(() => library.load(db, this_year))
+    shelves = request.compute(() => library.load(db, Horizon.today(this_year)))
     var headings = csv.Writer.for_people(',', [:words, :words, :general, :general, :words, :words])
     headings.write_row(["Title", "Subject", "From", "To", "Outcome", "Contract", "Reads a year"])
     places = List.filled_by(shelves.titles.size, place => Int(place))

@@ -4,6 +4,7 @@ import time
 import extra/data_table { Query, ServerPage }
 import extra/text_order
 import server/backend { Now, User }
+import ../share/horizon { Horizon, is_on_offer }
 import ./catalog { ContractId }
 import ./library { Library, Totals }
 import ./meaning
@@ -13,10 +14,12 @@ import ./state { State }
 // A running contract, which can be ticked.
 pub data Choice { key id: ContractId, name: Text, cost: Int, reads_at_stake: Int }
 
+// All of it is for the chosen year, apart from `reads_lost_today`.
 pub data Forecast {
   canceled: List<ContractId>,
-  this_year: Int,
+  horizon: Horizon,
   totals: Totals,
+  reads_lost_today: Int,
   target: Int,
   held_reads: Int,
   choices: List<Choice>,
@@ -30,21 +33,36 @@ export query trial(
   now: Now,
   canceled: List<ContractId>,
   query: Query = Query {},
+  year: Int? = none,
 ) -> Forecast {
-  claim succeeds and result.is_true_of(db, time.date(now).year, canceled)
+  spec this_year = time.date(now).year
+  claim succeeds == is_on_offer(this_year, year)
+  claim if succeeds {
+    result.is_true_of(db, Horizon { this_year, year: year else this_year }, canceled)
+  }
 
-  forecast(db, time.date(now).year, canceled, query)
+  forecast(db, Horizon.chosen(time.date(now).year, year), canceled, query)
 }
 
 // `query` chooses the chart's rows. The totals are for the whole library, whatever it says.
-pub fn forecast(db: State, this_year: Int, canceled: List<ContractId>, query: Query) -> Forecast {
-  claim result.is_true_of(db, this_year, canceled)
+pub fn forecast(db: State, horizon: Horizon, canceled: List<ContractId>, query: Query) -> Forecast {
+  claim result.is_true_of(db, horizon, canceled)
 
-  (shelves, ticks) = (library.load(db, this_year), Set.of(canceled))
+  // Today's figure comes first, so that the request holds one copy of the library at a time.
+  ticks = Set.of(canceled)
+  lost_today: Int? = if horizon.year == horizon.this_year {
+    none
+  } else {
+    library.load(db, Horizon.today(horizon.this_year)).totals(ticks).reads_lost
+  }
+
+  shelves = library.load(db, horizon)
+  totals = shelves.totals(ticks)
   Forecast {
     canceled,
-    this_year,
-    totals: shelves.totals(ticks),
+    horizon,
+    totals,
+    reads_lost_today: lost_today else totals.reads_lost,
     target: db.target,
     held_reads: shelves.held_reads(),
     choices: choices(shelves, ticks),
@@ -55,7 +73,7 @@ pub fn forecast(db: State, this_year: Int, canceled: List<ContractId>, query: Qu
 
 // The dearest come first.
 fn choices(shelves: Library, canceled: Set<ContractId>) -> List<Choice> {
-  claim are_choices_in(result, shelves.db, shelves.this_year, canceled)
+  claim are_choices_in(result, shelves.db, shelves.horizon, canceled)
 
   at_stake = shelves.reads_at_stake(canceled)
   var found = List<Choice>()
@@ -87,22 +105,25 @@ fn subjects(db: State) -> List<Text> {
 
 // ## What a reader is promised
 
-pub spec fn Forecast.is_true_of(self, db: State, this_year: Int, canceled: [ContractId]) -> Bool {
+pub spec fn Forecast.is_true_of(self, db: State, horizon: Horizon, canceled: [ContractId]) -> Bool {
   ticks = Set.of(canceled)
+  today = Horizon { this_year: horizon.this_year, year: horizon.this_year }
   @canceled == canceled
-    and @this_year == this_year
+    and @horizon == horizon
     and @target == db.target
-    and @totals.are_true_of(db, this_year, ticks)
-    and @held_reads == meaning.journal_ids(db).sum(id => meaning.reads_held(db, this_year, id))
-    and are_choices_in(@choices, db, this_year, ticks)
-    and every row in @journals.rows { row.is_true_of(db, this_year, ticks) }
+    and @totals.are_true_of(db, horizon, ticks)
+    and @reads_lost_today
+      == meaning.journal_ids(db).sum(id => meaning.reads_lost(db, today, ticks, id))
+    and @held_reads == meaning.journal_ids(db).sum(id => meaning.reads_held(db, horizon, id))
+    and are_choices_in(@choices, db, horizon, ticks)
+    and every row in @journals.rows { row.is_true_of(db, horizon, ticks) }
 }
 
 // Just the running contracts can be ticked, and each says what hangs on it.
 spec fn are_choices_in(
   choices: [Choice],
   db: State,
-  this_year: Int,
+  horizon: Horizon,
   canceled: Set<ContractId>,
 ) -> Bool {
   (every choice in choices {
@@ -110,7 +131,7 @@ spec fn are_choices_in(
       and not contract.has_ended
       and choice.name == contract.name
       and choice.cost == contract.cost
-      and choice.reads_at_stake == meaning.reads_at_stake(db, this_year, canceled, choice.id)
+      and choice.reads_at_stake == meaning.reads_at_stake(db, horizon, canceled, choice.id)
   })
     and every id: ContractId {
       if db.contracts.row(id)?.has_ended == false {

@@ -7,19 +7,21 @@ import ./survival { Fate, Source, are_alike, fate_of, hangs_on, is_at_risk, is_h
 
 // A journal as the library has it. `last_year` is the newest that has been published. Its reading
 // counts are added up by era, so that a request can hold the whole library, and try many
-// cancellations on it. The claims go year by year, and only they have `reads`.
+// cancellations on it. The claims go year by year, and only they have `reads`. Those are as they
+// were recorded, and each year has the count of the one that's `years_ahead` before it.
 pub type Holding {
   pub readonly first_year: Year,
   pub readonly last_year: Year,
   pub readonly is_still_published: Bool,
   pub readonly has_counts: Bool,
+  pub readonly years_ahead: Int,
   pub readonly sources: List<Source>,
   pub readonly reads: ProofOnly<Map<Int, ReadCount>>,
   eras: List<Era>,
 }
   claim @has_counts == (@reads.size > 0)
   claim eras_tile(@eras, @first_year, max(@first_year, @last_year + 1))
-  claim every era in @eras { era.is_true_to(@sources, @reads) }
+  claim every era in @eras { era.is_true_to(@sources, @reads, @years_ahead) }
 
 // Years in a row that are covered in just the same ways, so they share a fate whatever is canceled.
 data Era { first: Int, is_at_risk: Bool, years: Int = 0, reads: Int = 0 }
@@ -30,15 +32,16 @@ pub fn Holding.new(
   is_still_published: Bool,
   reads: Map<Int, ReadCount>,
   take sources: List<Source>,
+  years_ahead: Int = 0,
 ) -> Holding {
   claim result.first_year == first_year and result.last_year == last_year
-  claim result.is_still_published == is_still_published
+  claim result.is_still_published == is_still_published and result.years_ahead == years_ahead
   claim result.sources == old sources and identical(result.reads, reads)
 
   var eras = List<Era>()
   for year in first_year..=last_year {
     invariant eras_tile(eras, first_year, year)
-    invariant every era in eras { era.is_true_to(sources, reads) }
+    invariant every era in eras { era.is_true_to(sources, reads, years_ahead) }
 
     if year == first_year or sources.any(source => source.turns_in(year)) {
       eras.push(Era { first: year, is_at_risk: is_at_risk(sources, year) })
@@ -46,7 +49,7 @@ pub fn Holding.new(
 
     edit era = eras[eras.size - 1]
     era.years += 1
-    era.reads += reads.get(year) else 0
+    era.reads += reads.get(year - years_ahead) else 0
   }
 
   Holding {
@@ -54,6 +57,7 @@ pub fn Holding.new(
     last_year,
     is_still_published,
     has_counts: not reads.is_empty(),
+    years_ahead,
     sources,
     reads: proof_only(reads),
     eras,
@@ -199,7 +203,7 @@ pub fn Holding.runs(self, canceled: Set<ContractId>) -> List<Run> {
 pub spec fn Holding.years(self) -> [Int] { range_list(@first_year, @last_year + 1) }
 
 pub spec fn Holding.reads_where(self, is_counted: fn(Int) -> Bool) -> Int {
-  @years().sum(year => if is_counted(year) { @reads.get(year) else 0 } else { 0 })
+  @years().sum(year => if is_counted(year) { @reads.get(year - @years_ahead) else 0 } else { 0 })
 }
 
 pub spec fn Holding.years_lost(self, canceled: Set<ContractId>) -> Int {

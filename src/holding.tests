@@ -119,10 +119,10 @@ fn fates_by_year(sources: [Source], ticks: [Few]) -> List<Fate> {
   List.filled_by(2029 - 1990, i => fate_of(sources, canceled, 1990 + i))
 }
 
-fn reads_where(fates: [Fate], is_counted: fn(Fate) -> Bool) -> Int {
+fn reads_where(fates: [Fate], ahead: Int, is_counted: fn(Fate) -> Bool) -> Int {
   var reads = 0
-  for year in 1990..=2027 {
-    if is_counted(fates[year - 1990]) { reads += year % 100 }
+  for year in 1990 + ahead..=2027 {
+    if is_counted(fates[year - 1990]) { reads += (year - ahead) % 100 }
   }
 
   reads
@@ -132,12 +132,14 @@ test "going by eras gives the same figures as going year by year" (
   drawn: List<Drawn>,
   ticks: List<Few>,
   other_ticks: List<Few>,
+  ahead: Few,
 ) {
   sources = drawn.map(source_from)
-  (holding, fates) = (acta(sources), fates_by_year(sources, ticks))
+  holding = Holding(1990, 2027, true, reads_since_1990(), sources, years_ahead: ahead)
+  fates = fates_by_year(sources, ticks)
   canceled = Set.of(ticks.map(id => ContractId(id)))
-  expect holding.loss(canceled).reads == reads_where(fates, it => it.is_loss())
-  expect holding.held_reads() == reads_where(fates, it => it is not :not_held)
+  expect holding.loss(canceled).reads == reads_where(fates, ahead, it => it.is_loss())
+  expect holding.held_reads() == reads_where(fates, ahead, it => it is not :not_held)
   expect holding.loses_differently(canceled, Set.of(other_ticks.map(id => ContractId(id))))
     == (fates.map(it => it.is_loss())
       != fates_by_year(sources, other_ticks).map(it => it.is_loss()))
@@ -145,8 +147,9 @@ test "going by eras gives the same figures as going year by year" (
   var at_stake = Map<ContractId, Int>()
   holding.add_stakes(canceled, edit at_stake)
   for id in 0..=3 {
-    if_canceled = reads_where(fates_by_year(sources, ticks + [Few(id)]), it => it.is_loss())
-    if_kept = reads_where(fates_by_year(sources, ticks.filter(it => it != id)), it => it.is_loss())
+    if_canceled = reads_where(fates_by_year(sources, ticks + [Few(id)]), ahead, it => it.is_loss())
+    if_kept =
+      reads_where(fates_by_year(sources, ticks.filter(it => it != id)), ahead, it => it.is_loss())
     expect (at_stake.get(ContractId(id)) else 0) == if_canceled - if_kept
   }
 }

@@ -1,6 +1,8 @@
-// A copy of the catalog to try cancellations on. Nothing that's done with it can reach the store.
+// A copy of the catalog as it will stand in the chosen year, to try cancellations on. Nothing
+// that's done with it can reach the store.
 part proofs/copying
 
+import ../share/horizon { Horizon }
 import ../share/years { Year }
 import ./catalog { Contract, ContractId, Coverage, CoverageId, Extent, Journal, JournalId }
 import ./holding { Holding }
@@ -16,36 +18,36 @@ pub data Title { id: JournalId, holding: Holding }
 // `titles` are in the order of their names. `db` is the version of the state that they were
 // copied from, which shares its rows with the store.
 pub type Library {
-  pub readonly this_year: Int,
+  pub readonly horizon: Horizon,
   pub readonly contracts: Map<ContractId, Contract>,
   pub readonly titles: List<Title>,
   pub readonly db: State,
 }
   claim are_contracts_of(@contracts, @db)
   claim is_permutation(@titles.map(title => title.id), meaning.journal_ids(@db))
-  claim every title in @titles { title.is_copy_of(@db, @this_year) }
+  claim every title in @titles { title.is_copy_of(@db, @horizon) }
 
-pub fn load(db: State, this_year: Int) -> Library {
-  claim result.this_year == this_year and identical(result.db, db)
+pub fn load(db: State, horizon: Horizon) -> Library {
+  claim result.horizon == horizon and identical(result.db, db)
 
   contracts = db.contracts.all().to_map()
   ids = journals.in_title_order(db)
-  titles = ids.map(id => title_of(db, contracts, id, this_year))
+  titles = ids.map(id => title_of(db, contracts, id, horizon))
   prove titles.map(title => title.id) == ids
-  Library { this_year, contracts, titles, db: copy db }
+  Library { horizon, contracts, titles, db: copy db }
 }
 
 fn title_of(
   db: State,
   contracts: Map<ContractId, Contract>,
   id: JournalId,
-  this_year: Int,
+  horizon: Horizon,
 ) -> Title {
   proved require are_contracts_of(contracts, db)
-  claim result.id == id and result.is_copy_of(db, this_year)
+  claim result.id == id and result.is_copy_of(db, horizon)
 
-  sources = sources_of(db, contracts, id, this_year)
-  holding = db.journals.read(id, journal => holding_of(journal, sources, this_year))
+  sources = sources_of(db, contracts, id, horizon.year)
+  holding = db.journals.read(id, journal => holding_of(journal, sources, horizon))
     else panic("the id is a listed journal's")
   Title { id, holding }
 }
@@ -74,11 +76,18 @@ fn source_of(line: Coverage, contracts: Map<ContractId, Contract>, as_of: Int) -
 
 fn missing_contract() -> never { panic("a contract's coverage is deleted with it") }
 
-fn holding_of(journal: Journal, take sources: List<Source>, this_year: Int) -> Holding {
+fn holding_of(journal: Journal, take sources: List<Source>, horizon: Horizon) -> Holding {
   masthead = journal.masthead
-  last_year = Year.of(masthead.newest_year(this_year)) else panic("the clock is centuries out")
-  is_still_published = masthead.last_year is not some(last) or last > this_year
-  Holding(masthead.first_year, last_year, is_still_published, journal.reads, sources)
+  last_year = Year.of(masthead.newest_year(horizon.year)) else panic("the clock is centuries out")
+  is_still_published = masthead.last_year is not some(last) or last > horizon.year
+  Holding(
+    masthead.first_year,
+    last_year,
+    is_still_published,
+    journal.reads,
+    sources,
+    horizon.years_ahead(),
+  )
 }
 
 pub fn Library.contract_name(self, id: ContractId) -> Text {
@@ -99,7 +108,7 @@ pub data Totals {
 }
 
 pub fn Library.totals(self, canceled: Set<ContractId>) -> Totals {
-  claim result.are_true_of(@db, @this_year, canceled)
+  claim result.are_true_of(@db, @horizon, canceled)
 
   var totals = Totals { savings: @savings(canceled) }
   for title in @titles {
@@ -137,19 +146,19 @@ fn Library.savings(self, canceled: Set<ContractId>) -> Int {
   savings
 }
 
-// The reads of the years that the library can read today.
+// The reads of the years that the library would hold with nothing canceled.
 pub fn Library.held_reads(self) -> Int {
-  claim result == meaning.journal_ids(@db).sum(id => meaning.reads_held(@db, @this_year, id))
+  claim result == meaning.journal_ids(@db).sum(id => meaning.reads_held(@db, @horizon, id))
 
   prove every title in @titles {
-    title.holding.reads_held() == meaning.reads_held(@db, @this_year, title.id)
+    title.holding.reads_held() == meaning.reads_held(@db, @horizon, title.id)
   } by {
-    title.has_true_figures(@db, @this_year, Set())
+    title.has_true_figures(@db, @horizon, Set())
   }
 
   proof @sums_each_journal(
     title => title.holding.reads_held(),
-    id => meaning.reads_held(@db, @this_year, id),
+    id => meaning.reads_held(@db, @horizon, id),
   )
   @titles.sum(title => title.holding.held_reads())
 }
@@ -158,7 +167,7 @@ pub fn Library.held_reads(self) -> Int {
 // contracts overlap, these don't add up to the reads that are lost.
 pub fn Library.reads_at_stake(self, canceled: Set<ContractId>) -> Map<ContractId, Int> {
   claim every id: ContractId {
-    (result.get(id) else 0) == meaning.reads_at_stake(@db, @this_year, canceled, id)
+    (result.get(id) else 0) == meaning.reads_at_stake(@db, @horizon, canceled, id)
   } by {
     prove (result.get(id) else 0) == @titles.sum(title => title.holding.stake_of(id, canceled))
     @adds_up_the_stakes(canceled, id)
@@ -171,14 +180,20 @@ pub fn Library.reads_at_stake(self, canceled: Set<ContractId>) -> Map<ContractId
 
 // ## What a reader is promised
 
-pub spec fn Totals.are_true_of(self, db: State, this_year: Int, canceled: Set<ContractId>) -> Bool {
+pub spec fn Totals.are_true_of(
+  self,
+  db: State,
+  horizon: Horizon,
+  canceled: Set<ContractId>,
+) -> Bool {
   ids = meaning.journal_ids(db)
   @savings == meaning.savings(db, canceled)
-    and @reads_lost == ids.sum(id => meaning.reads_lost(db, this_year, canceled, id))
-    and @years_lost == ids.sum(id => meaning.years_lost(db, this_year, canceled, id))
-    and @journals_hit == ids.count(id => meaning.years_lost(db, this_year, canceled, id) > 0)
-    and @journals_stopped == ids.count(id => meaning.stops(db, this_year, canceled, id))
+    and @reads_lost == ids.sum(id => meaning.reads_lost(db, horizon, canceled, id))
+    and @years_lost == ids.sum(id => meaning.years_lost(db, horizon.year, canceled, id))
+    and @journals_hit == ids.count(id => meaning.years_lost(db, horizon.year, canceled, id) > 0)
+    and @journals_stopped == ids.count(id => meaning.stops(db, horizon.year, canceled, id))
     and @journals_uncounted == ids.count(
-      id => meaning.years_lost(db, this_year, canceled, id) > 0 and not meaning.has_counts(db, id)
+      id => meaning.years_lost(db, horizon.year, canceled, id) > 0
+        and not meaning.has_counts(db, id)
     )
 }

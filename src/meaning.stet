@@ -1,5 +1,6 @@
 // The brief's rules, in terms of the saved rows. Only claims use these, and they share no code with
 // the planner.
+import ../share/horizon { Horizon }
 import ./catalog { ContractId, Coverage, CoverageId, JournalId }
 import ./state { State }
 
@@ -58,7 +59,7 @@ pub spec fn is_held(db: State, as_of: Int, journal_id: JournalId, year: Int) -> 
   }
 }
 
-// It can be read today, and no remaining contract or permanent right covers it.
+// It's held with nothing canceled, and no remaining contract or permanent right covers it.
 pub spec fn is_lost(
   db: State,
   as_of: Int,
@@ -87,73 +88,89 @@ pub spec fn hangs_on(
   }
 }
 
-pub spec fn reads_in(db: State, id: JournalId, year: Int) -> Int {
-  if db.journals.row(id) is some(journal) { journal.reads.get(year) else 0 } else { 0 }
+// Reading keeps its pattern by age, so a year has the count of the one that's as old today as it
+// will be in the chosen year.
+pub spec fn reads_in(db: State, horizon: Horizon, id: JournalId, year: Int) -> Int {
+  age = horizon.year - year
+  if db.journals.row(id) is some(journal) {
+    journal.reads.get(horizon.this_year - age) else 0
+  } else {
+    0
+  }
 }
 
-// ## A whole journal
+// ## A whole journal. Only its reads depend on which year it is today
 
-pub spec fn published_years(db: State, this_year: Int, id: JournalId) -> [Int] {
+pub spec fn published_years(db: State, as_of: Int, id: JournalId) -> [Int] {
   masthead = db.journals.row(id)?.masthead else return []
-  range_list(masthead.first_year, min(masthead.last_year else this_year, this_year) + 1)
+  range_list(masthead.first_year, min(masthead.last_year else as_of, as_of) + 1)
 }
 
-pub spec fn has_new_issues(db: State, this_year: Int, id: JournalId) -> Bool {
+pub spec fn has_new_issues(db: State, as_of: Int, id: JournalId) -> Bool {
   db.journals.row(id) is some(journal)
-    and (journal.masthead.last_year is not some(last) or last > this_year)
+    and (journal.masthead.last_year is not some(last) or last > as_of)
 }
 
 pub spec fn has_counts(db: State, id: JournalId) -> Bool {
   db.journals.row(id) is some(journal) and journal.reads.size > 0
 }
 
-pub spec fn years_lost(db: State, this_year: Int, canceled: Set<ContractId>, id: JournalId) -> Int {
-  published_years(db, this_year, id).count(year => is_lost(db, this_year, canceled, id, year))
+pub spec fn years_lost(db: State, as_of: Int, canceled: Set<ContractId>, id: JournalId) -> Int {
+  published_years(db, as_of, id).count(year => is_lost(db, as_of, canceled, id, year))
 }
 
-pub spec fn reads_lost(db: State, this_year: Int, canceled: Set<ContractId>, id: JournalId) -> Int {
-  published_years(db, this_year, id).sum(year => if is_lost(db, this_year, canceled, id, year) {
-    reads_in(db, id, year)
-  } else {
-    0
-  })
-}
-
-pub spec fn reads_held(db: State, this_year: Int, id: JournalId) -> Int {
-  published_years(db, this_year, id)
-    .sum(year => if is_held(db, this_year, id, year) { reads_in(db, id, year) } else { 0 })
-}
-
-pub spec fn reads_hanging_on(
+pub spec fn reads_lost(
   db: State,
-  this_year: Int,
+  horizon: Horizon,
   canceled: Set<ContractId>,
-  contract_id: ContractId,
   id: JournalId,
 ) -> Int {
-  published_years(db, this_year, id)
-    .sum(year => if hangs_on(db, this_year, canceled, contract_id, id, year) {
-      reads_in(db, id, year)
+  published_years(db, horizon.year, id)
+    .sum(year => if is_lost(db, horizon.year, canceled, id, year) {
+      reads_in(db, horizon, id, year)
     } else {
       0
     })
 }
 
-pub spec fn stops(db: State, this_year: Int, canceled: Set<ContractId>, id: JournalId) -> Bool {
-  has_new_issues(db, this_year, id) and is_lost(db, this_year, canceled, id, this_year + 1)
+pub spec fn reads_held(db: State, horizon: Horizon, id: JournalId) -> Int {
+  published_years(db, horizon.year, id).sum(year => if is_held(db, horizon.year, id, year) {
+    reads_in(db, horizon, id, year)
+  } else {
+    0
+  })
+}
+
+pub spec fn reads_hanging_on(
+  db: State,
+  horizon: Horizon,
+  canceled: Set<ContractId>,
+  contract_id: ContractId,
+  id: JournalId,
+) -> Int {
+  published_years(db, horizon.year, id)
+    .sum(year => if hangs_on(db, horizon.year, canceled, contract_id, id, year) {
+      reads_in(db, horizon, id, year)
+    } else {
+      0
+    })
+}
+
+pub spec fn stops(db: State, as_of: Int, canceled: Set<ContractId>, id: JournalId) -> Bool {
+  has_new_issues(db, as_of, id) and is_lost(db, as_of, canceled, id, as_of + 1)
 }
 
 // One of the two cancellations loses a year or the new issues, and the other doesn't.
 pub spec fn differs(
   db: State,
-  this_year: Int,
+  as_of: Int,
   first: Set<ContractId>,
   second: Set<ContractId>,
   id: JournalId,
 ) -> Bool {
-  stops(db, this_year, first, id) != stops(db, this_year, second, id)
-    or any year in published_years(db, this_year, id) {
-      is_lost(db, this_year, first, id, year) != is_lost(db, this_year, second, id, year)
+  stops(db, as_of, first, id) != stops(db, as_of, second, id)
+    or any year in published_years(db, as_of, id) {
+      is_lost(db, as_of, first, id, year) != is_lost(db, as_of, second, id, year)
     }
 }
 
@@ -192,9 +209,9 @@ pub spec fn savings(db: State, canceled: Set<ContractId>) -> Int {
 
 pub spec fn reads_at_stake(
   db: State,
-  this_year: Int,
+  horizon: Horizon,
   canceled: Set<ContractId>,
   contract_id: ContractId,
 ) -> Int {
-  journal_ids(db).sum(id => reads_hanging_on(db, this_year, canceled, contract_id, id))
+  journal_ids(db).sum(id => reads_hanging_on(db, horizon, canceled, contract_id, id))
 }

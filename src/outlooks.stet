@@ -3,6 +3,7 @@ part proofs/verdicts
 
 import fields
 import extra/data_table { Query, ServerPage }
+import ../share/horizon { Horizon }
 import ./catalog { ContractId, Journal, JournalId }
 import ./holding { Loss, Run }
 import ./journals
@@ -22,7 +23,7 @@ pub table Outcome | label: Str {
 // A Fate, with its contract's name. That's "" for years that aren't held.
 pub data Verdict { outcome: Outcome, contract: Text }
 
-// `reads` has a count for each of its years.
+// `reads` has a count for each of its years, which is an estimate if a later year was chosen.
 pub data Stretch { key first: Int, last: Int, verdict: Verdict, reads: List<Int> }
 
 // `new_issues` is none for a journal that has ceased.
@@ -42,19 +43,25 @@ pub Outlook is fields.Fields
 pub fn outlook(shelves: Library, place: Int, canceled: Set<ContractId>) -> Outlook {
   require 0 <= place < shelves.titles.size
   claim result.id == shelves.titles[place].id
-  claim result.is_true_of(shelves.db, shelves.this_year, canceled)
+  claim result.is_true_of(shelves.db, shelves.horizon, canceled)
 
   title = shelves.titles[place]
-  proof title.has_true_figures(shelves.db, shelves.this_year, canceled)
+  proof title.has_true_figures(shelves.db, shelves.horizon, canceled)
   journal = journals.get(shelves.db, title.id)
   holding = title.holding
   loss = holding.loss(canceled)
   proof names_a_saved_contract(shelves, title, canceled, holding.last_year + 1)
   next_year = verdict(shelves, holding.new_issues(canceled))
   prove if holding.is_still_published {
-    next_year.is_true_of(shelves.db, shelves.this_year, canceled, title.id, shelves.this_year + 1)
+    next_year.is_true_of(
+      shelves.db,
+      shelves.horizon.year,
+      canceled,
+      title.id,
+      shelves.horizon.year + 1,
+    )
   } by {
-    tells_the_truth(shelves, title, canceled, shelves.this_year + 1, next_year)
+    tells_the_truth(shelves, title, canceled, shelves.horizon.year + 1, next_year)
   }
 
   Outlook {
@@ -74,11 +81,11 @@ fn stretches_of(
   journal: Journal,
   canceled: Set<ContractId>,
 ) -> List<Stretch> {
-  proved require title.is_copy_of(shelves.db, shelves.this_year)
+  proved require title.is_copy_of(shelves.db, shelves.horizon)
     and identical(shelves.db.journals.row(title.id), some(journal))
-  claim have_each_year(result, meaning.published_years(shelves.db, shelves.this_year, title.id))
+  claim have_each_year(result, meaning.published_years(shelves.db, shelves.horizon.year, title.id))
   claim every stretch in result {
-    stretch.is_true_of(shelves.db, shelves.this_year, canceled, title.id)
+    stretch.is_true_of(shelves.db, shelves.horizon, canceled, title.id)
   }
 
   title.holding.runs(canceled).map(run => stretch_of(shelves, title, journal, canceled, run))
@@ -91,21 +98,22 @@ fn stretch_of(
   canceled: Set<ContractId>,
   run: Run,
 ) -> Stretch {
-  proved require title.is_copy_of(shelves.db, shelves.this_year)
+  proved require title.is_copy_of(shelves.db, shelves.horizon)
     and identical(shelves.db.journals.row(title.id), some(journal))
   proved require title.holding.is_true_of(canceled, run)
   claim result.first == run.first and result.last == run.last
-  claim result.is_true_of(shelves.db, shelves.this_year, canceled, title.id)
+  claim result.is_true_of(shelves.db, shelves.horizon, canceled, title.id)
 
   proof names_a_saved_contract(shelves, title, canceled, run.first)
   said = verdict(shelves, run.fate)
   prove every year in run.first..=run.last {
-    said.is_true_of(shelves.db, shelves.this_year, canceled, title.id, year)
+    said.is_true_of(shelves.db, shelves.horizon.year, canceled, title.id, year)
   } by {
     tells_the_truth(shelves, title, canceled, year, said)
   }
 
-  reads = List.filled_by(run.last - run.first + 1, i => journal.reads.get(run.first + i) else 0)
+  counted_from = run.first - shelves.horizon.years_ahead()
+  reads = List.filled_by(run.last - run.first + 1, i => journal.reads.get(counted_from + i) else 0)
   Stretch { first: run.first, last: run.last, verdict: said, reads }
 }
 
@@ -125,7 +133,7 @@ data Match { place: Int, loss: Loss }
 
 // Journals that tie stay in the order of their titles.
 pub fn page(shelves: Library, canceled: Set<ContractId>, query: Query) -> ServerPage<Outlook> {
-  claim every row in result.rows { row.is_true_of(shelves.db, shelves.this_year, canceled) }
+  claim every row in result.rows { row.is_true_of(shelves.db, shelves.horizon, canceled) }
 
   // With no search and no subject, every journal is counted, or else just those that lose
   // something.
@@ -144,7 +152,7 @@ pub fn page(shelves: Library, canceled: Set<ContractId>, query: Query) -> Server
         == shelves.titles[..place].count(it => is_wanted(shelves, canceled, only_affected, it.id))
     }
 
-    proof title.has_true_figures(shelves.db, shelves.this_year, canceled)
+    proof title.has_true_figures(shelves.db, shelves.horizon, canceled)
     loss = title.holding.loss(canceled)
     is_affected = loss.years > 0 or title.holding.new_issues(canceled).is_loss()
     masthead = journals.masthead_of(shelves.db, title.id)
@@ -206,13 +214,13 @@ spec fn Verdict.names(self, db: State, id: ContractId) -> Bool {
 pub spec fn Stretch.is_true_of(
   self,
   db: State,
-  this_year: Int,
+  horizon: Horizon,
   canceled: Set<ContractId>,
   id: JournalId,
 ) -> Bool {
   @first <= @last and @reads.size == @last - @first + 1 and every year in @first..=@last {
-    @verdict.is_true_of(db, this_year, canceled, id, year)
-      and @reads[year - @first] == meaning.reads_in(db, id, year)
+    @verdict.is_true_of(db, horizon.year, canceled, id, year)
+      and @reads[year - @first] == meaning.reads_in(db, horizon, id, year)
   }
 }
 
@@ -223,16 +231,21 @@ spec fn have_each_year(stretches: [Stretch], years: [Int]) -> Bool {
     and every i in 1..stretches.size { stretches[i].first == stretches[i - 1].last + 1 }
 }
 
-pub spec fn Outlook.is_true_of(self, db: State, this_year: Int, canceled: Set<ContractId>) -> Bool {
+pub spec fn Outlook.is_true_of(
+  self,
+  db: State,
+  horizon: Horizon,
+  canceled: Set<ContractId>,
+) -> Bool {
   db.journals.row(@id) is some(journal)
     and @title == journal.masthead.title
-    and have_each_year(@stretches, meaning.published_years(db, this_year, @id))
-    and (every stretch in @stretches { stretch.is_true_of(db, this_year, canceled, @id) })
-    and (@new_issues is not none) == meaning.has_new_issues(db, this_year, @id)
+    and have_each_year(@stretches, meaning.published_years(db, horizon.year, @id))
+    and (every stretch in @stretches { stretch.is_true_of(db, horizon, canceled, @id) })
+    and (@new_issues is not none) == meaning.has_new_issues(db, horizon.year, @id)
     and (@new_issues is not some(next)
-      or next.is_true_of(db, this_year, canceled, @id, this_year + 1))
-    and @years_lost == meaning.years_lost(db, this_year, canceled, @id)
-    and @reads_lost == meaning.reads_lost(db, this_year, canceled, @id)
+      or next.is_true_of(db, horizon.year, canceled, @id, horizon.year + 1))
+    and @years_lost == meaning.years_lost(db, horizon.year, canceled, @id)
+    and @reads_lost == meaning.reads_lost(db, horizon, canceled, @id)
 }
 
 spec fn is_wanted(
@@ -242,6 +255,6 @@ spec fn is_wanted(
   id: JournalId,
 ) -> Bool {
   not only_affected
-    or meaning.years_lost(shelves.db, shelves.this_year, canceled, id) > 0
-    or meaning.stops(shelves.db, shelves.this_year, canceled, id)
+    or meaning.years_lost(shelves.db, shelves.horizon.year, canceled, id) > 0
+    or meaning.stops(shelves.db, shelves.horizon.year, canceled, id)
 }

@@ -4,6 +4,7 @@ import time
 import extra/data_table { Query }
 import server/backend { Now, Request, Tx, User }
 import server/members { Members }
+import ../share/horizon { Horizon }
 import ./access
 import ./authors { Author }
 import ./catalog { ContractId }
@@ -31,22 +32,23 @@ export query one(
   now: Now,
   id: Text,
   query: Query = Query {},
+  year: Int? = none,
 ) -> ProposalDetails {
-  accounts = database.members()
-  database.read(request, db => details(db, accounts, user, time.date(now).year, id, query))
+  (accounts, horizon) = (database.members(), Horizon.chosen(time.date(now).year, year))
+  database.read(request, db => details(db, accounts, user, horizon, id, query))
 }
 
 fn details(
   db: State,
   accounts: Members,
   user: User,
-  this_year: Int,
+  horizon: Horizon,
   id: Str,
   query: Query,
 ) -> ProposalDetails {
   claim succeeds == (db.readable_proposal(user, id) is not none)
   claim if succeeds and db.readable_proposal(user, id) is some(it) {
-    result.forecast.is_true_of(db, this_year, it.proposal.canceled)
+    result.forecast.is_true_of(db, horizon, it.proposal.canceled)
       and result.author.is_true_of(db, accounts, it)
       and result.saved.pitch == it.proposal.pitch
       and result.saved.canceled == it.proposal.canceled
@@ -60,7 +62,7 @@ fn details(
     author: authors.of(db, accounts, readable),
     changed_at: proposal.changed_at,
     may_edit: access.may_edit(user, author_id),
-    forecast: forecasts.forecast(db, this_year, proposal.canceled, query),
+    forecast: forecasts.forecast(db, horizon, proposal.canceled, query),
   }
 }
 

@@ -37,7 +37,7 @@ test "the sample's Academic Gateway has a three-year embargo, and no last year" 
   })
 }
 
-fn sample_contract(librarian: TestClient, name: Str) -> ContractId {
+pub fn sample_contract(librarian: TestClient, name: Str) -> ContractId {
   librarian.send(Server.contracts.list()).first_where(it => it.contract.name == name)?.id
     else panic("it's in the sample")
 }

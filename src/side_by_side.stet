@@ -5,6 +5,7 @@ import time
 import extra/data_table { Query, ServerPage }
 import server/backend { Now, Request, User }
 import server/members { Members }
+import ../share/horizon { Horizon }
 import ./access
 import ./catalog { ContractId }
 import ./comparison { Summary }
@@ -18,7 +19,12 @@ import ./state { State, database }
 pub data Difference { title: Text, first: Outlook, second: Outlook }
 pub Difference is fields.Fields
 
-pub data Pair { this_year: Int, first: Summary, second: Summary, journals: ServerPage<Difference> }
+pub data Pair {
+  horizon: Horizon,
+  first: Summary,
+  second: Summary,
+  journals: ServerPage<Difference>,
+}
 
 // `place` is the journal's among the library's titles.
 data Match { place: Int, name: Text, gap: Int }
@@ -30,41 +36,38 @@ export query pair(
   first_id: Text,
   second_id: Text,
   query: Query = Query {},
+  year: Int? = none,
 ) -> Pair {
-  (accounts, this_year) = (database.members(), time.date(now).year)
-  database.read(request, db => pair_of(db, accounts, user, this_year, first_id, second_id, query))
+  (accounts, horizon) = (database.members(), Horizon.chosen(time.date(now).year, year))
+  database.read(request, db => pair_of(db, accounts, user, horizon, first_id, second_id, query))
 }
 
 fn pair_of(
   db: State,
   accounts: Members,
   user: User,
-  this_year: Int,
+  horizon: Horizon,
   first_id: Str,
   second_id: Str,
   query: Query,
 ) -> Pair {
   claim if succeeds {
-    db.readable_proposal(user, first_id) is some(one)
+    result.horizon == horizon
+      and db.readable_proposal(user, first_id) is some(one)
       and db.readable_proposal(user, second_id) is some(other)
-      and result.first.is_true_of(db, accounts, this_year, one)
-      and result.second.is_true_of(db, accounts, this_year, other)
+      and result.first.is_true_of(db, accounts, horizon, one)
+      and result.second.is_true_of(db, accounts, horizon, other)
       and every row in result.journals.rows {
-        row.is_true_of(
-          db,
-          this_year,
-          Set.of(one.proposal.canceled),
-          Set.of(other.proposal.canceled),
-        )
+        row.is_true_of(db, horizon, Set.of(one.proposal.canceled), Set.of(other.proposal.canceled))
       }
   }
 
   first = access.proposal(db, user, first_id)
   second = access.proposal(db, user, second_id)
-  shelves = library.load(db, this_year)
+  shelves = library.load(db, horizon)
   (first_ticks, second_ticks) = (Set.of(first.proposal.canceled), Set.of(second.proposal.canceled))
   Pair {
-    this_year: shelves.this_year,
+    horizon,
     first: comparison.summarize(shelves, accounts, user, first),
     second: comparison.summarize(shelves, accounts, user, second),
     journals: differences(shelves, first_ticks, second_ticks, query),
@@ -78,12 +81,12 @@ fn differences(
   second: Set<ContractId>,
   query: Query,
 ) -> ServerPage<Difference> {
-  claim every row in result.rows { row.is_true_of(shelves.db, shelves.this_year, first, second) }
+  claim every row in result.rows { row.is_true_of(shelves.db, shelves.horizon, first, second) }
 
   // With no search, none is left out.
   claim if query.search_words().is_empty() {
     result.total == meaning.journal_ids(shelves.db)
-      .count(id => meaning.differs(shelves.db, shelves.this_year, first, second, id))
+      .count(id => meaning.differs(shelves.db, shelves.horizon.year, first, second, id))
   }
 
   found = matches(shelves, first, second, query.search_words())
@@ -104,12 +107,12 @@ fn matches(
   claim every it in result {
     shelves.titles.get(it.place) is some(title)
       and db.journals.row(title.id)?.masthead.title == it.name
-      and meaning.differs(db, shelves.this_year, first, second, title.id)
+      and meaning.differs(db, shelves.horizon.year, first, second, title.id)
   }
 
   claim if words.is_empty() {
     result.size == meaning.journal_ids(db)
-      .count(id => meaning.differs(db, shelves.this_year, first, second, id))
+      .count(id => meaning.differs(db, shelves.horizon.year, first, second, id))
   }
 
   var found = List<Match>()
@@ -117,17 +120,17 @@ fn matches(
     invariant every it in found {
       shelves.titles.get(it.place) is some(earlier)
         and db.journals.row(earlier.id)?.masthead.title == it.name
-        and meaning.differs(db, shelves.this_year, first, second, earlier.id)
+        and meaning.differs(db, shelves.horizon.year, first, second, earlier.id)
     }
 
     invariant if words.is_empty() {
       found.size == shelves.titles[..place].count(
-        it => meaning.differs(db, shelves.this_year, first, second, it.id)
+        it => meaning.differs(db, shelves.horizon.year, first, second, it.id)
       )
     }
 
     holding = title.holding
-    proof title.differs_truly(db, shelves.this_year, first, second)
+    proof title.differs_truly(db, shelves.horizon, first, second)
     if not holding.loses_differently(first, second) { continue }
     name = journals.masthead_of(shelves.db, title.id).title
     if not words.all(word => text_search.contains(name, word)) { continue }
@@ -136,8 +139,8 @@ fn matches(
   }
 
   proof shelves.counts_each_journal(
-    it => meaning.differs(db, shelves.this_year, first, second, it.id),
-    id => meaning.differs(db, shelves.this_year, first, second, id),
+    it => meaning.differs(db, shelves.horizon.year, first, second, it.id),
+    id => meaning.differs(db, shelves.horizon.year, first, second, id),
   )
   found.sort_by(it => (-it.gap, it.name[..]))
   found
@@ -148,13 +151,13 @@ fn matches(
 spec fn Difference.is_true_of(
   self,
   db: State,
-  this_year: Int,
+  horizon: Horizon,
   first: Set<ContractId>,
   second: Set<ContractId>,
 ) -> Bool {
   @first.id == @second.id
     and @title == @first.title
-    and meaning.differs(db, this_year, first, second, @first.id)
-    and @first.is_true_of(db, this_year, first)
-    and @second.is_true_of(db, this_year, second)
+    and meaning.differs(db, horizon.year, first, second, @first.id)
+    and @first.is_true_of(db, horizon, first)
+    and @second.is_true_of(db, horizon, second)
 }

@@ -7,7 +7,8 @@ import ./catalog { ContractId, Extent, PaidYears }
 pub data Source { contract_id: ContractId, has_ended: Bool, permanent: PaidYears?, extent: Extent }
 
 // A year that's kept names the contract behind it, and one that's lost names a contract that it
-// goes with. One that's `not_held` can't be read today either, so there's nothing to lose.
+// goes with. One that's `not_held` can't be read with nothing canceled either, so there's nothing
+// to lose.
 pub type Fate = subscribed(ContractId) | owned(ContractId) | lost(ContractId) | not_held
 
 pub fn Fate.is_loss(self) -> Bool { self is :lost(_) }
@@ -126,7 +127,7 @@ pub spec fn is_held(sources: [Source], year: Int) -> Bool {
   any it in sources { is_running(it, year) or is_owned(it, year) }
 }
 
-// It can be read today, and no remaining contract or permanent right covers it.
+// It's held with nothing canceled, and no remaining contract or permanent right covers it.
 pub spec fn is_lost(sources: [Source], canceled: Set<ContractId>, year: Int) -> Bool {
   is_held(sources, year) and every it in sources {
     not is_owned(it, year) and (not is_running(it, year) or canceled.has(it.contract_id))

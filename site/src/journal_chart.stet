@@ -18,7 +18,7 @@ pub view JournalChart(forecast: Forecast, query: Query, on.query: Query) {
   var zoom = Zoom.whole
   var open_id: JournalId? = none
   live rows = forecast.journals.rows
-  live axis = axis_for(@rows, forecast.this_year, @zoom)
+  live axis = axis_for(@rows, forecast.horizon.year, @zoom)
   live subjects = forecast.subjects.map(it => FilterOption { value: it, label: it })
   live columns = [
     data_table.column("title", "Journal", cell_class: "journal-cell"),

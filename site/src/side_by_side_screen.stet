@@ -60,7 +60,7 @@ view SummaryCard(letter: Str, summary: Summary) {
 
 view Differences(pair: Pair, query: Query, on.query: Query) {
   live rows = pair.journals.rows
-  live axis = Axis.covering(@rows.map(row => copy row.first), pair.this_year)
+  live axis = Axis.covering(@rows.map(row => copy row.first), pair.horizon.year)
   live columns = [
     data_table.column("title", "Journal", sortable: false, cell_class: "journal-cell"),
     data_table.column("years", "Years", cell_class: "years-cell", has_data: false),

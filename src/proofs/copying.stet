@@ -7,13 +7,14 @@ spec fn are_contracts_of(contracts: Map<ContractId, Contract>, db: State) -> Boo
   every id: ContractId { identical(contracts.get(id), db.contracts.row(id)) }
 }
 
-pub spec fn Title.is_copy_of(self, db: State, this_year: Int) -> Bool {
+pub spec fn Title.is_copy_of(self, db: State, horizon: Horizon) -> Bool {
   db.journals.row(@id) is some(journal)
     and @holding.first_year == journal.masthead.first_year
-    and @holding.last_year == min(journal.masthead.last_year else this_year, this_year)
-    and @holding.is_still_published == meaning.has_new_issues(db, this_year, @id)
+    and @holding.last_year == min(journal.masthead.last_year else horizon.year, horizon.year)
+    and @holding.years_ahead == horizon.year - horizon.this_year
+    and @holding.is_still_published == meaning.has_new_issues(db, horizon.year, @id)
     and identical(@holding.reads, journal.reads)
-    and are_sources_of(@holding.sources, db, this_year, @id)
+    and are_sources_of(@holding.sources, db, horizon.year, @id)
 }
 
 // There's a source for each of the journal's rows of coverage, and no other.
@@ -85,67 +86,66 @@ pub proof fn Title.has_true_fate(
 
 // ## One journal
 
-pub proof fn Title.has_true_figures(self, db: State, this_year: Int, canceled: Set<ContractId>) {
-  require @is_copy_of(db, this_year)
-  claim @holding.years_lost(canceled) == meaning.years_lost(db, this_year, canceled, @id)
-  claim @holding.reads_lost(canceled) == meaning.reads_lost(db, this_year, canceled, @id)
-  claim @holding.reads_held() == meaning.reads_held(db, this_year, @id)
-  claim @holding.stops(canceled) == meaning.stops(db, this_year, canceled, @id)
+pub proof fn Title.has_true_figures(self, db: State, horizon: Horizon, canceled: Set<ContractId>) {
+  require @is_copy_of(db, horizon)
+  claim @holding.years_lost(canceled) == meaning.years_lost(db, horizon.year, canceled, @id)
+  claim @holding.reads_lost(canceled) == meaning.reads_lost(db, horizon, canceled, @id)
+  claim @holding.reads_held() == meaning.reads_held(db, horizon, @id)
+  claim @holding.stops(canceled) == meaning.stops(db, horizon.year, canceled, @id)
   claim @holding.has_counts == meaning.has_counts(db, @id)
 
-  prove @holding.years() == meaning.published_years(db, this_year, @id)
+  prove @holding.years() == meaning.published_years(db, horizon.year, @id)
   prove every year in @holding.years() {
     survival.is_lost(@holding.sources, canceled, year)
-        == meaning.is_lost(db, this_year, canceled, @id, year)
-      and survival.is_held(@holding.sources, year) == meaning.is_held(db, this_year, @id, year)
+        == meaning.is_lost(db, horizon.year, canceled, @id, year)
+      and survival.is_held(@holding.sources, year) == meaning.is_held(db, horizon.year, @id, year)
   } by {
-    @has_true_fate(db, this_year, canceled, year)
+    @has_true_fate(db, horizon.year, canceled, year)
   }
 
-  @has_true_fate(db, this_year, canceled, @holding.last_year + 1)
+  @has_true_fate(db, horizon.year, canceled, @holding.last_year + 1)
 }
 
 proof fn Title.has_true_stake(
   self,
   db: State,
-  this_year: Int,
+  horizon: Horizon,
   canceled: Set<ContractId>,
   id: ContractId,
 ) {
-  require @is_copy_of(db, this_year)
-  claim @holding.stake_of(id, canceled)
-    == meaning.reads_hanging_on(db, this_year, canceled, id, @id)
+  require @is_copy_of(db, horizon)
+  claim @holding.stake_of(id, canceled) == meaning.reads_hanging_on(db, horizon, canceled, id, @id)
 
-  prove @holding.years() == meaning.published_years(db, this_year, @id)
+  prove @holding.years() == meaning.published_years(db, horizon.year, @id)
   prove every year in @holding.years() {
     survival.hangs_on(@holding.sources, canceled, id, year)
-      == meaning.hangs_on(db, this_year, canceled, id, @id, year)
+      == meaning.hangs_on(db, horizon.year, canceled, id, @id, year)
   } by {
-    @has_true_fate(db, this_year, canceled, year)
+    @has_true_fate(db, horizon.year, canceled, year)
   }
 }
 
 pub proof fn Title.differs_truly(
   self,
   db: State,
-  this_year: Int,
+  horizon: Horizon,
   first: Set<ContractId>,
   second: Set<ContractId>,
 ) {
-  require @is_copy_of(db, this_year)
-  claim @holding.differs(first, second) == meaning.differs(db, this_year, first, second, @id)
+  require @is_copy_of(db, horizon)
+  claim @holding.differs(first, second) == meaning.differs(db, horizon.year, first, second, @id)
 
-  @has_true_figures(db, this_year, first)
-  @has_true_figures(db, this_year, second)
-  prove @holding.years() == meaning.published_years(db, this_year, @id)
+  @has_true_figures(db, horizon, first)
+  @has_true_figures(db, horizon, second)
+  prove @holding.years() == meaning.published_years(db, horizon.year, @id)
   prove every year in @holding.years() {
     survival.is_lost(@holding.sources, first, year)
-        == meaning.is_lost(db, this_year, first, @id, year)
+        == meaning.is_lost(db, horizon.year, first, @id, year)
       and survival.is_lost(@holding.sources, second, year)
-        == meaning.is_lost(db, this_year, second, @id, year)
+        == meaning.is_lost(db, horizon.year, second, @id, year)
   } by {
-    @has_true_fate(db, this_year, first, year)
-    @has_true_fate(db, this_year, second, year)
+    @has_true_fate(db, horizon.year, first, year)
+    @has_true_fate(db, horizon.year, second, year)
   }
 }
 
@@ -175,64 +175,65 @@ pub proof fn Library.counts_each_journal(
 
 proof fn Library.adds_up_the_stakes(self, canceled: Set<ContractId>, id: ContractId) {
   claim @titles.sum(title => title.holding.stake_of(id, canceled))
-    == meaning.reads_at_stake(@db, @this_year, canceled, id)
+    == meaning.reads_at_stake(@db, @horizon, canceled, id)
 
   prove every title in @titles {
     title.holding.stake_of(id, canceled)
-      == meaning.reads_hanging_on(@db, @this_year, canceled, id, title.id)
+      == meaning.reads_hanging_on(@db, @horizon, canceled, id, title.id)
   } by {
-    title.has_true_stake(@db, @this_year, canceled, id)
+    title.has_true_stake(@db, @horizon, canceled, id)
   }
 
   @sums_each_journal(
     title => title.holding.stake_of(id, canceled),
-    it => meaning.reads_hanging_on(@db, @this_year, canceled, id, it),
+    it => meaning.reads_hanging_on(@db, @horizon, canceled, id, it),
   )
 }
 
 proof fn Library.adds_up_the_journals(self, canceled: Set<ContractId>) {
   spec ids = meaning.journal_ids(@db)
   claim @titles.sum(it => it.holding.reads_lost(canceled))
-    == ids.sum(id => meaning.reads_lost(@db, @this_year, canceled, id))
+    == ids.sum(id => meaning.reads_lost(@db, @horizon, canceled, id))
   claim @titles.sum(it => it.holding.years_lost(canceled))
-    == ids.sum(id => meaning.years_lost(@db, @this_year, canceled, id))
+    == ids.sum(id => meaning.years_lost(@db, @horizon.year, canceled, id))
   claim @titles.count(it => it.holding.years_lost(canceled) > 0)
-    == ids.count(id => meaning.years_lost(@db, @this_year, canceled, id) > 0)
+    == ids.count(id => meaning.years_lost(@db, @horizon.year, canceled, id) > 0)
   claim @titles.count(it => it.holding.stops(canceled))
-    == ids.count(id => meaning.stops(@db, @this_year, canceled, id))
+    == ids.count(id => meaning.stops(@db, @horizon.year, canceled, id))
   claim @titles.count(it => it.holding.years_lost(canceled) > 0 and not it.holding.has_counts)
     == ids.count(
-      id => meaning.years_lost(@db, @this_year, canceled, id) > 0
+      id => meaning.years_lost(@db, @horizon.year, canceled, id) > 0
         and not meaning.has_counts(@db, id)
     )
 
   prove every it in @titles {
-    it.holding.reads_lost(canceled) == meaning.reads_lost(@db, @this_year, canceled, it.id)
-      and it.holding.years_lost(canceled) == meaning.years_lost(@db, @this_year, canceled, it.id)
-      and it.holding.stops(canceled) == meaning.stops(@db, @this_year, canceled, it.id)
+    it.holding.reads_lost(canceled) == meaning.reads_lost(@db, @horizon, canceled, it.id)
+      and it.holding.years_lost(canceled) == meaning.years_lost(@db, @horizon.year, canceled, it.id)
+      and it.holding.stops(canceled) == meaning.stops(@db, @horizon.year, canceled, it.id)
       and it.holding.has_counts == meaning.has_counts(@db, it.id)
   } by {
-    it.has_true_figures(@db, @this_year, canceled)
+    it.has_true_figures(@db, @horizon, canceled)
   }
 
   @sums_each_journal(
     it => it.holding.reads_lost(canceled),
-    id => meaning.reads_lost(@db, @this_year, canceled, id),
+    id => meaning.reads_lost(@db, @horizon, canceled, id),
   )
   @sums_each_journal(
     it => it.holding.years_lost(canceled),
-    id => meaning.years_lost(@db, @this_year, canceled, id),
+    id => meaning.years_lost(@db, @horizon.year, canceled, id),
   )
   @counts_each_journal(
     it => it.holding.years_lost(canceled) > 0,
-    id => meaning.years_lost(@db, @this_year, canceled, id) > 0,
+    id => meaning.years_lost(@db, @horizon.year, canceled, id) > 0,
   )
   @counts_each_journal(
     it => it.holding.stops(canceled),
-    id => meaning.stops(@db, @this_year, canceled, id),
+    id => meaning.stops(@db, @horizon.year, canceled, id),
   )
   @counts_each_journal(
     it => it.holding.years_lost(canceled) > 0 and not it.holding.has_counts,
-    id => meaning.years_lost(@db, @this_year, canceled, id) > 0 and not meaning.has_counts(@db, id),
+    id => meaning.years_lost(@db, @horizon.year, canceled, id) > 0
+      and not meaning.has_counts(@db, id),
   )
 }

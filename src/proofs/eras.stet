@@ -11,11 +11,16 @@ spec fn eras_tile(eras: [Era], first: Int, end: Int) -> Bool {
 
 spec fn Era.end(self) -> Int { @first + @years }
 
-spec fn Era.is_true_to(self, sources: [Source], reads: Map<Int, ReadCount>) -> Bool {
+spec fn Era.is_true_to(
+  self,
+  sources: [Source],
+  reads: Map<Int, ReadCount>,
+  years_ahead: Int,
+) -> Bool {
   @years > 0
     and @end() <= 3000
     and @is_at_risk == is_at_risk(sources, @first)
-    and @reads == range_list(@first, @end()).sum(year => reads.get(year) else 0)
+    and @reads == range_list(@first, @end()).sum(year => reads.get(year - years_ahead) else 0)
     and every year in @first..@end() { are_alike(sources, @first, year) }
 }
 
@@ -52,7 +57,7 @@ proof fn Holding.adds_up(self, count: Int, is_counted: fn(Int) -> Bool) {
   claim @first_year <= end
   claim range_list(@first_year, end).count(is_counted) == years_of(@eras[..count], is_counted)
   claim range_list(@first_year, end)
-      .sum(year => if is_counted(year) { @reads.get(year) else 0 } else { 0 })
+      .sum(year => if is_counted(year) { @reads.get(year - @years_ahead) else 0 } else { 0 })
     == reads_of(@eras[..count], is_counted)
 
   if count > 0 {

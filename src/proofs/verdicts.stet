@@ -8,13 +8,13 @@ proof fn tells_the_truth(
   year: Int,
   said: Verdict,
 ) {
-  require title.is_copy_of(shelves.db, shelves.this_year)
+  require title.is_copy_of(shelves.db, shelves.horizon)
     and Int.min_value() <= year <= Int.max_value()
   require said.words(shelves.db, fate_of(title.holding.sources, canceled, year))
-  claim said.is_true_of(shelves.db, shelves.this_year, canceled, title.id, year)
+  claim said.is_true_of(shelves.db, shelves.horizon.year, canceled, title.id, year)
 
-  title.has_true_cover(shelves.db, shelves.this_year, year)
-  title.has_true_fate(shelves.db, shelves.this_year, canceled, year)
+  title.has_true_cover(shelves.db, shelves.horizon.year, year)
+  title.has_true_fate(shelves.db, shelves.horizon.year, canceled, year)
 }
 
 spec fn Verdict.words(self, db: State, fate: Fate) -> Bool {
@@ -39,9 +39,9 @@ proof fn names_a_saved_contract(
   canceled: Set<ContractId>,
   year: Int,
 ) {
-  require title.is_copy_of(shelves.db, shelves.this_year)
+  require title.is_copy_of(shelves.db, shelves.horizon)
     and Int.min_value() <= year <= Int.max_value()
   claim is_on_record(shelves, fate_of(title.holding.sources, canceled, year))
 
-  title.has_true_cover(shelves.db, shelves.this_year, year)
+  title.has_true_cover(shelves.db, shelves.horizon.year, year)
 }
