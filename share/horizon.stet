@@ -1,5 +1,5 @@
 // The year that a reader has chosen to look at.
-import calls
+import error
 
 const max_years_ahead = 10
 
@@ -16,12 +16,18 @@ pub fn Horizon.chosen(this_year: Int, asked: Int?) -> Horizon {
 
   (year, last) = (asked else this_year, this_year + max_years_ahead)
   if this_year <= year <= last { return Horizon { this_year, year } }
-  fail calls.invalid("That year can't be shown. Choose one from {this_year} to {last}.")
+  fail error.bad_request("That year can't be shown. Choose one from {this_year} to {last}.")
 }
+
+// Reads an address's `year`. Whatever isn't a number is read as 0, so that it's refused like any
+// other year that isn't on offer.
+pub fn asked_in(text: Str) -> Int? { if text.is_empty() { none } else { text.to_int() else 0 } }
 
 pub fn Horizon.years_ahead(self) -> Int { @year - @this_year }
 
 pub fn Horizon.is_later(self) -> Bool { @year > @this_year }
+
+pub fn Horizon.when(self) -> Text { if @is_later() { "in {@year}" } else { "today" } }
 
 pub spec fn is_on_offer(this_year: Int, asked: Int?) -> Bool {
   asked is not some(year) or 0 <= year - this_year <= 10
