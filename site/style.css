@@ -25,6 +25,9 @@ main.flow:not(.narrow) { max-width: 90rem }
 @media (width >= 64rem) { .shell > header { padding-inline: max(2.5rem, 50% - 42.5rem) } }
 
 .workbench { display: grid; grid-template-columns: 20rem minmax(0, 1fr); gap: 2rem; align-items: start }
+.over-ticks { margin-bottom: .75rem }
+.year-picker { display: flex; align-items: center; gap: .5rem }
+.year-picker select { width: auto }
 .stale > .stack, .stale .tally > div { opacity: .55; transition: opacity .2s .2s }
 
 .chart .years-cell { width: 100%; min-width: 18rem; padding-block: .375rem }
@@ -73,7 +76,22 @@ td .badge + .badge { margin-inline-start: .25rem }
   .workbench { grid-template-columns: minmax(0, 1fr) }
 }
 
+/* The year and the tally stay under the page's header, which is 3.25rem high. */
 @media screen and (width < 76rem) {
+  .over-ticks {
+    position: sticky;
+    top: 3.25rem;
+    z-index: 2;
+    display: grid;
+    grid-template-columns: auto minmax(0, 1fr);
+    gap: .75rem;
+    align-items: end;
+    padding-block: .5rem;
+    border-bottom: 1px solid var(--border);
+    background: var(--background);
+  }
+
+  .over-ticks .year-picker { display: grid; gap: 0; font-size: var(--small) }
   .picker > .ticks { max-height: 60dvh; overflow-y: auto }
 }
 

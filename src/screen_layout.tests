@@ -22,8 +22,12 @@ fn sample_librarian() -> TestClient {
 // Whether a figure is wholly in a window of this height, and clear of the page's own bars. A
 // contract's price doesn't count.
 fn is_in_view(tab: BrowserTab, height: Int, figure: Str) -> Bool {
+  shows_whole(tab, height, css("dd", text: figure))
+}
+
+fn shows_whole(tab: BrowserTab, height: Int, target: Str) -> Bool {
   bars = tab.bounding_boxes(css(".shell > header, .shell > header nav"))
-  tab.bounding_boxes(css("dd", text: figure)).any(box => {
+  tab.bounding_boxes(target).any(box => {
     box.y >= 0.0 and box.y + box.height <= F64(height) and not bars.any(bar => bar.overlaps(box))
   })
 }
@@ -39,6 +43,30 @@ test "on a phone, a tick's savings and lost reads are in view, down to the last 
     expect is_in_view(tab, 800, "$312,000") and is_in_view(tab, 800, "2,351")
     tab.click(css(".ticks label:last-child"))
     expect tab.is_checked(css(".ticks label:last-child input"))
+  })
+}
+
+test "on a phone, the year can be chosen, and stays in view with the figures while someone ticks" {
+  set_time_limit(3m)
+  play(() => {
+    librarian = sample_librarian()
+    (width, height) = each((320, 568), (390, 800))
+    id = librarian.send(Server.proposals.create([], Pitch { title: "Plan" }, true))
+    tab = librarian.open_tab(each("/", "/proposals/{id}"))
+    tab.resize(width, height)
+    tab.type("Year", "2037")
+
+    var ticked = List<ContractId>()
+    for choice in librarian.send(Server.forecasts.trial([])).choices {
+      tab.click("Cancel {choice.name}")
+      ticked.push(choice.id)
+      totals = librarian.send(Server.forecasts.trial(ticked, year: 2037)).totals
+      expect is_in_view(tab, height, "${totals.savings.with_commas()}")
+      expect is_in_view(tab, height, totals.reads_lost.with_commas())
+      expect shows_whole(tab, height, css(".year-picker select")) and tab.value("Year") == "2037"
+    }
+
+    expect not tab.overflows_horizontally(css("main"))
   })
 }
 

@@ -1,4 +1,5 @@
 // How figures are written.
+import ../../share/horizon { Horizon }
 import ../../share/years
 import ../../src/catalog { Extent }
 
@@ -6,6 +7,14 @@ pub fn dollars(amount: Int) -> Text { "${amount.with_commas()}" }
 
 pub fn counted(count: Int, noun: Str) -> Text {
   "{count.with_commas()} {noun}{if count == 1 { "" } else { "s" }}"
+}
+
+pub fn reads_in(horizon: Horizon, count: Int) -> Text {
+  counted(count, if horizon.is_later() { "estimated read" } else { "read" })
+}
+
+pub fn reads_lost_heading(horizon: Horizon) -> Text {
+  if horizon.is_later() { "Estimated reads lost in {horizon.year}" } else { "Reads lost each year" }
 }
 
 // A small loss is never rounded down to nothing.

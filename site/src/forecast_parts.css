@@ -34,22 +34,12 @@ legend { margin-bottom: .5rem; font-weight: 600 }
 .tally dt { font-size: var(--small) }
 .tally dd { margin: 0; font: 600 1.375rem/1.2 var(--font-heading); overflow-wrap: anywhere }
 
-/* The workbench has one column at these widths. The page's header is 3.25rem high. */
+/* The workbench has one column at these widths. */
 @media screen and (width < 76rem) {
-  .tally {
-    position: sticky;
-    top: 3.25rem;
-    z-index: 2;
-    display: grid;
-    grid-template-columns: repeat(2, minmax(0, 1fr));
-    gap: 1.5rem;
-    margin: 0 0 .75rem;
-    padding-block: .5rem;
-    border-bottom: 1px solid var(--border);
-    background: var(--background);
-  }
+  .tally { display: grid; grid-template-columns: repeat(2, minmax(0, 1fr)); gap: .75rem; align-items: end; margin: 0 }
+  .tally dd { font-size: min(1.375rem, 6vw) }
 
-  .ticks input { scroll-margin-top: 8rem }
+  .ticks input { scroll-margin-top: 9rem }
 }
 
 .headline { grid-template-columns: repeat(2, minmax(0, 1fr)) }

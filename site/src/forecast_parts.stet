@@ -1,11 +1,13 @@
 // The contracts to tick, and the figures that sum up a forecast.
+import ../../share/horizon { Horizon }
 import ../../src/catalog { ContractId }
 import ../../src/forecasts { Choice, Forecast }
 import ../../src/library { Totals }
-import ./figures { counted, dollars, percent }
+import ./figures { counted, dollars, percent, reads_in, reads_lost_heading }
 
 pub view ContractTicks(
   choices: List<Choice>,
+  horizon: Horizon,
   ticked: List<ContractId>,
   is_locked: Bool = false,
   on.tick: (ContractId, Bool),
@@ -24,15 +26,15 @@ pub view ContractTicks(
         />
         <span class="name">{choice.name}</span>
         <span class="cost">{dollars(choice.cost)}</span>
-        <small>{stake(choice.reads_at_stake, is_ticked)}</small>
+        <small>{stake(choice.reads_at_stake, is_ticked, horizon)}</small>
       </label>
     }
   </fieldset>
 }
 
-fn stake(reads: Int, is_ticked: Bool) -> Text {
+fn stake(reads: Int, is_ticked: Bool, horizon: Horizon) -> Text {
   if reads == 0 { return "No reads depend on it alone" }
-  "{if is_ticked { "Keeping it restores" } else { "Canceling it loses" }} {counted(reads, "read")}"
+  "{if is_ticked { "Keeping it restores" } else { "Canceling it loses" }} {reads_in(horizon, reads)}"
 }
 
 // Stays over the ticks where the headline comes after them. A screen reader hears the headline.
@@ -42,7 +44,9 @@ pub view Tally(forecast: Forecast) {
   <dl class="tally" aria-hidden="true">
     <div><dt>"Saved each year"</dt><dd>{dollars(@totals.savings)}</dd></div>
     <div>
-      <dt>"Reads lost each year"</dt>
+      <dt>
+        {if forecast.horizon.is_later() { "Estimated reads lost" } else { "Reads lost each year" }}
+      </dt>
       <dd class.danger={@totals.reads_lost > 0}>{@totals.reads_lost.with_commas()}</dd>
     </div>
   </dl>
@@ -67,9 +71,15 @@ pub view Headline(forecast: Forecast) {
       }
     </div>
     <div>
-      <dt>"Reads lost each year"</dt>
+      <dt>{reads_lost_heading(forecast.horizon)}</dt>
       <dd class.danger={@totals.reads_lost > 0}>{@totals.reads_lost.with_commas()}</dd>
-      <dd>"{percent(@totals.reads_lost, forecast.held_reads)} of today's reading"</dd>
+      share = percent(@totals.reads_lost, forecast.held_reads)
+      if forecast.horizon.is_later() {
+        <dd>"{share} of the {forecast.held_reads.with_commas()} that would be held"</dd>
+        <dd>"Reads lost today: {forecast.reads_lost_today.with_commas()}"</dd>
+      } else {
+        <dd>"{share} of today's reading"</dd>
+      }
     </div>
     <div>
       <dt>"Journal years lost"</dt>

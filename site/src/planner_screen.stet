@@ -1,5 +1,6 @@
 // The first screen, where anyone can try a cancellation. The ticks are only in the address.
 import extra/data_table { Query }
+import ../../share/horizon { asked_in }
 import ../../share/ticks
 import ../../src/account
 import ../../src/catalog { ContractId }
@@ -12,6 +13,7 @@ import ./workbench { Workbench, running }
 
 view PlannerScreen(
   edit cancel: Text = "",
+  edit year: Text = "",
   edit search: Text = "",
   edit filter: Text = "",
   edit sort: Text = "",
@@ -21,6 +23,7 @@ view PlannerScreen(
   live forecast = await Server.forecasts.trial(
     ticks.read(@cancel).map(id => ContractId(id)),
     Query { search: @search, filter: @filter, sort: @sort, page: @page, page_size: @page_size },
+    asked_in(@year),
   )
   live query = Query {
     search: @search,
@@ -60,6 +63,7 @@ view PlannerScreen(
         forecast={@forecast}
         ticked={@ticked}
         query={@query}
+        year={edit @year}
         on.tick={@cancel = ticks.set(@cancel, Int(value.0), value.1)}
         on.query={(@search, @filter, @sort, @page, @page_size) = value.parts()}
       />

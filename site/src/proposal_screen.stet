@@ -5,6 +5,7 @@ import router
 import extra/data_table { Query }
 import widgets/dialog
 import widgets/relative_time { RelativeTime }
+import ../../share/horizon { asked_in }
 import ../../share/ticks
 import ../../src/proposals { ProposalDetails, Saved }
 import ./author_name { AuthorName }
@@ -15,19 +16,18 @@ import ./workbench { Workbench, running }
 
 view ProposalScreen(
   id: Text,
+  edit year: Text = "",
   edit search: Text = "",
   edit filter: Text = "",
   edit sort: Text = "",
   edit page: Int = 1,
   edit page_size: Int = 25,
 ) at "/proposals/{id}" in Shell {
-  live details = await Server.proposals.one(id, Query {
-    search: @search,
-    filter: @filter,
-    sort: @sort,
-    page: @page,
-    page_size: @page_size,
-  })
+  live details = await Server.proposals.one(
+    id,
+    Query { search: @search, filter: @filter, sort: @sort, page: @page, page_size: @page_size },
+    asked_in(@year),
+  )
 
   live query = Query {
     search: @search,
@@ -60,6 +60,7 @@ view ProposalScreen(
       forecast={@details.forecast}
       ticked={@ticked}
       query={@query}
+      year={edit @year}
       is_locked={not @details.may_edit}
       on.tick={Server.proposals.set_canceled(id, value.0, value.1)}
       on.query={(@search, @filter, @sort, @page, @page_size) = value.parts()}

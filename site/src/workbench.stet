@@ -1,30 +1,42 @@
 // The ticks beside their forecast, as the planner and a proposal both show them.
 import extra/data_table { Query }
+import ../../share/horizon { asked_in }
 import ../../src/catalog { ContractId }
 import ../../src/forecasts { Forecast }
+import ./chosen_year { EstimateNotice, YearPicker }
 import ./forecast_parts { ContractTicks, Headline, Tally }
 import ./journal_chart { JournalChart }
 
-// `ticked` runs ahead of the forecast while the server works out a new one.
+// `ticked` and `year` run ahead of the forecast while the server works out a new one.
 pub view Workbench(
   forecast: Forecast,
   ticked: List<ContractId>,
   query: Query,
+  edit year: Text,
   is_locked: Bool = false,
   on.tick: (ContractId, Bool),
   on.query: Query,
 ) {
-  <div class="workbench" class.stale={forecast.canceled != ticked}>
+  live horizon = forecast.horizon
+  live is_stale =
+    forecast.canceled != ticked or @horizon.year != (asked_in(@year) else @horizon.this_year)
+
+  <div class="workbench" class.stale={@is_stale}>
     <div class="picker">
-      <Tally forecast={forecast}/>
+      <div class="over-ticks">
+        <YearPicker horizon={@horizon} year={edit @year}/>
+        <Tally forecast={forecast}/>
+      </div>
       <ContractTicks
         choices={forecast.choices}
+        horizon={@horizon}
         ticked={ticked}
         is_locked={is_locked}
         on.tick={on.tick(value)}
       />
     </div>
     <div class="stack">
+      <EstimateNotice horizon={@horizon}/>
       <Headline forecast={forecast}/>
       <JournalChart forecast={forecast} query={query} on.query={on.query(value)}/>
     </div>

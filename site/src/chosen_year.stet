@@ -1,0 +1,26 @@
+// Choosing the year that a screen's figures are for.
+import ../../share/horizon { Horizon, asked_in }
+
+// `year` is the address's, which runs ahead of `horizon` while the server works out new figures.
+// It's left blank for the current year, so that a saved link goes on meaning the present.
+pub view YearPicker(horizon: Horizon, edit year: Text) {
+  <label class="year-picker">
+    "Year"
+    <select
+      value={asked_in(@year) else horizon.this_year}
+      on.change={@year = if value == horizon.this_year { "" } else { "{value}" }}
+    >
+      for choice in horizon.this_year..=horizon.last_on_offer() {
+        <option value="{choice}">"{choice}"</option>
+      }
+    </select>
+  </label>
+}
+
+pub view EstimateNotice(horizon: Horizon) {
+  if horizon.is_later() {
+    <p class="alert estimates">
+      "Looking ahead to {horizon.year}, if the cancellations are made now and the other contracts are renewed unchanged. The reads are estimates, which assume that articles of each age are read as much as they are today."
+    </p>
+  }
+}
