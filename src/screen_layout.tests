@@ -70,6 +70,29 @@ test "on a phone, the year can be chosen, and stays in view with the figures whi
   })
 }
 
+test "on a phone, a later year's chart fits with its new issues, and no label runs into another" {
+  set_time_limit(3m)
+  play(() => {
+    tab = sample_librarian().open_tab("/?cancel=1")
+    tab.resize(390, 800)
+    for year in ["2031", "2034", "2037"] {
+      tab.type("Year", year)
+      expect tab.bounding_boxes(css(".stretch, .next.band"))
+        .all(it => it.x >= 0.0 and it.x + it.width <= 390.0)
+      expect tab.count(css(".next.band")) == 25 and not tab.overflows_horizontally(css("main"))
+      labels = tab.bounding_boxes(css(".phone-axis span, .phone-axis .next"))
+      expect List
+        .filled_by(labels.size - 1, i => labels[i].overlaps(labels[i + 1]))
+        .all(it => not it)
+    }
+
+    tab.click("Last 10")
+    expect tab.texts(css(".phone-axis span")) == ["2028", "2030", "2032", "2034", "2036"]
+    expect tab.attribute(css(".phone-axis span", text: "2028"), "style") == "left: 0%;"
+    expect tab.attribute(css(".phone-axis .shade"), "style") == "width: 100%;"
+  })
+}
+
 test "wherever the contracts have the screen's width, each tick's figures are in view" {
   set_time_limit(3m)
   play(() => {

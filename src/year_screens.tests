@@ -24,12 +24,12 @@ test "the planner and a proposal give the chosen year's figures, with today's re
     tab.reload()
     expect tab.value("Year") == "2030" and tab.address().contains("year=2030")
     expect tab.has_text(css(".estimates"), "Looking ahead to 2030")
-    expect tab.texts(css(".headline dt"))[1] == "Estimated reads lost in 2030"
+    expect tab.texts(css(".headline dt"))[1] == "Estimated reads lost"
     expect headline(tab) == [
       "$1,000",
       "Meets the $1,000 target",
       "110",
-      "44.0% of the 250 that would be held",
+      "44.0% of the 250 held in 2030",
       "Reads lost today: 60",
       "2",
       "In 1 journal",
@@ -55,5 +55,31 @@ test "the figures are dimmed until the chosen year's have come" {
     tab.type("Year", "2030")
     expect tab.value("Year") == "2030" and tab.count(css(".stale")) == 1
     expect tab.count(css(".estimates")) == 0
+  })
+}
+
+test "a later year's chart runs to it, marks the years to come, and links to its download" {
+  play(() => {
+    campus = rented_campus()
+    campus.add_beta(none)
+    tab = campus.librarian.open_tab("/?cancel={campus.publisher}")
+    expect tab.count(css(".to-come")) == 0
+
+    tab.type("Year", "2029")
+    expect tab.texts(css(".legend li"))[3..5] == ["Not held in 2029", "Not begun yet: 2028–2029"]
+    expect tab.texts(css("thead th"))[3] == "Estimated reads lost"
+    lost = css(`[aria-label="2028–2029: Lost with Publisher"]`)
+    expect tab.attribute(lost, "style") == "left: 80%; width: 20%;"  // of 2020 to 2029
+    expect tab.attribute(lost, "data-tip") == "2028–2029: Lost with Publisher (110 estimated reads)"
+    expect tab.count(css(".years .shade")) == 3
+    expect tab.attribute(css("tbody tr:first-child .shade"), "style") == "width: 20%;"
+    expect tab.attribute("Download every journal", "href")
+      == "/forecast.csv?cancel={campus.publisher}&year=2029"
+
+    tab.click("Beta")
+    expect tab.is_visible("As it would be in 2029. Not begun yet: 2028–2029.")
+    expect tab.texts(css(".stretches strong")) == ["2024–2027", "2028–2029", "New issues"]
+    expect tab.texts(css(".stretches small"))
+      == ["Kept by Gateway", "Not held in 2029", "Not held in 2029"]
   })
 }

@@ -13,8 +13,12 @@ pub fn reads_in(horizon: Horizon, count: Int) -> Text {
   counted(count, if horizon.is_later() { "estimated read" } else { "read" })
 }
 
+pub fn reads_lost_label(horizon: Horizon) -> Text {
+  if horizon.is_later() { "Estimated reads lost" } else { "Reads lost" }
+}
+
 pub fn reads_lost_heading(horizon: Horizon) -> Text {
-  if horizon.is_later() { "Estimated reads lost in {horizon.year}" } else { "Reads lost each year" }
+  if horizon.is_later() { "Estimated reads lost" } else { "Reads lost each year" }
 }
 
 // A small loss is never rounded down to nothing.

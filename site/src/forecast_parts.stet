@@ -44,9 +44,7 @@ pub view Tally(forecast: Forecast) {
   <dl class="tally" aria-hidden="true">
     <div><dt>"Saved each year"</dt><dd>{dollars(@totals.savings)}</dd></div>
     <div>
-      <dt>
-        {if forecast.horizon.is_later() { "Estimated reads lost" } else { "Reads lost each year" }}
-      </dt>
+      <dt>{reads_lost_heading(forecast.horizon)}</dt>
       <dd class.danger={@totals.reads_lost > 0}>{@totals.reads_lost.with_commas()}</dd>
     </div>
   </dl>
@@ -75,7 +73,9 @@ pub view Headline(forecast: Forecast) {
       <dd class.danger={@totals.reads_lost > 0}>{@totals.reads_lost.with_commas()}</dd>
       share = percent(@totals.reads_lost, forecast.held_reads)
       if forecast.horizon.is_later() {
-        <dd>"{share} of the {forecast.held_reads.with_commas()} that would be held"</dd>
+        <dd>
+          "{share} of the {forecast.held_reads.with_commas()} held in {forecast.horizon.year}"
+        </dd>
         <dd>"Reads lost today: {forecast.reads_lost_today.with_commas()}"</dd>
       } else {
         <dd>"{share} of today's reading"</dd>

@@ -2,11 +2,13 @@
 import icons { Icon }
 import extra/data_table { FilterOption, Query }
 import widgets/dialog
+import ../../share/horizon { Horizon }
 import ../../share/ticks
 import ../../src/catalog { JournalId }
 import ../../src/forecasts { Forecast }
 import ../../src/outlooks { Outlook }
-import ./year_strip { Axis, AxisLabels, Legend, StretchList, YearStrip }
+import ./figures { reads_lost_label }
+import ./year_strip { Axis, AxisLabels, Legend, StretchList, YearStrip, not_begun }
 
 table Zoom | label: Str  | year_count: Int? {
   whole    | "All years" | none
@@ -18,14 +20,14 @@ pub view JournalChart(forecast: Forecast, query: Query, on.query: Query) {
   var zoom = Zoom.whole
   var open_id: JournalId? = none
   live rows = forecast.journals.rows
-  live axis = axis_for(@rows, forecast.horizon.year, @zoom)
+  live axis = axis_for(@rows, forecast.horizon, @zoom)
   live subjects = forecast.subjects.map(it => FilterOption { value: it, label: it })
   live columns = [
     data_table.column("title", "Journal", cell_class: "journal-cell"),
     data_table.column("subject", "Subject", options: @subjects, hidden: true),
     data_table.column("years", "Years", cell_class: "years-cell", has_data: false),
     data_table.column("years_lost", "Years lost"),
-    data_table.column("reads_lost", "Reads lost"),
+    data_table.column("reads_lost", reads_lost_label(forecast.horizon)),
   ]
   live table = data_table.table(
     @rows,
@@ -58,7 +60,7 @@ pub view JournalChart(forecast: Forecast, query: Query, on.query: Query) {
       }
     </div>
   </div>
-  <Legend/>
+  <Legend horizon={forecast.horizon}/>
   <div class="narrow-only phone-axis"><AxisLabels axis={@axis}/></div>
   <data_table.Table
     table={@table}
@@ -87,29 +89,34 @@ pub view JournalChart(forecast: Forecast, query: Query, on.query: Query) {
   </data_table.Table>
   <data_table.Footer table={@table}/>
   <p>
-    <a
-      class="button"
-      href="/forecast.csv?cancel={ticks.write(forecast.canceled.map(id => Int(id)))}"
-      download
-    >
+    <a class="button" href={download_link(forecast)} download>
       <Icon name={icons.download}/>"Download every journal"
     </a>
   </p>
   if @rows.first_where(row => row.id == @open_id) is some(row) {
-    <OutlookDialog outlook={row} on.close={@open_id = none}/>
+    <OutlookDialog outlook={row} horizon={forecast.horizon} on.close={@open_id = none}/>
   }
 }
 
-fn axis_for(rows: [Outlook], this_year: Int, zoom: Zoom) -> Axis {
-  count = zoom.year_count else return Axis.covering(rows, this_year)
-  Axis { first: this_year - count + 1, last: this_year }
+fn download_link(forecast: Forecast) -> Href {
+  cancel = ticks.write(forecast.canceled.map(id => Int(id)))
+  if not forecast.horizon.is_later() { return "/forecast.csv?cancel={cancel}" }
+  "/forecast.csv?cancel={cancel}&year={forecast.horizon.year}"
 }
 
-view OutlookDialog(outlook: Outlook, on.close) {
+fn axis_for(rows: [Outlook], horizon: Horizon, zoom: Zoom) -> Axis {
+  count = zoom.year_count else return Axis.covering(rows, horizon)
+  Axis { first: horizon.year - count + 1, horizon }
+}
+
+view OutlookDialog(outlook: Outlook, horizon: Horizon, on.close) {
   <dialog.Dialog aria-label={outlook.title} on.close={on.close()}>
     <div class="stack">
       <h2>{outlook.title}</h2>
-      <StretchList outlook={outlook}/>
+      if horizon.is_later() {
+        <p class="muted">"As it would be in {horizon.year}. {not_begun(horizon)}."</p>
+      }
+      <StretchList outlook={outlook} horizon={horizon}/>
       <div class="row">
         <a href="/journals/{Int(outlook.id)}">"Its contracts and reading counts"</a>
         <button class="end" autofocus on.click={on.close()}>"Close"</button>

@@ -60,7 +60,7 @@ view SummaryCard(letter: Str, summary: Summary) {
 
 view Differences(pair: Pair, query: Query, on.query: Query) {
   live rows = pair.journals.rows
-  live axis = Axis.covering(@rows.map(row => copy row.first), pair.horizon.year)
+  live axis = Axis.covering(@rows.map(row => copy row.first), pair.horizon)
   live columns = [
     data_table.column("title", "Journal", sortable: false, cell_class: "journal-cell"),
     data_table.column("years", "Years", cell_class: "years-cell", has_data: false),
@@ -77,7 +77,7 @@ view Differences(pair: Pair, query: Query, on.query: Query) {
     on.query: on.query(value),
   )
 
-  <div class="row"><data_table.Search table={@table}/><Legend/></div>
+  <div class="row"><data_table.Search table={@table}/><Legend horizon={pair.horizon}/></div>
   <div class="narrow-only phone-axis">
     <div class="lettered"><span></span><AxisLabels axis={@axis}/></div>
   </div>

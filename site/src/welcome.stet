@@ -1,10 +1,11 @@
 // What a visitor sees: an example of the chart, beside the sign-in form.
+import ../../share/horizon { Horizon }
 import ../../src/catalog { JournalId }
 import ../../src/outlooks { Outcome, Outlook, Stretch, Verdict }
 import ./sign_in { SignInForm }
 import ./year_strip { Axis, AxisLabels, Legend, YearStrip }
 
-const axis = Axis { first: 1985, last: 2025 }
+const axis = Axis { first: 1985, horizon: Horizon.today(2025) }
 
 fn stretch(first: Int, last: Int, outcome: Outcome, contract: Str) -> Stretch {
   reads = List.filled_by(last - first + 1, i => (first + i - 1975).pow(2))
@@ -42,7 +43,7 @@ pub view Welcome() {
       >
         <AxisLabels axis={axis}/>
         <YearStrip outlook={example()} axis={axis}/>
-        <Legend/>
+        <Legend horizon={axis.horizon}/>
       </div>
     </div>
     <SignInForm/>

@@ -36,8 +36,14 @@
 /* A band that's too narrow for its words has them only in its tooltip. */
 .slim .band { color: transparent }
 
+/* It's behind the bars, and its dashed edge is the end of the current year. */
+.to-come { border-left: 1px dashed var(--foreground); background: light-dark(#e9e2f6, #3a3250) }
+.swatch.to-come { border-radius: 0 }
+.shade { position: absolute; inset: -.25rem 0 -.25rem auto }
+.axis .shade { inset-block: 0 }
+
 .stretches small { white-space: normal }
-.bars, .band, .swatch { print-color-adjust: exact }
+.bars, .band, .swatch, .shade { print-color-adjust: exact }
 
 .axis { position: relative; height: 1.25rem }
 .axis span { position: absolute; padding-left: 3px; border-left: 1px solid var(--input) }
