@@ -28,7 +28,7 @@ main.flow:not(.narrow) { max-width: 90rem }
 .over-ticks { margin-bottom: .75rem }
 .year-picker { display: flex; align-items: center; gap: .5rem }
 .year-picker select { width: auto }
-.stale > .stack, .stale .tally > div { opacity: .55; transition: opacity .2s .2s }
+.stale > .stack, .stale .tally > div, .behind > :not(header) { opacity: .55; transition: opacity .2s .2s }
 
 .chart .years-cell { width: 100%; min-width: 18rem; padding-block: .375rem }
 .chart .journal-cell { min-width: 12rem; white-space: normal }

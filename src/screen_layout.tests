@@ -170,6 +170,9 @@ test "the figures stay on one line, whichever card has more words or longer numb
     for width in [1_024, 1_280, 1_920] {
       tab.resize(width, 800)
       expect are_in_one_line(tab)
+      tab.type("Year", "2028")
+      expect are_in_one_line(tab)
+      tab.type("Year", "2027")
     }
   })
 }
@@ -209,6 +212,8 @@ test "the longest name and address are shown whole, and hide no figure on any sc
     width = each(390, 1_024, 1_280)
     tab = librarian.open_tab("/proposals")
     tab.resize(width, 800)
+    expect has_figures_in_view(tab, width)
+    tab.type("Year", "2037")
     expect has_figures_in_view(tab, width)
     for address in [
       "/proposals",

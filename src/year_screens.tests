@@ -1,6 +1,6 @@
 // Choosing a year, through the page. The figures are worked out from the table in
 // rented_campus.tests.
-import test_tabs { BrowserTab, css }
+import test_tabs { BrowserTab, css, role }
 import server/scenarios
 import ./account { joined }
 import ./forecasts { headline }
@@ -50,10 +50,15 @@ test "the planner and a proposal give the chosen year's figures, with today's re
 
 test "the figures are dimmed until the chosen year's have come" {
   play(() => {
-    tab = rented_campus().librarian.open_tab("/")
+    librarian = rented_campus().librarian
+    id = propose(librarian, "Plan", [])
+    tab = librarian.open_tab(
+      each("/", "/proposals", "/proposals/{id}", "/proposals/{id}/against/{id}")
+    )
+    expect tab.count(css(".stale, .behind")) == 0
     tab.set_network(:offline)
     tab.type("Year", "2030")
-    expect tab.value("Year") == "2030" and tab.count(css(".stale")) == 1
+    expect tab.value("Year") == "2030" and tab.count(css(".stale, .behind")) == 1
     expect tab.count(css(".estimates")) == 0
   })
 }
@@ -81,5 +86,58 @@ test "a later year's chart runs to it, marks the years to come, and links to its
     expect tab.texts(css(".stretches strong")) == ["2024–2027", "2028–2029", "New issues"]
     expect tab.texts(css(".stretches small"))
       == ["Kept by Gateway", "Not held in 2029", "Not held in 2029"]
+  })
+}
+
+test "the comparison's figures, standings and warnings are for the chosen year" {
+  play(() => {
+    (campus, ann, bo) = (rented_campus(), joined("ann"), joined("bo"))
+    _ = (propose(ann, "Ann's", [campus.publisher]), propose(bo, "Bo's", [campus.archive]))
+    tab = bo.open_tab("/proposals")
+    expect tab.texts(css("tbody a")) == ["Ann's", "Bo's"]
+    expect tab.texts(css("tbody td:nth-child(5)")) == ["60", "100"]
+    standings: List<Text> = ["Meets the target with least loss", "Meets the target", "Outdone"]
+    expect tab.texts(css("tbody .badge")) == standings
+
+    tab.type("Year", "2030")
+    expect tab.texts(css("tbody a")) == ["Bo's", "Ann's"]
+    expect tab.texts(css("tbody td:nth-child(5)")) == ["40", "110"]
+    expect tab.texts(css("tbody .badge")) == standings
+    expect tab.texts(css("figcaption")) == ["Estimated reads lost in 2030 (lower is better)"]
+    expect tab.is_visible("Ann's: saves $1,000, loses 110 estimated reads")
+
+    tab.type("Year", "2032")
+    expect tab.texts(css("tbody tr:first-child td"))[4..6] == ["0", "5"]
+    expect tab.count(css(".warning")) == 0
+  })
+}
+
+test "side by side has the chosen year's figures and years" {
+  play(() => {
+    (campus, ann) = (rented_campus(), joined("ann"))
+    (first, second) = (propose(ann, "A", [campus.publisher]), propose(ann, "B", [campus.archive]))
+    tab = ann.open_tab("/proposals/{first}/against/{second}")
+    tab.type("Year", "2030")
+    expect tab.has_text(css(".estimates"), "Looking ahead to 2030")
+    expect tab.texts(css("article dd")) == ["$1,000", "110", "2", "1", "$1,000", "40", "5", "0"]
+    expect tab.texts(css("tbody td:not(.years-cell)")) == ["Alpha", "110", "0", "Old", "0", "40"]
+    expect tab.is_visible(role(:img, "2029–2030: Lost with Publisher"))
+    expect tab.count(css(".years .shade")) == 4
+  })
+}
+
+test "each screen shows 2037, and refuses an address with a year that isn't on offer" {
+  play(() => {
+    librarian = rented_campus().librarian
+    id = propose(librarian, "Plan", [])
+    path = each("/", "/proposals", "/proposals/{id}", "/proposals/{id}/against/{id}")
+    tab = librarian.open_tab("{path}?year=2037")
+    expect tab.has_text(css(".estimates"), "Looking ahead to 2037")
+    tab.visit("{path}?year=2027")
+    expect tab.value("Year") == "2027" and tab.count(css(".estimates")) == 0
+    for year in ["2026", "2038", "2030.5", "soon", "9".repeat(18), "9".repeat(30)] {
+      tab.visit("{path}?year={year}")
+      expect tab.is_visible("That year can't be shown. Choose one from 2027 to 2037.")
+    }
   })
 }

@@ -17,6 +17,11 @@ pub view YearPicker(horizon: Horizon, edit year: Text) {
   </label>
 }
 
+// Whether the figures that are showing are still another year's.
+pub fn is_behind(horizon: Horizon, year: Str) -> Bool {
+  horizon.year != (asked_in(year) else horizon.this_year)
+}
+
 pub view EstimateNotice(horizon: Horizon) {
   if horizon.is_later() {
     <p class="alert estimates">

@@ -2,24 +2,28 @@
 import icons { Icon }
 import router
 import extra/data_table
+import ../../share/horizon { asked_in }
 import ../../src/comparison { Overview, Ranked }
 import ./author_name { AuthorName }
-import ./figures { dollars }
+import ./chosen_year { EstimateNotice, YearPicker, is_behind }
+import ./figures { dollars, reads_lost_label }
 import ./layout { Shell }
 import ./trade_off_chart { Marker, TradeOffChart }
 
-view ProposalsScreen() at "/proposals" in Shell {
-  live overview = await Server.comparison.overview()
+view ProposalsScreen(edit year: Text = "") at "/proposals" in Shell {
+  live overview = await Server.comparison.overview(asked_in(@year))
 
   <title>"Proposals"</title>
-  <main class="flow">
+  <main class="flow" class.behind={is_behind(@overview.horizon, @year)}>
     <header>
       <hgroup>
         <h1>"Proposals"</h1>
         <p>"What colleagues have shared, and all of your own, worked out on today's contracts."</p>
       </hgroup>
+      <YearPicker horizon={@overview.horizon} year={edit @year}/>
       <a class="button primary" href="/"><Icon name={icons.plus}/>"Start a proposal"</a>
     </header>
+    <EstimateNotice horizon={@overview.horizon}/>
     if @overview.proposals.is_empty() {
       <div class="empty">
         <Icon name={icons.scale}/>
@@ -32,7 +36,11 @@ view ProposalsScreen() at "/proposals" in Shell {
           "This shows {@overview.shared_shown} of {@overview.shared_in_all.with_commas()} proposals that other people have shared: those that were created last. Standings are judged among the ones that are shown. Links to the rest still work."
         </p>
       }
-      <TradeOffChart proposals={@overview.proposals} target={@overview.target}/>
+      <TradeOffChart
+        proposals={@overview.proposals}
+        target={@overview.target}
+        horizon={@overview.horizon}
+      />
       <ProposalTable overview={@overview}/>
     }
   </main>
@@ -49,7 +57,7 @@ view ProposalTable(overview: Overview) {
       "summary.author.email",
     ]),
     data_table.column("summary.totals.savings", "Saved"),
-    data_table.column("summary.totals.reads_lost", "Reads lost"),
+    data_table.column("summary.totals.reads_lost", reads_lost_label(overview.horizon)),
     data_table.column("summary.totals.years_lost", "Years lost"),
     data_table.column("summary.totals.journals_stopped", "Journals stopped"),
     data_table.column("standing", "Standing"),

@@ -1,9 +1,11 @@
 // Two proposals next to each other, journal by journal.
 import extra/data_table { Query }
+import ../../share/horizon { Horizon, asked_in }
 import ../../src/comparison { Summary }
 import ../../src/side_by_side { Pair }
 import ./author_name { AuthorName }
-import ./figures { dollars }
+import ./chosen_year { EstimateNotice, YearPicker, is_behind }
+import ./figures { dollars, reads_lost_label }
 import ./forecast_parts { UncountedWarning }
 import ./layout { Shell }
 import ./year_strip { Axis, AxisLabels, Legend, YearStrip }
@@ -11,24 +13,30 @@ import ./year_strip { Axis, AxisLabels, Legend, YearStrip }
 view SideBySideScreen(
   first: Text,
   second: Text,
+  edit year: Text = "",
   edit search: Text = "",
   edit page: Int = 1,
   edit page_size: Int = 25,
 ) at "/proposals/{first}/against/{second}" in Shell {
-  live pair = await Server.side_by_side.pair(first, second, Query {
-    search: @search,
-    page: @page,
-    page_size: @page_size,
-  })
+  live pair = await Server.side_by_side.pair(
+    first,
+    second,
+    Query { search: @search, page: @page, page_size: @page_size },
+    asked_in(@year),
+  )
 
   live query = Query { search: @search, page: @page, page_size: @page_size }
 
   <title>"Side by side"</title>
-  <main class="flow">
-    <h1>"Side by side"</h1>
+  <main class="flow" class.behind={is_behind(@pair.horizon, @year)}>
+    <header>
+      <h1>"Side by side"</h1>
+      <YearPicker horizon={@pair.horizon} year={edit @year}/>
+    </header>
+    <EstimateNotice horizon={@pair.horizon}/>
     <div class="columns rivals">
-      <SummaryCard letter="A" summary={@pair.first}/>
-      <SummaryCard letter="B" summary={@pair.second}/>
+      <SummaryCard letter="A" summary={@pair.first} horizon={@pair.horizon}/>
+      <SummaryCard letter="B" summary={@pair.second} horizon={@pair.horizon}/>
     </div>
     <section>
       <h2>"Where they differ"</h2>
@@ -41,7 +49,7 @@ view SideBySideScreen(
   </main>
 }
 
-view SummaryCard(letter: Str, summary: Summary) {
+view SummaryCard(letter: Str, summary: Summary, horizon: Horizon) {
   <article class="card stack">
     <hgroup>
       <h2>"{letter}: " <a href="/proposals/{summary.id}">{summary.title}</a></h2>
@@ -50,7 +58,12 @@ view SummaryCard(letter: Str, summary: Summary) {
     </hgroup>
     <dl class="stats">
       <div><dt>"Saved"</dt><dd>{dollars(summary.totals.savings)}</dd></div>
-      <div><dt>"Reads lost"</dt><dd>{summary.totals.reads_lost.with_commas()}</dd></div>
+      <div>
+        <dt>
+          {if horizon.is_later() { "Est. reads lost" } else { "Reads lost" }}
+        </dt>
+        <dd>{summary.totals.reads_lost.with_commas()}</dd>
+      </div>
       <div><dt>"Years lost"</dt><dd>{summary.totals.years_lost.with_commas()}</dd></div>
       <div><dt>"Journals stopped"</dt><dd>{summary.totals.journals_stopped.with_commas()}</dd></div>
     </dl>
@@ -64,8 +77,12 @@ view Differences(pair: Pair, query: Query, on.query: Query) {
   live columns = [
     data_table.column("title", "Journal", sortable: false, cell_class: "journal-cell"),
     data_table.column("years", "Years", cell_class: "years-cell", has_data: false),
-    data_table.column("first.reads_lost", "Reads lost by A", sortable: false),
-    data_table.column("second.reads_lost", "Reads lost by B", sortable: false),
+    data_table.column("first.reads_lost", "{reads_lost_label(pair.horizon)} by A", sortable: false),
+    data_table.column(
+      "second.reads_lost",
+      "{reads_lost_label(pair.horizon)} by B",
+      sortable: false,
+    ),
   ]
   live table = data_table.table(
     @rows,

@@ -1,7 +1,8 @@
 // Plots each proposal by what it saves and the reading that it loses.
+import ../../share/horizon { Horizon }
 import ../../src/comparison { Ranked }
 import ../../src/ranking { Standing }
-import ./figures { counted, dollars }
+import ./figures { dollars, reads_in, reads_lost_heading }
 
 // An axis that runs from 0 to `end`, with a label at each `step`.
 data Scale { step: Int, end: Int }
@@ -22,13 +23,17 @@ fn Scale.place(self, value: Int) -> F64 { 100.0 * F64(value) / F64(@end) }
 
 fn Scale.marks(self) -> List<Int> { List.filled_by(@end / @step + 1, i => i * @step) }
 
-pub view TradeOffChart(proposals: List<Ranked>, target: Int) {
+pub view TradeOffChart(proposals: List<Ranked>, target: Int, horizon: Horizon) {
   live across =
     Scale.covering(max(target, proposals.map(it => it.summary.totals.savings).max() else 0))
   live up = Scale.covering(proposals.map(it => it.summary.totals.reads_lost).max() else 0)
 
   <figure>
-    <figcaption>"Reads lost each year " <span class="muted">"(lower is better)"</span></figcaption>
+    <figcaption>
+      "{reads_lost_heading(horizon)} "
+      if horizon.is_later() { "in {horizon.year} " }
+      <span class="muted">"(lower is better)"</span>
+    </figcaption>
     <div class="plot">
       if target > 0 {
         <div class="target" style.left="{@across.place(target)}%">
@@ -48,6 +53,7 @@ pub view TradeOffChart(proposals: List<Ranked>, target: Int) {
           shift={min(ties_before(proposals, i), max_abreast - 1)}
           across={@across}
           up={@up}
+          horizon={horizon}
         />
       }
     </div>
@@ -67,9 +73,9 @@ fn ties_before(proposals: [Ranked], position: Size) -> Int {
   })
 }
 
-view Point(row: Ranked, number: Int, shift: Int, across: Scale, up: Scale) {
+view Point(row: Ranked, number: Int, shift: Int, across: Scale, up: Scale, horizon: Horizon) {
   live totals = row.summary.totals
-  live summary = "{row.summary.title}: saves {dollars(@totals.savings)}, loses {counted(@totals.reads_lost, "read")}"
+  live summary = "{row.summary.title}: saves {dollars(@totals.savings)}, loses {reads_in(horizon, @totals.reads_lost)}"
 
   <a
     class="point"

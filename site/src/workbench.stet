@@ -1,9 +1,8 @@
 // The ticks beside their forecast, as the planner and a proposal both show them.
 import extra/data_table { Query }
-import ../../share/horizon { asked_in }
 import ../../src/catalog { ContractId }
 import ../../src/forecasts { Forecast }
-import ./chosen_year { EstimateNotice, YearPicker }
+import ./chosen_year { EstimateNotice, YearPicker, is_behind }
 import ./forecast_parts { ContractTicks, Headline, Tally }
 import ./journal_chart { JournalChart }
 
@@ -17,26 +16,25 @@ pub view Workbench(
   on.tick: (ContractId, Bool),
   on.query: Query,
 ) {
-  live horizon = forecast.horizon
-  live is_stale =
-    forecast.canceled != ticked or @horizon.year != (asked_in(@year) else @horizon.this_year)
-
-  <div class="workbench" class.stale={@is_stale}>
+  <div
+    class="workbench"
+    class.stale={forecast.canceled != ticked or is_behind(forecast.horizon, @year)}
+  >
     <div class="picker">
       <div class="over-ticks">
-        <YearPicker horizon={@horizon} year={edit @year}/>
+        <YearPicker horizon={forecast.horizon} year={edit @year}/>
         <Tally forecast={forecast}/>
       </div>
       <ContractTicks
         choices={forecast.choices}
-        horizon={@horizon}
+        horizon={forecast.horizon}
         ticked={ticked}
         is_locked={is_locked}
         on.tick={on.tick(value)}
       />
     </div>
     <div class="stack">
-      <EstimateNotice horizon={@horizon}/>
+      <EstimateNotice horizon={forecast.horizon}/>
       <Headline forecast={forecast}/>
       <JournalChart forecast={forecast} query={query} on.query={on.query(value)}/>
     </div>
