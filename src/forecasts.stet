@@ -27,6 +27,8 @@ pub data Forecast {
   journals: ServerPage<Outlook>,
 }
 
+export query current_year(_: User, now: Now) -> Int { time.date(now).year }
+
 export query trial(
   _: User,
   db: State,

@@ -139,5 +139,71 @@ test "each screen shows 2037, and refuses an address with a year that isn't on o
       tab.visit("{path}?year={year}")
       expect tab.is_visible("That year can't be shown. Choose one from 2027 to 2037.")
     }
+
+    tab.click(css("nav a", text: "Proposals"))
+    expect tab.address() == "/proposals" and tab.value("Year") == "2027"
+  })
+}
+
+fn is_for_2030(tab: BrowserTab) -> Bool {
+  tab.value("Year") == "2030" and tab.has_text(css(".estimates"), "Looking ahead to 2030")
+}
+
+test "the year follows a reader from the comparison to side by side and a proposal, and reloads" {
+  play(() => {
+    (campus, ann, bo) = (rented_campus(), joined("ann"), joined("bo"))
+    (anns, _) = (propose(ann, "Ann's", [campus.publisher]), propose(bo, "Bo's", [campus.archive]))
+    before = ann.send(Server.proposals.one(anns))
+    tab = bo.open_tab("/proposals")
+    tab.type("Year", "2030")
+    tab.reload()
+    tab.click(css("tbody tr:first-child input"))
+    tab.click(css("tbody tr:last-child input"))
+    for target in ["Compare two", "Ann's"] {
+      expect is_for_2030(tab)
+      tab.click(target)
+      expect is_for_2030(tab)
+      tab.reload()
+    }
+
+    expect is_for_2030(tab) and headline(tab)[2] == "110"
+    expect ann.send(Server.proposals.one(anns)) == before
+    expect ann.open_tab("/proposals/{anns}").value("Year") == "2027"
+  })
+}
+
+test "every other way between those screens keeps the year" {
+  play(() => {
+    (campus, ann) = (rented_campus(), joined("ann"))
+    tab = ann.open_tab("/?cancel={campus.publisher}&year=2030")
+    tab.click("Save as a proposal")
+    tab.type("Title", "Plan")
+    for target in [
+      "Save",
+      "Try a variation",
+      "Clear the ticks",
+      css("nav a", text: "Proposals"),
+      "Start a proposal",
+      css("nav a", text: "Proposals"),
+      css("nav a", text: "Planner"),
+      css("nav a", text: "Proposals"),
+      css(".brand"),
+      css("nav a", text: "Proposals"),
+      css(".point"),
+      css("nav a", text: "Proposals"),
+      css("tbody a"),
+    ] {
+      tab.click(target)
+      expect is_for_2030(tab)
+    }
+
+    tab.click("Delete proposal")
+    tab.click("Delete")
+    expect tab.address() == "/proposals?year=2030"
+
+    // The bar's links follow a year that's chosen on the screen, too.
+    tab.type("Year", "2031")
+    tab.click(css("nav a", text: "Planner"))
+    expect tab.address() == "/?year=2031"
   })
 }

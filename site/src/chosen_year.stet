@@ -17,6 +17,13 @@ pub view YearPicker(horizon: Horizon, edit year: Text) {
   </label>
 }
 
+// Every link from one of the screens that have a year to another goes through this.
+pub fn in_year(to: Href, horizon: Horizon) -> Href {
+  if not horizon.is_later() { return to }
+  separator = if to.contains("?") { "&" } else { "?" }
+  Href.on_this_site("{to}{separator}year={horizon.year}") else panic("it's one of our addresses")
+}
+
 // Whether the figures that are showing are still another year's.
 pub fn is_behind(horizon: Horizon, year: Str) -> Bool {
   horizon.year != (asked_in(year) else horizon.this_year)

@@ -5,7 +5,10 @@ import router
 import widgets/dialog
 import widgets/toasts
 import widgets/tooltips
+import ../../share/horizon { Horizon, asked_in }
 import ../../src/account
+import ../../src/forecasts
+import ./chosen_year { in_year }
 import ./sign_in { SignInAgain }
 
 // Goes around every screen, including the sign-in form.
@@ -26,16 +29,27 @@ pub view Shell(children: view()) in Layout {
   live is_librarian = await Server.account.is_librarian()
   live section = router.segments().first() else ""
 
+  // The links keep the chosen year, unless it's one that was refused.
+  live this_year = await Server.forecasts.current_year()
+  live horizon = Horizon.chosen(@this_year, asked_in(router.query("year") else "")) catch _ {
+    Horizon.today(@this_year)
+  }
+
   task live { await Server.follow_changes() }
 
   <div class="shell">
     <header>
-      <a class="brand" href="/"><Icon name={icons.library_big}/>"What Survives"</a>
+      <a class="brand" href={in_year("/", @horizon)}>
+        <Icon name={icons.library_big}/>"What Survives"
+      </a>
       <nav>
-        <a href="/" aria-current={if @section == "" { "page" }}>
+        <a href={in_year("/", @horizon)} aria-current={if @section == "" { "page" }}>
           <Icon name={icons.scissors}/>"Planner"
         </a>
-        <a href="/proposals" aria-current={if @section == "proposals" { "page" }}>
+        <a
+          href={in_year("/proposals", @horizon)}
+          aria-current={if @section == "proposals" { "page" }}
+        >
           <Icon name={icons.scale}/>"Proposals"
         </a>
         <a href="/journals" aria-current={if @section == "journals" { "page" }}>

@@ -69,7 +69,11 @@ view PlannerScreen(
       />
     }
     if @is_saving {
-      <NewProposalDialog canceled={@counting} on.close={@is_saving = false}/>
+      <NewProposalDialog
+        canceled={@counting}
+        horizon={@forecast.horizon}
+        on.close={@is_saving = false}
+      />
     }
   </main>
 }

@@ -2,12 +2,14 @@
 import editing { Draft }
 import router
 import widgets/dialog
+import ../../share/horizon { Horizon }
 import ../../src/catalog { ContractId }
 import ../../src/proposals
 import ../../src/state { Pitch }
+import ./chosen_year { in_year }
 import ./layout { Field, FormButtons }
 
-pub view NewProposalDialog(canceled: List<ContractId>, on.close) {
+pub view NewProposalDialog(canceled: List<ContractId>, horizon: Horizon, on.close) {
   var draft = Draft<Pitch>.blank()
 
   <dialog.Dialog aria-label="Save as a proposal" on.close={on.close()}>
@@ -16,7 +18,7 @@ pub view NewProposalDialog(canceled: List<ContractId>, on.close) {
       key={1}
       on.submit={
         id = await Server.proposals.create(canceled, form)
-        router.push("/proposals/{id}")
+        router.push(in_year("/proposals/{id}", horizon))
       }
     >
       <h2>"Save as a proposal"</h2>

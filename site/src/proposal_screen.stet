@@ -5,10 +5,11 @@ import router
 import extra/data_table { Query }
 import widgets/dialog
 import widgets/relative_time { RelativeTime }
-import ../../share/horizon { asked_in }
+import ../../share/horizon { Horizon, asked_in }
 import ../../share/ticks
 import ../../src/proposals { ProposalDetails, Saved }
 import ./author_name { AuthorName }
+import ./chosen_year { in_year }
 import ./figures { counted }
 import ./layout { Shell }
 import ./proposal_forms { RewordDialog }
@@ -88,15 +89,21 @@ view Heading(details: ProposalDetails) {
       }
     </hgroup>
     <div class="row">
-      <a class="button" class.primary={not details.may_edit} href="/?cancel={@variation}">
+      <a
+        class="button"
+        class.primary={not details.may_edit}
+        href={in_year("/?cancel={@variation}", details.forecast.horizon)}
+      >
         <Icon name={icons.scissors}/>"Try a variation"
       </a>
-      if details.may_edit { <AuthorButtons saved={@saved}/> }
+      if details.may_edit {
+        <AuthorButtons saved={@saved} horizon={details.forecast.horizon}/>
+      }
     </div>
   </header>
 }
 
-view AuthorButtons(saved: Saved) {
+view AuthorButtons(saved: Saved, horizon: Horizon) {
   live decision = calls.deciding_on(saved)
   var is_rewording = false
 
@@ -105,7 +112,7 @@ view AuthorButtons(saved: Saved) {
 
     if await dialog.confirm("Delete {saved.pitch.title}?", accept: "Delete", is_destructive: true) {
       await Server.proposals.delete(@decision.seen)
-      router.push("/proposals")
+      router.push(in_year("/proposals", horizon))
     }
   }
 

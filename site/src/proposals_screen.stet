@@ -2,10 +2,10 @@
 import icons { Icon }
 import router
 import extra/data_table
-import ../../share/horizon { asked_in }
+import ../../share/horizon { Horizon, asked_in }
 import ../../src/comparison { Overview, Ranked }
 import ./author_name { AuthorName }
-import ./chosen_year { EstimateNotice, YearPicker, is_behind }
+import ./chosen_year { EstimateNotice, YearPicker, in_year, is_behind }
 import ./figures { dollars, reads_lost_label }
 import ./layout { Shell }
 import ./trade_off_chart { Marker, TradeOffChart }
@@ -21,7 +21,9 @@ view ProposalsScreen(edit year: Text = "") at "/proposals" in Shell {
         <p>"What colleagues have shared, and all of your own, worked out on today's contracts."</p>
       </hgroup>
       <YearPicker horizon={@overview.horizon} year={edit @year}/>
-      <a class="button primary" href="/"><Icon name={icons.plus}/>"Start a proposal"</a>
+      <a class="button primary" href={in_year("/", @overview.horizon)}>
+        <Icon name={icons.plus}/>"Start a proposal"
+      </a>
     </header>
     <EstimateNotice horizon={@overview.horizon}/>
     if @overview.proposals.is_empty() {
@@ -75,14 +77,21 @@ view ProposalTable(overview: Overview) {
       <label><input type="checkbox" checked={edit @is_only_mine}/>"Only mine"</label>
     }
     view buttons() {
-      <button disabled={@table.selected.size != 2} on.click={compare(@table.selected_rows())}>
+      <button
+        disabled={@table.selected.size != 2}
+        on.click={compare(@table.selected_rows(), overview.horizon)}
+      >
         <Icon name={icons.columns_2}/>"Compare two"
       </button>
     }
     view cell(row, field) {
       totals = row.summary.totals
       match field {
-        "summary.title" => <TitleCell row={row} number={number_of(overview, row)}/>
+        "summary.title" => <TitleCell
+          row={row}
+          number={number_of(overview, row)}
+          horizon={overview.horizon}
+        />
         "summary.author.name" => <div><AuthorName author={row.summary.author}/></div>
         "summary.totals.savings" => "{dollars(totals.savings)}"
         "summary.totals.reads_lost" => "{totals.reads_lost.with_commas()}"
@@ -94,9 +103,9 @@ view ProposalTable(overview: Overview) {
   </data_table.DataTable>
 }
 
-fn compare(selected: [Ranked]) {
+fn compare(selected: [Ranked], horizon: Horizon) {
   [first, second] = selected else return
-  router.push("/proposals/{first.summary.id}/against/{second.summary.id}")
+  router.push(in_year("/proposals/{first.summary.id}/against/{second.summary.id}", horizon))
 }
 
 // The number that it has in the chart.
@@ -106,11 +115,11 @@ fn number_of(overview: Overview, row: Ranked) -> Int {
       else overview.proposals.size)
 }
 
-view TitleCell(row: Ranked, number: Int) {
+view TitleCell(row: Ranked, number: Int, horizon: Horizon) {
   <div class="proposal-cell">
     <Marker standing={row.standing} label="{number}"/>
     <div>
-      <a href="/proposals/{row.summary.id}">{row.summary.title}</a>
+      <a href={in_year("/proposals/{row.summary.id}", horizon)}>{row.summary.title}</a>
       if not row.summary.is_shared { <span class="badge">"Draft"</span> }
       <small>
         {if row.summary.cancels.is_empty() { "Cancels nothing" } else { row.summary.cancels }}

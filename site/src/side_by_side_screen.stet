@@ -4,7 +4,7 @@ import ../../share/horizon { Horizon, asked_in }
 import ../../src/comparison { Summary }
 import ../../src/side_by_side { Pair }
 import ./author_name { AuthorName }
-import ./chosen_year { EstimateNotice, YearPicker, is_behind }
+import ./chosen_year { EstimateNotice, YearPicker, in_year, is_behind }
 import ./figures { dollars, reads_lost_label }
 import ./forecast_parts { UncountedWarning }
 import ./layout { Shell }
@@ -52,7 +52,9 @@ view SideBySideScreen(
 view SummaryCard(letter: Str, summary: Summary, horizon: Horizon) {
   <article class="card stack">
     <hgroup>
-      <h2>"{letter}: " <a href="/proposals/{summary.id}">{summary.title}</a></h2>
+      <h2>
+        "{letter}: " <a href={in_year("/proposals/{summary.id}", horizon)}>{summary.title}</a>
+      </h2>
       <p>"By " <AuthorName author={summary.author}/></p>
       <p>"Cancels {if summary.cancels.is_empty() { "nothing" } else { summary.cancels }}."</p>
     </hgroup>

@@ -2,6 +2,7 @@
 import ../../share/horizon { Horizon }
 import ../../src/comparison { Ranked }
 import ../../src/ranking { Standing }
+import ./chosen_year { in_year }
 import ./figures { dollars, reads_in, reads_lost_heading }
 
 // An axis that runs from 0 to `end`, with a label at each `step`.
@@ -79,7 +80,7 @@ view Point(row: Ranked, number: Int, shift: Int, across: Scale, up: Scale, horiz
 
   <a
     class="point"
-    href="/proposals/{row.summary.id}"
+    href={in_year("/proposals/{row.summary.id}", horizon)}
     aria-label={@summary}
     data-tip={@summary}
     style.left="{across.place(@totals.savings)}%"
