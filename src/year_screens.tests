@@ -72,7 +72,7 @@ test "a later year's chart runs to it, marks the years to come, and links to its
 
     tab.type("Year", "2029")
     expect tab.texts(css(".legend li"))[3..5] == ["Not held in 2029", "Not begun yet: 2028–2029"]
-    expect tab.texts(css("thead th"))[3] == "Estimated reads lost"
+    expect tab.texts(css("thead th"))[3] == "Est. reads lost"
     lost = css(`[aria-label="2028–2029: Lost with Publisher"]`)
     expect tab.attribute(lost, "style") == "left: 80%; width: 20%;"  // of 2020 to 2029
     expect tab.attribute(lost, "data-tip") == "2028–2029: Lost with Publisher (110 estimated reads)"

@@ -13,8 +13,9 @@ pub fn reads_in(horizon: Horizon, count: Int) -> Text {
   counted(count, if horizon.is_later() { "estimated read" } else { "read" })
 }
 
+// This is for a column, where there's little room.
 pub fn reads_lost_label(horizon: Horizon) -> Text {
-  if horizon.is_later() { "Estimated reads lost" } else { "Reads lost" }
+  if horizon.is_later() { "Est. reads lost" } else { "Reads lost" }
 }
 
 pub fn reads_lost_heading(horizon: Horizon) -> Text {

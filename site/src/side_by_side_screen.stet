@@ -61,9 +61,7 @@ view SummaryCard(letter: Str, summary: Summary, horizon: Horizon) {
     <dl class="stats">
       <div><dt>"Saved"</dt><dd>{dollars(summary.totals.savings)}</dd></div>
       <div>
-        <dt>
-          {if horizon.is_later() { "Est. reads lost" } else { "Reads lost" }}
-        </dt>
+        <dt>{reads_lost_label(horizon)}</dt>
         <dd>{summary.totals.reads_lost.with_commas()}</dd>
       </div>
       <div><dt>"Years lost"</dt><dd>{summary.totals.years_lost.with_commas()}</dd></div>
