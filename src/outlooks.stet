@@ -4,7 +4,7 @@ part proofs/verdicts
 import fields
 import extra/data_table { Query, ServerPage }
 import ../share/horizon { Horizon }
-import ./catalog { ContractId, Journal, JournalId }
+import ./catalog { ContractId, CoverageId, Journal, JournalId }
 import ./holding { Loss, Run }
 import ./journals
 import ./library { Library, Title }
@@ -176,6 +176,53 @@ pub fn page(shelves: Library, canceled: Set<ContractId>, query: Query) -> Server
   }
 
   paging.page_of(query, found, it => outlook(shelves, it.place, canceled))
+}
+
+// ## What must never happen
+
+// Nobody who looked ahead is surprised when the year comes, if nothing has been changed. Each
+// verdict's contract is judged in that year too, by `Verdict.is_true_of`.
+pub proof fn the_year_comes_as_foreseen(
+  db: State,
+  canceled: Set<ContractId>,
+  horizon: Horizon,
+  ahead: Outlook,
+  arrived: Outlook,
+) {
+  require ahead.id == arrived.id and ahead.is_true_of(db, horizon, canceled)
+  require arrived.is_true_of(db, Horizon { this_year: horizon.year, year: horizon.year }, canceled)
+  claim ahead.stretches.first()?.first == arrived.stretches.first()?.first
+    and ahead.stretches.last()?.last == arrived.stretches.last()?.last
+  claim ahead.years_lost == arrived.years_lost
+  claim ahead.new_issues?.outcome == arrived.new_issues?.outcome
+  claim every one in ahead.stretches {
+    every other in arrived.stretches {
+      every year in one.first..=one.last {
+        if other.first <= year <= other.last { one.verdict.outcome == other.verdict.outcome }
+      }
+    }
+  }
+}
+
+// Nobody is told that a title which is only had under embargoes gets new issues or the chosen
+// year's, or that any of it is theirs to keep.
+pub proof fn an_embargo_promises_nothing_new_or_lasting(
+  db: State,
+  as_of: Int,
+  canceled: Set<ContractId>,
+  id: JournalId,
+  year: Int,
+  said: Verdict,
+) {
+  require said.is_true_of(db, as_of, canceled, id, year)
+  require every key: CoverageId {
+    if db.coverage.row(key) is some(line) and line.journal_id == id {
+      line.extent.embargo is some(years) and years >= 1
+    }
+  }
+
+  claim said.outcome is not :owned
+  claim if year >= as_of { said.outcome is :not_held }
 }
 
 // ## What a reader is promised

@@ -62,6 +62,10 @@ proof fn Holding.adds_up(self, count: Int, is_counted: fn(Int) -> Bool) {
 
   if count > 0 {
     @adds_up(count - 1, is_counted)
-    range_list_join(@first_year, @eras[count - 1].first, end)
+    era = @eras[count - 1]
+    prove range_list(era.first, end)
+        .sum(year => if is_counted(year) { @reads.get(year - @years_ahead) else 0 } else { 0 })
+      == if is_counted(era.first) { era.reads } else { 0 }
+    range_list_join(@first_year, era.first, end)
   }
 }
