@@ -1,10 +1,12 @@
 import calls { Edit, Seen }
+import json
 import server/access_test { Customer }
 import server/scenarios { Checkpoint, Reply, TestClient, anonymous, checkpoint }
 import server/two_worlds
 import ./account { joined, mailed_code, signed_in }
 import ./campus { Campus, small_campus }
 import ./catalog { Contract, ContractId, Extent, Masthead, PaidYears }
+import ./comparison
 import ./contracts
 import ./coverage
 import ./journal_sheet { csv_file }
@@ -81,13 +83,15 @@ test "nobody else can tell what's in a draft, not even an admin" with scenarios 
   set_time_limit(5m)
   two_worlds.run(play, worlds => {
     (campus, ann, bo) = (small_campus(), joined("ann"), joined("bo"))
-    _ = worlds.secretly_either(
+    shared = propose(bo, "Earlier", [campus.archive])
+    draft = worlds.secretly_either(
       owner: ann,
-      outsiders: [bo, copy campus.librarian, anonymous()],
+      outsiders: [copy bo, copy campus.librarian, anonymous()],
       () => ann.post_call(Server.proposals.create([campus.bundle], Pitch { title: "Bold" }, false)),
       () => ann.post_call(Server.proposals.create([campus.single], Pitch { title: "Mild" }, false)),
     )
 
+    for outsider in [copy bo, copy campus.librarian] { look_for(outsider, draft, shared) }
     edit_the_catalog(campus)
   })
 }
@@ -98,14 +102,16 @@ test "nobody else can tell that there's a draft at all" with scenarios {
   two_worlds.run(play, worlds => {
     (campus, ann, bo) = (small_campus(), joined("ann"), joined("bo"))
     campus.change(campus.single, contract => { contract.cost = 1_000 })
-    _ = propose(bo, "Earlier", [campus.single])
-    _ = worlds.secretly(
+    shared = propose(bo, "Earlier", [campus.single])
+    draft = worlds.secretly(
       owner: ann,
       outsiders: [copy bo, copy campus.librarian, anonymous()],
       () => ann.post_call(
         Server.proposals.create([campus.archive], Pitch { title: "Mild" }, false)
       ),
     )
+
+    for outsider in [copy bo, copy campus.librarian] { look_for(outsider, draft, shared) }
 
     // These would show a shared counter, a title that's taken, or a contract that's still ticked.
     _ = propose(bo, "Mild", [campus.archive, campus.single])
@@ -133,6 +139,17 @@ test "loading the sample and choosing a password don't hint at a draft either" w
     admin.send(Server.sample.load())
     admin.send(Server.sample.remove())
   })
+}
+
+// two_worlds has too many combinations of ids and years to try them all.
+fn look_for(outsider: TestClient, draft: Reply, shared: Str) {
+  id = json.decode<Text>(draft.body)
+  for year in [none, some(2030), some(2038)] {
+    _ = outsider.post_call(Server.comparison.overview(year))
+    _ = outsider.post_call(Server.proposals.one(id, year: year))
+    _ = outsider.post_call(Server.side_by_side.pair(id, shared, year: year))
+    _ = outsider.post_call(Server.side_by_side.pair(shared, id, year: year))
+  }
 }
 
 // two_worlds can't make up these calls by itself.

@@ -3,7 +3,8 @@
 
 The proofs take src/meaning.stet's word for what the brief means, and stop at a query's result. This
 has its own reading of the brief, and goes from the imports to the pages of the chart and the
-download. The years are few, so that contracts often meet or just miss.
+download, for this year and for later ones. The years are few, so that contracts often meet or just
+miss.
 """
 import csv
 import io
@@ -16,20 +17,61 @@ from built_server import (
 
 JOURNALS, CONTRACTS = 400, 7
 PAST = range(THIS_YEAR - 9, THIS_YEAR + 1)
-NEXT_YEAR = THIS_YEAR + 1
+LAST_ON_OFFER = THIS_YEAR + 10
 LABELS = {
     "Kept by a contract": "subscribed",
     "Kept by permanent rights": "owned",
     "Lost": "lost",
-    "Not held today": "not_held",
 }
 
 chance = random.Random(1)
 
 
 @dataclass
+class Row:
+    """A row of a contract's titles. `last` and `embargo` are their cells, which may be blank."""
+
+    terms: dict
+    first: int
+    last: object
+    has_rights: bool
+    embargo: object
+
+    def covers(self, year, chosen):
+        is_withheld = self.embargo and year > chosen - self.embargo
+        return self.first <= year <= (self.last or year) and not is_withheld
+
+    def is_paid_for(self, year):
+        paid = self.terms.get("permanent")
+        return self.has_rights and paid and paid["first"] <= year <= paid["last"]
+
+
+@dataclass
+class Record:
+    """A journal as it was imported."""
+
+    first: int
+    last: object
+    counts: dict
+    rows: list = field(default_factory=list)
+
+    def seen_in(self, chosen):
+        years = range(self.first, min(self.last or chosen + 1, chosen + 1) + 1)
+        moved = {year + chosen - THIS_YEAR: count for year, count in self.counts.items()}
+        journal = Journal(years, moved)
+        for year in years:
+            rows = [row for row in self.rows if row.covers(year, chosen)]
+            journal.suppliers[year] = {it.terms["name"] for it in rows if not it.terms["has_ended"]}
+            journal.owners[year] = {it.terms["name"] for it in rows if it.is_paid_for(year)}
+        return journal
+
+
+@dataclass
 class Journal:
-    """`years` has next year if new issues are due. The last two give contracts' names by year."""
+    """A journal in the chosen year.
+
+    `years` has the one after that if new issues are due. The last two give contracts' names by year.
+    """
 
     years: range
     reads: dict
@@ -53,19 +95,20 @@ class Journal:
 
 
 def some_years():
-    """Returns a first year, a cell for the last, and the years up to next year that they span."""
+    """Returns a first year, and a cell for the last."""
     first = chance.choice(PAST)
-    last = chance.choice(["", chance.randrange(first, NEXT_YEAR + 2)])
-    return first, last, range(first, min(last or NEXT_YEAR, NEXT_YEAR) + 1)
+    latest = chance.choice([THIS_YEAR + 2, LAST_ON_OFFER + 2])
+    return first, chance.choice(["", chance.randint(first, latest)])
 
 
 def add_journals():
     journals, rows = {}, [["Title", "First year", "Last year", *PAST]]
     for number in chance.sample(range(JOURNALS), JOURNALS):
-        first, last, years = some_years()
+        first, last = some_years()
+        years = range(first, (last or THIS_YEAR) + 1)
         most = chance.choice([0, 3, 999, 999])  # Nobody reads some of them.
         reads = {y: chance.randint(0, most) for y in years if y in PAST and chance.random() < 0.7}
-        journals[f"Journal {number}"] = Journal(years, reads)
+        journals[f"Journal {number}"] = Record(first, last, reads)
         rows.append([f"Journal {number}", first, last, *(reads.get(y, "") for y in PAST)])
     upload("journal_sheet/upload", sheet(rows))
     return journals
@@ -75,20 +118,16 @@ def add_contract(number, journals):
     """Returns its id and its terms. A journal may have several of its rows, which may overlap."""
     terms = {"name": f"Deal {number}", "cost": chance.randrange(9_999), "has_ended": number > 4}
     first_paid, last_paid = sorted(chance.choices(PAST, k=2))
-    paid = range(first_paid, last_paid + 1) if number % 3 else []
-    if paid:
+    if number % 3:
         terms["permanent"] = {"first": first_paid, "last": last_paid}
     contract_id = call("contracts/add", contract=terms)
 
-    rows = [TITLE_HEADINGS]
+    rows = [[*TITLE_HEADINGS, "Embargo"]]
     for title in chance.choices(list(journals), k=JOURNALS // 2):
-        (first, last, years), has_rights = some_years(), chance.random() < 0.7
-        rows.append([title, first, last, "yes" if has_rights else "no"])
-        for year in years:
-            if not terms["has_ended"]:
-                journals[title].suppliers.setdefault(year, set()).add(terms["name"])
-            if has_rights and year in paid:
-                journals[title].owners.setdefault(year, set()).add(terms["name"])
+        (first, last), embargo = some_years(), chance.choice(["", "", "", 0, 1, 2, 5, 20])
+        rights = chance.choice(["", "no"] if embargo else ["", "no", "yes"])
+        rows.append([title, first, last, rights, embargo])
+        journals[title].rows.append(Row(terms, first, last, rights != "no" and not embargo, embargo))
     upload("title_sheet/upload", sheet(rows), contract_id=contract_id)
     return contract_id, terms
 
@@ -111,53 +150,60 @@ def all_rows(export, query, **arguments):
             return rows
 
 
-def check_chart(journals, canceled, ids):
+def check_chart(journals, chosen, canceled, ids):
     said = []
-    for row in all_rows("forecasts/trial", {"sort": "title"}, canceled=ids):
+    for row in all_rows("forecasts/trial", {"sort": "title"}, canceled=ids, year=chosen):
         title = row["title"]
         for stretch in row["stretches"]:
             years, verdict = range(stretch["first"], stretch["last"] + 1), stretch["verdict"]
             assert stretch["reads"] == [journals[title].reads.get(year, 0) for year in years]
             said += [(title, year, verdict["outcome"], verdict["contract"]) for year in years]
         if verdict := row.get("new_issues"):
-            said.append((title, NEXT_YEAR, verdict["outcome"], verdict["contract"]))
+            said.append((title, chosen + 1, verdict["outcome"], verdict["contract"]))
     check_years(journals, canceled, said)
 
     lost = {title: it.years_that_are("lost", canceled) for title, it in journals.items()}
-    affected = all_rows("forecasts/trial", {"filter": "affected:yes"}, canceled=ids)
+    affected = all_rows("forecasts/trial", {"filter": "affected:yes"}, canceled=ids, year=chosen)
     assert sorted(row["title"] for row in affected) == sorted(t for t in lost if lost[t])
     assert [row["reads_lost"] for row in affected] == sorted(
         (journals[t].reads_in(lost[t]) for t in lost if lost[t]), reverse=True
     )
 
 
-def check_download(journals, canceled, ids):
-    text = download(f"/forecast.csv?cancel={'-'.join(map(str, ids))}").decode("utf-8-sig")
+def check_download(journals, chosen, canceled, ids):
+    text = download(f"/forecast.csv?cancel={'-'.join(map(str, ids))}&year={chosen}")
+    is_later = chosen > THIS_YEAR
+    labels = {**LABELS, f"Not held in {chosen}" if is_later else "Not held today": "not_held"}
+    reads_heading = f"Estimated reads a year in {chosen}" if is_later else "Reads a year"
     said = []
-    for row in csv.DictReader(io.StringIO(text, newline="")):
-        years = [NEXT_YEAR]
+    for row in csv.DictReader(io.StringIO(text.decode("utf-8-sig"), newline="")):
+        years = [chosen + 1]
         if row["From"] != "New issues":
             years = range(int(row["From"]), int(row["To"]) + 1)
-            assert int(row["Reads a year"]) == journals[row["Title"]].reads_in(years)
-        said += [(row["Title"], year, LABELS[row["Outcome"]], row["Contract"]) for year in years]
+            assert int(row[reads_heading]) == journals[row["Title"]].reads_in(years)
+        said += [(row["Title"], year, labels[row["Outcome"]], row["Contract"]) for year in years]
     check_years(journals, canceled, said)
 
 
-def check_figures(journals, running, canceled, ids):
+def check_figures(journals, today, chosen, running, canceled, ids):
     def reads_that_are(outcome, ticks):
         return sum(it.reads_in(it.years_that_are(outcome, ticks)) for it in journals.values())
 
-    forecast = call("forecasts/trial", canceled=ids)
+    new_issues = chosen + 1
+    forecast = call("forecasts/trial", canceled=ids, year=chosen)
     lost = [(it, it.years_that_are("lost", canceled)) for it in journals.values()]
-    hit = [it for it, years in lost if years - {NEXT_YEAR}]
+    hit = [it for it, years in lost if years - {new_issues}]
     assert forecast["totals"] == {
         "savings": sum(running[name] for name in canceled & running.keys()),
         "reads_lost": reads_that_are("lost", canceled),
-        "years_lost": sum(len(years - {NEXT_YEAR}) for _, years in lost),
+        "years_lost": sum(len(years - {new_issues}) for _, years in lost),
         "journals_hit": len(hit),
-        "journals_stopped": sum(NEXT_YEAR in years for _, years in lost),
+        "journals_stopped": sum(new_issues in years for _, years in lost),
         "journals_uncounted": sum(not it.reads for it in hit),
     }, forecast["totals"]
+    assert forecast["reads_lost_today"] == sum(
+        it.reads_in(it.years_that_are("lost", canceled)) for it in today.values()
+    )
     assert forecast["held_reads"] == sum(reads_that_are(it, set()) for it in ["subscribed", "owned"])
     assert {it["name"]: it["reads_at_stake"] for it in forecast["choices"]} == {
         name: reads_that_are("lost", canceled | {name}) - reads_that_are("lost", canceled - {name})
@@ -165,36 +211,38 @@ def check_figures(journals, running, canceled, ids):
     }
 
 
-def check_pair(journals, ids_by_name, first, second):
-    first_id, second_id = (
-        call(
-            "proposals/create",
-            canceled=[ids_by_name[name] for name in names], pitch={"title": "Plan"}, is_shared=True,
-        )
-        for names in [first, second]
-    )
-    rows = all_rows("side_by_side/pair", {}, first_id=first_id, second_id=second_id)
+def check_pair(journals, chosen, first, first_id, second, second_id):
+    rows = all_rows("side_by_side/pair", {}, first_id=first_id, second_id=second_id, year=chosen)
     assert sorted(row["title"] for row in rows) == sorted(
         title for title, it in journals.items()
         if it.years_that_are("lost", first) != it.years_that_are("lost", second)
     )
 
 
+def propose(ids):
+    return call("proposals/create", canceled=ids, pitch={"title": "Plan"}, is_shared=True)
+
+
 def check():
-    journals = add_journals()
-    contracts = [add_contract(number, journals) for number in range(CONTRACTS)]
+    records = add_journals()
+    contracts = [add_contract(number, records) for number in range(CONTRACTS)]
     ids_by_name = {terms["name"]: contract_id for contract_id, terms in contracts}
     running = {terms["name"]: terms["cost"] for _, terms in contracts if not terms["has_ended"]}
+    today = {title: it.seen_in(THIS_YEAR) for title, it in records.items()}
 
-    earlier = set()
+    earlier = set(), propose([])
     for size in range(CONTRACTS + 1):
         canceled = set(chance.sample(list(ids_by_name), size))  # Some of these have ended.
         ids = [ids_by_name[name] for name in sorted(canceled)]
-        check_chart(journals, canceled, ids)
-        check_download(journals, canceled, ids)
-        check_figures(journals, running, canceled, ids)
-        check_pair(journals, ids_by_name, earlier, canceled & running.keys())
-        earlier = canceled & running.keys()
+        ticked = canceled & running.keys()
+        latest = ticked, propose([ids_by_name[name] for name in sorted(ticked)])
+        for chosen in [THIS_YEAR, THIS_YEAR + 1 + size, LAST_ON_OFFER]:
+            journals = {title: it.seen_in(chosen) for title, it in records.items()}
+            check_chart(journals, chosen, canceled, ids)
+            check_download(journals, chosen, canceled, ids)
+            check_figures(journals, today, chosen, running, canceled, ids)
+            check_pair(journals, chosen, *earlier, *latest)
+        earlier = latest
 
 
 with fresh_server():
