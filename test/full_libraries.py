@@ -17,6 +17,7 @@ from built_server import (
 
 MAX_ENTRIES, CONTRACT_ENTRIES, PROPOSALS = 250_000, 100, 30
 OLDEST = 1665
+YEARS = [THIS_YEAR, THIS_YEAR + 10]  # the ones that are chosen
 
 # A browser has to read all of it. Chromium's tab crashed on one of 590 MB.
 MAX_COMPARISON_BYTES = 10_000_000
@@ -65,18 +66,25 @@ def add_journals(shape):
     upload_in_parts("journal_sheet/upload", ["Title", "Subject", "First year", *years], rows)
 
 
+def span(first, last):
+    return ((1 << max(last - first + 1, 0)) - 1) << first - OLDEST
+
+
 def add_contract(shape, number, journal_numbers):
-    """Returns its id, and the years of each journal that it supplies."""
+    """Returns its id, and for each chosen year, the years of each journal that it supplies."""
     terms = {"name": shape.text(f"Deal {number}.", 300), "note": shape.text("", 4_000), "cost": 1}
     contract_id = call("contracts/add", contract=terms)
-    rows, supplied = [], defaultdict(int)
+    rows, supplied = [], {chosen: defaultdict(int) for chosen in YEARS}
     for journal in journal_numbers:
         first, last = sorted(chance.choices(range(shape.first_year, THIS_YEAR + 1), k=2))
         last = first if shape.is_patchy else last
-        rows.append([shape.title(journal), first, last, "no"])
-        supplied[journal] |= ((1 << last - first + 1) - 1) << first - OLDEST
+        embargo = chance.randint(1, 20) if not shape.is_patchy and chance.random() < 0.1 else ""
+        rows.append([shape.title(journal), first, "" if embargo else last, "no", embargo])
+        for chosen in YEARS:
+            supplied[chosen][journal] |= span(first, chosen - embargo if embargo else last)
     if rows:
-        upload_in_parts("title_sheet/upload", TITLE_HEADINGS, rows, contract_id=contract_id)
+        headings = [*TITLE_HEADINGS, "Embargo"]
+        upload_in_parts("title_sheet/upload", headings, rows, contract_id=contract_id)
     return contract_id, supplied
 
 
@@ -90,22 +98,27 @@ def fill(shape):
     return dict(add_contract(shape, number, covered) for number in range(shape.contracts)), each
 
 
-def expected_totals(shape, contracts, canceled):
+def expected_totals(shape, contracts, canceled, chosen):
     held, kept = defaultdict(int), defaultdict(int)
     for contract_id, supplied in contracts.items():
-        for journal, years in supplied.items():
+        for journal, years in supplied[chosen].items():
             held[journal] |= years
             kept[journal] |= 0 if contract_id in canceled else years
-    lost = sum((years & ~kept[journal]).bit_count() for journal, years in held.items())
-    return {"savings": len(canceled), "years_lost": lost, "reads_lost": lost * shape.reads}
+    lost = [years & ~kept[journal] for journal, years in held.items()]
+    counted = span(shape.first_year + chosen - THIS_YEAR, chosen)
+    return {
+        "savings": len(canceled),
+        "years_lost": sum(years.bit_count() for years in lost),
+        "reads_lost": sum((years & counted).bit_count() for years in lost) * shape.reads,
+    }
 
 
 def ask(export, **arguments):
     return timed(f"  {export}", lambda: call(export, **arguments))
 
 
-def comparison():
-    overview = ask("comparison/overview")
+def comparison(year=None):
+    overview = ask("comparison/overview", year=year)
     size = len(json.dumps(overview, ensure_ascii=False).encode())
     assert size <= MAX_COMPARISON_BYTES, f"the comparison is {size:,} bytes"
     return overview
@@ -138,8 +151,7 @@ def check_plans(shape, contracts, crowd):
     """The admin and each of `crowd` share as many proposals as they may."""
     every = list(contracts)
     choices = [every, [], every[1:], chance.sample(every, len(every) // 2)]
-    totals = [expected_totals(shape, contracts, set(canceled)) for canceled in choices]
-    expected = {}
+    saved_choices = {}
     for author in [None, *crowd]:
         for number in range(PROPOSALS):
             choice = number if number < len(choices) else 0
@@ -147,17 +159,29 @@ def check_plans(shape, contracts, crowd):
             saved = call(
                 "proposals/create", author, canceled=choices[choice], pitch=pitch, is_shared=True
             )
-            expected[saved] = totals[choice].items()
+            saved_choices[saved] = choice
 
+    for chosen in YEARS:
+        print(f" {chosen}:")
+        totals = [expected_totals(shape, contracts, set(canceled), chosen) for canceled in choices]
+        expected = {saved: totals[choice].items() for saved, choice in saved_choices.items()}
+        check_figures(shape, chosen, every, totals[0], expected)
+
+
+def check_figures(shape, chosen, every, all_canceled, expected):
+    """`expected` has each proposal's totals by its id, in the order that they were saved."""
     for query in [{}, {"sort": "-title", "search": "subject", "page_size": 1_000}]:
-        forecast = ask("forecasts/trial", canceled=every, query=query)
-        assert totals[0].items() <= forecast["totals"].items(), forecast["totals"]
+        forecast = ask("forecasts/trial", canceled=every, query=query, year=chosen)
+        assert all_canceled.items() <= forecast["totals"].items(), forecast["totals"]
         assert forecast["journals"]["total"] == shape.journals
 
     first, second, *_ = expected
-    assert expected[first] <= ask("proposals/one", id=first)["forecast"]["totals"].items()
-    ranked = [it["summary"] for it in comparison()["proposals"]]
-    pair = ask("side_by_side/pair", first_id=first, second_id=second, query={"page_size": 1_000})
+    one = ask("proposals/one", id=first, year=chosen)
+    assert expected[first] <= one["forecast"]["totals"].items()
+    ranked = [it["summary"] for it in comparison(chosen)["proposals"]]
+    pair = ask(
+        "side_by_side/pair", first_id=first, second_id=second, query={"page_size": 1_000}, year=chosen
+    )
     assert {it["id"] for it in ranked} == {*list(expected)[:PROPOSALS], *list(expected)[-200:]}
     assert len(ranked) == PROPOSALS + 200
     for summary in [*ranked, pair["first"], pair["second"]]:
@@ -166,8 +190,8 @@ def check_plans(shape, contracts, crowd):
     def years_lost(row):
         return int(row[3]) - int(row[2]) + 1 if row[4] == "Lost" else 0
 
-    address = f"/forecast.csv?cancel={'-'.join(map(str, every))}"
-    assert sum_over_rows(address, years_lost) == totals[0]["years_lost"]
+    address = f"/forecast.csv?cancel={'-'.join(map(str, every))}&year={chosen}"
+    assert sum_over_rows(address, years_lost) == all_canceled["years_lost"]
 
 
 def check_changes(shape, first_contract):

@@ -68,6 +68,16 @@ with fresh_server(STET_MEMORY="1G"):  # as README.md says
         at_once = readers.map(lambda _: call("forecasts/trial", canceled=[deal]), range(12))
         assert timed("12 readers at once", lambda: list(at_once)) == [forecast] * 12
 
+    # Ten more years are lost, and each of them takes the count of an earlier one.
+    def look_ahead():
+        return call("forecasts/trial", canceled=[deal], year=year(2037))
+
+    ahead = timed("ten years ahead", look_ahead)
+    assert ahead["totals"] == {**LOST, "years_lost": 1_815_000, "reads_lost": 1_815_000}
+    assert ahead["reads_lost_today"] == LOST["reads_lost"]
+    with ThreadPoolExecutor(12) as readers:
+        assert list(readers.map(lambda _: look_ahead(), range(12))) == [ahead] * 12
+
     # A download that's under way doesn't hold up an import, or show any of it.
     with fetch(f"/forecast.csv?cancel={deal}") as reply:
         reply.readline()
