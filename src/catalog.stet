@@ -105,17 +105,15 @@ pub fn Extent.tidied(self) -> Extent {
   if @has_embargo() { self } else { Extent { ..self, embargo: none } }
 }
 
-// The fixed years that it comes to in the year `as_of`, since an embargo moves every January.
-pub fn Extent.fixed_in(self, as_of: Int) -> Extent {
+// What an Extent comes to in one year, since an embargo moves every January. It's never saved.
+pub data FixedExtent { first_year: Year, last_year: Year? = none, has_rights: Bool = true }
+
+pub fn Extent.fixed_in(self, as_of: Int) -> FixedExtent {
+  Extent { first_year, last_year, has_rights, .. } = self
   embargo = @embargo else 0
-  if embargo == 0 { return self }
+  if embargo == 0 { return FixedExtent { first_year, last_year, has_rights } }
   newest = Year.of(as_of - embargo) else panic("the clock is centuries out")
-  Extent {
-    first_year: @first_year,
-    last_year: min(@last_year else newest, newest),
-    has_rights: false,
-    embargo: none,
-  }
+  FixedExtent { first_year, last_year: min(last_year else newest, newest), has_rights: false }
 }
 
 // A contract has several of these for one journal if there's a gap in its years.

@@ -14,9 +14,9 @@ pub type Holding {
   pub readonly last_year: Year,
   pub readonly is_still_published: Bool,
   pub readonly has_counts: Bool,
-  pub readonly years_ahead: Int,
   pub readonly sources: List<Source>,
   pub readonly reads: ProofOnly<Map<Int, ReadCount>>,
+  pub readonly years_ahead: ProofOnly<Int>,
   eras: List<Era>,
 }
   claim @has_counts == (@reads.size > 0)
@@ -57,9 +57,9 @@ pub fn Holding.new(
     last_year,
     is_still_published,
     has_counts: not reads.is_empty(),
-    years_ahead,
     sources,
     reads: proof_only(reads),
+    years_ahead: proof_only(years_ahead),
     eras,
   }
 }

@@ -1,4 +1,4 @@
-import ./catalog { Extent, PaidYears }
+import ./catalog { FixedExtent, PaidYears }
 
 const bundle = ContractId(1)
 const archive = ContractId(2)
@@ -9,7 +9,7 @@ fn source(contract_id: ContractId, first_year: Year, last_year: Year?) -> Source
     contract_id,
     has_ended: false,
     permanent: none,
-    extent: Extent { first_year, last_year },
+    extent: FixedExtent { first_year, last_year },
   }
 }
 
@@ -60,7 +60,7 @@ test "permanent rights reach only the covered years that they apply to" {
     == [(1990, Fate.not_held), (2020, Fate.owned(bundle))]
   expect acta([recent]).new_issues(Set.of([bundle])) == :lost(bundle)
 
-  rented = Source { ..recent, extent: Extent { first_year: 2020, has_rights: false } }
+  rented = Source { ..recent, extent: FixedExtent { first_year: 2020, has_rights: false } }
   expect acta([rented]).loss(Set.of([bundle])).years == 8
 }
 
@@ -106,7 +106,7 @@ fn source_from(drawn: Drawn) -> Source {
     contract_id: ContractId(drawn.contract),
     has_ended: drawn.has_ended,
     permanent: drawn.paid.map(((first, last)) => paid(first, last)),
-    extent: Extent {
+    extent: FixedExtent {
       first_year: drawn.first,
       last_year: drawn.last.map(year => Year(year)),
       has_rights: drawn.has_rights,

@@ -1,10 +1,14 @@
 // What becomes of one year of one journal if some contracts are canceled. The claims are written in
 // the terms of the `spec` functions at the end, which share no code with what they judge.
-import ./catalog { ContractId, Extent, PaidYears }
+import ./catalog { ContractId, FixedExtent, PaidYears }
 
-// One contract's coverage of the journal, with the terms of that contract that matter here. Any
-// embargo has been turned into a last year, by `Extent.fixed_in`.
-pub data Source { contract_id: ContractId, has_ended: Bool, permanent: PaidYears?, extent: Extent }
+// One contract's coverage of the journal, with the terms of that contract that matter here.
+pub data Source {
+  contract_id: ContractId,
+  has_ended: Bool,
+  permanent: PaidYears?,
+  extent: FixedExtent,
+}
 
 // A year that's kept names the contract behind it, and one that's lost names a contract that it
 // goes with. One that's `not_held` can't be read with nothing canceled either, so there's nothing
