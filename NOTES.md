@@ -51,10 +51,12 @@ How large a library can be:
 ## Other rules
 - Money is in whole dollars a year, and the current year is the one in UTC.
 - The planner, a proposal's screen, the comparison and side by side offer the current year, which is the default, and the next ten. The choice is in the address, and follows the reader between those screens and into the forecast's download. Any other year is refused in words.
+- The year is forgotten on going to any other screen, such as Journals.
 - In a later year, the ticked contracts were canceled now, and the other running ones renewed unchanged. Permanent rights and fixed last years stay as recorded.
 - Looking N years ahead, each year has the count recorded for the year N before it, or no reads if there's none.
 - For a later year, the screens and the download name it, and call the reads estimates. The planner and a proposal's screen also give today's reads lost, and charts mark the years that haven't begun.
 - A journal's years run from its first to the chosen one, or to its last if that's earlier. "New issues" is the fate of the year after the chosen one, which is shown beside them, and isn't in the years or reads lost.
+- A later year's download is called what-survives-YEAR.csv. There and on the screens, "Not held today" becomes "Not held in" that year.
 - An embargo is 1 to 20 whole years. Blank or 0 means none, and anything else is refused. It's shown wherever its row's years are.
 - In a title list, a blank under Permanent rights means no if the row has an embargo, and otherwise yes.
 - If a contract has no permanent rights, its rows' form has no box for them, and entering an embargo says no to them. Removing an embargo in the form doesn't turn them back on.
@@ -83,4 +85,4 @@ How large a library can be:
 - A download shows the library as it was when the download began, and is cut off after 30 minutes.
 - Up to 12 downloads are sent at once, and 3 to one person. Any more wait their turn, for up to two minutes.
 - A library that was over the limit before there was one still opens. It can be corrected and cut down, but can't grow.
-- The sample can only be loaded into an empty library. Its Academic Gateway has a three-year embargo. Removing it leaves what has been added since, a target that a librarian set, and any sample journal that an added contract covers. Until then the planner says that there's made-up data, while any of its journals, its contracts or its target is left.
+- The sample can only be loaded into an empty library. Its Academic Gateway has a three-year embargo, though in a sample that was loaded before there were embargoes it keeps its last year. Removing it leaves what has been added since, a target that a librarian set, and any sample journal that an added contract covers. Until then the planner says that there's made-up data, while any of its journals, its contracts or its target is left.
