@@ -27,6 +27,7 @@ pub data Forecast {
   journals: ServerPage<Outlook>,
 }
 
+// The page's own clock may be wrong, and its bar has to know which years are on offer.
 export query current_year(_: User, now: Now) -> Int { time.date(now).year }
 
 export query trial(

@@ -1,6 +1,6 @@
 #!/usr/bin/env python3
 """The comparison works when a crowd shares proposals that each cancel 2,450 long-named contracts."""
-from built_server import call, joined, server_with_mail, timed
+from built_server import THIS_YEAR, call, joined, server_with_mail, timed
 from full_libraries import Shape, comparison, expected_totals, fill
 
 shape = Shape("the most contracts", journals=100, contracts=2_450, has_longest_text=True)
@@ -18,5 +18,5 @@ with server_with_mail() as log:
     shown = [it["summary"] for it in overview["proposals"]]
     assert sorted(it["id"] for it in shown) == sorted(created[-200:])
     assert (overview["shared_shown"], overview["shared_in_all"]) == (200, 840)
-    totals = expected_totals(shape, contracts, set(every))
+    totals = expected_totals(shape, contracts, set(every), THIS_YEAR)
     assert all(totals.items() <= it["totals"].items() for it in shown)

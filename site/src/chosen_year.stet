@@ -36,3 +36,9 @@ pub view EstimateNotice(horizon: Horizon) {
     </p>
   }
 }
+
+test "a link keeps its own query, even with every contract of a full library ticked" {
+  ticks = "123456-".repeat(2_500)
+  later = Horizon { this_year: 2027, year: 2030 }
+  expect "{in_year("/?cancel={ticks}", later)}" == "/?cancel={ticks}&year=2030"
+}
