@@ -1,7 +1,7 @@
 # Notes
 
 ## Open questions
-None.
+- Should a year that's paid for in advance be recordable? "Add a year of rights" is meant to tick every running contract that has rights, but nobody can record rights to a year that hasn't begun. That rule is kept, so a contract whose rights already reach the current year is listed, and can't be ticked until January.
 
 ## Rules that always hold
 Who may see and do what:
@@ -43,6 +43,11 @@ Looking ahead:
 - A row with an embargo of E covers nothing later than E years before the chosen year, so never new issues. Its first and last years still apply.
 - A row with an embargo is only rented, whatever rights its contract has. One that says yes to permanent rights is refused.
 
+Adding a year of rights:
+- Only a librarian or an admin can add a year, and it changes nothing but the last year of the ticked contracts' rights.
+- A confirmation is saved whole or not at all. It never adds more than one year to a contract, even if it's sent twice, or two librarians confirm the same list.
+- If a ticked contract has ended, been deleted or had its rights changed since the list was opened, nothing is saved, and the librarian is told which it was.
+
 How large a library can be:
 - No change takes a library past the limit in README.md. One that would is refused whole, in words that give the limit.
 - A valid spreadsheet of up to 10 MB that keeps within that limit is imported whole, and a refused one changes nothing.
@@ -63,6 +68,10 @@ How large a library can be:
 - A title list with no Embargo column is refused whole if it would replace an embargoed row, and the title is named.
 - If a year is covered in several ways, a remaining contract is named before a permanent right.
 - Permanent rights reach only the years that the contract covers of a title, and a librarian can leave a title out of them.
+- "Add a year of rights" lists the running contracts that have permanent rights, in order of name, or says that there are none. Each has its rights as they are and as they'll be, and starts out ticked, unless they already reach the current year.
+- That list stays as it was opened, even after a refusal. Confirming covers the ticks on all of its pages, whatever is searched for, and says how many contracts were changed, which may be 0.
+- A contract's rights count as changed if their first or last year isn't what the list shows. Any other edit, such as to its cost, its name or its titles, is kept, and doesn't stop a confirmation.
+- A refused confirmation names up to ten contracts, each with its reason, and counts the rest.
 - A contract that has ended costs nothing, can't be ticked, and keeps only its permanent rights. Deleting one forgets those too.
 - A proposal's figures always come from today's catalog. If a contract that it ticks has ended or been deleted, it says so, and leaves that out.
 - On a narrow screen, the year, the savings and the reads lost stay in view above the contracts while someone ticks.
