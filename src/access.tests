@@ -168,14 +168,14 @@ fn edit_the_catalog(campus: Campus) {
 
 const catalog_routes = """
   /_calls/journals/* /_calls/readings/* /_calls/journal_sheet/* /journals.csv
-  /_calls/contracts/* /_calls/coverage/* /_calls/title_sheet/* /contracts/*
+  /_calls/contracts/* /_calls/coverage/* /_calls/title_sheet/* /_calls/rights/* /contracts/*
   /_calls/target/* /_calls/sample/* /_calls/forecasts/* /forecast.csv
   """
 
 // List what a lower role may use after `except`, so that a route that's added later is refused too.
 const only_for_librarians = """
   /_calls/people/* /_calls/journals/* /_calls/readings/* /_calls/contracts/* /_calls/target/*
-  /_calls/coverage/* /_calls/sample/* /_calls/journal_sheet/* /_calls/title_sheet/*
+  /_calls/coverage/* /_calls/sample/* /_calls/journal_sheet/* /_calls/title_sheet/* /_calls/rights/*
   except /_calls/journals/list /_calls/journals/one /_calls/journals/providers
   /_calls/contracts/list /_calls/contracts/one
   /_calls/target/get /_calls/coverage/list /_calls/sample/contents

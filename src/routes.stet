@@ -16,6 +16,7 @@ import ./people
 import ./proposals
 import ./readings
 import ./reset
+import ./rights
 import ./sample
 import ./sheet_download
 import ./side_by_side
@@ -51,6 +52,7 @@ pub fn add(edit router: backend.Router) {
   people.add_routes(edit router)
   readings.add_routes(edit router)
   reset.add_routes(edit router)
+  rights.add_routes(edit router)
   sample.add_routes(edit router)
   target.add_routes(edit router)
   router.with(planning_options, group => {
