@@ -5,10 +5,12 @@ import extra/data_table
 import ../../share/years
 import ../../src/account
 import ../../src/contracts { ListedContract }
+import ../../src/rights { Offer }
 import ../../src/target
 import ./contract_forms { NewContractDialog, TargetDialog }
 import ./figures { dollars }
 import ./layout { Shell }
+import ./rights_dialog { AddYearDialog }
 
 data Row {
   id: Int,
@@ -42,6 +44,7 @@ view ContractsScreen() at "/contracts" in Shell {
   live rows = @listed.map(row_of)
   var is_adding = false
   var is_setting_target = false
+  var offers: List<Offer>? = none  // as they were when the list was opened
 
   <title>"Contracts"</title>
   <main class="flow">
@@ -53,6 +56,9 @@ view ContractsScreen() at "/contracts" in Shell {
       if @is_librarian {
         <button on.click={@is_setting_target = true}>
           <Icon name={icons.target}/>"Set the target"
+        </button>
+        <button on.click={@offers = await Server.rights.offers()}>
+          <Icon name={icons.calendar_plus}/>"Add a year of rights"
         </button>
         <button class="primary" on.click={@is_adding = true}>
           <Icon name={icons.plus}/>"Add a contract"
@@ -71,6 +77,9 @@ view ContractsScreen() at "/contracts" in Shell {
     </dl>
     <ContractTable rows={@rows}/>
     if @is_adding { <NewContractDialog on.close={@is_adding = false}/> }
+    if @offers is some(offers) {
+      <AddYearDialog offers={offers} on.close={@offers = none}/>
+    }
     if @is_setting_target {
       <TargetDialog amount={@savings_target} on.close={@is_setting_target = false}/>
     }
