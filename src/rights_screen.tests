@@ -31,11 +31,13 @@ test "closing the list changes nothing, and confirming it adds a year that outla
     expect cells(tab)
       == ["Publisher", "2022–2026", "2022–2027", "Society", "2022–2024", "2022–2025"]
     expect tab.is_checked("Publisher") and tab.is_checked("Society")
+    tab.type("Search this list", "soc")
     tab.click("Society")
     if each(true, false) { tab.click("Cancel") } else { tab.press("escape") }
     expect campus.contracts() == before and tab.count(css("dialog")) == 0
 
     tab.click("Add a year of rights")
+    expect tab.is_checked("Publisher") and tab.is_checked("Society")
     tab.click("Confirm")
     expect tab.is_visible("2 contracts were changed.") and tab.count(css("dialog")) == 0
     expect rights_on_screen(tab) == ["2022–2025", "2022–2027", "None", "2022–2023"]

@@ -2,7 +2,7 @@
 import test_tabs { BoundingBox, BrowserTab, css }
 import server/scenarios { TestClient }
 import ./account { joined_as, signed_in }
-import ./catalog { Contract, ContractId }
+import ./catalog { Contract, ContractId, PaidYears }
 import ./forecasts
 import ./journal_sheet { csv_file }
 import ./main { play }
@@ -228,6 +228,71 @@ test "the longest name and address are shown whole, and hide no figure on any sc
       expect not tab.overflows_horizontally(css("main"))
       expect not tab.bounding_boxes(css("dd, .plot")).any(figure => figure.overlaps(box))
       if width > 390 and address.contains("against") { expect are_in_one_line(tab) }
+    }
+  })
+}
+
+// Whether the list for adding a year needs no scrolling sideways, and has its buttons in view.
+fn fits(tab: BrowserTab, width: Int, height: Int) -> Bool {
+  not tab.overflows_horizontally(css("dialog"))
+    and not tab.overflows_horizontally(css(".offers"))
+    and tab.bounding_boxes(css("dialog td, dialog label, dialog li, dialog button"))
+      .all(box => box.x >= 0.0 and box.x + box.width <= F64(width))
+    and tab.bounding_boxes(css("dialog .alert, dialog footer"))
+      .all(box => box.y >= 0.0 and box.y + box.height <= F64(height))
+}
+
+fn long_name(number: Int) -> Text { "{number}".pad_end(300).replace(" ", "W") }
+
+test "on a phone, 2,450 contracts with the longest names get a year, with no scrolling sideways" {
+  set_time_limit(5m)
+  play(() => {
+    librarian = signed_in("admin")
+    permanent = PaidYears { first: 2020, last: 2025 }
+    for number in 1..=2_450 {
+      _ = librarian.send(Server.contracts.add(Contract {
+        name: long_name(number),
+        cost: 1,
+        permanent,
+      }))
+    }
+
+    (tab, late) = (librarian.open_tab("/contracts"), librarian.open_tab("/contracts"))
+    (width, height) = each((320, 568), (390, 800))
+    for opened in [copy late, copy tab] {
+      opened.resize(width, height)
+      opened.click("Add a year of rights")
+    }
+
+    expect tab.texts(css("dialog tbody td"))[..3] == [long_name(1), "2020–2025", "2020–2026"]
+    expect fits(tab, width, height) and not tab.overflows_horizontally(css("main"))
+    tab.click(long_name(25))
+    expect tab.is_visible("2,449 of 2,450 ticked")
+    tab.click(css("dialog nav button", text: "98"))
+    expect tab.is_checked(long_name(2_450)) and fits(tab, width, height)
+    tab.click(css("dialog nav button", text: "1"))
+    tab.click(long_name(25))
+    tab.click("Confirm")
+    expect tab.is_visible("2,450 contracts were changed.")
+    expect librarian.send(Server.contracts.list())
+      .all(it => it.contract.permanent == PaidYears { first: 2020, last: 2026 })
+
+    late.click("Confirm")
+    expect late.is_visible("And 2,440 more.") and fits(late, width, height)
+  })
+}
+
+test "the list for adding a year fits any screen, with a long name that can't be ticked" {
+  play(() => {
+    librarian = sample_librarian()
+    permanent = PaidYears { first: 2020, last: 2027 }
+    _ = librarian.send(Server.contracts.add(Contract { name: long_name(1), cost: 1, permanent }))
+    tab = librarian.open_tab("/contracts")
+    tab.click("Add a year of rights")
+    expect not tab.is_focused("Search this list")  // or a phone's keyboard would cover the list
+    for (width, height) in [(320, 568), (800, 390), (1_280, 800)] {
+      tab.resize(width, height)
+      expect fits(tab, width, height)
     }
   })
 }

@@ -73,7 +73,8 @@ def span(first, last):
 def add_contract(shape, number, journal_numbers):
     """Returns its id, and for each chosen year, the years of each journal that it supplies."""
     terms = {"name": shape.text(f"Deal {number}.", 300), "note": shape.text("", 4_000), "cost": 1}
-    contract_id = call("contracts/add", contract=terms)
+    paid = {"first": OLDEST, "last": THIS_YEAR - 1}  # Every row is left out of these rights.
+    contract_id = call("contracts/add", contract={**terms, "permanent": paid})
     rows, supplied = [], {chosen: defaultdict(int) for chosen in YEARS}
     for journal in journal_numbers:
         first, last = sorted(chance.choices(range(shape.first_year, THIS_YEAR + 1), k=2))
@@ -201,6 +202,8 @@ def check_changes(shape, first_contract):
 
     rows = ([shape.title(n), 7] for n in range(shape.journals))
     timed("  import", lambda: upload_in_parts("journal_sheet/upload", ["Title", THIS_YEAR], rows))
+    ticks = [{"id": it["id"], **it["paid"]} for it in ask("rights/offers")]
+    assert ask("rights/add_year", ticks=ticks) == {"added": shape.contracts}
     ask("contracts/delete", seen=call("contracts/one", id=first_contract))
     call("journals/add", masthead=one_more)
 

@@ -40,7 +40,7 @@ pub view AddYearDialog(offers: List<Offer>, on.close) {
 
   // It's not a form, or Enter in the search box would confirm it.
   <dialog.Dialog class="add-year" aria-label="Add a year of rights" on.close={on.close()}>
-    <h2>"Add a year of rights"</h2>
+    <h2 tabindex="-1" autofocus>"Add a year of rights"</h2>
     if offers.is_empty() {
       <p>"No running contract has permanent rights."</p>
       <footer><button on.click={on.close()}>"Close"</button></footer>
@@ -68,7 +68,7 @@ view OfferTable(rows: List<Row>, edit ticked: Set<ContractId>) {
   live table = data_table.table(rows, row => "{Int(row.id)}", @columns)
 
   // DataTable's toolbar would let someone hide the column of ticks.
-  <div class="offers stack">
+  <div class="offers">
     <data_table.Search table={@table} label="Search this list"/>
     <data_table.Table table={@table} label="Contracts with permanent rights">
       view cell(row, field) {
