@@ -60,7 +60,7 @@ test "faculty can't tell the address of someone who only has a draft" with scena
   two_worlds.run(play, except: ["POST /_calls/account/sign_in"], worlds => {
     (admin, bo, since) = (signed_in("admin"), joined("bo"), checkpoint())
     id = propose(bo, "Plan", [])
-    _ = worlds.secretly_either(
+    draft = worlds.secretly_either(
       owner: admin,
       outsiders: [copy bo, anonymous()],
       () => invite_a_drafter(admin, "cy", since),
@@ -68,22 +68,24 @@ test "faculty can't tell the address of someone who only has a draft" with scena
     )
 
     _ = bo.send(Server.side_by_side.pair(id, id))
+    look_for(draft, [id], [copy bo, anonymous()])
   })
 }
 
 fn invite_a_drafter(admin: TestClient, mailbox: Str, since: Checkpoint) -> Reply {
-  reply = admin.post_call(Server.people.invite("Cy", "{mailbox}@example.com", :faculty))
+  admin.send(Server.people.invite("Cy", "{mailbox}@example.com", :faculty))
   anonymous().send(Server.reset.set_password(mailed_code(mailbox, since), "a-password"))
   author = signed_in(mailbox)
-  author.send(Server.proposals.set_shared(propose(author, "Mild", []), false))
-  reply
+  draft = author.post_call(Server.proposals.create([], Pitch { title: "Mild" }, true))
+  author.send(Server.proposals.set_shared(json.decode<Text>(draft.body), false))
+  draft
 }
 
 test "nobody else can tell what's in a draft, not even an admin" with scenarios {
   set_time_limit(5m)
   two_worlds.run(play, worlds => {
     (campus, ann, bo) = (small_campus(), joined("ann"), joined("bo"))
-    shared = propose(bo, "Earlier", [campus.archive])
+    others = [propose(bo, "Earlier", [campus.archive])] + more_proposals(ann, bo)
     draft = worlds.secretly_either(
       owner: ann,
       outsiders: [copy bo, copy campus.librarian, anonymous()],
@@ -91,7 +93,7 @@ test "nobody else can tell what's in a draft, not even an admin" with scenarios 
       () => ann.post_call(Server.proposals.create([campus.single], Pitch { title: "Mild" }, false)),
     )
 
-    for outsider in [copy bo, copy campus.librarian] { look_for(outsider, draft, shared) }
+    look_for(draft, others, [copy bo, copy campus.librarian, anonymous()])
     edit_the_catalog(campus)
   })
 }
@@ -102,7 +104,7 @@ test "nobody else can tell that there's a draft at all" with scenarios {
   two_worlds.run(play, worlds => {
     (campus, ann, bo) = (small_campus(), joined("ann"), joined("bo"))
     campus.change(campus.single, contract => { contract.cost = 1_000 })
-    shared = propose(bo, "Earlier", [campus.single])
+    others = [propose(bo, "Earlier", [campus.single])] + more_proposals(ann, bo)
     draft = worlds.secretly(
       owner: ann,
       outsiders: [copy bo, copy campus.librarian, anonymous()],
@@ -111,10 +113,9 @@ test "nobody else can tell that there's a draft at all" with scenarios {
       ),
     )
 
-    for outsider in [copy bo, copy campus.librarian] { look_for(outsider, draft, shared) }
-
     // These would show a shared counter, a title that's taken, or a contract that's still ticked.
-    _ = propose(bo, "Mild", [campus.archive, campus.single])
+    later = propose(bo, "Mild", [campus.archive, campus.single])
+    look_for(draft, others + [later], [copy bo, copy campus.librarian, anonymous()])
     archive = campus.librarian.send(Server.contracts.one(campus.archive))
     campus.librarian.send(Server.contracts.delete(Seen.of(archive)))
     edit_the_catalog(campus)
@@ -141,14 +142,28 @@ test "loading the sample and choosing a password don't hint at a draft either" w
   })
 }
 
-// two_worlds has too many combinations of ids and years to try them all.
-fn look_for(outsider: TestClient, draft: Reply, shared: Str) {
+// Either might open the way to a draft that it's paired with: one that the drafter has shared, and
+// an outsider's own draft.
+fn more_proposals(drafter: TestClient, outsider: TestClient) -> List<Text> {
+  [propose(drafter, "Open", []), propose(outsider, "Own", [], is_shared: false)]
+}
+
+// With a year, side by side has more combinations of inputs than two_worlds will try. So each
+// outsider asks for every pair of the scene's proposals and a missing one, in both orders, and for
+// each with itself. They do so with no year, the current one, a later one and a refused one.
+fn look_for(draft: Reply, others: [Text], outsiders: [TestClient]) {
   id = json.decode<Text>(draft.body)
-  for year in [none, some(2030), some(2038)] {
-    _ = outsider.post_call(Server.comparison.overview(year))
-    _ = outsider.post_call(Server.proposals.one(id, year: year))
-    _ = outsider.post_call(Server.side_by_side.pair(id, shared, year: year))
-    _ = outsider.post_call(Server.side_by_side.pair(shared, id, year: year))
+  ids = others + [copy id, "missing"]
+  for outsider in outsiders {
+    for year in [none, some(2027), some(2030), some(2038)] {
+      _ = outsider.post_call(Server.comparison.overview(year))
+      _ = outsider.post_call(Server.proposals.one(id, year: year))
+      for first in ids {
+        for second in ids {
+          _ = outsider.post_call(Server.side_by_side.pair(first, second, year: year))
+        }
+      }
+    }
   }
 }
 
