@@ -2,7 +2,7 @@
 
 A university library's planner. It shows which years of which journals would be lost if some subscriptions were canceled.
 
-- **Librarians** list journals with their reading counts, and record contracts with their titles, years, embargoes and permanent rights. They can type these in or import spreadsheets, and they set a savings target.
+- **Librarians** list journals with their reading counts, and record contracts with their titles, years, embargoes and permanent rights. They can type these in or import spreadsheets, and they set a savings target. When invoices are paid, **Add a year of rights**, on the Contracts screen, extends many contracts' permanent rights at once.
 - **Anyone who is signed in** ticks contracts in the planner, and gets a chart of each journal's years, kept and lost, with the contract behind each. They can download that, or save the ticks as a proposal, either as a private draft or shared, with their name and email address.
 - **Proposals** are compared by savings and lost reading, together in a plot and a table, or two side by side. The plot and the table have the reader's own, and the newest 200 that other people with enabled accounts have shared.
 - **Any of those screens can look up to ten years ahead,** and so can the download.
@@ -56,6 +56,13 @@ Rows that another release saved are outside these proofs. A start tests their co
 
 It's also proved that a proposal is saved with the ticks and the sharing that its author asked for, that a tick is only saved for a running contract, and that ticking or rewording it never shares it (src/proposals.stet). That a valid one is accepted is tested. Saving a journal is proved to keep each count that it's given, apart from a 0 outside the journal's years, and to add none (src/journals.stet). Removing the sample is proved to keep the journals and contracts that were added since, and a target that a librarian set (src/sample.stet).
 
+**Adding a year of rights.** These are proved of what the server is sent and what it answers (src/rights.stet):
+- The list has just the running contracts that have permanent rights, with their names and rights as saved. Each is offered one more year, unless that year hasn't begun.
+- A confirmation is accepted exactly when every ticked contract is still running, has the rights that were shown, and would get a year that has begun. Otherwise nothing changes, and each contract that's in the way is given, with a true reason.
+- An accepted one makes each ticked contract's last year of rights one later, counts each once, and changes nothing else in the library. Any confirmation that ticks one of those with its old rights is then refused, unless someone has put them back.
+
+The list's order is only tested. So is the page's part, which is to keep the list as it was opened, send the ticked rows, and name the contracts in a refusal.
+
 **What the planner says.** These are proved from the saved rows to the results of the planner, a proposal and both comparisons, for the current year and for any later one that's chosen. src/meaning.stet has the terms that they're stated in. A proposal's query and the comparisons' also read the accounts, so their claims are on the function that each calls for its whole result. That they pass it today's accounts and library, and the year that was asked for, is only tested.
 - The planner answers for the year that it's asked for, and refuses just those that aren't the current one or the next ten (share/horizon.stet). Reading the year from an address is only tested.
 - A journal's row in a chart has each year up to the chosen one once, with the count recorded for the year that's as old today, and has new issues unless the journal has ceased by then (src/outlooks.stet).
@@ -74,7 +81,7 @@ It's also proved that a proposal is saved with the ticks and the sharing that it
 
 The totals count each journal once. That rests on a check, made on every call, that the index of titles is as long as the list.
 
-**Drafts.** Only src/proposal_rows.stet and the rules in src/state.stet can reach the saved proposals, which the compiler checks. Each of the three ways to read them is proved to give the same answer with someone else's draft as without it. A proposal that's shared, or is the reader's own, is proved to be listed, and found as it was saved. That whole replies don't show what's in a draft, or that there is one, is tested. Neither covers timing.
+**Drafts.** Only src/proposal_rows.stet and the rules in src/state.stet can reach the saved proposals, which the compiler checks. Each of the three ways to read them is proved to give the same answer with someone else's draft as without it. A proposal that's shared, or is the reader's own, is proved to be listed, and found as it was saved. That whole replies don't show what's in a draft, or that there is one, is tested. For side by side, that tries every pair of the test's proposals, in the current year and a later one. Neither covers timing.
 
 Only checked on each save, and tested:
 - That no change takes a library past its limit.
@@ -84,14 +91,14 @@ Only tested:
 - Searching, sorting and paging, the subjects, and the contracts' names beside a proposal.
 - That faculty are given no address but their own and those of shared proposals' authors.
 - That imports and the librarians' forms save what was given, and that valid ones are accepted. That includes what an import does with a blank and a 0, and with an embargo or a missing Embargo column, and that a list's own download changes nothing. test/every_year.py goes from the imports to every year of the chart and the download, today and in later years, and compares those with an independent model.
-- That spreadsheets of up to 10 MB are imported whole, and that every screen's data and every download comes for a full library, both today and ten years ahead. Scripts try files of several shapes, and libraries that are filled to the limit in nine ways, each with the 230 proposals that a comparison can have. test/crowded_comparison.py shares 840 that each cancel 2,450 contracts.
+- That spreadsheets of up to 10 MB are imported whole, and that every screen's data and every download comes for a full library, both today and ten years ahead. Scripts try files of several shapes, and libraries that are filled to the limit in nine ways, each with the 230 proposals that a comparison can have. test/crowded_comparison.py shares 840 that each cancel 2,450 contracts, and test/many_rights.py adds a year to 2,500 at once.
 - That stalled downloads leave room for imports and the planner, and that a long search or filter is cheap or refused (test/greedy_members.py). Four people who stall three downloads each can keep the rest from downloading.
-- The rest of the sample, accounts, who may call each export, and everything on the page, such as its wording of an outcome, the share of the reading that's held, and the links that carry the year. Scenes read the figures and drawings back, and try stale screens, simultaneous edits, crashes and a new year. Chromium checks where the figures are, on narrow screens, side by side and beside the longest address.
+- The rest of the sample, accounts, who may call each export, and everything on the page, such as its wording of an outcome, the share of the reading that's held, and the links that carry the year. Scenes read the figures and drawings back, and try stale screens, simultaneous edits, crashes and a new year. Chromium checks where the figures are, on narrow screens, side by side and beside the longest address, and that a list of 2,450 contracts' rights fits a phone.
 
 ## Finding your way
 - src/ is the server. Start with catalog.stet and state.stet for the data, access.stet for who may see it, and survival.stet for the main rule. meaning.stet says what each figure means, and src/proofs/ has the lemmas. campus.tests and rented_campus.tests have the small libraries that the tests' figures come from.
 - site/ is the page, which starts in site/src/app.stet. share/ is used by both, and its horizon.stet is the chosen year.
-- Tables, dialogs, toasts, tooltips, icons and the journal picker are Stet's own parts. It has none for charts, so those are plain HTML. `uploads` is left out, since an import is one file in a form, and isn't kept, and so is data_table's `grid`, since a journal's counts are one record laid out by decade, and not rows. People keeps the starter's list.
+- Tables, dialogs, toasts, tooltips, icons and the journal picker are Stet's own parts. It has none for charts, so those are plain HTML. `uploads` is left out, since an import is one file in a form, and isn't kept, and so is data_table's `grid`, since a journal's counts are one record laid out by decade, and not rows. The list for adding a year is a data_table with ticks of its own, since `selectable` has no way to rule a row out. People keeps the starter's list.
 
 ## Putting it online
 Stet's pages are experimental, and `stet doc KNOWN.pages` lists their known bugs.
