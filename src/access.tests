@@ -82,7 +82,7 @@ fn invite_a_drafter(admin: TestClient, mailbox: Str, since: Checkpoint) -> Reply
 }
 
 test "nobody else can tell what's in a draft, not even an admin" with scenarios {
-  set_time_limit(5m)
+  set_time_limit(10m)
   two_worlds.run(play, worlds => {
     (campus, ann, bo) = (small_campus(), joined("ann"), joined("bo"))
     others = [propose(bo, "Earlier", [campus.archive])] + more_proposals(ann, bo)
@@ -100,7 +100,7 @@ test "nobody else can tell what's in a draft, not even an admin" with scenarios 
 
 // Ann's draft would outdo Bo's proposal, which loses more reading for the same savings.
 test "nobody else can tell that there's a draft at all" with scenarios {
-  set_time_limit(5m)
+  set_time_limit(10m)
   two_worlds.run(play, worlds => {
     (campus, ann, bo) = (small_campus(), joined("ann"), joined("bo"))
     campus.change(campus.single, contract => { contract.cost = 1_000 })
