@@ -42,46 +42,60 @@ Open the address that it prints, sign in as that admin, and press **Load a sampl
 slow/heaviest_libraries.py isn't run by those. Its first lines say how to run it.
 
 ## What's proved, and what's tested
-The proofs take Stet's store at its word. They're about calls that return, so they don't rule out a panic, or running out of time or memory.
+The proofs are about what the server saves and answers. **Everything on the page is only tested,** including what it sends and how it shows an answer. The proofs also trust Stet's store, and don't rule out a panic, or running out of time or memory.
 
-**What's saved.** These are proved for every mutation, and checked again on each save (src/state.stet):
+**What's saved.** These are proved of every change, and checked again on each save (src/state.stet):
 - Only a librarian or an admin changes the journals, the contracts, what they cover or the target.
-- Only its author saves, edits or deletes a proposal, and no change to a proposal changes any of those.
-- Permanent rights are never saved for a year that hasn't begun, or a count for a year when its journal wasn't published.
-- A row of titles is never saved with both an embargo and permanent rights.
-- A contract only covers journals that are on the list, and its coverage goes when it's deleted. So the planner finds every contract that it looks up.
+- Only its author saves, edits or deletes a proposal, and doing so never changes the journals, the contracts or the target.
+- Permanent rights are never saved for a year that hasn't begun, nor a count for a year when its journal wasn't published.
+- A contract's row for a title never has both an embargo and permanent rights.
+- A contract only covers journals that are on the list, and a deleted one covers nothing.
 - No change gives two journals one title, or two contracts one name. That this ignores case is tested.
 
-Rows that another release saved are outside these proofs. A start tests their coverage, but not their rights or counts.
+Data that another release saved is outside these proofs. On starting, the server checks that its contracts cover only listed journals, but doesn't check its rights or counts.
 
-It's also proved that a proposal is saved with the ticks and the sharing that its author asked for, that a tick is only saved for a running contract, and that ticking or rewording it never shares it (src/proposals.stet). That a valid one is accepted is tested. Saving a journal is proved to keep each count that it's given, apart from a 0 outside the journal's years, and to add none (src/journals.stet). Removing the sample is proved to keep the journals and contracts that were added since, and a target that a librarian set (src/sample.stet).
+These are proved of particular changes:
+- A saved proposal has the ticks and the sharing that its author asked for. Only a running contract can be ticked, and ticking or rewording never shares a draft (src/proposals.stet). That a valid proposal is accepted is only tested.
+- Saving a journal keeps each count, apart from a 0 outside the journal's years, and adds none (src/journals.stet). Reading the counts from a form or a file, and finding the journal that they're for, are only tested.
+- Removing the sample keeps the journals and contracts that were added since, and a target that a librarian set (src/sample.stet). That those contracts keep their titles is only tested, and so is marking where the sample ends when it's loaded.
 
-**Adding a year of rights.** These are proved of what the server is sent and what it answers (src/rights.stet):
-- The list has just the running contracts that have permanent rights, with their names and rights as saved. Each is offered one more year, unless that year hasn't begun.
-- A confirmation is accepted exactly when every ticked contract is still running, has the rights that were shown, and would get a year that has begun. Otherwise nothing changes, and each contract that's in the way is given, with a true reason.
-- An accepted one makes each ticked contract's last year of rights one later, counts each once, and changes nothing else in the library. Any confirmation that ticks one of those with its old rights is then refused, unless someone has put them back.
+**Adding a year of rights** (src/rights.stet):
+- The list has just the running contracts that have permanent rights, with their names and rights as saved. Each is offered one more year, unless that year hasn't begun. The list's order is only tested.
+- A confirmation is accepted exactly when every ticked contract is still running, has the rights that were shown, and would get a year that has begun. Otherwise nothing changes, and the answer gives each contract that's in the way, with a true reason.
+- An accepted one adds one year to each ticked contract, says how many that is, and changes nothing else.
+- Confirming the same list again is refused, unless someone has put the old rights back. That relies on the page keeping the list as it was opened.
 
-The list's order is only tested. So is the page's part, which is to keep the list as it was opened, send the ticked rows, and name the contracts in a refusal.
+**What the planner says.** These are proved from the saved data to the answers for the planner, a proposal, the comparison and side by side, whichever year is chosen. src/meaning.stet defines the terms.
 
-**What the planner says.** These are proved from the saved rows to the results of the planner, a proposal and both comparisons, for the current year and for any later one that's chosen. src/meaning.stet has the terms that they're stated in. A proposal's query and the comparisons' also read the accounts, so their claims are on the function that each calls for its whole result. That they pass it today's accounts and library, and the year that was asked for, is only tested.
-- The planner answers for the year that it's asked for, and refuses just those that aren't the current one or the next ten (share/horizon.stet). Reading the year from an address is only tested.
-- A journal's row in a chart has each year up to the chosen one once, with the count recorded for the year that's as old today, and has new issues unless the journal has ceased by then (src/outlooks.stet).
-- A year or the new issues are called lost exactly when the library would hold them in the chosen year with nothing canceled, and no remaining contract or permanent right covers them.
-- A year that's kept gives the name of a contract that covers it in the way that's said. A remaining contract is named before a permanent right.
-- A row with an embargo of E covers nothing later than E years before the chosen year, and gives no permanent right. So a journal that only has such rows is never said to get new issues, or to be owned.
-- A journal's row for a later year has the same years, each with the same outcome, as it will when that year comes, if nothing has been changed (src/outlooks.stet). Where two contracts keep a year, that the same one is named is only tested.
-- Canceling contracts that don't cover a journal loses none of it, and canceling more never brings a year back (src/survival.stet).
-- The years and reads lost add up just the lost years, and the savings just the running contracts that are ticked. The reading that's held adds up the years that are held, and the reads lost today are the current year's, whichever is chosen. The counts of journals that are hit, stopped or uncounted are exact (src/library.stet).
-- Just the running contracts are offered for ticking. The reads that hang on each are those that ticking it loses, or unticking it restores (src/forecasts.stet).
-- A proposal's screen is given its wording, ticks and sharing as they were saved. The comparison has just the reader's own proposals and the 200 with the latest ids of those that other enabled accounts have shared, each once. Its counts of those that it shows and of all of them are exact, and it says truly which are drafts. That later proposals get later ids is only tested. One is called outdone exactly when another there beats it on savings or lost reads and is no worse on the other. One that's said to meet the target with least loss does (src/comparison.stet).
-- On all three screens, a proposal is given with its own author's name and email address (src/authors.stet). That the address is confirmed is checked on every call.
-- Side by side, each journal that's listed loses other years or new issues under one proposal than under the other (src/side_by_side.stet).
-- With no search or subject, a chart's count of rows is that of all the journals, the affected ones or those that differ. Passing on the reader's filters, and which journals are on each page, are only tested.
-- The download's rows for a journal say just what its row in the chart does (src/forecast_sheet.stet). Reading the ticks and the year from its address, its headings, and sending every journal's rows, are only tested.
+For each journal (src/outlooks.stet and src/survival.stet):
+- Its row in a chart has each of its years once, up to the chosen one, and new issues unless it has ceased by then. A year's reads are its recorded count, or when looking N years ahead, that of the year N before it.
+- A year, or the new issues, is called lost exactly when the library would hold it with nothing canceled, and no remaining contract or permanent right covers it.
+- A year that's kept names a contract that covers it, and says truly whether that's by subscription or by permanent rights. A remaining contract is named before a permanent right.
+- An embargo of E years covers nothing later than E years before the chosen year, and gives no permanent right. So a journal that's only covered under embargoes is never said to get new issues, or to be owned.
+- Looking ahead shows the same years kept and lost as the planner will when that year comes, if nothing has changed. Where two contracts keep a year, that the same one is named is only tested.
+- Canceling contracts that don't cover it loses none of it, and canceling more never brings a year back.
+- Its rows in the download say just what its row in the chart does (src/forecast_sheet.stet).
 
-The totals count each journal once. That rests on a check, made on every call, that the index of titles is as long as the list.
+For the whole library (src/library.stet and src/forecasts.stet):
+- The years and reads lost add up just the lost years, and the savings just the running contracts that are ticked. That no journal is counted twice is checked on every call.
+- These are exact too: the reading that's held, today's reads lost beside a later year's, and the numbers of journals that lose years, stop getting new issues, or lose years and have no counts at all.
+- Just the running contracts are offered for ticking. The reads beside each are those that ticking it loses, or unticking it restores.
+- The planner answers for the current year and the next ten, and refuses any other (share/horizon.stet).
 
-**Drafts.** Only src/proposal_rows.stet and the rules in src/state.stet can reach the saved proposals, which the compiler checks. Each of the three ways to read them is proved to give the same answer with someone else's draft as without it. A proposal that's shared, or is the reader's own, is proved to be listed, and found as it was saved. That whole replies don't show what's in a draft, or that there is one, is tested. For side by side, that tries every pair of the test's proposals, in the current year and a later one. Neither covers timing.
+For proposals (src/proposals.stet, src/comparison.stet and src/side_by_side.stet):
+- A proposal's screen gets its wording, ticks and sharing as they were saved.
+- The comparison has the reader's own proposals, and the newest 200 that other people with enabled accounts have shared, each once. It says truly how many were shared, how many it shows, and which are drafts. "Newest" goes by their ids, and that those follow the order of creation is only tested.
+- A proposal is called outdone exactly when another in the comparison beats it on savings or lost reads, and is no worse on the other. One that's said to meet the target with least loss does so, among those shown.
+- A proposal always comes with its own author's name and email address (src/authors.stet). That the address is confirmed is checked on every call.
+- Side by side lists only journals that the two proposals affect differently. That it opens for any two proposals that the reader may see is only tested.
+
+Those proofs leave out the following, which are only tested:
+- **Which journals are shown.** Each row is proved true, and so is a chart's count of rows when there's no search or subject. That its pages, or the download, have every journal that they should isn't.
+- **Passing on what was asked for.** That's reading the ticks, the year and the filters from an address, and giving a proposal, both comparisons and the download the chosen year and the latest data. The download's headings aren't proved either.
+
+**Drafts.** Looking up a proposal, listing proposals and counting one's own are each proved to give the same answer whether or not someone else has a draft. The compiler checks that nothing else reads the saved proposals, apart from the rules that are checked on each save (src/proposal_rows.stet). A proposal that's shared, or is the reader's own, is proved to be listed, and found as it was saved.
+
+That no whole reply shows what's in a draft, or that there is one, is only tested. For side by side, the test tries every pair of its proposals, in the current year and a later one. Neither the proofs nor the tests cover how long a reply takes.
 
 Only checked on each save, and tested:
 - That no change takes a library past its limit.
