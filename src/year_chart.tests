@@ -1,13 +1,17 @@
 // How a chart of years is drawn when a year is narrower than a pixel.
+import random
 import test_tabs { BoundingBox, BrowserTab, css, in_row }
 import server/scenarios { TestClient }
 import ./account { signed_in }
-import ./catalog { ContractId, Extent, Masthead }
+import ./catalog { Contract, ContractId, Extent, Masthead }
+import ./contracts
 import ./coverage
+import ./journal_sheet { csv_file }
 import ./journals
 import ./main { play }
 import ./proposals { propose }
 import ./sample { sample_contract }
+import ./title_sheet
 
 with scenarios, test_tabs
 
@@ -60,6 +64,127 @@ test "a journal from 1665 hides no lost year or bar in the other rows" {
       expect bars.size == 30 and bars.all(it => it.width >= 1.0)
       for i in 1..=2026 - 1998 {
         expect bars[i].x > bars[i - 1].x and bars[i].height >= bars[i - 1].height
+      }
+    }
+  })
+}
+
+// A journal whose years up to 2037 are kept and lost by turns. It's read in just one year.
+data Patchy { title: Text, first_year: Int, read_in: Int, lost: List<(Int, Int)> }
+
+fn draw_journal(edit chance: random.Rng, title: Str, first_year: Int) -> Patchy {
+  var lost = List<(Int, Int)>(), year = first_year + chance.below(2)
+  while year <= 2037 {
+    last = year + [0, 0, 0, 1, 2, 15][chance.below(6)]
+    lost.push((year, last))
+    year = last + 1 + [1, 2, 6, max((2027 - last) / 2, 1), max(2026 - last, 1)][chance.below(5)]
+  }
+
+  Patchy { title, first_year, read_in: 2027 - chance.below(min(2028 - first_year, 40)), lost }
+}
+
+// Returns the contract that covers the years to be lost. Another covers the rest.
+fn add_journals(librarian: TestClient, drawn: [Patchy]) -> ContractId {
+  headings = "Title,First year,Last year,Permanent rights\n"
+  var cut = Text(headings), rest = Text(headings)
+  for journal in drawn {
+    Patchy { title, first_year, read_in, lost } = journal
+    counts = csv_file("Title,First year,{read_in}\n{title},{first_year},50")
+    _ = librarian.send(Server.journal_sheet.upload(counts))
+    var kept_from = first_year
+    for (first, last) in lost {
+      if kept_from < first { rest.add("{title},{kept_from},{first - 1},\n") }
+      cut.add("{title},{first},{last},\n")
+      kept_from = last + 1
+    }
+
+    rest.add("{title},{kept_from},,\n")
+  }
+
+  _ = add_contract(librarian, "Rest", rest)
+  add_contract(librarian, "Cut", cut)
+}
+
+fn add_contract(librarian: TestClient, name: Str, titles: Str) -> ContractId {
+  id = librarian.send(Server.contracts.add(Contract { name, cost: 1 }))
+  _ = librarian.send(Server.title_sheet.upload(id, csv_file(titles)))
+  id
+}
+
+// Whether `box` is over the years from `first` to `last`, and strays no further than `slack`
+// pixels.
+fn is_over(box: BoundingBox, first: Int, last: Int, ruler: Ruler, slack: F64) -> Bool {
+  (box.x - ruler.start_of(first)).abs() <= slack
+    and (right(box) - ruler.start_of(last + 1)).abs() <= slack
+}
+
+data Ruler { strip: BoundingBox, first: Int, last: Int }
+
+fn Ruler.start_of(self, year: Int) -> F64 {
+  @strip.x + @strip.width * F64(year - @first) / F64(@last - @first + 1)
+}
+
+// The chart runs from the year `from` to the chosen one.
+fn check_row(tab: BrowserTab, journal: Patchy, from: Int, chosen: Int) {
+  title = journal.title
+  ruler = Ruler { strip: tab.bounding_box(in_strip(title, ".years")), first: from, last: chosen }
+  runs = journal.lost
+    .map(((first, last)) => (max(first, from), min(last, chosen)))
+    .filter(((first, last)) => first <= last)
+  lost = in_strip(title, ".stretch .band.lost")
+  bands = if tab.count(lost) == 0 { [] } else { tab.bounding_boxes(lost) }
+  expect bands.size == runs.size
+  new_issues = tab.bounding_box(in_strip(title, ".next"))
+  for i, band in bands {
+    expect band.width >= 3.0 and is_over(band, runs[i].0, runs[i].1, ruler, 1.5)
+    expect right(band) + 3.0 <= new_issues.x
+  }
+
+  read_in = journal.read_in + chosen - 2027
+  if read_in >= from {
+    bar = tab.bounding_box(in_strip(title, ".bars i:not([style='height: 0%;'])"))
+    expect bar.width >= 1.0 and bar.height >= 10.0 and is_over(bar, read_in, read_in, ruler, 1.1)
+  }
+}
+
+test "whatever years a chart spans, every lost run and every bar shows in its place" {
+  set_time_limit(5m)
+  play(() => {
+    librarian = signed_in("admin")
+    oldest = each(1665, 1820, 1950)
+    var chance = random.new(oldest)
+    drawn = List.filled_by(4, i => {
+      draw_journal(
+        edit chance,
+        "Journal {i}",
+        if i == 0 { oldest } else { 2027 - chance.below(70) },
+      )
+    })
+
+    cut = add_journals(librarian, drawn)
+    (plan, idle) = (propose(librarian, "Plan", [cut]), propose(librarian, "Idle", []))
+    tab = librarian.open_tab(each("/?cancel={cut}", "/proposals/{plan}/against/{idle}"))
+    for chosen in [2027, 2037] {
+      tab.type("Year", "{chosen}")
+      for width in [390, 391 + chance.below(1_500)] {
+        tab.resize(width, 800)
+        for journal in drawn { check_row(tab, journal, oldest / 10 * 10, chosen) }
+      }
+    }
+  })
+}
+
+// Pointing at a band fails if something else is on top of it there.
+test "no kept year is drawn over a lost one" {
+  play(() => {
+    librarian = signed_in("admin")
+    lost: List<(Int, Int)> = [(1670, 1670), (1800, 1801), (2020, 2020), (2027, 2027)]
+    cut = add_journals(librarian, [Patchy { title: "Old", first_year: 1670, read_in: 2027, lost }])
+    tab = librarian.open_tab("/?cancel={cut}")
+    tab.resize(390, 800)
+    for (first, _) in lost {
+      for x in [0.5, 1.5, 2.5] {
+        tab.point_at(css("[aria-label^='{first}'] .band.lost"), x, 9.0)
       }
     }
   })
