@@ -33,6 +33,7 @@ What the planner says:
 - Lost reading is the reads of the lost years, and savings are the yearly cost of the contracts that are canceled. Nothing is counted twice.
 - Permanent rights grow only when a librarian extends them.
 - Nobody can record permanent rights to a year that hasn't begun.
+- No drawing contradicts the figures beside it. A lost year is always visible when the chart's range includes it.
 - A contract only covers journals that are on the list.
 - Importing the journal list's or a title list's own download, unedited, changes nothing.
 
@@ -74,6 +75,7 @@ How large a library can be:
 - A refused confirmation names up to ten contracts, each with its reason, and counts the rest.
 - A contract that has ended costs nothing, can't be ticked, and keeps only its permanent rights. Deleting one forgets those too.
 - A proposal's figures always come from today's catalog. If a contract that it ticks has ended or been deleted, it says so, and leaves that out.
+- In windows from 390 pixels up, every run of lost years is drawn at least 3 pixels wide, centered on its years, even if that covers a kept year beside it. Each bar of reads is at least 1 pixel wide.
 - On a narrow screen, the year, the savings and the reads lost stay in view above the contracts while someone ticks.
 - Side by side on a wide screen, each proposal has one row of four figures, level with the other's.
 - An author's address is shown whole, and wraps if it's long, so that it hides no figure. The comparison's search finds it.

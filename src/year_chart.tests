@@ -1,7 +1,7 @@
 // How a chart of years is drawn when a year is narrower than a pixel.
 import random
 import test_tabs { BoundingBox, BrowserTab, css, in_row }
-import server/scenarios { TestClient }
+import server/scenarios { TestClient, wait }
 import ./account { signed_in }
 import ./catalog { Contract, ContractId, Extent, Masthead }
 import ./contracts
@@ -181,10 +181,12 @@ test "no kept year is drawn over a lost one" {
     lost: List<(Int, Int)> = [(1670, 1670), (1800, 1801), (2020, 2020), (2027, 2027)]
     cut = add_journals(librarian, [Patchy { title: "Old", first_year: 1670, read_in: 2027, lost }])
     tab = librarian.open_tab("/?cancel={cut}")
-    tab.resize(390, 800)
+    tab.resize(390, 1_600)  // Scrolling to a band would put its tip away.
     for (first, _) in lost {
       for x in [0.5, 1.5, 2.5] {
         tab.point_at(css("[aria-label^='{first}'] .band.lost"), x, 9.0)
+        wait(1s)
+        expect tab.texts(css("[role=tooltip]")) is [tip] and tip.starts_with("{first}")
       }
     }
   })

@@ -14,10 +14,15 @@
 .swatch { flex: none; width: .875rem; height: .875rem; border-radius: 3px; background: var(--fill) }
 
 .strip { display: grid; grid-template-columns: minmax(0, 1fr) 1.75rem; gap: .375rem; align-items: end; width: 100% }
-.years { position: relative; height: 2.375rem }
-.stretch { position: absolute; inset-block: 0; display: grid; grid-template: minmax(0, 1fr) auto / minmax(0, 1fr); gap: 1px; padding-right: 1px }
-.bars { display: flex; align-items: end }
-.bars i { flex: 1; border-right: 1px solid transparent; background: var(--bar) padding-box }
+.years { position: relative; height: 2.375rem; isolation: isolate }
+.stretch { position: absolute; inset-block: 0; display: grid; grid-template: minmax(0, 1fr) auto / minmax(0, 1fr); gap: 1px }
+.bars { display: grid; grid-auto-flow: column; grid-auto-columns: minmax(0, 1fr); grid-template-rows: 100%; align-items: end }
+.bars i { background: var(--bar) }
+
+/* A year can be narrower than a pixel. So the gaps close as the room runs out, and what still
+   doesn't fit is centered on its years. A lost band spreads over its neighbors. */
+.bars i, .stretch .band { justify-self: center; width: calc(100% - clamp(0px, 100% - 3px, 1px)); min-width: 1px }
+.stretch .band.lost { z-index: 1; min-width: 3px }
 
 .band {
   height: 1.125rem;
