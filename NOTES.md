@@ -76,6 +76,7 @@ How large a library can be:
 - A contract that has ended costs nothing, can't be ticked, and keeps only its permanent rights. Deleting one forgets those too.
 - A proposal's figures always come from today's catalog. If a contract that it ticks has ended or been deleted, it says so, and leaves that out.
 - In windows from 390 pixels up, every run of lost years is drawn at least 3 pixels wide, centered on its years, even if that covers a kept year beside it. Each bar of reads is at least 1 pixel wide.
+- The planner, a proposal's screen and side by side offer All years, Last 30 and Last 10. Those narrow the charts, and change no figure.
 - On a narrow screen, the year, the savings and the reads lost stay in view above the contracts while someone ticks.
 - Side by side on a wide screen, each proposal has one row of four figures, level with the other's.
 - An author's address is shown whole, and wraps if it's long, so that it hides no figure. The comparison's search finds it.

@@ -69,6 +69,28 @@ test "a journal from 1665 hides no lost year or bar in the other rows" {
   })
 }
 
+test "side by side, Last 10 narrows both proposals' charts, and changes no figure" {
+  play(() => {
+    librarian = signed_in("admin")
+    first = propose(librarian, "Meridian", [load_with_oldest_journal(librarian)])
+    second = propose(librarian, "Clinical", [sample_contract(librarian, "Clinical Core")])
+    tab = librarian.open_tab("/proposals/{first}/against/{second}")
+    figures = css("article dd, tbody td:not(.years-cell)")
+    before = tab.texts(figures)
+    expect tab.attribute("All years", "aria-pressed") == "true" and tab.is_visible("Last 30")
+    tab.click("Last 10")
+    expect tab.texts(figures) == before
+    expect tab.texts(css("th .axis span")) == ["2018", "2020", "2022", "2024", "2026"]
+
+    // A's 1998–2011 is out of range, and B keeps every year.
+    row = "Cell Signaling Reports"
+    expect tab.texts(in_row(row, css(".stretch .band")))
+      == ["Meridian Complete", "Lost", "Meridian Complete"]
+    expect tab.attribute(in_strip(row, ".stretch:last-child"), "style") == "left: 90%; width: 10%;"
+    expect tab.count(in_row(row, css(".strip:last-of-type .bars i"))) == 10
+  })
+}
+
 // A journal whose years up to 2037 are kept and lost by turns. It's read in just one year.
 data Patchy { title: Text, first_year: Int, read_in: Int, lost: List<(Int, Int)> }
 
@@ -168,7 +190,14 @@ test "whatever years a chart spans, every lost run and every bar shows in its pl
       tab.type("Year", "{chosen}")
       for width in [390, 391 + chance.below(1_500)] {
         tab.resize(width, 800)
-        for journal in drawn { check_row(tab, journal, oldest / 10 * 10, chosen) }
+        for (zoom, from) in [
+          ("All years", oldest / 10 * 10),
+          ("Last 30", chosen - 29),
+          ("Last 10", chosen - 9),
+        ] {
+          tab.click(zoom)
+          for journal in drawn { check_row(tab, journal, from, chosen) }
+        }
       }
     }
   })

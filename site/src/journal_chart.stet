@@ -8,19 +8,15 @@ import ../../src/catalog { JournalId }
 import ../../src/forecasts { Forecast }
 import ../../src/outlooks { Outlook }
 import ./figures { reads_lost_label }
-import ./year_strip { Axis, AxisLabels, Legend, StretchList, YearStrip, not_begun }
-
-table Zoom | label: Str  | year_count: Int? {
-  whole    | "All years" | none
-  thirty   | "Last 30"   | 30
-  ten      | "Last 10"   | 10
+import ./year_strip {
+  Axis, AxisLabels, Legend, StretchList, YearStrip, Zoom, ZoomPicker, not_begun,
 }
 
 pub view JournalChart(forecast: Forecast, query: Query, on.query: Query) {
   var zoom = Zoom.whole
   var open_id: JournalId? = none
   live rows = forecast.journals.rows
-  live axis = axis_for(@rows, forecast.horizon, @zoom)
+  live axis = Axis.showing(@zoom, @rows, forecast.horizon)
   live subjects = forecast.subjects.map(it => FilterOption { value: it, label: it })
   live columns = [
     data_table.column("title", "Journal", cell_class: "journal-cell"),
@@ -54,11 +50,7 @@ pub view JournalChart(forecast: Forecast, query: Query, on.query: Query) {
       />
       "Only those affected"
     </label>
-    <div class="segmented end" role="group" aria-label="Years shown">
-      for choice in Zoom.all {
-        <button aria-pressed={choice == @zoom} on.click={@zoom = choice}>{choice.label}</button>
-      }
-    </div>
+    <ZoomPicker zoom={edit @zoom}/>
   </div>
   <Legend horizon={forecast.horizon}/>
   <div class="narrow-only phone-axis"><AxisLabels axis={@axis}/></div>
@@ -102,11 +94,6 @@ fn download_link(forecast: Forecast) -> Href {
   cancel = ticks.write(forecast.canceled.map(id => Int(id)))
   if not forecast.horizon.is_later() { return "/forecast.csv?cancel={cancel}" }
   "/forecast.csv?cancel={cancel}&year={forecast.horizon.year}"
-}
-
-fn axis_for(rows: [Outlook], horizon: Horizon, zoom: Zoom) -> Axis {
-  count = zoom.year_count else return Axis.covering(rows, horizon)
-  Axis { first: horizon.year - count + 1, horizon }
 }
 
 view OutlookDialog(outlook: Outlook, horizon: Horizon, on.close) {

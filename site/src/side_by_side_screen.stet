@@ -8,7 +8,7 @@ import ./chosen_year { EstimateNotice, YearPicker, in_year, is_behind }
 import ./figures { dollars, reads_lost_label }
 import ./forecast_parts { UncountedWarning }
 import ./layout { Shell }
-import ./year_strip { Axis, AxisLabels, Legend, YearStrip }
+import ./year_strip { Axis, AxisLabels, Legend, YearStrip, Zoom, ZoomPicker }
 
 view SideBySideScreen(
   first: Text,
@@ -72,8 +72,9 @@ view SummaryCard(letter: Str, summary: Summary, horizon: Horizon) {
 }
 
 view Differences(pair: Pair, query: Query, on.query: Query) {
+  var zoom = Zoom.whole
   live rows = pair.journals.rows
-  live axis = Axis.covering(@rows.map(row => copy row.first), pair.horizon)
+  live axis = Axis.showing(@zoom, @rows.map(row => copy row.first), pair.horizon)
   live columns = [
     data_table.column("title", "Journal", sortable: false, cell_class: "journal-cell"),
     data_table.column("years", "Years", cell_class: "years-cell", has_data: false),
@@ -94,7 +95,8 @@ view Differences(pair: Pair, query: Query, on.query: Query) {
     on.query: on.query(value),
   )
 
-  <div class="row"><data_table.Search table={@table}/><Legend horizon={pair.horizon}/></div>
+  <div class="row"><data_table.Search table={@table}/><ZoomPicker zoom={edit @zoom}/></div>
+  <div class="row"><Legend horizon={pair.horizon}/></div>
   <div class="narrow-only phone-axis">
     <div class="lettered"><span></span><AxisLabels axis={@axis}/></div>
   </div>

@@ -7,8 +7,23 @@ import ./figures { reads_in }
 // The years that a chart shows, from its left edge to its right, which is the chosen year.
 pub data Axis { first: Int, horizon: Horizon }
 
-// It starts at the beginning of a decade.
-pub fn Axis.covering(rows: [Outlook], horizon: Horizon) -> Axis {
+pub table Zoom | label: Str  | year_count: Int? {
+  whole        | "All years" | none
+  thirty       | "Last 30"   | 30
+  ten          | "Last 10"   | 10
+}
+
+pub view ZoomPicker(edit zoom: Zoom) {
+  <div class="segmented end" role="group" aria-label="Years shown">
+    for choice in Zoom.all {
+      <button aria-pressed={choice == @zoom} on.click={@zoom = choice}>{choice.label}</button>
+    }
+  </div>
+}
+
+// For all of the rows' years, it starts at the beginning of a decade.
+pub fn Axis.showing(zoom: Zoom, rows: [Outlook], horizon: Horizon) -> Axis {
+  if zoom.year_count is some(count) { return Axis { first: horizon.year - count + 1, horizon } }
   earliest = rows.filter_map(row => row.stretches.first()?.first).min() else horizon.this_year
   Axis { first: earliest - earliest % 10, horizon }
 }
