@@ -55,7 +55,7 @@ test "a journal from 1665 hides no lost year or bar in the other rows" {
         "Cell Signaling Reports",
       ] {
         band = lost_band(tab, title, "2027")
-        expect band.width >= 3.0
+        expect band.width >= 3.0 and is_over(band, 2027, 2027, ruler(tab, 1660, 2027), 1.5)
         expect right(band) + 3.0 <= tab.bounding_box(in_strip(title, ".next")).x
       }
 
@@ -135,21 +135,25 @@ fn add_contract(librarian: TestClient, name: Str, titles: Str) -> ContractId {
 
 // Whether `box` is over the years from `first` to `last`, and strays no further than `slack`
 // pixels.
-fn is_over(box: BoundingBox, first: Int, last: Int, ruler: Ruler, slack: F64) -> Bool {
-  (box.x - ruler.start_of(first)).abs() <= slack
-    and (right(box) - ruler.start_of(last + 1)).abs() <= slack
+fn is_over(box: BoundingBox, first: Int, last: Int, axis: Ruler, slack: F64) -> Bool {
+  (box.x - axis.start_of(first)).abs() <= slack
+    and (right(box) - axis.start_of(last + 1)).abs() <= slack
 }
 
-data Ruler { strip: BoundingBox, first: Int, last: Int }
+// The axis that has the labels, which is what a reader goes by.
+data Ruler { axis: BoundingBox, first: Int, last: Int }
+
+fn ruler(tab: BrowserTab, first: Int, last: Int) -> Ruler {
+  Ruler { axis: tab.bounding_box(css(".axis")), first, last }
+}
 
 fn Ruler.start_of(self, year: Int) -> F64 {
-  @strip.x + @strip.width * F64(year - @first) / F64(@last - @first + 1)
+  @axis.x + @axis.width * F64(year - @first) / F64(@last - @first + 1)
 }
 
 // The chart runs from the year `from` to the chosen one.
 fn check_row(tab: BrowserTab, journal: Patchy, from: Int, chosen: Int) {
-  title = journal.title
-  ruler = Ruler { strip: tab.bounding_box(in_strip(title, ".years")), first: from, last: chosen }
+  (title, axis) = (journal.title, ruler(tab, from, chosen))
   runs = journal.lost
     .map(((first, last)) => (max(first, from), min(last, chosen)))
     .filter(((first, last)) => first <= last)
@@ -158,14 +162,14 @@ fn check_row(tab: BrowserTab, journal: Patchy, from: Int, chosen: Int) {
   expect bands.size == runs.size
   new_issues = tab.bounding_box(in_strip(title, ".next"))
   for i, band in bands {
-    expect band.width >= 3.0 and is_over(band, runs[i].0, runs[i].1, ruler, 1.5)
+    expect band.width >= 3.0 and is_over(band, runs[i].0, runs[i].1, axis, 1.5)
     expect right(band) + 3.0 <= new_issues.x
   }
 
   read_in = journal.read_in + chosen - 2027
   if read_in >= from {
     bar = tab.bounding_box(in_strip(title, ".bars i:not([style='height: 0%;'])"))
-    expect bar.width >= 1.0 and bar.height >= 10.0 and is_over(bar, read_in, read_in, ruler, 1.1)
+    expect bar.width >= 1.0 and bar.height >= 10.0 and is_over(bar, read_in, read_in, axis, 1.1)
   }
 }
 
@@ -188,7 +192,7 @@ test "whatever years a chart spans, every lost run and every bar shows in its pl
     tab = librarian.open_tab(each("/?cancel={cut}", "/proposals/{plan}/against/{idle}"))
     for chosen in [2027, 2037] {
       tab.type("Year", "{chosen}")
-      for width in [390, 391 + chance.below(1_500)] {
+      for width in [390, 391 + chance.below(378), 769 + chance.below(1_200)] {
         tab.resize(width, 800)
         for (zoom, from) in [
           ("All years", oldest / 10 * 10),
