@@ -35,6 +35,8 @@ main.flow:not(.narrow) { max-width: 90rem }
 .chart .journal-cell button { color: inherit; font-weight: 500; text-decoration-color: var(--border); text-align: start; white-space: normal }
 .chart .journal-cell small { display: block; color: var(--muted-foreground) }
 
+/* Where the rows are cards, a strip has a line to itself, so that it's as wide as the axis above. */
+.chart td.years-cell { flex-basis: 100% }
 .chart td.years-cell::before { display: none }
 .lettered { display: grid; grid-template-columns: 1.25rem minmax(0, 1fr); gap: .25rem 0; align-items: end }
 .phone-axis { position: sticky; top: 0; z-index: 2; background: var(--background) }
