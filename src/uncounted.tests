@@ -1,0 +1,119 @@
+// The warning that a journal loses only years that nobody has counted.
+import test_tabs { BrowserTab, css }
+import extra/data_table { Query }
+import server/scenarios { TestClient }
+import ./account { signed_in }
+import ./campus { add_contract, add_journal }
+import ./catalog { Contract, ContractId, Extent, Masthead, PaidYears }
+import ./forecasts
+import ./journal_sheet { csv_file }
+import ./journals
+import ./main { play }
+import ./proposals { propose }
+import ./sample { sample_contract }
+
+with scenarios
+
+fn import_counts(librarian: TestClient, text: Str) {
+  _ = librarian.send(Server.journal_sheet.upload(csv_file(text)))
+}
+
+// The reads lost, and how many journals are warned of.
+fn loss(reader: TestClient, canceled: ContractId, year: Int) -> (Int, Int) {
+  totals = reader.send(Server.forecasts.trial([canceled], year: year)).totals
+  (totals.reads_lost, totals.journals_uncounted)
+}
+
+// What the planner, the proposal's screen, side by side and the comparison's tip each warn of.
+fn warnings(reader: TestClient, canceled: ContractId, year: Int) -> List<Text> {
+  (plan, idle) = (propose(reader, "Plan", [canceled]), propose(reader, "Idle", []))
+  tab = reader.open_tab("/?cancel={canceled}&year={year}")
+  var said = tab.texts(css(".alert.warning"))
+  for address in ["/proposals/{plan}", "/proposals/{idle}/against/{plan}"] {
+    tab.visit("{address}?year={year}")
+    said.append(tab.texts(css(".alert.warning")))
+  }
+
+  tab.visit("/proposals?year={year}")
+  badge = css(".badge", text: "Counts missing")
+  if tab.count(badge) > 0 { said.push(tab.attribute(badge, "data-tip") else "") }
+  said
+}
+
+fn on_each_screen(reason: Str) -> List<Text> {
+  List.filled_by(4, _ => "More reading may be lost than this shows. {reason}")
+}
+
+// January began in 2025, and its only contract has rights from then to `last_paid`.
+fn add_january(librarian: TestClient, last_paid: Int) -> ContractId {
+  id = librarian.send(Server.journals.add(Masthead { title: "January", first_year: 2025 }))
+  import_counts(librarian, "Title,2025,2026\nJanuary,500,900")
+  deal = Contract { name: "Deal", cost: 1, permanent: PaidYears { first: 2025, last: last_paid } }
+  add_contract(librarian, deal, Extent { first_year: 2025 }, [id])
+}
+
+test "losing only a year that has no count yet is warned of on every screen" with test_tabs {
+  play(() => {
+    librarian = signed_in("admin")
+    deal = add_january(librarian, 2026)
+    expect loss(librarian, deal, 2027) == (0, 1)
+
+    tab = librarian.open_tab("/")
+    expect tab.texts(css(".ticks small")) == ["No recorded reads depend on it alone"]
+    tab.click("Cancel Deal")
+    expect tab.texts(css(".headline dt + dd"))[1..3] == ["0", "1"]
+    expect warnings(librarian, deal, 2027)
+      == on_each_screen("In 1 journal, none of the lost years has a reading count.")
+  })
+}
+
+test "one count among the lost years, even a 0, is enough for no warning" with test_tabs {
+  play(() => {
+    librarian = signed_in("admin")
+    (last_paid, for_2027, years_lost, reads_lost) = each((2026, "0", 1, 0), (2025, "", 2, 900))
+    deal = add_january(librarian, last_paid)
+    import_counts(librarian, "Title,2027\nJanuary,{for_2027}")
+    expect librarian.send(Server.forecasts.trial([deal])).totals.years_lost == years_lost
+    expect loss(librarian, deal, 2027) == (reads_lost, 0)
+    expect warnings(librarian, deal, 2027).is_empty()
+  })
+}
+
+test "looking ahead warns once a ceased journal's counts have run out" with test_tabs {
+  play(() => {
+    librarian = signed_in("admin")
+    id = add_journal(librarian, "Ceased", "", 2020, [20, 20, 20, 20, 20])
+    whole = Extent { first_year: 2020 }
+    deal = add_contract(librarian, Contract { name: "Deal", cost: 1 }, whole, [id])
+    expect [2027, 2031, 2032].map(year => loss(librarian, deal, year))
+      == [(100, 0), (20, 0), (0, 1)]
+
+    // Its lost years do have counts, but not ones that an estimate for 2032 uses.
+    expect warnings(librarian, deal, 2032)
+      == on_each_screen("In 1 journal, none of the lost years has a count to base an estimate on.")
+  })
+}
+
+test "looking ahead warns once a young journal's lost years are older than any it has today" {
+  play(() => {
+    librarian = signed_in("admin")
+    id = add_journal(librarian, "Young", "", 2022, [100, 100, 100, 100, 100, 100])
+    oldest = Extent { first_year: 2022, last_year: 2024 }
+    deal = add_contract(librarian, Contract { name: "Deal", cost: 1 }, oldest, [id])
+    expect [2027, 2029, 2030].map(year => loss(librarian, deal, year))
+      == [(300, 0), (100, 0), (0, 1)]
+  })
+}
+
+test "the sample only warns once this year's counts are cleared" {
+  play(() => {
+    librarian = signed_in("admin")
+    librarian.send(Server.sample.load())
+    meridian = sample_contract(librarian, "Meridian Complete")
+    expect [2027, 2032].map(year => loss(librarian, meridian, year)) == [(2_351, 0), (9_683, 0)]
+
+    listed = librarian.send(Server.journals.list(Query { page_size: 50 })).rows
+    import_counts(librarian, "Title,2027\n{listed.map(it => "{it.title},").join("\n")}")
+    expect loss(librarian, meridian, 2027) == (1_210, 2)
+  })
+}
