@@ -178,6 +178,28 @@ pub fn Library.reads_at_stake(self, canceled: Set<ContractId>) -> Map<ContractId
   at_stake
 }
 
+// ## What must never happen
+
+// With no warning, a journal's loss only looks free if someone recorded that nobody read a lost
+// year.
+pub proof fn no_loss_looks_free_unmeasured(
+  db: State,
+  horizon: Horizon,
+  canceled: Set<ContractId>,
+  totals: Totals,
+  id: JournalId,
+  journal: Journal,
+) {
+  require totals.are_true_of(db, horizon, canceled) and totals.journals_uncounted == 0
+  require identical(db.journals.row(id), some(journal))
+  require meaning.years_lost(db, horizon.year, canceled, id) > 0
+    and meaning.reads_lost(db, horizon, canceled, id) == 0
+  claim any year in meaning.published_years(db, horizon.year, id) {
+    meaning.is_lost(db, horizon.year, canceled, id, year)
+      and journal.reads.get(year - (horizon.year - horizon.this_year)) == some(0)
+  }
+}
+
 // ## What a reader is promised
 
 pub spec fn Totals.are_true_of(
@@ -192,8 +214,5 @@ pub spec fn Totals.are_true_of(
     and @years_lost == ids.sum(id => meaning.years_lost(db, horizon.year, canceled, id))
     and @journals_hit == ids.count(id => meaning.years_lost(db, horizon.year, canceled, id) > 0)
     and @journals_stopped == ids.count(id => meaning.stops(db, horizon.year, canceled, id))
-    and @journals_uncounted == ids.count(
-      id => meaning.years_lost(db, horizon.year, canceled, id) > 0
-        and not meaning.has_counts(db, id)
-    )
+    and @journals_uncounted == ids.count(id => meaning.is_uncounted(db, horizon, canceled, id))
 }

@@ -99,6 +99,12 @@ pub spec fn reads_in(db: State, horizon: Horizon, id: JournalId, year: Int) -> I
   }
 }
 
+// Somebody recorded the count that `reads_in` gives, even if it's 0.
+pub spec fn has_count(db: State, horizon: Horizon, id: JournalId, year: Int) -> Bool {
+  age = horizon.year - year
+  db.journals.row(id) is some(journal) and journal.reads.has(horizon.this_year - age)
+}
+
 // ## A whole journal. Only its reads depend on which year it is today
 
 pub spec fn published_years(db: State, as_of: Int, id: JournalId) -> [Int] {
@@ -131,6 +137,19 @@ pub spec fn reads_lost(
     } else {
       0
     })
+}
+
+// It loses years, and none of them has a count.
+pub spec fn is_uncounted(
+  db: State,
+  horizon: Horizon,
+  canceled: Set<ContractId>,
+  id: JournalId,
+) -> Bool {
+  years_lost(db, horizon.year, canceled, id) > 0
+    and not any year in published_years(db, horizon.year, id) {
+      is_lost(db, horizon.year, canceled, id, year) and has_count(db, horizon, id, year)
+    }
 }
 
 pub spec fn reads_held(db: State, horizon: Horizon, id: JournalId) -> Int {

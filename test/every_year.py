@@ -192,14 +192,14 @@ def check_figures(journals, today, chosen, running, canceled, ids):
     new_issues = chosen + 1
     forecast = call("forecasts/trial", canceled=ids, year=chosen)
     lost = [(it, it.years_that_are("lost", canceled)) for it in journals.values()]
-    hit = [it for it, years in lost if years - {new_issues}]
+    hit = [(it, years - {new_issues}) for it, years in lost if years - {new_issues}]
     assert forecast["totals"] == {
         "savings": sum(running[name] for name in canceled & running.keys()),
         "reads_lost": reads_that_are("lost", canceled),
         "years_lost": sum(len(years - {new_issues}) for _, years in lost),
         "journals_hit": len(hit),
         "journals_stopped": sum(new_issues in years for _, years in lost),
-        "journals_uncounted": sum(not it.reads for it in hit),
+        "journals_uncounted": sum(not years & it.reads.keys() for it, years in hit),
     }, forecast["totals"]
     assert forecast["reads_lost_today"] == sum(
         it.reads_in(it.years_that_are("lost", canceled)) for it in today.values()
