@@ -31,6 +31,7 @@ What the planner says:
 - Canceling one more contract never brings a year back.
 - A reading count is twelve months' reads of one year of publication.
 - Lost reading is the reads of the lost years, and savings are the yearly cost of the contracts that are canceled. Nothing is counted twice.
+- A journal that loses years is counted in the warning exactly when none of those years has a count. A recorded 0 is a count, and a later year goes by the counts that its estimates use.
 - Permanent rights grow only when a librarian extends them.
 - Nobody can record permanent rights to a year that hasn't begun.
 - No drawing contradicts the figures beside it. A lost year is always visible when the chart's range includes it.
@@ -86,7 +87,7 @@ How large a library can be:
 - In the plot, proposals with the same figures are drawn side by side, up to five, and any more are piled on the fifth. The table has them all.
 - A disabled account's proposals return to the comparison when it's enabled, and the People screen says so.
 - A proposal is outdone if another in the reader's comparison is better on savings or lost reads, and no worse on the other. Savings that equal the target meet it.
-- A year with no reading count has no reads. The planner, a proposal and both comparisons warn if a forecast loses years of a journal that has no recorded counts at all, whichever year is chosen.
+- A year with no reading count has no reads. The planner, a proposal and both comparisons warn of uncounted losses, and say in how many journals. A contract with no reads hanging on it says "No recorded reads depend on it alone".
 - No two journals have the same title, and no two contracts the same name, whatever their case.
 - A journal can't be deleted while a contract covers it, or have a count for a year when it wasn't published.
 - An import is a UTF-8 CSV of up to 10 MB, and matches journals by title. One mistake or unknown column refuses the whole file, and the first is named. A column with no heading has to be empty. Spaces around a cell are ignored, so a title or a subject that differs only by those stays as it was saved.

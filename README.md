@@ -12,7 +12,7 @@ A university library's planner. It shows which years of which journals would be 
 ## Looking ahead
 A later year assumes that the ticked contracts are canceled now, and that the other running ones are renewed unchanged. Embargoes move with the year, while permanent rights and fixed last years stay as they're recorded. So the years kept and lost are those that the planner will show when that year comes, if nobody changes anything.
 
-**Its reads are estimates.** Reading keeps its pattern by age: looking N years ahead, each year has the count recorded for the year N before it, or no reads if there's none. **So a young journal's oldest years get no reads,** since it has no years that old today. For one that began in 2022, looking from 2027 to 2030 gives none to 2022–2024. A journal that has ceased runs out of reads in the same way. Neither is warned of as uncounted, so long as it has any recorded count.
+**Its reads are estimates.** Reading keeps its pattern by age: looking N years ahead, each year has the count recorded for the year N before it, or no reads if there's none. **So a young journal's oldest years get no reads,** since it has no years that old today. For one that began in 2022, looking from 2027 to 2030 gives none to 2022–2024. A journal that has ceased runs out of reads in the same way. A journal is warned of when none of the years that it loses has a count to base an estimate on.
 
 ## How large a library can be
 **A library has room for 250,000 entries.** A journal takes 1, each row of a contract's titles takes 1, and a contract takes 100. So 55,000 journals that are all in one contract take 110,100. A change that would pass the limit is refused whole.
@@ -78,7 +78,8 @@ For each journal (src/outlooks.stet and src/survival.stet):
 
 For the whole library (src/library.stet and src/forecasts.stet):
 - The years and reads lost add up just the lost years, and the savings just the running contracts that are ticked. That no journal is counted twice is checked on every call.
-- These are exact too: the reading that's held, today's reads lost beside a later year's, and the numbers of journals that lose years, stop getting new issues, or lose years and have no counts at all.
+- These are exact too: the reading that's held, today's reads lost beside a later year's, and the numbers of journals that lose years, stop getting new issues, or lose only years that have no count. For a later year, those are the counts that its estimates use.
+- If no journal is warned of, one that loses years only shows no reads lost if a lost year's count is a recorded 0.
 - Just the running contracts are offered for ticking. The reads beside each are those that ticking it loses, or unticking it restores.
 - The planner answers for the current year and the next ten, and refuses any other (share/horizon.stet).
 

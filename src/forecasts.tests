@@ -96,10 +96,7 @@ test "losing a journal that has no reading counts isn't passed off as harmless" 
     tab = librarian.open_tab("/?cancel={campus.bundle}")
     expect tab.count(css(".alert")) == 0
     tab.click("Cancel Single")
-    expect tab.has_text(
-      css(".alert"),
-      "No reads are recorded for 1 of the journals that lose years.",
-    )
+    expect tab.has_text(css(".alert"), "In 1 journal, none of the lost years has a reading count.")
 
     _ = propose(librarian, "Plan", [campus.single])
     tab.click("Proposals")
@@ -125,7 +122,7 @@ test "each screen with a figure for reads lost warns just when counts are missin
     ] {
       warnings = librarian.open_tab(address)
         .texts(css(".warning"))
-        .count(it => it == "Counts missing" or it.contains("No reads are recorded for 1 of"))
+        .count(it => it == "Counts missing" or it.contains("In 1 journal, none of"))
       expect warnings == if ticked == campus.single { 1 } else { 0 }
     }
   })

@@ -13,18 +13,16 @@ pub type Holding {
   pub readonly first_year: Year,
   pub readonly last_year: Year,
   pub readonly is_still_published: Bool,
-  pub readonly has_counts: Bool,
   pub readonly sources: List<Source>,
   pub readonly reads: ProofOnly<Map<Int, ReadCount>>,
   pub readonly years_ahead: ProofOnly<Int>,
   eras: List<Era>,
 }
-  claim @has_counts == (@reads.size > 0)
   claim eras_tile(@eras, @first_year, max(@first_year, @last_year + 1))
   claim every era in @eras { era.is_true_to(@sources, @reads, @years_ahead) }
 
 // Years in a row that are covered in just the same ways, so they share a fate whatever is canceled.
-data Era { first: Int, is_at_risk: Bool, years: Int = 0, reads: Int = 0 }
+data Era { first: Int, is_at_risk: Bool, has_count: Bool = false, years: Int = 0, reads: Int = 0 }
 
 pub fn Holding.new(
   first_year: Year,
@@ -49,14 +47,16 @@ pub fn Holding.new(
 
     edit era = eras[eras.size - 1]
     era.years += 1
-    era.reads += reads.get(year - years_ahead) else 0
+    if reads.get(year - years_ahead) is some(count) {
+      era.has_count = true
+      era.reads += count
+    }
   }
 
   Holding {
     first_year,
     last_year,
     is_still_published,
-    has_counts: not reads.is_empty(),
     sources,
     reads: proof_only(reads),
     years_ahead: proof_only(years_ahead),
@@ -64,12 +64,16 @@ pub fn Holding.new(
   }
 }
 
-pub data Loss { years: Int = 0, reads: Int = 0 }
+// `has_count` says whether any of the lost years has a count, even one of 0.
+pub data Loss { years: Int = 0, reads: Int = 0, has_count: Bool = false }
 
 pub fn Holding.loss(self, canceled: Set<ContractId>) -> Loss {
   claim result.years == @years_lost(canceled) and result.reads == @reads_lost(canceled)
+  claim result.has_count == @has_count_where(year => is_lost(@sources, canceled, year))
 
   proof @goes_by_eras(year => is_lost(@sources, canceled, year))
+  proof @has_counts_by_eras(@eras.size, year => is_lost(@sources, canceled, year))
+  prove every year in @first_year..=@last_year { @years()[year - @first_year] == year }
 
   // Most journals have nothing to do with a given cancellation.
   if not @sources.any(source => canceled.has(source.contract_id)) { return Loss {} }
@@ -79,10 +83,12 @@ pub fn Holding.loss(self, canceled: Set<ContractId>) -> Loss {
   for at, era in @eras {
     invariant loss.years == years_of(@eras[..at], year => is_lost(@sources, canceled, year))
     invariant loss.reads == reads_of(@eras[..at], year => is_lost(@sources, canceled, year))
+    invariant loss.has_count == has_count_in(@eras[..at], year => is_lost(@sources, canceled, year))
 
     if era.is_lost(remaining) {
       loss.years += era.years
       loss.reads += era.reads
+      if era.has_count { loss.has_count = true }
     }
   }
 
@@ -206,12 +212,20 @@ pub spec fn Holding.reads_where(self, is_counted: fn(Int) -> Bool) -> Int {
   @years().sum(year => if is_counted(year) { @reads.get(year - @years_ahead) else 0 } else { 0 })
 }
 
+pub spec fn Holding.has_count_where(self, is_counted: fn(Int) -> Bool) -> Bool {
+  any year in @years() { is_counted(year) and @reads.has(year - @years_ahead) }
+}
+
 pub spec fn Holding.years_lost(self, canceled: Set<ContractId>) -> Int {
   @years().count(year => is_lost(@sources, canceled, year))
 }
 
 pub spec fn Holding.reads_lost(self, canceled: Set<ContractId>) -> Int {
   @reads_where(year => is_lost(@sources, canceled, year))
+}
+
+pub spec fn Holding.is_uncounted(self, canceled: Set<ContractId>) -> Bool {
+  @years_lost(canceled) > 0 and not @has_count_where(year => is_lost(@sources, canceled, year))
 }
 
 pub spec fn Holding.reads_held(self) -> Int { @reads_where(year => is_held(@sources, year)) }

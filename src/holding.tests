@@ -40,7 +40,8 @@ test "a year survives by another contract, or by a permanent right" {
     Run { first: 2010, last: 2025, fate: :owned(bundle) },
     Run { first: 2026, last: 2027, fate: :lost(bundle) },
   ]
-  expect overlapping().loss(canceled) == Loss { years: 6, reads: 6 + 7 + 8 + 9 + 26 + 27 }
+  expect overlapping().loss(canceled)
+    == Loss { years: 6, reads: 6 + 7 + 8 + 9 + 26 + 27, has_count: true }
   expect overlapping().new_issues(canceled) == :lost(bundle)
 }
 
@@ -75,7 +76,7 @@ test "a contract that has ended keeps only what was paid for" {
 
 test "a journal that has ceased has no new issues to lose" {
   ceased = Holding(1990, 1991, false, reads_since_1990(), [source(bundle, 1900, none)])
-  expect ceased.loss(Set.of([bundle])) == Loss { years: 2, reads: 90 + 91 }
+  expect ceased.loss(Set.of([bundle])) == Loss { years: 2, reads: 90 + 91, has_count: true }
   expect ceased.new_issues(Set.of([bundle])) == :not_held
 }
 
@@ -152,4 +153,17 @@ test "going by eras gives the same figures as going year by year" (
       reads_where(fates_by_year(sources, ticks.filter(it => it != id)), ahead, it => it.is_loss())
     expect (at_stake.get(ContractId(id)) else 0) == if_canceled - if_kept
   }
+}
+
+test "a loss has a count just when one of its own years does, even if that's a 0" (
+  drawn: List<Drawn>,
+  ticks: List<Few>,
+  counted: List<Near>,
+  ahead: Few,
+) {
+  (sources, zeros) = (drawn.map(source_from), Map.of(counted, year => (Int(year), ReadCount(0))))
+  holding = Holding(1990, 2027, true, zeros, sources, years_ahead: ahead)
+  fates = fates_by_year(sources, ticks)
+  expect holding.loss(Set.of(ticks.map(id => ContractId(id)))).has_count
+    == counted.any(year => year + ahead >= 1990 and fates[year + ahead - 1990].is_loss())
 }

@@ -96,8 +96,8 @@ pub fn Library.contract_name(self, id: ContractId) -> Text {
   @contracts.get(id)?.name else panic("every source comes from one of these contracts")
 }
 
-// `journals_hit` lose a year, and `journals_stopped` get no new issues. `journals_uncounted` lose a
-// year but have no reading counts, so `reads_lost` may be too low.
+// `journals_hit` lose a year, and `journals_stopped` get no new issues. `journals_uncounted` lose
+// years, none of which has a count, so `reads_lost` may be too low.
 pub data Totals {
   savings: Int,
   reads_lost: Int = 0,
@@ -116,7 +116,7 @@ pub fn Library.totals(self, canceled: Set<ContractId>) -> Totals {
     totals.reads_lost += loss.reads
     totals.years_lost += loss.years
     if loss.years > 0 { totals.journals_hit += 1 }
-    if loss.years > 0 and not title.holding.has_counts { totals.journals_uncounted += 1 }
+    if loss.years > 0 and not loss.has_count { totals.journals_uncounted += 1 }
     if title.holding.new_issues(canceled) is :lost(_) { totals.journals_stopped += 1 }
   }
 
@@ -124,9 +124,7 @@ pub fn Library.totals(self, canceled: Set<ContractId>) -> Totals {
   prove totals.years_lost == @titles.sum(title => title.holding.years_lost(canceled))
   prove totals.journals_hit == @titles.count(title => title.holding.years_lost(canceled) > 0)
   prove totals.journals_stopped == @titles.count(title => title.holding.stops(canceled))
-  prove totals.journals_uncounted == @titles.count(
-    title => title.holding.years_lost(canceled) > 0 and not title.holding.has_counts
-  )
+  prove totals.journals_uncounted == @titles.count(title => title.holding.is_uncounted(canceled))
   proof @adds_up_the_journals(canceled)
   totals
 }

@@ -117,10 +117,6 @@ pub spec fn has_new_issues(db: State, as_of: Int, id: JournalId) -> Bool {
     and (journal.masthead.last_year is not some(last) or last > as_of)
 }
 
-pub spec fn has_counts(db: State, id: JournalId) -> Bool {
-  db.journals.row(id) is some(journal) and journal.reads.size > 0
-}
-
 pub spec fn years_lost(db: State, as_of: Int, canceled: Set<ContractId>, id: JournalId) -> Int {
   published_years(db, as_of, id).count(year => is_lost(db, as_of, canceled, id, year))
 }

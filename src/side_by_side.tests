@@ -38,7 +38,7 @@ test "a card warns if its proposal loses a journal that has no reading counts" w
     librarian.send(Server.coverage.add(campus.archive, Int(id), Extent { first_year: 2020 }))
     (first, second) = (propose(ann, "A", [campus.archive]), propose(ann, "B", [campus.bundle]))
     tab = ann.open_tab("/proposals/{first}/against/{second}")
-    expect tab.texts(css("article")).map(it => it.contains("No reads are recorded for 1 of"))
+    expect tab.texts(css("article")).map(it => it.contains("In 1 journal, none of"))
       == [true, false]
   })
 }

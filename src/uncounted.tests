@@ -1,5 +1,5 @@
 // The warning that a journal loses only years that nobody has counted.
-import test_tabs { BrowserTab, css }
+import test_tabs { css }
 import extra/data_table { Query }
 import server/scenarios { TestClient }
 import ./account { signed_in }

@@ -108,7 +108,8 @@ test "the comparison's figures, standings and warnings are for the chosen year" 
 
     tab.type("Year", "2032")
     expect tab.texts(css("tbody tr:first-child td"))[4..6] == ["0", "5"]
-    expect tab.count(css(".warning")) == 0
+    expect tab.texts(css(".warning")) == ["Counts missing"]
+    expect tab.has_text(css("tbody tr:first-child"), "Counts missing")
   })
 }
 

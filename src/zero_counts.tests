@@ -57,7 +57,7 @@ test "an imported 0 is a count, which narrowing the years drops and a blank clea
     _ = librarian.send(Server.title_sheet.upload(deal, titles))
     tab = librarian.open_tab("/?cancel={deal}")
     expect tab.texts(css(".headline dt + dd"))[1] == "0"
-    expect tab.has_text(css(".alert"), "No reads are recorded for 1 of")
+    expect tab.has_text(css(".alert"), "In 1 journal, none of")
     downloaded = librarian.get("/journals.csv").body
     expect downloaded.contains("Quiet,,2024,,,,0,0\r\n")
     upload(librarian, downloaded)
@@ -73,7 +73,7 @@ test "an imported 0 is a count, which narrowing the years drops and a blank clea
     upload(librarian, "Title,2024,2025\nQuiet,,")
     expect counts(librarian, quiet).is_empty()
     tab.reload()
-    expect tab.has_text(css(".alert"), "No reads are recorded for 2 of")
+    expect tab.has_text(css(".alert"), "In 2 journals, none of")
   })
 }
 

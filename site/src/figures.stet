@@ -22,6 +22,12 @@ pub fn reads_lost_heading(horizon: Horizon) -> Text {
   if horizon.is_later() { "Estimated reads lost" } else { "Reads lost each year" }
 }
 
+// A later year's lost years may have counts of their own, which its estimates don't use.
+pub fn uncounted_warning(horizon: Horizon, journals: Int) -> Text {
+  missing = if horizon.is_later() { "a count to base an estimate on" } else { "a reading count" }
+  "More reading may be lost than this shows. In {counted(journals, "journal")}, none of the lost years has {missing}."
+}
+
 // A small loss is never rounded down to nothing.
 pub fn percent(part: Int, whole: Int) -> Text {
   if part == 0 or whole == 0 { return "0%" }

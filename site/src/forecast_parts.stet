@@ -3,7 +3,7 @@ import ../../share/horizon { Horizon }
 import ../../src/catalog { ContractId }
 import ../../src/forecasts { Choice, Forecast }
 import ../../src/library { Totals }
-import ./figures { counted, dollars, percent, reads_in, reads_lost_heading }
+import ./figures { counted, dollars, percent, reads_in, reads_lost_heading, uncounted_warning }
 
 pub view ContractTicks(
   choices: List<Choice>,
@@ -33,7 +33,7 @@ pub view ContractTicks(
 }
 
 fn stake(reads: Int, is_ticked: Bool, horizon: Horizon) -> Text {
-  if reads == 0 { return "No reads depend on it alone" }
+  if reads == 0 { return "No recorded reads depend on it alone" }
   "{if is_ticked { "Keeping it restores" } else { "Canceling it loses" }} {reads_in(horizon, reads)}"
 }
 
@@ -92,14 +92,12 @@ pub view Headline(forecast: Forecast) {
       <dd>"On top of the years lost"</dd>
     </div>
   </dl>
-  <UncountedWarning totals={@totals}/>
+  <UncountedWarning totals={@totals} horizon={forecast.horizon}/>
 }
 
-pub view UncountedWarning(totals: Totals) {
+pub view UncountedWarning(totals: Totals, horizon: Horizon) {
   if totals.journals_uncounted > 0 {
-    <p class="alert warning">
-      "More reading may be lost than this shows. No reads are recorded for {totals.journals_uncounted.with_commas()} of the journals that lose years."
-    </p>
+    <p class="alert warning">{uncounted_warning(horizon, totals.journals_uncounted)}</p>
   }
 }
 

@@ -6,7 +6,7 @@ import ../../share/horizon { Horizon, asked_in }
 import ../../src/comparison { Overview, Ranked }
 import ./author_name { AuthorName }
 import ./chosen_year { EstimateNotice, YearPicker, in_year, is_behind }
-import ./figures { dollars, reads_lost_label }
+import ./figures { dollars, reads_lost_label, uncounted_warning }
 import ./layout { Shell }
 import ./trade_off_chart { Marker, TradeOffChart }
 
@@ -96,7 +96,7 @@ view ProposalTable(overview: Overview) {
         "summary.totals.savings" => "{dollars(totals.savings)}"
         "summary.totals.reads_lost" => "{totals.reads_lost.with_commas()}"
         "summary.totals.years_lost" => "{totals.years_lost.with_commas()}"
-        "standing" => <StandingBadge row={row} target={overview.target}/>
+        "standing" => <StandingBadge row={row} target={overview.target} horizon={overview.horizon}/>
         else => "{@table.cell_text(row, field)}"
       }
     }
@@ -128,7 +128,7 @@ view TitleCell(row: Ranked, number: Int, horizon: Horizon) {
   </div>
 }
 
-view StandingBadge(row: Ranked, target: Int) {
+view StandingBadge(row: Ranked, target: Int, horizon: Horizon) {
   live shortfall = target - row.summary.totals.savings
 
   if row.standing is :gentlest {
@@ -142,7 +142,7 @@ view StandingBadge(row: Ranked, target: Int) {
     <span
       class="badge warning"
       tabindex="0"
-      data-tip="It loses years of journals that have no reads recorded."
+      data-tip={uncounted_warning(horizon, row.summary.totals.journals_uncounted)}
     >
       "Counts missing"
     </span>

@@ -67,7 +67,7 @@ view SummaryCard(letter: Str, summary: Summary, horizon: Horizon) {
       <div><dt>"Years lost"</dt><dd>{summary.totals.years_lost.with_commas()}</dd></div>
       <div><dt>"Journals stopped"</dt><dd>{summary.totals.journals_stopped.with_commas()}</dd></div>
     </dl>
-    <UncountedWarning totals={summary.totals}/>
+    <UncountedWarning totals={summary.totals} horizon={horizon}/>
   </article>
 }
 

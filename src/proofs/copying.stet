@@ -92,7 +92,7 @@ pub proof fn Title.has_true_figures(self, db: State, horizon: Horizon, canceled:
   claim @holding.reads_lost(canceled) == meaning.reads_lost(db, horizon, canceled, @id)
   claim @holding.reads_held() == meaning.reads_held(db, horizon, @id)
   claim @holding.stops(canceled) == meaning.stops(db, horizon.year, canceled, @id)
-  claim @holding.has_counts == meaning.has_counts(db, @id)
+  claim @holding.is_uncounted(canceled) == meaning.is_uncounted(db, horizon, canceled, @id)
 
   prove @holding.years() == meaning.published_years(db, horizon.year, @id)
   prove every year in @holding.years() {
@@ -200,17 +200,14 @@ proof fn Library.adds_up_the_journals(self, canceled: Set<ContractId>) {
     == ids.count(id => meaning.years_lost(@db, @horizon.year, canceled, id) > 0)
   claim @titles.count(it => it.holding.stops(canceled))
     == ids.count(id => meaning.stops(@db, @horizon.year, canceled, id))
-  claim @titles.count(it => it.holding.years_lost(canceled) > 0 and not it.holding.has_counts)
-    == ids.count(
-      id => meaning.years_lost(@db, @horizon.year, canceled, id) > 0
-        and not meaning.has_counts(@db, id)
-    )
+  claim @titles.count(it => it.holding.is_uncounted(canceled))
+    == ids.count(id => meaning.is_uncounted(@db, @horizon, canceled, id))
 
   prove every it in @titles {
     it.holding.reads_lost(canceled) == meaning.reads_lost(@db, @horizon, canceled, it.id)
       and it.holding.years_lost(canceled) == meaning.years_lost(@db, @horizon.year, canceled, it.id)
       and it.holding.stops(canceled) == meaning.stops(@db, @horizon.year, canceled, it.id)
-      and it.holding.has_counts == meaning.has_counts(@db, it.id)
+      and it.holding.is_uncounted(canceled) == meaning.is_uncounted(@db, @horizon, canceled, it.id)
   } by {
     it.has_true_figures(@db, @horizon, canceled)
   }
@@ -232,8 +229,7 @@ proof fn Library.adds_up_the_journals(self, canceled: Set<ContractId>) {
     id => meaning.stops(@db, @horizon.year, canceled, id),
   )
   @counts_each_journal(
-    it => it.holding.years_lost(canceled) > 0 and not it.holding.has_counts,
-    id => meaning.years_lost(@db, @horizon.year, canceled, id) > 0
-      and not meaning.has_counts(@db, id),
+    it => it.holding.is_uncounted(canceled),
+    id => meaning.is_uncounted(@db, @horizon, canceled, id),
   )
 }

@@ -21,6 +21,7 @@ spec fn Era.is_true_to(
     and @end() <= 3000
     and @is_at_risk == is_at_risk(sources, @first)
     and @reads == range_list(@first, @end()).sum(year => reads.get(year - years_ahead) else 0)
+    and @has_count == (any year in @first..@end() { reads.has(year - years_ahead) })
     and every year in @first..@end() { are_alike(sources, @first, year) }
 }
 
@@ -30,6 +31,10 @@ spec fn years_of(eras: [Era], is_counted: fn(Int) -> Bool) -> Int {
 
 spec fn reads_of(eras: [Era], is_counted: fn(Int) -> Bool) -> Int {
   eras.sum(era => if is_counted(era.first) { era.reads } else { 0 })
+}
+
+spec fn has_count_in(eras: [Era], is_counted: fn(Int) -> Bool) -> Bool {
+  eras.any(era => is_counted(era.first) and era.has_count)
 }
 
 // A question that has one answer throughout each era can be asked of just their first years.
@@ -68,4 +73,19 @@ proof fn Holding.adds_up(self, count: Int, is_counted: fn(Int) -> Bool) {
       == if is_counted(era.first) { era.reads } else { 0 }
     range_list_join(@first_year, era.first, end)
   }
+}
+
+// So can whether any year with that answer has a count. This is about the first `count` eras.
+proof fn Holding.has_counts_by_eras(self, count: Int, is_counted: fn(Int) -> Bool) {
+  require 0 <= count <= @eras.size
+  require every era in @eras {
+    every year in era.first..era.end() { is_counted(year) == is_counted(era.first) }
+  }
+
+  spec end = if count == 0 { @first_year } else { @eras[count - 1].end() }
+  claim @first_year <= end
+  claim (any year in @first_year..end { is_counted(year) and @reads.has(year - @years_ahead) })
+    == has_count_in(@eras[..count], is_counted)
+
+  if count > 0 { @has_counts_by_eras(count - 1, is_counted) }
 }
