@@ -1,16 +1,18 @@
 // Finding a journal in "Add a title".
+import random
 import test_tabs { BrowserTab, css, role }
+import unicode
 import server/scenarios { TestClient }
 import ./account { signed_in }
-import ./catalog { Contract, ContractId, JournalId, Masthead }
+import ./catalog { Contract, JournalId, Masthead }
 import ./contracts
 import ./journals
 import ./main { play }
 
 with scenarios, test_tabs
 
-fn add_journal(librarian: TestClient, title: Str) -> JournalId {
-  librarian.send(Server.journals.add(Masthead { title, subject: "General", first_year: 1990 }))
+fn add_journal(librarian: TestClient, title: Str, subject: Str = "General") -> JournalId {
+  librarian.send(Server.journals.add(Masthead { title, subject, first_year: 1990 }))
 }
 
 fn open_picker(librarian: TestClient) -> BrowserTab {
@@ -43,5 +45,42 @@ test "Science is the first choice for its whole title, though 25 other matches s
     tab.type("First year", "1997")
     tab.click("Add")
     expect tab.texts(css("tbody td"))[..2] == ["Science", "1997–present"]
+  })
+}
+
+const words: List<Text> = ["Acta", "Cell", "Resume", "Résumé", "Science", "'90s", "Über"]
+const spaces: List<Text> = ["", "", " ", "  ", "\u{a0}"]
+
+fn any_of(choices: [Text], edit chance: random.Rng) -> Text { choices[chance.below(choices.size)] }
+
+// Each journal's subject has every word, so whatever title is typed, they all match.
+test "any journal can be added by typing its whole title, however many others match" {
+  set_time_limit(5m)
+  play(() => {
+    (librarian, size) = (signed_in("admin"), each(25, 26, 40))
+    var chance = random.new(size), listed = Map<Text, JournalId>()
+    while listed.size < size {
+      title = List.filled_by(1 + chance.below(3), _ => any_of(words, edit chance)).join(" ")
+      if listed.has(title) { continue }
+      saved = "{any_of(spaces, edit chance)}{title}{any_of(spaces, edit chance)}"
+      listed[title] = add_journal(librarian, saved, subject: words.join(" "))
+    }
+
+    tab = open_picker(librarian)
+    for title, id in listed {
+      in_any_case = any_of([copy title, unicode.lower(title), unicode.upper(title)], edit chance)
+      typed = "{any_of(spaces, edit chance)}{in_any_case}{any_of(spaces, edit chance)}"
+      choices = choices_for(tab, typed)
+      expect choices[0] == title and Set.of(choices).size == 25
+      expect tab.has_text(css("dialog"), "Showing 25 of {size} matches") == (size > 25)
+      expect says_there_are_more(tab) == (size > 25)
+
+      tab.press("down")
+      tab.press("enter")
+      tab.type("First year", "1997")
+      tab.click("Add")
+      expect librarian.send(Server.journals.providers(id)).total == 1
+      tab.click("Add a title")
+    }
   })
 }
