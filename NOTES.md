@@ -36,6 +36,7 @@ What the planner says:
 - Nobody can record permanent rights to a year that hasn't begun.
 - No drawing contradicts the figures beside it. A lost year is always visible when the chart's range includes it.
 - A contract only covers journals that are on the list.
+- Any journal on the list can be added to a contract by typing its whole title.
 - Importing the journal list's or a title list's own download, unedited, changes nothing.
 
 Looking ahead:
@@ -89,6 +90,7 @@ How large a library can be:
 - A proposal is outdone if another in the reader's comparison is better on savings or lost reads, and no worse on the other. Savings that equal the target meet it.
 - A year with no reading count has no reads. The planner, a proposal and both comparisons warn of uncounted losses, and say in how many journals. A contract with no reads hanging on it says "No recorded reads depend on it alone".
 - No two journals have the same title, and no two contracts the same name, whatever their case.
+- "Add a title" offers up to 25 journals, and says how many match when there are more. The one whose whole title is typed, in any case and with any spaces around it, comes first, and the rest are in order of title.
 - A journal can't be deleted while a contract covers it, or have a count for a year when it wasn't published.
 - An import is a UTF-8 CSV of up to 10 MB, and matches journals by title. One mistake or unknown column refuses the whole file, and the first is named. A column with no heading has to be empty. Spaces around a cell are ignored, so a title or a subject that differs only by those stays as it was saved.
 - An imported 0 is a count, just as a typed one is, and only a blank clears a count. The import's dialog says so. A 0 for a year when the journal wasn't published, or that hasn't begun, is ignored, and any other number there is refused.

@@ -57,6 +57,7 @@ Data that another release saved is outside these proofs. On starting, the server
 These are proved of particular changes:
 - A saved proposal has the ticks and the sharing that its author asked for. Only a running contract can be ticked, and ticking or rewording never shares a draft (src/proposals.stet). That a valid proposal is accepted is only tested.
 - Saving a journal keeps each count, apart from a 0 outside the journal's years, and adds none (src/journals.stet). Reading the counts from a form or a file, and finding the journal that they're for, are only tested.
+- In "Add a title", the journal whose whole title is typed is the first choice (src/journals.stet). That this ignores case and the spaces around it, and that the form then saves that journal, are only tested.
 - Removing the sample keeps the journals and contracts that were added since, and a target that a librarian set (src/sample.stet). That those contracts keep their titles is only tested, and so is marking where the sample ends when it's loaded.
 
 **Adding a year of rights** (src/rights.stet):

@@ -48,6 +48,34 @@ export query list(_: User, db: State, query: Query) -> ServerPage<ListedJournal>
   paging.page_of(query, found, id => listed(db, id))
 }
 
+const max_offered = 25
+
+// `title` is trimmed, since nobody types the stray spaces that it may have been saved with.
+pub data Offer { id: JournalId, title: Text }
+
+// `total` counts the matches that aren't offered too.
+pub data Matches { offered: List<Offer>, total: Int }
+
+// The choices for adding a title to a contract. A whole title comes first, since there's nothing
+// more to type that would bring it up.
+export query matching(_: Staff, db: State, typed: Text) -> Matches {
+  claim every id: JournalId {
+    if succeeds
+        and db.journals.row(id) is some(journal)
+        and unicode.name_key(journal.masthead.title) == unicode.name_key(typed) {
+      result.offered.first()?.id == id
+    }
+  }
+
+  (whole, words) = (with_title(db, typed), Query { search: typed }.search_words())
+  var found = in_title_order(db)
+  found.retain(id => id != whole and (words.is_empty() or has_words(masthead_of(db, id), words)))
+  if whole is some(id) { found.insert(0, id) }
+  total = found.size
+  found.truncate(max_offered)
+  Matches { offered: found.map(id => Offer { id, title: masthead_of(db, id).title.trim() }), total }
+}
+
 pub fn in_title_order(db: State) -> List<JournalId> {
   claim is_permutation(result, meaning.journal_ids(db))
 

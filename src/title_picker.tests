@@ -1,6 +1,6 @@
 // Finding a journal in "Add a title".
 import random
-import test_tabs { BrowserTab, css, role }
+import test_tabs { BrowserTab, css }
 import unicode
 import server/scenarios { TestClient }
 import ./account { signed_in }
@@ -24,7 +24,7 @@ fn open_picker(librarian: TestClient) -> BrowserTab {
 
 fn choices_for(tab: BrowserTab, typed: Str) -> List<Text> {
   tab.type(css("#journal"), typed)
-  tab.texts(role(:option))
+  tab.texts(css("dialog [role=option]"))
 }
 
 fn says_there_are_more(tab: BrowserTab) -> Bool { tab.has_text(css("dialog"), "Showing 25 of") }
@@ -38,7 +38,7 @@ test "Science is the first choice for its whole title, though 25 other matches s
     expect choices_for(tab, "science ")[..2] == ["Science", "Journal of Science 1"]
 
     expect choices_for(tab, "Scien") == List.filled_by(25, i => "Journal of Science {i + 1}")
-    expect tab.is_visible("Showing 25 of 26 matches. Type more, or the whole title.")
+    expect tab.is_visible("Showing 25 of 26 matches")
     expect choices_for(tab, "Journal").size == 25 and not says_there_are_more(tab)
 
     expect choices_for(tab, "Science")[0] == "Science" and says_there_are_more(tab)

@@ -136,6 +136,10 @@ def check_catalog(shape, first_contract, row_count):
     for query in [{}, {"sort": "-subject"}, {"sort": "reads", "search": "journal", "page": 9**9}]:
         listed = ask("journals/list", query={"page_size": 1_000, **query})
         assert listed["total"] == shape.journals
+    for typed in ["", "journal"]:
+        assert ask("journals/matching", typed=typed)["total"] == shape.journals
+    last_title = shape.title(shape.journals - 1)
+    assert ask("journals/matching", typed=last_title)["offered"][0]["title"] == last_title
     first_journal = call("journals/list", query={})["rows"][0]["id"]
     ask("journals/one", id=first_journal)
     assert len(ask("journals/providers", id=first_journal)["rows"]) <= 25

@@ -118,6 +118,7 @@ def check_long_queries(deal):
         check_is_cheap("proposals/one", id=cancel, query=query)
         check_is_cheap("side_by_side/pair", first_id=cancel, second_id=keep, query=query)
         check_is_cheap("journals/list", query=query)
+        check_is_cheap("journals/matching", typed=query.get("search", ""))
         check_is_cheap("coverage/list", contract_id=deal, query=query)
 
 

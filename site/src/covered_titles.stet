@@ -104,8 +104,9 @@ view LineButtons(line: CoveredTitle, has_rights: Bool) {
 view NewTitleDialog(contract_id: ContractId, has_rights: Bool, on.close) {
   var draft = Draft<Extent>.blank()
   var search = ""
-  live found = Server.journals.list(Query { search: @search })
-  live options = @found?.rows.map(it => combobox.Option { value: "{Int(it.id)}", label: it.title })
+  live found = Server.journals.matching(@search)
+  live options =
+    @found?.offered.map(it => combobox.Option { value: "{Int(it.id)}", label: it.title })
 
   <dialog.Dialog aria-label="Add a title" on.close={on.close()}>
     <form
@@ -119,7 +120,15 @@ view NewTitleDialog(contract_id: ContractId, has_rights: Bool, on.close) {
     >
       <h2>"Add a title"</h2>
       <div class="stack tight">
-        <label for="journal">"Journal"</label>
+        // The count is above the field, since the choices cover what's below it.
+        <div class="row">
+          <label for="journal">"Journal"</label>
+          <small class="muted end" role="status">
+            if @found is some(found) and found.total > found.offered.size {
+              "Showing {found.offered.size} of {found.total.with_commas()} matches"
+            }
+          </small>
+        </div>
         <combobox.SearchableSelect
           id="journal"
           name="journal_id"
