@@ -1,10 +1,15 @@
 // Where the comparison's plot draws each proposal.
+import calls { Edit }
+import random
 import test_tabs { BoundingBox, BrowserTab, css }
 import server/scenarios { TestClient, wait }
 import ./account { signed_in }
+import ./campus { add_contract, add_journal }
+import ./catalog { Contract, Extent }
 import ./main { play }
 import ./proposals { propose }
 import ./sample { sample_contract }
+import ./target
 
 with scenarios, test_tabs
 
@@ -66,5 +71,45 @@ test "proposals that tie just short of the target share one marker, left of its 
     ]
     tab.click(css(".point", text: "×7"))
     expect tab.address() == "/proposals/{first}"
+  })
+}
+
+// The costs are close to the target, and there are few enough figures that many proposals tie.
+test "each proposal has a marker at its own figures, on its own side of the target" {
+  set_time_limit(3m)
+  play(() => {
+    (librarian, goal) = (signed_in("admin"), each(900, 250_000, 40_000_000))
+    _ = librarian.send(Server.target.set(Edit.of(0, goal)))
+    var chance = random.new(goal), counts = Map<(Int, Int), Int>()
+    for number in 0..6 {
+      cost = [goal - goal / 200, goal, goal / 2, goal + goal / 200][chance.below(4)]
+      reads = [0, 70, 4_000][chance.below(3)]
+      journal = add_journal(librarian, "Journal {number}", "", 2027, [reads])
+      deal = Contract { name: "Deal {number}", cost }
+      id = add_contract(librarian, deal, Extent { first_year: 2027 }, [journal])
+      for _ in 0..[1, 1, 2, 5][chance.below(4)] {
+        _ = propose(librarian, "Plan", [id])
+        counts.get_or_insert((cost, reads), 0) += 1
+      }
+    }
+
+    tab = librarian.open_tab("/proposals")
+    for width in [390, 391 + chance.below(1_500)] {
+      tab.resize(width, 800)
+      (markers, labels) = (tab.bounding_boxes(css(".point .marker")), tab.texts(css(".point")))
+      line = tab.bounding_box(css(".target")).x
+      expect markers.all(it => counts.any((figures, _) => is_at(tab, it, figures.0, figures.1)))
+      expect markers.size == counts.size
+
+      // The markers are in the table's order, and one that stands alone has its row's number.
+      var row = 1
+      for i, (savings, reads) in counts.keys().sorted_by(it => (-it.0, it.1)) {
+        count = counts.get((savings, reads)) else panic("it's a key")
+        expect is_at(tab, markers[i], savings, reads)
+        expect (middle(markers[i]).0 > line - 0.05) == (savings >= goal)
+        expect labels[i] == if count == 1 { "{row}" } else { "×{count}" }
+        row += count
+      }
+    }
   })
 }
