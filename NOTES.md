@@ -34,7 +34,7 @@ What the planner says:
 - A journal that loses years is counted in the warning exactly when none of those years has a count. A recorded 0 is a count, and a later year goes by the counts that its estimates use.
 - Permanent rights grow only when a librarian extends them.
 - Nobody can record permanent rights to a year that hasn't begun.
-- No drawing contradicts the figures beside it. A lost year is always visible when the chart's range includes it.
+- No drawing contradicts the figures beside it. A lost year is always visible when the chart's range includes it, and no marker in the plot is centered on the wrong side of the target.
 - A contract only covers journals that are on the list.
 - Any journal on the list can be added to a contract by typing its whole title.
 - Importing the journal list's or a title list's own download, unedited, changes nothing.
@@ -85,7 +85,7 @@ How large a library can be:
 - An author's ticks on a proposal are saved as they're made. Each person can have 30 proposals.
 - Editing a proposal, or sharing it again, doesn't move it up among the 200. When the limit leaves some out, the comparison says how many it shows of those that other people with enabled accounts have shared.
 - The comparison's table names a proposal's contracts up to 4,000 characters, and counts the rest, as in "and 2 more". Its search only finds those that it names. Side by side, and the proposal's own screen, have them all.
-- In the plot, proposals with the same figures are drawn side by side, up to five, and any more are piled on the fifth. The table has them all.
+- In the plot, every marker is centered on its own savings and reads lost. Proposals with the same figures share one, which is square and counts them, as in "×3". Its tip names up to five and counts the rest, and it opens the first, which is the oldest. The table has them all.
 - A disabled account's proposals return to the comparison when it's enabled, and the People screen says so.
 - A proposal is outdone if another in the reader's comparison is better on savings or lost reads, and no worse on the other. Savings that equal the target meet it.
 - A year with no reading count has no reads. The planner, a proposal and both comparisons warn of uncounted losses, and say in how many journals. A contract with no reads hanging on it says "No recorded reads depend on it alone".

@@ -59,7 +59,7 @@ test "each proposal is plotted at its own figures" {
     expect tab.texts(css(".amount")) == ["$0", "$5,000", "$10,000", "$15,000"]
     expect tab.texts(css(".level")) == ["0", "1,000", "2,000", "3,000", "4,000"]
     point = "Everything: saves $10,500, loses 3,516 reads"
-    expect tab.attribute(point, "style") == "left: 70%; bottom: 87.9%; --shift: 0;"
+    expect tab.attribute(point, "style") == "left: 70%; bottom: 87.9%;"
     expect tab.texts(css(".point .gentlest")) == ["2"]
       and tab.texts(css(".point .outdone")) == ["3"]
     expect tab.attribute(css(".target"), "style")?.starts_with("left: 63.3") == true

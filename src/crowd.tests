@@ -22,6 +22,8 @@ fn shown_ids(reader: TestClient) -> List<Text> {
   reader.send(Server.comparison.overview()).proposals.map(it => copy it.summary.id).sorted()
 }
 
+fn markers(tab: BrowserTab) -> List<Text> { tab.texts(css(".point")) }
+
 fn notices(tab: BrowserTab) -> List<Text> { tab.texts(css("main .alert")) }
 
 test "of 210 shared proposals the newest 200 are shown, and an edit doesn't move one up"
@@ -34,7 +36,7 @@ test "of 210 shared proposals the newest 200 are shown, and an edit doesn't move
     drafts = List.filled_by(2, n => propose(bo, "Draft {n}", [], is_shared: false))
     expect shown_ids(bo) == ids[10..] + drafts and shown_ids(first) == ids
     (tab, first_tab) = (bo.open_tab("/proposals"), first.open_tab("/proposals"))
-    expect tab.count(css(".point")) == 202 and first_tab.count(css(".point")) == 210
+    expect markers(tab) == ["×202"] and markers(first_tab) == ["×210"]
     expect notices(tab) is [notice]
       and notice.starts_with("This shows 200 of 210 proposals that other people have shared")
     expect notices(first_tab).is_empty()
@@ -50,7 +52,7 @@ test "of 210 shared proposals the newest 200 are shown, and an edit doesn't move
 
     invited("lee", :librarian).0.send(Server.people.set_disabled(people[6].1, true))
     expect shown_ids(bo) == ids[..180] + drafts
-    expect becomes_true(5s, () => tab.count(css(".point")) == 182 and notices(tab).is_empty())
+    expect becomes_true(5s, () => markers(tab) == ["×182"] and notices(tab).is_empty())
   })
 }
 

@@ -19,9 +19,10 @@ fn number_in(label: Str) -> F64 {
   label.replace("$", "").replace(",", "").to_float() else panic("it's a number")
 }
 
-// Whether a marker is centered on these figures, going by the axes' labels as a reader would.
+// Whether a marker is centered on these figures, going by the labels and the grid as a reader
+// would.
 fn is_at(tab: BrowserTab, marker: BoundingBox, savings: Int, reads: Int) -> Bool {
-  (across, up) = (tab.bounding_boxes(css(".amount")), tab.bounding_boxes(css(".level span")))
+  (across, up) = (tab.bounding_boxes(css(".amount")), tab.bounding_boxes(css(".level")))
   (left, right) = (middle(across[0]).0, middle(across[across.size - 1]).0)
   (bottom, top) = (middle(up[0]).1, middle(up[up.size - 1]).1)
   most_saved = number_in(tab.texts(css(".amount"))[across.size - 1])

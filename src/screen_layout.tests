@@ -183,7 +183,7 @@ fn has_figures_in_view(tab: BrowserTab, width: Int) -> Bool {
   not cells.is_empty() and cells.all(box => box.x + box.width <= F64(width))
 }
 
-test "a crowd's ties stay at their own figures in the plot, and long names don't hide the table's" {
+test "a crowd's ties share a marker in the plot, and long names don't hide the table's" {
   play(() => {
     librarian = sample_librarian()
     name = "𝔸".repeat(300)
@@ -191,12 +191,7 @@ test "a crowd's ties stay at their own figures in the plot, and long names don't
     for _ in 0..30 { _ = propose(librarian, "Plan", [name]) }
     tab = librarian.open_tab("/proposals")
     tab.resize(1_280, 800)
-    points = tab.bounding_boxes(css(".point"))
-    expect points.size == 30 and points[29].x - points[0].x < 3.0 * points[0].width
-    expect List
-      .filled_by(4, i => points[i + 1].x - points[i].x)
-      .all(it => it > points[0].width / 2.0)
-    expect points[4..].all(it => it.x == points[4].x)
+    expect tab.texts(css(".point")) == ["×30"]
     expect has_figures_in_view(tab, 1_280)
   })
 }

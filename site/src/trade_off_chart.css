@@ -19,7 +19,7 @@ figcaption, .across { color: var(--foreground); font-weight: 600 }
   color: var(--success);
 }
 
-.point { position: absolute; translate: calc(-50% + var(--shift) * 1.1rem) 50%; text-decoration: none }
+.point { position: absolute; translate: -50% 50%; text-decoration: none }
 .point:hover, .point:focus-visible { z-index: 1 }
 
 .marker {
@@ -35,6 +35,9 @@ figcaption, .across { color: var(--foreground); font-weight: 600 }
   font-size: .75rem;
   font-weight: 600;
 }
+
+/* A count of proposals is square, and a row's number is round. */
+.tied .marker { width: auto; min-width: 1.625rem; padding-inline: .25rem; border-radius: 4px; white-space: nowrap }
 
 .marker.gentlest { background: var(--success); color: var(--background) }
 .marker.outdone { border-color: var(--input); background: var(--background); color: var(--foreground) }

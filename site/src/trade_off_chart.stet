@@ -47,47 +47,56 @@ pub view TradeOffChart(proposals: List<Ranked>, target: Int, horizon: Horizon) {
       for mark in @across.marks() {
         <span class="amount" style.left="{@across.place(mark)}%">{dollars(mark)}</span>
       }
-      for i, row in proposals key row.summary.id {
-        <Point
-          row={row}
-          number={i + 1}
-          shift={min(ties_before(proposals, i), max_abreast - 1)}
-          across={@across}
-          up={@up}
-          horizon={horizon}
-        />
+      for spot in spots(proposals) key spot.first.summary.id {
+        <Point spot={spot} across={@across} up={@up} horizon={horizon}/>
       }
     </div>
     <p class="across">"Saved each year"</p>
   </figure>
 }
 
-// Proposals with the same figures are drawn side by side. Any more than this are piled on the last,
-// or a crowd's would reach across to other savings.
-const max_abreast = 5
+// The proposals that have the same figures, and so the same standing. `number` is the first's row.
+data Spot { first: Ranked, number: Int, titles: List<Text> = [] }
 
-fn ties_before(proposals: [Ranked], position: Size) -> Int {
-  totals = proposals[position].summary.totals
-  proposals[..position].count(it => {
-    it.summary.totals.savings == totals.savings
-      and it.summary.totals.reads_lost == totals.reads_lost
-  })
+fn spots(proposals: [Ranked]) -> List<Spot> {
+  var found = Map<(Int, Int), Spot>()
+  for i, row in proposals {
+    figures = (row.summary.totals.savings, row.summary.totals.reads_lost)
+    found.get_or_insert(figures, Spot { first: row, number: i + 1 }).titles.push(row.summary.title)
+  }
+
+  found.values()
 }
 
-view Point(row: Ranked, number: Int, shift: Int, across: Scale, up: Scale, horizon: Horizon) {
-  live totals = row.summary.totals
-  live summary = "{row.summary.title}: saves {dollars(@totals.savings)}, loses {reads_in(horizon, @totals.reads_lost)}"
+const max_named = 5
+
+fn Spot.describe(self, horizon: Horizon) -> Text {
+  (totals, count) = (@first.summary.totals, @titles.size)
+  (savings, reads) = (dollars(totals.savings), reads_in(horizon, totals.reads_lost))
+  if @titles is [title] { return "{title}: saves {savings}, loses {reads}" }
+  named = @titles[..min(count, max_named)].map(title => "“{title}”").join(", ")
+  rest = if count > max_named { " and {count - max_named} more" } else { "" }
+  "{count} proposals each save {savings} and lose {reads}: {named}{rest}"
+}
+
+view Point(spot: Spot, across: Scale, up: Scale, horizon: Horizon) {
+  live totals = spot.first.summary.totals
+  live is_tied = spot.titles.size > 1
+  live summary = spot.describe(horizon)
 
   <a
     class="point"
-    href={in_year("/proposals/{row.summary.id}", horizon)}
+    class.tied={@is_tied}
+    href={in_year("/proposals/{spot.first.summary.id}", horizon)}
     aria-label={@summary}
     data-tip={@summary}
     style.left="{across.place(@totals.savings)}%"
     style.bottom="{up.place(@totals.reads_lost)}%"
-    style.--shift={shift}
   >
-    <Marker standing={row.standing} label="{number}"/>
+    <Marker
+      standing={spot.first.standing}
+      label={if @is_tied { "×{spot.titles.size}" } else { "{spot.number}" }}
+    />
   </a>
 }
 
