@@ -37,6 +37,7 @@ What the planner says:
 - No drawing contradicts the figures beside it. A lost year is always visible when the chart's range includes it, and no marker in the plot is centered on the wrong side of the target.
 - A contract only covers journals that are on the list.
 - Any journal on the list can be added to a contract by typing its whole title.
+- An import that gives a journal's exact title finds it, apart from the limit on apostrophes in README.md.
 - Importing the journal list's or a title list's own download, unedited, changes nothing.
 
 Looking ahead:

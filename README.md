@@ -29,6 +29,11 @@ To import a larger one in parts:
 
 For the journal list, you can also leave out the columns that you haven't changed, apart from Title.
 
+## Apostrophes in an import
+A download puts an apostrophe before a title or a subject that a spreadsheet would run as a formula or turn into a number, so =Sum is written `'=Sum`, and 007 is `'007`. It does the same after a comma or a semicolon, as in `Sums,'=Totals`, and doubles some apostrophes that are already there.
+
+**An import drops an apostrophe only if a download would have written that very cell for the text without it.** So `'900 Transnazionale`, `'70s film` and `'Tis` keep theirs. The limit is that `'=Sum` always means =Sum. For a title that really is '=Sum or '007, double the apostrophe, as its download does.
+
 ## Starting it
 It's written in Stet, and `stet run` needs Node 22.15 or later.
 

@@ -53,7 +53,7 @@ fn next_row(edit reader: csv.Reader) -> Row? {
   while (reader.next() catch e { fail unreadable(e) }) {
     var cells = Map<Text, Text>()
     for i, heading in reader.names {
-      cell: Text = unicode.trim(csv.unescape_formula(reader.row[i]))
+      cell: Text = unicode.trim(unmarked(reader.row[i]))
       if heading.is_empty() and not cell.is_empty() {
         fail refusal("Row {reader.row_number}: “{cell}” is in a column that has no heading.")
       }
@@ -67,6 +67,22 @@ fn next_row(edit reader: csv.Reader) -> Row? {
   }
 
   none
+}
+
+// A download puts an apostrophe before a title such as =Sum, so that a spreadsheet won't run it.
+// `unescape_formula` also drops ones that only other kinds of column get, as in '90s.
+fn unmarked(cell: Str) -> Text {
+  text = csv.unescape_formula(cell)
+  if text == cell or as_downloaded(text) == cell { text } else { cell }
+}
+
+// How a download spells a title or a subject. It isn't the first cell here, since a reader would
+// skip a byte-order mark at the start of that.
+fn as_downloaded(text: Str) -> Text {
+  var out = csv.Writer.for_people(',', [:words, :words])
+  out.write_row(["", text])
+  rows = csv.rows(out.take_text(), ',') catch _ { panic("what a Writer writes can be read") }
+  rows[0][1]
 }
 
 fn unreadable(error: csv.ParseError) -> CallError {
