@@ -1,7 +1,7 @@
 # Notes
 
 ## Open questions
-- Should a year that's paid for in advance be recordable? "Add a year of rights" is meant to tick every running contract that has rights, but nobody can record rights to a year that hasn't begun. That rule is kept, so a contract whose rights already reach the current year is listed, and can't be ticked until January.
+None.
 
 ## Rules that always hold
 Who may see and do what:
@@ -33,7 +33,7 @@ What the planner says:
 - Lost reading is the reads of the lost years, and savings are the yearly cost of the contracts that are canceled. Nothing is counted twice.
 - A journal that loses years is counted in the warning exactly when none of those years has a count. A recorded 0 is a count, and a later year goes by the counts that its estimates use.
 - Permanent rights grow only when a librarian extends them.
-- Nobody can record permanent rights to a year that hasn't begun.
+- Nobody can record permanent rights to a year that hasn't begun, even one that's paid for in advance.
 - No drawing contradicts the figures beside it. A lost year is always visible when the chart's range includes it, and no marker in the plot is centered on the wrong side of the target.
 - A contract only covers journals that are on the list.
 - Any journal on the list can be added to a contract by typing its whole title.

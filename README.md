@@ -7,7 +7,7 @@ A university library's planner. It shows which years of which journals would be 
 - **Proposals** are compared by savings and lost reading, together in a plot and a table, or two side by side. The plot and the table have the reader's own, and the newest 200 that other people with enabled accounts have shared.
 - **Any of those screens can look up to ten years ahead,** and so can the download.
 
-[NOTES.md](NOTES.md) has the rules and the open questions.
+[NOTES.md](NOTES.md) has the rules and any open questions.
 
 ## Looking ahead
 A later year assumes that the ticked contracts are canceled now, and that the other running ones are renewed unchanged. Embargoes move with the year, while permanent rights and fixed last years stay as they're recorded. So the years kept and lost are those that the planner will show when that year comes, if nobody changes anything.
@@ -62,7 +62,7 @@ Data that another release saved is outside these proofs. On starting, the server
 These are proved of particular changes:
 - A saved proposal has the ticks and the sharing that its author asked for. Only a running contract can be ticked, and ticking or rewording never shares a draft (src/proposals.stet). That a valid proposal is accepted is only tested.
 - Saving a journal keeps each count, apart from a 0 outside the journal's years, and adds none (src/journals.stet). Reading the counts from a form or a file, and finding the journal that they're for, are only tested.
-- In "Add a title", the journal whose whole title is typed is the first choice (src/journals.stet). That this ignores case and the spaces around it, and that the form then saves that journal, are only tested.
+- In "Add a title", the journal whose whole title is typed is the first choice (src/journals.stet). That a search is answered, that it ignores case and the spaces around a title, and that the form then saves that journal, are only tested.
 - Removing the sample keeps the journals and contracts that were added since, and a target that a librarian set (src/sample.stet). That those contracts keep their titles is only tested, and so is marking where the sample ends when it's loaded.
 
 **Adding a year of rights** (src/rights.stet):
@@ -111,10 +111,10 @@ Only checked on each save, and tested:
 Only tested:
 - Searching, sorting and paging, the subjects, and the contracts' names beside a proposal.
 - That faculty are given no address but their own and those of shared proposals' authors.
-- That imports and the librarians' forms save what was given, and that valid ones are accepted. That includes what an import does with a blank and a 0, and with an embargo or a missing Embargo column, and that a list's own download changes nothing. test/every_year.py goes from the imports to every year of the chart and the download, today and in later years, and compares those with an independent model.
+- That imports and the librarians' forms save what was given, and that valid ones are accepted. That includes what an import does with a blank and a 0, and with an embargo or a missing Embargo column, which apostrophes it keeps, and that a list's own download changes nothing. test/every_year.py goes from the imports to every year of the chart and the download, today and in later years, and compares those with an independent model.
 - That spreadsheets of up to 10 MB are imported whole, and that every screen's data and every download comes for a full library, both today and ten years ahead. Scripts try files of several shapes, and libraries that are filled to the limit in nine ways, each with the 230 proposals that a comparison can have. test/crowded_comparison.py shares 840 that each cancel 2,450 contracts, and test/many_rights.py adds a year to 2,500 at once.
 - That stalled downloads leave room for imports and the planner, and that a long search or filter is cheap or refused (test/greedy_members.py). Four people who stall three downloads each can keep the rest from downloading.
-- The rest of the sample, accounts, who may call each export, and everything on the page, such as its wording of an outcome, the share of the reading that's held, and the links that carry the year. Scenes read the figures and drawings back, and try stale screens, simultaneous edits, crashes and a new year. Chromium checks where the figures are, on narrow screens, side by side and beside the longest address, and that a list of 2,450 contracts' rights fits a phone.
+- The rest of the sample, accounts, who may call each export, and everything on the page, such as its wording of an outcome, the share of the reading that's held, and the links that carry the year. Scenes read the figures and drawings back, and try stale screens, simultaneous edits, crashes and a new year. Chromium checks where the figures are, on narrow screens, side by side and beside the longest address, and that a list of 2,450 contracts' rights fits a phone. It also measures lost years and bars against a chart's axis, back to 1665 and in windows from 390 pixels up, and the plot's markers against its axes and the target.
 
 ## Finding your way
 - src/ is the server. Start with catalog.stet and state.stet for the data, access.stet for who may see it, and survival.stet for the main rule. meaning.stet says what each figure means, and src/proofs/ has the lemmas. campus.tests and rented_campus.tests have the small libraries that the tests' figures come from.
