@@ -136,6 +136,9 @@ test "loading the sample and choosing a password don't hint at a draft either" w
       () => ann.post_call(Server.proposals.create([], Pitch { title: "Mild" }, false)),
     )
 
+    // Ann is active in both worlds. If only one had her session's last use to save, a sign-in that
+    // comes after that could draw a different random token.
+    _ = ann.send(Server.account.my_name())
     visitor.send(Server.reset.set_password(code, "a-password"))
     admin.send(Server.sample.load())
     admin.send(Server.sample.remove())
