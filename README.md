@@ -85,7 +85,7 @@ For each journal (src/outlooks.stet and src/survival.stet):
 For the whole library (src/library.stet and src/forecasts.stet):
 - The years and reads lost add up just the lost years, and the savings just the running contracts that are ticked. That no journal is counted twice is checked on every call.
 - These are exact too: the reading that's held, today's reads lost beside a later year's, and the numbers of journals that lose years, stop getting new issues, or lose only years that have no count. For a later year, those are the counts that its estimates use.
-- If no journal is warned of, one that loses years only shows no reads lost if a lost year's count is a recorded 0.
+- When there's no warning, a journal can't lose years and show 0 reads lost, unless the count for one of those years is a recorded 0.
 - Just the running contracts are offered for ticking. The reads beside each are those that ticking it loses, or unticking it restores.
 - The planner answers for the current year and the next ten, and refuses any other (share/horizon.stet).
 
