@@ -9,11 +9,12 @@ import ./catalog { Contract, ContractId, Extent, Masthead, PaidYears }
 import ./comparison
 import ./contracts
 import ./coverage
-import ./journal_sheet { csv_file }
+import ./helpers { csv_file, propose }
+import ./journal_sheet
 import ./journals
 import ./main { play }
 import ./people { invited }
-import ./proposals { propose }
+import ./proposals
 import ./reset
 import ./sample
 import ./side_by_side

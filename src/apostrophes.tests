@@ -5,7 +5,8 @@ import ./account { signed_in }
 import ./catalog { Contract, JournalId, Masthead }
 import ./contracts
 import ./forecasts
-import ./journal_sheet { Imported, csv_file }
+import ./helpers { csv_file }
+import ./journal_sheet { Imported }
 import ./journals
 import ./main { play }
 import ./title_sheet

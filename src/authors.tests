@@ -2,8 +2,9 @@
 import test_tabs { css }
 import server/scenarios
 import ./account { joined, joined_as, signed_in }
+import ./helpers { propose }
 import ./main { play }
-import ./proposals { propose }
+import ./proposals
 import ./campus { small_campus }
 import ./comparison
 import ./side_by_side

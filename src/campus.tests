@@ -15,8 +15,7 @@ import ./account { signed_in }
 import ./catalog { Contract, ContractId, Extent, JournalId, Masthead, PaidYears, ReadCount }
 import ./contracts
 import ./coverage
-import ./journals
-import ./readings { YearReads }
+import ./helpers { add_contract, add_journal }
 import ./target
 
 pub data Campus {
@@ -59,43 +58,6 @@ pub fn small_campus() -> Campus {
 
   _ = librarian.send(Server.target.set(Edit.of(0, 9_500)))
   Campus { librarian, bundle, archive, single, acta }
-}
-
-// It's published for as many years as it has counts.
-pub fn add_journal(
-  librarian: TestClient,
-  title: Str,
-  subject: Str,
-  first_year: Int,
-  counts: [ReadCount],
-) -> JournalId {
-  last = first_year + counts.size - 1
-  masthead = Masthead {
-    title,
-    subject,
-    first_year,
-    last_year: if last < 2027 { last } else { none },
-  }
-
-  id = librarian.send(Server.journals.add(masthead))
-  blank = librarian.send(Server.journals.one(id)).reads
-  typed = List.filled_by(counts.size, i => YearReads { year: first_year + i, count: counts[i] })
-  _ = librarian.send(Server.readings.save(id, Edit.of(blank, typed)))
-  id
-}
-
-pub fn add_contract(
-  librarian: TestClient,
-  contract: Contract,
-  extent: Extent,
-  covered: [JournalId],
-) -> ContractId {
-  id = librarian.send(Server.contracts.add(contract))
-  for journal in covered {
-    librarian.send(Server.coverage.add(id, Int(journal), extent))
-  }
-
-  id
 }
 
 pub fn Campus.change(self, id: ContractId, make_change: fn(edit Contract)) {

@@ -6,9 +6,9 @@ import ./campus { Campus, small_campus }
 import ./catalog { Contract, Extent, Masthead }
 import ./contracts
 import ./coverage
+import ./helpers { propose }
 import ./journals
 import ./main { play }
-import ./proposals { propose }
 
 with scenarios, test_tabs
 

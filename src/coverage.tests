@@ -4,7 +4,7 @@ import ./account { joined, signed_in }
 import ./campus { small_campus }
 import ./catalog { Contract, Masthead, PaidYears }
 import ./contracts
-import ./journal_sheet { csv_file }
+import ./helpers { csv_file }
 import ./journals
 import ./main { play }
 import ./title_sheet

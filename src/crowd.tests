@@ -7,11 +7,12 @@ import server/scenarios { TestClient, becomes_true }
 import ./account { joined, signed_in }
 import ./catalog { Contract, ContractId }
 import ./contracts
-import ./journal_sheet { csv_file }
+import ./helpers { csv_file, propose }
+import ./journal_sheet
 import ./comparison
 import ./main { play }
 import ./people { invited }
-import ./proposals { propose }
+import ./proposals
 import ./state { Pitch }
 import ./target
 import ./title_sheet

@@ -7,8 +7,9 @@ import ./catalog { Contract, ContractId, Extent, PaidYears }
 import ./contracts
 import ./coverage
 import ./forecasts
+import ./helpers { fates }
 import ./main { play }
-import ./rented_campus { RentedCampus, fates, rented_campus }
+import ./rented_campus { RentedCampus, rented_campus }
 
 with scenarios
 

@@ -5,13 +5,11 @@ import ./account { joined, signed_in }
 import ./campus { small_campus }
 import ./catalog { Extent, Masthead }
 import ./coverage
+import ./helpers { headline, propose }
 import ./journals
 import ./main { play }
-import ./proposals { propose }
 
 with scenarios
-
-pub fn headline(tab: BrowserTab) -> List<Text> { tab.texts(css(".headline dd")) }
 
 test "the figures follow the ticks, and survive a reload" with test_tabs {
   play(() => {

@@ -3,13 +3,10 @@ import extra/data_table { Query }
 import server/scenarios { TestClient, anonymous }
 import ./account { joined, signed_in }
 import ./campus { small_campus }
+import ./helpers { csv_file }
 import ./main { play }
 
 with scenarios
-
-pub fn csv_file(bytes: [u8]) -> sheet.Upload {
-  calls.Upload { client_file_name: "a.csv", client_content_type: "text/csv", bytes }
-}
 
 fn listed(client: TestClient) -> List<(Text, Text, Int?, Int)> {
   client.send(Server.journals.list(Query {})).rows

@@ -4,11 +4,12 @@ import ./account { joined, signed_in }
 import ./catalog { ContractId }
 import ./comparison
 import ./forecasts { Forecast }
+import ./helpers { fates, propose, sample_contract }
 import ./library { Totals }
 import ./main { play }
-import ./proposals { propose }
-import ./rented_campus { fates, rented_campus }
-import ./sample { sample_contract }
+import ./proposals
+import ./rented_campus { rented_campus }
+import ./sample
 import ./side_by_side
 
 with scenarios

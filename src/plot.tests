@@ -4,11 +4,10 @@ import random
 import test_tabs { BoundingBox, BrowserTab, css }
 import server/scenarios { TestClient, wait }
 import ./account { signed_in }
-import ./campus { add_contract, add_journal }
 import ./catalog { Contract, Extent }
+import ./helpers { add_contract, add_journal, propose, sample_contract }
 import ./main { play }
-import ./proposals { propose }
-import ./sample { sample_contract }
+import ./sample
 import ./target
 
 with scenarios, test_tabs

@@ -3,8 +3,9 @@ import test_tabs { BrowserTab, css }
 import server/scenarios { becomes_true, wait }
 import ./account { joined }
 import ./campus { small_campus }
+import ./helpers { propose }
 import ./main { play }
-import ./proposals { propose }
+import ./proposals
 
 with scenarios, test_tabs
 

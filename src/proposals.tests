@@ -4,18 +4,10 @@ import server/scenarios { TestClient, anonymous, kill, start }
 import ./account { joined }
 import ./campus { small_campus }
 import ./contracts
+import ./helpers { propose }
 import ./main { play }
 
 with scenarios
-
-pub fn propose(
-  author: TestClient,
-  title: Str,
-  canceled: List<ContractId>,
-  is_shared: Bool = true,
-) -> Text {
-  author.send(Server.proposals.create(canceled, Pitch { title }, is_shared))
-}
 
 fn read(reader: TestClient, id: Str) -> ProposalDetails { reader.send(Server.proposals.one(id)) }
 

@@ -9,10 +9,9 @@
 import calls { Edit }
 import server/scenarios { TestClient }
 import ./account { signed_in }
-import ./campus { add_contract, add_journal }
 import ./catalog { Contract, ContractId, Extent, JournalId, Masthead, PaidYears }
 import ./coverage
-import ./forecasts { Forecast }
+import ./helpers { add_contract, add_journal }
 import ./journals
 import ./target
 
@@ -48,13 +47,4 @@ pub fn RentedCampus.add_beta(self, last_year: Int?) {
   id = @librarian.send(Server.journals.add(Masthead { title: "Beta", first_year: 2024 }))
   extent = Extent { first_year: 2024, last_year, has_rights: false, embargo: 2 }
   @librarian.send(Server.coverage.add(@gateway, Int(id), extent))
-}
-
-// A journal's row in the chart, as in ["2022-2025 subscribed Gateway", "new not_held"].
-pub fn fates(forecast: Forecast, title: Str) -> List<Text> {
-  row = forecast.journals.rows.first_where(it => it.title == title) else panic("it's listed")
-  var said =
-    row.stretches.map(it => "{it.first}-{it.last} {it.verdict.outcome.name} {it.verdict.contract}")
-  if row.new_issues is some(next) { said.push("new {next.outcome.name} {next.contract}") }
-  said.map(it => Text(it.trim()))
 }

@@ -1,76 +1,20 @@
-// Adding a year of rights, by direct calls. Scenes begin in 2027.
-//
-//                                          2022  2023  2024  2025  2026  2027
-//   Alpha, reads                             10    20    30    40    50    60
-//     Publisher, $1,000, rights to 2022–2026  x     x     x     x     x     x
-//   Beta, reads                               5     5     5     5     5     5
-//     Publisher, left out of its rights       x     x     x     x     x     x
-//
-// Society has rights to 2022–2024, and Gateway has none. Former has ended, with rights to
-// 2022–2023.
+// Adding a year of rights, by direct calls, to the library in paying_campus.tests.
 import calls { Edit, Seen }
 import tasks
 import server/scenarios { TestClient, anonymous, kill, start, wait }
 import ./account { joined, signed_in }
-import ./campus { add_contract, add_journal }
 import ./catalog { Extent }
 import ./contracts { ListedContract }
 import ./coverage
 import ./forecasts
+import ./helpers { fates, propose, sample_contract }
 import ./main { play }
+import ./paying_campus { PayingCampus, paying_campus, with_rights }
 import ./people { invited }
-import ./proposals { propose }
-import ./rented_campus { fates }
-import ./sample { sample_contract }
+import ./proposals
+import ./sample
 
 with scenarios
-
-pub data PayingCampus { librarian: TestClient, publisher: ContractId, society: ContractId }
-
-pub fn with_rights(name: Str, last: Year) -> Contract {
-  Contract { name, cost: 1_000, permanent: PaidYears { first: 2022, last } }
-}
-
-// Society is recorded first, so that the order of names isn't that of ids.
-pub fn paying_campus() -> PayingCampus {
-  librarian = signed_in("admin")
-  alpha = add_journal(librarian, "Alpha", "", 2022, [10, 20, 30, 40, 50, 60])
-  beta = add_journal(librarian, "Beta", "", 2022, [5, 5, 5, 5, 5, 5])
-  society = librarian.send(Server.contracts.add(with_rights("Society", 2024)))
-  whole = Extent { first_year: 2022 }
-  publisher = add_contract(librarian, with_rights("Publisher", 2026), whole, [alpha])
-  librarian.send(Server.coverage.add(publisher, Int(beta), Extent { ..whole, has_rights: false }))
-  _ = librarian.send(Server.contracts.add(Contract { name: "Gateway", cost: 300 }))
-  former = Contract { ..with_rights("Former", 2023), has_ended: true }
-  _ = librarian.send(Server.contracts.add(former))
-  PayingCampus { librarian, publisher, society }
-}
-
-pub fn PayingCampus.change_society(self, make_change: fn(edit Contract)) {
-  saved = @librarian.send(Server.contracts.one(@society)).contract
-  var changed = copy saved
-  make_change(edit changed)
-  _ = @librarian.send(Server.contracts.update(@society, Edit.of(saved, changed)))
-}
-
-pub fn PayingCampus.delete_society(self) {
-  @librarian.send(Server.contracts.delete(Seen.of(@librarian.send(Server.contracts.one(@society)))))
-}
-
-pub fn PayingCampus.contracts(self) -> List<ListedContract> {
-  @librarian.send(Server.contracts.list())
-}
-
-// Society's and Publisher's last years of rights.
-pub fn PayingCampus.last_years(self) -> (Int?, Int?) {
-  listed = @contracts()
-  (last_year_in(listed, @society), last_year_in(listed, @publisher))
-}
-
-fn last_year_in(listed: [ListedContract], id: ContractId) -> Int? {
-  contract = (try listed.first_where(it => it.id == id)).contract
-  (try contract.permanent).last
-}
 
 fn all_ticked(librarian: TestClient) -> List<Tick> {
   librarian.send(Server.rights.offers())

@@ -1,12 +1,12 @@
-// Adding a year of rights on the Contracts screen, to the library in rights.tests.
+// Adding a year of rights on the Contracts screen, to the library in paying_campus.tests.
 import test_tabs { BrowserTab, css }
 import server/scenarios { TestClient, kill, start, wait }
 import ./account { joined, signed_in }
 import ./catalog { Contract }
 import ./contracts
 import ./main { play }
+import ./paying_campus { paying_campus, with_rights }
 import ./people { invited }
-import ./rights { paying_campus, with_rights }
 
 with scenarios, test_tabs
 

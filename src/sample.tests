@@ -5,6 +5,7 @@ import server/scenarios { TestClient }
 import ./account { joined, signed_in }
 import ./campus { small_campus }
 import ./catalog { Contract, Dollars, Extent }
+import ./helpers { sample_contract }
 import ./journals
 import ./main { play }
 import ./forecasts
@@ -35,11 +36,6 @@ test "the sample's Academic Gateway has a three-year embargo, and no last year" 
     expect rows.size == 13
     expect rows.all(it => it.extent.embargo == 3 and it.extent.last_year is none)
   })
-}
-
-pub fn sample_contract(librarian: TestClient, name: Str) -> ContractId {
-  librarian.send(Server.contracts.list()).first_where(it => it.contract.name == name)?.id
-    else panic("it's in the sample")
 }
 
 test "the sample is never loaded over real data, and removing it leaves that alone" {

@@ -4,7 +4,8 @@ import server/scenarios { TestClient }
 import ./account { joined_as, signed_in }
 import ./catalog { Contract, ContractId, PaidYears }
 import ./forecasts
-import ./journal_sheet { csv_file }
+import ./helpers { csv_file }
+import ./journal_sheet
 import ./main { play }
 import ./proposals
 import ./sample

@@ -5,9 +5,9 @@ import ./account { joined }
 import ./campus { small_campus }
 import ./catalog { Extent, Masthead }
 import ./coverage
+import ./helpers { propose }
 import ./journals
 import ./main { play }
-import ./proposals { propose }
 
 with scenarios
 

@@ -4,7 +4,7 @@ import server/scenarios
 import ./account { joined }
 import ./campus { small_campus }
 import ./forecasts
-import ./journal_sheet { csv_file }
+import ./helpers { csv_file }
 import ./main { play }
 import ./rented_campus { RentedCampus, rented_campus }
 

@@ -3,14 +3,13 @@ import test_tabs { css }
 import extra/data_table { Query }
 import server/scenarios { TestClient }
 import ./account { signed_in }
-import ./campus { add_contract, add_journal }
 import ./catalog { Contract, ContractId, Extent, Masthead, PaidYears }
 import ./forecasts
-import ./journal_sheet { csv_file }
+import ./helpers { add_contract, add_journal, csv_file, propose, sample_contract }
+import ./journal_sheet
 import ./journals
 import ./main { play }
-import ./proposals { propose }
-import ./sample { sample_contract }
+import ./sample
 
 with scenarios
 

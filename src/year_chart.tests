@@ -6,11 +6,11 @@ import ./account { signed_in }
 import ./catalog { Contract, ContractId, Extent, Masthead }
 import ./contracts
 import ./coverage
-import ./journal_sheet { csv_file }
+import ./helpers { csv_file, propose, sample_contract }
+import ./journal_sheet
 import ./journals
 import ./main { play }
-import ./proposals { propose }
-import ./sample { sample_contract }
+import ./sample
 import ./title_sheet
 
 with scenarios, test_tabs

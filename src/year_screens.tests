@@ -3,9 +3,9 @@
 import test_tabs { BrowserTab, css, role }
 import server/scenarios
 import ./account { joined }
-import ./forecasts { headline }
+import ./helpers { headline, propose }
 import ./main { play }
-import ./proposals { propose }
+import ./proposals
 import ./rented_campus { rented_campus }
 
 with scenarios, test_tabs

@@ -8,7 +8,8 @@ import ../share/years { Year }
 import ./account { signed_in }
 import ./catalog { Contract, JournalId, Masthead, ReadCount }
 import ./contracts
-import ./journal_sheet { csv_file }
+import ./helpers { csv_file }
+import ./journal_sheet
 import ./journals
 import ./main { play }
 import ./readings { YearReads }
