@@ -9,7 +9,7 @@ import ./catalog { Contract, ContractId, Extent, Masthead, PaidYears }
 import ./comparison
 import ./contracts
 import ./coverage
-import ./helpers { csv_file, propose }
+import ./helpers { change_contract, csv_file, propose }
 import ./journal_sheet
 import ./journals
 import ./main { play }
@@ -104,7 +104,7 @@ test "nobody else can tell that there's a draft at all" with scenarios {
   set_time_limit(10m)
   two_worlds.run(play, worlds => {
     (campus, ann, bo) = (small_campus(), joined("ann"), joined("bo"))
-    campus.change(campus.single, contract => { contract.cost = 1_000 })
+    change_contract(campus.librarian, campus.single, contract => { contract.cost = 1_000 })
     others = [propose(bo, "Earlier", [campus.single])] + more_proposals(ann, bo)
     draft = worlds.secretly(
       owner: ann,

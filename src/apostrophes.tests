@@ -5,17 +5,13 @@ import ./account { signed_in }
 import ./catalog { Contract, JournalId, Masthead }
 import ./contracts
 import ./forecasts
-import ./helpers { csv_file }
+import ./helpers { add_journal, csv_file }
 import ./journal_sheet { Imported }
 import ./journals
 import ./main { play }
 import ./title_sheet
 
 with scenarios
-
-fn add_journal(librarian: TestClient, title: Str) -> JournalId {
-  librarian.send(Server.journals.add(Masthead { title, first_year: 2017 }))
-}
 
 fn import_journals(librarian: TestClient, text: Str) -> Imported {
   librarian.send(Server.journal_sheet.upload(csv_file(text)))
@@ -28,7 +24,7 @@ fn listed(reader: TestClient) -> List<(Text, Text)> {
 test "both imports find a title that begins with an apostrophe, and so does an earlier download" {
   play(() => {
     librarian = signed_in("admin")
-    _ = add_journal(librarian, "'900 Transnazionale")
+    _ = add_journal(librarian, "'900 Transnazionale", 2017)
     deal = librarian.send(Server.contracts.add(Contract { name: "Deal", cost: 1 }))
     spelling = each("'900 Transnazionale", "''900 Transnazionale")
     titles = csv_file("Title,First year,Last year,Permanent rights\n{spelling},2017,,")
@@ -45,7 +41,7 @@ test "a new title and subject keep their apostrophes, and the list's download ch
     _ = import_journals(librarian, "Title,Subject,First year\n'90s,'70s film,2017")
     expect listed(librarian) == [("'90s", "'70s film")]
 
-    for title in ["90s", "=Sum", "007", "'Tis"] { _ = add_journal(librarian, title) }
+    for title in ["90s", "=Sum", "007", "'Tis"] { _ = add_journal(librarian, title, 2017) }
     downloaded = librarian.get("/journals.csv").body
     expect import_journals(librarian, downloaded) == Imported { updated: 5 }
     expect librarian.get("/journals.csv").body == downloaded

@@ -13,7 +13,6 @@ import calls { Edit }
 import server/scenarios { TestClient }
 import ./account { signed_in }
 import ./catalog { Contract, ContractId, Extent, JournalId, Masthead, PaidYears, ReadCount }
-import ./contracts
 import ./coverage
 import ./helpers { add_contract, add_journal }
 import ./target
@@ -29,9 +28,11 @@ pub data Campus {
 // The savings target is $9,500.
 pub fn small_campus() -> Campus {
   librarian = signed_in("admin")
-  acta = add_journal(librarian, "Acta", "Botany", 2021, [5, 10, 20, 40, 80, 160, 320])
-  annals = add_journal(librarian, "Annals", "History", 2021, [1, 2, 4])
-  zoology = add_journal(librarian, "Zoology", "Biology", 2026, [1_000, 2_000])
+  acta =
+    add_journal(librarian, "Acta", 2021, subject: "Botany", counts: [5, 10, 20, 40, 80, 160, 320])
+  annals =
+    add_journal(librarian, "Annals", 2021, last_year: 2023, subject: "History", counts: [1, 2, 4])
+  zoology = add_journal(librarian, "Zoology", 2026, subject: "Biology", counts: [1_000, 2_000])
 
   bundle = add_contract(
     librarian,
@@ -58,11 +59,4 @@ pub fn small_campus() -> Campus {
 
   _ = librarian.send(Server.target.set(Edit.of(0, 9_500)))
   Campus { librarian, bundle, archive, single, acta }
-}
-
-pub fn Campus.change(self, id: ContractId, make_change: fn(edit Contract)) {
-  saved = @librarian.send(Server.contracts.one(id)).contract
-  var changed = copy saved
-  make_change(edit changed)
-  _ = @librarian.send(Server.contracts.update(id, Edit.of(saved, changed)))
 }

@@ -6,7 +6,7 @@ import ./campus { Campus, small_campus }
 import ./catalog { Contract, Extent, Masthead }
 import ./contracts
 import ./coverage
-import ./helpers { propose }
+import ./helpers { change_contract, propose }
 import ./journals
 import ./main { play }
 
@@ -108,9 +108,9 @@ test "the comparison starts empty, and follows new proposals and prices" {
     tab = joined("bo").open_tab("/proposals")
     expect tab.is_visible("No proposals yet")
     _ = propose(ann, "Plan", [campus.single])
-    campus.change(campus.single, contract => { contract.cost = 750 })
+    change_contract(campus.librarian, campus.single, contract => { contract.cost = 750 })
     expect becomes_true(5s, () => column(tab, 3) == ["$750"])
-    campus.change(campus.single, contract => { contract.has_ended = true })
+    change_contract(campus.librarian, campus.single, contract => { contract.has_ended = true })
     expect becomes_true(5s, () => column(tab, 3) == ["$0"] and tab.is_visible("Cancels nothing"))
   })
 }

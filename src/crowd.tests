@@ -6,8 +6,7 @@ import test_tabs { BrowserTab, css }
 import server/scenarios { TestClient, becomes_true }
 import ./account { joined, signed_in }
 import ./catalog { Contract, ContractId }
-import ./contracts
-import ./helpers { csv_file, propose }
+import ./helpers { csv_file, import_contract, propose }
 import ./journal_sheet
 import ./comparison
 import ./main { play }
@@ -15,7 +14,6 @@ import ./people { invited }
 import ./proposals
 import ./state { Pitch }
 import ./target
-import ./title_sheet
 
 with scenarios
 
@@ -64,10 +62,7 @@ fn two_contracts(librarian: TestClient) -> (ContractId, ContractId) {
     Server.journal_sheet.upload(csv_file("Title,First year,2020\nA,2020,10\nB,2020,20"))
   )
   ids = ["A", "B"].map(name => {
-    id = librarian.send(Server.contracts.add(Contract { name, cost: 100 }))
-    titles = csv_file("Title,First year,Last year,Permanent rights\n{name},2020,,")
-    _ = librarian.send(Server.title_sheet.upload(id, titles))
-    id
+    import_contract(librarian, Contract { name, cost: 100 }, "{name},2020,,")
   })
 
   (ids[0], ids[1])

@@ -4,10 +4,9 @@ import test_tabs { css, role }
 import server/scenarios { wait }
 import ./account { signed_in }
 import ./catalog { Contract, ContractId, Extent, PaidYears }
-import ./contracts
 import ./coverage
 import ./forecasts
-import ./helpers { fates }
+import ./helpers { change_contract, fates }
 import ./main { play }
 import ./rented_campus { RentedCampus, rented_campus }
 
@@ -49,9 +48,8 @@ test "an embargoed row is only rented, even if its contract gains permanent righ
     campus = rented_campus()
     librarian = campus.librarian
     campus.add_beta(none)
-    saved = librarian.send(Server.contracts.one(campus.gateway)).contract
-    owning = Contract { ..saved, permanent: PaidYears { first: 2020, last: 2027 } }
-    _ = librarian.send(Server.contracts.update(campus.gateway, Edit.of(saved, owning)))
+    paid = PaidYears { first: 2020, last: 2027 }
+    change_contract(librarian, campus.gateway, it => { it.permanent = paid })
     expect fates(librarian.send(Server.forecasts.trial([campus.gateway])), "Beta")[0]
       == "2024-2025 lost Gateway"
 

@@ -5,7 +5,7 @@ import ./account { joined, signed_in }
 import ./campus { small_campus }
 import ./catalog { Extent, Masthead }
 import ./coverage
-import ./helpers { headline, propose }
+import ./helpers { change_contract, headline, propose }
 import ./journals
 import ./main { play }
 
@@ -67,7 +67,7 @@ test "an open planner follows a librarian's changes" with test_tabs {
   play(() => {
     campus = small_campus()
     tab = joined("ann").open_tab("/?cancel={campus.bundle}-{campus.single}")
-    campus.change(campus.single, contract => { contract.has_ended = true })
+    change_contract(campus.librarian, campus.single, contract => { contract.has_ended = true })
     expect becomes_true(
       5s,
       () => headline(tab)[..3] == ["$9,000", "$500 short of the target", "480"],

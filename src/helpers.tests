@@ -4,6 +4,8 @@
 import calls { Edit }
 import test_tabs { BrowserTab, css }
 import server/scenarios { TestClient }
+import ../share/years { Year }
+import ./account { signed_in }
 import ./catalog { Contract, ContractId, Extent, JournalId, Masthead, ReadCount }
 import ./contracts
 import ./coverage
@@ -11,28 +13,31 @@ import ./forecasts { Forecast }
 import ./journals
 import ./proposals
 import ./readings { YearReads }
+import ./sample
 import ./sheet
 import ./state { Pitch }
+import ./title_sheet
+
+// Loads the sample library, and returns the admin who did.
+pub fn sample_librarian() -> TestClient {
+  librarian = signed_in("admin")
+  librarian.send(Server.sample.load())
+  librarian
+}
 
 // ## Journals
 
-// It's published for as many years as it has counts.
+// `counts` are for its first year, and then each of those after it.
 pub fn add_journal(
   librarian: TestClient,
   title: Str,
-  subject: Str,
-  first_year: Int,
-  counts: [ReadCount],
+  first_year: Year,
+  last_year: Year? = none,
+  subject: Str = "",
+  counts: List<ReadCount> = [],
 ) -> JournalId {
-  last = first_year + counts.size - 1
-  masthead = Masthead {
-    title,
-    subject,
-    first_year,
-    last_year: if last < 2027 { last } else { none },
-  }
-
-  id = librarian.send(Server.journals.add(masthead))
+  id = librarian.send(Server.journals.add(Masthead { title, subject, first_year, last_year }))
+  if counts.is_empty() { return id }
   blank = librarian.send(Server.journals.one(id)).reads
   typed = List.filled_by(counts.size, i => YearReads { year: first_year + i, count: counts[i] })
   _ = librarian.send(Server.readings.save(id, Edit.of(blank, typed)))
@@ -55,15 +60,34 @@ pub fn add_contract(
   id
 }
 
-pub fn sample_contract(librarian: TestClient, name: Str) -> ContractId {
-  librarian.send(Server.contracts.list()).first_where(it => it.contract.name == name)?.id
-    else panic("it's in the sample")
+pub fn change_contract(librarian: TestClient, id: ContractId, make_change: fn(edit Contract)) {
+  saved = librarian.send(Server.contracts.one(id)).contract
+  var changed = copy saved
+  make_change(edit changed)
+  _ = librarian.send(Server.contracts.update(id, Edit.of(saved, changed)))
+}
+
+pub fn contract_named(reader: TestClient, name: Str) -> ContractId {
+  reader.send(Server.contracts.list()).first_where(it => it.contract.name == name)?.id
+    else panic("no contract has that name")
+}
+
+pub fn contracts_named(reader: TestClient, names: [Text]) -> List<ContractId> {
+  names.map(name => contract_named(reader, name))
 }
 
 // ## Imports
 
 pub fn csv_file(bytes: [u8]) -> sheet.Upload {
   calls.Upload { client_file_name: "a.csv", client_content_type: "text/csv", bytes }
+}
+
+// Records a contract, and imports its titles. `rows` have just the columns that every list needs.
+pub fn import_contract(librarian: TestClient, contract: Contract, rows: Str) -> ContractId {
+  id = librarian.send(Server.contracts.add(contract))
+  titles = csv_file("Title,First year,Last year,Permanent rights\n{rows}")
+  _ = librarian.send(Server.title_sheet.upload(id, titles))
+  id
 }
 
 // ## Proposals and forecasts

@@ -4,12 +4,11 @@ import ./account { joined, signed_in }
 import ./catalog { ContractId }
 import ./comparison
 import ./forecasts { Forecast }
-import ./helpers { fates, propose, sample_contract }
+import ./helpers { contract_named, fates, propose, sample_librarian }
 import ./library { Totals }
 import ./main { play }
 import ./proposals
 import ./rented_campus { rented_campus }
-import ./sample
 import ./side_by_side
 
 with scenarios
@@ -107,14 +106,13 @@ test "proposals are judged for the chosen year, and looking changes none of them
 
 test "on the sample, two cancellations that lose alike today are far apart in five years" {
   play(() => {
-    librarian = signed_in("admin")
-    librarian.send(Server.sample.load())
+    librarian = sample_librarian()
     for (names, today, in_2032) in [
       ("Meridian Complete", 2_351, 9_683),
       ("Heritage Archive", 2_224, 1_587),
       ("Meridian Complete,Academic Gateway", 5_625, 14_912),
     ] {
-      canceled = names.split(',').list().map(name => sample_contract(librarian, name))
+      canceled = names.split(',').list().map(name => contract_named(librarian, name))
       expect forecast_for(librarian, 2027, canceled).totals.reads_lost == today
       ahead = forecast_for(librarian, 2032, canceled)
       expect (ahead.reads_lost_today, ahead.totals.reads_lost) == (today, in_2032)

@@ -5,6 +5,7 @@ import server/scenarios
 import ./campus { small_campus }
 import ./catalog { Masthead, PaidYears }
 import ./forecasts
+import ./helpers { change_contract }
 import ./journals
 import ./main { play }
 
@@ -93,7 +94,10 @@ test "a journal whose past is all owned is still affected, unless it ceases this
   play(() => {
     campus = small_campus()
     librarian = campus.librarian
-    campus.change(campus.bundle, it => { it.permanent = PaidYears { first: 2022, last: 2027 } })
+    change_contract(campus.librarian, campus.bundle, it => {
+      it.permanent = PaidYears { first: 2022, last: 2027 }
+    })
+
     affected = Server.forecasts.trial([campus.bundle], Query { filter: "affected:yes" })
     expect librarian.send(affected).journals.rows.map(it => (it.title, it.years_lost))
       == [("Acta", 0)]

@@ -26,8 +26,8 @@ pub fn with_rights(name: Str, last: Year) -> Contract {
 // Society is recorded first, so that the order of names isn't that of ids.
 pub fn paying_campus() -> PayingCampus {
   librarian = signed_in("admin")
-  alpha = add_journal(librarian, "Alpha", "", 2022, [10, 20, 30, 40, 50, 60])
-  beta = add_journal(librarian, "Beta", "", 2022, [5, 5, 5, 5, 5, 5])
+  alpha = add_journal(librarian, "Alpha", 2022, counts: [10, 20, 30, 40, 50, 60])
+  beta = add_journal(librarian, "Beta", 2022, counts: [5, 5, 5, 5, 5, 5])
   society = librarian.send(Server.contracts.add(with_rights("Society", 2024)))
   whole = Extent { first_year: 2022 }
   publisher = add_contract(librarian, with_rights("Publisher", 2026), whole, [alpha])
@@ -36,13 +36,6 @@ pub fn paying_campus() -> PayingCampus {
   former = Contract { ..with_rights("Former", 2023), has_ended: true }
   _ = librarian.send(Server.contracts.add(former))
   PayingCampus { librarian, publisher, society }
-}
-
-pub fn PayingCampus.change_society(self, make_change: fn(edit Contract)) {
-  saved = @librarian.send(Server.contracts.one(@society)).contract
-  var changed = copy saved
-  make_change(edit changed)
-  _ = @librarian.send(Server.contracts.update(@society, Edit.of(saved, changed)))
 }
 
 pub fn PayingCampus.delete_society(self) {

@@ -5,9 +5,10 @@ import test_tabs { BoundingBox, BrowserTab, css }
 import server/scenarios { TestClient, wait }
 import ./account { signed_in }
 import ./catalog { Contract, Extent }
-import ./helpers { add_contract, add_journal, propose, sample_contract }
+import ./helpers {
+  add_contract, add_journal, contract_named, contracts_named, propose, sample_librarian,
+}
 import ./main { play }
-import ./sample
 import ./target
 
 with scenarios, test_tabs
@@ -39,15 +40,14 @@ fn tip_of(tab: BrowserTab, target: Str) -> List<Text> {
 
 fn propose_three_cuts(librarian: TestClient, title: Str) -> Text {
   names: List<Text> = ["Clinical Core", "Halden Social Sciences", "Heritage Archive"]
-  propose(librarian, title, names.map(name => sample_contract(librarian, name)))
+  propose(librarian, title, contracts_named(librarian, names))
 }
 
 test "proposals that tie just short of the target share one marker, left of its line" {
   set_time_limit(3m)
   play(() => {
-    librarian = signed_in("admin")
-    librarian.send(Server.sample.load())
-    _ = propose(librarian, "Meridian", [sample_contract(librarian, "Meridian Complete")])
+    librarian = sample_librarian()
+    _ = propose(librarian, "Meridian", [contract_named(librarian, "Meridian Complete")])
     first = propose_three_cuts(librarian, "One")
     for title in ["Two", "Three"] { _ = propose_three_cuts(librarian, title) }
     tab = librarian.open_tab("/proposals")
@@ -84,7 +84,7 @@ test "each proposal has a marker at its own figures, on its own side of the targ
     for number in 0..6 {
       cost = [goal - goal / 200, goal, goal / 2, goal + goal / 200][chance.below(4)]
       reads = [0, 70, 4_000][chance.below(3)]
-      journal = add_journal(librarian, "Journal {number}", "", 2027, [reads])
+      journal = add_journal(librarian, "Journal {number}", 2027, counts: [reads])
       deal = Contract { name: "Deal {number}", cost }
       id = add_contract(librarian, deal, Extent { first_year: 2027 }, [journal])
       for _ in 0..[1, 1, 2, 5][chance.below(4)] {

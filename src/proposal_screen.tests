@@ -3,7 +3,7 @@ import test_tabs { BrowserTab, css }
 import server/scenarios { becomes_true, wait }
 import ./account { joined }
 import ./campus { small_campus }
-import ./helpers { propose }
+import ./helpers { change_contract, propose }
 import ./main { play }
 import ./proposals
 
@@ -75,7 +75,7 @@ test "a proposal says so when a contract that it ticks has ended" {
   play(() => {
     (campus, ann) = (small_campus(), joined("ann"))
     tab = ann.open_tab("/proposals/{propose(ann, "Plan", [campus.archive, campus.bundle])}")
-    campus.change(campus.bundle, contract => { contract.has_ended = true })
+    change_contract(campus.librarian, campus.bundle, contract => { contract.has_ended = true })
     notice = "These figures leave out 1 ticked contract that the library no longer pays for."
     expect becomes_true(5s, () => tab.is_visible(notice))
     expect savings_and_loss(tab) == ["$1,000", "36"]

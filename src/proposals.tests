@@ -4,7 +4,7 @@ import server/scenarios { TestClient, anonymous, kill, start }
 import ./account { joined }
 import ./campus { small_campus }
 import ./contracts
-import ./helpers { propose }
+import ./helpers { change_contract, propose }
 import ./main { play }
 
 with scenarios
@@ -76,7 +76,7 @@ test "a contract that has ended or gone can't be ticked, but can be unticked" {
   play(() => {
     (campus, ann) = (small_campus(), joined("ann"))
     id = propose(ann, "Small", [campus.single])
-    campus.change(campus.single, contract => { contract.has_ended = true })
+    change_contract(campus.librarian, campus.single, contract => { contract.has_ended = true })
     expect propose(ann, "Late", [campus.single]) fails e
       and e.message == "Single has already ended."
     expect propose(ann, "Odd", [ContractId(999)]) fails e and e.kind is :not_found
@@ -93,7 +93,9 @@ test "ticks that are made at once are all kept, while a librarian changes a pric
     simulate(only: [], () => {
       _ = tasks.map_index(4, i => {
         if i == 3 {
-          return campus.change(campus.single, contract => { contract.cost = 600 })
+          return change_contract(campus.librarian, campus.single, contract => {
+            contract.cost = 600
+          })
         }
 
         ann.send(Server.proposals.set_canceled(id, ids[i], true))

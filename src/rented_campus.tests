@@ -26,8 +26,8 @@ pub data RentedCampus {
 // The savings target is $1,000.
 pub fn rented_campus() -> RentedCampus {
   librarian = signed_in("admin")
-  alpha = add_journal(librarian, "Alpha", "", 2022, [10, 20, 30, 40, 50, 60])
-  ceased = add_journal(librarian, "Old", "", 2020, [20, 20, 20, 20, 20])
+  alpha = add_journal(librarian, "Alpha", 2022, counts: [10, 20, 30, 40, 50, 60])
+  ceased = add_journal(librarian, "Old", 2020, last_year: 2024, counts: [20, 20, 20, 20, 20])
   publisher = add_contract(
     librarian,
     Contract { name: "Publisher", cost: 1_000, permanent: PaidYears { first: 2022, last: 2026 } },

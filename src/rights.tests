@@ -7,12 +7,11 @@ import ./catalog { Extent }
 import ./contracts { ListedContract }
 import ./coverage
 import ./forecasts
-import ./helpers { fates, propose, sample_contract }
+import ./helpers { change_contract, contract_named, fates, propose, sample_librarian }
 import ./main { play }
 import ./paying_campus { PayingCampus, paying_campus, with_rights }
 import ./people { invited }
 import ./proposals
-import ./sample
 
 with scenarios
 
@@ -28,7 +27,10 @@ fn confirm(librarian: TestClient, ticks: List<Tick>) -> Outcome {
 test "a confirmation changes nothing but the ticked contracts' last years" {
   play(() => {
     campus = paying_campus()
-    campus.change_society(it => { (it.vendor, it.note) = ("Press", "Paid in May") })
+    change_contract(campus.librarian, campus.society, it => {
+      (it.vendor, it.note) = ("Press", "Paid in May")
+    })
+
     var expected = campus.contracts()
     titles = campus.librarian.send(Server.coverage.list(campus.publisher))
     expect confirm(campus.librarian, []) == :added(0) and campus.contracts() == expected
@@ -74,9 +76,8 @@ test "a saved proposal uses the new year at once, and a title that's left out st
 
 test "on the sample, a year for every contract cuts the loss from canceling Meridian Complete" {
   play(() => {
-    librarian = signed_in("admin")
-    librarian.send(Server.sample.load())
-    meridian = sample_contract(librarian, "Meridian Complete")
+    librarian = sample_librarian()
+    meridian = contract_named(librarian, "Meridian Complete")
     expect librarian.send(Server.forecasts.trial([meridian])).totals.reads_lost == 2_351
     expect librarian.send(Server.rights.offers()).map(it => copy it.name) == [
       "Chemical Society Package",
@@ -100,13 +101,17 @@ test "nothing is saved if a ticked contract has ended, gone or had its rights ch
     ticks = all_ticked(campus.librarian)
     meanwhile = each(Meanwhile.all)
     match meanwhile {
-      :end => campus.change_society(it => { it.has_ended = true })
+      :end => change_contract(campus.librarian, campus.society, it => { it.has_ended = true })
       :delete => campus.delete_society()
       :extend => expect confirm(campus.librarian, [ticks[1]]) == :added(1)
-      :shorten => campus.change_society(it => { it = with_rights("Society", 2023) })
-      :move_first_year =>
-        campus.change_society(it => { it.permanent = PaidYears { first: 2021, last: 2024 } })
-      :drop_rights => campus.change_society(it => { it.permanent = none })
+      :shorten => change_contract(campus.librarian, campus.society, it => {
+        it = with_rights("Society", 2023)
+      })
+      :move_first_year => change_contract(campus.librarian, campus.society, it => {
+        it.permanent = PaidYears { first: 2021, last: 2024 }
+      })
+      :drop_rights =>
+        change_contract(campus.librarian, campus.society, it => { it.permanent = none })
     }
 
     obstacle: Obstacle = match meanwhile {
@@ -157,7 +162,7 @@ test "of several confirmations of one list at once, just one is saved, and a new
   play(() => {
     (campus, (clerk, _)) = (paying_campus(), invited("clerk", :librarian))
     ticks = all_ticked(clerk)
-    campus.change_society(it => { it.cost = 7 })
+    change_contract(campus.librarian, campus.society, it => { it.cost = 7 })
     outcomes = simulate(only: [], () => {
       tasks.map_index(4, i => confirm(if i < 2 { clerk } else { campus.librarian }, ticks))
     })

@@ -4,6 +4,7 @@ import server/scenarios { TestClient, kill, start, wait }
 import ./account { joined, signed_in }
 import ./catalog { Contract }
 import ./contracts
+import ./helpers { change_contract }
 import ./main { play }
 import ./paying_campus { paying_campus, with_rights }
 import ./people { invited }
@@ -90,7 +91,7 @@ test "a contract that has ended or been deleted is named, and can then be untick
     if is_deleted {
       campus.delete_society()
     } else {
-      campus.change_society(it => { it.has_ended = true })
+      change_contract(campus.librarian, campus.society, it => { it.has_ended = true })
     }
 
     wait(1m)
@@ -108,7 +109,7 @@ test "a cost that changes while the list is open stays, and doesn't stop the con
   play(() => {
     (campus, (clerk, _)) = (paying_campus(), invited("clerk", :librarian))
     tab = open_list(clerk)
-    campus.change_society(it => { it.cost = 7 })
+    change_contract(campus.librarian, campus.society, it => { it.cost = 7 })
     tab.click("Confirm")
     expect tab.is_visible("2 contracts were changed.") and campus.last_years() == (2025, 2027)
     expect campus.contracts()[0].contract.cost == 7

@@ -5,7 +5,7 @@ import server/scenarios { TestClient }
 import ./account { joined, signed_in }
 import ./campus { small_campus }
 import ./catalog { Contract, Dollars, Extent }
-import ./helpers { sample_contract }
+import ./helpers { contract_named, sample_librarian }
 import ./journals
 import ./main { play }
 import ./forecasts
@@ -29,9 +29,8 @@ test "a librarian loads the sample into an empty library, and removes it" with t
 
 test "the sample's Academic Gateway has a three-year embargo, and no last year" {
   play(() => {
-    librarian = signed_in("admin")
-    librarian.send(Server.sample.load())
-    gateway = sample_contract(librarian, "Academic Gateway")
+    librarian = sample_librarian()
+    gateway = contract_named(librarian, "Academic Gateway")
     rows = librarian.send(Server.coverage.list(gateway)).rows
     expect rows.size == 13
     expect rows.all(it => it.extent.embargo == 3 and it.extent.last_year is none)
@@ -50,8 +49,7 @@ test "the sample is never loaded over real data, and removing it leaves that alo
 
 test "a contract that's added to the sample outlasts it, with the journal that it covers" {
   play(() => {
-    librarian = signed_in("admin")
-    librarian.send(Server.sample.load())
+    librarian = sample_librarian()
     ours = librarian.send(Server.contracts.add(Contract { name: "Ours", cost: 5 }))
     covered = librarian.send(Server.journals.list(Query {})).rows[0].id
     librarian.send(Server.coverage.add(ours, Int(covered), Extent { first_year: 2000 }))
@@ -85,8 +83,7 @@ fn delete_every_journal(librarian: TestClient) {
 
 test "the sample's contracts are still called made up once its journals have been deleted" {
   play(() => {
-    librarian = signed_in("admin")
-    librarian.send(Server.sample.load())
+    librarian = sample_librarian()
     delete_every_journal(librarian)
     expect librarian.send(Server.sample.contents()) is :sample
   })
@@ -157,8 +154,7 @@ test "whatever a librarian does, what's made up is said to be, and only that is 
 
 test "a librarian who presses things at random breaks no screen" with test_tabs {
   play(() => {
-    librarian = signed_in("admin")
-    librarian.send(Server.sample.load())
+    librarian = sample_librarian()
     librarian.open_tab(each("/?cancel=1-4", "/contracts/1", "/journals/10")).run_random_steps(40)
   })
 }

@@ -4,21 +4,14 @@ import server/scenarios { TestClient }
 import ./account { joined_as, signed_in }
 import ./catalog { Contract, ContractId, PaidYears }
 import ./forecasts
-import ./helpers { csv_file }
+import ./helpers { contract_named, contracts_named, csv_file, propose, sample_librarian }
 import ./journal_sheet
 import ./main { play }
 import ./proposals
-import ./sample
 import ./state { Pitch }
 import ./contracts
 
 with scenarios, test_tabs
-
-fn sample_librarian() -> TestClient {
-  librarian = signed_in("admin")
-  librarian.send(Server.sample.load())
-  librarian
-}
 
 // Whether a figure is wholly in a window of this height, and clear of the page's own bars. A
 // contract's price doesn't count.
@@ -52,7 +45,7 @@ test "on a phone, the year can be chosen, and stays in view with the figures whi
   play(() => {
     librarian = sample_librarian()
     (width, height) = each((320, 568), (390, 800))
-    id = librarian.send(Server.proposals.create([], Pitch { title: "Plan" }, true))
+    id = propose(librarian, "Plan", [])
     tab = librarian.open_tab(each("/", "/proposals/{id}"))
     tab.resize(width, height)
     tab.type("Year", "2037")
@@ -117,12 +110,6 @@ test "wherever the contracts have the screen's width, each tick's figures are in
   })
 }
 
-// `names` are the contracts that it cancels.
-fn propose(author: TestClient, title: Str, names: [Text]) -> Text {
-  listed = author.send(Server.contracts.list()).filter(it => names.has(it.contract.name))
-  author.send(Server.proposals.create(listed.map(it => it.id), Pitch { title }, true))
-}
-
 // Whether the cards' eight figures are on one line, from left to right, with none cut or wrapped.
 fn are_in_one_line(tab: BrowserTab) -> Bool {
   boxes = tab.bounding_boxes(css("article dd"))
@@ -143,10 +130,9 @@ const four_contracts: List<Text> = [
 test "side by side on a wide screen, the two proposals' figures are on one line" {
   play(() => {
     librarian = sample_librarian()
-    first = propose(librarian, "One", ["Meridian Complete"])
-    tab = librarian.open_tab(
-      "/proposals/{first}/against/{propose(librarian, "Four", four_contracts)}"
-    )
+    first = propose(librarian, "One", [contract_named(librarian, "Meridian Complete")])
+    second = propose(librarian, "Four", contracts_named(librarian, four_contracts))
+    tab = librarian.open_tab("/proposals/{first}/against/{second}")
     tab.resize(1_280, 800)
     expect tab.texts(css("article dd"))
       == ["$312,000", "2,351", "51", "7", "$260,700", "10,919", "560", "8"]
@@ -162,8 +148,8 @@ test "the figures stay on one line, whichever card has more words or longer numb
     counts = "Title,2027\nCell Signaling Reports,12000000"
     _ = librarian.send(Server.journal_sheet.upload(csv_file(counts)))
     short = propose(librarian, "None", [])
-    long =
-      propose(librarian, "Long words ".repeat(25), four_contracts + ["Dear", "Meridian Complete"])
+    six = contracts_named(librarian, four_contracts + ["Dear", "Meridian Complete"])
+    long = propose(librarian, "Long words ".repeat(25), six)
 
     tab = librarian.open_tab(
       each("/proposals/{short}/against/{long}", "/proposals/{long}/against/{short}")
@@ -188,8 +174,8 @@ test "a crowd's ties share a marker in the plot, and long names don't hide the t
   play(() => {
     librarian = sample_librarian()
     name = "𝔸".repeat(300)
-    _ = librarian.send(Server.contracts.add(Contract { name, cost: 1_000 }))
-    for _ in 0..30 { _ = propose(librarian, "Plan", [name]) }
+    id = librarian.send(Server.contracts.add(Contract { name, cost: 1_000 }))
+    for _ in 0..30 { _ = propose(librarian, "Plan", [id]) }
     tab = librarian.open_tab("/proposals")
     tab.resize(1_280, 800)
     expect tab.texts(css(".point")) == ["×30"]
@@ -203,8 +189,9 @@ test "the longest name and address are shown whole, and hide no figure on any sc
     librarian = sample_librarian()
     label = "w".repeat(61)
     email: Text = "{"w".repeat(64)}@{label}.{label}.{label}.edu"
-    long = propose(joined_as("W".repeat(100), email), "Long", four_contracts)
-    short = propose(librarian, "Short", ["Meridian Complete"])
+    author = joined_as("W".repeat(100), email)
+    long = propose(author, "Long", contracts_named(author, four_contracts))
+    short = propose(librarian, "Short", [contract_named(librarian, "Meridian Complete")])
     width = each(390, 1_024, 1_280)
     tab = librarian.open_tab("/proposals")
     tab.resize(width, 800)

@@ -6,14 +6,11 @@ import server/scenarios { TestClient }
 import ./account { signed_in }
 import ./catalog { Contract, JournalId, Masthead }
 import ./contracts
+import ./helpers { add_journal }
 import ./journals
 import ./main { play }
 
 with scenarios, test_tabs
-
-fn add_journal(librarian: TestClient, title: Str, subject: Str = "General") -> JournalId {
-  librarian.send(Server.journals.add(Masthead { title, subject, first_year: 1990 }))
-}
 
 fn open_picker(librarian: TestClient) -> BrowserTab {
   id = librarian.send(Server.contracts.add(Contract { name: "Deal", cost: 1 }))
@@ -32,8 +29,11 @@ fn says_there_are_more(tab: BrowserTab) -> Bool { tab.has_text(css("dialog"), "S
 test "Science is the first choice for its whole title, though 25 other matches sort before it" {
   play(() => {
     librarian = signed_in("admin")
-    _ = add_journal(librarian, "Science")
-    for number in 1..=25 { _ = add_journal(librarian, "Journal of Science {number}") }
+    _ = add_journal(librarian, "Science", 1990, subject: "General")
+    for number in 1..=25 {
+      _ = add_journal(librarian, "Journal of Science {number}", 1990, subject: "General")
+    }
+
     tab = open_picker(librarian)
     expect choices_for(tab, "science ")[..2] == ["Science", "Journal of Science 1"]
 
@@ -63,7 +63,7 @@ test "any journal can be added by typing its whole title, however many others ma
       title = List.filled_by(1 + chance.below(3), _ => any_of(words, edit chance)).join(" ")
       if listed.has(title) { continue }
       saved = "{any_of(spaces, edit chance)}{title}{any_of(spaces, edit chance)}"
-      listed[title] = add_journal(librarian, saved, subject: words.join(" "))
+      listed[title] = add_journal(librarian, saved, 1990, subject: words.join(" "))
     }
 
     tab = open_picker(librarian)

@@ -5,11 +5,10 @@ import server/scenarios { TestClient }
 import ./account { signed_in }
 import ./catalog { Contract, ContractId, Extent, Masthead, PaidYears }
 import ./forecasts
-import ./helpers { add_contract, add_journal, csv_file, propose, sample_contract }
+import ./helpers { add_contract, add_journal, contract_named, csv_file, propose, sample_librarian }
 import ./journal_sheet
 import ./journals
 import ./main { play }
-import ./sample
 
 with scenarios
 
@@ -81,7 +80,7 @@ test "one count among the lost years, even a 0, is enough for no warning" with t
 test "looking ahead warns once a ceased journal's counts have run out" with test_tabs {
   play(() => {
     librarian = signed_in("admin")
-    id = add_journal(librarian, "Ceased", "", 2020, [20, 20, 20, 20, 20])
+    id = add_journal(librarian, "Ceased", 2020, last_year: 2024, counts: [20, 20, 20, 20, 20])
     whole = Extent { first_year: 2020 }
     deal = add_contract(librarian, Contract { name: "Deal", cost: 1 }, whole, [id])
     expect [2027, 2031, 2032].map(year => loss(librarian, deal, year))
@@ -96,7 +95,7 @@ test "looking ahead warns once a ceased journal's counts have run out" with test
 test "looking ahead warns once a young journal's lost years are older than any it has today" {
   play(() => {
     librarian = signed_in("admin")
-    id = add_journal(librarian, "Young", "", 2022, [100, 100, 100, 100, 100, 100])
+    id = add_journal(librarian, "Young", 2022, counts: [100, 100, 100, 100, 100, 100])
     oldest = Extent { first_year: 2022, last_year: 2024 }
     deal = add_contract(librarian, Contract { name: "Deal", cost: 1 }, oldest, [id])
     expect [2027, 2029, 2030].map(year => loss(librarian, deal, year))
@@ -106,9 +105,8 @@ test "looking ahead warns once a young journal's lost years are older than any i
 
 test "the sample only warns once this year's counts are cleared" {
   play(() => {
-    librarian = signed_in("admin")
-    librarian.send(Server.sample.load())
-    meridian = sample_contract(librarian, "Meridian Complete")
+    librarian = sample_librarian()
+    meridian = contract_named(librarian, "Meridian Complete")
     expect [2027, 2032].map(year => loss(librarian, meridian, year)) == [(2_351, 0), (9_683, 0)]
 
     listed = librarian.send(Server.journals.list(Query { page_size: 50 })).rows

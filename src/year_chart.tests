@@ -4,23 +4,19 @@ import test_tabs { BoundingBox, BrowserTab, css, in_row }
 import server/scenarios { TestClient, wait }
 import ./account { signed_in }
 import ./catalog { Contract, ContractId, Extent, Masthead }
-import ./contracts
 import ./coverage
-import ./helpers { csv_file, propose, sample_contract }
+import ./helpers {
+  add_journal, contract_named, csv_file, import_contract, propose, sample_librarian,
+}
 import ./journal_sheet
-import ./journals
 import ./main { play }
-import ./sample
-import ./title_sheet
 
 with scenarios, test_tabs
 
-// Returns Meridian Complete, which also covers a journal from 1665.
-fn load_with_oldest_journal(librarian: TestClient) -> ContractId {
-  librarian.send(Server.sample.load())
-  meridian = sample_contract(librarian, "Meridian Complete")
-  oldest = Masthead { title: "Philosophical Transactions", first_year: 1665 }
-  id = librarian.send(Server.journals.add(oldest))
+// Returns the sample's Meridian Complete, which now also covers a journal from 1665.
+fn add_oldest_journal(librarian: TestClient) -> ContractId {
+  meridian = contract_named(librarian, "Meridian Complete")
+  id = add_journal(librarian, "Philosophical Transactions", 1665)
   librarian.send(Server.coverage.add(meridian, Int(id), Extent { first_year: 2012 }))
   meridian
 }
@@ -37,10 +33,10 @@ fn lost_band(tab: BrowserTab, title: Str, years: Str) -> BoundingBox {
 test "a journal from 1665 hides no lost year or bar in the other rows" {
   set_time_limit(3m)
   play(() => {
-    librarian = signed_in("admin")
-    meridian = load_with_oldest_journal(librarian)
+    librarian = sample_librarian()
+    meridian = add_oldest_journal(librarian)
     first = propose(librarian, "Meridian", [meridian])
-    second = propose(librarian, "Clinical", [sample_contract(librarian, "Clinical Core")])
+    second = propose(librarian, "Clinical", [contract_named(librarian, "Clinical Core")])
     tab = librarian.open_tab(
       each("/?cancel={meridian}", "/proposals/{first}", "/proposals/{first}/against/{second}")
     )
@@ -71,9 +67,9 @@ test "a journal from 1665 hides no lost year or bar in the other rows" {
 
 test "side by side, Last 10 narrows both proposals' charts, and changes no figure" {
   play(() => {
-    librarian = signed_in("admin")
-    first = propose(librarian, "Meridian", [load_with_oldest_journal(librarian)])
-    second = propose(librarian, "Clinical", [sample_contract(librarian, "Clinical Core")])
+    librarian = sample_librarian()
+    first = propose(librarian, "Meridian", [add_oldest_journal(librarian)])
+    second = propose(librarian, "Clinical", [contract_named(librarian, "Clinical Core")])
     tab = librarian.open_tab("/proposals/{first}/against/{second}")
     figures = css("article dd, tbody td:not(.years-cell)")
     before = tab.texts(figures)
@@ -106,9 +102,8 @@ fn draw_journal(edit chance: random.Rng, title: Str, first_year: Int) -> Patchy 
 }
 
 // Returns the contract that covers the years to be lost. Another covers the rest.
-fn add_journals(librarian: TestClient, drawn: [Patchy]) -> ContractId {
-  headings = "Title,First year,Last year,Permanent rights\n"
-  var cut = Text(headings), rest = Text(headings)
+fn add_patchy(librarian: TestClient, drawn: [Patchy]) -> ContractId {
+  var cut = "", rest = ""
   for journal in drawn {
     Patchy { title, first_year, read_in, lost } = journal
     counts = csv_file("Title,First year,{read_in}\n{title},{first_year},50")
@@ -123,14 +118,8 @@ fn add_journals(librarian: TestClient, drawn: [Patchy]) -> ContractId {
     rest.add("{title},{kept_from},,\n")
   }
 
-  _ = add_contract(librarian, "Rest", rest)
-  add_contract(librarian, "Cut", cut)
-}
-
-fn add_contract(librarian: TestClient, name: Str, titles: Str) -> ContractId {
-  id = librarian.send(Server.contracts.add(Contract { name, cost: 1 }))
-  _ = librarian.send(Server.title_sheet.upload(id, csv_file(titles)))
-  id
+  _ = import_contract(librarian, Contract { name: "Rest", cost: 1 }, rest)
+  import_contract(librarian, Contract { name: "Cut", cost: 1 }, cut)
 }
 
 // Whether `box` is over the years from `first` to `last`, and strays no further than `slack`
@@ -187,7 +176,7 @@ test "whatever years a chart spans, every lost run and every bar shows in its pl
       )
     })
 
-    cut = add_journals(librarian, drawn)
+    cut = add_patchy(librarian, drawn)
     (plan, idle) = (propose(librarian, "Plan", [cut]), propose(librarian, "Idle", []))
     tab = librarian.open_tab(each("/?cancel={cut}", "/proposals/{plan}/against/{idle}"))
     for chosen in [2027, 2037] {
@@ -212,7 +201,7 @@ test "no kept year is drawn over a lost one" {
   play(() => {
     librarian = signed_in("admin")
     lost: List<(Int, Int)> = [(1670, 1670), (1800, 1801), (2020, 2020), (2027, 2027)]
-    cut = add_journals(librarian, [Patchy { title: "Old", first_year: 1670, read_in: 2027, lost }])
+    cut = add_patchy(librarian, [Patchy { title: "Old", first_year: 1670, read_in: 2027, lost }])
     tab = librarian.open_tab("/?cancel={cut}")
     tab.resize(390, 1_600)  // Scrolling to a band would put its tip away.
     for (first, _) in lost {
