@@ -9,8 +9,7 @@ import ./catalog { Contract, ContractId, Extent, Masthead, PaidYears }
 import ./comparison
 import ./contracts
 import ./coverage
-import ./helpers { change_contract, csv_file, propose }
-import ./journal_sheet
+import ./helpers { change_contract, import_journals, import_titles, propose }
 import ./journals
 import ./main { play }
 import ./people { invited }
@@ -20,7 +19,6 @@ import ./sample
 import ./side_by_side
 import ./state { Pitch }
 import ./target
-import ./title_sheet
 
 // This fails if a user can see or change what's another's, or use what's only for librarians. It
 // finds each export by itself. The catalog is meant for everyone, so it's listed as shared.
@@ -174,9 +172,9 @@ fn look_for(draft: Reply, others: [Text], outsiders: [TestClient]) {
 // two_worlds can't make up these calls by itself.
 fn edit_the_catalog(campus: Campus) {
   librarian = campus.librarian
-  _ = librarian.send(Server.journal_sheet.upload(csv_file("Title,First year\nFerns,2000")))
-  titles = csv_file("Title,First year,Last year,Permanent rights\nFerns,2001,,")
-  _ = librarian.send(Server.title_sheet.upload(campus.bundle, titles))
+  _ = import_journals(librarian, "Title,First year\nFerns,2000")
+  titles = "Title,First year,Last year,Permanent rights\nFerns,2001,,"
+  _ = import_titles(librarian, campus.bundle, titles)
   line = copy librarian.send(Server.coverage.list(campus.bundle)).rows[0]
   _ = librarian.send(Server.coverage.update(line.id, Edit.of(line.extent, Extent {
     first_year: 2025,
@@ -237,9 +235,9 @@ fn set_up_catalog(librarian: TestClient, number: Int) -> ContractId {
   extent = Extent { first_year: 1990, last_year: 2010 }
   librarian.send(Server.coverage.add(contract_id, journal_id, extent))
 
-  _ = librarian.send(Server.journal_sheet.upload(csv_file("Title,2000\n{journal.title},5")))
-  titles = csv_file("Title,First year,Last year,Permanent rights\n{journal.title},1995,,")
-  _ = librarian.send(Server.title_sheet.upload(contract_id, titles))
+  _ = import_journals(librarian, "Title,2000\n{journal.title},5")
+  titles = "Title,First year,Last year,Permanent rights\n{journal.title},1995,,"
+  _ = import_titles(librarian, contract_id, titles)
   asked_for = librarian.send(Server.target.get())
   _ = librarian.send(Server.target.set(Edit.of(asked_for, asked_for + 100)))
   contract_id

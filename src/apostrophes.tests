@@ -5,17 +5,12 @@ import ./account { signed_in }
 import ./catalog { Contract, JournalId, Masthead }
 import ./contracts
 import ./forecasts
-import ./helpers { add_journal, csv_file }
+import ./helpers { add_journal, import_journals, import_titles }
 import ./journal_sheet { Imported }
 import ./journals
 import ./main { play }
-import ./title_sheet
 
 with scenarios
-
-fn import_journals(librarian: TestClient, text: Str) -> Imported {
-  librarian.send(Server.journal_sheet.upload(csv_file(text)))
-}
 
 fn listed(reader: TestClient) -> List<(Text, Text)> {
   reader.send(Server.journals.list(Query {})).rows.map(it => (it.title, it.subject)).sorted()
@@ -27,8 +22,8 @@ test "both imports find a title that begins with an apostrophe, and so does an e
     _ = add_journal(librarian, "'900 Transnazionale", 2017)
     deal = librarian.send(Server.contracts.add(Contract { name: "Deal", cost: 1 }))
     spelling = each("'900 Transnazionale", "''900 Transnazionale")
-    titles = csv_file("Title,First year,Last year,Permanent rights\n{spelling},2017,,")
-    expect librarian.send(Server.title_sheet.upload(deal, titles)) == 1
+    titles = "Title,First year,Last year,Permanent rights\n{spelling},2017,,"
+    expect import_titles(librarian, deal, titles) == 1
     expect import_journals(librarian, "Title,First year,2026\n{spelling},2017,40")
       == Imported { updated: 1 }
     expect librarian.send(Server.forecasts.trial([deal])).totals.reads_lost == 40

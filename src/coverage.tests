@@ -4,10 +4,9 @@ import ./account { joined, signed_in }
 import ./campus { small_campus }
 import ./catalog { Contract, Masthead, PaidYears }
 import ./contracts
-import ./helpers { csv_file }
+import ./helpers { import_titles }
 import ./journals
 import ./main { play }
-import ./title_sheet
 
 with scenarios
 
@@ -97,7 +96,7 @@ test "a contract's titles and a journal's contracts come a page at a time" with 
     campus = small_campus()
     var list = "Title,First year,Last year,Permanent rights\nZoology,1990,,no\n"
     for year in 2001..=2030 { list.add("Acta,{year},{year},\n") }
-    _ = campus.librarian.send(Server.title_sheet.upload(campus.bundle, csv_file(list)))
+    _ = import_titles(campus.librarian, campus.bundle, list)
 
     tab = campus.librarian.open_tab("/contracts/{campus.bundle}")
     years = css("tbody td:nth-child(2)")

@@ -6,8 +6,7 @@ import test_tabs { BrowserTab, css }
 import server/scenarios { TestClient, becomes_true }
 import ./account { joined, signed_in }
 import ./catalog { Contract, ContractId }
-import ./helpers { csv_file, import_contract, propose }
-import ./journal_sheet
+import ./helpers { import_contract, import_journals, propose }
 import ./comparison
 import ./main { play }
 import ./people { invited }
@@ -58,9 +57,7 @@ test "of 210 shared proposals the newest 200 are shown, and an edit doesn't move
 // The target is $100. Each contract costs that, and they lose 10 and 20 reads.
 fn two_contracts(librarian: TestClient) -> (ContractId, ContractId) {
   _ = librarian.send(Server.target.set(Edit.of(0, 100)))
-  _ = librarian.send(
-    Server.journal_sheet.upload(csv_file("Title,First year,2020\nA,2020,10\nB,2020,20"))
-  )
+  _ = import_journals(librarian, "Title,First year,2020\nA,2020,10\nB,2020,20")
   ids = ["A", "B"].map(name => {
     import_contract(librarian, Contract { name, cost: 100 }, "{name},2020,,")
   })

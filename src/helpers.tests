@@ -10,6 +10,7 @@ import ./catalog { Contract, ContractId, Extent, JournalId, Masthead, ReadCount 
 import ./contracts
 import ./coverage
 import ./forecasts { Forecast }
+import ./journal_sheet { Imported }
 import ./journals
 import ./proposals
 import ./readings { YearReads }
@@ -78,16 +79,24 @@ pub fn contracts_named(reader: TestClient, names: [Text]) -> List<ContractId> {
 
 // ## Imports
 
-pub fn csv_file(bytes: [u8]) -> sheet.Upload {
-  calls.Upload { client_file_name: "a.csv", client_content_type: "text/csv", bytes }
+pub fn import_journals(librarian: TestClient, file: [u8]) -> Imported {
+  librarian.send(Server.journal_sheet.upload(csv_file(file)))
+}
+
+// Returns how many titles the file had.
+pub fn import_titles(librarian: TestClient, id: ContractId, file: [u8]) -> Int {
+  librarian.send(Server.title_sheet.upload(id, csv_file(file)))
 }
 
 // Records a contract, and imports its titles. `rows` have just the columns that every list needs.
 pub fn import_contract(librarian: TestClient, contract: Contract, rows: Str) -> ContractId {
   id = librarian.send(Server.contracts.add(contract))
-  titles = csv_file("Title,First year,Last year,Permanent rights\n{rows}")
-  _ = librarian.send(Server.title_sheet.upload(id, titles))
+  _ = import_titles(librarian, id, "Title,First year,Last year,Permanent rights\n{rows}")
   id
+}
+
+fn csv_file(bytes: [u8]) -> sheet.Upload {
+  calls.Upload { client_file_name: "a.csv", client_content_type: "text/csv", bytes }
 }
 
 // ## Proposals and forecasts

@@ -3,7 +3,7 @@ import extra/data_table { Query }
 import server/scenarios { TestClient, anonymous }
 import ./account { joined, signed_in }
 import ./campus { small_campus }
-import ./helpers { csv_file }
+import ./helpers { import_journals }
 import ./main { play }
 
 with scenarios
@@ -37,8 +37,7 @@ test "a librarian imports journals, and is told of a mistake by its row" with te
 test "an import changes only what it has a column for" {
   play(() => {
     librarian = small_campus().librarian
-    imported =
-      librarian.send(Server.journal_sheet.upload(csv_file("Title,2022,2023\nAnnals,100,\n")))
+    imported = import_journals(librarian, "Title,2022,2023\nAnnals,100,\n")
     expect imported == Imported { updated: 1 }
     expect listed(librarian)[1] == ("Annals", "History", some(2023), 101)
   })
@@ -62,14 +61,11 @@ test "a file with any mistake changes nothing" {
       ("Title,2026\nActa,-9\n", "Row 2: “-9” isn't a number of reads"),
       ("Title,2026\nActa,9\nAnnals,8\n", "Row 3: There's a reading count for 2026"),
     ] {
-      expect librarian.send(Server.journal_sheet.upload(csv_file(text))) fails e
-        and e.message.contains(reason)
+      expect import_journals(librarian, text) fails e and e.message.contains(reason)
     }
 
-    expect librarian.send(Server.journal_sheet.upload(csv_file([0xff, 0xfe]))) fails e
-      and e.message.contains("UTF-8")
-    expect joined("ann").send(Server.journal_sheet.upload(csv_file("Title,2026\nActa,9\n"))) fails e
-      and e.kind is :forbidden
+    expect import_journals(librarian, [0xff, 0xfe]) fails e and e.message.contains("UTF-8")
+    expect import_journals(joined("ann"), "Title,2026\nActa,9\n") fails e and e.kind is :forbidden
     expect listed(librarian) == before
   })
 }
@@ -85,8 +81,8 @@ test "whatever the headings are, a file is refused or else every cell of it is s
     for first in odd_headings {
       for second in odd_headings {
         title = "Journal {accepted}"
-        file = csv_file("Title,{first},First year,{second}\n{title},2026,2020,2027")
-        _ = librarian.send(Server.journal_sheet.upload(file)) catch e {
+        file = "Title,{first},First year,{second}\n{title},2026,2020,2027"
+        _ = import_journals(librarian, file) catch e {
           expect e.kind is :invalid
           continue
         }
@@ -106,8 +102,8 @@ test "whatever the headings are, a file is refused or else every cell of it is s
 
 test "empty columns, which a spreadsheet often leaves, are no mistake" {
   play(() => {
-    file = csv_file("Title,,First year, ,\nActa,,2020, ,\n")
-    expect signed_in("admin").send(Server.journal_sheet.upload(file)) == Imported { added: 1 }
+    file = "Title,,First year, ,\nActa,,2020, ,\n"
+    expect import_journals(signed_in("admin"), file) == Imported { added: 1 }
   })
 }
 
@@ -120,8 +116,7 @@ test "the list that's downloaded can be uploaded again, and no title runs as a f
     expect downloaded.body.starts_with("\u{feff}Title,Subject,First year,Last year,2027,2026,")
     expect downloaded.contains("Annals,History,2021,2023,,,,,4,2,1")
       and downloaded.contains("'=Sums")
-    expect librarian.send(Server.journal_sheet.upload(csv_file(downloaded.body)))
-      == Imported { updated: 4 }
+    expect import_journals(librarian, downloaded.body) == Imported { updated: 4 }
     expect listed(librarian) == before
     expect anonymous().get("/journals.csv").status() == 401
   })

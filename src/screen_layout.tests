@@ -4,8 +4,7 @@ import server/scenarios { TestClient }
 import ./account { joined_as, signed_in }
 import ./catalog { Contract, ContractId, PaidYears }
 import ./forecasts
-import ./helpers { contract_named, contracts_named, csv_file, propose, sample_librarian }
-import ./journal_sheet
+import ./helpers { contract_named, contracts_named, import_journals, propose, sample_librarian }
 import ./main { play }
 import ./proposals
 import ./state { Pitch }
@@ -146,7 +145,7 @@ test "the figures stay on one line, whichever card has more words or longer numb
     librarian = sample_librarian()
     _ = librarian.send(Server.contracts.add(Contract { name: "Dear", cost: 12_000_000 }))
     counts = "Title,2027\nCell Signaling Reports,12000000"
-    _ = librarian.send(Server.journal_sheet.upload(csv_file(counts)))
+    _ = import_journals(librarian, counts)
     short = propose(librarian, "None", [])
     six = contracts_named(librarian, four_contracts + ["Dear", "Meridian Complete"])
     long = propose(librarian, "Long words ".repeat(25), six)

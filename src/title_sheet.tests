@@ -4,7 +4,7 @@ import server/scenarios
 import ./account { joined }
 import ./campus { small_campus }
 import ./forecasts
-import ./helpers { csv_file }
+import ./helpers { import_titles }
 import ./main { play }
 import ./rented_campus { RentedCampus, rented_campus }
 
@@ -43,30 +43,24 @@ test "a title list with any mistake changes nothing" {
       ("Annals,2022,2021,", "Row 3: The last year can't come before the first."),
       ("Annals,2022,,maybe", "Row 3: Under Permanent rights, write yes or no."),
     ] {
-      uploading = Server.title_sheet.upload(campus.archive, csv_file("{good}{row}"))
-      expect campus.librarian.send(uploading) fails e
+      expect import_titles(campus.librarian, campus.archive, "{good}{row}") fails e
         and e.message == "{reason} Nothing was imported."
     }
 
-    stray = csv_file("Title,First year,Last year,,Permanent rights\nActa,2021,,no,\n")
-    expect campus.librarian.send(Server.title_sheet.upload(campus.archive, stray)) fails e
+    stray = "Title,First year,Last year,,Permanent rights\nActa,2021,,no,\n"
+    expect import_titles(campus.librarian, campus.archive, stray) fails e
       and e.message.contains("Row 2: “no” is in a column that has no heading")
 
-    short = csv_file("Title,First year,Last year\nActa,2021,\n")
-    expect campus.librarian.send(Server.title_sheet.upload(campus.archive, short)) fails e
+    short = "Title,First year,Last year\nActa,2021,\n"
+    expect import_titles(campus.librarian, campus.archive, short) fails e
       and e.message.contains("needs a column called Permanent rights")
-    expect joined("ann").send(Server.title_sheet.upload(campus.archive, csv_file(good))) fails e
-      and e.kind is :forbidden
+    expect import_titles(joined("ann"), campus.archive, good) fails e and e.kind is :forbidden
     expect campus.librarian.send(Server.coverage.list(campus.archive)) == before
   })
 }
 
 const four_columns = "Title,First year,Last year,Permanent rights\n"
 const five_columns = "Title,First year,Last year,Permanent rights,Embargo\n"
-
-fn import_for(campus: RentedCampus, id: ContractId, text: Str) {
-  _ = campus.librarian.send(Server.title_sheet.upload(id, csv_file(text)))
-}
 
 fn downloaded(campus: RentedCampus, id: ContractId) -> List<Text> {
   campus.librarian.get("/contracts/{id}/titles.csv").body.lines()[1..].map(it => Text(it))
@@ -75,7 +69,7 @@ fn downloaded(campus: RentedCampus, id: ContractId) -> List<Text> {
 test "an imported embargo is rented, and is in the download and on both screens" with test_tabs {
   play(() => {
     campus = rented_campus()
-    import_for(campus, campus.gateway, "{five_columns}Alpha,2022,,,3")
+    _ = import_titles(campus.librarian, campus.gateway, "{five_columns}Alpha,2022,,,3")
     expect campus.librarian.get("/contracts/{campus.gateway}/titles.csv").body.lines()
       == ["Title,First year,Last year,Permanent rights,Embargo", "Alpha,2022,,no,3"]
     tab = joined("ann").open_tab("/contracts/{campus.gateway}")
@@ -89,7 +83,7 @@ test "a blank under Permanent rights means no just when the row has an embargo" 
   play(() => {
     campus = rented_campus()
     rows = "Alpha,2022,,,\nAlpha,2023,,,0\nAlpha,2024,,yes,0\nAlpha,2025,2026,,1\nAlpha,2026,,no,20"
-    import_for(campus, campus.gateway, "{five_columns}{rows}")
+    _ = import_titles(campus.librarian, campus.gateway, "{five_columns}{rows}")
     expect downloaded(campus, campus.gateway) == [
       "Alpha,2022,,yes,",
       "Alpha,2023,,yes,",
@@ -111,8 +105,8 @@ test "an embargo that isn't 1 to 20 whole years, or says yes to rights, refuses 
       (",1.5", not_whole),
       (",two", not_whole),
     ] {
-      expect import_for(
-        campus,
+      expect import_titles(
+        campus.librarian,
         campus.gateway,
         "{five_columns}Old,2020,,,\nAlpha,2022,,{cells}",
       ) fails e and e.message == "Row 3: {reason} Nothing was imported."
@@ -124,16 +118,20 @@ test "an embargo that isn't 1 to 20 whole years, or says yes to rights, refuses 
 test "a file with no Embargo column is refused only if it would replace an embargoed row" {
   play(() => {
     campus = rented_campus()
-    expect import_for(campus, campus.gateway, "{four_columns}Old,2020,,\nalpha,2022,,") fails e
+    expect import_titles(
+      campus.librarian,
+      campus.gateway,
+      "{four_columns}Old,2020,,\nalpha,2022,,",
+    ) fails e
       and e.message
         == "Row 3: “Alpha” has an embargo, so the file needs a column called Embargo. Nothing was imported."
     expect downloaded(campus, campus.gateway) == ["Alpha,2022,,no,2"]
 
-    import_for(campus, campus.publisher, "{four_columns}Alpha,2022,,")
-    import_for(campus, campus.gateway, "{four_columns}Old,2020,,")
+    _ = import_titles(campus.librarian, campus.publisher, "{four_columns}Alpha,2022,,")
+    _ = import_titles(campus.librarian, campus.gateway, "{four_columns}Old,2020,,")
     expect downloaded(campus, campus.gateway) == ["Alpha,2022,,no,2", "Old,2020,,yes,"]
 
-    import_for(campus, campus.gateway, "{five_columns}Alpha,2022,,no,")
+    _ = import_titles(campus.librarian, campus.gateway, "{five_columns}Alpha,2022,,no,")
     expect downloaded(campus, campus.gateway) == ["Alpha,2022,,no,", "Old,2020,,yes,"]
   })
 }
@@ -143,15 +141,15 @@ test "importing a title list's own download changes nothing, not even who is nam
   play(() => {
     campus = rented_campus()
     librarian = campus.librarian
-    import_for(
-      campus,
+    _ = import_titles(
+      campus.librarian,
       campus.gateway,
       "{five_columns}Alpha,2022,2023,,3\nAlpha,2024,,,1\nOld,2020,,,",
     )
     id = each(campus.gateway, campus.publisher, campus.archive)
     (listing, planning) = (Server.coverage.list(id), Server.forecasts.trial([]))
     before = (librarian.send(listing), librarian.send(planning))
-    import_for(campus, id, librarian.get("/contracts/{id}/titles.csv").body)
+    _ = import_titles(campus.librarian, id, librarian.get("/contracts/{id}/titles.csv").body)
     expect (librarian.send(listing), librarian.send(planning)) == before
   })
 }

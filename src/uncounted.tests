@@ -5,16 +5,13 @@ import server/scenarios { TestClient }
 import ./account { signed_in }
 import ./catalog { Contract, ContractId, Extent, Masthead, PaidYears }
 import ./forecasts
-import ./helpers { add_contract, add_journal, contract_named, csv_file, propose, sample_librarian }
-import ./journal_sheet
+import ./helpers {
+  add_contract, add_journal, contract_named, import_journals, propose, sample_librarian,
+}
 import ./journals
 import ./main { play }
 
 with scenarios
-
-fn import_counts(librarian: TestClient, text: Str) {
-  _ = librarian.send(Server.journal_sheet.upload(csv_file(text)))
-}
 
 // The reads lost, and how many journals are warned of.
 fn loss(reader: TestClient, canceled: ContractId, year: Int) -> (Int, Int) {
@@ -45,7 +42,7 @@ fn on_each_screen(reason: Str) -> List<Text> {
 // January began in 2025, and its only contract has rights from then to `last_paid`.
 fn add_january(librarian: TestClient, last_paid: Int) -> ContractId {
   id = librarian.send(Server.journals.add(Masthead { title: "January", first_year: 2025 }))
-  import_counts(librarian, "Title,2025,2026\nJanuary,500,900")
+  _ = import_journals(librarian, "Title,2025,2026\nJanuary,500,900")
   deal = Contract { name: "Deal", cost: 1, permanent: PaidYears { first: 2025, last: last_paid } }
   add_contract(librarian, deal, Extent { first_year: 2025 }, [id])
 }
@@ -70,7 +67,7 @@ test "one count among the lost years, even a 0, is enough for no warning" with t
     librarian = signed_in("admin")
     (last_paid, for_2027, years_lost, reads_lost) = each((2026, "0", 1, 0), (2025, "", 2, 900))
     deal = add_january(librarian, last_paid)
-    import_counts(librarian, "Title,2027\nJanuary,{for_2027}")
+    _ = import_journals(librarian, "Title,2027\nJanuary,{for_2027}")
     expect librarian.send(Server.forecasts.trial([deal])).totals.years_lost == years_lost
     expect loss(librarian, deal, 2027) == (reads_lost, 0)
     expect warnings(librarian, deal, 2027).is_empty()
@@ -110,7 +107,7 @@ test "the sample only warns once this year's counts are cleared" {
     expect [2027, 2032].map(year => loss(librarian, meridian, year)) == [(2_351, 0), (9_683, 0)]
 
     listed = librarian.send(Server.journals.list(Query { page_size: 50 })).rows
-    import_counts(librarian, "Title,2027\n{listed.map(it => "{it.title},").join("\n")}")
+    _ = import_journals(librarian, "Title,2027\n{listed.map(it => "{it.title},").join("\n")}")
     expect loss(librarian, meridian, 2027) == (1_210, 2)
   })
 }

@@ -6,9 +6,8 @@ import ./account { signed_in }
 import ./catalog { Contract, ContractId, Extent, Masthead }
 import ./coverage
 import ./helpers {
-  add_journal, contract_named, csv_file, import_contract, propose, sample_librarian,
+  add_journal, contract_named, import_contract, import_journals, propose, sample_librarian,
 }
-import ./journal_sheet
 import ./main { play }
 
 with scenarios, test_tabs
@@ -106,8 +105,8 @@ fn add_patchy(librarian: TestClient, drawn: [Patchy]) -> ContractId {
   var cut = "", rest = ""
   for journal in drawn {
     Patchy { title, first_year, read_in, lost } = journal
-    counts = csv_file("Title,First year,{read_in}\n{title},{first_year},50")
-    _ = librarian.send(Server.journal_sheet.upload(counts))
+    counts = "Title,First year,{read_in}\n{title},{first_year},50"
+    _ = import_journals(librarian, counts)
     var kept_from = first_year
     for (first, last) in lost {
       if kept_from < first { rest.add("{title},{kept_from},{first - 1},\n") }

@@ -7,20 +7,13 @@ import server/scenarios { TestClient }
 import ../share/years { Year }
 import ./account { signed_in }
 import ./catalog { Contract, JournalId, Masthead, ReadCount }
-import ./contracts
-import ./helpers { csv_file }
-import ./journal_sheet
+import ./helpers { import_contract, import_journals }
 import ./journals
 import ./main { play }
 import ./readings { YearReads }
-import ./title_sheet
 import ./sheet
 
 with scenarios
-
-fn upload(librarian: TestClient, text: Str) {
-  _ = librarian.send(Server.journal_sheet.upload(csv_file(text)))
-}
 
 fn id_of(librarian: TestClient, title: Str) -> JournalId {
   listed = librarian.send(Server.journals.list(Query {})).rows
@@ -49,19 +42,21 @@ fn type_count(librarian: TestClient, id: JournalId, year: Year, count: ReadCount
 test "an imported 0 is a count, which narrowing the years drops and a blank clears" with test_tabs {
   play(() => {
     librarian = signed_in("admin")
-    upload(librarian, "Title,First year,2023,2024,2025\nQuiet,2024,0,0,0\nBlank,2024,,,")
+    _ = import_journals(
+      librarian,
+      "Title,First year,2023,2024,2025\nQuiet,2024,0,0,0\nBlank,2024,,,",
+    )
     quiet = id_of(librarian, "Quiet")
     expect counts(librarian, quiet) == [(2024, 0), (2025, 0)]
 
-    deal = librarian.send(Server.contracts.add(Contract { name: "Deal", cost: 100 }))
-    titles = csv_file("Title,First year,Last year,Permanent rights\nQuiet,2024,,\nBlank,2024,,")
-    _ = librarian.send(Server.title_sheet.upload(deal, titles))
+    deal =
+      import_contract(librarian, Contract { name: "Deal", cost: 100 }, "Quiet,2024,,\nBlank,2024,,")
     tab = librarian.open_tab("/?cancel={deal}")
     expect tab.texts(css(".headline dt + dd"))[1] == "0"
     expect tab.has_text(css(".alert"), "In 1 journal, none of")
     downloaded = librarian.get("/journals.csv").body
     expect downloaded.contains("Quiet,,2024,,,,0,0\r\n")
-    upload(librarian, downloaded)
+    _ = import_journals(librarian, downloaded)
     expect librarian.get("/journals.csv").body == downloaded
 
     set_years(librarian, quiet, 2025)
@@ -71,7 +66,7 @@ test "an imported 0 is a count, which narrowing the years drops and a blank clea
     type_count(librarian, quiet, 2024, 7)
     expect set_years(librarian, quiet, 2025) fails e and e.message.contains("count for 2024")
 
-    upload(librarian, "Title,2024,2025\nQuiet,,")
+    _ = import_journals(librarian, "Title,2024,2025\nQuiet,,")
     expect counts(librarian, quiet).is_empty()
     tab.reload()
     expect tab.has_text(css(".alert"), "In 2 journals, none of")
@@ -81,10 +76,10 @@ test "an imported 0 is a count, which narrowing the years drops and a blank clea
 test "a 0 in a year that an import cuts off doesn't clear the count there, but a blank does" {
   play(() => {
     librarian = signed_in("admin")
-    upload(librarian, "Title,First year,2024,2025\nQuiet,2024,7,0")
-    expect upload(librarian, "Title,First year,2024\nQuiet,2025,0") fails e
+    _ = import_journals(librarian, "Title,First year,2024,2025\nQuiet,2024,7,0")
+    expect import_journals(librarian, "Title,First year,2024\nQuiet,2025,0") fails e
       and e.message.contains("count for 2024")
-    upload(librarian, "Title,First year,2024\nQuiet,2025,")
+    _ = import_journals(librarian, "Title,First year,2024\nQuiet,2025,")
     expect counts(librarian, id_of(librarian, "Quiet")) == [(2025, 0)]
   })
 }
@@ -137,7 +132,7 @@ test "after any imports, edits and typing, a journal has the counts that a plain
               row.add(",{sheet.number_or_blank(count)}")
             }
 
-            upload(librarian, "{headings}\n{row}")
+            _ = import_journals(librarian, "{headings}\n{row}")
           }
         }
 
@@ -181,7 +176,7 @@ test "whatever was typed in, importing the list's own download changes nothing" 
 
     before = ids.map(id => librarian.send(Server.journals.one(id)))
     downloaded = librarian.get("/journals.csv").body
-    upload(librarian, downloaded)
+    _ = import_journals(librarian, downloaded)
     for i, id in ids { expect librarian.send(Server.journals.one(id)) == before[i] }
     expect librarian.get("/journals.csv").body == downloaded
   })
