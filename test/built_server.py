@@ -65,6 +65,12 @@ def joined(name, log):
     return "; ".join(f"{it.name}={it.value}" for it in cookies.cookiejar)
 
 
+def propose(canceled, title="Plan", reasons="", author=None):
+    """Shares a proposal, and returns its id. `author` is a cookie, as for `call`."""
+    pitch = {"title": title, "reasons": reasons}
+    return call("proposals/create", author, canceled=canceled, pitch=pitch, is_shared=True)
+
+
 def sheet(rows):
     return "\n".join(",".join(map(str, row)) for row in rows).encode()
 
@@ -97,6 +103,11 @@ def timed(name, work):
     result = work()
     print(f"{name}: {time.monotonic() - start:.2f} s", flush=True)
     return result
+
+
+def ask(export, **arguments):
+    """Like `call`, and prints how long it took."""
+    return timed(f"  {export}", lambda: call(export, **arguments))
 
 
 def wait_until_up():

@@ -1,6 +1,6 @@
 #!/usr/bin/env python3
 """The comparison works when a crowd shares proposals that each cancel 2,450 long-named contracts."""
-from built_server import THIS_YEAR, call, joined, server_with_mail, timed
+from built_server import THIS_YEAR, joined, propose, server_with_mail, timed
 from full_libraries import Shape, comparison, expected_totals, fill
 
 shape = Shape("the most contracts", journals=100, contracts=2_450, has_longest_text=True)
@@ -9,7 +9,7 @@ with server_with_mail() as log:
     contracts, _ = timed(shape.name, lambda: fill(shape))
     every = list(contracts)
     created = [
-        call("proposals/create", author, canceled=every, pitch={"title": "Plan"}, is_shared=True)
+        propose(every, author=author)
         for author in [joined(f"member{number}", log) for number in range(28)]
         for _ in range(30)
     ]

@@ -12,7 +12,7 @@ import random
 from dataclasses import dataclass, field
 
 from built_server import (
-    THIS_YEAR, TITLE_HEADINGS, call, download, fresh_server, sheet, upload,
+    THIS_YEAR, TITLE_HEADINGS, call, download, fresh_server, propose, sheet, upload,
 )
 
 JOURNALS, CONTRACTS = 400, 7
@@ -217,10 +217,6 @@ def check_pair(journals, chosen, first, first_id, second, second_id):
         title for title, it in journals.items()
         if it.years_that_are("lost", first) != it.years_that_are("lost", second)
     )
-
-
-def propose(ids):
-    return call("proposals/create", canceled=ids, pitch={"title": "Plan"}, is_shared=True)
 
 
 def check():

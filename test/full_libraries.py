@@ -11,8 +11,8 @@ from collections import defaultdict
 from dataclasses import dataclass
 
 from built_server import (
-    MAX_FILE_BYTES, THIS_YEAR, TITLE_HEADINGS, call, fetch, joined, refusal, server_with_mail, sheet,
-    timed, upload,
+    MAX_FILE_BYTES, THIS_YEAR, TITLE_HEADINGS, ask, call, fetch, joined, propose, refusal,
+    server_with_mail, sheet, timed, upload,
 )
 
 MAX_ENTRIES, CONTRACT_ENTRIES, PROPOSALS = 250_000, 100, 30
@@ -114,10 +114,6 @@ def expected_totals(shape, contracts, canceled, chosen):
     }
 
 
-def ask(export, **arguments):
-    return timed(f"  {export}", lambda: call(export, **arguments))
-
-
 def comparison(year=None):
     overview = ask("comparison/overview", year=year)
     size = len(json.dumps(overview, ensure_ascii=False).encode())
@@ -160,11 +156,8 @@ def check_plans(shape, contracts, crowd):
     for author in [None, *crowd]:
         for number in range(PROPOSALS):
             choice = number if number < len(choices) else 0
-            pitch = {"title": shape.text(f"Plan {number}", 300), "reasons": shape.text("", 4_000)}
-            saved = call(
-                "proposals/create", author, canceled=choices[choice], pitch=pitch, is_shared=True
-            )
-            saved_choices[saved] = choice
+            title, reasons = shape.text(f"Plan {number}", 300), shape.text("", 4_000)
+            saved_choices[propose(choices[choice], title, reasons, author)] = choice
 
     for chosen in YEARS:
         print(f" {chosen}:")

@@ -8,8 +8,8 @@ import urllib.parse
 from concurrent.futures import ThreadPoolExecutor
 
 from built_server import (
-    THIS_YEAR, TITLE_HEADINGS, URL, Refused, call, download, fetch, joined, server_with_mail, sheet,
-    timed, upload,
+    THIS_YEAR, TITLE_HEADINGS, URL, Refused, call, download, fetch, joined, propose,
+    server_with_mail, sheet, timed, upload,
 )
 from old_journals import read_once_a_year, year
 
@@ -109,10 +109,7 @@ def long_queries():
 
 
 def check_long_queries(deal):
-    cancel, keep = (
-        call("proposals/create", canceled=ticks, pitch={"title": "Plan"}, is_shared=True)
-        for ticks in [[deal], []]
-    )
+    cancel, keep = propose([deal]), propose([])
     for query in long_queries():
         check_is_cheap("forecasts/trial", canceled=[deal], query=query)
         check_is_cheap("proposals/one", id=cancel, query=query)
@@ -130,8 +127,7 @@ def the_longest_forms_are_saved(deal):
     contract_id = call("contracts/add", contract=terms("𝔸"))
     saved = call("contracts/one", id=contract_id)["contract"]
     call("contracts/update", id=contract_id, change={"was": saved, "now": terms("𝔹")})
-    pitch = {"title": "𝔸" * 300, "reasons": "𝔸" * 4_000}
-    call("proposals/create", canceled=[deal] * 2_500, pitch=pitch, is_shared=True)
+    propose([deal] * 2_500, title="𝔸" * 300, reasons="𝔸" * 4_000)
 
 
 # README.md says that this library needs 1 GB.

@@ -6,7 +6,7 @@ with the server.
 """
 import random
 
-from built_server import THIS_YEAR, call, download, fresh_server, sheet, timed, upload
+from built_server import THIS_YEAR, ask, call, download, fresh_server, propose, sheet, timed, upload
 
 JOURNALS, CONTRACTS, PROPOSALS = 10_000, 40, 30
 YEARS = range(1950, THIS_YEAR + 1)
@@ -74,17 +74,16 @@ def check():
     expected = {}
     for number in range(PROPOSALS):
         canceled = chance.sample(running, number + 1)
-        pitch = {"title": f"Plan {number}"}
-        proposal_id = call("proposals/create", canceled=canceled, pitch=pitch, is_shared=True)
+        proposal_id = propose(canceled, f"Plan {number}")
         expected[proposal_id] = expected_totals(reads, contracts, canceled)
 
-    forecast = timed("one proposal", lambda: call("proposals/one", id=proposal_id))["forecast"]
+    forecast = ask("proposals/one", id=proposal_id)["forecast"]
     assert expected[proposal_id].items() <= forecast["totals"].items(), forecast["totals"]
-    ranked = timed("comparison", lambda: call("comparison/overview"))["proposals"]
+    ranked = ask("comparison/overview")["proposals"]
     assert len(ranked) == PROPOSALS
     for summary in (it["summary"] for it in ranked):
         assert expected[summary["id"]].items() <= summary["totals"].items(), summary
-    timed("journal list", lambda: call("journals/list", query={}))
+    ask("journals/list", query={})
     timed("download", lambda: download(f"/forecast.csv?cancel={running[0]}"))
 
 

@@ -2,7 +2,9 @@
 """Plans, compares and downloads a library of 55,000 journals that one contract covers."""
 from concurrent.futures import ThreadPoolExecutor
 
-from built_server import TITLE_HEADINGS, call, download, fetch, fresh_server, sheet, timed, upload
+from built_server import (
+    TITLE_HEADINGS, ask, call, download, fetch, fresh_server, propose, sheet, timed, upload,
+)
 from old_journals import read_once_a_year, year
 
 JOURNALS = 55_000
@@ -25,16 +27,8 @@ OUTCOMES = [
 ]
 
 
-def ask(export, **arguments):
-    return timed(export, lambda: call(export, **arguments))
-
-
 def rows_of(path):
     return timed(path, lambda: download(path)).decode().splitlines()[1:]
-
-
-def propose(title, canceled):
-    return call("proposals/create", canceled=canceled, pitch={"title": title}, is_shared=True)
 
 
 with fresh_server(STET_MEMORY="1G"):  # as README.md says
@@ -53,7 +47,7 @@ with fresh_server(STET_MEMORY="1G"):  # as README.md says
     assert forecast["totals"] == LOST, forecast["totals"]
     assert [row["title"] for row in forecast["journals"]["rows"]] == TITLES[:25]
 
-    cancel, keep = propose("Cancel it", [deal]), propose("Keep it", [])
+    cancel, keep = propose([deal], "Cancel it"), propose([], "Keep it")
     assert ask("proposals/one", id=cancel)["forecast"] == forecast
     ranked = ask("comparison/overview")["proposals"]
     assert [it["summary"]["totals"] for it in ranked] == [LOST, NOTHING_LOST]

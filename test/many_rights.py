@@ -2,7 +2,7 @@
 """One confirmation adds a year to as many contracts as a library can have, with the longest text."""
 from concurrent.futures import ThreadPoolExecutor
 
-from built_server import THIS_YEAR, call, fresh_server, timed
+from built_server import THIS_YEAR, ask, call, fresh_server
 from full_libraries import CONTRACT_ENTRIES, MAX_ENTRIES
 
 CONTRACTS = MAX_ENTRIES // CONTRACT_ENTRIES
@@ -14,12 +14,12 @@ with fresh_server(STET_MEMORY="1G"):
         call("contracts/add", contract={**texts, "cost": number, "permanent": PAID})
 
     expected = call("contracts/list")
-    offers = timed("rights/offers", lambda: call("rights/offers"))
+    offers = ask("rights/offers")
     assert [it["name"] for it in offers] == [it["contract"]["name"] for it in expected]
 
     def confirm(_):
         ticks = [{"id": it["id"], **it["paid"]} for it in offers]
-        return timed("rights/add_year", lambda: call("rights/add_year", ticks=ticks))
+        return ask("rights/add_year", ticks=ticks)
 
     with ThreadPoolExecutor(4) as librarians:
         outcomes = list(librarians.map(confirm, range(4)))
