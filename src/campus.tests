@@ -60,3 +60,9 @@ pub fn small_campus() -> Campus {
   _ = librarian.send(Server.target.set(Edit.of(0, 9_500)))
   Campus { librarian, bundle, archive, single, acta }
 }
+
+// Uncounted began in 2020 and has no counts. The contract covers all of it.
+pub fn Campus.add_uncounted(self, contract_id: ContractId) {
+  id = add_journal(@librarian, "Uncounted", 2020)
+  @librarian.send(Server.coverage.add(contract_id, Int(id), Extent { first_year: 2020 }))
+}

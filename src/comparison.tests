@@ -5,9 +5,7 @@ import ./account { joined, signed_in }
 import ./campus { Campus, small_campus }
 import ./catalog { Contract, Extent, Masthead }
 import ./contracts
-import ./coverage
 import ./helpers { change_contract, propose }
-import ./journals
 import ./main { play }
 
 with scenarios, test_tabs
@@ -83,8 +81,7 @@ test "the keyboard can reach every tooltip" {
   play(() => {
     campus = small_campus()
     librarian = campus.librarian
-    id = librarian.send(Server.journals.add(Masthead { title: "Uncounted", first_year: 2020 }))
-    librarian.send(Server.coverage.add(campus.single, Int(id), Extent { first_year: 2020 }))
+    campus.add_uncounted(campus.single)
     _ = with_proposals(campus)
     plan = propose(librarian, "Plan", [campus.single])
     for address in [

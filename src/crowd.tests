@@ -6,8 +6,8 @@ import test_tabs { BrowserTab, css }
 import server/scenarios { TestClient, becomes_true }
 import ./account { joined, signed_in }
 import ./catalog { Contract, ContractId }
-import ./helpers { import_contract, import_journals, propose }
 import ./comparison
+import ./helpers { import_contract, import_journals, propose }
 import ./main { play }
 import ./people { invited }
 import ./proposals

@@ -4,9 +4,7 @@ import server/scenarios { becomes_true, wait }
 import ./account { joined, signed_in }
 import ./campus { small_campus }
 import ./catalog { Extent, Masthead }
-import ./coverage
-import ./helpers { change_contract, headline, propose }
-import ./journals
+import ./helpers { change_contract, headline }
 import ./main { play }
 
 with scenarios
@@ -82,47 +80,6 @@ test "a contract that's ticked twice saves once, and an unknown one saves nothin
     ticks = [campus.archive, campus.archive, ContractId(999)]
     expect campus.librarian.send(Server.forecasts.trial(ticks)).totals
       == Totals { savings: 1_000, reads_lost: 6, years_lost: 2, journals_hit: 1 }
-  })
-}
-
-test "losing a journal that has no reading counts isn't passed off as harmless" with test_tabs {
-  play(() => {
-    campus = small_campus()
-    librarian = campus.librarian
-    id = librarian.send(Server.journals.add(Masthead { title: "Uncounted", first_year: 2020 }))
-    librarian.send(Server.coverage.add(campus.single, Int(id), Extent { first_year: 2020 }))
-    tab = librarian.open_tab("/?cancel={campus.bundle}")
-    expect tab.count(css(".alert")) == 0
-    tab.click("Cancel Single")
-    expect tab.has_text(css(".alert"), "In 1 journal, none of the lost years has a reading count.")
-
-    _ = propose(librarian, "Plan", [campus.single])
-    tab.click("Proposals")
-    expect tab.is_visible("Counts missing")
-  })
-}
-
-test "each screen with a figure for reads lost warns just when counts are missing from it"
-    with test_tabs {
-  play(() => {
-    campus = small_campus()
-    librarian = campus.librarian
-    id = librarian.send(Server.journals.add(Masthead { title: "Uncounted", first_year: 2020 }))
-    librarian.send(Server.coverage.add(campus.single, Int(id), Extent { first_year: 2020 }))
-    ticked = each(campus.single, campus.bundle)
-    (plan, idle) = (propose(librarian, "Plan", [ticked]), propose(librarian, "Idle", []))
-    for address in [
-      "/?cancel={ticked}",
-      "/proposals",
-      "/proposals/{plan}",
-      "/proposals/{plan}/against/{idle}",
-      "/proposals/{idle}/against/{plan}",
-    ] {
-      warnings = librarian.open_tab(address)
-        .texts(css(".warning"))
-        .count(it => it == "Counts missing" or it.contains("In 1 journal, none of"))
-      expect warnings == if ticked == campus.single { 1 } else { 0 }
-    }
   })
 }
 

@@ -52,14 +52,6 @@ test "with the embargoed contract canceled too, only the years paid for are kept
   })
 }
 
-test "a journal whose counts have all aged past its last year is called uncounted" {
-  play(() => {
-    campus = rented_campus()
-    expect forecast_for(campus.librarian, 2032, [campus.archive]).totals
-      == Totals { savings: 1_000, years_lost: 5, journals_hit: 1, journals_uncounted: 1 }
-  })
-}
-
 test "looking ahead shows the years that are kept and lost when that year comes" {
   play(() => {
     campus = rented_campus()

@@ -3,10 +3,7 @@ import test_tabs { css }
 import server/scenarios
 import ./account { joined }
 import ./campus { small_campus }
-import ./catalog { Extent, Masthead }
-import ./coverage
 import ./helpers { propose }
-import ./journals
 import ./main { play }
 
 with scenarios
@@ -27,19 +24,6 @@ test "two proposals are compared on the journals that they treat differently" wi
       == ["$10,500", "3,516", "8", "2", "$1,500", "3,006", "4", "1"]
     expect tab.texts(css("tbody td:not(.years-cell)")) == ["Acta", "510", "0"]
     expect tab.texts(css(".stretch .band")) == ["", "Lost", "Bundle", "Lost", "", "Bundle"]
-  })
-}
-
-test "a card warns if its proposal loses a journal that has no reading counts" with test_tabs {
-  play(() => {
-    (campus, ann) = (small_campus(), joined("ann"))
-    librarian = campus.librarian
-    id = librarian.send(Server.journals.add(Masthead { title: "Uncounted", first_year: 2020 }))
-    librarian.send(Server.coverage.add(campus.archive, Int(id), Extent { first_year: 2020 }))
-    (first, second) = (propose(ann, "A", [campus.archive]), propose(ann, "B", [campus.bundle]))
-    tab = ann.open_tab("/proposals/{first}/against/{second}")
-    expect tab.texts(css("article")).map(it => it.contains("In 1 journal, none of"))
-      == [true, false]
   })
 }
 

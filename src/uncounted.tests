@@ -2,14 +2,18 @@
 import test_tabs { css }
 import extra/data_table { Query }
 import server/scenarios { TestClient }
-import ./account { signed_in }
+import ./account { joined, signed_in }
+import ./campus { small_campus }
 import ./catalog { Contract, ContractId, Extent, Masthead, PaidYears }
 import ./forecasts
 import ./helpers {
-  add_contract, add_journal, contract_named, import_journals, propose, sample_librarian,
+  add_contract, add_journal, contract_named, import_contract, import_journals, propose,
+  sample_librarian,
 }
 import ./journals
+import ./library { Totals }
 import ./main { play }
+import ./rented_campus { rented_campus }
 
 with scenarios
 
@@ -20,6 +24,7 @@ fn loss(reader: TestClient, canceled: ContractId, year: Int) -> (Int, Int) {
 }
 
 // What the planner, the proposal's screen, side by side and the comparison's tip each warn of.
+// It saves two proposals, so a scene can only ask once.
 fn warnings(reader: TestClient, canceled: ContractId, year: Int) -> List<Text> {
   (plan, idle) = (propose(reader, "Plan", [canceled]), propose(reader, "Idle", []))
   tab = reader.open_tab("/?cancel={canceled}&year={year}")
@@ -41,10 +46,62 @@ fn on_each_screen(reason: Str) -> List<Text> {
 
 // January began in 2025, and its only contract has rights from then to `last_paid`.
 fn add_january(librarian: TestClient, last_paid: Int) -> ContractId {
-  id = librarian.send(Server.journals.add(Masthead { title: "January", first_year: 2025 }))
+  id = add_journal(librarian, "January", 2025)
   _ = import_journals(librarian, "Title,2025,2026\nJanuary,500,900")
   deal = Contract { name: "Deal", cost: 1, permanent: PaidYears { first: 2025, last: last_paid } }
   add_contract(librarian, deal, Extent { first_year: 2025 }, [id])
+}
+
+// ## Where it's shown
+
+test "ticking a contract whose lost years have no count brings up the warning" with test_tabs {
+  play(() => {
+    campus = small_campus()
+    librarian = campus.librarian
+    campus.add_uncounted(campus.single)
+    tab = librarian.open_tab("/?cancel={campus.bundle}")
+    expect tab.count(css(".alert")) == 0
+    tab.click("Cancel Single")
+    expect tab.has_text(css(".alert"), "In 1 journal, none of the lost years has a reading count.")
+
+    _ = propose(librarian, "Plan", [campus.single])
+    tab.click("Proposals")
+    expect tab.is_visible("Counts missing")
+  })
+}
+
+test "each screen with a figure for reads lost warns just when that loss is uncounted"
+    with test_tabs {
+  play(() => {
+    campus = small_campus()
+    librarian = campus.librarian
+    campus.add_uncounted(campus.single)
+    ticked = each(campus.single, campus.bundle)
+    (plan, idle) = (propose(librarian, "Plan", [ticked]), propose(librarian, "Idle", []))
+    for address in [
+      "/?cancel={ticked}",
+      "/proposals",
+      "/proposals/{plan}",
+      "/proposals/{plan}/against/{idle}",
+      "/proposals/{idle}/against/{plan}",
+    ] {
+      warnings = librarian.open_tab(address)
+        .texts(css(".warning"))
+        .count(it => it == "Counts missing" or it.contains("In 1 journal, none of"))
+      expect warnings == if ticked == campus.single { 1 } else { 0 }
+    }
+  })
+}
+
+test "side by side, only the card whose lost years have no count warns" with test_tabs {
+  play(() => {
+    (campus, ann) = (small_campus(), joined("ann"))
+    campus.add_uncounted(campus.archive)
+    (first, second) = (propose(ann, "A", [campus.archive]), propose(ann, "B", [campus.bundle]))
+    tab = ann.open_tab("/proposals/{first}/against/{second}")
+    expect tab.texts(css("article")).map(it => it.contains("In 1 journal, none of"))
+      == [true, false]
+  })
 }
 
 test "losing only a year that has no count yet is warned of on every screen" with test_tabs {
@@ -62,6 +119,8 @@ test "losing only a year that has no count yet is warned of on every screen" wit
   })
 }
 
+// ## What counts as a count
+
 test "one count among the lost years, even a 0, is enough for no warning" with test_tabs {
   play(() => {
     librarian = signed_in("admin")
@@ -73,6 +132,26 @@ test "one count among the lost years, even a 0, is enough for no warning" with t
     expect warnings(librarian, deal, 2027).is_empty()
   })
 }
+
+test "imported zeros are counts, so their loss is only warned of once they're cleared"
+    with test_tabs {
+  play(() => {
+    librarian = signed_in("admin")
+    journals = "Title,First year,2023,2024,2025\nQuiet,2024,0,0,0\nBlank,2024,,,"
+    _ = import_journals(librarian, journals)
+    titles = "Quiet,2024,,\nBlank,2024,,"
+    deal = import_contract(librarian, Contract { name: "Deal", cost: 100 }, titles)
+    tab = librarian.open_tab("/?cancel={deal}")
+    expect tab.texts(css(".headline dt + dd"))[1] == "0"
+    expect tab.has_text(css(".alert"), "In 1 journal, none of")
+
+    _ = import_journals(librarian, "Title,2024,2025\nQuiet,,")
+    tab.reload()
+    expect tab.has_text(css(".alert"), "In 2 journals, none of")
+  })
+}
+
+// ## Looking ahead
 
 test "looking ahead warns once a ceased journal's counts have run out" with test_tabs {
   play(() => {
@@ -89,6 +168,14 @@ test "looking ahead warns once a ceased journal's counts have run out" with test
   })
 }
 
+test "a loss whose counts have run out still has its years and savings in the totals" {
+  play(() => {
+    campus = rented_campus()
+    expect campus.librarian.send(Server.forecasts.trial([campus.archive], year: 2032)).totals
+      == Totals { savings: 1_000, years_lost: 5, journals_hit: 1, journals_uncounted: 1 }
+  })
+}
+
 test "looking ahead warns once a young journal's lost years are older than any it has today" {
   play(() => {
     librarian = signed_in("admin")
@@ -100,7 +187,9 @@ test "looking ahead warns once a young journal's lost years are older than any i
   })
 }
 
-test "the sample only warns once this year's counts are cleared" {
+// ## The sample
+
+test "canceling Meridian Complete is only warned of once this year's counts are cleared" {
   play(() => {
     librarian = sample_librarian()
     meridian = contract_named(librarian, "Meridian Complete")
@@ -109,5 +198,17 @@ test "the sample only warns once this year's counts are cleared" {
     listed = librarian.send(Server.journals.list(Query { page_size: 50 })).rows
     _ = import_journals(librarian, "Title,2027\n{listed.map(it => "{it.title},").join("\n")}")
     expect loss(librarian, meridian, 2027) == (1_210, 2)
+  })
+}
+
+test "canceling Heritage Archive isn't warned of today, but is for 2032" with test_tabs {
+  play(() => {
+    librarian = sample_librarian()
+    heritage = contract_named(librarian, "Heritage Archive")
+    reason = "In 1 journal, none of the lost years has a count to base an estimate on."
+    (year, figures, said): (Int, (Int, Int), List<Text>) =
+      each((2027, (2_224, 0), []), (2032, (1_587, 1), on_each_screen(reason)))
+    expect loss(librarian, heritage, year) == figures
+    expect warnings(librarian, heritage, year) == said
   })
 }

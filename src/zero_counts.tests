@@ -1,13 +1,12 @@
 // A count of 0 says that nobody read a year, and no count says that nobody measured it.
 import calls { Edit }
 import random
-import test_tabs { css }
 import extra/data_table { Query }
 import server/scenarios { TestClient }
 import ../share/years { Year }
 import ./account { signed_in }
 import ./catalog { Contract, JournalId, Masthead, ReadCount }
-import ./helpers { import_contract, import_journals }
+import ./helpers { import_journals }
 import ./journals
 import ./main { play }
 import ./readings { YearReads }
@@ -39,21 +38,14 @@ fn type_count(librarian: TestClient, id: JournalId, year: Year, count: ReadCount
   _ = librarian.send(Server.readings.save(id, Edit.of(was, typed)))
 }
 
-test "an imported 0 is a count, which narrowing the years drops and a blank clears" with test_tabs {
+test "an imported 0 is a count, which narrowing the years drops and a blank clears" {
   play(() => {
     librarian = signed_in("admin")
-    _ = import_journals(
-      librarian,
-      "Title,First year,2023,2024,2025\nQuiet,2024,0,0,0\nBlank,2024,,,",
-    )
+    file = "Title,First year,2023,2024,2025\nQuiet,2024,0,0,0\nBlank,2024,,,"
+    _ = import_journals(librarian, file)
     quiet = id_of(librarian, "Quiet")
     expect counts(librarian, quiet) == [(2024, 0), (2025, 0)]
 
-    deal =
-      import_contract(librarian, Contract { name: "Deal", cost: 100 }, "Quiet,2024,,\nBlank,2024,,")
-    tab = librarian.open_tab("/?cancel={deal}")
-    expect tab.texts(css(".headline dt + dd"))[1] == "0"
-    expect tab.has_text(css(".alert"), "In 1 journal, none of")
     downloaded = librarian.get("/journals.csv").body
     expect downloaded.contains("Quiet,,2024,,,,0,0\r\n")
     _ = import_journals(librarian, downloaded)
@@ -68,8 +60,6 @@ test "an imported 0 is a count, which narrowing the years drops and a blank clea
 
     _ = import_journals(librarian, "Title,2024,2025\nQuiet,,")
     expect counts(librarian, quiet).is_empty()
-    tab.reload()
-    expect tab.has_text(css(".alert"), "In 2 journals, none of")
   })
 }
 
@@ -84,7 +74,8 @@ test "a 0 in a year that an import cuts off doesn't clear the count there, but a
   })
 }
 
-// A plain model of one journal, from the ticket's words. Scenes are in 2027.
+// A plain model of one journal. A blank clears a count, a 0 outside the journal's years is ignored
+// or dropped, and any other count outside them refuses the change. Scenes are in 2027.
 data Model { first: Year, last: Year?, counts: Map<Int, Int> }
 
 fn Model.has_year(self, year: Int) -> Bool { @first <= year <= min(@last else 2027, 2027) }
