@@ -11,10 +11,10 @@
 //     Single, $500                                                          x     x
 import calls { Edit }
 import server/scenarios { TestClient }
-import ./account { signed_in }
+import ./account { joined, signed_in }
 import ./catalog { Contract, ContractId, Extent, JournalId, Masthead, PaidYears, ReadCount }
 import ./coverage
-import ./helpers { add_contract, add_journal }
+import ./helpers { add_contract, add_journal, propose }
 import ./target
 
 pub data Campus {
@@ -65,4 +65,15 @@ pub fn small_campus() -> Campus {
 pub fn Campus.add_uncounted(self, contract_id: ContractId) {
   id = add_journal(@librarian, "Uncounted", 2020)
   @librarian.send(Server.coverage.add(contract_id, Int(id), Extent { first_year: 2020 }))
+}
+
+// Returns Bo, who can see four proposals. Ann's draft would be the gentlest to save $9,000.
+pub fn Campus.add_proposals(self) -> TestClient {
+  (ann, bo) = (joined("ann"), joined("bo"))
+  _ = propose(ann, "Secret", [@bundle], is_shared: false)
+  _ = propose(ann, "Big two", [@bundle, @archive])
+  _ = propose(ann, "Spare the archive", [@single, @bundle])
+  _ = propose(bo, "Small", [@archive], is_shared: false)
+  _ = propose(bo, "Everything", [@bundle, @archive, @single])
+  bo
 }

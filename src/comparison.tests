@@ -10,24 +10,13 @@ import ./main { play }
 
 with scenarios, test_tabs
 
-// Returns Bo, who can see four proposals. Ann's draft would be the gentlest to save $9,000.
-fn with_proposals(campus: Campus) -> TestClient {
-  (ann, bo) = (joined("ann"), joined("bo"))
-  _ = propose(ann, "Secret", [campus.bundle], is_shared: false)
-  _ = propose(ann, "Big two", [campus.bundle, campus.archive])
-  _ = propose(ann, "Spare the archive", [campus.single, campus.bundle])
-  _ = propose(bo, "Small", [campus.archive], is_shared: false)
-  _ = propose(bo, "Everything", [campus.bundle, campus.archive, campus.single])
-  bo
-}
-
 fn column(tab: BrowserTab, number: Int) -> List<Text> {
   tab.texts(css("tbody td:nth-last-child({8 - number})"))
 }
 
 test "proposals are compared by savings and lost reading, without anyone else's drafts" {
   play(() => {
-    tab = with_proposals(small_campus()).open_tab("/proposals")
+    tab = small_campus().add_proposals().open_tab("/proposals")
     expect tab.texts(css(".proposal-cell a"))
       == ["Everything", "Big two", "Spare the archive", "Small"]
     expect tab.texts(css(".proposal-cell small"))
@@ -51,22 +40,9 @@ test "proposals are compared by savings and lost reading, without anyone else's 
   })
 }
 
-test "each proposal is plotted at its own figures" {
-  play(() => {
-    tab = with_proposals(small_campus()).open_tab("/proposals")
-    expect tab.texts(css(".amount")) == ["$0", "$5,000", "$10,000", "$15,000"]
-    expect tab.texts(css(".level")) == ["0", "1,000", "2,000", "3,000", "4,000"]
-    point = "Everything: saves $10,500, loses 3,516 reads"
-    expect tab.attribute(point, "style") == "left: 70%; bottom: 87.9%;"
-    expect tab.texts(css(".point .gentlest")) == ["2"]
-      and tab.texts(css(".point .outdone")) == ["3"]
-    expect tab.attribute(css(".target"), "style")?.starts_with("left: 63.3") == true
-  })
-}
-
 test "someone with only a keyboard can find out what Outdone means" {
   play(() => {
-    tab = with_proposals(small_campus()).open_tab("/proposals")
+    tab = small_campus().add_proposals().open_tab("/proposals")
     tab.press_in("Spare the archive", "tab")
     wait(1s)
     expect tab.texts(css("[role=tooltip]"))
@@ -82,7 +58,7 @@ test "the keyboard can reach every tooltip" {
     campus = small_campus()
     librarian = campus.librarian
     campus.add_uncounted(campus.single)
-    _ = with_proposals(campus)
+    _ = campus.add_proposals()
     plan = propose(librarian, "Plan", [campus.single])
     for address in [
       "/?cancel={campus.single}",

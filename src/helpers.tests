@@ -45,6 +45,13 @@ pub fn add_journal(
   id
 }
 
+// Saves one year's count as the form does, and leaves the rest.
+pub fn type_count(librarian: TestClient, id: JournalId, year: Year, count: ReadCount?) {
+  was = librarian.send(Server.journals.one(id)).reads
+  typed = was.filter(it => it.year != year) + [YearReads { year, count }]
+  _ = librarian.send(Server.readings.save(id, Edit.of(was, typed)))
+}
+
 // ## Contracts
 
 pub fn add_contract(

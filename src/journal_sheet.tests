@@ -1,9 +1,10 @@
+import random
 import test_tabs { css }
 import extra/data_table { Query }
 import server/scenarios { TestClient, anonymous }
 import ./account { joined, signed_in }
 import ./campus { small_campus }
-import ./helpers { import_journals }
+import ./helpers { import_journals, type_count }
 import ./main { play }
 
 with scenarios
@@ -119,5 +120,38 @@ test "the list that's downloaded can be uploaded again, and no title runs as a f
     expect import_journals(librarian, downloaded.body) == Imported { updated: 4 }
     expect listed(librarian) == before
     expect anonymous().get("/journals.csv").status() == 401
+  })
+}
+
+// A spreadsheet or an import treats each of these specially, and the forms accept them all.
+const odd_pieces: List<Text> = [
+  "", " ", "\t", "\n", "\r", "\r\n", "\u{a0}", "\u{feff}", ",", ";", "|", "\"", "'", "=", "-", "@",
+  "0", "true", "é", "e\u{301}",
+]
+
+test "whatever was typed in, importing the list's own download changes nothing" {
+  set_time_limit(3m)
+  play(() => {
+    librarian = signed_in("admin")
+    var chance = random.new(each(1, 2, 3)), ids = List<JournalId>()
+    for number in 0..60 {
+      odd = List.filled_by(6, _ => copy odd_pieces[chance.below(odd_pieces.size)])
+      id = librarian.send(Server.journals.add(Masthead {
+        title: "{odd[0]}{odd[1]}{number}.{odd[2]}",
+        subject: odd[3..].join(""),
+        first_year: 2020 + chance.below(5),
+        last_year: if number % 2 == 0 { 2025 + chance.below(5) } else { none },
+      }))
+
+      type_count(librarian, id, 2024, 0)
+      if number % 3 > 0 { type_count(librarian, id, 2025, 1_000 * (number % 3 - 1)) }
+      ids.push(id)
+    }
+
+    before = ids.map(id => librarian.send(Server.journals.one(id)))
+    downloaded = librarian.get("/journals.csv").body
+    _ = import_journals(librarian, downloaded)
+    for i, id in ids { expect librarian.send(Server.journals.one(id)) == before[i] }
+    expect librarian.get("/journals.csv").body == downloaded
   })
 }

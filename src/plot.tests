@@ -4,7 +4,9 @@ import random
 import test_tabs { BoundingBox, BrowserTab, css }
 import server/scenarios { TestClient, wait }
 import ./account { signed_in }
+import ./campus { small_campus }
 import ./catalog { Contract, Extent }
+import ./contracts
 import ./helpers {
   add_contract, add_journal, contract_named, contracts_named, propose, sample_librarian,
 }
@@ -43,6 +45,19 @@ fn propose_three_cuts(librarian: TestClient, title: Str) -> Text {
   propose(librarian, title, contracts_named(librarian, names))
 }
 
+test "the axes have round steps, and each marker has its proposal's place and standing" {
+  play(() => {
+    tab = small_campus().add_proposals().open_tab("/proposals")
+    expect tab.texts(css(".amount")) == ["$0", "$5,000", "$10,000", "$15,000"]
+    expect tab.texts(css(".level")) == ["0", "1,000", "2,000", "3,000", "4,000"]
+    point = "Everything: saves $10,500, loses 3,516 reads"
+    expect tab.attribute(point, "style") == "left: 70%; bottom: 87.9%;"
+    expect tab.texts(css(".point .gentlest")) == ["2"]
+      and tab.texts(css(".point .outdone")) == ["3"]
+    expect tab.attribute(css(".target"), "style")?.starts_with("left: 63.3") == true
+  })
+}
+
 test "proposals that tie just short of the target share one marker, left of its line" {
   set_time_limit(3m)
   play(() => {
@@ -71,6 +86,34 @@ test "proposals that tie just short of the target share one marker, left of its 
     ]
     tab.click(css(".point", text: "×7"))
     expect tab.address() == "/proposals/{first}"
+  })
+}
+
+test "a crowd's ties share a marker" {
+  play(() => {
+    librarian = sample_librarian()
+    id = librarian.send(Server.contracts.add(Contract { name: "𝔸".repeat(300), cost: 1_000 }))
+    for _ in 0..30 { _ = propose(librarian, "Plan", [id]) }
+    tab = librarian.open_tab("/proposals")
+    tab.resize(1_280, 800)
+    expect tab.texts(css(".point")) == ["×30"]
+  })
+}
+
+test "for a later year, a tie's tip gives estimates, and it opens the oldest for that year" {
+  play(() => {
+    librarian = sample_librarian()
+    meridian = contract_named(librarian, "Meridian Complete")
+    first = propose(librarian, "One", [meridian])
+    _ = propose(librarian, "Two", [meridian])
+    _ = propose(librarian, "Three", [contract_named(librarian, "Heritage Archive")])
+    tab = librarian.open_tab("/proposals?year=2032")
+    expect tab.texts(css(".point")) == ["×2", "3"]
+    expect tip_of(tab, css(".point", text: "×2"))
+      == ["2 proposals each save $312,000 and lose 9,683 estimated reads: “One”, “Two”"]
+    tab.click(css(".point", text: "×2"))
+    expect tab.address() == "/proposals/{first}?year=2032"
+    expect tab.texts(css("h1")) == ["One"] and tab.value("Year") == "2032"
   })
 }
 

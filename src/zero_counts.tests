@@ -6,15 +6,14 @@ import server/scenarios { TestClient }
 import ../share/years { Year }
 import ./account { signed_in }
 import ./catalog { Contract, JournalId, Masthead, ReadCount }
-import ./helpers { import_journals }
+import ./helpers { import_journals, type_count }
 import ./journals
 import ./main { play }
-import ./readings { YearReads }
 import ./sheet
 
 with scenarios
 
-fn id_of(librarian: TestClient, title: Str) -> JournalId {
+fn journal_titled(librarian: TestClient, title: Str) -> JournalId {
   listed = librarian.send(Server.journals.list(Query {})).rows
   (listed.first_where(it => it.title == title) else panic("it isn't listed")).id
 }
@@ -32,18 +31,12 @@ fn set_years(librarian: TestClient, id: JournalId, first_year: Year, last_year: 
   })))
 }
 
-fn type_count(librarian: TestClient, id: JournalId, year: Year, count: ReadCount?) {
-  was = librarian.send(Server.journals.one(id)).reads
-  typed = was.filter(it => it.year != year) + [YearReads { year, count }]
-  _ = librarian.send(Server.readings.save(id, Edit.of(was, typed)))
-}
-
 test "an imported 0 is a count, which narrowing the years drops and a blank clears" {
   play(() => {
     librarian = signed_in("admin")
     file = "Title,First year,2023,2024,2025\nQuiet,2024,0,0,0\nBlank,2024,,,"
     _ = import_journals(librarian, file)
-    quiet = id_of(librarian, "Quiet")
+    quiet = journal_titled(librarian, "Quiet")
     expect counts(librarian, quiet) == [(2024, 0), (2025, 0)]
 
     downloaded = librarian.get("/journals.csv").body
@@ -70,7 +63,7 @@ test "a 0 in a year that an import cuts off doesn't clear the count there, but a
     expect import_journals(librarian, "Title,First year,2024\nQuiet,2025,0") fails e
       and e.message.contains("count for 2024")
     _ = import_journals(librarian, "Title,First year,2024\nQuiet,2025,")
-    expect counts(librarian, id_of(librarian, "Quiet")) == [(2025, 0)]
+    expect counts(librarian, journal_titled(librarian, "Quiet")) == [(2025, 0)]
   })
 }
 
@@ -137,38 +130,5 @@ test "after any imports, edits and typing, a journal has the counts that a plain
       model = next else model
       expect counts(librarian, id) == model.counts.map((year, count) => (year, count))
     }
-  })
-}
-
-// A spreadsheet or an import treats each of these specially, and the forms accept them all.
-const odd_pieces: List<Text> = [
-  "", " ", "\t", "\n", "\r", "\r\n", "\u{a0}", "\u{feff}", ",", ";", "|", "\"", "'", "=", "-", "@",
-  "0", "true", "é", "e\u{301}",
-]
-
-test "whatever was typed in, importing the list's own download changes nothing" {
-  set_time_limit(3m)
-  play(() => {
-    librarian = signed_in("admin")
-    var chance = random.new(each(1, 2, 3)), ids = List<JournalId>()
-    for number in 0..60 {
-      odd = List.filled_by(6, _ => copy odd_pieces[chance.below(odd_pieces.size)])
-      id = librarian.send(Server.journals.add(Masthead {
-        title: "{odd[0]}{odd[1]}{number}.{odd[2]}",
-        subject: odd[3..].join(""),
-        first_year: 2020 + chance.below(5),
-        last_year: if number % 2 == 0 { 2025 + chance.below(5) } else { none },
-      }))
-
-      type_count(librarian, id, 2024, 0)
-      if number % 3 > 0 { type_count(librarian, id, 2025, 1_000 * (number % 3 - 1)) }
-      ids.push(id)
-    }
-
-    before = ids.map(id => librarian.send(Server.journals.one(id)))
-    downloaded = librarian.get("/journals.csv").body
-    _ = import_journals(librarian, downloaded)
-    for i, id in ids { expect librarian.send(Server.journals.one(id)) == before[i] }
-    expect librarian.get("/journals.csv").body == downloaded
   })
 }
