@@ -6,7 +6,7 @@ import ./account { signed_in }
 import ./catalog { Contract, ContractId, Extent, PaidYears }
 import ./coverage
 import ./forecasts
-import ./helpers { change_contract, fates }
+import ./helpers { add_contract, add_journal, change_contract, fates }
 import ./main { play }
 import ./rented_campus { RentedCampus, rented_campus }
 
@@ -150,5 +150,21 @@ test "a contract with no permanent rights has no box to untick, and takes an emb
       Extent { first_year: 2023, has_rights: embargo is none, embargo },
       Extent { first_year: 2020, has_rights: embargo is none, embargo },
     ]
+  })
+}
+
+test "a row with an embargo of 0 is the same as one with none, and with 1 it's another" {
+  play(() => {
+    librarian = signed_in("admin")
+    (journal, plain) = (add_journal(librarian, "Alpha", 2026), Extent { first_year: 2026 })
+    deal = add_contract(librarian, Contract { name: "Deal", cost: 1 }, plain, [journal])
+    expect librarian.send(Server.coverage.add(deal, Int(journal), Extent {
+      ..plain,
+      embargo: 0,
+    })) fails e and e.message == "The contract already covers those years of that journal."
+
+    rented = Extent { ..plain, has_rights: false, embargo: 1 }
+    librarian.send(Server.coverage.add(deal, Int(journal), rented))
+    expect librarian.send(Server.coverage.list(deal)).rows.map(it => it.extent) == [plain, rented]
   })
 }

@@ -1,6 +1,6 @@
 import test_tabs { open_tab }
 import server/scenarios { TestClient, anonymous, checkpoint }
-import ./account { mailed_code, signed_in }
+import ./account { join_by_form, mailed_code, signed_in }
 import ./main { play }
 import ./people
 import ./reset
@@ -56,5 +56,26 @@ test "an admin can disable another, even the first, but not themselves" with sce
     ann.send(Server.people.set_disabled(id_of(ann, "admin"), true))
     expect first.send(Server.people.list()) fails e and e.kind is :signed_out
     expect ann.send(Server.people.set_disabled(ann_id, true)) fails e and e.kind is :forbidden
+  })
+}
+
+test "someone whose invitation is deleted can join by a mailed code, as a faculty member"
+    with scenarios, test_tabs {
+  play(() => {
+    (admin, since) = (signed_in("admin"), checkpoint())
+    office = admin.open_tab("/people")
+    office.type("Their name", "cy")
+    office.type("Their email", "cy@example.com")
+    office.type("Their role", each("faculty", "librarian"))
+    office.click("Invite")
+    _ = mailed_code("cy", since)
+    office.click("Delete cy@example.com")
+    expect not office.screen().contains("cy@example.com")
+
+    tab = open_tab("/", browser: "cy")
+    join_by_form(tab, "cy")
+    expect tab.is_visible("Sign out")
+    expect admin.send(Server.people.list()).map(it => (it.email, it.role, it.is_invited))
+      == [("admin@example.com", :admin, false), ("cy@example.com", :faculty, false)]
   })
 }

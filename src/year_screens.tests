@@ -3,7 +3,7 @@
 import test_tabs { BrowserTab, css, role }
 import server/scenarios
 import ./account { joined }
-import ./helpers { headline, propose }
+import ./helpers { headline, propose, sample_librarian }
 import ./main { play }
 import ./proposals
 import ./rented_campus { rented_campus }
@@ -206,5 +206,15 @@ test "every other way between those screens keeps the year" {
     tab.type("Year", "2031")
     tab.click(css("nav a", text: "Planner"))
     expect tab.address() == "/?year=2031"
+  })
+}
+
+test "the year is forgotten on going to a screen that has none" {
+  play(() => {
+    tab = sample_librarian().open_tab("/")
+    tab.type("Year", "2030")
+    expect is_for_2030(tab)
+    for section in ["Journals", "Planner"] { tab.click(css("nav a", text: section)) }
+    expect tab.value("Year") == "2027" and tab.address() == "/"
   })
 }
