@@ -72,8 +72,6 @@ pub fn Holding.loss(self, canceled: Set<ContractId>) -> Loss {
   claim result.has_count == @has_count_where(year => is_lost(@sources, canceled, year))
 
   proof @goes_by_eras(year => is_lost(@sources, canceled, year))
-  proof @has_counts_by_eras(@eras.size, year => is_lost(@sources, canceled, year))
-  prove every year in @first_year..=@last_year { @years()[year - @first_year] == year }
 
   // Most journals have nothing to do with a given cancellation.
   if not @sources.any(source => canceled.has(source.contract_id)) { return Loss {} }
@@ -208,12 +206,12 @@ pub fn Holding.runs(self, canceled: Set<ContractId>) -> List<Run> {
 
 pub spec fn Holding.years(self) -> [Int] { range_list(@first_year, @last_year + 1) }
 
-pub spec fn Holding.reads_where(self, is_counted: fn(Int) -> Bool) -> Int {
-  @years().sum(year => if is_counted(year) { @reads.get(year - @years_ahead) else 0 } else { 0 })
+pub spec fn Holding.reads_where(self, is_picked: fn(Int) -> Bool) -> Int {
+  @years().sum(year => if is_picked(year) { @reads.get(year - @years_ahead) else 0 } else { 0 })
 }
 
-pub spec fn Holding.has_count_where(self, is_counted: fn(Int) -> Bool) -> Bool {
-  any year in @years() { is_counted(year) and @reads.has(year - @years_ahead) }
+pub spec fn Holding.has_count_where(self, is_picked: fn(Int) -> Bool) -> Bool {
+  any year in @years() { is_picked(year) and @reads.has(year - @years_ahead) }
 }
 
 pub spec fn Holding.years_lost(self, canceled: Set<ContractId>) -> Int {

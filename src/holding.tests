@@ -120,10 +120,10 @@ fn fates_by_year(sources: [Source], ticks: [Few]) -> List<Fate> {
   List.filled_by(2029 - 1990, i => fate_of(sources, canceled, 1990 + i))
 }
 
-fn reads_where(fates: [Fate], ahead: Int, is_counted: fn(Fate) -> Bool) -> Int {
+fn reads_where(fates: [Fate], ahead: Int, is_picked: fn(Fate) -> Bool) -> Int {
   var reads = 0
   for year in 1990 + ahead..=2027 {
-    if is_counted(fates[year - 1990]) { reads += (year - ahead) % 100 }
+    if is_picked(fates[year - 1990]) { reads += (year - ahead) % 100 }
   }
 
   reads

@@ -25,67 +25,58 @@ spec fn Era.is_true_to(
     and every year in @first..@end() { are_alike(sources, @first, year) }
 }
 
-spec fn years_of(eras: [Era], is_counted: fn(Int) -> Bool) -> Int {
-  eras.sum(era => if is_counted(era.first) { era.years } else { 0 })
+// These three go by the eras whose first year `is_picked`.
+spec fn years_of(eras: [Era], is_picked: fn(Int) -> Bool) -> Int {
+  eras.sum(era => if is_picked(era.first) { era.years } else { 0 })
 }
 
-spec fn reads_of(eras: [Era], is_counted: fn(Int) -> Bool) -> Int {
-  eras.sum(era => if is_counted(era.first) { era.reads } else { 0 })
+spec fn reads_of(eras: [Era], is_picked: fn(Int) -> Bool) -> Int {
+  eras.sum(era => if is_picked(era.first) { era.reads } else { 0 })
 }
 
-spec fn has_count_in(eras: [Era], is_counted: fn(Int) -> Bool) -> Bool {
-  eras.any(era => is_counted(era.first) and era.has_count)
+spec fn has_count_in(eras: [Era], is_picked: fn(Int) -> Bool) -> Bool {
+  eras.any(era => is_picked(era.first) and era.has_count)
 }
 
 // A question that has one answer throughout each era can be asked of just their first years.
-proof fn Holding.goes_by_eras(self, is_counted: fn(Int) -> Bool) {
+proof fn Holding.goes_by_eras(self, is_picked: fn(Int) -> Bool) {
   require every era in @eras {
-    every year in era.first..era.end() { is_counted(year) == is_counted(era.first) }
+    every year in era.first..era.end() { is_picked(year) == is_picked(era.first) }
   }
 
-  claim @years().count(is_counted) == years_of(@eras, is_counted)
-  claim @reads_where(is_counted) == reads_of(@eras, is_counted)
-  claim @years().any(is_counted) == @eras.any(era => is_counted(era.first))
+  claim @years().count(is_picked) == years_of(@eras, is_picked)
+  claim @reads_where(is_picked) == reads_of(@eras, is_picked)
+  claim @has_count_where(is_picked) == has_count_in(@eras, is_picked)
+  claim @years().any(is_picked) == @eras.any(era => is_picked(era.first))
 
-  @adds_up(@eras.size, is_counted)
-  count_range(@years(), is_counted)
-  prove (years_of(@eras, is_counted) > 0) == @eras.any(era => is_counted(era.first))
+  @adds_up(@eras.size, is_picked)
+  prove every year in @first_year..=@last_year { @years()[year - @first_year] == year }
+  count_range(@years(), is_picked)
+  prove (years_of(@eras, is_picked) > 0) == @eras.any(era => is_picked(era.first))
 }
 
-proof fn Holding.adds_up(self, count: Int, is_counted: fn(Int) -> Bool) {
+// The step of that proof: it holds of the first `count` eras, and the years that they span.
+proof fn Holding.adds_up(self, count: Int, is_picked: fn(Int) -> Bool) {
   require 0 <= count <= @eras.size
   require every era in @eras {
-    every year in era.first..era.end() { is_counted(year) == is_counted(era.first) }
+    every year in era.first..era.end() { is_picked(year) == is_picked(era.first) }
   }
 
   spec end = if count == 0 { @first_year } else { @eras[count - 1].end() }
   claim @first_year <= end
-  claim range_list(@first_year, end).count(is_counted) == years_of(@eras[..count], is_counted)
+  claim range_list(@first_year, end).count(is_picked) == years_of(@eras[..count], is_picked)
   claim range_list(@first_year, end)
-      .sum(year => if is_counted(year) { @reads.get(year - @years_ahead) else 0 } else { 0 })
-    == reads_of(@eras[..count], is_counted)
+      .sum(year => if is_picked(year) { @reads.get(year - @years_ahead) else 0 } else { 0 })
+    == reads_of(@eras[..count], is_picked)
+  claim (any year in @first_year..end { is_picked(year) and @reads.has(year - @years_ahead) })
+    == has_count_in(@eras[..count], is_picked)
 
   if count > 0 {
-    @adds_up(count - 1, is_counted)
+    @adds_up(count - 1, is_picked)
     era = @eras[count - 1]
     prove range_list(era.first, end)
-        .sum(year => if is_counted(year) { @reads.get(year - @years_ahead) else 0 } else { 0 })
-      == if is_counted(era.first) { era.reads } else { 0 }
+        .sum(year => if is_picked(year) { @reads.get(year - @years_ahead) else 0 } else { 0 })
+      == if is_picked(era.first) { era.reads } else { 0 }
     range_list_join(@first_year, era.first, end)
   }
-}
-
-// So can whether any year with that answer has a count. This is about the first `count` eras.
-proof fn Holding.has_counts_by_eras(self, count: Int, is_counted: fn(Int) -> Bool) {
-  require 0 <= count <= @eras.size
-  require every era in @eras {
-    every year in era.first..era.end() { is_counted(year) == is_counted(era.first) }
-  }
-
-  spec end = if count == 0 { @first_year } else { @eras[count - 1].end() }
-  claim @first_year <= end
-  claim (any year in @first_year..end { is_counted(year) and @reads.has(year - @years_ahead) })
-    == has_count_in(@eras[..count], is_counted)
-
-  if count > 0 { @has_counts_by_eras(count - 1, is_counted) }
 }
