@@ -51,10 +51,10 @@ export query list(_: User, db: State, query: Query) -> ServerPage<ListedJournal>
 const max_offered = 25
 
 // `title` is trimmed, since nobody types the stray spaces that it may have been saved with.
-pub data Offer { id: JournalId, title: Text }
+pub data OfferedTitle { id: JournalId, title: Text }
 
 // `total` counts the matches that aren't offered too.
-pub data Matches { offered: List<Offer>, total: Int }
+pub data Matches { offered: List<OfferedTitle>, total: Int }
 
 // The choices for adding a title to a contract. A whole title comes first, since there's nothing
 // more to type that would bring it up.
@@ -73,7 +73,10 @@ export query matching(_: Staff, db: State, typed: Text) -> Matches {
   if whole is some(id) { found.insert(0, id) }
   total = found.size
   found.truncate(max_offered)
-  Matches { offered: found.map(id => Offer { id, title: masthead_of(db, id).title.trim() }), total }
+  Matches {
+    offered: found.map(id => OfferedTitle { id, title: masthead_of(db, id).title.trim() }),
+    total,
+  }
 }
 
 pub fn in_title_order(db: State) -> List<JournalId> {

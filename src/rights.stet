@@ -50,9 +50,14 @@ pub type Obstacle = deleted | ended | changed | paid_up
 pub data Conflict { key id: ContractId, obstacle: Obstacle }
 
 // The page names the conflicts, since the server has forgotten what a deleted contract was called.
-pub type Outcome = added(count: Int) | refused(conflicts: List<Conflict>)
+pub type ConfirmationResult = added(count: Int) | refused(conflicts: List<Conflict>)
 
-export mutation add_year(_: Staff, edit db: State, now: Now, ticks: List<Tick>) -> Outcome {
+export mutation add_year(
+  _: Staff,
+  edit db: State,
+  now: Now,
+  ticks: List<Tick>,
+) -> ConfirmationResult {
   spec year = time.date(now).year
   claim succeeds
     and (result is :added(_)) == every tick in ticks { tick.can_be_saved(old db, year) }

@@ -20,7 +20,7 @@ fn all_ticked(librarian: TestClient) -> List<Tick> {
     .map(it => Tick { id: it.id, first: it.paid.first, last: it.paid.last })
 }
 
-fn confirm(librarian: TestClient, ticks: List<Tick>) -> Outcome {
+fn confirm(librarian: TestClient, ticks: List<Tick>) -> ConfirmationResult {
   librarian.send(Server.rights.add_year(ticks))
 }
 
