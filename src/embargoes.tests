@@ -168,3 +168,26 @@ test "a row with an embargo of 0 is the same as one with none, and with 1 it's a
     expect librarian.send(Server.coverage.list(deal)).rows.map(it => it.extent) == [plain, rented]
   })
 }
+
+test "the form goes by whether the contract has permanent rights when it's sent" with test_tabs {
+  play(() => {
+    campus = rented_campus()
+    paid = PaidYears { first: 2020, last: 2024 }
+    (at_first, when_sent) = each<(PaidYears?, PaidYears?)>((paid, none), (none, paid))
+    change_contract(campus.librarian, campus.archive, it => { it.permanent = at_first })
+    desk = campus.librarian.open_tab("/contracts/{campus.archive}")
+    desk.click("Edit Old, 2020–present")
+    desk.type("Embargo", "4")
+    change_contract(campus.librarian, campus.archive, it => { it.permanent = when_sent })
+    wait(5s)
+    desk.click("Save")
+
+    // With a box to untick, it's refused until that's done.
+    expect extents(campus, campus.archive)
+      == if when_sent is none {
+        [Extent { first_year: 2020, has_rights: false, embargo: 4 }]
+      } else {
+        [Extent { first_year: 2020 }]
+      }
+  })
+}

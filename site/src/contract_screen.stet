@@ -71,7 +71,7 @@ view ContractScreen(
       contract_id={@listed.id}
       titles={@titles}
       query={@query}
-      has_rights={@contract.permanent is not none}
+      contract_has_rights={@contract.permanent is not none}
       may_edit={@is_librarian}
       on.query={(@search, @filter, @sort, @page, @page_size) = value.parts()}
     />

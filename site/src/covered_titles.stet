@@ -16,14 +16,14 @@ pub view CoveredTitles(
   contract_id: ContractId,
   titles: ServerPage<CoveredTitle>,
   query: Query,
-  has_rights: Bool,
+  contract_has_rights: Bool,
   may_edit: Bool,
   on.query: Query,
 ) {
   live columns = [
     data_table.column("title", "Journal", cell_class: "wrap"),
     data_table.column("extent.first_year", "Years covered"),
-    data_table.column("extent.has_rights", "Permanent rights", hidden: not has_rights),
+    data_table.column("extent.has_rights", "Permanent rights", hidden: not contract_has_rights),
     data_table.actions_column("Changes", width: 104),
   ]
   live table = data_table.table(
@@ -57,14 +57,16 @@ pub view CoveredTitles(
           "title" => <a href="/journals/{Int(line.journal_id)}">{line.title}</a>
           "extent.first_year" => "{years_covered(line.extent)}"
           "extent.has_rights" => if line.extent.has_rights { "Apply" } else { "Don't apply" }
-          else => if may_edit { <LineButtons line={line} has_rights={has_rights}/> }
+          else => if may_edit {
+            <LineButtons line={line} contract_has_rights={contract_has_rights}/>
+          }
         }
       }
     </data_table.DataTable>
     if @is_adding {
       <NewTitleDialog
         contract_id={contract_id}
-        has_rights={has_rights}
+        contract_has_rights={contract_has_rights}
         on.close={@is_adding = false}
       />
     }
@@ -74,7 +76,7 @@ pub view CoveredTitles(
   </section>
 }
 
-view LineButtons(line: CoveredTitle, has_rights: Bool) {
+view LineButtons(line: CoveredTitle, contract_has_rights: Bool) {
   live decision = calls.deciding_on(line)
   live name = "{line.title}, {years_covered(line.extent)}"
   var is_editing = false
@@ -97,11 +99,15 @@ view LineButtons(line: CoveredTitle, has_rights: Bool) {
     </button>
   </div>
   if @is_editing {
-    <EditTitleDialog line={line} has_rights={has_rights} on.close={@is_editing = false}/>
+    <EditTitleDialog
+      line={line}
+      contract_has_rights={contract_has_rights}
+      on.close={@is_editing = false}
+    />
   }
 }
 
-view NewTitleDialog(contract_id: ContractId, has_rights: Bool, on.close) {
+view NewTitleDialog(contract_id: ContractId, contract_has_rights: Bool, on.close) {
   var draft = Draft<Extent>.blank()
   var search = ""
   live found = Server.journals.matching(@search)
@@ -113,7 +119,7 @@ view NewTitleDialog(contract_id: ContractId, has_rights: Bool, on.close) {
       edits={edit @draft}
       key={1}
       on.submit={
-        if not has_rights { @draft.has_rights.set(may_have_rights(@draft)) }
+        answer_hidden_box(edit @draft, contract_has_rights)
         await Server.coverage.add(contract_id, form)
         await on.close()
       }
@@ -139,13 +145,13 @@ view NewTitleDialog(contract_id: ContractId, has_rights: Bool, on.close) {
           required
         />
       </div>
-      <ExtentFields extent={edit @draft} has_rights={has_rights}/>
+      <ExtentFields extent={edit @draft} contract_has_rights={contract_has_rights}/>
       <FormButtons accept="Add" on.cancel={on.close()}/>
     </form>
   </dialog.Dialog>
 }
 
-view EditTitleDialog(line: CoveredTitle, has_rights: Bool, on.close) {
+view EditTitleDialog(line: CoveredTitle, contract_has_rights: Bool, on.close) {
   var draft = Draft.of(line.extent)
 
   <dialog.Dialog aria-label="Edit the years" on.close={on.close()}>
@@ -153,25 +159,23 @@ view EditTitleDialog(line: CoveredTitle, has_rights: Bool, on.close) {
       edits={edit @draft}
       key={Int(line.id)}
       on.submit={
-        if not has_rights {
-          @draft.has_rights.set(line.extent.has_rights and may_have_rights(@draft))
-        }
+        answer_hidden_box(
+          edit @draft,
+          contract_has_rights,
+          was_within_rights: line.extent.has_rights,
+        )
         await Server.coverage.update(line.id, form)
         await on.close()
       }
     >
       <h2>{line.title}</h2>
-      <ExtentFields extent={edit @draft} has_rights={has_rights}/>
+      <ExtentFields extent={edit @draft} contract_has_rights={contract_has_rights}/>
       <FormButtons accept="Save" on.cancel={on.close()}/>
     </form>
   </dialog.Dialog>
 }
 
-// If the contract has no permanent rights, the form has no box for them. An embargo then says no
-// for the librarian, whose row would otherwise be refused for a tick that they can't see.
-fn may_have_rights(extent: Draft<Extent>) -> Bool { (extent.embargo.value() else 0) == 0 }
-
-view ExtentFields(edit extent: Draft<Extent>, has_rights: Bool) {
+view ExtentFields(edit extent: Draft<Extent>, contract_has_rights: Bool) {
   <div class="pair">
     <Field label="First year" inputmode="numeric" value={edit @extent.first_year} required/>
     <Field
@@ -187,10 +191,22 @@ view ExtentFields(edit extent: Draft<Extent>, has_rights: Bool) {
     inputmode="numeric"
     value={edit @extent.embargo}
   />
-  if has_rights {
+  if contract_has_rights {
     <label>
       <input type="checkbox" checked={edit @extent.has_rights}/>
       "The contract's permanent rights apply to these years"
     </label>
   }
+}
+
+// If the contract has no permanent rights, ExtentFields has no box for them. An embargo then says
+// no for the librarian, whose row would otherwise be refused for a tick that they can't see. This
+// waits until the form is sent, since a colleague may add or remove the rights while it's open.
+fn answer_hidden_box(
+  edit extent: Draft<Extent>,
+  contract_has_rights: Bool,
+  was_within_rights: Bool = true,
+) {
+  if contract_has_rights { return }
+  extent.has_rights.set(was_within_rights and (extent.embargo.value() else 0) == 0)
 }
