@@ -31,6 +31,7 @@ view ContractScreen(
     page_size: @page_size,
   })
 
+  // The awaited call runs before the screen is drawn, so it can use the parameters, but not this.
   live query = Query {
     search: @search,
     filter: @filter,

@@ -15,14 +15,6 @@ view JournalsScreen(
   edit page: Int = 1,
   edit page_size: Int = 25,
 ) at "/journals" in Shell {
-  live query = Query {
-    search: @search,
-    filter: @filter,
-    sort: @sort,
-    page: @page,
-    page_size: @page_size,
-  }
-
   live found = await Server.journals.list(Query {
     search: @search,
     filter: @filter,
@@ -30,6 +22,15 @@ view JournalsScreen(
     page: @page,
     page_size: @page_size,
   })
+
+  // The awaited call runs before the screen is drawn, so it can use the parameters, but not this.
+  live query = Query {
+    search: @search,
+    filter: @filter,
+    sort: @sort,
+    page: @page,
+    page_size: @page_size,
+  }
 
   live is_librarian = await Server.account.is_librarian()
   live columns = [

@@ -25,6 +25,8 @@ view PlannerScreen(
     Query { search: @search, filter: @filter, sort: @sort, page: @page, page_size: @page_size },
     asked_in(@year),
   )
+
+  // The awaited call runs before the screen is drawn, so it can use the parameters, but not this.
   live query = Query {
     search: @search,
     filter: @filter,

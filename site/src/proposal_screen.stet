@@ -30,6 +30,7 @@ view ProposalScreen(
     asked_in(@year),
   )
 
+  // The awaited call runs before the screen is drawn, so it can use the parameters, but not this.
   live query = Query {
     search: @search,
     filter: @filter,

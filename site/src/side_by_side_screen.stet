@@ -25,6 +25,7 @@ view SideBySideScreen(
     asked_in(@year),
   )
 
+  // The awaited call runs before the screen is drawn, so it can use the parameters, but not this.
   live query = Query { search: @search, page: @page, page_size: @page_size }
 
   <title>"Side by side"</title>
