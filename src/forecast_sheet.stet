@@ -7,7 +7,7 @@ import ../share/horizon { Horizon, asked_in }
 import ../share/ticks
 import ./catalog { ContractId }
 import ./library
-import ./outlooks { Outcome, Outlook, Stretch, Verdict }
+import ./outlooks { Outlook, Stretch, Verdict }
 import ./sheet_download
 import ./state { database }
 
@@ -55,7 +55,7 @@ fn rows_of(outlook: Outlook, horizon: Horizon) -> List<Cells> {
       subject,
       "New issues",
       "",
-      label(verdict.outcome, horizon),
+      verdict.outcome.label(horizon),
       verdict.contract,
       "",
     ])
@@ -71,14 +71,10 @@ fn stretch_row(title: Str, subject: Str, stretch: Stretch, horizon: Horizon) -> 
     subject,
     "{first}",
     "{last}",
-    label(verdict.outcome, horizon),
+    verdict.outcome.label(horizon),
     verdict.contract,
     "{reads.sum()}",
   ]
-}
-
-fn label(outcome: Outcome, horizon: Horizon) -> Text {
-  if outcome is :not_held { "Not held {horizon.when()}" } else { outcome.label }
 }
 
 // ## How a reader takes a row

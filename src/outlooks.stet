@@ -4,6 +4,7 @@ part proofs/verdicts
 import fields
 import extra/data_table { Query, ServerPage }
 import ../share/horizon { Horizon }
+import ../share/outcome { Outcome }
 import ./catalog { ContractId, CoverageId, Journal, JournalId }
 import ./holding { Loss, Run }
 import ./journals
@@ -12,13 +13,6 @@ import ./meaning
 import ./paging
 import ./state { State }
 import ./survival { Fate, fate_of }
-
-pub table Outcome | label: Str {
-  subscribed      | "Kept by a contract"
-  owned           | "Kept by permanent rights"
-  lost            | "Lost"
-  not_held        | "Not held today"
-}
 
 // A Fate, with its contract's name. That's "" for years that aren't held.
 pub data Verdict { outcome: Outcome, contract: Text }

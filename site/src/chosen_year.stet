@@ -17,7 +17,7 @@ pub view YearPicker(horizon: Horizon, edit year: Text) {
   </label>
 }
 
-// Every link from one of the screens that have a year to another goes through this.
+// Every link to a screen or a download that keeps the chosen year goes through this.
 pub fn in_year(to: Href, horizon: Horizon) -> Href {
   if not horizon.is_later() { return to }
   separator = if to.contains("?") { "&" } else { "?" }

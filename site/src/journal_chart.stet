@@ -7,6 +7,7 @@ import ../../share/ticks
 import ../../src/catalog { JournalId }
 import ../../src/forecasts { Forecast }
 import ../../src/outlooks { Outlook }
+import ./chosen_year { in_year }
 import ./figures { reads_lost_label }
 import ./year_strip {
   Axis, AxisLabels, Legend, StretchList, YearStrip, Zoom, ZoomPicker, not_begun,
@@ -92,8 +93,7 @@ pub view JournalChart(forecast: Forecast, query: Query, on.query: Query) {
 
 fn download_link(forecast: Forecast) -> Href {
   cancel = ticks.write(forecast.canceled.map(id => Int(id)))
-  if not forecast.horizon.is_later() { return "/forecast.csv?cancel={cancel}" }
-  "/forecast.csv?cancel={cancel}&year={forecast.horizon.year}"
+  in_year("/forecast.csv?cancel={cancel}", forecast.horizon)
 }
 
 view OutlookDialog(outlook: Outlook, horizon: Horizon, on.close) {

@@ -1,7 +1,8 @@
 // What a visitor sees: an example of the chart, beside the sign-in form.
 import ../../share/horizon { Horizon }
+import ../../share/outcome { Outcome }
 import ../../src/catalog { JournalId }
-import ../../src/outlooks { Outcome, Outlook, Stretch, Verdict }
+import ../../src/outlooks { Outlook, Stretch, Verdict }
 import ./sign_in { SignInForm }
 import ./year_strip { Axis, AxisLabels, Legend, YearStrip }
 

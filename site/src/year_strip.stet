@@ -1,7 +1,8 @@
 // Draws one journal's years: a bar for each year's reads, over a band that names each contract.
 import ../../share/horizon { Horizon }
+import ../../share/outcome { Outcome }
 import ../../share/years
-import ../../src/outlooks { Outcome, Outlook, Stretch, Verdict }
+import ../../src/outlooks { Outlook, Stretch, Verdict }
 import ./figures { reads_in }
 
 // The years that a chart shows, from its left edge to its right, which is the chosen year.
@@ -37,17 +38,14 @@ pub fn explain(verdict: Verdict, horizon: Horizon) -> Text {
     :subscribed => "Kept by {verdict.contract}"
     :owned => "Kept by permanent rights from {verdict.contract}"
     :lost => "Lost with {verdict.contract}"
-    :not_held => "Not held {horizon.when()}"
+    :not_held => verdict.outcome.label(horizon)
   }
 }
 
 pub view Legend(horizon: Horizon) {
   <ul class="legend" aria-label="Key">
     for outcome in Outcome.all {
-      <li>
-        <span class="swatch {outcome.name}"></span>
-        {if outcome is :not_held { "Not held {horizon.when()}" } else { outcome.label }}
-      </li>
+      <li><span class="swatch {outcome.name}"></span>{outcome.label(horizon)}</li>
     }
     if horizon.is_later() {
       <li><span class="swatch to-come"></span>{not_begun(horizon)}</li>
