@@ -1,5 +1,4 @@
 // Proposals, compared on today's catalog.
-import fields
 import system
 import time
 import server/backend { Now, Request, User }
@@ -26,7 +25,6 @@ pub data Summary {
 }
 
 pub data Ranked { summary: Summary, standing: Standing }
-pub Ranked is fields.Fields
 
 // Each proposal is worked out afresh, so a crowd mustn't be able to swamp the comparison.
 const max_from_others = 200

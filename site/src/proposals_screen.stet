@@ -3,15 +3,16 @@ import icons { Icon }
 import router
 import extra/data_table
 import ../../share/horizon { Horizon, asked_in }
-import ../../src/comparison { Overview, Ranked }
+import ../../src/comparison
 import ./author_name { AuthorName }
 import ./chosen_year { EstimateNotice, YearPicker, in_year, is_behind }
 import ./figures { dollars, reads_lost_label, uncounted_warning }
 import ./layout { Shell }
-import ./trade_off_chart { Marker, TradeOffChart }
+import ./trade_off_chart { Marker, Numbered, TradeOffChart, numbered }
 
 view ProposalsScreen(edit year: Text = "") at "/proposals" in Shell {
   live overview = await Server.comparison.overview(asked_in(@year))
+  live proposals = numbered(@overview.proposals)
 
   <title>"Proposals"</title>
   <main class="flow" class.behind={is_behind(@overview.horizon, @year)}>
@@ -38,19 +39,15 @@ view ProposalsScreen(edit year: Text = "") at "/proposals" in Shell {
           "This shows {@overview.shared_shown} of {@overview.shared_in_all.with_commas()} proposals that other people have shared: those that were created last. Standings are judged among the ones that are shown. Links to the rest still work."
         </p>
       }
-      <TradeOffChart
-        proposals={@overview.proposals}
-        target={@overview.target}
-        horizon={@overview.horizon}
-      />
-      <ProposalTable overview={@overview}/>
+      <TradeOffChart proposals={@proposals} target={@overview.target} horizon={@overview.horizon}/>
+      <ProposalTable proposals={@proposals} target={@overview.target} horizon={@overview.horizon}/>
     }
   </main>
 }
 
-view ProposalTable(overview: Overview) {
+view ProposalTable(proposals: List<Numbered>, target: Int, horizon: Horizon) {
   var is_only_mine = false
-  live rows = overview.proposals.filter(it => it.summary.is_mine or not @is_only_mine)
+  live rows = proposals.filter(it => it.summary.is_mine or not @is_only_mine)
   live columns = [
     data_table.column("summary.title", "Proposal", cell_class: "wrap", also_shows: [
       "summary.cancels",
@@ -59,7 +56,7 @@ view ProposalTable(overview: Overview) {
       "summary.author.email",
     ]),
     data_table.column("summary.totals.savings", "Saved"),
-    data_table.column("summary.totals.reads_lost", reads_lost_label(overview.horizon)),
+    data_table.column("summary.totals.reads_lost", reads_lost_label(horizon)),
     data_table.column("summary.totals.years_lost", "Years lost"),
     data_table.column("summary.totals.journals_stopped", "Journals stopped"),
     data_table.column("standing", "Standing"),
@@ -79,7 +76,7 @@ view ProposalTable(overview: Overview) {
     view buttons() {
       <button
         disabled={@table.selected.size != 2}
-        on.click={compare(@table.selected_rows(), overview.horizon)}
+        on.click={compare(@table.selected_rows(), horizon)}
       >
         <Icon name={icons.columns_2}/>"Compare two"
       </button>
@@ -87,37 +84,26 @@ view ProposalTable(overview: Overview) {
     view cell(row, field) {
       totals = row.summary.totals
       match field {
-        "summary.title" => <TitleCell
-          row={row}
-          number={number_of(overview, row)}
-          horizon={overview.horizon}
-        />
+        "summary.title" => <TitleCell row={row} horizon={horizon}/>
         "summary.author.name" => <div><AuthorName author={row.summary.author}/></div>
         "summary.totals.savings" => "{dollars(totals.savings)}"
         "summary.totals.reads_lost" => "{totals.reads_lost.with_commas()}"
         "summary.totals.years_lost" => "{totals.years_lost.with_commas()}"
-        "standing" => <StandingBadge row={row} target={overview.target} horizon={overview.horizon}/>
+        "standing" => <StandingBadge row={row} target={target} horizon={horizon}/>
         else => "{@table.cell_text(row, field)}"
       }
     }
   </data_table.DataTable>
 }
 
-fn compare(selected: [Ranked], horizon: Horizon) {
+fn compare(selected: [Numbered], horizon: Horizon) {
   [first, second] = selected else return
   router.push(in_year("/proposals/{first.summary.id}/against/{second.summary.id}", horizon))
 }
 
-// The number that it has in the chart.
-fn number_of(overview: Overview, row: Ranked) -> Int {
-  1
-    + (overview.proposals.find_where(it => it.summary.id == row.summary.id)
-      else overview.proposals.size)
-}
-
-view TitleCell(row: Ranked, number: Int, horizon: Horizon) {
+view TitleCell(row: Numbered, horizon: Horizon) {
   <div class="proposal-cell">
-    <Marker standing={row.standing} label="{number}"/>
+    <Marker standing={row.standing} label="{row.number}"/>
     <div>
       <a href={in_year("/proposals/{row.summary.id}", horizon)}>{row.summary.title}</a>
       if not row.summary.is_shared { <span class="badge">"Draft"</span> }
@@ -128,7 +114,7 @@ view TitleCell(row: Ranked, number: Int, horizon: Horizon) {
   </div>
 }
 
-view StandingBadge(row: Ranked, target: Int, horizon: Horizon) {
+view StandingBadge(row: Numbered, target: Int, horizon: Horizon) {
   live shortfall = target - row.summary.totals.savings
 
   if row.standing is :gentlest {

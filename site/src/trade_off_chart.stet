@@ -1,6 +1,7 @@
 // Plots each proposal by what it saves and the reading that it loses.
+import fields
 import ../../share/horizon { Horizon }
-import ../../src/comparison { Ranked }
+import ../../src/comparison { Ranked, Summary }
 import ../../src/ranking { Standing }
 import ./chosen_year { in_year }
 import ./figures { dollars, reads_in, reads_lost_heading }
@@ -24,7 +25,19 @@ fn Scale.place(self, value: Int) -> F64 { 100.0 * F64(value) / F64(@end) }
 
 fn Scale.marks(self) -> List<Int> { List.filled_by(@end / @step + 1, i => i * @step) }
 
-pub view TradeOffChart(proposals: List<Ranked>, target: Int, horizon: Horizon) {
+// A proposal with the number that it has in the table. Its marker in the plot has that too, unless
+// it's tied with another.
+pub data Numbered { number: Int, summary: Summary, standing: Standing }
+
+pub Numbered is fields.Fields
+
+pub fn numbered(proposals: [Ranked]) -> List<Numbered> {
+  List.filled_by(proposals.size, i => {
+    Numbered { number: i + 1, summary: proposals[i].summary, standing: proposals[i].standing }
+  })
+}
+
+pub view TradeOffChart(proposals: List<Numbered>, target: Int, horizon: Horizon) {
   live across =
     Scale.covering(max(target, proposals.map(it => it.summary.totals.savings).max() else 0))
   live up = Scale.covering(proposals.map(it => it.summary.totals.reads_lost).max() else 0)
@@ -55,14 +68,14 @@ pub view TradeOffChart(proposals: List<Ranked>, target: Int, horizon: Horizon) {
   </figure>
 }
 
-// The proposals that have the same figures, and so the same standing. `number` is the first's row.
-data Spot { first: Ranked, number: Int, titles: List<Text> = [] }
+// The proposals that have the same figures, and so the same standing.
+data Spot { first: Numbered, titles: List<Text> = [] }
 
-fn spots(proposals: [Ranked]) -> List<Spot> {
+fn spots(proposals: [Numbered]) -> List<Spot> {
   var found = Map<(Int, Int), Spot>()
-  for i, row in proposals {
+  for row in proposals {
     figures = (row.summary.totals.savings, row.summary.totals.reads_lost)
-    found.get_or_insert(figures, Spot { first: row, number: i + 1 }).titles.push(row.summary.title)
+    found.get_or_insert(figures, Spot { first: row }).titles.push(row.summary.title)
   }
 
   found.values()
@@ -95,7 +108,7 @@ view Point(spot: Spot, across: Scale, up: Scale, horizon: Horizon) {
   >
     <Marker
       standing={spot.first.standing}
-      label={if @is_tied { "×{spot.titles.size}" } else { "{spot.number}" }}
+      label={if @is_tied { "×{spot.titles.size}" } else { "{spot.first.number}" }}
     />
   </a>
 }
