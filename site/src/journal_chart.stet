@@ -9,9 +9,8 @@ import ../../src/forecasts { Forecast }
 import ../../src/outlooks { Outlook }
 import ./chosen_year { in_year }
 import ./figures { reads_lost_label }
-import ./year_strip {
-  Axis, AxisLabels, Legend, StretchList, YearStrip, Zoom, ZoomPicker, not_begun,
-}
+import ./year_strip { Axis, Legend, StretchList, YearStrip, Zoom, ZoomPicker, not_begun }
+import ./years_table { YearsTable, years_column }
 
 pub view JournalChart(forecast: Forecast, query: Query, on.query: Query) {
   var zoom = Zoom.whole
@@ -22,7 +21,7 @@ pub view JournalChart(forecast: Forecast, query: Query, on.query: Query) {
   live columns = [
     data_table.column("title", "Journal", cell_class: "journal-cell"),
     data_table.column("subject", "Subject", options: @subjects, hidden: true),
-    data_table.column("years", "Years", cell_class: "years-cell", has_data: false),
+    years_column(),
     data_table.column("years_lost", "Years lost"),
     data_table.column("reads_lost", reads_lost_label(forecast.horizon)),
   ]
@@ -54,20 +53,12 @@ pub view JournalChart(forecast: Forecast, query: Query, on.query: Query) {
     <ZoomPicker zoom={edit @zoom}/>
   </div>
   <Legend horizon={forecast.horizon}/>
-  <div class="narrow-only phone-axis"><AxisLabels axis={@axis}/></div>
-  <data_table.Table
+  <YearsTable
     table={@table}
+    axis={@axis}
     label="Years kept and lost"
-    class="chart"
     empty="No journals are listed yet."
   >
-    view header(index, column) {
-      if column.field == "years" {
-        <th scope="col" class="years-cell" aria-label="Years"><AxisLabels axis={@axis}/></th>
-      } else {
-        <data_table.Header table={@table} index={index} column={column}/>
-      }
-    }
     view cell(row, field) {
       match field {
         "title" => {
@@ -79,8 +70,7 @@ pub view JournalChart(forecast: Forecast, query: Query, on.query: Query) {
         else => "{row.reads_lost.with_commas()}"
       }
     }
-  </data_table.Table>
-  <data_table.Footer table={@table}/>
+  </YearsTable>
   <p>
     <a class="button" href={download_link(forecast)} download>
       <Icon name={icons.download}/>"Download every journal"

@@ -8,7 +8,8 @@ import ./chosen_year { EstimateNotice, YearPicker, in_year, is_behind }
 import ./figures { dollars, reads_lost_label }
 import ./forecast_parts { UncountedWarning }
 import ./layout { Shell }
-import ./year_strip { Axis, AxisLabels, Legend, YearStrip, Zoom, ZoomPicker }
+import ./year_strip { Axis, Legend, YearStrip, Zoom, ZoomPicker }
+import ./years_table { YearsTable, years_column }
 
 view SideBySideScreen(
   first: Text,
@@ -78,7 +79,7 @@ view Differences(pair: Pair, query: Query, on.query: Query) {
   live axis = Axis.showing(@zoom, @rows.map(row => copy row.first), pair.horizon)
   live columns = [
     data_table.column("title", "Journal", sortable: false, cell_class: "journal-cell"),
-    data_table.column("years", "Years", cell_class: "years-cell", has_data: false),
+    years_column(),
     data_table.column("first.reads_lost", "{reads_lost_label(pair.horizon)} by A", sortable: false),
     data_table.column(
       "second.reads_lost",
@@ -98,24 +99,13 @@ view Differences(pair: Pair, query: Query, on.query: Query) {
 
   <div class="row"><data_table.Search table={@table}/><ZoomPicker zoom={edit @zoom}/></div>
   <div class="row"><Legend horizon={pair.horizon}/></div>
-  <div class="narrow-only phone-axis">
-    <div class="lettered"><span></span><AxisLabels axis={@axis}/></div>
-  </div>
-  <data_table.Table
+  <YearsTable
     table={@table}
+    axis={@axis}
     label="Differences"
-    class="chart"
     empty="They lose exactly the same years."
+    is_lettered={true}
   >
-    view header(index, column) {
-      if column.field == "years" {
-        <th scope="col" class="years-cell" aria-label="Years">
-          <div class="lettered"><span></span><AxisLabels axis={@axis}/></div>
-        </th>
-      } else {
-        <data_table.Header table={@table} index={index} column={column}/>
-      }
-    }
     view cell(row, field) {
       match field {
         "title" => <a href="/journals/{Int(row.first.id)}">{row.title}</a>
@@ -129,6 +119,5 @@ view Differences(pair: Pair, query: Query, on.query: Query) {
         else => "{row.second.reads_lost.with_commas()}"
       }
     }
-  </data_table.Table>
-  <data_table.Footer table={@table}/>
+  </YearsTable>
 }
