@@ -6,34 +6,58 @@ import server/http
 import ../share/horizon { Horizon, asked_in }
 import ../share/ticks
 import ./catalog { ContractId }
-import ./library
+import ./library { Library }
 import ./outlooks { Outlook, Stretch, Verdict }
-import ./sheet_download
-import ./state { database }
+import ./sheet_download { Sheet }
+import ./spelling { Column }
+import ./state { State }
 
 pub data Wanted is http.Query { cancel: Text = "", year: Text = "" }
 
 pub fn download(_: http.SignedIn<Text>, edit out: http.Stream, request: Request, wanted: Wanted) {
   horizon = Horizon.chosen(time.date(Clock.now()).year, asked_in(wanted.year))
-  (name, reads_heading): (Text, Text) = if horizon.is_later() {
-    ("what-survives-{horizon.year}.csv", "Estimated reads a year in {horizon.year}")
-  } else {
-    ("what-survives.csv", "Reads a year")
+  sheet_download.send(request, edit out, (db, _) => ForecastSheet(db, horizon, wanted.cancel))
+}
+
+data ForecastSheet { shelves: Library, canceled: Set<ContractId> }
+
+fn ForecastSheet.new(db: State, horizon: Horizon, cancel: Str) -> ForecastSheet {
+  canceled = Set.of(ticks.read(cancel).map(id => ContractId(id)))
+  ForecastSheet { shelves: library.load(db, horizon), canceled }
+}
+
+ForecastSheet is Sheet {
+  fn file_name(self) -> Text {
+    horizon = @shelves.horizon
+    if horizon.is_later() { "what-survives-{horizon.year}.csv" } else { "what-survives.csv" }
   }
 
-  sheet_download.in_turn(turn => {
-    db = database.state()
-    canceled = Set.of(ticks.read(wanted.cancel).map(id => ContractId(id)))
-    shelves = request.compute(() => library.load(db, horizon))
-    var headings = csv.Writer.for_people(',', [:words, :words, :general, :general, :words, :words])
-    headings.write_row(["Title", "Subject", "From", "To", "Outcome", "Contract", reads_heading])
-    places = List.filled_by(shelves.titles.size, place => Int(place))
-    sheet_download.send(turn, request, edit out, name, headings, places, (rows, place) => {
-      for cells in rows_of(outlooks.outlook(shelves, place, canceled), horizon) {
-        rows.write_row(cells)
-      }
-    })
-  })
+  fn columns(self) -> List<Column> {
+    horizon = @shelves.horizon
+    reads: Text = if horizon.is_later() {
+      "Estimated reads a year in {horizon.year}"
+    } else {
+      "Reads a year"
+    }
+
+    [
+      Column.words("Title"),
+      Column.words("Subject"),
+      Column.plain("From"),
+      Column.plain("To"),
+      Column.words("Outcome"),
+      Column.words("Contract"),
+      Column.plain(reads),
+    ]
+  }
+
+  fn item_count(self) -> Int { @shelves.titles.size }
+
+  fn write_item(self, place: Int, edit out: csv.Writer) {
+    for cells in rows_of(outlooks.outlook(@shelves, place, @canceled), @shelves.horizon) {
+      out.write_row(cells)
+    }
+  }
 }
 
 type Cells = [Text; 7]

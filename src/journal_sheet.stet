@@ -9,8 +9,9 @@ import ../share/years { Year }
 import ./catalog { Journal, JournalId, Label, Masthead, Name, ReadCount }
 import ./journals
 import ./sheet { Row }
-import ./sheet_download
-import ./state { State, database }
+import ./sheet_download { Sheet }
+import ./spelling { Column, number_or_blank }
+import ./state { State }
 
 pub data Imported { added: Int = 0, updated: Int = 0 }
 
@@ -96,36 +97,45 @@ fn count_of(cell: Str) -> ReadCount? {
 
 // What's downloaded can be edited, and uploaded again.
 pub fn download(_: http.SignedIn<Text>, edit out: http.Stream, request: Request) {
-  sheet_download.in_turn(turn => {
-    (db, this_year) = (database.state(), time.date(Clock.now()).year)
-    (ids, first) = request.compute(
-      () => (
-        journals.in_title_order(db),
-        db.journals.all().map(row => row.read(it => Int(it.masthead.first_year))).min()
-          else this_year,
-      )
-    )
-
-    var headings = csv.Writer.for_people(',', [:words, :words])
-    for heading in ["Title", "Subject", "First year", "Last year"] { headings.write_cell(heading) }
-    for year in reverse first..=this_year { headings.write_cell("{year}") }
-    headings.end_row()
-
-    sheet_download.send(turn, request, edit out, "journals.csv", headings, ids, (rows, id) => {
-      write(edit rows, journals.get(db, id), first, this_year)
-    })
-  })
+  sheet_download.send(request, edit out, (db, now) => JournalSheet(db, time.date(now).year))
 }
 
-fn write(edit out: csv.Writer, journal: Journal, first: Int, this_year: Int) {
-  Masthead { title, subject, first_year, last_year } = journal.masthead
-  for cell in [copy title, copy subject, "{first_year}", sheet.number_or_blank(last_year)] {
-    out.write_cell(cell)
+// It has a column for each year from `this_year` back to `oldest_year`.
+data JournalSheet { db: State, ids: List<JournalId>, oldest_year: Int, this_year: Int }
+
+fn JournalSheet.new(db: State, this_year: Int) -> JournalSheet {
+  first_years = db.journals.all().map(row => row.read(it => Int(it.masthead.first_year)))
+  oldest_year = first_years.min() else this_year
+  JournalSheet { db: copy db, ids: journals.in_title_order(db), oldest_year, this_year }
+}
+
+JournalSheet is Sheet {
+  fn file_name(self) -> Text { "journals.csv" }
+
+  fn columns(self) -> List<Column> {
+    var columns: List<Column> = [
+      Column.words("Title"),
+      Column.words("Subject"),
+      Column.plain("First year"),
+      Column.plain("Last year"),
+    ]
+    for year in reverse @oldest_year..=@this_year { columns.push(Column.plain("{year}")) }
+    columns
   }
 
-  for year in reverse first..=this_year {
-    out.write_cell(sheet.number_or_blank(journal.reads.get(year)))
-  }
+  fn item_count(self) -> Int { @ids.size }
 
-  out.end_row()
+  fn write_item(self, place: Int, edit out: csv.Writer) {
+    journal = journals.get(@db, @ids[place])
+    Masthead { title, subject, first_year, last_year } = journal.masthead
+    for cell in [copy title, copy subject, "{first_year}", number_or_blank(last_year)] {
+      out.write_cell(cell)
+    }
+
+    for year in reverse @oldest_year..=@this_year {
+      out.write_cell(number_or_blank(journal.reads.get(year)))
+    }
+
+    out.end_row()
+  }
 }

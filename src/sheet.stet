@@ -3,6 +3,7 @@ import calls { CallError }
 import csv
 import unicode
 import ../share/years { Year }
+import ./spelling
 
 pub type Upload = calls.Upload<10_000_000>
 
@@ -73,16 +74,7 @@ fn next_row(edit reader: csv.Reader) -> Row? {
 // `unescape_formula` also drops ones that only other kinds of column get, as in '90s.
 fn unmarked(cell: Str) -> Text {
   text = csv.unescape_formula(cell)
-  if text == cell or as_downloaded(text) == cell { text } else { cell }
-}
-
-// How a download spells a title or a subject. It isn't the first cell here, since a reader would
-// skip a byte-order mark at the start of that.
-fn as_downloaded(text: Str) -> Text {
-  var out = csv.Writer.for_people(',', [:words, :words])
-  out.write_row(["", text])
-  rows = csv.rows(out.take_text(), ',') catch _ { panic("what a Writer writes can be read") }
-  rows[0][1]
+  if text == cell or spelling.as_downloaded(text) == cell { text } else { cell }
 }
 
 fn unreadable(error: csv.ParseError) -> CallError {
@@ -101,5 +93,3 @@ pub fn Row.year(self, heading: Str) -> Year? {
   if cell.is_empty() { return none }
   some(Year.of(cell.to_int() else 0) else fail calls.invalid("“{cell}” isn't a year."))
 }
-
-pub fn number_or_blank(number: Int?) -> Text { number.map(it => "{it}") else "" }

@@ -1,3 +1,5 @@
+import ./spelling { Column }
+
 // A download or an import treats each of these specially. Dropping an apostrophe from one of them
 // gives another.
 const pieces: List<Text> = [
@@ -17,6 +19,7 @@ fn file_of(take out: csv.Writer, texts: [Text]) -> Text {
   out.take_text()
 }
 
+// This has its own writer, since the files that people have already downloaded must still import.
 fn download_of(texts: [Text]) -> Text {
   file_of(csv.Writer.for_people(',', [:words, :words]), texts)
 }
@@ -35,6 +38,11 @@ fn imported(file: Str) -> List<Text> {
   )
 
   titles
+}
+
+test "a download's words are spelled as they always have been" {
+  columns = [Column.words("Title"), Column.words("Subject"), Column.plain("First year")]
+  expect file_of(spelling.writer(columns), odd_texts()) == download_of(odd_texts())
 }
 
 test "any text comes back from a download as it was, but for the spaces around it" {

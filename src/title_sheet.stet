@@ -9,8 +9,9 @@ import ./catalog { ContractId, Coverage, CoverageId, Embargo, Extent, JournalId 
 import ./coverage
 import ./journals
 import ./sheet { Row }
-import ./sheet_download
-import ./state { State, database }
+import ./sheet_download { Sheet }
+import ./spelling { Column, number_or_blank }
+import ./state { State }
 
 // An upload needs them all, since a missing one would give its titles more years than they have.
 const required_headings: List<Text> = ["Title", "First year", "Last year", "Permanent rights"]
@@ -97,29 +98,33 @@ fn check_no_embargo(db: State, keys: [CoverageId]) {
 }
 
 pub fn download(_: http.SignedIn<Text>, edit out: http.Stream, request: Request, id: Int) {
-  sheet_download.in_turn(turn => {
-    db = database.state()
-    line_ids = request.compute(() => coverage.in_title_order(db, ContractId(id)))
-    var first_row = csv.Writer.for_people(',', [:words])
-    first_row.write_row(headings)
-    sheet_download.send(
-      turn,
-      request,
-      edit out,
-      "titles.csv",
-      first_row,
-      line_ids,
-      (rows, line_id) => {
-        line = coverage.covered_title(db, line_id)
-        Extent { first_year, last_year, has_rights, embargo } = line.extent
-        rows.write_row([
-          copy line.title,
-          "{first_year}",
-          sheet.number_or_blank(last_year),
-          if has_rights { "yes" } else { "no" },
-          sheet.number_or_blank(embargo),
-        ])
-      },
-    )
-  })
+  sheet_download.send(request, edit out, (db, _) => TitleSheet(db, ContractId(id)))
+}
+
+data TitleSheet { db: State, ids: List<CoverageId> }
+
+fn TitleSheet.new(db: State, contract_id: ContractId) -> TitleSheet {
+  TitleSheet { db: copy db, ids: coverage.in_title_order(db, contract_id) }
+}
+
+TitleSheet is Sheet {
+  fn file_name(self) -> Text { "titles.csv" }
+
+  fn columns(self) -> List<Column> {
+    headings.map(it => if it == "Title" { Column.words(it) } else { Column.plain(it) })
+  }
+
+  fn item_count(self) -> Int { @ids.size }
+
+  fn write_item(self, place: Int, edit out: csv.Writer) {
+    line = coverage.covered_title(@db, @ids[place])
+    Extent { first_year, last_year, has_rights, embargo } = line.extent
+    out.write_row([
+      copy line.title,
+      "{first_year}",
+      number_or_blank(last_year),
+      if has_rights { "yes" } else { "no" },
+      number_or_blank(embargo),
+    ])
+  }
 }

@@ -9,7 +9,7 @@ import ./catalog { Contract, JournalId, Masthead, ReadCount }
 import ./helpers { import_journals, type_count }
 import ./journals
 import ./main { play }
-import ./sheet
+import ./spelling { number_or_blank }
 
 with scenarios
 
@@ -107,13 +107,13 @@ test "after any imports, edits and typing, a journal has the counts that a plain
           }
           else => {
             var headings = "Title,First year,Last year"
-            var row = "Quiet,{first},{sheet.number_or_blank(last)}"
+            var row = "Quiet,{first},{number_or_blank(last)}"
             for year in 2021..=2029 {
               if chance.below(2) == 0 { continue }
               count = choices[chance.below(6)]
               cells[year] = count
               headings.add(",{year}")
-              row.add(",{sheet.number_or_blank(count)}")
+              row.add(",{number_or_blank(count)}")
             }
 
             _ = import_journals(librarian, "{headings}\n{row}")
