@@ -1,6 +1,7 @@
 // What the server saves, and the rules that it follows. Rows are held in memory, and each change is
 // synced to a log on disk before the reply is sent.
 part proposal_rows
+part state_rules
 
 import system
 import time
@@ -58,15 +59,6 @@ pub fn State.next_id(edit self) -> Int {
   @last_id
 }
 
-// Every screen and download has to work on a library of this size (test/full_libraries.py). A
-// contract takes more entries than a journal does, since the planner lists them all at once.
-const max_entries = 250_000
-const entries_per_contract = 100
-
-fn State.entry_count(self) -> Int {
-  @journals.size() + @coverage.size() + @contracts.size() * entries_per_contract
-}
-
 pub const database = saved_state.Database<State>.new()
 
 // Users sign in with an email address that they've shown is theirs. Their session is in a cookie.
@@ -87,99 +79,49 @@ pub State is saved_state.Stored {
   staff_role = Role.librarian.rank()  // The lowest rank for an export that takes `Staff`.
 
   // This runs after every change, whichever mutation made it. If a rule is broken, nothing is
-  // saved. `stet prove` shows that no mutation breaks one that has a `proved require`.
+  // saved. `stet prove` shows that no mutation breaks one that has a `proved require`. What each
+  // rule means is in state_rules.stet.
   fn rules(before: State, after: State, edit tx: saved_state.Tx) {
-    State {
-      names,
-      journals,
-      contracts,
-      coverage,
-      proposals,
-      target,
-      is_target_chosen,
-      last_sample_id,
-      last_id: _,
-    } = after
+    (is_librarian, this_year) = (tx.role >= Role.librarian.rank(), time.date(tx.now).year)
+    same_catalog = after.has_same_catalog(before)
 
-    is_librarian = tx.role >= Role.librarian.rank()
+    may_name = is_librarian or after.changes_only_own_name(before, tx.user_id)
+    tx.guard_rule("only a librarian can set someone else's name", may_name)
 
-    only_own_name = names.all_changes(before.names, (member_id, _, _) => member_id == tx.user_id)
-    tx.guard_rule("only a librarian can set someone else's name", only_own_name or is_librarian)
-
-    is_catalog_unchanged = journals.all_changes(before.journals, (_, _, _) => false)
-      and contracts.all_changes(before.contracts, (_, _, _) => false)
-      and coverage.all_changes(before.coverage, (_, _, _) => false)
-      and target == before.target
-      and is_target_chosen == before.is_target_chosen
-      and last_sample_id == before.last_sample_id
     kept_catalog =
-      tx.keeps_rule("only a librarian can change the catalog", is_librarian or is_catalog_unchanged)
+      tx.keeps_rule("only a librarian can change the catalog", is_librarian or same_catalog)
     proved require kept_catalog
 
-    only_own_proposals = proposals.all_old_rows(before.proposals, it => it.owner == tx.user_id)
-      and proposals.all_new_values(before.proposals, it => it.owner, id => id == tx.user_id)
-    kept_authors =
-      tx.keeps_rule("only its author can save, edit or delete a proposal", only_own_proposals)
+    are_own = after.changes_only_own_proposals(before, tx.user_id)
+    kept_authors = tx.keeps_rule("only its author can save, edit or delete a proposal", are_own)
     proved require kept_authors
 
-    are_proposals_unchanged = proposals.all_changes(before.proposals, (_, _, _) => false)
-    kept_apart = tx.keeps_rule(
-      "a proposal never changes the catalog",
-      are_proposals_unchanged or is_catalog_unchanged,
-    )
+    are_apart = same_catalog or after.has_same_proposals(before)
+    kept_apart = tx.keeps_rule("a proposal never changes the catalog", are_apart)
     proved require kept_apart
 
-    this_year = time.date(tx.now).year
-    rights_are_paid = contracts.all_new_values(
-      before.contracts,
-      contract => contract.permanent,
-      permanent => permanent is not some(paid) or paid.first <= paid.last <= this_year,
-    )
-    kept_rights = tx.keeps_rule("permanent rights are to years that have begun", rights_are_paid)
+    have_begun = after.new_rights_have_begun(before, this_year)
+    kept_rights = tx.keeps_rule("permanent rights are to years that have begun", have_begun)
     proved require kept_rights
 
-    embargoes_are_rented = coverage.all_new_values(
-      before.coverage,
-      line => line.extent,
-      extent => (extent.embargo else 0) == 0 or not extent.has_rights,
-    )
-    kept_rented = tx.keeps_rule("an embargoed row has no permanent rights", embargoes_are_rented)
+    are_rented = after.new_embargoes_are_rented(before)
+    kept_rented = tx.keeps_rule("an embargoed row has no permanent rights", are_rented)
     proved require kept_rented
 
-    // Reads of a year that was never published would be left out of every total, unnoticed.
-    counts_are_published = journals.all_changes(before.journals, (_, _, saved) => {
-      saved is not some(journal) or is_counted_only_when_published(journal, this_year)
-    })
-
+    are_published = after.new_counts_are_published(before, this_year)
     kept_counts =
-      tx.keeps_rule("a count is for a year when the journal was published", counts_are_published)
+      tx.keeps_rule("a count is for a year when the journal was published", are_published)
     proved require kept_counts
 
-    // An import finds a journal by its title, and a kept year is explained by its contract's name.
-    titles_differ = journals.all_new_values(
-      before.journals,
-      it => unicode.name_key(it.masthead.title),
-      key => journals.count_by(it => it.title, key)
-        <= max(1, before.journals.count_by(it => it.title, key)),
-    )
-    kept_titles = tx.keeps_rule("no two journals have the same title", titles_differ)
+    kept_titles =
+      tx.keeps_rule("no two journals have the same title", after.new_titles_differ(before))
     proved require kept_titles
 
-    names_differ = contracts.all_new_values(
-      before.contracts,
-      it => unicode.name_key(it.name),
-      key => contracts.count_by(it => it.name, key)
-        <= max(1, before.contracts.count_by(it => it.name, key)),
-    )
-    kept_names = tx.keeps_rule("no two contracts have the same name", names_differ)
+    kept_names =
+      tx.keeps_rule("no two contracts have the same name", after.new_names_differ(before))
     proved require kept_names
 
-    // A library that was larger before there was a limit can still be corrected and cut down.
-    tx.guard_rule(
-      "the library doesn't grow past its limit",
-      after.entry_count() <= max(max_entries, before.entry_count()),
-      message: "A library has room for 250,000 entries, and this would pass that. A journal takes 1, each row of a contract's titles takes 1, and a contract takes 100. Nothing was saved.",
-    )
+    tx.guard_rule("the library doesn't grow past its limit", after.fits(before), message: no_room)
   }
 
   // A reference can be broken by saving the row that has it, or by removing the row that it names.
@@ -214,20 +156,6 @@ pub State is saved_state.Stored {
     proved require if before.has_sound_coverage() and checks.have_passed() {
       after.has_sound_coverage()
     }
-  }
-}
-
-// This doesn't call `newest_year`, so that a slip there can't change the rule along with the code.
-pub fn is_counted_only_when_published(journal: Journal, this_year: Int) -> Bool {
-  Masthead { first_year, last_year, .. } = journal.masthead
-  journal.reads.all((year, _) => first_year <= year <= this_year and year <= (last_year else year))
-}
-
-// This is the rule about titles, for a change that's partway through saving many journals.
-pub spec fn State.adds_no_twin_title(self, before: State) -> Bool {
-  every key: Text {
-    @journals.rows_with(it => it.title, key).size()
-      <= max(1, before.journals.rows_with(it => it.title, key).size())
   }
 }
 
