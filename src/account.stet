@@ -2,7 +2,6 @@
 import calls
 import server/backend { Password, Session, User }
 import server/members { Members }
-import ../share/joining { anyone_may_join }
 import ./account_mail
 import ./campus_domain
 import ./roles { Role }
@@ -34,7 +33,6 @@ export mutation join(
 ) by anyone {
   safe to repeat
 
-  if not anyone_may_join { fail calls.forbidden("You need an invitation to join.") }
   campus_domain.check_may_join(email)
   account_mail.check_can_send()
   backend.sign_up_with_code(edit session, email, password, code, database, (draft, user) => {

@@ -4,7 +4,7 @@ import calls
 
 pub type Role = faculty | librarian | admin
 
-// The gap is for roles that you add later, since a saved rank can't change its meaning.
+// These are saved with each account, so they can't be renumbered.
 pub table Role.rank(self) -> Int {
   :faculty   => 0
   :librarian => 1
