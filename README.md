@@ -1,125 +1,78 @@
 # What Survives a Cancellation
 
-A university library's planner. It shows which years of which journals would be lost if some subscriptions were canceled.
+This is a planner for a university library that has to cut its journal subscriptions. It shows which years of which journals readers would lose if some contracts were canceled, and how much those years are read.
 
-- **Librarians** list journals with their reading counts, and record contracts with their titles, years, embargoes and permanent rights. They can type these in or import spreadsheets, and they set a savings target. When invoices are paid, **Add a year of rights**, on the Contracts screen, extends many contracts' permanent rights at once.
-- **Anyone who is signed in** ticks contracts in the planner, and gets a chart of each journal's years, kept and lost, with the contract behind each. They can download that, or save the ticks as a proposal, either as a private draft or shared, with their name and email address.
-- **Proposals** are compared by savings and lost reading, together in a plot and a table, or two side by side. The plot and the table have the reader's own, and the newest 200 that other people with enabled accounts have shared.
-- **Any of those screens can look up to ten years ahead,** and so can the download.
-
-[NOTES.md](NOTES.md) has the rules and any open questions.
-
-## Looking ahead
-A later year assumes that the ticked contracts are canceled now, and that the other running ones are renewed unchanged. Embargoes move with the year, while permanent rights and fixed last years stay as they're recorded. So the years kept and lost are those that the planner will show when that year comes, if nobody changes anything.
-
-**Its reads are estimates.** Reading keeps its pattern by age: looking N years ahead, each year has the count recorded for the year N before it, or no reads if there's none. **So a young journal's oldest years get no reads,** since it has no years that old today. For one that began in 2022, looking from 2027 to 2030 gives none to 2022–2024. A journal that has ceased runs out of reads in the same way. A journal is warned of when none of the years that it loses has a count to base an estimate on.
-
-## How large a library can be
-**A library has room for 250,000 entries.** A journal takes 1, each row of a contract's titles takes 1, and a contract takes 100. So 55,000 journals that are all in one contract take 110,100. A change that would pass the limit is refused whole.
-
-The server keeps the library in memory. 55,000 journals with a count for every year since 1950 need 1 GB, and their planner answers in about 0.15 s. The heaviest library that's allowed has 249,900 journals with every count since 1665. It needs 16 GB, and takes about 2 s. A later year takes the planner up to twice as long, since it works out today's loss too. A server that has too little memory refuses a change that won't fit.
-
-## Importing a large spreadsheet
-**An import can be up to 10 MB.** A larger file is refused, even if it's one of the app's own downloads. The journal list's has a column for every year since the oldest journal began, so with one from 1665 it passes 10 MB at about 25,000 journals.
-
-To import a larger one in parts:
-1. Split its rows among files of under 10 MB, and begin each with the row of headings.
-2. **Keep all of a title's rows in one part.** A contract's title list can have several for one title, and a later part replaces the rows that an earlier one gave it.
-3. Import the parts one after another. Each is saved whole or not at all, so if one is refused, correct it and go on from there.
-
-For the journal list, you can also leave out the columns that you haven't changed, apart from Title.
-
-## Apostrophes in an import
-A download puts an apostrophe before a title or a subject that a spreadsheet would run as a formula or turn into a number, so =Sum is written `'=Sum`, and 007 is `'007`. It does the same after a comma or a semicolon, as in `Sums,'=Totals`, and doubles some apostrophes that are already there.
-
-**An import drops an apostrophe only if a download would have written that very cell for the text without it.** So `'900 Transnazionale`, `'70s film` and `'Tis` keep theirs. The limit is that `'=Sum` always means =Sum. For a title that really is '=Sum or '007, double the apostrophe, as its download does.
+Librarians list the journals with their reading counts, and record the contracts that cover them. Anyone who is signed in can then try a cancellation, save it as a proposal, and compare it with other people's. Trying one never changes the real contracts. [NOTES.md](NOTES.md) has the detailed rules.
 
 ## Starting it
-It's written in Stet, and `stet run` needs Node 22.15 or later.
+It's written in Stet, and `stet run` needs Node 22.15 or later. Run this in the project's folder:
 
     ADMIN_EMAIL=you@example.edu ADMIN_PASSWORD=choose-a-long-one stet run
 
-Open the address that it prints, sign in as that admin, and press **Load a sample library**. Others join as faculty members, with a code that `stet run` prints in place of mailing it. An admin makes them librarians under People, and any admin can demote or disable another. The server also starts with no settings, but then has no librarian.
+Open the address that it prints, and sign in with that email address and password. You're now an admin, which is a librarian who also gives out roles.
 
-    stet prove --thorough             # proves the claims
+Other people join as faculty members, with a code that `stet run` prints in place of mailing it. You can make them librarians under **People**, and any admin can demote or disable another. The server also starts with no settings, but then it has no librarian.
+
+## From the sample to a comparison
+These figures are for 2027. The sample is made up afresh for the year in which you load it, so in another year its reads and years will differ.
+
+1. **Load the sample.** Press **Load a sample library**. It has eight running contracts, and a target of saving $250,000 a year.
+2. **Get a forecast.** Tick **Meridian Complete**. Canceling it saves $312,000 a year, and loses 51 journal years, which are read 2,351 times a year. New issues stop for 7 journals.
+3. **See why.** The chart has a row for each journal. Press **Cell Signaling Reports**, which keeps 2012–2026 by Meridian Complete's permanent rights, and loses 1998–2011, 2027 and its new issues. Then press **Close**.
+4. **Save a proposal.** Press **Save as a proposal**, give it the title "One big cut", and press **Save**. Colleagues will see it with your name and email address, unless you untick the box to keep it as a private draft.
+5. **Save another.** Press **Planner**, and tick **Academic Gateway**, **Chemical Society Package**, **Halden Social Sciences** and **Heritage Archive**. That saves $260,700 and loses 10,919 reads. Save it as "Four small cuts".
+6. **Compare them.** Press **Proposals**. "One big cut" meets the target with least loss, and "Four small cuts" is marked Outdone, since it saves less and loses more. Tick both, and press **Compare two** to see where they differ, journal by journal.
+7. **Look ahead.** Choose 2032 under **Year**. "One big cut" then loses an estimated 9,683 reads a year, and "Four small cuts" loses 20,198.
+
+## Using your own library
+Press **Remove the sample** in the planner. Add your journals and their counts under **Journals**. Under **Contracts**, set the savings target, and record each contract with its titles, years, embargoes and permanent rights. You can type these in or import CSV files, and each import's dialog lists its columns. When the year's invoices are paid, **Add a year of rights** extends many contracts' rights at once.
+
+You can look up to ten years ahead, on the screens and in the forecast's download. A later year assumes that the ticked contracts are canceled now, and that the other running ones are renewed unchanged. Embargoes move with the year, while permanent rights and fixed last years stay as they're recorded.
+
+A later year's reads are estimates. Looking N years ahead, each year has the count recorded for the year N before it, or no reads if there's none. So a journal that began in 2022 gets no reads for 2022–2024 when you look from 2027 to 2030, and one that has ceased runs out of reads in the same way.
+
+## Limits
+**A library has room for 250,000 entries.** A journal takes 1, each row of a contract's titles takes 1, and a contract takes 100. A change that would pass the limit is refused whole.
+
+**The server keeps the library in memory,** and refuses a change that won't fit. 55,000 journals with a count for every year since 1950 need 1 GB, and their planner answers in about 0.15 s. The heaviest library that's allowed has 249,900 journals with every count since 1665. It needs 16 GB, and takes about 2 s. A later year takes up to twice as long.
+
+**An import can be up to 10 MB,** even if it's one of the app's own downloads. With a journal from 1665, the journal list's download passes that at about 25,000 journals. Split a larger file into parts that each begin with the headings, or leave out the journal list's unchanged columns, apart from Title. Keep all of a title's rows in one part, since a later part replaces them. Each part is saved whole or not at all.
+
+**An import reads `'=Sum` as =Sum, and `'007` as 007.** A download puts an apostrophe before what a spreadsheet would run as a formula or turn into a number, even after a comma or a semicolon. An import drops one only if a download would have written that very cell, so `'70s film` keeps its own. For a title that really is '=Sum, double the apostrophe.
+
+There are some smaller limits too:
+- The comparison has your own proposals, and the newest 200 that other people with enabled accounts have shared.
+- Four people who each stall three downloads can keep everyone else from downloading.
+- Removing a title from a contract forgets its permanent rights.
+- Importing an old download overwrites newer counts.
+- A title that's imported with a doubled or no-break space between its words becomes a second journal.
+- A sample journal that outlasts the sample keeps its made-up counts.
+- Only a proposal's own screen says that a ticked contract has ended.
+- A refused year of rights isn't reported if its list was closed after Confirm.
+- A title's edit form closes if a colleague's change moves its row to another page.
+
+## What's proved, and what's only tested
+These are the main things that are proved of what the server saves and answers:
+- Only a librarian or an admin changes the journals, the contracts or the target. Only its author changes a proposal, and doing so changes none of those.
+- No change saves rights to a year that hasn't begun, rights on an embargoed row, a count outside its journal's years, or a row for a journal that isn't listed.
+- A year is called lost exactly when the library would otherwise hold it, and no remaining contract or permanent right covers it. Each kept year names a contract that covers it, and canceling more never brings a year back.
+- The savings, the years and reads lost, and the number of journals in the warning about counts are exact for the chosen year. That no journal is counted twice is checked on every call.
+- Looking ahead shows the years that will be kept and lost when that year comes, if nothing changes.
+- The comparison has your own proposals and the newest 200 shared ones, as above. It calls one outdone exactly when another there is better on savings or lost reads, and no worse on the other. "Newest" goes by ids, and that those follow the order of creation is only tested.
+- Looking up or listing proposals gives the same answer whether or not someone else has a draft. That no whole reply hints at a draft is only tested, and how long a reply takes isn't checked at all.
+- Adding a year of rights gives each ticked contract exactly one year, or else changes nothing and says why.
+
+**Everything on the page is only tested.** So are imports, accounts, searching, sorting and paging, whether a chart or a download has every journal, and passing the chosen year and ticks from an address to the proved code. The limit on a library's size is checked on each save, and scripts try every screen's data on full libraries. The proofs trust Stet's store, don't cover data that another release saved, and don't rule out a panic, or running out of time or memory.
+
+    stet prove --thorough             # proves the claims, which --list-claims prints in full
     stet test --thorough --scripts    # runs the tests, and the scripts in test/, which need Python 3
 
-slow/heaviest_libraries.py isn't run by those. Its first lines say how to run it.
+Neither runs slow/heaviest_libraries.py, whose first lines say how to run it.
 
-## What's proved, and what's tested
-The proofs are about what the server saves and answers. **Everything on the page is only tested,** including what it sends and how it shows an answer. The proofs also trust Stet's store, and don't rule out a panic, or running out of time or memory.
+## Finding your way in the code
+The server is in src/. Start with catalog.stet and state.stet for the data, survival.stet for the main rule, and meaning.stet for what each figure means. The page starts in site/src/app.stet, and both sides use share/. [AGENTS.md](AGENTS.md) has advice on making a change.
 
-**What's saved.** These are proved of every change, and checked again on each save (src/state.stet):
-- Only a librarian or an admin changes the journals, the contracts, what they cover or the target.
-- Only its author saves, edits or deletes a proposal, and doing so never changes the journals, the contracts or the target.
-- Permanent rights are never saved for a year that hasn't begun, nor a count for a year when its journal wasn't published.
-- A contract's row for a title never has both an embargo and permanent rights.
-- A contract only covers journals that are on the list, and a deleted one covers nothing.
-- No change gives two journals one title, or two contracts one name. That this ignores case is tested.
-
-Data that another release saved is outside these proofs. On starting, the server checks that its contracts cover only listed journals, but doesn't check its rights or counts.
-
-These are proved of particular changes:
-- A saved proposal has the ticks and the sharing that its author asked for. Only a running contract can be ticked, and ticking or rewording never shares a draft (src/proposals.stet). That a valid proposal is accepted is only tested.
-- Saving a journal keeps each count, apart from a 0 outside the journal's years, and adds none (src/journals.stet). Reading the counts from a form or a file, and finding the journal that they're for, are only tested.
-- In "Add a title", the journal whose whole title is typed is the first choice (src/journals.stet). That a search is answered, that it ignores case and the spaces around a title, and that the form then saves that journal, are only tested.
-- Removing the sample keeps the journals and contracts that were added since, and a target that a librarian set (src/sample.stet). That those contracts keep their titles is only tested, and so is marking where the sample ends when it's loaded.
-
-**Adding a year of rights** (src/rights.stet):
-- The list has just the running contracts that have permanent rights, with their names and rights as saved. Each is offered one more year, unless that year hasn't begun. The list's order is only tested.
-- A confirmation is accepted exactly when every ticked contract is still running, has the rights that were shown, and would get a year that has begun. Otherwise nothing changes, and the answer gives each contract that's in the way, with a true reason.
-- An accepted one adds one year to each ticked contract, says how many that is, and changes nothing else.
-- Confirming the same list again is refused, unless someone has put the old rights back. That relies on the page keeping the list as it was opened.
-
-**What the planner says.** These are proved from the saved data to the answers for the planner, a proposal, the comparison and side by side, whichever year is chosen. src/meaning.stet defines the terms.
-
-For each journal (src/outlooks.stet and src/survival.stet):
-- Its row in a chart has each of its years once, up to the chosen one, and new issues unless it has ceased by then. A year's reads are its recorded count, or when looking N years ahead, that of the year N before it.
-- A year, or the new issues, is called lost exactly when the library would hold it with nothing canceled, and no remaining contract or permanent right covers it.
-- A year that's kept names a contract that covers it, and says truly whether that's by subscription or by permanent rights. A remaining contract is named before a permanent right.
-- An embargo of E years covers nothing later than E years before the chosen year, and gives no permanent right. So a journal that's only covered under embargoes is never said to get new issues, or to be owned.
-- Looking ahead shows the same years kept and lost as the planner will when that year comes, if nothing has changed. Where two contracts keep a year, that the same one is named is only tested.
-- Canceling contracts that don't cover it loses none of it, and canceling more never brings a year back.
-- Its rows in the download say just what its row in the chart does (src/forecast_sheet.stet).
-
-For the whole library (src/library.stet and src/forecasts.stet):
-- The years and reads lost add up just the lost years, and the savings just the running contracts that are ticked. That no journal is counted twice is checked on every call.
-- These are exact too: the reading that's held, today's reads lost beside a later year's, and the numbers of journals that lose years, stop getting new issues, or lose only years that have no count. For a later year, those are the counts that its estimates use.
-- When there's no warning, a journal can't lose years and show 0 reads lost, unless the count for one of those years is a recorded 0.
-- Just the running contracts are offered for ticking. The reads beside each are those that ticking it loses, or unticking it restores.
-- The planner answers for the current year and the next ten, and refuses any other (share/horizon.stet).
-
-For proposals (src/proposals.stet, src/comparison.stet and src/side_by_side.stet):
-- A proposal's screen gets its wording, ticks and sharing as they were saved.
-- The comparison has the reader's own proposals, and the newest 200 that other people with enabled accounts have shared, each once. It says truly how many were shared, how many it shows, and which are drafts. "Newest" goes by their ids, and that those follow the order of creation is only tested.
-- A proposal is called outdone exactly when another in the comparison beats it on savings or lost reads, and is no worse on the other. One that's said to meet the target with least loss does so, among those shown.
-- A proposal always comes with its own author's name and email address (src/authors.stet). That the address is confirmed is checked on every call.
-- Side by side lists only journals that the two proposals affect differently. That it opens for any two proposals that the reader may see is only tested.
-
-Those proofs leave out the following, which are only tested:
-- **Which journals are shown.** Each row is proved true, and so is a chart's count of rows when there's no search or subject. That its pages, or the download, have every journal that they should isn't.
-- **Passing on what was asked for.** That's reading the ticks, the year and the filters from an address, and giving a proposal, both comparisons and the download the chosen year and the latest data. The download's headings aren't proved either.
-
-**Drafts.** Looking up a proposal, listing proposals and counting one's own are each proved to give the same answer whether or not someone else has a draft. The compiler checks that nothing else reads the saved proposals, apart from the rules that are checked on each save (src/proposal_rows.stet). A proposal that's shared, or is the reader's own, is proved to be listed, and found as it was saved.
-
-That no whole reply shows what's in a draft, or that there is one, is only tested. For side by side, the test tries every pair of its proposals, in the current year and a later one. Neither the proofs nor the tests cover how long a reply takes.
-
-Only checked on each save, and tested:
-- That no change takes a library past its limit.
-- That only a librarian sets someone else's name.
-
-Only tested:
-- Searching, sorting and paging, the subjects, and the contracts' names beside a proposal.
-- That faculty are given no address but their own and those of shared proposals' authors.
-- That imports and the librarians' forms save what was given, and that valid ones are accepted. That includes what an import does with a blank and a 0, and with an embargo or a missing Embargo column, which apostrophes it keeps, and that a list's own download changes nothing. test/every_year.py goes from the imports to every year of the chart and the download, today and in later years, and compares those with an independent model.
-- That spreadsheets of up to 10 MB are imported whole, and that every screen's data and every download comes for a full library, both today and ten years ahead. Scripts try files of several shapes, and libraries that are filled to the limit in nine ways, each with the 230 proposals that a comparison can have. test/crowded_comparison.py shares 840 that each cancel 2,450 contracts, and test/many_rights.py adds a year to 2,500 at once.
-- That stalled downloads leave room for imports and the planner, and that a long search or filter is cheap or refused (test/greedy_members.py). Four people who stall three downloads each can keep the rest from downloading.
-- The rest of the sample, accounts, who may call each export, and everything on the page, such as its wording of an outcome, the share of the reading that's held, and the links that carry the year. Scenes read the figures and drawings back, and try stale screens, simultaneous edits, crashes and a new year. Chromium checks where the figures are, on narrow screens, side by side and beside the longest address, and that a list of 2,450 contracts' rights fits a phone. It also measures lost years and bars against a chart's axis, back to 1665 and in windows from 390 pixels up, and the plot's markers against its axes and the target.
-
-## Finding your way
-- src/ is the server. Start with catalog.stet and state.stet for the data, access.stet for who may see it, and survival.stet for the main rule. meaning.stet says what each figure means, and src/proofs/ has the lemmas. campus.tests and rented_campus.tests have the small libraries that the tests' figures come from.
-- site/ is the page, which starts in site/src/app.stet. share/ is used by both, and its horizon.stet is the chosen year.
-- Tables, dialogs, toasts, tooltips, icons and the journal picker are Stet's own parts. It has none for charts, so those are plain HTML. `uploads` is left out, since an import is one file in a form, and isn't kept, and so is data_table's `grid`, since a journal's counts are one record laid out by decade, and not rows. The list for adding a year is a data_table with ticks of its own, since `selectable` has no way to rule a row out. People keeps the starter's list.
+Tables, dialogs, toasts, tooltips, icons and the journal picker are Stet's own parts. It has none for charts, so those are plain HTML. `uploads` is left out, since an import is one file that isn't kept, and so is data_table's `grid`, since a journal's counts are one record and not rows. The list for adding a year has ticks of its own, since `selectable` can't rule a row out. People keeps the starter's list.
 
 ## Putting it online
 Stet's pages are experimental, and `stet doc KNOWN.pages` lists their known bugs.
