@@ -3,7 +3,7 @@ import csv
 import extra/data_table { Query }
 import server/scenarios { TestClient }
 import ./account { signed_in }
-import ./catalog { Contract, Extent, JournalId, Masthead }
+import ./catalog { Contract, Extent }
 import ./contracts
 import ./coverage
 import ./forecasts

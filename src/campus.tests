@@ -12,7 +12,7 @@
 import calls { Edit }
 import server/scenarios { TestClient }
 import ./account { joined, signed_in }
-import ./catalog { Contract, ContractId, Extent, JournalId, Masthead, PaidYears, ReadCount }
+import ./catalog { Contract, ContractId, Extent, JournalId, PaidYears }
 import ./coverage
 import ./helpers { add_contract, add_journal, propose }
 import ./target

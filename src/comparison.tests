@@ -1,9 +1,9 @@
 // The figures here are worked out from the table in campus.tests.
 import test_tabs { BrowserTab, css }
-import server/scenarios { TestClient, becomes_true, wait }
+import server/scenarios { becomes_true, wait }
 import ./account { joined, signed_in }
-import ./campus { Campus, small_campus }
-import ./catalog { Contract, Extent, Masthead }
+import ./campus { small_campus }
+import ./catalog { Contract }
 import ./contracts
 import ./helpers { change_contract, propose }
 import ./main { play }

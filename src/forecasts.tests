@@ -1,9 +1,8 @@
 // The figures here are worked out from the table in campus.tests.
-import test_tabs { BrowserTab, css }
+import test_tabs { css }
 import server/scenarios { becomes_true, wait }
 import ./account { joined, signed_in }
 import ./campus { small_campus }
-import ./catalog { Extent, Masthead }
 import ./helpers { change_contract, headline }
 import ./main { play }
 

@@ -8,7 +8,7 @@
 //
 // Society has rights to 2022–2024, and Gateway has none. Former has ended, with rights to
 // 2022–2023.
-import calls { Edit, Seen }
+import calls { Seen }
 import server/scenarios { TestClient }
 import ../share/years { Year }
 import ./account { signed_in }

@@ -1,10 +1,8 @@
 // Adding a year of rights, by direct calls, to the library in paying_campus.tests.
-import calls { Edit, Seen }
 import tasks
 import server/scenarios { TestClient, anonymous, kill, start, wait }
 import ./account { joined, signed_in }
-import ./catalog { Extent }
-import ./contracts { ListedContract }
+import ./contracts
 import ./coverage
 import ./forecasts
 import ./helpers { change_contract, contract_named, fates, propose, sample_librarian }

@@ -1,5 +1,5 @@
 // Where things are on the screen, which only a real browser can tell. The figures are the sample's.
-import test_tabs { BoundingBox, BrowserTab, css }
+import test_tabs { BrowserTab, css }
 import server/scenarios { TestClient }
 import ./account { joined_as, signed_in }
 import ./catalog { Contract, ContractId, PaidYears }

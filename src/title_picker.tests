@@ -4,7 +4,7 @@ import test_tabs { BrowserTab, css }
 import unicode
 import server/scenarios { TestClient }
 import ./account { signed_in }
-import ./catalog { Contract, JournalId, Masthead }
+import ./catalog { Contract, JournalId }
 import ./contracts
 import ./helpers { add_journal }
 import ./journals

@@ -4,7 +4,7 @@ import extra/data_table { Query }
 import server/scenarios { TestClient }
 import ./account { joined, signed_in }
 import ./campus { small_campus }
-import ./catalog { Contract, ContractId, Extent, Masthead, PaidYears }
+import ./catalog { Contract, ContractId, Extent, PaidYears }
 import ./forecasts
 import ./helpers {
   add_contract, add_journal, contract_named, import_contract, import_journals, propose,

@@ -3,7 +3,7 @@ import random
 import test_tabs { BoundingBox, BrowserTab, css, in_row }
 import server/scenarios { TestClient, wait }
 import ./account { signed_in }
-import ./catalog { Contract, ContractId, Extent, Masthead }
+import ./catalog { Contract, ContractId, Extent }
 import ./coverage
 import ./helpers {
   add_journal, contract_named, import_contract, import_journals, propose, sample_librarian,

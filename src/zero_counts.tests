@@ -5,7 +5,7 @@ import extra/data_table { Query }
 import server/scenarios { TestClient }
 import ../share/years { Year }
 import ./account { signed_in }
-import ./catalog { Contract, JournalId, Masthead, ReadCount }
+import ./catalog { JournalId, Masthead, ReadCount }
 import ./helpers { import_journals, type_count }
 import ./journals
 import ./main { play }
